@@ -1,0 +1,124 @@
+// The weights and centers of gravity at which an aircraft may fly.
+
+import ./units { Arm, KgMm, Weight }
+
+// A corner of the envelope: at this weight, the limit is at this arm.
+pub data Corner { weight: Weight, arm: Arm }
+
+// One side of the envelope, which runs straight from each corner to the next.
+pub type Side = List<Corner> where is_rising(it)
+
+pub type Envelope { pub readonly forward: Side, pub readonly aft: Side }
+  where forward[0].weight == aft[0].weight
+    and forward[forward.size - 1].weight == aft[aft.size - 1].weight
+
+pub type BadEnvelope = corners_not_rising | sides_end_apart | sides_cross
+
+BadEnvelope is Shown {
+  fn text(self) -> Text {
+    match self {
+      :corners_not_rising => "each side of the envelope needs two or more corners, by rising weight"
+      :sides_end_apart => "the envelope's sides have to begin and end at the same weights"
+      :sides_cross => "the envelope's forward limit is behind its aft limit"
+    }
+  }
+}
+
+fn is_rising(corners: [Corner]) -> Bool {
+  corners.size >= 2 and every i in 0..corners.size {
+    every j in 0..i { corners[j].weight < corners[i].weight }
+  }
+}
+
+// Each side lists its corners from the lightest to the heaviest.
+pub fn Envelope.new(forward: [Corner], aft: [Corner]) -> Envelope fails BadEnvelope {
+  if not is_rising(forward) or not is_rising(aft) { fail :corners_not_rising }
+  if forward[0].weight != aft[0].weight { fail :sides_end_apart }
+  if forward[forward.size - 1].weight != aft[aft.size - 1].weight { fail :sides_end_apart }
+
+  envelope = Envelope { forward: copy forward, aft: copy aft }
+  is_inside = (forward + aft).all(at => envelope.contains(at.weight, at.weight * at.arm))
+  if not is_inside { fail :sides_cross }
+  envelope
+}
+
+pub fn Envelope.min_weight(self) -> Weight { @aft[0].weight }
+pub fn Envelope.max_weight(self) -> Weight { @aft[@aft.size - 1].weight }
+
+// A load that's exactly on a limit is inside.
+pub fn Envelope.contains(self, weight: Weight, moment: KgMm) -> Bool {
+  claim result == @allows(weight, moment)
+
+  @kg_outside(weight) == 0 and @mm_outside(weight, moment) == 0
+}
+
+// How far a weight is above the maximum or below the minimum.
+pub fn Envelope.kg_outside(self, weight: Weight) -> Int {
+  max(0, max(weight - @max_weight(), @min_weight() - weight))
+}
+
+// How far the center of gravity is outside its limits, rounded up. A weight that's outside the
+// envelope has the limits of the nearest weight that's inside.
+pub fn Envelope.mm_outside(self, weight: Weight, moment: KgMm) -> Int {
+  claim result >= 0
+  claim if @min_weight() <= weight <= @max_weight() { (result == 0) == @allows(weight, moment) }
+
+  nearest = weight.clamp(@min_weight(), @max_weight())
+  (ahead, ahead_scale) = edge_at(@forward, nearest).distance_aft(nearest, weight, moment)
+  (behind, behind_scale) = edge_at(@aft, nearest).distance_aft(nearest, weight, moment)
+  max(0, max((-ahead).ceil_div(ahead_scale), behind.ceil_div(behind_scale)))
+}
+
+// The straight line between two neighboring corners.
+data Edge { low: Corner, high: Corner } where low.weight < high.weight
+
+fn edge_at(side: Side, weight: Weight) -> Edge {
+  require side[0].weight <= weight <= side[side.size - 1].weight
+
+  claim result.low.weight <= weight <= result.high.weight
+  claim any i in 1..side.size {
+    spans(side, i, weight) and result.low == side[i - 1] and result.high == side[i]
+  }
+
+  claim every i in 1..side.size {
+    if spans(side, i, weight) { result.low == side[i - 1] and result.high == side[i] }
+  }
+
+  i = side[1..].find_where(corner => weight <= corner.weight) else panic("the weight is in range")
+  prove spans(side, i + 1, weight)
+  Edge { low: side[i], high: side[i + 1] }
+}
+
+// How far a center of gravity is behind the limit for the weight `at`, as an exact fraction.
+fn Edge.distance_aft(self, at: Weight, weight: Weight, moment: KgMm) -> (Int, Int) {
+  claim result.1 > 0
+  claim if at == weight { result.0 == offset(@low, @high, weight, moment) }
+
+  span = @high.weight - @low.weight
+  scaled_limit = @low.arm * (@high.weight - at) + @high.arm * (at - @low.weight)
+  (moment * span - scaled_limit * weight, weight * span)
+}
+
+// What it means to be within the envelope: at this weight, the center of gravity is on or behind
+// the forward side, and on or ahead of the aft side.
+pub spec fn Envelope.allows(self, weight: Int, moment: Int) -> Bool {
+  @min_weight() <= weight <= @max_weight()
+    and (every i in 1..@forward.size {
+      if spans(@forward, i, weight) { offset(@forward[i - 1], @forward[i], weight, moment) >= 0 }
+    })
+    and every i in 1..@aft.size {
+      if spans(@aft, i, weight) { offset(@aft[i - 1], @aft[i], weight, moment) <= 0 }
+    }
+}
+
+// Whether the edge that ends at corner i gives the limit for this weight.
+spec fn spans(side: [Corner], i: Int, weight: Int) -> Bool {
+  1 <= i < side.size and (i == 1 or side[i - 1].weight < weight) and weight <= side[i].weight
+}
+
+// Positive if the center of gravity is behind the line through two corners, and negative if it's
+// ahead. This is their cross product, times the weight.
+spec fn offset(low: Corner, high: Corner, weight: Int, moment: Int) -> Int {
+  (moment - low.arm * weight) * (high.weight - low.weight)
+    - (high.arm - low.arm) * (weight - low.weight) * weight
+}
