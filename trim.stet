@@ -4,16 +4,23 @@
 pub module
 
 import ./envelope
+import ./sheet
 import ./units
-
-pub type KgMm = units.KgMm
-
-pub type Side = envelope.Side
 
 pub type Kg = units.Kg
 pub type Weight = units.Weight
 pub type Arm = units.Arm
+pub type KgMm = units.KgMm
 
 pub type Corner = envelope.Corner
+pub type Side = envelope.Side
 pub type Envelope = envelope.Envelope
 pub type BadEnvelope = envelope.BadEnvelope
+
+pub type Hold = sheet.Hold
+pub type Aircraft = sheet.Aircraft
+pub type Position = sheet.Position
+pub type Item = sheet.Item
+pub type Sheet = sheet.Sheet
+pub type Miss = sheet.Miss
+pub type BadLoad = sheet.BadLoad

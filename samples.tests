@@ -1,0 +1,31 @@
+// A small aircraft for the tests, with numbers that can be worked out by hand. It weighs 1,000 kg
+// at 1,000 mm. It may weigh up to 1,500 kg, with its center of gravity from 950 to 1,050 mm.
+
+import ./envelope { Corner, Envelope }
+import ./sheet { Aircraft, Hold, Item, Position, Sheet }
+import ./units { Weight }
+
+pub const nose = Position { name: "1", hold: "forward", arm: 0 }
+pub const wing = Position { name: "2", hold: "aft", arm: 1_000 }
+pub const tail = Position { name: "3", hold: "aft", arm: 2_000 }
+
+pub fn small_aircraft() -> Aircraft {
+  envelope = Envelope.new(
+    [Corner { weight: 1_000, arm: 950 }, Corner { weight: 1_500, arm: 950 }],
+    [Corner { weight: 1_000, arm: 1_050 }, Corner { weight: 1_500, arm: 1_050 }],
+  ) catch _ {
+    panic("the sample envelope is well drawn")
+  }
+
+  holds: List<Hold> = [
+    Hold { name: "forward", max_weight: 200 },
+    Hold { name: "aft", max_weight: 400 },
+  ]
+  Aircraft { envelope, holds, weight: 1_000, arm: 1_000 }
+}
+
+pub fn item(name: Str, weight: Weight, position: Position, priority: Int = 0) -> Item {
+  Item { name, weight, priority, position }
+}
+
+pub fn loaded(items: [Item]) -> Sheet { Sheet.new(small_aircraft(), copy items) }

@@ -1,0 +1,34 @@
+import ./samples { item, loaded, nose, small_aircraft, tail, wing }
+
+test "a sheet adds up its load" {
+  sheet = loaded([item("bags", 100, nose), item("mail", 150, tail)])
+  expect sheet.weight() == 1_250 and sheet.moment() == 1_300_000
+  expect sheet.center_of_gravity() == 1_040.0
+  expect sheet.aircraft.holds.map(hold => sheet.weight_in(hold)) == [100, 150]
+  expect sheet.is_within_limits() and sheet.miss().is_zero()
+}
+
+test "a hold may be full, but not over" {
+  expect loaded([item("cargo", 400, wing)]).is_within_limits()
+  over = loaded([item("cargo", 401, wing)])
+  expect not over.is_within_limits() and over.miss() == Miss { kg: 1, mm: 0 }
+}
+
+test "a miss counts each limit that's broken" {
+  expect loaded([item("cargo", 250, tail)]).miss() == Miss { kg: 0, mm: 150 }
+  expect loaded([item("cargo", 250, nose)]).miss() == Miss { kg: 50, mm: 150 }
+
+  // 500 kg over the maximum, and 300 kg and 100 kg over in the holds.
+  expect loaded([item("a", 500, nose), item("b", 500, tail)]).miss() == Miss { kg: 900, mm: 0 }
+}
+
+test "a load that makes no sense is refused" {
+  expect loaded([item("a", 1, nose), item("a", 2, tail)]) fails :duplicate_item("a")
+  expect loaded([item("a", 1, Position { ..nose, hold: "bulk" })]) fails :unknown_hold("bulk")
+  expect loaded([item("a", 999_000, nose)]) succeeds
+  expect loaded([item("a", 999_001, nose)]) fails :too_heavy
+
+  var aircraft = small_aircraft()
+  aircraft.holds.push(Hold { name: "aft", max_weight: 1 })
+  expect Sheet.new(aircraft, []) fails :duplicate_hold("aft")
+}
