@@ -17,7 +17,33 @@ pub data Item { name: Text, weight: Weight, priority: Int, position: Position }
 
 pub type Sheet { pub readonly aircraft: Aircraft, pub readonly items: List<Item> }
 
-pub type BadLoad = duplicate_hold(Text) | duplicate_item(Text) | unknown_hold(Text) | too_heavy
+// A change to the load. It names its items, and a swap exchanges their positions.
+pub type Correction = move(Text, Position) | swap(Text, Text) | offload(Text)
+
+pub Correction is Shown {
+  fn text(self) -> Text {
+    match self {
+      :move(name, to) => "move {name} to position {to.name}"
+      :swap(first, second) => "swap {first} with {second}"
+      :offload(name) => "offload {name}"
+    }
+  }
+}
+
+// The names of the items that it handles.
+pub fn Correction.items(self) -> List<Text> {
+  match self {
+    :move(name, _) | :offload(name) => [name]
+    :swap(first, second) => [first, second]
+  }
+}
+
+pub type BadLoad =
+  | duplicate_hold(Text)
+  | duplicate_item(Text)
+  | unknown_hold(Text)
+  | unknown_item(Text)
+  | too_heavy
 
 BadLoad is Shown {
   fn text(self) -> Text {
@@ -25,6 +51,7 @@ BadLoad is Shown {
       :duplicate_hold(name) => "two holds are named {name}"
       :duplicate_item(name) => "two items are named {name}"
       :unknown_hold(name) => "there's no hold named {name}"
+      :unknown_item(name) => "there's no item named {name} aboard"
       :too_heavy => "the aircraft and its load weigh more than {max_kg} kg"
     }
   }
@@ -83,6 +110,56 @@ pub fn Sheet.is_within_limits(self) -> Bool {
 
   @aircraft.envelope.contains(@weight(), @moment())
     and @aircraft.holds.all(hold => @weight_in(hold) <= hold.max_weight)
+}
+
+pub fn Sheet.item(self, name: Str) -> Item? { @items.first_where(item => item.name == name) }
+
+// Fails if the correction names an item or a hold that isn't there.
+pub fn Sheet.check(self, correction: Correction) fails BadLoad {
+  for name in correction.items() {
+    if @item(name) is none { fail :unknown_item(name) }
+  }
+
+  if correction is :move(_, to) and not @aircraft.holds.any(hold => hold.name == to.hold) {
+    fail :unknown_hold(to.hold)
+  }
+}
+
+// Changes the sheet to show a correction as done. The correction has to pass `check`.
+internal fn Sheet.apply(edit self, correction: Correction) {
+  claim identical(@aircraft, old @aircraft)
+  claim @items == corrected(old @items, correction)
+
+  match correction {
+    :move(name, to) => @items = @items.map(item => placed(item, name, to))
+    :swap(first, second) => {
+      a = @item(first) else panic("a checked correction's items are aboard")
+      b = @item(second) else panic("a checked correction's items are aboard")
+      @items = @items.map(item => placed(placed(item, first, b.position), second, a.position))
+    }
+    :offload(name) => @items.retain(item => item.name != name)
+  }
+}
+
+// The item, in its new position if it's the one that's named.
+fn placed(item: Item, name: Str, position: Position) -> Item {
+  claim result
+    == Item { ..item, position: if item.name == name { position } else { item.position } }
+
+  if item.name == name { Item { ..item, position } } else { item }
+}
+
+// What's aboard once a correction is done.
+pub spec fn corrected(items: [Item], correction: Correction) -> [Item] {
+  match correction {
+    :move(name, to) => items.map(item => placed(item, name, to))
+    :swap(first, second) => {
+      a = items.first_where(item => item.name == first) else return items
+      b = items.first_where(item => item.name == second) else return items
+      items.map(item => placed(placed(item, first, b.position), second, a.position))
+    }
+    :offload(name) => items.filter(item => item.name != name)
+  }
 }
 
 // The weight and center of gravity are within the envelope, and no hold is over its limit.

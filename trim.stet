@@ -5,6 +5,7 @@ pub module
 
 import ./envelope
 import ./sheet
+import ./steps
 import ./units
 
 pub type Kg = units.Kg
@@ -24,3 +25,7 @@ pub type Item = sheet.Item
 pub type Sheet = sheet.Sheet
 pub type Miss = sheet.Miss
 pub type BadLoad = sheet.BadLoad
+
+pub type Correction = sheet.Correction
+pub type Load = steps.Load
+pub type Step = steps.Step
