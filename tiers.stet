@@ -1,0 +1,53 @@
+// Splits the search by priority, so that no candidate can break the priority rule.
+//
+// A plan that offloads anything of some priority has to offload all that it can of every lower one.
+// So there's a tier for each priority, in which the lower offloads are forced, those of that
+// priority are free choices, and the higher ones don't exist.
+
+import ./sheet { Sheet }
+import ./steps { Load, Step, loads_by_hold }
+
+// A step as the search sees it. Its items are positions in the sheet's list, and are the same
+// unless it's a swap. Only an offload has a priority.
+pub data Choice { step: Size, effect: List<Load>, item: Size, partner: Size, priority: Int? }
+
+// `holds` has the load in each hold once the forced steps are done.
+pub data Tier { forced: List<Size>, holds: List<Load>, choices: List<Choice> }
+
+pub fn choices_for(sheet: Sheet, steps: [Step]) -> List<Choice> {
+  var positions = Map<Text, Size>()
+  for at, item in sheet.items { positions[item.name] = at }
+
+  List.filled_by(steps.size, at => {
+    Step { correction, effect } = steps[at]
+    items = correction.items().map(name => positions.get(name) else panic("its items are aboard"))
+    priority: Int? = if correction is :offload(_) { sheet.items[items[0]].priority } else { none }
+    Choice { step: at, effect, item: items[0], partner: items[items.size - 1], priority }
+  })
+}
+
+// The priority of each tier, lowest first. If nothing can be offloaded, there's still one tier.
+pub fn priorities(choices: [Choice]) -> List<Int> {
+  var found = choices.filter_map(choice => choice.priority).sorted()
+  found.dedup()
+  if found.is_empty() { [0] } else { found }
+}
+
+pub fn Tier.new(sheet: Sheet, choices: [Choice], priority: Int) -> Tier {
+  var forced = List<Size>(), holds = loads_by_hold(sheet, sheet.items)
+  var is_gone = List.filled(sheet.items.size, false)
+  for choice in choices {
+    if choice.priority is some(lower) and lower < priority {
+      forced.push(choice.step)
+      is_gone[choice.item] = true
+      for hold, change in choice.effect { holds[hold] += change }
+    }
+  }
+
+  free = choices.filter(choice => {
+    is_in_tier = choice.priority is none or choice.priority == priority
+    is_in_tier and not is_gone[choice.item] and not is_gone[choice.partner]
+  })
+
+  Tier { forced, holds, choices: free }
+}
