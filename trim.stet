@@ -4,6 +4,7 @@
 pub module
 
 import ./envelope
+import ./plans
 import ./sheet
 import ./steps
 import ./units
@@ -29,3 +30,5 @@ pub type BadLoad = sheet.BadLoad
 pub type Correction = sheet.Correction
 pub type Load = steps.Load
 pub type Step = steps.Step
+pub type Plan = plans.Plan
+pub type Finding = plans.Finding

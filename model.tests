@@ -1,0 +1,140 @@
+// A slow planner that's written from the spec's words and shares no code with the real one. It
+// tries every subset of the offers on a copy of the load.
+
+import random
+import ./envelope { Corner, Envelope }
+import ./sheet { Aircraft, Correction, Hold, Item, Position, Sheet }
+
+pub data Flight { sheet: Sheet, offers: List<Correction> }
+
+// Kilograms outside, millimeters outside, actions and kilograms offloaded. Lower is better.
+pub type Rank = (Int, Int, Int, Int)
+
+pub fn best_rank(flight: Flight) -> Rank {
+  var ranks = List<Rank>()
+  for subset in 0..1 << flight.offers.size {
+    var chosen = List<Correction>()
+    for at, offer in flight.offers {
+      if (subset >> at) % 2 == 1 { chosen.push(offer) }
+    }
+
+    if rank(flight, chosen) is some(found) { ranks.push(found) }
+  }
+
+  ranks.min() else panic("doing nothing is always allowed")
+}
+
+// Returns none if these corrections aren't allowed together.
+pub fn rank(flight: Flight, chosen: [Correction]) -> Rank? {
+  original = flight.sheet.items
+  var aboard = Map.of(original, item => (item.name, item))
+  var handled = List<Text>()
+  var gone = List<Item>()
+  for correction in chosen {
+    match correction {
+      :move(name, to) => {
+        handled.push(name)
+        aboard[name] = Item { ..try aboard.get(name), position: to }
+      }
+      :swap(first, second) => {
+        handled.push(first)
+        if second != first { handled.push(second) }
+        (a, b) = (copy try aboard.get(first), copy try aboard.get(second))
+        aboard[first] = Item { ..a, position: b.position }
+        aboard[second] = Item { ..b, position: a.position }
+      }
+      :offload(name) => {
+        handled.push(name)
+        gone.push(try aboard.swap_remove(name))
+      }
+    }
+  }
+
+  if Set.of(handled).size < handled.size { return none }
+  for name, item in aboard {
+    if flight.offers.has(:offload(name)) and gone.any(other => other.priority > item.priority) {
+      return none
+    }
+  }
+
+  (kg, mm) = outside(flight.sheet.aircraft, aboard.values())
+  (kg, mm, chosen.size, gone.sum(item => Int(item.weight)))
+}
+
+fn outside(aircraft: Aircraft, items: [Item]) -> (Int, Int) {
+  var weight: Int = aircraft.weight, moment = aircraft.weight * aircraft.arm, kg = 0
+  for item in items {
+    weight += item.weight
+    moment += item.weight * item.position.arm
+  }
+
+  for hold in aircraft.holds {
+    held = items.filter(item => item.position.hold == hold.name).sum(item => Int(item.weight))
+    if held > hold.max_weight { kg += held - hold.max_weight }
+  }
+
+  (forward, aft) = (aircraft.envelope.forward, aircraft.envelope.aft)
+  nearest = weight.clamp(aft[0].weight, aft[aft.size - 1].weight)
+  center = F64(moment) / F64(weight)
+  mm = max(0.0, max(limit(forward, nearest) - center, center - limit(aft, nearest)))
+
+  // On aircraft this small, a real miss is far more than this allowance for rounding.
+  (kg + (weight - nearest).abs(), (mm - 1e-9).ceil().to_int() else panic("it's small"))
+}
+
+fn limit(side: [Corner], weight: Int) -> F64 {
+  var i = 1
+  while side[i].weight < weight { i += 1 }
+  share = F64(weight - side[i - 1].weight) / F64(side[i].weight - side[i - 1].weight)
+  F64(side[i - 1].arm) + share * F64(side[i].arm - side[i - 1].arm)
+}
+
+// A small flight with a crooked envelope, tight holds and many ties. The datum may be anywhere.
+pub fn random_flight(seed: u64) -> Flight {
+  var rng = random.new(seed)
+  datum = rng.below(3) * 1_000
+  lightest = 950 + rng.below(200)
+  heaviest = 1_250 + rng.below(400)
+  forward = [lightest, 1_150 + rng.below(90), heaviest].map(weight => Corner {
+    weight,
+    arm: 930 + rng.below(70) - datum,
+  })
+
+  aft = [lightest, 1_160 + rng.below(90), heaviest].map(weight => Corner {
+    weight,
+    arm: 1_000 + rng.below(70) - datum,
+  })
+
+  holds = ["a", "b", "c"].map(name => Hold { name, max_weight: 100 + rng.below(40) * 10 })
+  positions = List.filled_by(5, at => Position {
+    name: "{at}",
+    hold: holds[at / 2].name,
+    arm: at * 500 - datum,
+  })
+
+  items = List.filled_by(2 + rng.below(6), at => Item {
+    name: "{at}",
+    weight: 10 + rng.below(12) * 10 + rng.below(2),
+    priority: rng.below(3) - 1,
+    position: positions[rng.below(5)],
+  })
+
+  var offers = List<Correction>()
+  for _ in 0..9 {
+    name = "{rng.below(items.size)}"
+    offers.push_unique(match rng.below(5) {
+      0 | 1 => :move(name, positions[rng.below(5)])
+      2 => :swap(name, "{rng.below(items.size)}")
+      else => :offload(name)
+    })
+  }
+
+  aircraft = Aircraft {
+    envelope: Envelope.new(forward, aft),
+    holds,
+    weight: 1_000,
+    arm: 1_000 - datum,
+  }
+
+  Flight { sheet: Sheet.new(aircraft, items), offers }
+}

@@ -1,0 +1,117 @@
+// Turns the search's answer into a plan. The search only proposes: its steps are replayed here on
+// the load sheet, in whole numbers, and that decides whether they restore the balance.
+
+import ./search
+import ./sheet { Correction, Item, Sheet, corrected, may_fly }
+import ./steps { Step }
+
+// The steps are in the order that they're to be done, and `after` is the load that they leave.
+pub data Plan { steps: List<Step>, after: Sheet }
+
+// - `found`: this plan restores the balance. It has no steps if nothing was wrong.
+// - `impossible`: no plan does, and this one comes closest.
+pub type Finding = found(Plan) | impossible(Plan)
+
+// The plan that was found, or else the closest one.
+pub fn Finding.plan(self) -> read Plan {
+  match self {
+    :found(plan) | :impossible(plan) => plan
+  }
+}
+
+pub fn find_plan(sheet: Sheet, offers: [Step]) -> Finding {
+  claim is_sound(result.plan(), sheet, offers)
+  claim (result is :found(_)) == may_fly(sheet.aircraft, result.plan().after.items)
+
+  best = search.best_steps(sheet, offers)
+  steps = in_working_order(sheet, offers, best.picks)
+  plan = Plan { steps, after: rehearse(sheet, steps, offers) }
+  if plan.after.miss() != best.score.miss { panic("the search and the load sheet disagree") }
+  if plan.after.is_within_limits() { :found(plan) } else { :impossible(plan) }
+}
+
+// Offloads come first, from the lowest priority up, so the priority rule holds wherever the ramp
+// stops, and the moves have all the room that they'll get. Ties keep the order of the offers.
+fn in_working_order(sheet: Sheet, offers: [Step], picks: [Size]) -> List<Step> {
+  claim result.size == picks.size
+  claim every step in result {
+    any offer in offers { offer.correction == step.correction }
+  }
+
+  ordered = picks.sorted_by(pick => {
+    if offers[pick].correction is :offload(name) and sheet.item(name) is some(item) {
+      (0, item.priority, pick)
+    } else {
+      (1, 0, pick)
+    }
+  })
+
+  ordered.map(pick => offers[pick])
+}
+
+// Returns the load that the steps leave, and tests the priority rule at each of them.
+fn rehearse(sheet: Sheet, steps: [Step], offers: [Step]) -> Sheet {
+  claim identical(result.aircraft, sheet.aircraft)
+  claim result.items == replayed(sheet.items, steps)
+  claim keeps_priority(sheet.items, steps, offers)
+
+  offered = Set.of(offers.map(offer => offer.correction))
+  var rehearsal = copy sheet
+  for at, step in steps {
+    invariant identical(rehearsal.aircraft, sheet.aircraft)
+    invariant rehearsal.items == replayed(sheet.items, steps[..at])
+    invariant every i in 0..at {
+      not jumps_queue(replayed(sheet.items, steps[..i]), steps[i].correction, offers)
+    }
+
+    if is_out_of_turn(rehearsal.items, step.correction, offered) {
+      panic("the search broke the priority rule")
+    }
+
+    rehearsal.apply(step.correction)
+  }
+
+  rehearsal
+}
+
+fn is_out_of_turn(aboard: [Item], correction: Correction, offered: Set<Correction>) -> Bool {
+  :offload(name) = correction else return false
+  aboard.any(
+    leaving => leaving.name == name
+      and aboard.any(
+        staying => staying.priority < leaving.priority and offered.has(:offload(staying.name))
+      )
+  )
+}
+
+// The plan's steps were all on offer, keep the priority rule, and leave the load that it says.
+pub spec fn is_sound(plan: Plan, sheet: Sheet, offers: [Step]) -> Bool {
+  (every step in plan.steps {
+    any offer in offers { offer.correction == step.correction }
+  })
+    and keeps_priority(sheet.items, plan.steps, offers)
+    and identical(plan.after.aircraft, sheet.aircraft)
+    and plan.after.items == replayed(sheet.items, plan.steps)
+}
+
+// What's aboard once these steps are done.
+pub spec fn replayed(items: [Item], steps: [Step]) -> [Item] {
+  if steps.size == 0 { return items }
+  corrected(replayed(items, steps[..steps.size - 1]), steps[steps.size - 1].correction)
+}
+
+pub spec fn keeps_priority(items: [Item], steps: [Step], offers: [Step]) -> Bool {
+  every i in 0..steps.size {
+    not jumps_queue(replayed(items, steps[..i]), steps[i].correction, offers)
+  }
+}
+
+// Whether this offloads an item while one of lower priority, whose offload is on offer, is aboard.
+pub spec fn jumps_queue(aboard: [Item], correction: Correction, offers: [Step]) -> Bool {
+  correction is :offload(name) and any leaving in aboard {
+    leaving.name == name and any staying in aboard {
+      staying.priority < leaving.priority
+        and any offer in offers { offer.correction == :offload(staying.name) }
+    }
+  }
+}

@@ -1,0 +1,67 @@
+import ./model { best_rank, random_flight, rank }
+import ./samples { item, loaded, nose, tail, wing }
+import ./sheet { Miss }
+import ./steps { step_for }
+
+fn steps_for(sheet: Sheet, offers: [Correction]) -> List<Step> {
+  offers.map(offer => step_for(sheet, offer))
+}
+
+fn plan_for(sheet: Sheet, offers: [Correction]) -> Finding {
+  find_plan(sheet, steps_for(sheet, offers))
+}
+
+fn Plan.corrections(self) -> List<Correction> { @steps.map(step => step.correction) }
+
+test "offloads come first, from the lowest priority up" {
+  sheet =
+    loaded([item("bags", 150, tail), item("express", 300, tail, 9), item("mail", 10, tail, -4)])
+  finding = plan_for(sheet, [:move("bags", wing), :offload("express"), :offload("mail")])
+  expect finding is :found(_)
+  expect finding.plan().corrections()
+    == [:offload("mail"), :offload("express"), :move("bags", wing)]
+  expect finding.plan().after.items == [item("bags", 150, wing)]
+}
+
+test "if nothing restores the balance, the closest plan is reported" {
+  sheet = loaded([item("bags", 50, tail), item("cargo", 200, tail), item("mail", 10, nose)])
+  finding = plan_for(sheet, [:offload("mail"), :move("bags", wing), :move("bags", nose)])
+  expect finding is :impossible(_)
+  expect finding.plan().corrections() == [:move("bags", nose)]
+  expect finding.plan().after.miss() == Miss { kg: 0, mm: 62 }
+}
+
+test "with nothing on offer, the closest plan is to do nothing" {
+  finding = plan_for(loaded([item("cargo", 200, tail)]), [])
+  expect finding is :impossible(plan) and plan.steps.is_empty()
+}
+
+test "lower priority comes off first even if that doesn't help" {
+  sheet = loaded([item("mail", 10, nose, 1), item("express", 200, tail, 2)])
+  finding = plan_for(sheet, [:offload("express"), :offload("mail")])
+  expect finding.plan().corrections() == [:offload("mail"), :offload("express")]
+}
+
+test "an offload is out of turn only if a lower one is on offer" {
+  aboard = [item("mail", 10, nose, 1), item("post", 10, nose, 2), item("express", 200, tail, 2)]
+  expect is_out_of_turn(aboard, :offload("express"), Set.of([Correction.offload("mail")]))
+  expect not is_out_of_turn(aboard, :offload("express"), Set.of([Correction.offload("post")]))
+}
+
+fn expect_agreement(seed: u64) -> Finding {
+  flight = random_flight(seed)
+  finding = plan_for(flight.sheet, flight.offers)
+  best = best_rank(flight)
+  expect rank(flight, finding.plan().corrections()) == best
+  expect (finding is :found(_)) == (best.0 == 0 and best.1 == 0)
+  finding
+}
+
+test "no subset of the offers beats the plan" (seed: u64) { _ = expect_agreement(seed) }
+
+test "nor on a fixed run of flights, which has long plans and hopeless loads" {
+  set_time_limit(120s)
+  findings = List.filled_by(1_000, seed => expect_agreement(u64(seed)))
+  expect findings.count(finding => finding is :impossible(_)) >= 100
+  expect findings.count(finding => finding is :found(plan) and plan.steps.size >= 3) >= 20
+}
