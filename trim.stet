@@ -4,9 +4,9 @@
 pub module
 
 import ./envelope
-import ./plans
-import ./sheet
-import ./steps
+import ./plans { find_plan, is_sound, replayed }
+import ./sheet { may_fly }
+import ./steps { step_for }
 import ./units
 
 pub type Kg = units.Kg
@@ -32,3 +32,151 @@ pub type Load = steps.Load
 pub type Step = steps.Step
 pub type Plan = plans.Plan
 pub type Finding = plans.Finding
+
+// What the ramp said. `refused` means that nothing was touched, and has the reason.
+pub type Reply = confirmed | refused(Text) | no_answer
+
+// Sends an instruction to the ramp, and waits for the reply, with a time limit of its own.
+pub type Handler = later fn(Step) -> Reply
+
+type Action { step: Step, send: Handler }
+
+// It's unique, since a copy would send the same instructions again.
+pub unique type Planner { pub readonly sheet: Sheet, actions: List<Action> }
+
+pub data AlreadyOffered { correction: Correction }
+
+AlreadyOffered is Shown {
+  fn text(self) -> Text { "this is already on offer: {@correction}" }
+}
+
+// A plan that stopped. The ramp confirmed this many of its steps, and was sent one more.
+pub data Progress { plan: Plan, confirmed: Size } where confirmed < plan.steps.size
+
+pub fn Progress.stopped_at(self) -> read Step { @plan.steps[@confirmed] }
+
+// - `restored`: the ramp confirmed every step, and the load is within its limits.
+// - `impossible`: there's no plan, so nothing was sent. This is the closest.
+// - `refused`, `unanswered`: the ramp didn't confirm a step, and the later ones weren't sent.
+pub type Outcome =
+  | restored(Plan)
+  | impossible(Plan)
+  | refused(Progress, Text)
+  | unanswered(Progress)
+
+pub fn Planner.new(take sheet: Sheet) -> Planner { Planner { sheet, actions: [] } }
+
+// Adds a correction that the planner may choose. Its handler is only called if it's chosen.
+pub fn Planner.offer(edit self, take correction: Correction, take send: Handler)
+    fails BadLoad | AlreadyOffered {
+  claim identical(@sheet, old @sheet)
+
+  step = step_for(@sheet, correction)
+  if @actions.any(action => action.step.correction == correction) {
+    fail AlreadyOffered { correction }
+  }
+
+  @actions.push(Action { step, send })
+}
+
+// The corrections on offer, with their effects on the load as it is now.
+pub fn Planner.offers(self) -> List<Step> { @actions.map(action => action.step) }
+
+// Shows what `run` would do, and sends nothing.
+pub fn Planner.plan(self) -> Finding { find_plan(@sheet, @offers()) }
+
+// Finds the plan and sends its steps in order, each once the one before has been confirmed.
+pub fn Planner.run(edit self) -> Outcome uses tasks {
+  spec start = old @sheet
+
+  claim if result is :restored(_) { may_fly(@sheet.aircraft, @sheet.items) }
+  claim if result is :impossible(_) { instruct never called and identical(@sheet, start) }
+  claim is_sound(result.plan(), start, (old self).offers())
+  claim identical(@sheet.aircraft, start.aircraft)
+  claim @sheet.items == replayed(start.items, result.plan().steps[..result.confirmed()])
+
+  match @plan() {
+    :found(plan) => @follow(plan)
+    :impossible(closest) => :impossible(closest)
+  }
+}
+
+fn Planner.follow(edit self, plan: Plan) -> Outcome {
+  spec start = old @sheet
+
+  // The ramp hears the plan's steps, in order, and nothing after one that it didn't confirm.
+  claim before instruct(_, step) {
+    instruct.calls.size < plan.steps.size
+      and step.correction == plan.steps[instruct.calls.size].correction
+  }
+
+  claim before instruct(_, _) {
+    every instruct(_, _) returned reply { reply is :confirmed }
+  }
+
+  // The outcome and the sheet say what happened.
+  claim result is not :impossible(_) and identical(result.plan(), plan)
+  claim (result is :restored(_)) == every instruct(_, _) returned reply { reply is :confirmed }
+  claim instruct.calls.size == result.confirmed() + if result is :restored(_) { 0 } else { 1 }
+  claim identical(@sheet.aircraft, start.aircraft)
+  claim @sheet.items == replayed(start.items, plan.steps[..result.confirmed()])
+
+  for at, step in plan.steps {
+    invariant identical(@sheet.aircraft, start.aircraft)
+    invariant @sheet.items == replayed(start.items, plan.steps[..at])
+    invariant instruct.calls.size == at
+    invariant every instruct(_, _) returned reply { reply is :confirmed }
+
+    match instruct(@actions, step) {
+      :confirmed => @sheet.apply(step.correction)
+      :refused(reason) => {
+        withdraw(edit @actions, plan.steps[..at + 1], @sheet)
+        return :refused(Progress { plan, confirmed: at }, reason)
+      }
+      :no_answer => {
+        withdraw(edit @actions, plan.steps[..at], @sheet)
+        return :unanswered(Progress { plan, confirmed: at })
+      }
+    }
+  }
+
+  withdraw(edit @actions, plan.steps, @sheet)
+  :restored(plan)
+}
+
+// Handlers are only ever called here, so that the claims about this function cover them all.
+fn instruct(actions: [Action], step: Step) -> Reply {
+  action = actions.first_where(action => action.step.correction == step.correction)
+    else panic("a plan's steps are on offer")
+  action.send(step)
+}
+
+// Takes these steps off offer, along with any for an item that has left. The rest get their effects
+// on the load as it is now, since their items may have moved.
+fn withdraw(edit actions: List<Action>, steps: [Step], sheet: Sheet) {
+  withdrawn = Set.of(steps.map(step => step.correction))
+  actions.retain(action => {
+    correction = action.step.correction
+    not withdrawn.has(correction) and correction.items().all(name => sheet.item(name) is not none)
+  })
+
+  for edit action in actions {
+    action.step = step_for(sheet, action.step.correction) catch _ { panic("its items are aboard") }
+  }
+}
+
+spec fn Outcome.plan(self) -> Plan {
+  match self {
+    :restored(plan) | :impossible(plan) => plan
+    :refused(progress, _) | :unanswered(progress) => progress.plan
+  }
+}
+
+// How many of the plan's steps the outcome says were confirmed.
+spec fn Outcome.confirmed(self) -> Int {
+  match self {
+    :restored(plan) => plan.steps.size
+    :impossible(_) => 0
+    :refused(progress, _) | :unanswered(progress) => progress.confirmed
+  }
+}
