@@ -61,7 +61,7 @@ pub fn rank(flight: Flight, chosen: [Correction]) -> Rank? {
   (kg, mm, chosen.size, gone.sum(item => Int(item.weight)))
 }
 
-fn outside(aircraft: Aircraft, items: [Item]) -> (Int, Int) {
+pub fn outside(aircraft: Aircraft, items: [Item]) -> (Int, Int) {
   var weight: Int = aircraft.weight, moment = aircraft.weight * aircraft.arm, kg = 0
   for item in items {
     weight += item.weight

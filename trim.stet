@@ -5,7 +5,7 @@ pub module
 
 import ./envelope
 import ./plans { find_plan, is_sound, replayed }
-import ./sheet { may_fly }
+import ./sheet { corrected, may_fly }
 import ./steps { step_for }
 import ./units
 
@@ -42,7 +42,19 @@ pub type Handler = later fn(Step) -> Reply
 type Action { step: Step, send: Handler }
 
 // It's unique, since a copy would send the same instructions again.
-pub unique type Planner { pub readonly sheet: Sheet, actions: List<Action> }
+pub unique type Planner {
+  pub readonly sheet: Sheet,
+  actions: List<Action>,
+  // An instruction that got no answer. The sheet doesn't show it, but the ramp may have done it.
+  pub readonly in_doubt: Correction? = none,
+}
+
+// Nobody knows what's aboard until this is settled, so a plan could do harm, or repeat it.
+pub data Unsettled { correction: Correction }
+
+Unsettled is Shown {
+  fn text(self) -> Text { "the ramp hasn't said whether this was done: {@correction}" }
+}
 
 pub data AlreadyOffered { correction: Correction }
 
@@ -83,21 +95,46 @@ pub fn Planner.offer(edit self, take correction: Correction, take send: Handler)
 pub fn Planner.offers(self) -> List<Step> { @actions.map(action => action.step) }
 
 // Shows what `run` would do, and sends nothing.
-pub fn Planner.plan(self) -> Finding { find_plan(@sheet, @offers()) }
+pub fn Planner.plan(self) -> Finding fails Unsettled {
+  if @in_doubt is some(correction) { fail Unsettled { correction } }
+  find_plan(@sheet, @offers())
+}
 
 // Finds the plan and sends its steps in order, each once the one before has been confirmed.
-pub fn Planner.run(edit self) -> Outcome uses tasks {
+pub fn Planner.run(edit self) -> Outcome fails Unsettled uses tasks {
   spec start = old @sheet
 
-  claim if result is :restored(_) { may_fly(@sheet.aircraft, @sheet.items) }
-  claim if result is :impossible(_) { instruct never called and identical(@sheet, start) }
-  claim is_sound(result.plan(), start, (old self).offers())
+  claim fails == (old @in_doubt is not none)
+  claim if fails or result is :impossible(_) { instruct never called and identical(@sheet, start) }
   claim identical(@sheet.aircraft, start.aircraft)
-  claim @sheet.items == replayed(start.items, result.plan().steps[..result.confirmed()])
+  claim if succeeds and result is :restored(_) { may_fly(@sheet.aircraft, @sheet.items) }
+  claim if succeeds { is_sound(result.plan(), start, (old self).offers()) }
+  claim if succeeds {
+    @sheet.items == replayed(start.items, result.plan().steps[..result.confirmed()])
+  }
+
+  claim if succeeds { (@in_doubt is not none) == (result is :unanswered(_)) }
 
   match @plan() {
     :found(plan) => @follow(plan)
     :impossible(closest) => :impossible(closest)
+  }
+}
+
+// Records what became of the instruction that got no answer. If it wasn't done, and the ramp knows
+// not to do it now, it stays on offer.
+pub fn Planner.settle(edit self, was_done: Bool) {
+  require @in_doubt is not none
+
+  claim @in_doubt is none
+  claim if old @in_doubt is some(correction) {
+    @sheet.items
+      == if was_done { corrected(old @sheet.items, correction) } else { old @sheet.items }
+  }
+
+  if @in_doubt.take() is some(correction) and was_done {
+    @sheet.apply(correction)
+    withdraw(edit @actions, [correction], @sheet)
   }
 }
 
@@ -120,7 +157,14 @@ fn Planner.follow(edit self, plan: Plan) -> Outcome {
   claim instruct.calls.size == result.confirmed() + if result is :restored(_) { 0 } else { 1 }
   claim identical(@sheet.aircraft, start.aircraft)
   claim @sheet.items == replayed(start.items, plan.steps[..result.confirmed()])
+  claim @in_doubt
+    == if result is :unanswered(progress) {
+      some(progress.stopped_at().correction)
+    } else {
+      old @in_doubt
+    }
 
+  corrections = plan.steps.map(step => step.correction)
   for at, step in plan.steps {
     invariant identical(@sheet.aircraft, start.aircraft)
     invariant @sheet.items == replayed(start.items, plan.steps[..at])
@@ -130,17 +174,18 @@ fn Planner.follow(edit self, plan: Plan) -> Outcome {
     match instruct(@actions, step) {
       :confirmed => @sheet.apply(step.correction)
       :refused(reason) => {
-        withdraw(edit @actions, plan.steps[..at + 1], @sheet)
+        withdraw(edit @actions, corrections[..at + 1], @sheet)
         return :refused(Progress { plan, confirmed: at }, reason)
       }
       :no_answer => {
-        withdraw(edit @actions, plan.steps[..at], @sheet)
+        withdraw(edit @actions, corrections[..at], @sheet)
+        @in_doubt = step.correction
         return :unanswered(Progress { plan, confirmed: at })
       }
     }
   }
 
-  withdraw(edit @actions, plan.steps, @sheet)
+  withdraw(edit @actions, corrections, @sheet)
   :restored(plan)
 }
 
@@ -151,13 +196,12 @@ fn instruct(actions: [Action], step: Step) -> Reply {
   action.send(step)
 }
 
-// Takes these steps off offer, along with any for an item that has left. The rest get their effects
-// on the load as it is now, since their items may have moved.
-fn withdraw(edit actions: List<Action>, steps: [Step], sheet: Sheet) {
-  withdrawn = Set.of(steps.map(step => step.correction))
+// Takes these corrections off offer, along with any for an item that has left. The rest get their
+// effects on the load as it is now, since their items may have moved.
+fn withdraw(edit actions: List<Action>, corrections: [Correction], sheet: Sheet) {
   actions.retain(action => {
     correction = action.step.correction
-    not withdrawn.has(correction) and correction.items().all(name => sheet.item(name) is not none)
+    not corrections.has(correction) and correction.items().all(name => sheet.item(name) is not none)
   })
 
   for edit action in actions {

@@ -1,5 +1,6 @@
 import runs
 import sim
+import ./model { outside, random_flight }
 import ./samples { item, loaded, nose, tail, wing }
 
 // A test's ramp confirms an instruction a minute later, unless the test says otherwise.
@@ -113,4 +114,82 @@ test "a bad offer is refused" {
     expect planner.offer(:offload("post"), radio) fails BadLoad.unknown_item("post")
     expect planner.offers().size == 5
   })
+}
+
+test "after silence, nothing more is sent until it's settled" {
+  runs.keeping(() => {
+    var planner = tail_heavy()
+    Ramp.send.answer_next(each(:timed_out, :malformed))
+    expect planner.run() is :unanswered(progress) and progress.confirmed == 0
+    expect planner.sheet.items.size == 3 and planner.in_doubt == :offload("mail")
+    expect planner.run() fails Unsettled { correction: :offload("mail") }
+    expect heard() == ["offload mail"]
+
+    was_done = each(true, false)
+    planner.settle(was_done)
+    expect planner.run() is :restored(_)
+    expect heard()[1..] == if was_done { full_plan[1..] } else { full_plan[..] }
+  })
+}
+
+type Answer = does_it | refuses | does_it_silently | misses_it
+
+// The loaders keep their own account of what's aboard, and of what they've refused.
+test "whatever the ramp does, the sheet matches the aircraft" (seed: u64, answers: List<Answer>) {
+  runs.keeping(() => {
+    flight = random_flight(seed)
+    var planner = planner_for(flight.sheet, flight.offers)
+    var aboard = copy flight.sheet.items, possible = copy flight.offers, left = copy answers
+    loop {
+      :found(plan) = planner.plan() else break
+      var unanswered_was_done = false
+      for step in plan.steps {
+        answer = left.pop() else :does_it
+        Ramp.send.answer_next(match answer {
+          :does_it => :done
+          :refuses => :cannot("no")
+          :does_it_silently | :misses_it => :timed_out
+        })
+
+        if answer is not :misses_it { possible.retain(offer => offer != step.correction) }
+        if answer is :does_it | :does_it_silently {
+          staying = done_by_hand(aboard, step.correction)
+          for gone in aboard.filter(item => not staying.any(other => other.name == item.name)) {
+            expect staying.all(
+              item => item.priority >= gone.priority or not possible.has(:offload(item.name))
+            )
+          }
+
+          aboard = staying
+        }
+
+        unanswered_was_done = answer is :does_it_silently
+        if answer is not :does_it { break }
+      }
+
+      outcome = planner.run()
+      if outcome is :unanswered(_) { planner.settle(unanswered_was_done) }
+      expect planner.sheet.items == aboard
+      if outcome is :restored(_) {
+        expect outside(flight.sheet.aircraft, aboard) == (0, 0)
+        break
+      }
+    }
+  })
+}
+
+fn done_by_hand(before: [Item], correction: Correction) -> List<Item> {
+  var items = copy before
+  at = correction.items()
+    .map(name => before.find_where(item => item.name == name) else panic("gone"))
+  match correction {
+    :move(_, to) => items[at[0]].position = to
+    :swap(_, _) => {
+      items[at[0]].position = before[at[1]].position
+      items[at[1]].position = before[at[0]].position
+    }
+    :offload(_) => _ = items.remove(at[0])
+  }
+
+  items
 }
