@@ -1,9 +1,10 @@
 // Searches for the best set of steps: every set of one, then every set of two, and so on, until
-// some set restores the balance.
+// some set restores the balance. It skips the sets that can't beat the best so far.
 
+import ./bounds { Reach }
 import ./ranking { Best, Score }
 import ./sheet { Miss, Sheet }
-import ./steps { Load, Step }
+import ./steps { Load, Step, whole }
 import ./tiers { Choice, Tier, choices_for, priorities }
 import ./units { KgMm, Weight }
 
@@ -12,14 +13,15 @@ import ./units { KgMm, Weight }
 pub fn best_steps(sheet: Sheet, steps: [Step]) -> Best {
   choices = choices_for(sheet, steps)
   tiers = priorities(choices).map(priority => Tier.new(sheet, choices, priority))
-  var search = Search.new(sheet)
+  var search = Search.new(sheet), reaches = tiers.map(Reach.new)
   for size in 1..=min(steps.size, sheet.items.size) {
     if search.best.score.miss.is_zero() { break }
-    for tier in tiers {
-      if tier.forced.size <= size {
-        search.start(tier)
-        search.explore(tier, 0, size - tier.forced.size)
-      }
+    for at, tier in tiers {
+      count = size - tier.forced.size
+      if not 0 <= count <= tier.choices.size { continue }
+      if reaches[at].depth() < count { reaches[at].deepen(tier) }
+      search.start(tier)
+      search.explore(tier, reaches[at], 0, count)
     }
   }
 
@@ -55,7 +57,7 @@ fn Search.start(edit self, tier: Tier) {
 }
 
 // Considers each way to add exactly `count` of the tier's choices, from position `first` on.
-fn Search.explore(edit self, tier: Tier, first: Size, count: Size) {
+fn Search.explore(edit self, tier: Tier, reach: Reach, first: Size, count: Size) {
   claim terminates
   decreases count
 
@@ -65,13 +67,23 @@ fn Search.explore(edit self, tier: Tier, first: Size, count: Size) {
     return
   }
 
-  for at in first..tier.choices.size {
+  total = @total()
+  for at in first..=tier.choices.size - count {
     choice = tier.choices[at]
     if not @can_add(choice) { continue }
+
+    // The bound covers the choices after this one too.
+    bound = Score {
+      miss: reach.least_miss(@sheet.aircraft, tier, @holds, total, at, count),
+      actions: @picks.size + count,
+      offloaded_kg: @start_weight - whole(total.weight),
+    }
+
+    if bound >= @best.score { return }
     @add(choice)
 
     // allow(deep-input): it goes one level deep for each step of a plan.
-    @explore(tier, at + 1, count - 1)
+    @explore(tier, reach, at + 1, count - 1)
     @take_back(choice)
   }
 }
@@ -95,11 +107,16 @@ fn Search.take_back(edit self, choice: Choice) {
   for hold, change in choice.effect { @holds[hold] -= change }
 }
 
+fn Search.total(self) -> Load {
+  var total = @outside_holds
+  for load in @holds { total += load }
+  total
+}
+
 fn Search.score(self) -> Score {
-  aircraft = @sheet.aircraft
-  var total = @outside_holds, overload = 0
+  (aircraft, total) = (@sheet.aircraft, @total())
+  var overload = 0
   for hold, load in @holds {
-    total += load
     overload += max(0, whole(load.weight) - aircraft.holds[hold].max_weight)
   }
 
@@ -112,5 +129,3 @@ fn Search.score(self) -> Score {
 
   Score { miss, actions: @picks.size, offloaded_kg: @start_weight - weight }
 }
-
-fn whole(number: F64) -> Int { number.to_int() else panic("weights and moments are small") }

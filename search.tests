@@ -43,3 +43,10 @@ test "an item isn't handled twice" {
   sheet = loaded([item("a", 50, tail), item("b", 150, tail)])
   expect best_of(sheet, [:move("a", nose), :offload("a")]) == ["move a to position 1"]
 }
+
+test "a long plan is found among 2^60 sets" {
+  // The tail has 168 kg and may keep 58, which takes all 55 of the bags that weigh 2 kg.
+  bags = List.filled_by(60, at => item("{at}", if at % 12 == 0 { 1 } else { 2 }, tail))
+  sheet = loaded(bags + [item("cargo", 53, tail)])
+  expect best_of(sheet, bags.map(bag => Correction.move(bag.name, wing))).size == 55
+}

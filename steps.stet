@@ -8,6 +8,10 @@ pub data Load { weight: F64 = 0.0, moment: F64 = 0.0 }
 
 pub Load is vector
 
+internal fn whole(number: F64) -> Int {
+  number.to_int() else panic("weights and moments are small")
+}
+
 // A correction, with its effect on each of the aircraft's holds, in their order. The effects of
 // steps add up as long as no two of them handle the same item.
 pub data Step { correction: Correction, effect: List<Load> }

@@ -11,8 +11,27 @@ import ./steps { Load, Step, loads_by_hold }
 // unless it's a swap. Only an offload has a priority.
 pub data Choice { step: Size, effect: List<Load>, item: Size, partner: Size, priority: Int? }
 
-// `holds` has the load in each hold once the forced steps are done.
-pub data Tier { forced: List<Size>, holds: List<Load>, choices: List<Choice> }
+pub fn Choice.total(self) -> Load {
+  var total = Load {}
+  for change in @effect { total += change }
+  total
+}
+
+// Positive if the choice moves the center of gravity aft from this arm.
+pub fn Choice.moment_about(self, arm: F64) -> F64 {
+  total = @total()
+  total.moment - arm * total.weight
+}
+
+pub data Tier {
+  forced: List<Size>,
+  // The load in each hold once the forced steps are done.
+  holds: List<Load>,
+  // An item's choices are together, and the items that can shift the balance most come first.
+  choices: List<Choice>,
+  // A whole arm near the center of gravity, about which a moment says how the balance shifts.
+  pivot: F64,
+}
 
 pub fn choices_for(sheet: Sheet, steps: [Step]) -> List<Choice> {
   var positions = Map<Text, Size>()
@@ -44,10 +63,17 @@ pub fn Tier.new(sheet: Sheet, choices: [Choice], priority: Int) -> Tier {
     }
   }
 
-  free = choices.filter(choice => {
+  var free = choices.filter(choice => {
     is_in_tier = choice.priority is none or choice.priority == priority
     is_in_tier and not is_gone[choice.item] and not is_gone[choice.partner]
   })
 
-  Tier { forced, holds, choices: free }
+  pivot = sheet.center_of_gravity().round()
+  var leverage = List.filled(sheet.items.size, 0.0)
+  for choice in free {
+    leverage[choice.item] = max(leverage[choice.item], choice.moment_about(pivot).abs())
+  }
+
+  free.sort_by(choice => (-leverage[choice.item], choice.item))
+  Tier { forced, holds, choices: free, pivot }
 }
