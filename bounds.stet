@@ -25,11 +25,11 @@ pub fn Reach.new(tier: Tier) -> Reach {
   Reach { gauge_count, falls: [List.filled((tier.choices.size + 1) * gauge_count, 0.0)] }
 }
 
-// The largest count that `least_miss` can be asked about.
-pub fn Reach.depth(self) -> Int { @falls.size - 1 }
+pub fn Reach.row_size(self) -> Size { @falls[0].size }
 
+// Lets `least_miss` be asked about one more choice than before.
 pub fn Reach.deepen(edit self, tier: Tier) {
-  (width, fewer) = (@gauge_count, @falls[@depth()])
+  (width, fewer) = (@gauge_count, @falls[@falls.size - 1])
   var row = List.filled(fewer.size, 0.0), next_item = tier.choices.size
   for at, choice in reverse tier.choices {
     if tier.choices.get(at + 1) is some(next) and next.item != choice.item { next_item = at + 1 }

@@ -1,33 +1,40 @@
 // Turns the search's answer into a plan. The search only proposes: its steps are replayed here on
 // the load sheet, in whole numbers, and that decides whether they restore the balance.
 
-import ./search
+import ./search { Proposal, propose }
 import ./sheet { Correction, Item, Sheet, corrected, may_fly }
 import ./steps { Step }
 
 // The steps are in the order that they're to be done, and `after` is the load that they leave.
-pub data Plan { steps: List<Step>, after: Sheet }
+pub data Plan {
+  steps: List<Step>,
+  after: Sheet,
+  // False if the search ran out of effort before it could rule out a shorter or a closer plan.
+  is_shortest: Bool,
+}
 
 // - `found`: this plan restores the balance. It has no steps if nothing was wrong.
 // - `impossible`: no plan does, and this one comes closest.
-pub type Finding = found(Plan) | impossible(Plan)
+// - `gave_up`: the search ran out of effort. This came closest, but there may be a plan.
+pub type Finding = found(Plan) | impossible(Plan) | gave_up(Plan)
 
 // The plan that was found, or else the closest one.
 pub fn Finding.plan(self) -> read Plan {
   match self {
-    :found(plan) | :impossible(plan) => plan
+    :found(plan) | :impossible(plan) | :gave_up(plan) => plan
   }
 }
 
-pub fn find_plan(sheet: Sheet, offers: [Step]) -> Finding {
+pub fn find_plan(sheet: Sheet, offers: [Step], effort: Size) -> Finding {
   claim is_sound(result.plan(), sheet, offers)
   claim (result is :found(_)) == may_fly(sheet.aircraft, result.plan().after.items)
 
-  best = search.best_steps(sheet, offers)
+  Proposal { best, is_settled } = propose(sheet, offers, effort)
   steps = in_working_order(sheet, offers, best.picks)
-  plan = Plan { steps, after: rehearse(sheet, steps, offers) }
+  plan = Plan { steps, after: rehearse(sheet, steps, offers), is_shortest: is_settled }
   if plan.after.miss() != best.score.miss { panic("the search and the load sheet disagree") }
-  if plan.after.is_within_limits() { :found(plan) } else { :impossible(plan) }
+  if plan.after.is_within_limits() { return :found(plan) }
+  if is_settled { :impossible(plan) } else { :gave_up(plan) }
 }
 
 // Offloads come first, from the lowest priority up, so the priority rule holds wherever the ramp

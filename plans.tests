@@ -1,4 +1,4 @@
-import ./model { best_rank, random_flight, rank }
+import ./model { Rank, best_rank, random_flight, rank }
 import ./samples { item, loaded, nose, tail, wing }
 import ./sheet { Miss }
 import ./steps { step_for }
@@ -7,8 +7,8 @@ fn steps_for(sheet: Sheet, offers: [Correction]) -> List<Step> {
   offers.map(offer => step_for(sheet, offer))
 }
 
-fn plan_for(sheet: Sheet, offers: [Correction]) -> Finding {
-  find_plan(sheet, steps_for(sheet, offers))
+fn plan_for(sheet: Sheet, offers: [Correction], effort: Size = 1_000_000) -> Finding {
+  find_plan(sheet, steps_for(sheet, offers), effort)
 }
 
 fn Plan.corrections(self) -> List<Correction> { @steps.map(step => step.correction) }
@@ -54,6 +54,7 @@ fn expect_agreement(seed: u64) -> Finding {
   best = best_rank(flight)
   expect rank(flight, finding.plan().corrections()) == best
   expect (finding is :found(_)) == (best.0 == 0 and best.1 == 0)
+  expect finding.plan().is_shortest
   finding
 }
 
@@ -64,4 +65,30 @@ test "nor on a fixed run of flights, which has long plans and hopeless loads" {
   findings = List.filled_by(1_000, seed => expect_agreement(u64(seed)))
   expect findings.count(finding => finding is :impossible(_)) >= 100
   expect findings.count(finding => finding is :found(plan) and plan.steps.size >= 3) >= 20
+}
+
+test "a search that's cut short still finds a plan, and says that it may not be the shortest" {
+  bags = List.filled_by(30, at => item("{at}", 5, tail))
+  finding = plan_for(loaded(bags), bags.map(bag => Correction.move(bag.name, wing)), effort: 700)
+  expect finding is :found(plan) and plan.steps.size == 19 and not plan.is_shortest
+}
+
+test "with any effort, the plan is allowed, and claims no more than is so" (seed: u64) {
+  flight = random_flight(seed)
+  best = best_rank(flight)
+  var previous: Rank? = none
+  for effort in 0..400 by 7 {
+    finding = plan_for(flight.sheet, flight.offers, effort)
+    got = rank(flight, finding.plan().corrections()) else panic("the plan breaks a rule")
+    expect (finding is :found(_)) == (got.0 == 0 and got.1 == 0)
+    if finding is not :found(_) {
+      expect (finding is :impossible(_)) == finding.plan().is_shortest
+    }
+
+    if finding.plan().is_shortest { expect (got.0, got.1, got.2) == (best.0, best.1, best.2) }
+
+    // A longer search has considered all that a shorter one did.
+    if previous is some(earlier) { expect got <= earlier }
+    previous = got
+  }
 }

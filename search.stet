@@ -1,5 +1,8 @@
 // Searches for the best set of steps: every set of one, then every set of two, and so on, until
 // some set restores the balance. It skips the sets that can't beat the best so far.
+//
+// That can still take exponential time, so the effort is limited. A greedy pass goes first, to have
+// a good answer in hand if the effort runs out.
 
 import ./bounds { Reach }
 import ./ranking { Best, Score }
@@ -8,24 +11,35 @@ import ./steps { Load, Step, whole }
 import ./tiers { Choice, Tier, choices_for, priorities }
 import ./units { KgMm, Weight }
 
-// Returns the best set's positions in `steps`, in no particular order. No two steps may be for the
-// same correction.
-pub fn best_steps(sheet: Sheet, steps: [Step]) -> Best {
+// The best set's picks are positions in the list of steps, in no particular order. If `is_settled`,
+// no set comes closer, and none comes as close with fewer steps.
+pub data Proposal { best: Best, is_settled: Bool }
+
+// No two steps may be for the same correction. One unit of effort is spent on each look at a step.
+pub fn propose(sheet: Sheet, steps: [Step], effort: Size) -> Proposal {
+  var search = Search.new(sheet, effort)
+  if search.is_balanced() { return Proposal { best: search.best, is_settled: true } }
+
   choices = choices_for(sheet, steps)
-  tiers = priorities(choices).map(priority => Tier.new(sheet, choices, priority))
-  var search = Search.new(sheet), reaches = tiers.map(Reach.new)
-  for size in 1..=min(steps.size, sheet.items.size) {
-    if search.best.score.miss.is_zero() { break }
-    for at, tier in tiers {
-      count = size - tier.forced.size
-      if not 0 <= count <= tier.choices.size { continue }
-      if reaches[at].depth() < count { reaches[at].deepen(tier) }
-      search.start(tier)
-      search.explore(tier, reaches[at], 0, count)
-    }
+  var tiers = List<Tier>()
+  for priority in priorities(choices) {
+    if not search.spend(choices.size) { return Proposal { best: search.best, is_settled: false } }
+    tier = Tier.new(sheet, choices, priority)
+    if search.is_balanced() and tier.forced.size > search.best.picks.size { break }
+    search.descend(tier)
+    tiers.push(tier)
   }
 
-  search.best
+  var reaches = tiers.map(Reach.new)
+  for size in 1..=min(steps.size, sheet.items.size) {
+    search.try_size(tiers, edit reaches, size)
+
+    // At the size of the best plan, all that's left to look for is one that offloads less.
+    if search.is_balanced() and search.best.picks.size <= size { break }
+    if search.is_spent() { return Proposal { best: search.best, is_settled: false } }
+  }
+
+  Proposal { best: search.best, is_settled: true }
 }
 
 // `picks` is the candidate that's being built, and `holds` is the load that it leaves.
@@ -37,9 +51,10 @@ type Search {
   holds: List<Load> = [],
   is_handled: List<Bool>,
   best: Best,
+  effort_left: Int,
 }
 
-fn Search.new(sheet: Sheet) -> Search {
+fn Search.new(sheet: Sheet, effort: Size) -> Search {
   (weight, arm) = (sheet.aircraft.weight, sheet.aircraft.arm)
   Search {
     sheet,
@@ -47,7 +62,19 @@ fn Search.new(sheet: Sheet) -> Search {
     start_weight: sheet.weight(),
     is_handled: List.filled(sheet.items.size, false),
     best: Best.new(sheet.miss()),
+    effort_left: effort,
   }
+}
+
+fn Search.is_balanced(self) -> Bool { @best.score.miss.is_zero() }
+
+// Whether some work was left undone for lack of effort.
+fn Search.is_spent(self) -> Bool { @effort_left < 0 }
+
+// Returns false if the work can't be afforded.
+fn Search.spend(edit self, effort: Size) -> Bool {
+  @effort_left -= effort
+  not @is_spent()
 }
 
 fn Search.start(edit self, tier: Tier) {
@@ -56,19 +83,55 @@ fn Search.start(edit self, tier: Tier) {
   @is_handled.fill(false)
 }
 
+// Keeps adding whichever choice helps most, for as long as one helps.
+fn Search.descend(edit self, tier: Tier) {
+  @start(tier)
+  var score = @consider()
+  for _ in 0..tier.choices.size {
+    if score.miss.is_zero() or not @spend(tier.choices.size) { return }
+    var winner: Size? = none
+    for at, choice in tier.choices {
+      if not @can_add(choice) { continue }
+      @add(choice)
+      tried = @consider()
+      @take_back(choice)
+      if tried < score {
+        score = tried
+        winner = at
+      }
+    }
+
+    @add(tier.choices[winner else return])
+  }
+}
+
+// Considers every set of exactly this size that could beat the best.
+fn Search.try_size(edit self, tiers: [Tier], edit reaches: List<Reach>, size: Size) {
+  for at, tier in tiers {
+    count = size - tier.forced.size
+    if not 1 <= count <= tier.choices.size { continue }
+
+    // The table's new row is paid for, so that the effort limits memory as well as time.
+    if not @spend(reaches[at].row_size()) { return }
+    reaches[at].deepen(tier)
+    @start(tier)
+    @explore(tier, reaches[at], 0, count)
+  }
+}
+
 // Considers each way to add exactly `count` of the tier's choices, from position `first` on.
 fn Search.explore(edit self, tier: Tier, reach: Reach, first: Size, count: Size) {
   claim terminates
   decreases count
 
   if count == 0 {
-    score = @score()
-    @best.consider(@picks, score)
+    _ = @consider()
     return
   }
 
   total = @total()
   for at in first..=tier.choices.size - count {
+    if not @spend(1) { return }
     choice = tier.choices[at]
     if not @can_add(choice) { continue }
 
@@ -113,7 +176,8 @@ fn Search.total(self) -> Load {
   total
 }
 
-fn Search.score(self) -> Score {
+// Scores the candidate, and keeps it if it's the best so far.
+fn Search.consider(edit self) -> Score {
   (aircraft, total) = (@sheet.aircraft, @total())
   var overload = 0
   for hold, load in @holds {
@@ -127,5 +191,7 @@ fn Search.score(self) -> Score {
     mm: aircraft.envelope.mm_outside(weight, moment),
   }
 
-  Score { miss, actions: @picks.size, offloaded_kg: @start_weight - weight }
+  score = Score { miss, actions: @picks.size, offloaded_kg: @start_weight - weight }
+  @best.consider(@picks, score)
+  score
 }

@@ -3,8 +3,9 @@ import ./sheet { Correction }
 import ./steps { step_for }
 
 fn best_of(sheet: Sheet, offers: [Correction]) -> List<Text> {
-  best = best_steps(sheet, offers.map(offer => step_for(sheet, offer)))
-  best.picks.sorted().map(pick => "{offers[pick]}")
+  proposal = propose(sheet, offers.map(offer => step_for(sheet, offer)), 1_000_000)
+  expect proposal.is_settled
+  proposal.best.picks.sorted().map(pick => "{offers[pick]}")
 }
 
 test "a load that's in balance is left alone" {

@@ -33,6 +33,9 @@ pub type Step = steps.Step
 pub type Plan = plans.Plan
 pub type Finding = plans.Finding
 
+// How many times a search may look at an action before it settles for the best that it has.
+pub const default_effort = 10_000_000
+
 // What the ramp said. `refused` means that nothing was touched, and has the reason.
 pub type Reply = confirmed | refused(Text) | no_answer
 
@@ -45,6 +48,8 @@ type Action { step: Step, send: Handler }
 pub unique type Planner {
   pub readonly sheet: Sheet,
   actions: List<Action>,
+  // Raise it to search for longer.
+  pub effort: Size = default_effort,
   // An instruction that got no answer. The sheet doesn't show it, but the ramp may have done it.
   pub readonly in_doubt: Correction? = none,
 }
@@ -69,10 +74,12 @@ pub fn Progress.stopped_at(self) -> read Step { @plan.steps[@confirmed] }
 
 // - `restored`: the ramp confirmed every step, and the load is within its limits.
 // - `impossible`: there's no plan, so nothing was sent. This is the closest.
+// - `gave_up`: the search ran out of effort with no plan, so nothing was sent. This came closest.
 // - `refused`, `unanswered`: the ramp didn't confirm a step, and the later ones weren't sent.
 pub type Outcome =
   | restored(Plan)
   | impossible(Plan)
+  | gave_up(Plan)
   | refused(Progress, Text)
   | unanswered(Progress)
 
@@ -97,7 +104,7 @@ pub fn Planner.offers(self) -> List<Step> { @actions.map(action => action.step) 
 // Shows what `run` would do, and sends nothing.
 pub fn Planner.plan(self) -> Finding fails Unsettled {
   if @in_doubt is some(correction) { fail Unsettled { correction } }
-  find_plan(@sheet, @offers())
+  find_plan(@sheet, @offers(), @effort)
 }
 
 // Finds the plan and sends its steps in order, each once the one before has been confirmed.
@@ -105,7 +112,10 @@ pub fn Planner.run(edit self) -> Outcome fails Unsettled uses tasks {
   spec start = old @sheet
 
   claim fails == (old @in_doubt is not none)
-  claim if fails or result is :impossible(_) { instruct never called and identical(@sheet, start) }
+  claim if fails or result is :impossible(_) | :gave_up(_) {
+    instruct never called and identical(@sheet, start)
+  }
+
   claim identical(@sheet.aircraft, start.aircraft)
   claim if succeeds and result is :restored(_) { may_fly(@sheet.aircraft, @sheet.items) }
   claim if succeeds { is_sound(result.plan(), start, (old self).offers()) }
@@ -118,6 +128,7 @@ pub fn Planner.run(edit self) -> Outcome fails Unsettled uses tasks {
   match @plan() {
     :found(plan) => @follow(plan)
     :impossible(closest) => :impossible(closest)
+    :gave_up(closest) => :gave_up(closest)
   }
 }
 
@@ -152,7 +163,7 @@ fn Planner.follow(edit self, plan: Plan) -> Outcome {
   }
 
   // The outcome and the sheet say what happened.
-  claim result is not :impossible(_) and identical(result.plan(), plan)
+  claim result is :restored(_) | :refused(_, _) | :unanswered(_) and identical(result.plan(), plan)
   claim (result is :restored(_)) == every instruct(_, _) returned reply { reply is :confirmed }
   claim instruct.calls.size == result.confirmed() + if result is :restored(_) { 0 } else { 1 }
   claim identical(@sheet.aircraft, start.aircraft)
@@ -211,7 +222,7 @@ fn withdraw(edit actions: List<Action>, corrections: [Correction], sheet: Sheet)
 
 spec fn Outcome.plan(self) -> Plan {
   match self {
-    :restored(plan) | :impossible(plan) => plan
+    :restored(plan) | :impossible(plan) | :gave_up(plan) => plan
     :refused(progress, _) | :unanswered(progress) => progress.plan
   }
 }
@@ -220,7 +231,7 @@ spec fn Outcome.plan(self) -> Plan {
 spec fn Outcome.confirmed(self) -> Int {
   match self {
     :restored(plan) => plan.steps.size
-    :impossible(_) => 0
+    :impossible(_) | :gave_up(_) => 0
     :refused(progress, _) | :unanswered(progress) => progress.confirmed
   }
 }

@@ -83,6 +83,16 @@ test "with no plan, nothing is sent or changed" {
   })
 }
 
+test "a search that gives up sends nothing, and can be given more effort" {
+  runs.keeping(() => {
+    var planner = tail_heavy()
+    planner.effort = 10
+    expect planner.run() is :gave_up(_) and heard().is_empty()
+    planner.effort = default_effort
+    expect planner.run() is :restored(_)
+  })
+}
+
 test "a refusal stops the plan, and the next one does without that action" {
   runs.keeping(() => {
     var planner = tail_heavy()
