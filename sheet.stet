@@ -130,6 +130,13 @@ internal fn Sheet.apply(edit self, correction: Correction) {
   claim identical(@aircraft, old @aircraft)
   claim @items == corrected(old @items, correction)
 
+  // No deadload goes missing from the sheet, or changes its weight or priority, but by its offload.
+  claim every was in old @items {
+    correction == :offload(was.name) or any item in @items {
+      item.name == was.name and item.weight == was.weight and item.priority == was.priority
+    }
+  }
+
   match correction {
     :move(name, to) => @items = @items.map(item => placed(item, name, to))
     :swap(first, second) => {

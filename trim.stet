@@ -89,6 +89,9 @@ pub fn Planner.new(take sheet: Sheet) -> Planner { Planner { sheet, actions: [] 
 pub fn Planner.offer(edit self, take correction: Correction, take send: Handler)
     fails BadLoad | AlreadyOffered {
   claim identical(@sheet, old @sheet)
+  claim @offers().map(step => step.correction)
+    == (old self).offers().map(step => step.correction)
+      + if succeeds { [old correction] } else { [] }
 
   step = step_for(@sheet, correction)
   if @actions.any(action => action.step.correction == correction) {
@@ -124,6 +127,12 @@ pub fn Planner.run(edit self) -> Outcome fails Unsettled uses tasks {
   }
 
   claim if succeeds { (@in_doubt is not none) == (result is :unanswered(_)) }
+
+  // Nothing is sent but the one plan.
+  claim if succeeds {
+    instruct.calls.size
+      == result.confirmed() + if result is :refused(_, _) | :unanswered(_) { 1 } else { 0 }
+  }
 
   match @plan() {
     :found(plan) => @follow(plan)
