@@ -1,7 +1,7 @@
 // Says how close some more of a tier's choices could possibly come, so that the search can skip
 // what can't win. Each limit is bounded by itself, as if the best choices for it were all made.
 
-import ./envelope { Corner }
+import ./envelope { Corner, limit_at }
 import ./sheet { Aircraft, Miss }
 import ./steps { Load, whole }
 import ./tiers { Tier }
@@ -93,13 +93,4 @@ fn limits_between(side: [Corner], lightest: F64, heaviest: F64) -> (F64, F64) {
   }
 
   (least, greatest)
-}
-
-fn limit_at(side: [Corner], weight: F64) -> F64 {
-  at = side.find_where(corner => weight < F64(corner.weight))
-    else return F64(side[side.size - 1].arm)
-  if at == 0 { return F64(side[0].arm) }
-  (low, high) = (side[at - 1], side[at])
-  F64(low.arm)
-    + F64(high.arm - low.arm) * (weight - F64(low.weight)) / F64(high.weight - low.weight)
 }

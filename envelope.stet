@@ -99,6 +99,16 @@ fn Edge.distance_aft(self, at: Weight, weight: Weight, moment: KgMm) -> (Int, In
   (moment * span - scaled_limit * weight, weight * span)
 }
 
+// A side's arm at a weight, to within rounding. It's for estimates, and never decides what may fly.
+pub fn limit_at(side: [Corner], weight: F64) -> F64 {
+  at = side.find_where(corner => weight < F64(corner.weight))
+    else return F64(side[side.size - 1].arm)
+  if at == 0 { return F64(side[0].arm) }
+  (low, high) = (side[at - 1], side[at])
+  F64(low.arm)
+    + F64(high.arm - low.arm) * (weight - F64(low.weight)) / F64(high.weight - low.weight)
+}
+
 // What it means to be within the envelope: at this weight, the center of gravity is on or behind
 // the forward side, and on or ahead of the aft side.
 pub spec fn Envelope.allows(self, weight: Int, moment: Int) -> Bool {

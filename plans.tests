@@ -1,6 +1,7 @@
+import ./envelope { Corner, Envelope }
 import ./model { Rank, best_rank, random_flight, rank }
 import ./samples { item, loaded, nose, tail, wing }
-import ./sheet { Miss }
+import ./sheet { Aircraft, Hold, Miss, Position }
 import ./steps { step_for }
 
 fn steps_for(sheet: Sheet, offers: [Correction]) -> List<Step> {
@@ -91,4 +92,36 @@ test "with any effort, the plan is allowed, and claims no more than is so" (seed
     if previous is some(earlier) { expect got <= earlier }
     previous = got
   }
+}
+
+// A hundred pieces of 4 kg in the tail, of five priorities, with three actions for each.
+test "a full load gets its shortest plan" {
+  set_time_limit(120s)
+  items = List.filled_by(100, at => item("{at}", 4, tail, at % 5))
+  offers = items.flat_map(
+    bag => [Correction.offload(bag.name), :move(bag.name, wing), :move(bag.name, nose)].list()
+  )
+
+  // The nose holds 50 of them, and each that goes there gains 8,000 kg mm of the 330,000 needed.
+  finding = plan_for(loaded(items), offers, effort: 10_000_000)
+  expect finding is :found(plan) and plan.is_shortest and plan.steps.size == 42
+  expect finding.plan().after.items.size == 100
+}
+
+test "the heaviest load at the longest arms is still exact" {
+  (far_nose, far_tail) = (Position { ..nose, arm: -1_000_000 }, Position { ..tail, arm: 1_000_000 })
+  line = [Corner { weight: 1, arm: 0 }, Corner { weight: 1_000_000, arm: 0 }]
+  holds = ["forward", "aft"].map(name => Hold { name, max_weight: 1_000_000 })
+  aircraft = Aircraft { envelope: Envelope.new(line, line), holds, weight: 1, arm: 0 }
+  sheet = Sheet.new(aircraft, [
+    item("a", 499_999, far_tail),
+    item("b", 499_999, far_tail),
+    item("c", 1, Position { ..wing, arm: 1 }),
+  ])
+
+  // That leaves it out by a millionth of a millimeter.
+  expect plan_for(sheet, [:move("a", far_nose)]) is :impossible(closest)
+    and closest.after.miss() == Miss { kg: 0, mm: 1 }
+  expect plan_for(sheet, [:move("a", far_nose), :offload("c")]) is :found(plan)
+    and plan.steps.size == 2
 }

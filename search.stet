@@ -7,7 +7,7 @@
 import ./bounds { Reach }
 import ./ranking { Best, Score }
 import ./sheet { Miss, Sheet }
-import ./steps { Load, Step, whole }
+import ./steps { Load, Step, load_outside_holds, whole }
 import ./tiers { Choice, Tier, choices_for, priorities }
 import ./units { KgMm, Weight }
 
@@ -55,10 +55,9 @@ type Search {
 }
 
 fn Search.new(sheet: Sheet, effort: Size) -> Search {
-  (weight, arm) = (sheet.aircraft.weight, sheet.aircraft.arm)
   Search {
     sheet,
-    outside_holds: Load { weight: F64(weight), moment: F64(weight * arm) },
+    outside_holds: load_outside_holds(sheet),
     start_weight: sheet.weight(),
     is_handled: List.filled(sheet.items.size, false),
     best: Best.new(sheet.miss()),

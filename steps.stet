@@ -45,3 +45,10 @@ pub fn loads_by_hold(sheet: Sheet, items: [Item]) -> List<Load> {
     load
   })
 }
+
+pub fn load_outside_holds(sheet: Sheet) -> Load {
+  Load {
+    weight: F64(sheet.aircraft.weight),
+    moment: F64(sheet.aircraft.weight * sheet.aircraft.arm),
+  }
+}

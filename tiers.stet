@@ -4,8 +4,9 @@
 // So there's a tier for each priority, in which the lower offloads are forced, those of that
 // priority are free choices, and the higher ones don't exist.
 
+import ./envelope { limit_at }
 import ./sheet { Sheet }
-import ./steps { Load, Step, loads_by_hold }
+import ./steps { Load, Step, load_outside_holds, loads_by_hold }
 
 // A step as the search sees it. Its items are positions in the sheet's list, and are the same
 // unless it's a swap. Only an offload has a priority.
@@ -29,7 +30,7 @@ pub data Tier {
   holds: List<Load>,
   // An item's choices are together, and the items that can shift the balance most come first.
   choices: List<Choice>,
-  // A whole arm near the center of gravity, about which a moment says how the balance shifts.
+  // A whole arm to take moments about. The bounds are tightest if it's at the limit that's broken.
   pivot: F64,
 }
 
@@ -68,7 +69,7 @@ pub fn Tier.new(sheet: Sheet, choices: [Choice], priority: Int) -> Tier {
     is_in_tier and not is_gone[choice.item] and not is_gone[choice.partner]
   })
 
-  pivot = sheet.center_of_gravity().round()
+  pivot = nearest_allowed_arm(sheet, holds).round()
   var leverage = List.filled(sheet.items.size, 0.0)
   for choice in free {
     leverage[choice.item] = max(leverage[choice.item], choice.moment_about(pivot).abs())
@@ -76,4 +77,13 @@ pub fn Tier.new(sheet: Sheet, choices: [Choice], priority: Int) -> Tier {
 
   free.sort_by(choice => (-leverage[choice.item], choice.item))
   Tier { forced, holds, choices: free, pivot }
+}
+
+// The center of gravity with these loads in the holds, or the limit that it's beyond.
+fn nearest_allowed_arm(sheet: Sheet, holds: [Load]) -> F64 {
+  var total = load_outside_holds(sheet)
+  for load in holds { total += load }
+  envelope = sheet.aircraft.envelope
+  (forward, aft) = (limit_at(envelope.forward, total.weight), limit_at(envelope.aft, total.weight))
+  min(max(total.moment / total.weight, forward), aft)
 }
