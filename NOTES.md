@@ -3,6 +3,7 @@
 ## Open questions
 - **Which deadload "could be offloaded instead"?** We take it to be any item with an offload on offer, whether or not taking it off helps the balance. That follows the spec's first sentence ("never offloading higher-priority deadload before lower"), and can't break the rule under the other reading. The price: mail in the nose of a tail-heavy aircraft comes off before express freight in the tail, and that can leave no plan at all. A controller who wants the mail to stay doesn't offer its offload.
 - **What is "closest"?** We take the fewest kilograms outside the weight limits (the envelope's and the holds', added up), and then the fewest millimeters outside the center of gravity limits. So 1 kg too much counts as worse than any error in trim.
+- **May the search stop early?** We take "another plan the search considered" to mean that it may. If it stops with no plan, it reports the closest that it saw as `:gave_up`, and doesn't say that none exists.
 - **Are hold limits only weights?** We take them to be. Volume, and how many containers fit in a position, aren't known to the planner, so it may send two items to one position if both moves are on offer.
 - **Is there one envelope?** We check one, for one weight. Zero-fuel, takeoff and landing limits aren't checked together.
 
@@ -13,3 +14,14 @@
 4. I'm never given a longer plan than one that the search looked at.
 5. The ramp gets the plan's instructions in order, each once, and none until the one before is confirmed.
 6. My load sheet shows what the ramp has confirmed, and nothing else.
+
+## Other rules
+- A load exactly on a limit is within it. A weight below the envelope's lightest corner is outside it.
+- A plan handles each item at most once, so it never chains two swaps, or swaps an item and then offloads it.
+- Of equally short plans, the one that offloads the least weight wins, as far as the search got.
+- Offloads are sent first, from the lowest priority up, and then moves and swaps in the order that they were offered. Limits apply to the finished load, so a hold may be over its limit between two steps.
+- Items of equal priority may be offloaded in any order.
+- Once the ramp refuses an offload, that item no longer counts as one that could be offloaded, so the next run may take off something of higher priority.
+- A plan that stops isn't undone. A confirmed action goes off offer, as does any for an item that has left.
+- An action is weighed from where its items are when the plan is made, so a swap exchanges their current positions.
+- The same correction can't be offered twice. One that changes nothing is accepted, and never chosen.
