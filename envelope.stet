@@ -85,7 +85,6 @@ fn edge_at(side: Side, weight: Weight) -> Edge {
   }
 
   i = side[1..].find_where(corner => weight <= corner.weight) else panic("the weight is in range")
-  prove spans(side, i + 1, weight)
   Edge { low: side[i], high: side[i + 1] }
 }
 

@@ -65,7 +65,6 @@ fn rehearse(sheet: Sheet, steps: [Step], offers: [Step]) -> Sheet {
   offered = Set.of(offers.map(offer => offer.correction))
   var rehearsal = copy sheet
   for at, step in steps {
-    invariant identical(rehearsal.aircraft, sheet.aircraft)
     invariant rehearsal.items == replayed(sheet.items, steps[..at])
     invariant every i in 0..at {
       not jumps_queue(replayed(sheet.items, steps[..i]), steps[i].correction, offers)

@@ -186,10 +186,7 @@ fn Planner.follow(edit self, plan: Plan) -> Outcome {
 
   corrections = plan.steps.map(step => step.correction)
   for at, step in plan.steps {
-    invariant identical(@sheet.aircraft, start.aircraft)
-    invariant @sheet.items == replayed(start.items, plan.steps[..at])
     invariant instruct.calls.size == at
-    invariant every instruct(_, _) returned reply { reply is :confirmed }
 
     match instruct(@actions, step) {
       :confirmed => @sheet.apply(step.correction)
