@@ -38,6 +38,11 @@ pub fn Correction.items(self) -> List<Text> {
   }
 }
 
+// A swap is the same whichever of its items is named first.
+pub fn Correction.is_same_as(self, other: Correction) -> Bool {
+  self == other or (self is :swap(first, second) and other == :swap(second, first))
+}
+
 pub type BadLoad =
   | duplicate_hold(Text)
   | duplicate_item(Text)

@@ -53,6 +53,7 @@ pub unique type Planner {
   // An instruction that got no answer. The sheet doesn't show it, but the ramp may have done it.
   pub readonly in_doubt: Correction? = none,
 }
+  claim has_no_repeats(corrections_of(@actions))
 
 // Nobody knows what's aboard until this is settled, so a plan could do harm, or repeat it.
 pub data Unsettled { correction: Correction }
@@ -94,7 +95,7 @@ pub fn Planner.offer(edit self, take correction: Correction, take send: Handler)
       + if succeeds { [old correction] } else { [] }
 
   step = step_for(@sheet, correction)
-  if @actions.any(action => action.step.correction == correction) {
+  if @actions.any(action => action.step.correction.is_same_as(correction)) {
     fail AlreadyOffered { correction }
   }
 
@@ -216,6 +217,8 @@ fn instruct(actions: [Action], step: Step) -> Reply {
 // Takes these corrections off offer, along with any for an item that has left. The rest get their
 // effects on the load as it is now, since their items may have moved.
 fn withdraw(edit actions: List<Action>, corrections: [Correction], sheet: Sheet) {
+  claim if has_no_repeats(corrections_of(old actions)) { has_no_repeats(corrections_of(actions)) }
+
   actions.retain(action => {
     correction = action.step.correction
     not corrections.has(correction) and correction.items().all(name => sheet.item(name) is not none)
@@ -223,6 +226,20 @@ fn withdraw(edit actions: List<Action>, corrections: [Correction], sheet: Sheet)
 
   for edit action in actions {
     action.step = step_for(sheet, action.step.correction) catch _ { panic("its items are aboard") }
+  }
+}
+
+spec fn corrections_of(actions: [Action]) -> [Correction] {
+  actions.map(action => action.step.correction)
+}
+
+// Nothing is there twice, and nor is a swap there both ways round.
+spec fn has_no_repeats(offers: [Correction]) -> Bool {
+  every j in 0..offers.size {
+    every i in 0..j {
+      offers[i] != offers[j]
+        and not (offers[i] is :swap(a, b) and offers[j] is :swap(c, d) and a == d and b == c)
+    }
   }
 }
 

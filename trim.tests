@@ -31,7 +31,15 @@ fn heard() -> List<Text> { Ramp.send.calls.map(call => call.args.instruction) }
 
 fn planner_for(take sheet: Sheet, offers: [Correction]) -> Planner {
   var planner = Planner.new(sheet)
-  for offer in offers { planner.offer(offer, radio) }
+  for at, offer in offers {
+    // A random flight may have a swap both ways round.
+    if offer is :swap(first, second) and offers[..at].has(:swap(second, first)) {
+      expect planner.offer(offer, radio) fails AlreadyOffered { .. }
+    } else {
+      planner.offer(offer, radio)
+    }
+  }
+
   planner
 }
 
@@ -123,6 +131,20 @@ test "a bad offer is refused" {
     expect planner.offer(:offload("mail"), radio) fails AlreadyOffered { .. }
     expect planner.offer(:offload("post"), radio) fails BadLoad.unknown_item("post")
     expect planner.offers().size == 5
+  })
+}
+
+test "a swap that the ramp has refused isn't sent again the other way round" {
+  runs.keeping(() => {
+    // Only the first of these swaps helps.
+    sheet = loaded([item("bags", 20, wing), item("cargo", 80, tail), item("mail", 50, wing)])
+    var planner = planner_for(sheet, [:swap("cargo", "mail"), :swap("mail", "bags")])
+    expect planner.offer(:swap("mail", "cargo"), radio) fails AlreadyOffered { .. }
+
+    Ramp.send.answer_next(:cannot("it's blocked in"))
+    expect planner.run() is :refused(_, _)
+    expect planner.run() is :impossible(_)
+    expect heard() == ["swap cargo with mail"]
   })
 }
 
