@@ -38,6 +38,19 @@ pub fn Correction.items(self) -> List<Text> {
   }
 }
 
+// The names of its two items, which are the same unless it's a swap.
+pub spec fn Correction.item(self) -> Text {
+  match self {
+    :move(name, _) | :swap(name, _) | :offload(name) => name
+  }
+}
+
+pub spec fn Correction.partner(self) -> Text {
+  match self {
+    :move(name, _) | :swap(_, name) | :offload(name) => name
+  }
+}
+
 // A swap is the same whichever of its items is named first.
 pub fn Correction.is_same_as(self, other: Correction) -> Bool {
   self == other or (self is :swap(first, second) and other == :swap(second, first))
@@ -119,6 +132,12 @@ pub fn Sheet.is_within_limits(self) -> Bool {
 
 pub fn Sheet.item(self, name: Str) -> Item? { @items.first_where(item => item.name == name) }
 
+internal fn Sheet.has_items_of(self, correction: Correction) -> Bool {
+  claim result == (is_aboard(@items, correction.item()) and is_aboard(@items, correction.partner()))
+
+  correction.items().all(name => @item(name) is not none)
+}
+
 // Fails if the correction names an item or a hold that isn't there.
 pub fn Sheet.check(self, correction: Correction) fails BadLoad {
   for name in correction.items() {
@@ -159,6 +178,10 @@ fn placed(item: Item, name: Str, position: Position) -> Item {
     == Item { ..item, position: if item.name == name { position } else { item.position } }
 
   if item.name == name { Item { ..item, position } } else { item }
+}
+
+pub spec fn is_aboard(items: [Item], name: Text) -> Bool {
+  any item in items { item.name == name }
 }
 
 // What's aboard once a correction is done.

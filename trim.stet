@@ -5,7 +5,7 @@ pub module
 
 import ./envelope
 import ./plans { find_plan, is_sound, replayed }
-import ./sheet { corrected, may_fly }
+import ./sheet { corrected, is_aboard, may_fly }
 import ./steps { step_for }
 import ./units
 
@@ -116,8 +116,16 @@ pub fn Planner.run(edit self) -> Outcome fails Unsettled uses tasks {
   spec start = old @sheet
 
   claim fails == (old @in_doubt is not none)
+
+  // With no plan, nothing changes: not the sheet, the offers, their effects or their handlers.
   claim if fails or result is :impossible(_) | :gave_up(_) {
-    instruct never called and identical(@sheet, start)
+    instruct never called and identical(self, old self)
+  }
+
+  // Otherwise what the ramp confirmed or refused goes off offer.
+  claim if succeeds and result is :restored(_) | :refused(_, _) | :unanswered(_) {
+    corrections_of(@actions)
+      == still_open(corrections_of(old @actions), result.answered(), @sheet.items)
   }
 
   claim identical(@sheet.aircraft, start.aircraft)
@@ -153,6 +161,11 @@ pub fn Planner.settle(edit self, was_done: Bool) {
       == if was_done { corrected(old @sheet.items, correction) } else { old @sheet.items }
   }
 
+  claim if not was_done { identical(@actions, old @actions) }
+  claim if old @in_doubt is some(correction) and was_done {
+    corrections_of(@actions) == still_open(corrections_of(old @actions), [correction], @sheet.items)
+  }
+
   if @in_doubt.take() is some(correction) and was_done {
     @sheet.apply(correction)
     withdraw(edit @actions, [correction], @sheet)
@@ -184,6 +197,9 @@ fn Planner.follow(edit self, plan: Plan) -> Outcome {
     } else {
       old @in_doubt
     }
+
+  claim corrections_of(@actions)
+    == still_open(corrections_of(old @actions), result.answered(), @sheet.items)
 
   corrections = plan.steps.map(step => step.correction)
   for at, step in plan.steps {
@@ -218,13 +234,23 @@ fn instruct(actions: [Action], step: Step) -> Reply {
 // effects on the load as it is now, since their items may have moved.
 fn withdraw(edit actions: List<Action>, corrections: [Correction], sheet: Sheet) {
   claim if has_no_repeats(corrections_of(old actions)) { has_no_repeats(corrections_of(actions)) }
+  claim corrections_of(actions) == still_open(corrections_of(old actions), corrections, sheet.items)
 
   actions.retain(action => {
     correction = action.step.correction
-    not corrections.has(correction) and correction.items().all(name => sheet.item(name) is not none)
+    not corrections.has(correction) and sheet.has_items_of(correction)
   })
 
+  spec left = corrections_of(actions)
+  prove identical(
+    actions,
+    (old actions).filter(action => stays_open(action.step.correction, corrections, sheet.items)),
+  )
+  proof open_actions(old actions, corrections, sheet.items)
+
   for edit action in actions {
+    invariant corrections_of(actions) == left
+
     action.step = step_for(sheet, action.step.correction) catch _ { panic("its items are aboard") }
   }
 }
@@ -243,6 +269,21 @@ spec fn has_no_repeats(offers: [Correction]) -> Bool {
   }
 }
 
+// The offers that are left once these are dealt with, and only these items are aboard.
+spec fn still_open(offers: [Correction], dealt_with: [Correction], items: [Item]) -> [Correction] {
+  offers.filter(offer => stays_open(offer, dealt_with, items))
+}
+
+spec fn stays_open(offer: Correction, dealt_with: [Correction], items: [Item]) -> Bool {
+  not dealt_with.has(offer) and is_aboard(items, offer.item()) and is_aboard(items, offer.partner())
+}
+
+proof fn open_actions(actions: [Action], dealt_with: [Correction], items: [Item]) {
+  claim corrections_of(
+    actions.filter(action => stays_open(action.step.correction, dealt_with, items))
+  ) == still_open(corrections_of(actions), dealt_with, items)
+}
+
 spec fn Outcome.plan(self) -> Plan {
   match self {
     :restored(plan) | :impossible(plan) | :gave_up(plan) => plan
@@ -257,4 +298,10 @@ spec fn Outcome.confirmed(self) -> Int {
     :impossible(_) | :gave_up(_) => 0
     :refused(progress, _) | :unanswered(progress) => progress.confirmed
   }
+}
+
+// The corrections that the ramp confirmed or refused.
+spec fn Outcome.answered(self) -> [Correction] {
+  count = @confirmed() + if self is :refused(_, _) { 1 } else { 0 }
+  @plan().steps.map(step => step.correction)[..count]
 }

@@ -86,8 +86,9 @@ test "with no plan, nothing is sent or changed" {
   runs.keeping(() => {
     sheet = loaded([item("bags", 50, tail), item("cargo", 200, tail)])
     var planner = planner_for(sheet, [:move("bags", nose)])
-    expect planner.run() is :impossible(closest) and closest.steps == planner.offers()
-    expect heard().is_empty() and planner.sheet.items == sheet.items
+    offers = planner.offers()
+    expect planner.run() is :impossible(closest) and closest.steps == offers
+    expect heard().is_empty() and planner.sheet.items == sheet.items and planner.offers() == offers
   })
 }
 
