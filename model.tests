@@ -26,6 +26,15 @@ pub fn best_rank(flight: Flight) -> Rank {
 
 // Returns none if these corrections aren't allowed together.
 pub fn rank(flight: Flight, chosen: [Correction]) -> Rank? {
+  aboard = try outcome(flight, chosen)
+  (kg, mm) = outside(flight.sheet.aircraft, aboard)
+  (kg, mm, chosen.size, total_weight(flight.sheet.items) - total_weight(aboard))
+}
+
+pub fn total_weight(items: [Item]) -> Int { items.sum(item => Int(item.weight)) }
+
+// What these corrections leave aboard, or none if they aren't allowed together.
+pub fn outcome(flight: Flight, chosen: [Correction]) -> List<Item>? {
   original = flight.sheet.items
   var aboard = Map.of(original, item => (item.name, item))
   var handled = List<Text>()
@@ -57,8 +66,7 @@ pub fn rank(flight: Flight, chosen: [Correction]) -> Rank? {
     }
   }
 
-  (kg, mm) = outside(flight.sheet.aircraft, aboard.values())
-  (kg, mm, chosen.size, gone.sum(item => Int(item.weight)))
+  aboard.values()
 }
 
 pub fn outside(aircraft: Aircraft, items: [Item]) -> (Int, Int) {
@@ -75,18 +83,25 @@ pub fn outside(aircraft: Aircraft, items: [Item]) -> (Int, Int) {
 
   (forward, aft) = (aircraft.envelope.forward, aircraft.envelope.aft)
   nearest = weight.clamp(aft[0].weight, aft[aft.size - 1].weight)
-  center = F64(moment) / F64(weight)
-  mm = max(0.0, max(limit(forward, nearest) - center, center - limit(aft, nearest)))
-
-  // On aircraft this small, a real miss is far more than this allowance for rounding.
-  (kg + (weight - nearest).abs(), (mm - 1e-9).ceil().to_int() else panic("it's small"))
+  (forward_limit, aft_limit) = (limit(forward, nearest), limit(aft, nearest))
+  center = Fraction { over: moment, under: weight }
+  mm = max(0, max(gap(center, forward_limit), gap(aft_limit, center)))
+  (kg + (weight - nearest).abs(), mm)
 }
 
-fn limit(side: [Corner], weight: Int) -> F64 {
+data Fraction { over: Int, under: Int }
+
+// How far the second is above the first, rounded up.
+fn gap(low: Fraction, high: Fraction) -> Int {
+  (high.over * low.under - low.over * high.under).ceil_div(low.under * high.under)
+}
+
+fn limit(side: [Corner], weight: Int) -> Fraction {
   var i = 1
   while side[i].weight < weight { i += 1 }
-  share = F64(weight - side[i - 1].weight) / F64(side[i].weight - side[i - 1].weight)
-  F64(side[i - 1].arm) + share * F64(side[i].arm - side[i - 1].arm)
+  (low, high) = (side[i - 1], side[i])
+  span = high.weight - low.weight
+  Fraction { over: low.arm * span + (weight - low.weight) * (high.arm - low.arm), under: span }
 }
 
 // A small flight with a crooked envelope, tight holds and many ties. The datum may be anywhere.

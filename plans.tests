@@ -1,5 +1,6 @@
+import ./airliners { random_airliner }
 import ./envelope { Corner, Envelope }
-import ./model { Rank, best_rank, random_flight, rank }
+import ./model { Flight, Rank, best_rank, random_flight, rank }
 import ./samples { item, loaded, nose, tail, wing }
 import ./sheet { Aircraft, Hold, Miss, Position }
 import ./steps { step_for }
@@ -49,8 +50,7 @@ test "an offload is out of turn only if a lower one is on offer" {
   expect not is_out_of_turn(aboard, :offload("express"), Set.of([Correction.offload("post")]))
 }
 
-fn expect_agreement(seed: u64) -> Finding {
-  flight = random_flight(seed)
+fn expect_agreement(flight: Flight) -> Finding {
   finding = plan_for(flight.sheet, flight.offers)
   best = best_rank(flight)
   expect rank(flight, finding.plan().corrections()) == best
@@ -59,13 +59,39 @@ fn expect_agreement(seed: u64) -> Finding {
   finding
 }
 
-test "no subset of the offers beats the plan" (seed: u64) { _ = expect_agreement(seed) }
+test "no subset of the offers beats the plan" (seed: u64) {
+  _ = expect_agreement(random_flight(seed))
+}
 
 test "nor on a fixed run of flights, which has long plans and hopeless loads" {
   set_time_limit(120s)
-  findings = List.filled_by(1_000, seed => expect_agreement(u64(seed)))
+  findings = List.filled_by(1_000, seed => expect_agreement(random_flight(u64(seed))))
   expect findings.count(finding => finding is :impossible(_)) >= 100
   expect findings.count(finding => finding is :found(plan) and plan.steps.size >= 3) >= 20
+}
+
+test "nor on an airliner whose limits leave no room to spare" (seed: u64) {
+  _ = expect_agreement(random_airliner(seed, 8, 10).0)
+}
+
+test "nor on a fixed run of larger ones" {
+  set_time_limit(120s)
+  findings = List.filled_by(150, seed => expect_agreement(random_airliner(u64(seed), 10, 12).0))
+  expect findings.count(finding => finding is :impossible(_)) >= 20
+  expect findings.count(finding => finding is :found(plan) and plan.steps.size >= 3) >= 20
+}
+
+// These are too large for the model, but each has a plan to beat.
+test "with 20 items and 40 offers, the search finishes, and does no worse than a known plan" {
+  set_time_limit(120s)
+  for seed in 0..100 {
+    (flight, known) = random_airliner(u64(seed), 20, 40)
+    finding = plan_for(flight.sheet, flight.offers, effort: 10_000_000)
+    got = rank(flight, finding.plan().corrections()) else panic("the plan breaks a rule")
+    to_beat = rank(flight, known) else panic("the known plan is allowed")
+    expect finding.plan().is_shortest and got <= to_beat
+    expect if got.0 == 0 and got.1 == 0 { finding is :found(_) } else { finding is :impossible(_) }
+  }
 }
 
 test "a search that's cut short still finds a plan, and says that it may not be the shortest" {
