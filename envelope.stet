@@ -54,6 +54,8 @@ pub fn Envelope.contains(self, weight: Weight, moment: KgMm) -> Bool {
 
 // How far a weight is above the maximum or below the minimum.
 pub fn Envelope.kg_outside(self, weight: Weight) -> Int {
+  claim result == @kg_away(weight)
+
   max(0, max(weight - @max_weight(), @min_weight() - weight))
 }
 
@@ -61,11 +63,24 @@ pub fn Envelope.kg_outside(self, weight: Weight) -> Int {
 // envelope has the limits of the nearest weight that's inside.
 pub fn Envelope.mm_outside(self, weight: Weight, moment: KgMm) -> Int {
   claim result >= 0
+  claim result == @mm_away(weight, moment)
   claim if @min_weight() <= weight <= @max_weight() { (result == 0) == @allows(weight, moment) }
 
   nearest = weight.clamp(@min_weight(), @max_weight())
   (ahead, ahead_scale) = edge_at(@forward, nearest).distance_aft(nearest, weight, moment)
   (behind, behind_scale) = edge_at(@aft, nearest).distance_aft(nearest, weight, moment)
+  prove (-ahead).ceil_div(ahead_scale)
+    == edge_for(@forward, nearest).mm_past(-1, nearest, weight, moment)
+  prove behind.ceil_div(behind_scale) == edge_for(@aft, nearest).mm_past(1, nearest, weight, moment)
+  prove nearest == @nearest(weight)
+  prove @mm_away(weight, moment) == max(
+    0,
+    max(
+      edge_for(@forward, nearest).mm_past(-1, nearest, weight, moment),
+      edge_for(@aft, nearest).mm_past(1, nearest, weight, moment),
+    ),
+  )
+  proof no_distance_is_allowed(self, weight, moment)
   max(0, max((-ahead).ceil_div(ahead_scale), behind.ceil_div(behind_scale)))
 }
 
@@ -75,6 +90,7 @@ data Edge { low: Corner, high: Corner } where low.weight < high.weight
 fn edge_at(side: Side, weight: Weight) -> Edge {
   require side[0].weight <= weight <= side[side.size - 1].weight
 
+  claim result == edge_for(side, weight)
   claim result.low.weight <= weight <= result.high.weight
   claim any i in 1..side.size {
     spans(side, i, weight) and result.low == side[i - 1] and result.high == side[i]
@@ -91,6 +107,7 @@ fn edge_at(side: Side, weight: Weight) -> Edge {
 // How far a center of gravity is behind the limit for the weight `at`, as an exact fraction.
 fn Edge.distance_aft(self, at: Weight, weight: Weight, moment: KgMm) -> (Int, Int) {
   claim result.1 > 0
+  claim result.0 == @overshoot(at, weight, moment) and result.1 == weight * @span()
   claim if at == weight { result.0 == offset(@low, @high, weight, moment) }
 
   span = @high.weight - @low.weight
@@ -130,4 +147,80 @@ spec fn spans(side: [Corner], i: Int, weight: Int) -> Bool {
 spec fn offset(low: Corner, high: Corner, weight: Int, moment: Int) -> Int {
   (moment - low.arm * weight) * (high.weight - low.weight)
     - (high.arm - low.arm) * (weight - low.weight) * weight
+}
+
+// The same two distances as `kg_outside` and `mm_outside`, for numbers of any size.
+pub spec fn Envelope.kg_away(self, weight: Int) -> Int { (weight - @nearest(weight)).abs() }
+
+pub spec fn Envelope.mm_away(self, weight: Int, moment: Int) -> Int {
+  opaque
+
+  claim result >= 0
+
+  at = @nearest(weight)
+  ahead = edge_for(@forward, at).mm_past(-1, at, weight, moment)
+  behind = edge_for(@aft, at).mm_past(1, at, weight, moment)
+  max(0, max(ahead, behind))
+}
+
+spec fn Envelope.nearest(self, weight: Int) -> Int {
+  min(max(weight, @min_weight()), @max_weight())
+}
+
+spec fn edge_for(side: Side, at: Int) -> Edge {
+  opaque
+
+  i = side[1..].find_where(corner => at <= corner.weight) else 0
+  Edge { low: side[i], high: side[i + 1] }
+}
+
+// How far a center of gravity is past this edge's limit for the weight `at`, rounded up. `way` is 1
+// for aft, and -1 for forward.
+spec fn Edge.mm_past(self, way: Int, at: Int, weight: Int, moment: Int) -> Int {
+  opaque
+
+  if weight < 1 { return 0 }
+  (way * @overshoot(at, weight, moment)).ceil_div(weight * @span())
+}
+
+// How far it's behind that limit, times the weight and the edge's span.
+spec fn Edge.overshoot(self, at: Int, weight: Int, moment: Int) -> Int {
+  (moment - @low.arm * weight) * @span() - (@high.arm - @low.arm) * (at - @low.weight) * weight
+}
+
+spec fn Edge.span(self) -> Int { @high.weight - @low.weight }
+
+pub proof fn no_distance_is_allowed(envelope: Envelope, weight: Int, moment: Int) {
+  claim (envelope.kg_away(weight) == 0 and envelope.mm_away(weight, moment) == 0)
+    == envelope.allows(weight, moment)
+
+  unfold envelope.mm_away(weight, moment)
+  if envelope.kg_away(weight) == 0 {
+    one_edge_spans(envelope.forward, weight)
+    one_edge_spans(envelope.aft, weight)
+    is_past_if_offset(edge_for(envelope.forward, weight), weight, moment)
+    is_past_if_offset(edge_for(envelope.aft, weight), weight, moment)
+  }
+}
+
+proof fn one_edge_spans(side: Side, at: Int) {
+  require side[0].weight <= at <= side[side.size - 1].weight
+
+  spec edge = edge_for(side, at)
+  claim any i in 1..side.size {
+    spans(side, i, at) and edge.low == side[i - 1] and edge.high == side[i]
+  }
+
+  claim every i in 1..side.size {
+    if spans(side, i, at) { edge.low == side[i - 1] and edge.high == side[i] }
+  }
+}
+
+proof fn is_past_if_offset(edge: Edge, weight: Int, moment: Int) {
+  require weight >= 1
+
+  claim (edge.mm_past(1, weight, weight, moment) <= 0)
+    == (offset(edge.low, edge.high, weight, moment) <= 0)
+  claim (edge.mm_past(-1, weight, weight, moment) <= 0)
+    == (offset(edge.low, edge.high, weight, moment) >= 0)
 }

@@ -2,7 +2,7 @@
 // the load sheet, in whole numbers, and that decides whether they restore the balance.
 
 import ./search { Proposal, propose }
-import ./sheet { Correction, Item, Sheet, corrected, may_fly }
+import ./sheet { Correction, Item, Sheet, can_do, corrected, has_destination, may_fly }
 import ./steps { Step }
 
 // The steps are in the order that they're to be done, and `after` is the load that they leave.
@@ -26,6 +26,8 @@ pub fn Finding.plan(self) -> read Plan {
 }
 
 pub fn find_plan(sheet: Sheet, offers: [Step], effort: Size) -> Finding {
+  proved require every offer in offers { can_do(sheet.aircraft, sheet.items, offer.correction) }
+
   claim is_sound(result.plan(), sheet, offers)
   claim (result is :found(_)) == may_fly(sheet.aircraft, result.plan().after.items)
 
@@ -58,6 +60,8 @@ fn in_working_order(sheet: Sheet, offers: [Step], picks: [Size]) -> List<Step> {
 
 // Returns the load that the steps leave, and tests the priority rule at each of them.
 fn rehearse(sheet: Sheet, steps: [Step], offers: [Step]) -> Sheet {
+  proved require every step in steps { has_destination(sheet.aircraft, step.correction) }
+
   claim identical(result.aircraft, sheet.aircraft)
   claim result.items == replayed(sheet.items, steps)
   claim keeps_priority(sheet.items, steps, offers)

@@ -1,6 +1,6 @@
 // The load sheet: an aircraft, the deadload aboard it, and how far that is from its limits.
 
-import ./envelope { Envelope }
+import ./envelope { Envelope, no_distance_is_allowed }
 import ./units { Arm, Kg, KgMm, Weight, max_kg }
 
 pub data Hold { name: Text, max_weight: Kg }
@@ -16,6 +16,7 @@ pub data Position { name: Text, hold: Text, arm: Arm }
 pub data Item { name: Text, weight: Weight, priority: Int, position: Position }
 
 pub type Sheet { pub readonly aircraft: Aircraft, pub readonly items: List<Item> }
+  claim makes_sense(@aircraft, @items)
 
 // A change to the load. It names its items, and a swap exchanges their positions.
 pub type Correction = move(Text, Position) | swap(Text, Text) | offload(Text)
@@ -86,13 +87,22 @@ pub fn Miss.is_zero(self) -> Bool { @kg == 0 and @mm == 0 }
 
 // The load may be outside the aircraft's limits, since that's what there is to correct.
 pub fn Sheet.new(take aircraft: Aircraft, take items: List<Item>) -> Sheet fails BadLoad {
+  claim succeeds == makes_sense(aircraft, items)
+  claim if succeeds {
+    identical(result.aircraft, aircraft) and result.items == items
+  }
+
   var holds = Set<Text>(), names = Set<Text>()
-  for hold in aircraft.holds {
+  for at, hold in aircraft.holds {
+    invariant every name: Text { holds.has(name) == has_hold(aircraft.holds[..at], name) }
+
     if holds.has(hold.name) { fail :duplicate_hold(hold.name) }
     holds.add(hold.name)
   }
 
-  for item in items {
+  for at, item in items {
+    invariant every name: Text { names.has(name) == is_aboard(items[..at], name) }
+
     if names.has(item.name) { fail :duplicate_item(item.name) }
     if not holds.has(item.position.hold) { fail :unknown_hold(item.position.hold) }
     names.add(item.name)
@@ -112,11 +122,17 @@ pub fn Sheet.moment(self) -> KgMm {
 pub fn Sheet.center_of_gravity(self) -> F64 { F64(@moment()) / F64(@weight()) }
 
 pub fn Sheet.weight_in(self, hold: Hold) -> Int {
+  claim result == held(@items, hold)
+
   @items.sum(item => if item.position.hold == hold.name { Int(item.weight) } else { 0 })
 }
 
 pub fn Sheet.miss(self) -> Miss {
+  claim (result.kg, result.mm) == miss_of(@aircraft, @items)
+
   overload = @aircraft.holds.sum(hold => max(0, @weight_in(hold) - hold.max_weight))
+  proof unfold miss_of(@aircraft, @items)
+  prove overload == overload_of(@aircraft.holds, @items)
   Miss {
     kg: @aircraft.envelope.kg_outside(@weight()) + overload,
     mm: @aircraft.envelope.mm_outside(@weight(), @moment()),
@@ -140,6 +156,8 @@ internal fn Sheet.has_items_of(self, correction: Correction) -> Bool {
 
 // Fails if the correction names an item or a hold that isn't there.
 pub fn Sheet.check(self, correction: Correction) fails BadLoad {
+  claim succeeds == can_do(@aircraft, @items, correction)
+
   for name in correction.items() {
     if @item(name) is none { fail :unknown_item(name) }
   }
@@ -149,8 +167,10 @@ pub fn Sheet.check(self, correction: Correction) fails BadLoad {
   }
 }
 
-// Changes the sheet to show a correction as done. The correction has to pass `check`.
+// Changes the sheet to show a correction as done.
 internal fn Sheet.apply(edit self, correction: Correction) {
+  proved require has_destination(@aircraft, correction)
+
   claim identical(@aircraft, old @aircraft)
   claim @items == corrected(old @items, correction)
 
@@ -160,6 +180,8 @@ internal fn Sheet.apply(edit self, correction: Correction) {
       item.name == was.name and item.weight == was.weight and item.priority == was.priority
     }
   }
+
+  proof corrected_makes_sense(@aircraft, @items, correction)
 
   match correction {
     :move(name, to) => @items = @items.map(item => placed(item, name, to))
@@ -178,6 +200,29 @@ fn placed(item: Item, name: Str, position: Position) -> Item {
     == Item { ..item, position: if item.name == name { position } else { item.position } }
 
   if item.name == name { Item { ..item, position } } else { item }
+}
+
+// No two holds or items share a name, each item is in one of the holds, and it isn't all too heavy.
+pub spec fn makes_sense(aircraft: Aircraft, items: [Item]) -> Bool {
+  aircraft.holds.all_distinct(hold => hold.name)
+    and items.all_distinct(item => item.name)
+    and (every item in items { has_hold(aircraft.holds, item.position.hold) })
+    and aircraft.weight + items.sum(item => Int(item.weight)) <= max_kg
+}
+
+// The correction only names items and holds that are there.
+pub spec fn can_do(aircraft: Aircraft, items: [Item], correction: Correction) -> Bool {
+  is_aboard(items, correction.item())
+    and is_aboard(items, correction.partner())
+    and has_destination(aircraft, correction)
+}
+
+pub spec fn has_destination(aircraft: Aircraft, correction: Correction) -> Bool {
+  if correction is :move(_, to) { has_hold(aircraft.holds, to.hold) } else { true }
+}
+
+pub spec fn has_hold(holds: [Hold], name: Text) -> Bool {
+  any hold in holds { hold.name == name }
 }
 
 pub spec fn is_aboard(items: [Item], name: Text) -> Bool {
@@ -205,4 +250,42 @@ pub spec fn may_fly(aircraft: Aircraft, items: [Item]) -> Bool {
     items.sum(item => if item.position.hold == hold.name { Int(item.weight) } else { 0 })
       <= hold.max_weight
   }
+}
+
+// The kilograms and the millimeters by which a load misses its limits.
+pub spec fn miss_of(aircraft: Aircraft, items: [Item]) -> (Int, Int) {
+  opaque
+
+  claim result.0 >= 0 and result.1 >= 0
+
+  weight = aircraft.weight + items.sum(item => Int(item.weight))
+  moment = aircraft.weight * aircraft.arm + items.sum(item => item.weight * item.position.arm)
+  kg = aircraft.envelope.kg_away(weight) + overload_of(aircraft.holds, items)
+  (kg, aircraft.envelope.mm_away(weight, moment))
+}
+
+pub spec fn overload_of(holds: [Hold], items: [Item]) -> Int {
+  claim result >= 0
+  claim (result == 0) == every hold in holds { held(items, hold) <= hold.max_weight }
+
+  holds.sum(hold => max(0, held(items, hold) - hold.max_weight))
+}
+
+pub spec fn held(items: [Item], hold: Hold) -> Int {
+  items.sum(item => if item.position.hold == hold.name { Int(item.weight) } else { 0 })
+}
+
+pub proof fn no_miss_may_fly(aircraft: Aircraft, items: [Item]) {
+  claim (miss_of(aircraft, items) == (0, 0)) == may_fly(aircraft, items)
+
+  weight = aircraft.weight + items.sum(item => Int(item.weight))
+  moment = aircraft.weight * aircraft.arm + items.sum(item => item.weight * item.position.arm)
+  unfold miss_of(aircraft, items)
+  no_distance_is_allowed(aircraft.envelope, weight, moment)
+}
+
+pub proof fn corrected_makes_sense(aircraft: Aircraft, items: [Item], correction: Correction) {
+  require makes_sense(aircraft, items), has_destination(aircraft, correction)
+
+  claim makes_sense(aircraft, corrected(items, correction))
 }

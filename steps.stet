@@ -1,6 +1,6 @@
 // What a correction does to the weight and moment in each hold.
 
-import ./sheet { BadLoad, Correction, Item, Position, Sheet }
+import ./sheet { BadLoad, Correction, Item, Position, Sheet, can_do }
 
 // A weight in kilograms and its moment in kilogram millimeters, or a change in them. Both are
 // always whole numbers far below 2^53, so they add up exactly.
@@ -17,6 +17,7 @@ internal fn whole(number: F64) -> Int {
 pub data Step { correction: Correction, effect: List<Load> }
 
 pub fn step_for(sheet: Sheet, correction: Correction) -> Step fails BadLoad {
+  claim succeeds == can_do(sheet.aircraft, sheet.items, correction)
   claim if succeeds { result.correction == correction }
 
   sheet.check(correction)

@@ -5,7 +5,7 @@ pub module
 
 import ./envelope
 import ./plans { find_plan, is_sound, replayed }
-import ./sheet { corrected, is_aboard, may_fly }
+import ./sheet { can_do, corrected, has_destination, is_aboard, may_fly }
 import ./steps { step_for }
 import ./units
 
@@ -54,6 +54,10 @@ pub unique type Planner {
   pub readonly in_doubt: Correction? = none,
 }
   claim has_no_repeats(corrections_of(@actions))
+  claim every action in @actions {
+    can_do(@sheet.aircraft, @sheet.items, action.step.correction)
+  }
+  claim if @in_doubt is some(correction) { has_destination(@sheet.aircraft, correction) }
 
 // Nobody knows what's aboard until this is settled, so a plan could do harm, or repeat it.
 pub data Unsettled { correction: Correction }
@@ -175,6 +179,8 @@ pub fn Planner.settle(edit self, was_done: Bool) {
 fn Planner.follow(edit self, plan: Plan) -> Outcome {
   spec start = old @sheet
 
+  proved require every step in plan.steps { has_destination(start.aircraft, step.correction) }
+
   // The ramp hears the plan's steps, in order, and nothing after one that it didn't confirm.
   claim before instruct(_, step) {
     instruct.calls.size < plan.steps.size
@@ -234,6 +240,7 @@ fn instruct(actions: [Action], step: Step) -> Reply {
 // effects on the load as it is now, since their items may have moved.
 fn withdraw(edit actions: List<Action>, corrections: [Correction], sheet: Sheet) {
   claim if has_no_repeats(corrections_of(old actions)) { has_no_repeats(corrections_of(actions)) }
+  claim every action in actions { can_do(sheet.aircraft, sheet.items, action.step.correction) }
   claim corrections_of(actions) == still_open(corrections_of(old actions), corrections, sheet.items)
 
   actions.retain(action => {
