@@ -5,7 +5,7 @@ pub module
 
 import ./envelope
 import ./plans { find_plan, is_sound, replayed }
-import ./sheet { can_do, corrected, has_destination, is_aboard, may_fly }
+import ./sheet { corrected, has_destination, is_aboard, may_fly }
 import ./steps { step_for }
 import ./units
 
@@ -54,9 +54,9 @@ pub unique type Planner {
   pub readonly in_doubt: Correction? = none,
 }
   claim has_no_repeats(corrections_of(@actions))
-  claim every action in @actions {
-    can_do(@sheet.aircraft, @sheet.items, action.step.correction)
-  }
+
+  // Each offer can be done, and has its effect on the load as it is now.
+  claim every action in @actions { action.step.is_true_to(@sheet) }
   claim if @in_doubt is some(correction) { has_destination(@sheet.aircraft, correction) }
 
 // Nobody knows what's aboard until this is settled, so a plan could do harm, or repeat it.
@@ -240,7 +240,7 @@ fn instruct(actions: [Action], step: Step) -> Reply {
 // effects on the load as it is now, since their items may have moved.
 fn withdraw(edit actions: List<Action>, corrections: [Correction], sheet: Sheet) {
   claim if has_no_repeats(corrections_of(old actions)) { has_no_repeats(corrections_of(actions)) }
-  claim every action in actions { can_do(sheet.aircraft, sheet.items, action.step.correction) }
+  claim every action in actions { action.step.is_true_to(sheet) }
   claim corrections_of(actions) == still_open(corrections_of(old actions), corrections, sheet.items)
 
   actions.retain(action => {

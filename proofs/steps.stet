@@ -1,0 +1,106 @@
+part of steps
+
+proof fn one_more_item(items: [Item], at: Int, hold: Hold) {
+  require 0 <= at < items.size
+
+  spec weight = if items[at].position.hold == hold.name { Int(items[at].weight) } else { 0 }
+
+  claim total_weight(items[..at + 1]) <= total_weight(items)
+  claim reading(items[..at + 1], :weight_in([hold]))
+    == reading(items[..at], :weight_in([hold])) + weight
+  claim reading(items[..at + 1], :moment_in([hold]))
+    == reading(items[..at], :moment_in([hold])) + weight * items[at].position.arm
+}
+
+// Whole numbers of this size add and subtract in an F64 with no rounding.
+pub proof fn adds_exactly(a: Load, b: Load) {
+  spec (weight, moment) = (int_of(a.weight) + int_of(b.weight), int_of(a.moment) + int_of(b.moment))
+
+  claim if a.is_whole() and b.is_whole() and is_small(weight, moment) {
+    (a + b).is_exactly(weight, moment)
+  }
+
+  integers_are_exact(a.weight, b.weight)
+  integers_are_exact(a.moment, b.moment)
+}
+
+pub proof fn subtracts_exactly(a: Load, b: Load) {
+  spec (weight, moment) = (int_of(a.weight) - int_of(b.weight), int_of(a.moment) - int_of(b.moment))
+
+  claim if a.is_whole() and b.is_whole() and is_small(weight, moment) {
+    (a - b).is_exactly(weight, moment)
+  }
+
+  integers_are_exact(a.weight, b.weight)
+  integers_are_exact(a.moment, b.moment)
+}
+
+proof fn integers_are_exact(x: F64, y: F64) {
+  spec (m, n) = (int_of(x), int_of(y))
+
+  claim if is_integer(x) and is_integer(y) and is_small(m + n, 0) {
+    is_integer(x + y) and int_of(x + y) == m + n
+  }
+
+  claim if is_integer(x) and is_integer(y) and is_small(m - n, 0) {
+    is_integer(x - y) and int_of(x - y) == m - n
+  }
+
+  if is_integer(x) and is_integer(y) {
+    unfold is_integer(x)
+    unfold is_integer(y)
+    no_rounding(m, n)
+    prove x + y == F64(m) + F64(n) and x - y == F64(m) - F64(n)
+    if is_small(m + n, 0) { converts_back(x + y, m + n) }
+    if is_small(m - n, 0) { converts_back(x - y, m - n) }
+  }
+}
+
+proof fn no_rounding(m: Int, n: Int) {
+  require is_small(m, n)
+
+  claim F64(m) + F64(n) == F64(m + n) and F64(m) - F64(n) == F64(m - n)
+}
+
+proof fn converts_back(x: F64, n: Int) {
+  require is_small(n, 0), x == F64(n)
+
+  claim is_integer(x) and int_of(x) == n
+
+  unfold int_of(x)
+  unfold is_integer(x)
+}
+
+proof fn few_items(a: Item, b: Item, gauge: Gauge) {
+  claim reading([], gauge) == 0 and reading([a], gauge) == gauge.of(a)
+  claim reading([a, b], gauge) == gauge.of(a) + gauge.of(b)
+}
+
+// `handled` is the correction's items as they were, and `arrivals` is what it makes of them.
+proof fn only_its_items_count(
+  items: [Item],
+  correction: Correction,
+  handled: [Item],
+  arrivals: [Item],
+  gauge: Gauge,
+) {
+  require handled.size == if correction is :swap(_, _) { 2 } else { 1 }
+
+  spec (a, b) = (handled[0], handled[handled.size - 1])
+
+  require items.all_distinct(item => item.name)
+  require items.has(a), a.name == correction.item(), items.has(b), b.name == correction.partner()
+  require match correction {
+    :move(_, to) => arrivals == [Item { ..a, position: to }]
+    :swap(_, _) =>
+      arrivals == [Item { ..a, position: b.position }, Item { ..b, position: a.position }]
+    :offload(_) => arrivals.is_empty()
+  }
+
+  claim reading(arrivals, gauge) - reading(handled, gauge) == change(items, correction, gauge)
+
+  change_is_local(items, a, b, correction, gauge)
+  prove handled == if correction is :swap(_, _) { [a, b] } else { [a] }
+  few_items(a, b, gauge)
+  if arrivals.size > 0 { few_items(arrivals[0], arrivals[arrivals.size - 1], gauge) }
+}
