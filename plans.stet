@@ -1,9 +1,10 @@
 // Turns the search's answer into a plan. The search only proposes: its steps are replayed here on
 // the load sheet, in whole numbers, and that decides whether they restore the balance.
 
+import ./rules { jumps_queue, keeps_priority, replayed }
 import ./search { Proposal, propose }
-import ./sheet { Correction, Item, Sheet, can_do, corrected, has_destination, may_fly }
-import ./steps { Step }
+import ./sheet { Correction, Item, Sheet, can_do, has_destination, may_fly }
+import ./steps { Step, corrections_in }
 
 // The steps are in the order that they're to be done, and `after` is the load that they leave.
 pub data Plan {
@@ -28,7 +29,7 @@ pub fn Finding.plan(self) -> read Plan {
 pub fn find_plan(sheet: Sheet, offers: [Step], effort: Size) -> Finding {
   proved require every offer in offers { can_do(sheet.aircraft, sheet.items, offer.correction) }
 
-  claim is_sound(result.plan(), sheet, offers)
+  claim is_sound(result.plan(), sheet, corrections_in(offers))
   claim (result is :found(_)) == may_fly(sheet.aircraft, result.plan().after.items)
 
   Proposal { best, is_settled } = propose(sheet, offers, effort)
@@ -63,15 +64,19 @@ fn rehearse(sheet: Sheet, steps: [Step], offers: [Step]) -> Sheet {
   proved require every step in steps { has_destination(sheet.aircraft, step.correction) }
 
   claim identical(result.aircraft, sheet.aircraft)
-  claim result.items == replayed(sheet.items, steps)
-  claim keeps_priority(sheet.items, steps, offers)
+  claim result.items == replayed(sheet.items, corrections_in(steps))
+  claim keeps_priority(sheet.items, corrections_in(steps), corrections_in(offers))
 
   offered = Set.of(offers.map(offer => offer.correction))
   var rehearsal = copy sheet
   for at, step in steps {
-    invariant rehearsal.items == replayed(sheet.items, steps[..at])
+    invariant rehearsal.items == replayed(sheet.items, corrections_in(steps)[..at])
     invariant every i in 0..at {
-      not jumps_queue(replayed(sheet.items, steps[..i]), steps[i].correction, offers)
+      not jumps_queue(
+        replayed(sheet.items, corrections_in(steps)[..i]),
+        steps[i].correction,
+        corrections_in(offers),
+      )
     }
 
     if is_out_of_turn(rehearsal.items, step.correction, offered) {
@@ -95,33 +100,10 @@ fn is_out_of_turn(aboard: [Item], correction: Correction, offered: Set<Correctio
 }
 
 // The plan's steps were all on offer, keep the priority rule, and leave the load that it says.
-pub spec fn is_sound(plan: Plan, sheet: Sheet, offers: [Step]) -> Bool {
-  (every step in plan.steps {
-    any offer in offers { offer.correction == step.correction }
-  })
-    and keeps_priority(sheet.items, plan.steps, offers)
+pub spec fn is_sound(plan: Plan, sheet: Sheet, offers: [Correction]) -> Bool {
+  corrections = corrections_in(plan.steps)
+  (every correction in corrections { offers.has(correction) })
+    and keeps_priority(sheet.items, corrections, offers)
     and identical(plan.after.aircraft, sheet.aircraft)
-    and plan.after.items == replayed(sheet.items, plan.steps)
-}
-
-// What's aboard once these steps are done.
-pub spec fn replayed(items: [Item], steps: [Step]) -> [Item] {
-  if steps.size == 0 { return items }
-  corrected(replayed(items, steps[..steps.size - 1]), steps[steps.size - 1].correction)
-}
-
-pub spec fn keeps_priority(items: [Item], steps: [Step], offers: [Step]) -> Bool {
-  every i in 0..steps.size {
-    not jumps_queue(replayed(items, steps[..i]), steps[i].correction, offers)
-  }
-}
-
-// Whether this offloads an item while one of lower priority, whose offload is on offer, is aboard.
-pub spec fn jumps_queue(aboard: [Item], correction: Correction, offers: [Step]) -> Bool {
-  correction is :offload(name) and any leaving in aboard {
-    leaving.name == name and any staying in aboard {
-      staying.priority < leaving.priority
-        and any offer in offers { offer.correction == :offload(staying.name) }
-    }
-  }
+    and plan.after.items == replayed(sheet.items, corrections)
 }

@@ -52,6 +52,8 @@ pub spec fn Correction.partner(self) -> Text {
   }
 }
 
+pub spec fn Correction.handles(self, name: Text) -> Bool { name == @item() or name == @partner() }
+
 // A swap is the same whichever of its items is named first.
 pub fn Correction.is_same_as(self, other: Correction) -> Bool {
   self == other or (self is :swap(first, second) and other == :swap(second, first))

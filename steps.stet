@@ -150,3 +150,5 @@ pub spec fn int_of(number: F64) -> Int {
 spec fn is_small(weight: Int, moment: Int) -> Bool {
   weight.abs() <= 1_000_000_000_000_000 and moment.abs() <= 1_000_000_000_000_000
 }
+
+pub spec fn corrections_in(steps: [Step]) -> [Correction] { steps.map(step => step.correction) }

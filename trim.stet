@@ -4,9 +4,10 @@
 pub module
 
 import ./envelope
-import ./plans { find_plan, is_sound, replayed }
+import ./plans { find_plan, is_sound }
+import ./rules { replayed }
 import ./sheet { corrected, has_destination, is_aboard, may_fly }
-import ./steps { step_for }
+import ./steps { corrections_in, step_for }
 import ./units
 
 pub type Kg = units.Kg
@@ -134,9 +135,9 @@ pub fn Planner.run(edit self) -> Outcome fails Unsettled uses tasks {
 
   claim identical(@sheet.aircraft, start.aircraft)
   claim if succeeds and result is :restored(_) { may_fly(@sheet.aircraft, @sheet.items) }
-  claim if succeeds { is_sound(result.plan(), start, (old self).offers()) }
+  claim if succeeds { is_sound(result.plan(), start, corrections_of(old @actions)) }
   claim if succeeds {
-    @sheet.items == replayed(start.items, result.plan().steps[..result.confirmed()])
+    @sheet.items == replayed(start.items, corrections_in(result.plan().steps)[..result.confirmed()])
   }
 
   claim if succeeds { (@in_doubt is not none) == (result is :unanswered(_)) }
@@ -196,7 +197,7 @@ fn Planner.follow(edit self, plan: Plan) -> Outcome {
   claim (result is :restored(_)) == every instruct(_, _) returned reply { reply is :confirmed }
   claim instruct.calls.size == result.confirmed() + if result is :restored(_) { 0 } else { 1 }
   claim identical(@sheet.aircraft, start.aircraft)
-  claim @sheet.items == replayed(start.items, plan.steps[..result.confirmed()])
+  claim @sheet.items == replayed(start.items, corrections_in(plan.steps)[..result.confirmed()])
   claim @in_doubt
     == if result is :unanswered(progress) {
       some(progress.stopped_at().correction)
@@ -310,5 +311,5 @@ spec fn Outcome.confirmed(self) -> Int {
 // The corrections that the ramp confirmed or refused.
 spec fn Outcome.answered(self) -> [Correction] {
   count = @confirmed() + if self is :refused(_, _) { 1 } else { 0 }
-  @plan().steps.map(step => step.correction)[..count]
+  corrections_in(@plan().steps)[..count]
 }

@@ -1,0 +1,82 @@
+part of gauges
+
+pub proof fn change_is_local(
+  items: [Item],
+  a: Item,
+  b: Item,
+  correction: Correction,
+  gauge: Gauge,
+) {
+  require items.all_distinct(item => item.name)
+  require items.has(a), a.name == correction.item(), items.has(b), b.name == correction.partner()
+
+  claim change(items, correction, gauge) == local_change(a, b, correction, gauge)
+
+  if correction is :move(name, to) {
+    prove corrected(items, correction) == with_placed(items, name, to)
+    placing(items, a, to, gauge)
+  }
+
+  if correction is :swap(first, second) {
+    prove items.first_where(item => item.name == first) == a
+    prove items.first_where(item => item.name == second) == b
+    between = with_placed(items, first, b.position)
+    prove corrected(items, correction) == with_placed(between, second, a.position)
+    placing(items, a, b.position, gauge)
+    prove between.has(b)
+    placing(between, b, a.position, gauge)
+  }
+
+  if correction is :offload(name) { removing(items, a, gauge) }
+}
+
+proof fn placing(items: [Item], a: Item, position: Position, gauge: Gauge) {
+  require items.all_distinct(item => item.name), items.has(a)
+
+  claim reading(with_placed(items, a.name, position), gauge)
+    == reading(items, gauge) - gauge.of(a) + gauge.of(Item { ..a, position })
+
+  if items.find(a) is some(at) {
+    prove with_placed(items, a.name, position) == items.with_item_at(at, Item { ..a, position })
+  }
+}
+
+proof fn removing(items: [Item], a: Item, gauge: Gauge) {
+  require items.all_distinct(item => item.name), items.has(a)
+
+  claim reading(items.filter(item => item.name != a.name), gauge)
+    == reading(items, gauge) - gauge.of(a)
+
+  if items.find(a) is some(at) {
+    prove items.filter(item => item.name != a.name) == items.without(at)
+  }
+}
+
+// No reading is beyond what an F64 holds exactly.
+pub proof fn readings_are_small(items: [Item], holds: [Hold]) {
+  spec weight = total_weight(items)
+
+  claim 0 <= reading(items, :weight_in(holds)) <= weight
+  claim reading(items, :moment_in(holds)).abs() <= max_mm * weight
+}
+
+pub proof fn miss_by_gauges(aircraft: Aircraft, items: [Item]) {
+  require makes_sense(aircraft, items)
+
+  spec (weight, moment) = (gross_weight(aircraft, items), gross_moment(aircraft, items))
+
+  claim 1 <= weight <= max_kg and moment.abs() <= max_mm * weight
+  claim miss_of(aircraft, items)
+    == (
+      aircraft.envelope.kg_away(weight) + gauged_overload(aircraft.holds, items),
+      aircraft.envelope.mm_away(weight, moment),
+    )
+
+  unfold miss_of(aircraft, items)
+  readings_are_small(items, aircraft.holds)
+  prove reading(items, :weight_in(aircraft.holds)) == total_weight(items)
+  prove reading(items, :moment_in(aircraft.holds))
+    == items.sum(item => item.weight * item.position.arm)
+  prove every hold in aircraft.holds { reading(items, :weight_in([hold])) == held(items, hold) }
+  prove gauged_overload(aircraft.holds, items) == overload_of(aircraft.holds, items)
+}

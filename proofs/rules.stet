@@ -1,0 +1,109 @@
+part of rules
+
+pub proof fn replay_makes_sense(sheet: Sheet, plan: [Correction]) {
+  require every correction in plan { has_destination(sheet.aircraft, correction) }
+
+  claim makes_sense(sheet.aircraft, replayed(sheet.items, plan))
+
+  if plan.size > 0 {
+    replay_makes_sense(sheet, plan[..plan.size - 1])
+    corrected_makes_sense(
+      sheet.aircraft,
+      replayed(sheet.items, plan[..plan.size - 1]),
+      plan[plan.size - 1],
+    )
+  }
+}
+
+// A plan can take one more correction just if it hasn't handled that one's items.
+pub proof fn one_more_is_workable(sheet: Sheet, plan: [Correction], next: Correction) {
+  claim is_workable(sheet, plan + [next])
+    == (is_workable(sheet, plan)
+      and can_do(sheet.aircraft, sheet.items, next)
+      and not is_handled_by(plan, next.item())
+      and not is_handled_by(plan, next.partner()))
+
+  unfold is_workable(sheet, plan)
+  unfold is_workable(sheet, plan + [next])
+  prove (plan + [next])[plan.size] == next
+  prove every i in 0..plan.size { (plan + [next])[i] == plan[i] }
+}
+
+proof fn others_stay_put(items: [Item], plan: [Correction], item: Item) {
+  require items.has(item), not is_handled_by(plan, item.name)
+
+  claim replayed(items, plan).has(item)
+
+  if plan.size > 0 {
+    others_stay_put(items, plan[..plan.size - 1], item)
+    another_stays_put(replayed(items, plan[..plan.size - 1]), plan[plan.size - 1], item)
+  }
+}
+
+proof fn another_stays_put(items: [Item], correction: Correction, item: Item) {
+  require items.has(item), not correction.handles(item.name)
+
+  claim corrected(items, correction).has(item)
+}
+
+// A correction has the same effect after others as it has by itself.
+pub proof fn one_more_effect(sheet: Sheet, plan: [Correction], next: Correction, gauge: Gauge) {
+  require is_workable(sheet, plan + [next])
+
+  claim reading(replayed(sheet.items, plan + [next]), gauge)
+    == reading(replayed(sheet.items, plan), gauge) + change(sheet.items, next, gauge)
+
+  one_more_is_workable(sheet, plan, next)
+  replay_makes_sense(sheet, plan)
+  prove (plan + [next])[..plan.size] == plan
+  prove replayed(sheet.items, plan + [next]) == corrected(replayed(sheet.items, plan), next)
+  if sheet.items.first_where(item => item.name == next.item()) is some(a)
+      and sheet.items.first_where(item => item.name == next.partner()) is some(b) {
+    others_stay_put(sheet.items, plan, a)
+    others_stay_put(sheet.items, plan, b)
+    change_is_local(sheet.items, a, b, next, gauge)
+    change_is_local(replayed(sheet.items, plan), a, b, next, gauge)
+  }
+}
+
+pub proof fn effects_add_up(sheet: Sheet, plan: [Correction], gauge: Gauge) {
+  require is_workable(sheet, plan)
+
+  claim reading(replayed(sheet.items, plan), gauge)
+    == reading(sheet.items, gauge) + plan.sum(correction => change(sheet.items, correction, gauge))
+
+  if plan.size > 0 {
+    (earlier, last) = (plan[..plan.size - 1], plan[plan.size - 1])
+    prove earlier + [last] == plan
+    one_more_is_workable(sheet, earlier, last)
+    effects_add_up(sheet, earlier, gauge)
+    one_more_effect(sheet, earlier, last, gauge)
+  }
+}
+
+pub proof fn order_is_ignored(sheet: Sheet, a: [Correction], b: [Correction]) {
+  require is_workable(sheet, a), is_permutation(a, b)
+
+  claim is_workable(sheet, b) and cost_of(sheet, a) == cost_of(sheet, b)
+
+  prove is_workable(sheet, b) by {
+    permutation_all_pairs(a, b, (x, y) => not clash(x, y))
+    unfold is_workable(sheet, a)
+    unfold is_workable(sheet, b)
+  }
+
+  prove every gauge: Gauge {
+    reading(replayed(sheet.items, a), gauge) == reading(replayed(sheet.items, b), gauge)
+  } by {
+    effects_add_up(sheet, a, gauge)
+    effects_add_up(sheet, b, gauge)
+    permutation_sum(a, b, correction => change(sheet.items, correction, gauge))
+  }
+
+  replay_makes_sense(sheet, a)
+  replay_makes_sense(sheet, b)
+  miss_by_gauges(sheet.aircraft, replayed(sheet.items, a))
+  miss_by_gauges(sheet.aircraft, replayed(sheet.items, b))
+  prove gauged_overload(sheet.aircraft.holds, replayed(sheet.items, a))
+    == gauged_overload(sheet.aircraft.holds, replayed(sheet.items, b))
+}

@@ -1,0 +1,77 @@
+// What a plan is, and when one is better than another, in the words that the claims use. Nothing
+// here runs.
+
+import ./gauges { Gauge, change, change_is_local, gauged_overload, miss_by_gauges, reading }
+import ./sheet {
+  Correction, Item, Sheet, can_do, corrected, corrected_makes_sense, has_destination, makes_sense,
+  miss_of,
+}
+
+part proofs/rules
+
+// What's aboard once these corrections are done.
+pub spec fn replayed(items: [Item], plan: [Correction]) -> [Item] {
+  if plan.size == 0 { return items }
+  corrected(replayed(items, plan[..plan.size - 1]), plan[plan.size - 1])
+}
+
+// The kilograms and millimeters by which a plan leaves the load outside its limits, and then its
+// number of actions. Lower is better.
+pub spec fn cost_of(sheet: Sheet, plan: [Correction]) -> (Int, Int, Int) {
+  (kg, mm) = miss_of(sheet.aircraft, replayed(sheet.items, plan))
+  (kg, mm, plan.size)
+}
+
+// The planner may choose these corrections together.
+pub spec fn is_allowed(sheet: Sheet, offers: [Correction], plan: [Correction]) -> Bool {
+  (every correction in plan { offers.has(correction) })
+    and is_workable(sheet, plan)
+    and takes_lowest_first(sheet.items, offers, plan)
+}
+
+// Each correction names things that are there, and no two handle the same item.
+pub spec fn is_workable(sheet: Sheet, plan: [Correction]) -> Bool {
+  opaque
+
+  (every correction in plan { can_do(sheet.aircraft, sheet.items, correction) })
+    and every j in 0..plan.size {
+      every i in 0..j { not clash(plan[i], plan[j]) }
+    }
+}
+
+pub spec fn clash(a: Correction, b: Correction) -> Bool {
+  a.handles(b.item()) or a.handles(b.partner())
+}
+
+pub spec fn is_handled_by(plan: [Correction], name: Text) -> Bool {
+  any correction in plan { correction.handles(name) }
+}
+
+// If the plan offloads an item, it offloads each one of lower priority whose offload is on offer.
+pub spec fn takes_lowest_first(items: [Item], offers: [Correction], plan: [Correction]) -> Bool {
+  opaque
+
+  every leaving in items {
+    every other in items {
+      if plan.has(:offload(leaving.name))
+          and other.priority < leaving.priority
+          and offers.has(:offload(other.name)) {
+        plan.has(:offload(other.name))
+      }
+    }
+  }
+}
+
+// The priority rule holds at each step, so it holds wherever the ramp stops.
+pub spec fn keeps_priority(items: [Item], plan: [Correction], offers: [Correction]) -> Bool {
+  every i in 0..plan.size { not jumps_queue(replayed(items, plan[..i]), plan[i], offers) }
+}
+
+// Whether this offloads an item while one of lower priority, whose offload is on offer, is aboard.
+pub spec fn jumps_queue(aboard: [Item], correction: Correction, offers: [Correction]) -> Bool {
+  correction is :offload(name) and any leaving in aboard {
+    leaving.name == name and any staying in aboard {
+      staying.priority < leaving.priority and offers.has(:offload(staying.name))
+    }
+  }
+}
