@@ -21,7 +21,7 @@ const rounding_mm = 1e-6
 pub type Reach { gauge_count: Size, falls: List<List<F64>> }
 
 pub fn Reach.new(tier: Tier) -> Reach {
-  gauge_count = first_hold + tier.holds.size
+  gauge_count = first_hold + tier.start.holds.size
   Reach { gauge_count, falls: [List.filled((tier.choices.size + 1) * gauge_count, 0.0)] }
 }
 

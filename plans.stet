@@ -3,8 +3,8 @@
 
 import ./rules { jumps_queue, keeps_priority, replayed }
 import ./search { Proposal, propose }
-import ./sheet { Correction, Item, Sheet, can_do, has_destination, may_fly }
-import ./steps { Step, corrections_in }
+import ./sheet { Correction, Item, Sheet, has_destination, may_fly }
+import ./steps { Step, are_offers_for, corrections_in }
 
 // The steps are in the order that they're to be done, and `after` is the load that they leave.
 pub data Plan {
@@ -27,7 +27,7 @@ pub fn Finding.plan(self) -> read Plan {
 }
 
 pub fn find_plan(sheet: Sheet, offers: [Step], effort: Size) -> Finding {
-  proved require every offer in offers { can_do(sheet.aircraft, sheet.items, offer.correction) }
+  proved require are_offers_for(offers, sheet)
 
   claim is_sound(result.plan(), sheet, corrections_in(offers))
   claim (result is :found(_)) == may_fly(sheet.aircraft, result.plan().after.items)

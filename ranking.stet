@@ -8,6 +8,8 @@ pub data Score { miss: Miss, actions: Size, offloaded_kg: Int }
 
 pub Score is Ordered
 
+pub spec fn Score.cost(self) -> (Int, Int, Int) { (@miss.kg, @miss.mm, @actions) }
+
 pub type Best {
   pub readonly picks: List<Size>,
   pub readonly score: Score,

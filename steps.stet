@@ -96,6 +96,12 @@ pub fn load_outside_holds(sheet: Sheet) -> Load {
   Load.at(sheet.aircraft.weight, sheet.aircraft.arm)
 }
 
+// No two steps are for the same correction, and each is true to this sheet.
+pub spec fn are_offers_for(steps: [Step], sheet: Sheet) -> Bool {
+  corrections_in(steps).all_distinct(correction => correction)
+    and every step in steps { step.is_true_to(sheet) }
+}
+
 // The step can be done, and its effect is just what doing it to this sheet would change.
 pub spec fn Step.is_true_to(self, sheet: Sheet) -> Bool {
   can_do(sheet.aircraft, sheet.items, @correction) and is_effect_of(@effect, @correction, sheet)

@@ -4,47 +4,20 @@
 // So there's a tier for each priority, in which the lower offloads are forced, those of that
 // priority are free choices, and the higher ones don't exist.
 
+import ./candidates { Candidate, Choice }
 import ./envelope { limit_at }
-import ./sheet { Sheet }
-import ./steps { Load, Step, load_outside_holds, loads_by_hold }
+import ./rules { one_more_is_workable }
+import ./sheet { Correction, Sheet }
 
-// A step as the search sees it. Its items are positions in the sheet's list, and are the same
-// unless it's a swap. Only an offload has a priority.
-pub data Choice { step: Size, effect: List<Load>, item: Size, partner: Size, priority: Int? }
-
-pub fn Choice.total(self) -> Load {
-  var total = Load {}
-  for change in @effect { total += change }
-  total
-}
-
-// Positive if the choice moves the center of gravity aft from this arm.
-pub fn Choice.moment_about(self, arm: F64) -> F64 {
-  total = @total()
-  total.moment - arm * total.weight
-}
-
-pub data Tier {
-  forced: List<Size>,
-  // The load in each hold once the forced steps are done.
-  holds: List<Load>,
+pub type Tier {
+  // The forced steps.
+  pub readonly start: Candidate,
   // An item's choices are together, and the items that can shift the balance most come first.
-  choices: List<Choice>,
+  pub readonly choices: List<Choice>,
   // A whole arm to take moments about. The bounds are tightest if it's at the limit that's broken.
-  pivot: F64,
+  pub readonly pivot: F64,
 }
-
-pub fn choices_for(sheet: Sheet, steps: [Step]) -> List<Choice> {
-  var positions = Map<Text, Size>()
-  for at, item in sheet.items { positions[item.name] = at }
-
-  List.filled_by(steps.size, at => {
-    Step { correction, effect } = steps[at]
-    items = correction.items().map(name => positions.get(name) else panic("its items are aboard"))
-    priority: Int? = if correction is :offload(_) { sheet.items[items[0]].priority } else { none }
-    Choice { step: at, effect, item: items[0], partner: items[items.size - 1], priority }
-  })
-}
+  claim every choice in @choices { choice.is_for(@start.sheet, @start.offers) }
 
 // The priority of each tier, lowest first. If nothing can be offloaded, there's still one tier.
 pub fn priorities(choices: [Choice]) -> List<Int> {
@@ -53,37 +26,52 @@ pub fn priorities(choices: [Choice]) -> List<Int> {
   if found.is_empty() { [0] } else { found }
 }
 
-pub fn Tier.new(sheet: Sheet, choices: [Choice], priority: Int) -> Tier {
-  var forced = List<Size>(), holds = loads_by_hold(sheet, sheet.items)
-  var is_gone = List.filled(sheet.items.size, false)
-  for choice in choices {
+pub fn Tier.new(nothing: Candidate, choices: [Choice], priority: Int) -> Tier {
+  proved require nothing.picks.is_empty(), are_all_choices(choices, nothing.sheet, nothing.offers)
+
+  claim result.start.is_for(nothing.sheet, nothing.offers)
+
+  var start = copy nothing
+  for at, choice in choices {
+    invariant start.is_for(nothing.sheet, nothing.offers)
+    invariant start.plan() == forced(choices[..at], priority)
+
     if choice.priority is some(lower) and lower < priority {
-      forced.push(choice.step)
-      is_gone[choice.item] = true
-      for hold, change in choice.effect { holds[hold] += change }
+      proof one_more_is_workable(nothing.sheet, start.plan(), choice.correction)
+      start.add(choice)
     }
   }
 
-  var free = choices.filter(choice => {
-    is_in_tier = choice.priority is none or choice.priority == priority
-    is_in_tier and not is_gone[choice.item] and not is_gone[choice.partner]
-  })
+  var free = choices.filter(
+    choice => (choice.priority is none or choice.priority == priority) and start.can_add(choice)
+  )
 
-  pivot = nearest_allowed_arm(sheet, holds).round()
-  var leverage = List.filled(sheet.items.size, 0.0)
+  pivot = nearest_allowed_arm(start).round()
+  var leverage = List.filled(start.sheet.items.size, 0.0)
   for choice in free {
     leverage[choice.item] = max(leverage[choice.item], choice.moment_about(pivot).abs())
   }
 
   free.sort_by(choice => (-leverage[choice.item], choice.item))
-  Tier { forced, holds, choices: free, pivot }
+  Tier { start, choices: free, pivot }
 }
 
-// The center of gravity with these loads in the holds, or the limit that it's beyond.
-fn nearest_allowed_arm(sheet: Sheet, holds: [Load]) -> F64 {
-  var total = load_outside_holds(sheet)
-  for load in holds { total += load }
-  envelope = sheet.aircraft.envelope
+// The candidate's center of gravity, or the limit that it's beyond.
+fn nearest_allowed_arm(candidate: Candidate) -> F64 {
+  (total, envelope) = (candidate.total(), candidate.sheet.aircraft.envelope)
   (forward, aft) = (limit_at(envelope.forward, total.weight), limit_at(envelope.aft, total.weight))
   min(max(total.moment / total.weight, forward), aft)
+}
+
+// There's a choice for each offer, and no two offers are equal.
+pub spec fn are_all_choices(choices: [Choice], sheet: Sheet, offers: [Correction]) -> Bool {
+  choices.size == offers.size
+    and offers.all_distinct(offer => offer)
+    and every at, choice in choices { choice.step == at and choice.is_for(sheet, offers) }
+}
+
+spec fn forced(choices: [Choice], priority: Int) -> [Correction] {
+  choices
+    .filter(choice => choice.priority is some(lower) and lower < priority)
+    .map(choice => choice.correction)
 }

@@ -80,3 +80,22 @@ pub proof fn miss_by_gauges(aircraft: Aircraft, items: [Item]) {
   prove every hold in aircraft.holds { reading(items, :weight_in([hold])) == held(items, hold) }
   prove gauged_overload(aircraft.holds, items) == overload_of(aircraft.holds, items)
 }
+
+pub proof fn one_more_hold(items: [Item], holds: [Hold], at: Int) {
+  require holds.all_distinct(hold => hold.name), 0 <= at < holds.size
+
+  claim reading(items, :weight_in(holds[..at + 1]))
+    == reading(items, :weight_in(holds[..at])) + reading(items, :weight_in([holds[at]]))
+  claim reading(items, :moment_in(holds[..at + 1]))
+    == reading(items, :moment_in(holds[..at])) + reading(items, :moment_in([holds[at]]))
+
+  prove every item in items {
+    Gauge.weight_in(holds[..at + 1]).of(item)
+      == Gauge.weight_in(holds[..at]).of(item) + Gauge.weight_in([holds[at]]).of(item)
+  }
+
+  prove every item in items {
+    Gauge.moment_in(holds[..at + 1]).of(item)
+      == Gauge.moment_in(holds[..at]).of(item) + Gauge.moment_in([holds[at]]).of(item)
+  }
+}

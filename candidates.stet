@@ -1,0 +1,279 @@
+// A set of steps that the search is trying, with the load that it leaves. It's built a step at a
+// time by adding up their effects, and is proved to match what the load sheet would show.
+
+import ./gauges {
+  gauged_overload, gross_moment, gross_weight, miss_by_gauges, one_more_hold, reading,
+  readings_are_small,
+}
+import ./ranking { Score }
+import ./rules {
+  cost_of, is_handled_by, is_workable, one_more_effect, one_more_is_workable, replay_makes_sense,
+  replayed,
+}
+import ./sheet { Correction, Item, Miss, Sheet, can_do }
+import ./steps {
+  Load, Step, adds_exactly, are_loads_of, corrections_in, is_effect_of, load_outside_holds,
+  loads_by_hold, subtracts_exactly, whole,
+}
+import ./units { KgMm, Weight }
+
+// A step as the search sees it. Its items are positions in the sheet's list, and are the same
+// unless it's a swap. Only an offload has a priority.
+pub data Choice {
+  step: Size,
+  effect: List<Load>,
+  item: Size,
+  partner: Size,
+  priority: Int?,
+  correction: ProofOnly<Correction>,
+}
+
+pub fn choices_for(sheet: Sheet, steps: [Step]) -> List<Choice> {
+  proved require every step in steps { step.is_true_to(sheet) }
+
+  claim result.size == steps.size
+  claim every at, choice in result {
+    choice.step == at and choice.is_for(sheet, corrections_in(steps))
+  }
+
+  var positions = Map<Text, Size>()
+  for at, item in sheet.items { positions[item.name] = at }
+  List.filled_by(steps.size, at => Choice.new(sheet, positions, steps, at))
+}
+
+fn Choice.new(sheet: Sheet, positions: Map<Text, Size>, steps: [Step], at: Size) -> Choice {
+  proved require every name, i in positions { i < sheet.items.size and sheet.items[i].name == name }
+
+  claim result.step == at
+  claim if steps[at].is_true_to(sheet) { result.is_for(sheet, corrections_in(steps)) }
+
+  Step { correction, effect } = steps[at]
+  items = correction.items().map(name => positions.get(name) else panic("its items are aboard"))
+  (item, partner) = (items[0], items[items.size - 1])
+  priority: Int? = if correction is :offload(_) { sheet.items[item].priority } else { none }
+  Choice { step: at, effect, item, partner, priority, correction: proof_only(correction) }
+}
+
+pub fn Choice.total(self) -> Load {
+  var total = Load {}
+  for change in @effect { total += change }
+  total
+}
+
+// Positive if the choice moves the center of gravity aft from this arm.
+pub fn Choice.moment_about(self, arm: F64) -> F64 {
+  total = @total()
+  total.moment - arm * total.weight
+}
+
+// The picks are positions in the list of offers, and `holds` is the load that they leave.
+pub type Candidate {
+  pub readonly sheet: read Sheet,
+  pub readonly offers: ProofOnly<List<Correction>>,
+  pub readonly picks: List<Size>,
+  pub readonly holds: List<Load>,
+  is_handled: List<Bool>,
+  outside_holds: Load,
+  start_weight: Weight,
+}
+  claim every pick in @picks { pick < @offers.size }
+  claim is_workable(@sheet, picked(@offers, @picks))
+  claim are_loads_of(@holds, @sheet.aircraft.holds, replayed(@sheet.items, picked(@offers, @picks)))
+  claim @is_handled.size == @sheet.items.size
+  claim every at, item in @sheet.items {
+    @is_handled[at] == is_handled_by(picked(@offers, @picks), item.name)
+  }
+  claim @outside_holds.is_exactly(
+    @sheet.aircraft.weight,
+    @sheet.aircraft.weight * @sheet.aircraft.arm,
+  )
+
+// The candidate that does nothing.
+pub fn Candidate.new(sheet: Sheet, steps: [Step]) -> Candidate {
+  claim result.is_for(sheet, corrections_in(steps)) and result.picks.is_empty()
+
+  Candidate {
+    sheet,
+    offers: proof_only(corrections_in(steps)),
+    picks: [],
+    holds: loads_by_hold(sheet, sheet.items),
+    is_handled: List.filled(sheet.items.size, false),
+    outside_holds: load_outside_holds(sheet),
+    start_weight: sheet.weight(),
+  }
+}
+
+pub fn Candidate.can_add(self, choice: Choice) -> Bool {
+  proved require choice.is_for(@sheet, @offers)
+
+  claim result == is_workable(@sheet, @plan() + [choice.correction])
+
+  proof one_more_is_workable(@sheet, @plan(), choice.correction)
+  not @is_handled[choice.item] and not @is_handled[choice.partner]
+}
+
+pub fn Candidate.add(edit self, choice: Choice) {
+  proved require choice.is_for(@sheet, @offers)
+  proved require is_workable(@sheet, @plan() + [choice.correction])
+
+  claim @is_for(old @sheet, old @offers)
+  claim @picks == old @picks + [choice.step] and @plan() == (old self).plan() + [choice.correction]
+
+  spec plan = @plan()
+  @picks.push(choice.step)
+  @is_handled[choice.item] = true
+  @is_handled[choice.partner] = true
+  prove picked(@offers, @picks) == plan + [choice.correction]
+
+  spec before = @holds
+  for hold, change in choice.effect {
+    invariant @holds.size == before.size
+    invariant every at in 0..before.size {
+      identical(@holds[at], if at < hold { before[at] + choice.effect[at] } else { before[at] })
+    }
+
+    @holds[hold] += change
+  }
+
+  prove every at in 0..before.size {
+    @holds[at].is_of(replayed(@sheet.items, plan + [choice.correction]), [
+      @sheet.aircraft.holds[at],
+    ])
+  } by {
+    effect_in_hold(@sheet, plan, choice, at, before[at])
+  }
+}
+
+// Undoes the latest `add`.
+pub fn Candidate.take_back(edit self, choice: Choice) {
+  proved require choice.is_for(@sheet, @offers), @picks.last() == choice.step
+
+  claim @is_for(old @sheet, old @offers)
+  claim old @picks == @picks + [choice.step]
+
+  spec longer = @plan()
+  _ = @picks.pop()
+  @is_handled[choice.item] = false
+  @is_handled[choice.partner] = false
+  spec plan = picked(@offers, @picks)
+  prove longer == plan + [choice.correction]
+  proof one_more_is_workable(@sheet, plan, choice.correction)
+
+  spec before = @holds
+  for hold, change in choice.effect {
+    invariant @holds.size == before.size
+    invariant every at in 0..before.size {
+      identical(@holds[at], if at < hold { before[at] - choice.effect[at] } else { before[at] })
+    }
+
+    @holds[hold] -= change
+  }
+
+  prove every at in 0..before.size {
+    @holds[at].is_of(replayed(@sheet.items, plan), [@sheet.aircraft.holds[at]])
+  } by {
+    effect_in_hold(@sheet, plan, choice, at, before[at])
+  }
+}
+
+// The whole aircraft's weight and moment.
+pub fn Candidate.total(self) -> Load {
+  spec aircraft = @sheet.aircraft
+  spec aboard = @aboard()
+
+  claim result.is_exactly(gross_weight(aircraft, aboard), gross_moment(aircraft, aboard))
+
+  proof replay_makes_sense(@sheet, @plan())
+  var total = @outside_holds
+  for at, load in @holds {
+    invariant total.is_exactly(
+      aircraft.weight + reading(aboard, :weight_in(aircraft.holds[..at])),
+      aircraft.weight * aircraft.arm + reading(aboard, :moment_in(aircraft.holds[..at])),
+    )
+
+    proof {
+      one_more_hold(aboard, aircraft.holds, at)
+      readings_are_small(aboard, aircraft.holds[..at + 1])
+      adds_exactly(total, load)
+    }
+
+    total += load
+  }
+
+  total
+}
+
+pub fn Candidate.offloaded_kg(self, total: Load) -> Int { @start_weight - whole(total.weight) }
+
+pub fn Candidate.score(self) -> Score {
+  claim result.cost() == cost_of(@sheet, @plan())
+
+  (aircraft, total) = (@sheet.aircraft, @total())
+  var overload = 0
+  for hold, load in @holds {
+    invariant overload == gauged_overload(aircraft.holds[..hold], @aboard())
+
+    overload += max(0, whole(load.weight) - aircraft.holds[hold].max_weight)
+  }
+
+  weight: Weight = whole(total.weight)
+  moment: KgMm = whole(total.moment)
+  miss = Miss {
+    kg: aircraft.envelope.kg_outside(weight) + overload,
+    mm: aircraft.envelope.mm_outside(weight, moment),
+  }
+
+  proof replay_makes_sense(@sheet, @plan())
+  proof miss_by_gauges(aircraft, @aboard())
+  Score { miss, actions: @picks.size, offloaded_kg: @offloaded_kg(total) }
+}
+
+// The choice stands for one of these offers, on this sheet.
+pub spec fn Choice.is_for(self, sheet: Sheet, offers: [Correction]) -> Bool {
+  @step < offers.size
+    and offers[@step] == @correction
+    and can_do(sheet.aircraft, sheet.items, @correction)
+    and is_effect_of(@effect, @correction, sheet)
+    and @item < sheet.items.size
+    and sheet.items[@item].name == @correction.item()
+    and @partner < sheet.items.size
+    and sheet.items[@partner].name == @correction.partner()
+    and @priority
+      == if @correction is :offload(_) { some(sheet.items[@item].priority) } else { none }
+}
+
+pub spec fn Candidate.is_for(self, sheet: Sheet, offers: [Correction]) -> Bool {
+  identical(@sheet, sheet) and @offers == offers
+}
+
+pub spec fn Candidate.plan(self) -> [Correction] { picked(@offers, @picks) }
+
+pub spec fn Candidate.aboard(self) -> [Item] { replayed(@sheet.items, @plan()) }
+
+// The corrections at these positions. The `else` is only there to give it a value for any number.
+pub spec fn picked(offers: [Correction], picks: [Size]) -> [Correction] {
+  picks.map(pick => offers.get(pick) else :offload(""))
+}
+
+// Adding a choice's effect takes a hold's load from one plan to the next, and subtracting it, back.
+proof fn effect_in_hold(sheet: Sheet, plan: [Correction], choice: Choice, at: Int, load: Load) {
+  require is_workable(sheet, plan + [choice.correction]), 0 <= at < sheet.aircraft.holds.size
+  require is_effect_of(choice.effect, choice.correction, sheet)
+
+  spec hold = sheet.aircraft.holds[at]
+  spec (before, after) =
+    (replayed(sheet.items, plan), replayed(sheet.items, plan + [choice.correction]))
+
+  claim if load.is_of(before, [hold]) { (load + choice.effect[at]).is_of(after, [hold]) }
+  claim if load.is_of(after, [hold]) { (load - choice.effect[at]).is_of(before, [hold]) }
+
+  one_more_is_workable(sheet, plan, choice.correction)
+  replay_makes_sense(sheet, plan)
+  replay_makes_sense(sheet, plan + [choice.correction])
+  readings_are_small(before, [hold])
+  readings_are_small(after, [hold])
+  one_more_effect(sheet, plan, choice.correction, :weight_in([hold]))
+  one_more_effect(sheet, plan, choice.correction, :moment_in([hold]))
+  adds_exactly(load, choice.effect[at])
+  subtracts_exactly(load, choice.effect[at])
+}
