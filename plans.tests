@@ -44,10 +44,13 @@ test "lower priority comes off first even if that doesn't help" {
   expect finding.plan().corrections() == [:offload("mail"), :offload("express")]
 }
 
-test "an offload is out of turn only if a lower one is on offer" {
-  aboard = [item("mail", 10, nose, 1), item("post", 10, nose, 2), item("express", 200, tail, 2)]
-  expect is_out_of_turn(aboard, :offload("express"), Set.of([Correction.offload("mail")]))
-  expect not is_out_of_turn(aboard, :offload("express"), Set.of([Correction.offload("post")]))
+test "an offload only waits for a lower one that's on offer" {
+  sheet =
+    loaded([item("mail", 10, nose, 1), item("post", 10, nose, 2), item("express", 200, tail, 2)])
+  expect plan_for(sheet, [:offload("express"), :offload("mail")]).plan().corrections()
+    == [:offload("mail"), :offload("express")]
+  expect plan_for(sheet, [:offload("express"), :offload("post")]).plan().corrections()
+    == [:offload("express")]
 }
 
 fn expect_agreement(flight: Flight) -> Finding {

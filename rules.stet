@@ -75,3 +75,18 @@ pub spec fn jumps_queue(aboard: [Item], correction: Correction, offers: [Correct
     }
   }
 }
+
+// No offload comes before one of lower priority.
+pub spec fn offloads_rise(items: [Item], plan: [Correction]) -> Bool {
+  every j in 0..plan.size {
+    every i in 0..j {
+      every a in items {
+        every b in items {
+          if plan[i] == :offload(a.name) and plan[j] == :offload(b.name) {
+            a.priority <= b.priority
+          }
+        }
+      }
+    }
+  }
+}

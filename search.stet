@@ -5,12 +5,12 @@
 // a good answer in hand if the effort runs out.
 
 import ./bounds { Reach }
-import ./candidates { Candidate, choices_for }
+import ./candidates { Candidate, choices_for, picked }
 import ./ranking { Best, Score }
-import ./rules { is_workable }
-import ./sheet { Sheet }
-import ./steps { Step, are_offers_for }
-import ./tiers { Tier, priorities }
+import ./rules { cost_of, is_allowed, is_workable, takes_lowest_first }
+import ./sheet { Correction, Sheet }
+import ./steps { Step, are_offers_for, corrections_in }
+import ./tiers { Tier, choice_stays_in_tier, priorities }
 
 // The best set's picks are positions in the list of steps, in no particular order. If `is_settled`,
 // no set comes closer, and none comes as close with fewer steps.
@@ -20,12 +20,16 @@ pub data Proposal { best: Best, is_settled: Bool }
 pub fn propose(sheet: Sheet, steps: [Step], effort: Size) -> Proposal {
   proved require are_offers_for(steps, sheet)
 
-  var search = Search { best: Best.new(sheet.miss()), effort_left: effort }
+  claim is_rightly_scored(result.best, sheet, corrections_in(steps))
+
+  var search = Search.new(sheet, steps, effort)
   if search.is_balanced() { return Proposal { best: search.best, is_settled: true } }
 
   (nothing, choices) = (Candidate.new(sheet, steps), choices_for(sheet, steps))
   var tiers = List<Tier>()
   for priority in priorities(choices) {
+    invariant every tier in tiers { search.has(tier) }
+
     if not search.spend(choices.size) { return Proposal { best: search.best, is_settled: false } }
     tier = Tier.new(nothing, choices, priority)
     if search.is_balanced() and tier.start.picks.size > search.best.picks.size { break }
@@ -45,7 +49,19 @@ pub fn propose(sheet: Sheet, steps: [Step], effort: Size) -> Proposal {
   Proposal { best: search.best, is_settled: true }
 }
 
-type Search { best: Best, effort_left: Int }
+type Search { sheet: read Sheet, offers: ProofOnly<List<Correction>>, best: Best, effort_left: Int }
+  claim is_rightly_scored(@best, @sheet, @offers)
+
+fn Search.new(sheet: Sheet, steps: [Step], effort: Size) -> Search {
+  claim identical(result.sheet, sheet) and result.offers == corrections_in(steps)
+
+  Search {
+    sheet,
+    offers: proof_only(corrections_in(steps)),
+    best: Best.new(sheet.miss()),
+    effort_left: effort,
+  }
+}
 
 fn Search.is_balanced(self) -> Bool { @best.score.miss.is_zero() }
 
@@ -60,21 +76,26 @@ fn Search.spend(edit self, effort: Size) -> Bool {
 
 // Keeps adding whichever choice helps most, for as long as one helps.
 fn Search.descend(edit self, tier: Tier) {
+  proved require @has(tier)
+
+  claim @follows(old self)
+
   var candidate = copy tier.start
   var score = @consider(candidate)
   for _ in 0..tier.choices.size {
-    invariant candidate.is_for(tier.start.sheet, tier.start.offers)
+    invariant @follows(old self) and tier.has(candidate)
 
     if score.miss.is_zero() or not @spend(tier.choices.size) { return }
     var winner: Size? = none
     spec picks = candidate.picks
     for at, choice in tier.choices {
-      invariant candidate.is_for(tier.start.sheet, tier.start.offers) and candidate.picks == picks
+      invariant @follows(old self) and tier.has(candidate) and candidate.picks == picks
       invariant if winner is some(i) {
         i < at and is_workable(candidate.sheet, candidate.plan() + [tier.choices[i].correction])
       }
 
       if not candidate.can_add(choice) { continue }
+      proof choice_stays_in_tier(tier, candidate.plan(), choice)
       candidate.add(choice)
       tried = @consider(candidate)
       candidate.take_back(choice)
@@ -84,13 +105,23 @@ fn Search.descend(edit self, tier: Tier) {
       }
     }
 
-    candidate.add(tier.choices[winner else return])
+    choice = tier.choices[winner else return]
+    proof choice_stays_in_tier(tier, candidate.plan(), choice)
+    candidate.add(choice)
   }
 }
 
 // Considers every set of exactly this size that could beat the best.
 fn Search.try_size(edit self, tiers: [Tier], edit reaches: List<Reach>, size: Size) {
+  from tiers
+
+  proved require every tier in tiers { @has(tier) }
+
+  claim @follows(old self)
+
   for at, tier in tiers {
+    invariant @follows(old self)
+
     count = size - tier.start.picks.size
     if not 1 <= count <= tier.choices.size { continue }
 
@@ -111,10 +142,10 @@ fn Search.explore(
   first: Size,
   count: Size,
 ) {
-  proved require candidate.is_for(tier.start.sheet, tier.start.offers)
+  proved require @has(tier), tier.has(candidate)
 
-  claim candidate.is_for(tier.start.sheet, tier.start.offers)
-    and candidate.picks == old candidate.picks
+  claim @follows(old self)
+  claim tier.has(candidate) and candidate.picks == old candidate.picks
   claim terminates
   decreases count
 
@@ -125,8 +156,7 @@ fn Search.explore(
 
   total = candidate.total()
   for at in first..=tier.choices.size - count {
-    invariant candidate.is_for(tier.start.sheet, tier.start.offers)
-      and candidate.picks == old candidate.picks
+    invariant @follows(old self) and tier.has(candidate) and candidate.picks == old candidate.picks
 
     if not @spend(1) { return }
     choice = tier.choices[at]
@@ -140,6 +170,7 @@ fn Search.explore(
     }
 
     if bound >= @best.score { return }
+    proof choice_stays_in_tier(tier, candidate.plan(), choice)
     candidate.add(choice)
 
     // allow(deep-input): it goes one level deep for each step of a plan.
@@ -150,7 +181,29 @@ fn Search.explore(
 
 // Scores the candidate, and keeps it if it's the best so far.
 fn Search.consider(edit self, candidate: Candidate) -> Score {
+  proved require candidate.is_for(@sheet, @offers),
+    takes_lowest_first(@sheet.items, @offers, candidate.plan())
+
+  claim @follows(old self)
+
   score = candidate.score()
   @best.consider(candidate.picks, score)
   score
+}
+
+// It's an allowed plan, and has that plan's score.
+pub spec fn is_rightly_scored(best: Best, sheet: Sheet, offers: [Correction]) -> Bool {
+  plan = picked(offers, best.picks)
+  (every pick in best.picks { pick < offers.size })
+    and is_allowed(sheet, offers, plan)
+    and best.score.cost() == cost_of(sheet, plan)
+}
+
+spec fn Search.has(self, tier: Tier) -> Bool { tier.start.is_for(@sheet, @offers) }
+
+// It's the same search, and its best is no worse than it was.
+spec fn Search.follows(self, earlier: Search) -> Bool {
+  identical(@sheet, earlier.sheet)
+    and @offers == earlier.offers
+    and @best.score.cost() <= earlier.best.score.cost()
 }

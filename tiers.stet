@@ -6,10 +6,13 @@
 
 import ./candidates { Candidate, Choice }
 import ./envelope { limit_at }
-import ./rules { one_more_is_workable }
-import ./sheet { Correction, Sheet }
+import ./rules { one_more_is_workable, takes_lowest_first }
+import ./sheet { Correction, Item, Sheet }
+
+part proofs/tiers
 
 pub type Tier {
+  pub readonly priority: Int,
   // The forced steps.
   pub readonly start: Candidate,
   // An item's choices are together, and the items that can shift the balance most come first.
@@ -17,7 +20,11 @@ pub type Tier {
   // A whole arm to take moments about. The bounds are tightest if it's at the limit that's broken.
   pub readonly pivot: F64,
 }
-  claim every choice in @choices { choice.is_for(@start.sheet, @start.offers) }
+  claim is_at_priority(@start.sheet.items, @start.offers, @start.plan(), @priority)
+  claim every choice in @choices {
+    choice.is_for(@start.sheet, @start.offers)
+      and (choice.priority is none or choice.priority == @priority)
+  }
 
 // The priority of each tier, lowest first. If nothing can be offloaded, there's still one tier.
 pub fn priorities(choices: [Choice]) -> List<Int> {
@@ -53,7 +60,8 @@ pub fn Tier.new(nothing: Candidate, choices: [Choice], priority: Int) -> Tier {
   }
 
   free.sort_by(choice => (-leverage[choice.item], choice.item))
-  Tier { start, choices: free, pivot }
+  proof forced_is_at_priority(nothing.sheet, nothing.offers, choices, priority)
+  Tier { priority, start, choices: free, pivot }
 }
 
 // The candidate's center of gravity, or the limit that it's beyond.
@@ -74,4 +82,28 @@ spec fn forced(choices: [Choice], priority: Int) -> [Correction] {
   choices
     .filter(choice => choice.priority is some(lower) and lower < priority)
     .map(choice => choice.correction)
+}
+
+// The candidate is one of this tier's.
+pub spec fn Tier.has(self, candidate: Candidate) -> Bool {
+  candidate.is_for(@start.sheet, @start.offers)
+    and is_at_priority(@start.sheet.items, @start.offers, candidate.plan(), @priority)
+}
+
+// The plan offloads all that it can below this priority, and nothing above it.
+pub spec fn is_at_priority(
+  items: [Item],
+  offers: [Correction],
+  plan: [Correction],
+  priority: Int,
+) -> Bool {
+  opaque
+
+  every item in items {
+    if plan.has(:offload(item.name)) {
+      item.priority <= priority
+    } else {
+      item.priority >= priority or not offers.has(:offload(item.name))
+    }
+  }
 }

@@ -107,3 +107,38 @@ pub proof fn order_is_ignored(sheet: Sheet, a: [Correction], b: [Correction]) {
   prove gauged_overload(sheet.aircraft.holds, replayed(sheet.items, a))
     == gauged_overload(sheet.aircraft.holds, replayed(sheet.items, b))
 }
+
+// An allowed plan keeps the priority rule at every step, once its offloads are in order.
+pub proof fn sorted_plan_is_sound(
+  sheet: Sheet,
+  offers: [Correction],
+  found: [Correction],
+  plan: [Correction],
+) {
+  require is_allowed(sheet, offers, found),
+    is_permutation(found, plan),
+    offloads_rise(sheet.items, plan)
+
+  claim is_allowed(sheet, offers, plan) and cost_of(sheet, plan) == cost_of(sheet, found)
+  claim keeps_priority(sheet.items, plan, offers)
+
+  order_is_ignored(sheet, found, plan)
+  permutation_has_same_items(found, plan)
+  prove takes_lowest_first(sheet.items, offers, plan)
+  prove every i in 0..plan.size {
+    not jumps_queue(replayed(sheet.items, plan[..i]), plan[i], offers)
+  } by {
+    what_is_left(sheet.items, plan[..i])
+    unfold takes_lowest_first(sheet.items, offers, plan)
+  }
+}
+
+proof fn what_is_left(items: [Item], plan: [Correction]) {
+  claim every item in replayed(items, plan) {
+    any was in items { was.name == item.name and was.priority == item.priority }
+  }
+
+  claim every item in replayed(items, plan) { not plan.has(:offload(item.name)) }
+
+  if plan.size > 0 { what_is_left(items, plan[..plan.size - 1]) }
+}
