@@ -2,7 +2,10 @@
 // the load sheet, in whole numbers, and that decides whether they restore the balance.
 
 import ./candidates { picked }
-import ./rules { is_allowed, keeps_priority, offloads_rise, replayed, sorted_plan_is_sound }
+import ./ranking { Best }
+import ./rules {
+  cost_of, is_allowed, keeps_priority, offloads_rise, replayed, sorted_plan_is_sound,
+}
 import ./search { Proposal, propose }
 import ./sheet { Correction, Sheet, has_destination, may_fly }
 import ./steps { Step, are_offers_for, corrections_in }
@@ -32,6 +35,7 @@ pub fn find_plan(sheet: Sheet, offers: [Step], effort: Size) -> Finding {
 
   claim is_sound(result.plan(), sheet, corrections_in(offers))
   claim (result is :found(_)) == may_fly(sheet.aircraft, result.plan().after.items)
+  claim beats_all_considered(result.plan(), sheet, corrections_in(offers))
 
   Proposal { best, is_settled } = propose(sheet, offers, effort)
   steps = in_working_order(sheet, offers, best.picks)
@@ -103,4 +107,14 @@ pub spec fn is_sound(plan: Plan, sheet: Sheet, offers: [Correction]) -> Bool {
     and keeps_priority(sheet.items, corrections, offers)
     and identical(plan.after.aircraft, sheet.aircraft)
     and plan.after.items == replayed(sheet.items, corrections)
+}
+
+// Neither doing nothing, nor any candidate that the search has considered in this call, comes
+// closer than this plan, or comes as close with fewer actions.
+pub spec fn beats_all_considered(plan: Plan, sheet: Sheet, offers: [Correction]) -> Bool {
+  cost = cost_of(sheet, corrections_in(plan.steps))
+  cost <= cost_of(sheet, [])
+    and every Best.consider(_, picks, _) returned _ {
+      cost <= cost_of(sheet, picked(offers, picks))
+    }
 }

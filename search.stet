@@ -21,6 +21,10 @@ pub fn propose(sheet: Sheet, steps: [Step], effort: Size) -> Proposal {
   proved require are_offers_for(steps, sheet)
 
   claim is_rightly_scored(result.best, sheet, corrections_in(steps))
+  claim result.best.score.cost() <= cost_of(sheet, [])
+  claim every Best.consider(_, picks, _) returned _ {
+    result.best.score.cost() <= cost_of(sheet, picked(corrections_in(steps), picks))
+  }
 
   var search = Search.new(sheet, steps, effort)
   if search.is_balanced() { return Proposal { best: search.best, is_settled: true } }
@@ -29,6 +33,7 @@ pub fn propose(sheet: Sheet, steps: [Step], effort: Size) -> Proposal {
   var tiers = List<Tier>()
   for priority in priorities(choices) {
     invariant every tier in tiers { search.has(tier) }
+    invariant search.keeps_the_best()
 
     if not search.spend(choices.size) { return Proposal { best: search.best, is_settled: false } }
     tier = Tier.new(nothing, choices, priority)
@@ -39,6 +44,8 @@ pub fn propose(sheet: Sheet, steps: [Step], effort: Size) -> Proposal {
 
   var reaches = tiers.map(Reach.new)
   for size in 1..=min(steps.size, sheet.items.size) {
+    invariant search.keeps_the_best()
+
     search.try_size(tiers, edit reaches, size)
 
     // At the size of the best plan, all that's left to look for is one that offloads less.
@@ -78,18 +85,21 @@ fn Search.spend(edit self, effort: Size) -> Bool {
 fn Search.descend(edit self, tier: Tier) {
   proved require @has(tier)
 
-  claim @follows(old self)
+  claim @follows(old self) and @keeps_the_best()
 
   var candidate = copy tier.start
   var score = @consider(candidate)
   for _ in 0..tier.choices.size {
-    invariant @follows(old self) and tier.has(candidate)
+    invariant @follows(old self) and @keeps_the_best() and tier.has(candidate)
 
     if score.miss.is_zero() or not @spend(tier.choices.size) { return }
     var winner: Size? = none
     spec picks = candidate.picks
     for at, choice in tier.choices {
-      invariant @follows(old self) and tier.has(candidate) and candidate.picks == picks
+      invariant @follows(old self)
+        and @keeps_the_best()
+        and tier.has(candidate)
+        and candidate.picks == picks
       invariant if winner is some(i) {
         i < at and is_workable(candidate.sheet, candidate.plan() + [tier.choices[i].correction])
       }
@@ -117,10 +127,10 @@ fn Search.try_size(edit self, tiers: [Tier], edit reaches: List<Reach>, size: Si
 
   proved require every tier in tiers { @has(tier) }
 
-  claim @follows(old self)
+  claim @follows(old self) and @keeps_the_best()
 
   for at, tier in tiers {
-    invariant @follows(old self)
+    invariant @follows(old self) and @keeps_the_best()
 
     count = size - tier.start.picks.size
     if not 1 <= count <= tier.choices.size { continue }
@@ -144,7 +154,7 @@ fn Search.explore(
 ) {
   proved require @has(tier), tier.has(candidate)
 
-  claim @follows(old self)
+  claim @follows(old self) and @keeps_the_best()
   claim tier.has(candidate) and candidate.picks == old candidate.picks
   claim terminates
   decreases count
@@ -156,7 +166,10 @@ fn Search.explore(
 
   total = candidate.total()
   for at in first..=tier.choices.size - count {
-    invariant @follows(old self) and tier.has(candidate) and candidate.picks == old candidate.picks
+    invariant @follows(old self)
+      and @keeps_the_best()
+      and tier.has(candidate)
+      and candidate.picks == old candidate.picks
 
     if not @spend(1) { return }
     choice = tier.choices[at]
@@ -184,7 +197,7 @@ fn Search.consider(edit self, candidate: Candidate) -> Score {
   proved require candidate.is_for(@sheet, @offers),
     takes_lowest_first(@sheet.items, @offers, candidate.plan())
 
-  claim @follows(old self)
+  claim @follows(old self) and @keeps_the_best()
 
   score = candidate.score()
   @best.consider(candidate.picks, score)
@@ -206,4 +219,11 @@ spec fn Search.follows(self, earlier: Search) -> Bool {
   identical(@sheet, earlier.sheet)
     and @offers == earlier.offers
     and @best.score.cost() <= earlier.best.score.cost()
+}
+
+// None of the candidates that have been considered is better than the best.
+spec fn Search.keeps_the_best(self) -> Bool {
+  every Best.consider(_, picks, _) returned _ {
+    @best.score.cost() <= cost_of(@sheet, picked(@offers, picks))
+  }
 }

@@ -4,7 +4,7 @@
 pub module
 
 import ./envelope
-import ./plans { find_plan, is_sound }
+import ./plans { beats_all_considered, find_plan, is_sound }
 import ./rules { replayed }
 import ./sheet { corrected, has_destination, is_aboard, may_fly }
 import ./steps { corrections_in, step_for }
@@ -112,6 +112,16 @@ pub fn Planner.offers(self) -> List<Step> { @actions.map(action => action.step) 
 
 // Shows what `run` would do, and sends nothing.
 pub fn Planner.plan(self) -> Finding fails Unsettled {
+  spec offers = corrections_of(@actions)
+
+  claim fails == (@in_doubt is not none)
+  claim if succeeds { is_sound(result.plan(), @sheet, offers) }
+  claim if succeeds {
+    (result is :found(_)) == may_fly(@sheet.aircraft, result.plan().after.items)
+  }
+
+  claim if succeeds { beats_all_considered(result.plan(), @sheet, offers) }
+
   if @in_doubt is some(correction) { fail Unsettled { correction } }
   find_plan(@sheet, @offers(), @effort)
 }
@@ -136,6 +146,10 @@ pub fn Planner.run(edit self) -> Outcome fails Unsettled uses tasks {
   claim identical(@sheet.aircraft, start.aircraft)
   claim if succeeds and result is :restored(_) { may_fly(@sheet.aircraft, @sheet.items) }
   claim if succeeds { is_sound(result.plan(), start, corrections_of(old @actions)) }
+  claim if succeeds {
+    beats_all_considered(result.plan(), start, corrections_of(old @actions))
+  }
+
   claim if succeeds {
     @sheet.items == replayed(start.items, corrections_in(result.plan().steps)[..result.confirmed()])
   }
