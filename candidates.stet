@@ -15,13 +15,14 @@ import ./steps {
   Load, Step, adds_exactly, are_loads_of, corrections_in, is_effect_of, load_outside_holds,
   loads_by_hold, subtracts_exactly, whole,
 }
-import ./units { KgMm, Weight }
+import ./units { Arm, KgMm, Weight }
 
 // A step as the search sees it. Its items are positions in the sheet's list, and are the same
 // unless it's a swap. Only an offload has a priority.
 pub data Choice {
   step: Size,
   effect: List<Load>,
+  total: Load,
   item: Size,
   partner: Size,
   priority: Int?,
@@ -51,19 +52,14 @@ fn Choice.new(sheet: Sheet, positions: Map<Text, Size>, steps: [Step], at: Size)
   items = correction.items().map(name => positions.get(name) else panic("its items are aboard"))
   (item, partner) = (items[0], items[items.size - 1])
   priority: Int? = if correction is :offload(_) { sheet.items[item].priority } else { none }
-  Choice { step: at, effect, item, partner, priority, correction: proof_only(correction) }
-}
-
-pub fn Choice.total(self) -> Load {
   var total = Load {}
-  for change in @effect { total += change }
-  total
+  for change in effect { total += change }
+  Choice { step: at, effect, total, item, partner, priority, correction: proof_only(correction) }
 }
 
 // Positive if the choice moves the center of gravity aft from this arm.
-pub fn Choice.moment_about(self, arm: F64) -> F64 {
-  total = @total()
-  total.moment - arm * total.weight
+pub fn Choice.moment_about(self, arm: Arm) -> Int {
+  whole(@total.moment) - arm * whole(@total.weight)
 }
 
 // The picks are positions in the list of offers, and `holds` is the load that they leave.

@@ -1,6 +1,6 @@
 // The weights and centers of gravity at which an aircraft may fly.
 
-import ./units { Arm, KgMm, Weight }
+import ./units { Arm, KgMm, Weight, max_mm }
 
 // A corner of the envelope: at this weight, the limit is at this arm.
 pub data Corner { weight: Weight, arm: Arm }
@@ -83,6 +83,55 @@ pub fn Envelope.mm_outside(self, weight: Weight, moment: KgMm) -> Int {
   proof no_distance_is_allowed(self, weight, moment)
   max(0, max((-ahead).ceil_div(ahead_scale), behind.ceil_div(behind_scale)))
 }
+
+// What's known of a load that hasn't been chosen yet: a range for its weight, and one for its
+// moment about a pivot.
+internal data Spread { lightest: Weight, heaviest: Weight, pivot: Arm, least: Int, most: Int }
+
+// No load in the spread has a smaller `mm_outside` than this.
+internal fn Envelope.least_mm_outside(self, spread: Spread) -> Int {
+  Spread { lightest, heaviest, pivot, least, most } = spread
+  from = lightest.clamp(@min_weight(), @max_weight())
+  to = heaviest.clamp(@min_weight(), @max_weight())
+
+  // A moment shifts the center of gravity furthest at the lightest weight.
+  fore_weight = if least < 0 { lightest } else { heaviest }
+  rear_weight = if most > 0 { lightest } else { heaviest }
+  behind = least_past(@aft, 1, from, to, fore_weight, about_datum(fore_weight, pivot, least))
+  ahead = least_past(@forward, -1, from, to, rear_weight, about_datum(rear_weight, pivot, most))
+  max(behind, ahead)
+}
+
+// A spread may reach beyond any arm that a real load can have, and is cut off there.
+fn about_datum(weight: Weight, pivot: Arm, moment: Int) -> KgMm {
+  (moment + pivot * weight).clamp(-max_mm * weight, max_mm * weight)
+}
+
+// The least that a center of gravity is past a side, by its limit for any weight in a range.
+fn least_past(side: Side, way: Way, from: Weight, to: Weight, weight: Weight, moment: KgMm) -> Int {
+  var least: Int? = none
+  for i in 1..side.size {
+    if side[i].weight < from or to < side[i - 1].weight { continue }
+
+    // An edge is straight, so it leaves the most room at one end of its part of the range.
+    edge = Edge { low: side[i - 1], high: side[i] }
+    at = if way * (edge.high.arm - edge.low.arm) > 0 {
+      min(to, edge.high.weight)
+    } else {
+      max(from, edge.low.weight)
+    }
+
+    (behind, scale) = edge.distance_aft(at, weight, moment)
+    if way * behind <= 0 { return 0 }
+    past = (way * behind).ceil_div(scale)
+    least = min(least else past, past)
+  }
+
+  least else panic("the range is within the side's")
+}
+
+// 1 is aft, and -1 is forward.
+type Way = Int where it == 1 or it == -1
 
 // The straight line between two neighboring corners.
 data Edge { low: Corner, high: Corner } where low.weight < high.weight
@@ -174,9 +223,8 @@ spec fn edge_for(side: Side, at: Int) -> Edge {
   Edge { low: side[i], high: side[i + 1] }
 }
 
-// How far a center of gravity is past this edge's limit for the weight `at`, rounded up. `way` is 1
-// for aft, and -1 for forward.
-spec fn Edge.mm_past(self, way: Int, at: Int, weight: Int, moment: Int) -> Int {
+// How far a center of gravity is past this edge's limit for the weight `at`, rounded up.
+spec fn Edge.mm_past(self, way: Way, at: Int, weight: Int, moment: Int) -> Int {
   opaque
 
   if weight < 1 { return 0 }

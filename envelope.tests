@@ -43,3 +43,14 @@ test "a misdrawn envelope is refused" {
   expect Envelope.new(corners([(100, 10), (299, 10)]), aft) fails :sides_end_apart
   expect Envelope.new(corners([(100, 10), (200, 46), (300, 10)]), aft) fails :sides_cross
 }
+
+test "the bound for a range of loads is met by the best of them" {
+  // At 300 kg, 16,000 kg mm is 3.3 mm behind the aft limit. At 200 kg, the forward one is at 10 mm.
+  envelope = sample()
+  spread = Spread { lightest: 200, heaviest: 300, pivot: 0, least: 16_000, most: 20_000 }
+  expect envelope.least_mm_outside(spread) == 4
+  expect envelope.least_mm_outside(Spread { ..spread, least: 15_000 }) == 0
+  expect envelope.least_mm_outside(Spread { ..spread, least: 0, most: 1_999 }) == 1
+  expect envelope.least_mm_outside(Spread { ..spread, least: 0, most: 2_000 }) == 0
+  expect envelope.least_mm_outside(Spread { ..spread, least: -(1 << 60), most: 1 << 60 }) == 0
+}

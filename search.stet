@@ -177,7 +177,7 @@ fn Search.explore(
 
     // The bound covers the choices after this one too.
     bound = Score {
-      miss: reach.least_miss(candidate.sheet.aircraft, tier, candidate.holds, total, at, count),
+      miss: reach.least_miss(tier, candidate, total, at, count),
       actions: candidate.picks.size + count,
       offloaded_kg: candidate.offloaded_kg(total),
     }

@@ -8,6 +8,8 @@ import ./candidates { Candidate, Choice }
 import ./envelope { limit_at }
 import ./rules { one_more_is_workable, takes_lowest_first }
 import ./sheet { Correction, Item, Sheet }
+import ./steps { whole }
+import ./units { Arm }
 
 part proofs/tiers
 
@@ -17,8 +19,8 @@ pub type Tier {
   pub readonly start: Candidate,
   // An item's choices are together, and the items that can shift the balance most come first.
   pub readonly choices: List<Choice>,
-  // A whole arm to take moments about. The bounds are tightest if it's at the limit that's broken.
-  pub readonly pivot: F64,
+  // An arm to take moments about. The bounds are tightest if it's at the limit that's broken.
+  pub readonly pivot: Arm,
 }
   claim is_at_priority(@start.sheet.items, @start.offers, @start.plan(), @priority)
   claim every choice in @choices {
@@ -53,8 +55,8 @@ pub fn Tier.new(nothing: Candidate, choices: [Choice], priority: Int) -> Tier {
     choice => (choice.priority is none or choice.priority == priority) and start.can_add(choice)
   )
 
-  pivot = nearest_allowed_arm(start).round()
-  var leverage = List.filled(start.sheet.items.size, 0.0)
+  pivot = Arm(whole(nearest_allowed_arm(start).round()))
+  var leverage = List.filled(start.sheet.items.size, 0)
   for choice in free {
     leverage[choice.item] = max(leverage[choice.item], choice.moment_about(pivot).abs())
   }
