@@ -2,6 +2,8 @@
 
 import ./units { Arm, KgMm, Weight, max_mm }
 
+part proofs/envelope
+
 // A corner of the envelope: at this weight, the limit is at this arm.
 pub data Corner { weight: Weight, arm: Arm }
 
@@ -90,6 +92,8 @@ internal data Spread { lightest: Weight, heaviest: Weight, pivot: Arm, least: In
 
 // No load in the spread has a smaller `mm_outside` than this.
 internal fn Envelope.least_mm_outside(self, spread: Spread) -> Int {
+  claim is_mm_bound(result, self, spread)
+
   Spread { lightest, heaviest, pivot, least, most } = spread
   from = lightest.clamp(@min_weight(), @max_weight())
   to = heaviest.clamp(@min_weight(), @max_weight())
@@ -97,8 +101,12 @@ internal fn Envelope.least_mm_outside(self, spread: Spread) -> Int {
   // A moment shifts the center of gravity furthest at the lightest weight.
   fore_weight = if least < 0 { lightest } else { heaviest }
   rear_weight = if most > 0 { lightest } else { heaviest }
-  behind = least_past(@aft, 1, from, to, fore_weight, about_datum(fore_weight, pivot, least))
-  ahead = least_past(@forward, -1, from, to, rear_weight, about_datum(rear_weight, pivot, most))
+  fore_moment = about_datum(fore_weight, pivot, least)
+  rear_moment = about_datum(rear_weight, pivot, most)
+  behind = least_past(@aft, 1, from, to, fore_weight, fore_moment)
+  ahead = least_past(@forward, -1, from, to, rear_weight, rear_moment)
+  proof end_bounds_the_spread(self, spread, 1, fore_weight, fore_moment, behind)
+  proof end_bounds_the_spread(self, spread, -1, rear_weight, rear_moment, ahead)
   max(behind, ahead)
 }
 
@@ -109,8 +117,22 @@ fn about_datum(weight: Weight, pivot: Arm, moment: Int) -> KgMm {
 
 // The least that a center of gravity is past a side, by its limit for any weight in a range.
 fn least_past(side: Side, way: Way, from: Weight, to: Weight, weight: Weight, moment: KgMm) -> Int {
+  claim every at in from..=to {
+    if side[0].weight <= at <= side[side.size - 1].weight {
+      result <= max(0, edge_for(side, at).mm_past(way, at, weight, moment))
+    }
+  } by {
+    if side[0].weight <= at <= side[side.size - 1].weight { one_edge_spans(side, at) }
+  }
+
   var least: Int? = none
   for i in 1..side.size {
+    invariant every other in from..=to {
+      if i > 1 and side[0].weight <= other <= side[i - 1].weight {
+        least is some(mm) and mm <= edge_for(side, other).mm_past(way, other, weight, moment)
+      }
+    }
+
     if side[i].weight < from or to < side[i - 1].weight { continue }
 
     // An edge is straight, so it leaves the most room at one end of its part of the range.
@@ -124,6 +146,8 @@ fn least_past(side: Side, way: Way, from: Weight, to: Weight, weight: Weight, mo
     (behind, scale) = edge.distance_aft(at, weight, moment)
     if way * behind <= 0 { return 0 }
     past = (way * behind).ceil_div(scale)
+    proof best_end_bounds_the_edge(side, i, way, from, to, at, weight, moment)
+    prove past == edge.mm_past(way, at, weight, moment)
     least = min(least else past, past)
   }
 
@@ -238,37 +262,17 @@ spec fn Edge.overshoot(self, at: Int, weight: Int, moment: Int) -> Int {
 
 spec fn Edge.span(self) -> Int { @high.weight - @low.weight }
 
-pub proof fn no_distance_is_allowed(envelope: Envelope, weight: Int, moment: Int) {
-  claim (envelope.kg_away(weight) == 0 and envelope.mm_away(weight, moment) == 0)
-    == envelope.allows(weight, moment)
-
-  unfold envelope.mm_away(weight, moment)
-  if envelope.kg_away(weight) == 0 {
-    one_edge_spans(envelope.forward, weight)
-    one_edge_spans(envelope.aft, weight)
-    is_past_if_offset(edge_for(envelope.forward, weight), weight, moment)
-    is_past_if_offset(edge_for(envelope.aft, weight), weight, moment)
+// No load in the spread is fewer millimeters than this outside the envelope.
+internal spec fn is_mm_bound(mm: Int, envelope: Envelope, spread: Spread) -> Bool {
+  every weight: Weight {
+    every moment: KgMm {
+      if spread.has(weight, moment) { mm <= envelope.mm_away(weight, moment) }
+    }
   }
 }
 
-proof fn one_edge_spans(side: Side, at: Int) {
-  require side[0].weight <= at <= side[side.size - 1].weight
-
-  spec edge = edge_for(side, at)
-  claim any i in 1..side.size {
-    spans(side, i, at) and edge.low == side[i - 1] and edge.high == side[i]
-  }
-
-  claim every i in 1..side.size {
-    if spans(side, i, at) { edge.low == side[i - 1] and edge.high == side[i] }
-  }
-}
-
-proof fn is_past_if_offset(edge: Edge, weight: Int, moment: Int) {
-  require weight >= 1
-
-  claim (edge.mm_past(1, weight, weight, moment) <= 0)
-    == (offset(edge.low, edge.high, weight, moment) <= 0)
-  claim (edge.mm_past(-1, weight, weight, moment) <= 0)
-    == (offset(edge.low, edge.high, weight, moment) >= 0)
+internal spec fn Spread.has(self, weight: Int, moment: Int) -> Bool {
+  @lightest <= weight <= @heaviest
+    and moment.abs() <= max_mm * weight
+    and @least <= moment - @pivot * weight <= @most
 }
