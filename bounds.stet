@@ -1,12 +1,19 @@
 // Says how close some more of a tier's choices could possibly come, so that the search can skip
 // what can't win. Each limit is bounded by itself, as if the best choices for it were all made.
 
-import ./candidates { Candidate }
-import ./envelope { Spread }
-import ./sheet { Miss }
-import ./steps { Load, whole }
-import ./tiers { Tier }
-import ./units { Weight }
+import ./candidates { Candidate, Choice }
+import ./envelope { Spread, is_mm_bound }
+import ./gauges { gauged_overload, gross_moment, gross_weight, miss_by_gauges, reading }
+import ./rules {
+  clash, cost_of, is_workable, no_weight_is_added, one_more_effect, replay_makes_sense, replayed,
+  start_is_workable,
+}
+import ./sheet { Correction, Miss, Sheet }
+import ./steps { Load, int_of, is_effect_of, whole }
+import ./tiers { Tier, shared_with }
+import ./units { Arm, Weight }
+
+part proofs/bounds
 
 // A gauge is a number that each choice changes by a fixed amount. There are these three, and then
 // one for each hold's weight.
@@ -20,6 +27,8 @@ const first_hold = 3
 pub type Reach { gauge_count: Size, falls: List<List<Int>> }
 
 pub fn Reach.new(tier: Tier) -> Reach {
+  claim result.is_for(tier)
+
   gauge_count = first_hold + tier.start.holds.size
   Reach { gauge_count, falls: [List.filled((tier.choices.size + 1) * gauge_count, 0)] }
 }
@@ -28,25 +37,43 @@ pub fn Reach.row_size(self) -> Size { @falls[0].size }
 
 // Lets `least_miss` be asked about one more choice than before.
 pub fn Reach.deepen(edit self, tier: Tier) {
+  proved require @is_for(tier)
+
+  claim @is_for(tier) and @falls.size == old @falls.size + 1
+
   (width, fewer) = (@gauge_count, @falls[@falls.size - 1])
+  spec count = @falls.size
   var row = List.filled(fewer.size, 0), next_item = tier.choices.size
   for at, choice in reverse tier.choices {
-    if tier.choices.get(at + 1) is some(next) and next.item != choice.item { next_item = at + 1 }
-    turn = choice.moment_about(tier.pivot)
-    for gauge in 0..width {
-      change = match gauge {
-        bounds.total_weight => whole(choice.total.weight)
-        bounds.tail_moment => turn
-        bounds.nose_moment => -turn
-        else => whole(choice.effect[gauge - first_hold].weight)
-      }
+    invariant row.size == fewer.size and is_row_from(row, tier, count, at)
+    invariant next_item == if at == tier.choices.size { at } else { item_end(tier.choices, at) }
 
-      with_it = fewer[next_item * width + gauge] - change
+    if tier.choices.get(at + 1) is some(next) and next.item != choice.item { next_item = at + 1 }
+    prove next_item == item_end(tier.choices, at)
+    for gauge in 0..width {
+      invariant row.size == fewer.size and is_row_from(row, tier, count, at + 1)
+      invariant every done in 0..gauge { row[at * width + done] == fall(tier, done, at, count) }
+
+      prove fewer[next_item * width + gauge] == fall(tier, gauge, next_item, count - 1)
+      prove row[(at + 1) * width + gauge] == fall(tier, gauge, at + 1, count)
+      with_it = fewer[next_item * width + gauge] - shift(choice, tier.pivot, gauge)
       row[at * width + gauge] = max(row[(at + 1) * width + gauge], with_it)
     }
   }
 
   @falls.push(row)
+}
+
+// What a choice does to a gauge.
+fn shift(choice: Choice, pivot: Arm, gauge: Size) -> Int {
+  claim result == shift_of(choice, pivot, gauge)
+
+  match gauge {
+    bounds.total_weight => whole(choice.total.weight)
+    bounds.tail_moment => choice.moment_about(pivot)
+    bounds.nose_moment => -choice.moment_about(pivot)
+    else => whole(choice.effect[gauge - first_hold].weight)
+  }
 }
 
 // Adding up to `count` choices from position `first` on can't bring either part of the miss below
@@ -59,21 +86,61 @@ pub fn Reach.least_miss(
   first: Size,
   count: Size,
 ) -> Miss {
+  spec plan = candidate.plan()
+
+  proved require @is_for(tier),
+    tier.has(candidate),
+    candidate.has_total(total),
+    first < tier.choices.size
+
+  claim is_least_miss(result, tier, plan, first, count)
+
   falls = @falls[count][first * @gauge_count..]
+  prove every gauge in 0..@gauge_count {
+    gauge < falls.size and falls[gauge] == fall(tier, gauge, first, count)
+  }
+
   aircraft = candidate.sheet.aircraft
   heaviest: Weight = whole(total.weight)
   lightest: Weight = heaviest - falls[total_weight]
 
   envelope = aircraft.envelope
   var kg = max(0, max(lightest - envelope.max_weight(), envelope.min_weight() - heaviest))
+  spec kg_outside = kg
   for hold, load in candidate.holds {
+    invariant kg == kg_outside + least_overload(tier, plan, first, count, hold)
+
     kg += max(0, whole(load.weight) - falls[first_hold + hold] - aircraft.holds[hold].max_weight)
   }
 
   moment = whole(total.moment) - tier.pivot * heaviest
   (least, most) = (moment - falls[tail_moment], moment + falls[nose_moment])
-  Miss {
-    kg,
-    mm: envelope.least_mm_outside(Spread { lightest, heaviest, pivot: tier.pivot, least, most }),
+  spread = Spread { lightest, heaviest, pivot: tier.pivot, least, most }
+  miss = Miss { kg, mm: envelope.least_mm_outside(spread) }
+  proof rivals_are_in_reach(tier, plan, first, count, spread, miss)
+  miss
+}
+
+// Whatever rival these choices are taken from, both parts of its miss are at least this.
+pub spec fn is_least_miss(
+  miss: Miss,
+  tier: Tier,
+  plan: [Correction],
+  first: Int,
+  count: Int,
+) -> Bool {
+  every rival: List<Correction> {
+    rest = shared_with(tier.choices, first, rival)
+    if rest.size <= count and is_workable(tier.start.sheet, plan + rest) {
+      miss.kg <= cost_of(tier.start.sheet, plan + rest).0
+        and miss.mm <= cost_of(tier.start.sheet, plan + rest).1
+    }
   }
+}
+
+// Each row of the table is right for this tier.
+pub spec fn Reach.is_for(self, tier: Tier) -> Bool {
+  @gauge_count == width_of(tier)
+    and @falls.size > 0
+    and every count, row in @falls { is_row_from(row, tier, count, 0) }
 }

@@ -2,20 +2,22 @@
 // time by adding up their effects, and is proved to match what the load sheet would show.
 
 import ./gauges {
-  gauged_overload, gross_moment, gross_weight, miss_by_gauges, one_more_hold, reading,
-  readings_are_small,
+  gauged_overload, gross_moment, gross_weight, miss_by_gauges, no_holds_read_zero, one_more_hold,
+  reading, readings_are_small,
 }
 import ./ranking { Score }
 import ./rules {
   cost_of, is_handled_by, is_workable, one_more_effect, one_more_is_workable, replay_makes_sense,
   replayed,
 }
-import ./sheet { Correction, Item, Miss, Sheet, can_do }
+import ./sheet { Correction, Item, Miss, Sheet, can_do, corrected, corrected_makes_sense }
 import ./steps {
   Load, Step, adds_exactly, are_loads_of, corrections_in, is_effect_of, load_outside_holds,
   loads_by_hold, subtracts_exactly, whole,
 }
 import ./units { Arm, KgMm, Weight }
+
+part proofs/candidates
 
 // A step as the search sees it. Its items are positions in the sheet's list, and are the same
 // unless it's a swap. Only an offload has a priority.
@@ -52,9 +54,29 @@ fn Choice.new(sheet: Sheet, positions: Map<Text, Size>, steps: [Step], at: Size)
   items = correction.items().map(name => positions.get(name) else panic("its items are aboard"))
   (item, partner) = (items[0], items[items.size - 1])
   priority: Int? = if correction is :offload(_) { sheet.items[item].priority } else { none }
-  var total = Load {}
-  for change in effect { total += change }
+  total = total_of(sheet, steps[at])
   Choice { step: at, effect, total, item, partner, priority, correction: proof_only(correction) }
+}
+
+// What a step adds to the whole aircraft.
+fn total_of(sheet: Sheet, step: Step) -> Load {
+  spec holds = sheet.aircraft.holds
+
+  claim if step.is_true_to(sheet) { result.is_change(sheet.items, step.correction, holds) }
+
+  proof no_holds_read_zero(sheet.items, holds[..0])
+  proof no_holds_read_zero(corrected(sheet.items, step.correction), holds[..0])
+  var total = Load {}
+  for at, change in step.effect {
+    invariant if step.is_true_to(sheet) {
+      total.is_change(sheet.items, step.correction, holds[..at])
+    }
+
+    proof if step.is_true_to(sheet) { one_more_change(sheet, step, at, total) }
+    total += change
+  }
+
+  total
 }
 
 // Positive if the choice moves the center of gravity aft from this arm.
@@ -177,7 +199,7 @@ pub fn Candidate.total(self) -> Load {
   spec aircraft = @sheet.aircraft
   spec aboard = @aboard()
 
-  claim result.is_exactly(gross_weight(aircraft, aboard), gross_moment(aircraft, aboard))
+  claim @has_total(result)
 
   proof replay_makes_sense(@sheet, @plan())
   var total = @outside_holds
@@ -230,6 +252,7 @@ pub spec fn Choice.is_for(self, sheet: Sheet, offers: [Correction]) -> Bool {
     and offers[@step] == @correction
     and can_do(sheet.aircraft, sheet.items, @correction)
     and is_effect_of(@effect, @correction, sheet)
+    and @total.is_change(sheet.items, @correction, sheet.aircraft.holds)
     and @item < sheet.items.size
     and sheet.items[@item].name == @correction.item()
     and @partner < sheet.items.size
@@ -244,32 +267,16 @@ pub spec fn Candidate.is_for(self, sheet: Sheet, offers: [Correction]) -> Bool {
 
 pub spec fn Candidate.plan(self) -> [Correction] { picked(@offers, @picks) }
 
+pub spec fn Candidate.has_total(self, total: Load) -> Bool {
+  total.is_exactly(
+    gross_weight(@sheet.aircraft, @aboard()),
+    gross_moment(@sheet.aircraft, @aboard()),
+  )
+}
+
 pub spec fn Candidate.aboard(self) -> [Item] { replayed(@sheet.items, @plan()) }
 
 // The corrections at these positions. The `else` is only there to give it a value for any number.
 pub spec fn picked(offers: [Correction], picks: [Size]) -> [Correction] {
   picks.map(pick => offers.get(pick) else :offload(""))
-}
-
-// Adding a choice's effect takes a hold's load from one plan to the next, and subtracting it, back.
-proof fn effect_in_hold(sheet: Sheet, plan: [Correction], choice: Choice, at: Int, load: Load) {
-  require is_workable(sheet, plan + [choice.correction]), 0 <= at < sheet.aircraft.holds.size
-  require is_effect_of(choice.effect, choice.correction, sheet)
-
-  spec hold = sheet.aircraft.holds[at]
-  spec (before, after) =
-    (replayed(sheet.items, plan), replayed(sheet.items, plan + [choice.correction]))
-
-  claim if load.is_of(before, [hold]) { (load + choice.effect[at]).is_of(after, [hold]) }
-  claim if load.is_of(after, [hold]) { (load - choice.effect[at]).is_of(before, [hold]) }
-
-  one_more_is_workable(sheet, plan, choice.correction)
-  replay_makes_sense(sheet, plan)
-  replay_makes_sense(sheet, plan + [choice.correction])
-  readings_are_small(before, [hold])
-  readings_are_small(after, [hold])
-  one_more_effect(sheet, plan, choice.correction, :weight_in([hold]))
-  one_more_effect(sheet, plan, choice.correction, :moment_in([hold]))
-  adds_exactly(load, choice.effect[at])
-  subtracts_exactly(load, choice.effect[at])
 }

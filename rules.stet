@@ -1,7 +1,9 @@
 // What a plan is, and when one is better than another, in the words that the claims use. Nothing
 // here runs.
 
-import ./gauges { Gauge, change, change_is_local, gauged_overload, miss_by_gauges, reading }
+import ./gauges {
+  Gauge, change, change_is_local, gauged_overload, miss_by_gauges, reading, total_weight,
+}
 import ./sheet {
   Correction, Item, Sheet, can_do, corrected, corrected_makes_sense, has_destination, makes_sense,
   miss_of,

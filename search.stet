@@ -125,11 +125,14 @@ fn Search.descend(edit self, tier: Tier) {
 fn Search.try_size(edit self, tiers: [Tier], edit reaches: List<Reach>, size: Size) {
   from tiers
 
-  proved require every tier in tiers { @has(tier) }
+  proved require every tier in tiers { @has(tier) }, are_reaches_for(reaches, tiers)
+
+  claim are_reaches_for(reaches, tiers)
 
   claim @follows(old self) and @keeps_the_best()
 
   for at, tier in tiers {
+    invariant are_reaches_for(reaches, tiers)
     invariant @follows(old self) and @keeps_the_best()
 
     count = size - tier.start.picks.size
@@ -152,7 +155,7 @@ fn Search.explore(
   first: Size,
   count: Size,
 ) {
-  proved require @has(tier), tier.has(candidate)
+  proved require @has(tier), tier.has(candidate), reach.is_for(tier)
 
   claim @follows(old self) and @keeps_the_best()
   claim tier.has(candidate) and candidate.picks == old candidate.picks
@@ -226,4 +229,8 @@ spec fn Search.keeps_the_best(self) -> Bool {
   every Best.consider(_, picks, _) returned _ {
     @best.score.cost() <= cost_of(@sheet, picked(@offers, picks))
   }
+}
+
+spec fn are_reaches_for(reaches: [Reach], tiers: [Tier]) -> Bool {
+  reaches.size == tiers.size and every at, tier in tiers { reaches[at].is_for(tier) }
 }

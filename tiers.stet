@@ -86,6 +86,16 @@ spec fn forced(choices: [Choice], priority: Int) -> [Correction] {
     .map(choice => choice.correction)
 }
 
+// Those of the choices from position `first` on that a rival plan has, in the tier's order.
+pub spec fn shared_with(choices: [Choice], first: Int, rival: [Correction]) -> [Correction] {
+  decreases choices.size - first
+  claim result.size <= max(0, choices.size - first)
+
+  if not 0 <= first < choices.size { return [] }
+  later = shared_with(choices, first + 1, rival)
+  if rival.has(choices[first].correction) { [choices[first].correction] + later } else { later }
+}
+
 // The candidate is one of this tier's.
 pub spec fn Tier.has(self, candidate: Candidate) -> Bool {
   candidate.is_for(@start.sheet, @start.offers)

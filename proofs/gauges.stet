@@ -65,6 +65,7 @@ pub proof fn miss_by_gauges(aircraft: Aircraft, items: [Item]) {
 
   spec (weight, moment) = (gross_weight(aircraft, items), gross_moment(aircraft, items))
 
+  claim weight == aircraft.weight + total_weight(items)
   claim 1 <= weight <= max_kg and moment.abs() <= max_mm * weight
   claim miss_of(aircraft, items)
     == (
@@ -98,4 +99,10 @@ pub proof fn one_more_hold(items: [Item], holds: [Hold], at: Int) {
     Gauge.moment_in(holds[..at + 1]).of(item)
       == Gauge.moment_in(holds[..at]).of(item) + Gauge.moment_in([holds[at]]).of(item)
   }
+}
+
+pub proof fn no_holds_read_zero(items: [Item], holds: [Hold]) {
+  require holds.is_empty()
+
+  claim reading(items, :weight_in(holds)) == 0 and reading(items, :moment_in(holds)) == 0
 }

@@ -142,3 +142,32 @@ proof fn what_is_left(items: [Item], plan: [Correction]) {
 
   if plan.size > 0 { what_is_left(items, plan[..plan.size - 1]) }
 }
+
+pub proof fn start_is_workable(sheet: Sheet, start: [Correction], rest: [Correction]) {
+  require is_workable(sheet, start + rest)
+
+  claim is_workable(sheet, start)
+  claim every a in start {
+    every b in rest { not clash(a, b) }
+  }
+
+  unfold is_workable(sheet, start + rest)
+  unfold is_workable(sheet, start)
+  prove every i in 0..start.size { (start + rest)[i] == start[i] }
+  prove every i in 0..rest.size { (start + rest)[start.size + i] == rest[i] }
+}
+
+pub proof fn no_weight_is_added(items: [Item], start: [Correction], rest: [Correction]) {
+  claim total_weight(replayed(items, start + rest)) <= total_weight(replayed(items, start))
+
+  if rest.size > 0 {
+    earlier = rest[..rest.size - 1]
+    no_weight_is_added(items, start, earlier)
+    prove (start + rest)[..start.size + earlier.size] == start + earlier
+    one_adds_no_weight(replayed(items, start + earlier), rest[rest.size - 1])
+  }
+}
+
+proof fn one_adds_no_weight(items: [Item], correction: Correction) {
+  claim total_weight(corrected(items, correction)) <= total_weight(items)
+}

@@ -1,0 +1,234 @@
+part of bounds
+
+spec fn width_of(tier: Tier) -> Int { first_hold + tier.start.sheet.aircraft.holds.size }
+
+// The row is right for the choices from position `first` on.
+spec fn is_row_from(row: [Int], tier: Tier, count: Int, first: Int) -> Bool {
+  row.size == (tier.choices.size + 1) * width_of(tier)
+    and every at in max(0, first)..=tier.choices.size {
+      every gauge in 0..width_of(tier) {
+        row.get(at * width_of(tier) + gauge) == fall(tier, gauge, at, count)
+      }
+    }
+}
+
+// What the table holds.
+spec fn fall(tier: Tier, gauge: Int, at: Int, count: Int) -> Int {
+  decreases tier.choices.size - at
+  claim result >= 0
+
+  if count <= 0 or not 0 <= at < tier.choices.size { return 0 }
+  with_it = fall(tier, gauge, item_end(tier.choices, at), count - 1)
+    - shift_of(tier.choices[at], tier.pivot, gauge)
+  max(fall(tier, gauge, at + 1, count), with_it)
+}
+
+// Where the run of choices for this one's item ends.
+spec fn item_end(choices: [Choice], at: Int) -> Int {
+  decreases choices.size - at
+  claim result > at
+  claim if 0 <= at < choices.size {
+    result <= choices.size and every i in at..result { choices[i].item == choices[at].item }
+  }
+
+  if 0 <= at < choices.size - 1 and choices[at + 1].item == choices[at].item {
+    item_end(choices, at + 1)
+  } else {
+    at + 1
+  }
+}
+
+spec fn shift_of(choice: Choice, pivot: Int, gauge: Int) -> Int {
+  opaque
+
+  turn = int_of(choice.total.moment) - pivot * int_of(choice.total.weight)
+  if gauge == total_weight { return int_of(choice.total.weight) }
+  if gauge == tail_moment { return turn }
+  if gauge == nose_moment { return -turn }
+  if choice.effect.get(gauge - first_hold) is some(change) { int_of(change.weight) } else { 0 }
+}
+
+// What a gauge shows once a plan is done.
+spec fn level(tier: Tier, plan: [Correction], gauge: Int) -> Int {
+  opaque
+
+  (aircraft, aboard) = (tier.start.sheet.aircraft, replayed(tier.start.sheet.items, plan))
+  turn = gross_moment(aircraft, aboard) - tier.pivot * gross_weight(aircraft, aboard)
+  if gauge == total_weight { return gross_weight(aircraft, aboard) }
+  if gauge == tail_moment { return turn }
+  if gauge == nose_moment { return -turn }
+  if aircraft.holds.get(gauge - first_hold) is some(hold) {
+    reading(aboard, :weight_in([hold]))
+  } else {
+    0
+  }
+}
+
+// The bound on the overload in the first few holds.
+spec fn least_overload(
+  tier: Tier,
+  plan: [Correction],
+  first: Int,
+  count: Int,
+  hold_count: Int,
+) -> Int {
+  if hold_count <= 0 { return 0 }
+  hold = tier.start.sheet.aircraft.holds.get(hold_count - 1) else return 0
+  least = reading(replayed(tier.start.sheet.items, plan), :weight_in([hold]))
+    - fall(tier, first_hold + hold_count - 1, first, count)
+  least_overload(tier, plan, first, count, hold_count - 1) + max(0, least - hold.max_weight)
+}
+
+proof fn one_more_shift(tier: Tier, plan: [Correction], choice: Choice, gauge: Int) {
+  spec sheet = tier.start.sheet
+
+  require choice.is_for(sheet, tier.start.offers), is_workable(sheet, plan + [choice.correction])
+
+  claim level(tier, plan + [choice.correction], gauge)
+    == level(tier, plan, gauge) + shift_of(choice, tier.pivot, gauge)
+
+  unfold level(tier, plan + [choice.correction], gauge)
+  unfold level(tier, plan, gauge)
+  unfold shift_of(choice, tier.pivot, gauge)
+  unfold is_effect_of(choice.effect, choice.correction, sheet)
+  one_more_effect(sheet, plan, choice.correction, :weight_in(sheet.aircraft.holds))
+  one_more_effect(sheet, plan, choice.correction, :moment_in(sheet.aircraft.holds))
+  if sheet.aircraft.holds.get(gauge - first_hold) is some(hold) {
+    one_more_effect(sheet, plan, choice.correction, :weight_in([hold]))
+  }
+}
+
+// No choices that can be made together take a gauge down by more than the table says.
+proof fn fall_is_a_bound(
+  tier: Tier,
+  plan: [Correction],
+  first: Int,
+  count: Int,
+  rival: [Correction],
+  gauge: Int,
+) {
+  spec rest = shared_with(tier.choices, first, rival)
+
+  require first >= 0, rest.size <= count, is_workable(tier.start.sheet, plan + rest)
+  decreases tier.choices.size - first
+
+  claim level(tier, plan + rest, gauge)
+    >= level(tier, plan, gauge) - fall(tier, gauge, first, count)
+
+  if rest.size == 0 {
+    prove plan + rest == plan
+  } else {
+    choice = tier.choices[first]
+    if rival.has(choice.correction) {
+      (longer, later) = (plan + [choice.correction], shared_with(tier.choices, first + 1, rival))
+      prove plan + rest == longer + later
+      start_is_workable(tier.start.sheet, longer, later)
+      prove longer.has(choice.correction)
+      same_item_is_skipped(tier, choice, first + 1, item_end(tier.choices, first), rival)
+      one_more_shift(tier, plan, choice, gauge)
+      fall_is_a_bound(tier, longer, item_end(tier.choices, first), count - 1, rival, gauge)
+    } else {
+      fall_is_a_bound(tier, plan, first + 1, count, rival, gauge)
+    }
+  }
+}
+
+proof fn same_item_is_skipped(tier: Tier, choice: Choice, from: Int, to: Int, rival: [Correction]) {
+  require 0 <= from <= to <= tier.choices.size, choice.is_for(tier.start.sheet, tier.start.offers)
+  require every i in from..to { tier.choices[i].item == choice.item }
+  require every other in shared_with(tier.choices, from, rival) {
+    not clash(choice.correction, other)
+  }
+
+  decreases to - from
+
+  claim shared_with(tier.choices, from, rival) == shared_with(tier.choices, to, rival)
+
+  if from < to {
+    prove clash(choice.correction, tier.choices[from].correction)
+    prove if rival.has(tier.choices[from].correction) {
+      shared_with(tier.choices, from, rival)[0] == tier.choices[from].correction
+    }
+
+    same_item_is_skipped(tier, choice, from + 1, to, rival)
+  }
+}
+
+proof fn overload_is_bounded(
+  tier: Tier,
+  plan: [Correction],
+  first: Int,
+  count: Int,
+  rival: [Correction],
+  hold_count: Int,
+) {
+  spec rest = shared_with(tier.choices, first, rival)
+  spec sheet = tier.start.sheet
+
+  require first >= 0,
+    rest.size <= count,
+    is_workable(sheet, plan + rest),
+    0 <= hold_count <= sheet.aircraft.holds.size
+
+  claim least_overload(tier, plan, first, count, hold_count)
+    <= gauged_overload(sheet.aircraft.holds[..hold_count], replayed(sheet.items, plan + rest))
+
+  if hold_count > 0 {
+    gauge = first_hold + hold_count - 1
+    overload_is_bounded(tier, plan, first, count, rival, hold_count - 1)
+    fall_is_a_bound(tier, plan, first, count, rival, gauge)
+    unfold level(tier, plan, gauge)
+    unfold level(tier, plan + rest, gauge)
+  }
+}
+
+// The load that a rival leaves is in the spread, and has at least the bound's overload.
+proof fn rivals_are_in_reach(
+  tier: Tier,
+  plan: [Correction],
+  first: Int,
+  count: Int,
+  spread: Spread,
+  miss: Miss,
+) {
+  spec sheet = tier.start.sheet
+  spec envelope = sheet.aircraft.envelope
+  spec weight = gross_weight(sheet.aircraft, replayed(sheet.items, plan))
+  spec turn = gross_moment(sheet.aircraft, replayed(sheet.items, plan)) - tier.pivot * weight
+
+  require first >= 0, spread.pivot == tier.pivot, spread.heaviest == weight
+  require spread.lightest == weight - fall(tier, total_weight, first, count)
+  require spread.least == turn - fall(tier, tail_moment, first, count)
+  require spread.most == turn + fall(tier, nose_moment, first, count)
+  require is_mm_bound(miss.mm, envelope, spread)
+  require miss.kg
+    == max(0, max(spread.lightest - envelope.max_weight(), envelope.min_weight() - weight))
+      + least_overload(tier, plan, first, count, sheet.aircraft.holds.size)
+
+  claim is_least_miss(miss, tier, plan, first, count)
+
+  prove every rival: List<Correction> {
+    rest = shared_with(tier.choices, first, rival)
+    if rest.size <= count and is_workable(sheet, plan + rest) {
+      miss.kg <= cost_of(sheet, plan + rest).0 and miss.mm <= cost_of(sheet, plan + rest).1
+    }
+  } by {
+    rest = shared_with(tier.choices, first, rival)
+    aboard = replayed(sheet.items, plan + rest)
+    start_is_workable(sheet, plan, rest)
+    replay_makes_sense(sheet, plan)
+    replay_makes_sense(sheet, plan + rest)
+    miss_by_gauges(sheet.aircraft, replayed(sheet.items, plan))
+    miss_by_gauges(sheet.aircraft, aboard)
+    no_weight_is_added(sheet.items, plan, rest)
+    fall_is_a_bound(tier, plan, first, count, rival, total_weight)
+    fall_is_a_bound(tier, plan, first, count, rival, tail_moment)
+    fall_is_a_bound(tier, plan, first, count, rival, nose_moment)
+    overload_is_bounded(tier, plan, first, count, rival, sheet.aircraft.holds.size)
+    prove spread.has(gross_weight(sheet.aircraft, aboard), gross_moment(sheet.aircraft, aboard))
+    prove miss.mm <= envelope.mm_away(
+      gross_weight(sheet.aircraft, aboard),
+      gross_moment(sheet.aircraft, aboard),
+    )
+  }
+}
