@@ -24,6 +24,13 @@ pub spec fn cost_of(sheet: Sheet, plan: [Correction]) -> (Int, Int, Int) {
   (kg, mm, plan.size)
 }
 
+// No allowed plan costs less than this.
+pub spec fn is_least_cost(cost: (Int, Int, Int), sheet: Sheet, offers: [Correction]) -> Bool {
+  every rival: List<Correction> {
+    if is_allowed(sheet, offers, rival) { cost <= cost_of(sheet, rival) }
+  }
+}
+
 // The planner may choose these corrections together.
 pub spec fn is_allowed(sheet: Sheet, offers: [Correction], plan: [Correction]) -> Bool {
   (every correction in plan { offers.has(correction) })

@@ -6,7 +6,10 @@
 
 import ./candidates { Candidate, Choice }
 import ./envelope { limit_at }
-import ./rules { one_more_is_workable, takes_lowest_first }
+import ./rules {
+  cost_of, is_allowed, is_workable, no_repeats, one_more_is_workable, order_is_ignored,
+  takes_lowest_first,
+}
 import ./sheet { Correction, Item, Sheet }
 import ./steps { whole }
 import ./units { Arm }
@@ -27,9 +30,12 @@ pub type Tier {
     choice.is_for(@start.sheet, @start.offers)
       and (choice.priority is none or choice.priority == @priority)
   }
+  claim has_every_plan(@start, @choices, @priority)
 
 // The priority of each tier, lowest first. If nothing can be offloaded, there's still one tier.
 pub fn priorities(choices: [Choice]) -> List<Int> {
+  claim are_priorities_of(result, choices)
+
   var found = choices.filter_map(choice => choice.priority).sorted()
   found.dedup()
   if found.is_empty() { [0] } else { found }
@@ -38,7 +44,8 @@ pub fn priorities(choices: [Choice]) -> List<Int> {
 pub fn Tier.new(nothing: Candidate, choices: [Choice], priority: Int) -> Tier {
   proved require nothing.picks.is_empty(), are_all_choices(choices, nothing.sheet, nothing.offers)
 
-  claim result.start.is_for(nothing.sheet, nothing.offers)
+  claim result.start.is_for(nothing.sheet, nothing.offers) and result.priority == priority
+  claim result.start.plan() == forced(choices, priority)
 
   var start = copy nothing
   for at, choice in choices {
@@ -61,8 +68,10 @@ pub fn Tier.new(nothing: Candidate, choices: [Choice], priority: Int) -> Tier {
     leverage[choice.item] = max(leverage[choice.item], choice.moment_about(pivot).abs())
   }
 
+  spec unsorted = free
   free.sort_by(choice => (-leverage[choice.item], choice.item))
   proof forced_is_at_priority(nothing.sheet, nothing.offers, choices, priority)
+  proof every_plan_is_there(start, choices, priority, unsorted, free)
   Tier { priority, start, choices: free, pivot }
 }
 
@@ -80,7 +89,7 @@ pub spec fn are_all_choices(choices: [Choice], sheet: Sheet, offers: [Correction
     and every at, choice in choices { choice.step == at and choice.is_for(sheet, offers) }
 }
 
-spec fn forced(choices: [Choice], priority: Int) -> [Correction] {
+pub spec fn forced(choices: [Choice], priority: Int) -> [Correction] {
   choices
     .filter(choice => choice.priority is some(lower) and lower < priority)
     .map(choice => choice.correction)
@@ -116,6 +125,29 @@ pub spec fn is_at_priority(
       item.priority <= priority
     } else {
       item.priority >= priority or not offers.has(:offload(item.name))
+    }
+  }
+}
+
+// They rise, and include each offload's.
+pub spec fn are_priorities_of(priorities: [Int], choices: [Choice]) -> Bool {
+  priorities.size > 0
+    and (every j in 0..priorities.size {
+      every i in 0..j { priorities[i] <= priorities[j] }
+    })
+    and (every choice in choices {
+      if choice.priority is some(priority) { priorities.has(priority) }
+    })
+}
+
+// Each allowed plan at this priority is the forced steps and some of the choices, in some order.
+spec fn has_every_plan(start: Candidate, choices: [Choice], priority: Int) -> Bool {
+  opaque
+
+  every rival: List<Correction> {
+    if is_allowed(start.sheet, start.offers, rival)
+        and is_at_priority(start.sheet.items, start.offers, rival, priority) {
+      is_permutation(rival, start.plan() + shared_with(choices, 0, rival))
     }
   }
 }

@@ -171,3 +171,15 @@ pub proof fn no_weight_is_added(items: [Item], start: [Correction], rest: [Corre
 proof fn one_adds_no_weight(items: [Item], correction: Correction) {
   claim total_weight(corrected(items, correction)) <= total_weight(items)
 }
+
+pub proof fn no_repeats(sheet: Sheet, plan: [Correction]) {
+  require is_workable(sheet, plan)
+
+  claim plan.all_distinct(correction => correction) and plan.size <= sheet.items.size
+  claim every a in plan {
+    every b in plan { a == b or not clash(a, b) }
+  }
+
+  unfold is_workable(sheet, plan)
+  pigeonhole(plan, correction => correction.item(), sheet.items.map(item => item.name))
+}

@@ -36,3 +36,185 @@ proof fn forced_is_at_priority(
       == (offers.has(:offload(item.name)) and item.priority < priority)
   }
 }
+
+proof fn every_plan_is_there(
+  start: Candidate,
+  all: [Choice],
+  priority: Int,
+  unsorted: [Choice],
+  free: [Choice],
+) {
+  require are_all_choices(all, start.sheet, start.offers), start.plan() == forced(all, priority)
+  require identical(unsorted, all.filter(choice => is_free(start, choice, priority))),
+    is_permutation(free, unsorted)
+
+  claim has_every_plan(start, free, priority)
+
+  prove all.all_distinct(choice => choice.correction)
+  prove unsorted.all_distinct(choice => choice.correction)
+
+  permutation_distinct(free, unsorted, choice => choice.correction)
+  permutation_has_same_items(free, unsorted)
+  prove every choice in free { is_free(start, choice, priority) }
+  prove every choice in all {
+    if is_free(start, choice, priority) {
+      any other in free { other.correction == choice.correction }
+    }
+  }
+
+  prove every rival: List<Correction> {
+    if is_allowed(start.sheet, start.offers, rival)
+        and is_at_priority(start.sheet.items, start.offers, rival, priority) {
+      is_permutation(rival, start.plan() + shared_with(free, 0, rival))
+    }
+  } by {
+    rival_is_there(start, all, priority, free, rival)
+  }
+}
+
+spec fn is_free(start: Candidate, choice: Choice, priority: Int) -> Bool {
+  (choice.priority is none or choice.priority == priority)
+    and is_workable(start.sheet, start.plan() + [choice.correction])
+}
+
+proof fn rival_is_there(
+  start: Candidate,
+  all: [Choice],
+  priority: Int,
+  free: [Choice],
+  rival: [Correction],
+) {
+  require are_all_choices(all, start.sheet, start.offers), start.plan() == forced(all, priority)
+  require free.all_distinct(choice => choice.correction)
+  require every choice in free { is_free(start, choice, priority) }
+  require every choice in all {
+    if is_free(start, choice, priority) {
+      any other in free { other.correction == choice.correction }
+    }
+  }
+
+  require is_allowed(start.sheet, start.offers, rival),
+    is_at_priority(start.sheet.items, start.offers, rival, priority)
+
+  claim is_permutation(rival, start.plan() + shared_with(free, 0, rival))
+
+  (plan, rest) = (start.plan(), shared_with(free, 0, rival))
+  no_repeats(start.sheet, rival)
+  no_repeats(start.sheet, plan)
+  what_is_shared(free, 0, rival)
+  rival_has_forced(start.sheet, start.offers, all, priority, rival, priority)
+  prove every correction in rest { not plan.has(correction) } by {
+    one_more_is_workable(start.sheet, plan, correction)
+  }
+
+  prove every correction in rival { plan.has(correction) or rest.has(correction) } by {
+    if start.offers.find(correction) is some(at) {
+      choice = all[at]
+      prove choice.correction == correction
+      one_more_is_workable(start.sheet, plan, correction)
+      unfold is_at_priority(start.sheet.items, start.offers, rival, priority)
+      prove plan.has(correction) or is_free(start, choice, priority)
+    }
+  }
+
+  same_members(rival, plan + rest)
+}
+
+proof fn what_is_shared(choices: [Choice], first: Int, rival: [Correction]) {
+  spec rest = shared_with(choices, first, rival)
+
+  require 0 <= first, choices.all_distinct(choice => choice.correction)
+  decreases choices.size - first
+
+  claim rest.all_distinct(correction => correction)
+  claim every correction in rest {
+    rival.has(correction) and any i in first..choices.size { choices[i].correction == correction }
+  }
+
+  claim every i in first..choices.size {
+    if rival.has(choices[i].correction) { rest.has(choices[i].correction) }
+  }
+
+  if first < choices.size { what_is_shared(choices, first + 1, rival) }
+}
+
+proof fn same_members(a: [Correction], b: [Correction]) {
+  require a.all_distinct(correction => correction), b.all_distinct(correction => correction)
+  require every correction in a { b.has(correction) }, every correction in b { a.has(correction) }
+
+  claim is_permutation(a, b)
+
+  prove every correction in a { a.count_of(correction) == 1 and b.count_of(correction) == 1 }
+  prove every correction in b { a.count_of(correction) == 1 and b.count_of(correction) == 1 }
+}
+
+// A plan has the steps that are forced at its own priority, and at each lower one.
+pub proof fn rival_has_forced(
+  sheet: Sheet,
+  offers: [Correction],
+  all: [Choice],
+  priority: Int,
+  rival: [Correction],
+  higher: Int,
+) {
+  require are_all_choices(all, sheet, offers),
+    priority <= higher,
+    is_at_priority(sheet.items, offers, rival, higher)
+
+  claim every correction in forced(all, priority) { rival.has(correction) }
+
+  unfold is_at_priority(sheet.items, offers, rival, higher)
+}
+
+// An allowed plan is at the highest priority that it offloads, or else at the lowest that there is.
+pub proof fn rival_has_a_priority(
+  sheet: Sheet,
+  offers: [Correction],
+  all: [Choice],
+  priorities: [Int],
+  rival: [Correction],
+) {
+  require are_all_choices(all, sheet, offers),
+    are_priorities_of(priorities, all),
+    is_allowed(sheet, offers, rival)
+
+  claim any priority in priorities { is_at_priority(sheet.items, offers, rival, priority) }
+
+  prove every item in sheet.items {
+    if offers.has(:offload(item.name)) { priorities.has(item.priority) }
+  } by {
+    if offers.find(:offload(item.name)) is some(at) { prove all[at].priority == item.priority }
+  }
+
+  unfold takes_lowest_first(sheet.items, offers, rival)
+  top = highest_offloaded(sheet.items, rival, priorities[0])
+  prove priorities.has(top)
+  prove is_at_priority(sheet.items, offers, rival, top)
+}
+
+spec fn highest_offloaded(items: [Item], plan: [Correction], lowest: Int) -> Int {
+  claim every item in items {
+    if plan.has(:offload(item.name)) { item.priority <= result }
+  }
+
+  claim result == lowest
+    or any item in items { plan.has(:offload(item.name)) and item.priority == result }
+
+  last = items.last() else return lowest
+  earlier = highest_offloaded(items[..items.size - 1], plan, lowest)
+  if plan.has(:offload(last.name)) { max(earlier, last.priority) } else { earlier }
+}
+
+// The search meets a rival as the forced steps and some choices, and it costs the same that way.
+pub proof fn rival_in_tier(tier: Tier, rival: List<Correction>) {
+  spec sheet = tier.start.sheet
+  spec plan = tier.start.plan() + shared_with(tier.choices, 0, rival)
+
+  require is_allowed(sheet, tier.start.offers, rival),
+    is_at_priority(sheet.items, tier.start.offers, rival, tier.priority)
+
+  claim is_workable(sheet, plan) and cost_of(sheet, plan) == cost_of(sheet, rival)
+
+  unfold has_every_plan(tier.start, tier.choices, tier.priority)
+  order_is_ignored(sheet, rival, plan)
+}
