@@ -4,7 +4,8 @@
 import ./candidates { picked }
 import ./ranking { Best }
 import ./rules {
-  cost_of, is_allowed, keeps_priority, offloads_rise, replayed, sorted_plan_is_sound,
+  cost_of, has_no_plan, is_allowed, is_least_cost, no_miss_is_best, keeps_priority, offloads_rise,
+  replayed, sorted_plan_is_sound,
 }
 import ./search { Proposal, propose }
 import ./sheet { Correction, Sheet, has_destination, may_fly }
@@ -36,6 +37,9 @@ pub fn find_plan(sheet: Sheet, offers: [Step], effort: Size) -> Finding {
   claim is_sound(result.plan(), sheet, corrections_in(offers))
   claim (result is :found(_)) == may_fly(sheet.aircraft, result.plan().after.items)
   claim beats_all_considered(result.plan(), sheet, corrections_in(offers))
+  claim is_honest(result.plan(), sheet, corrections_in(offers))
+  claim result is :found(_) or (result is :impossible(_)) == result.plan().is_shortest
+  claim if result is :impossible(_) { has_no_plan(sheet, corrections_in(offers)) }
 
   Proposal { best, is_settled } = propose(sheet, offers, effort)
   steps = in_working_order(sheet, offers, best.picks)
@@ -47,6 +51,7 @@ pub fn find_plan(sheet: Sheet, offers: [Step], effort: Size) -> Finding {
   )
   plan = Plan { steps, after: rehearse(sheet, steps), is_shortest: is_settled }
   if plan.after.is_within_limits() { return :found(plan) }
+  proof no_miss_is_best(sheet, corrections_in(offers), corrections_in(plan.steps))
   if is_settled { :impossible(plan) } else { :gave_up(plan) }
 }
 
@@ -117,4 +122,10 @@ pub spec fn beats_all_considered(plan: Plan, sheet: Sheet, offers: [Correction])
     and every Best.consider(_, picks, _) returned _ {
       cost <= cost_of(sheet, picked(offers, picks))
     }
+}
+
+// If the plan says that it's the shortest, then no allowed plan comes closer, or comes as close
+// with fewer actions.
+pub spec fn is_honest(plan: Plan, sheet: Sheet, offers: [Correction]) -> Bool {
+  not plan.is_shortest or is_least_cost(cost_of(sheet, corrections_in(plan.steps)), sheet, offers)
 }

@@ -6,7 +6,7 @@ import ./gauges {
 }
 import ./sheet {
   Correction, Item, Sheet, can_do, corrected, corrected_makes_sense, has_destination, makes_sense,
-  miss_of,
+  may_fly, miss_of, no_miss_may_fly,
 }
 
 part proofs/rules
@@ -28,6 +28,15 @@ pub spec fn cost_of(sheet: Sheet, plan: [Correction]) -> (Int, Int, Int) {
 pub spec fn is_least_cost(cost: (Int, Int, Int), sheet: Sheet, offers: [Correction]) -> Bool {
   every rival: List<Correction> {
     if is_allowed(sheet, offers, rival) { cost <= cost_of(sheet, rival) }
+  }
+}
+
+// No allowed plan would let the aircraft fly.
+pub spec fn has_no_plan(sheet: Sheet, offers: [Correction]) -> Bool {
+  every rival: List<Correction> {
+    if is_allowed(sheet, offers, rival) {
+      not may_fly(sheet.aircraft, replayed(sheet.items, rival))
+    }
   }
 }
 

@@ -4,13 +4,21 @@
 // That can still take exponential time, so the effort is limited. A greedy pass goes first, to have
 // a good answer in hand if the effort runs out.
 
-import ./bounds { Reach }
-import ./candidates { Candidate, choices_for, picked }
+import ./bounds { Reach, is_least_miss }
+import ./candidates { Candidate, Choice, choices_for, picked }
 import ./ranking { Best, Score }
-import ./rules { cost_of, is_allowed, is_workable, takes_lowest_first }
-import ./sheet { Correction, Sheet }
+import ./rules {
+  cost_of, is_allowed, is_least_cost, is_workable, no_repeats, start_is_workable,
+  takes_lowest_first,
+}
+import ./sheet { Correction, Miss, Sheet }
 import ./steps { Step, are_offers_for, corrections_in }
-import ./tiers { Tier, choice_stays_in_tier, priorities }
+import ./tiers {
+  Tier, are_all_choices, are_priorities_of, choice_stays_in_tier, forced, is_at_priority,
+  priorities, rival_has_a_priority, rival_has_forced, rival_in_tier, shared_with,
+}
+
+part proofs/search
 
 // The best set's picks are positions in the list of steps, in no particular order. If `is_settled`,
 // no set comes closer, and none comes as close with fewer steps.
@@ -26,33 +34,31 @@ pub fn propose(sheet: Sheet, steps: [Step], effort: Size) -> Proposal {
     result.best.score.cost() <= cost_of(sheet, picked(corrections_in(steps), picks))
   }
 
+  claim if result.is_settled {
+    is_least_cost(result.best.score.cost(), sheet, corrections_in(steps))
+  }
+
   var search = Search.new(sheet, steps, effort)
   if search.is_balanced() { return Proposal { best: search.best, is_settled: true } }
 
-  (nothing, choices) = (Candidate.new(sheet, steps), choices_for(sheet, steps))
-  var tiers = List<Tier>()
-  for priority in priorities(choices) {
-    invariant every tier in tiers { search.has(tier) }
-    invariant search.keeps_the_best()
-
-    if not search.spend(choices.size) { return Proposal { best: search.best, is_settled: false } }
-    tier = Tier.new(nothing, choices, priority)
-    if search.is_balanced() and tier.start.picks.size > search.best.picks.size { break }
-    search.descend(tier)
-    tiers.push(tier)
-  }
-
+  nothing = Candidate.new(sheet, steps)
+  tiers = search.open_tiers(nothing, choices_for(sheet, steps))
+    else return Proposal { best: search.best, is_settled: false }
   var reaches = tiers.map(Reach.new)
-  for size in 1..=min(steps.size, sheet.items.size) {
-    invariant search.keeps_the_best()
+  for size in 1..min(steps.size, sheet.items.size) + 1 {
+    invariant search.keeps_the_best() and search.needs_only(tiers) and search.beats_all_below(size)
 
     search.try_size(tiers, edit reaches, size)
 
     // At the size of the best plan, all that's left to look for is one that offloads less.
-    if search.is_balanced() and search.best.picks.size <= size { break }
+    if search.is_balanced() and search.best.picks.size <= size {
+      return Proposal { best: search.best, is_settled: true }
+    }
+
     if search.is_spent() { return Proposal { best: search.best, is_settled: false } }
   }
 
+  proof no_plan_is_longer(sheet, corrections_in(steps))
   Proposal { best: search.best, is_settled: true }
 }
 
@@ -81,25 +87,55 @@ fn Search.spend(edit self, effort: Size) -> Bool {
   not @is_spent()
 }
 
+// Makes the tiers that could hold the best plan, with a greedy pass over each. Returns none if the
+// effort runs out first.
+fn Search.open_tiers(edit self, nothing: Candidate, choices: [Choice]) -> List<Tier>? {
+  from nothing, choices
+
+  proved require nothing.is_for(@sheet, @offers), nothing.picks.is_empty()
+  proved require are_all_choices(choices, @sheet, @offers)
+
+  claim @follows(old self) and @keeps_the_best()
+  claim if result is some(tiers) { @needs_only(tiers) }
+
+  levels = priorities(choices)
+  var tiers = List<Tier>()
+  for at, priority in levels {
+    invariant @follows(old self) and @keeps_the_best() and tiers.size == at
+    invariant every i, tier in tiers { @has_opened(tier) and tier.priority == levels[i] }
+
+    if not @spend(choices.size) { return none }
+    tier = Tier.new(nothing, choices, priority)
+    if @is_balanced() and tier.start.picks.size > @best.picks.size {
+      proof higher_tiers_are_longer(self, choices, levels, tiers, tier)
+      return tiers
+    }
+
+    @descend(tier)
+    tiers.push(tier)
+  }
+
+  proof these_are_all_the_tiers(self, choices, levels, tiers)
+  tiers
+}
+
 // Keeps adding whichever choice helps most, for as long as one helps.
 fn Search.descend(edit self, tier: Tier) {
   proved require @has(tier)
 
-  claim @follows(old self) and @keeps_the_best()
+  claim @follows(old self) and @keeps_the_best() and @has_opened(tier)
 
   var candidate = copy tier.start
   var score = @consider(candidate)
   for _ in 0..tier.choices.size {
-    invariant @follows(old self) and @keeps_the_best() and tier.has(candidate)
+    invariant @follows(old self) and @keeps_the_best() and @has_opened(tier) and tier.has(candidate)
 
     if score.miss.is_zero() or not @spend(tier.choices.size) { return }
     var winner: Size? = none
     spec picks = candidate.picks
     for at, choice in tier.choices {
-      invariant @follows(old self)
-        and @keeps_the_best()
-        and tier.has(candidate)
-        and candidate.picks == picks
+      invariant @follows(old self) and @keeps_the_best() and @has_opened(tier)
+      invariant tier.has(candidate) and candidate.picks == picks
       invariant if winner is some(i) {
         i < at and is_workable(candidate.sheet, candidate.plan() + [tier.choices[i].correction])
       }
@@ -125,15 +161,16 @@ fn Search.descend(edit self, tier: Tier) {
 fn Search.try_size(edit self, tiers: [Tier], edit reaches: List<Reach>, size: Size) {
   from tiers
 
-  proved require every tier in tiers { @has(tier) }, are_reaches_for(reaches, tiers)
+  proved require @needs_only(tiers), are_reaches_for(reaches, tiers)
 
-  claim are_reaches_for(reaches, tiers)
-
-  claim @follows(old self) and @keeps_the_best()
+  claim @follows(old self) and @keeps_the_best() and are_reaches_for(reaches, tiers)
+  claim @needs_only(tiers) and (@is_spent() or @beats_all_of_size(size))
 
   for at, tier in tiers {
-    invariant are_reaches_for(reaches, tiers)
-    invariant @follows(old self) and @keeps_the_best()
+    invariant @follows(old self) and @keeps_the_best() and are_reaches_for(reaches, tiers)
+    invariant @is_spent() or every done in tiers[..at] {
+      @beats_all_from(done, done.start.plan(), 0, size - done.start.picks.size)
+    }
 
     count = size - tier.start.picks.size
     if not 1 <= count <= tier.choices.size { continue }
@@ -144,6 +181,8 @@ fn Search.try_size(edit self, tiers: [Tier], edit reaches: List<Reach>, size: Si
     var candidate = copy tier.start
     @explore(edit candidate, tier, reaches[at], 0, count)
   }
+
+  proof if not @is_spent() { tiers_hold_every_plan(self, tiers, size) }
 }
 
 // Considers each way to add exactly `count` of the tier's choices, from position `first` on.
@@ -155,10 +194,13 @@ fn Search.explore(
   first: Size,
   count: Size,
 ) {
+  spec plan = (old candidate).plan()
+
   proved require @has(tier), tier.has(candidate), reach.is_for(tier)
 
   claim @follows(old self) and @keeps_the_best()
   claim tier.has(candidate) and candidate.picks == old candidate.picks
+  claim @is_spent() or @beats_all_from(tier, plan, first, count)
   claim terminates
   decreases count
 
@@ -168,15 +210,18 @@ fn Search.explore(
   }
 
   total = candidate.total()
-  for at in first..=tier.choices.size - count {
-    invariant @follows(old self)
-      and @keeps_the_best()
-      and tier.has(candidate)
-      and candidate.picks == old candidate.picks
+  for at in first..tier.choices.size - count + 1 {
+    invariant @follows(old self) and @keeps_the_best()
+    invariant tier.has(candidate) and candidate.picks == old candidate.picks
+    invariant @is_spent() or @beats_all_before(tier, plan, first, at, count)
 
     if not @spend(1) { return }
     choice = tier.choices[at]
-    if not candidate.can_add(choice) { continue }
+    spec earlier = self
+    if not candidate.can_add(choice) {
+      proof one_more_choice(earlier, self, tier, plan, first, at, count)
+      continue
+    }
 
     // The bound covers the choices after this one too.
     bound = Score {
@@ -185,13 +230,18 @@ fn Search.explore(
       offloaded_kg: candidate.offloaded_kg(total),
     }
 
-    if bound >= @best.score { return }
+    if bound >= @best.score {
+      proof the_rest_are_no_better(self, tier, plan, first, at, count, bound.miss)
+      return
+    }
+
     proof choice_stays_in_tier(tier, candidate.plan(), choice)
     candidate.add(choice)
 
     // allow(deep-input): it goes one level deep for each step of a plan.
     @explore(edit candidate, tier, reach, at + 1, count - 1)
     candidate.take_back(choice)
+    proof one_more_choice(earlier, self, tier, plan, first, at, count)
   }
 }
 
@@ -201,6 +251,7 @@ fn Search.consider(edit self, candidate: Candidate) -> Score {
     takes_lowest_first(@sheet.items, @offers, candidate.plan())
 
   claim @follows(old self) and @keeps_the_best()
+  claim @best.score.cost() <= cost_of(@sheet, candidate.plan())
 
   score = candidate.score()
   @best.consider(candidate.picks, score)
@@ -213,24 +264,4 @@ pub spec fn is_rightly_scored(best: Best, sheet: Sheet, offers: [Correction]) ->
   (every pick in best.picks { pick < offers.size })
     and is_allowed(sheet, offers, plan)
     and best.score.cost() == cost_of(sheet, plan)
-}
-
-spec fn Search.has(self, tier: Tier) -> Bool { tier.start.is_for(@sheet, @offers) }
-
-// It's the same search, and its best is no worse than it was.
-spec fn Search.follows(self, earlier: Search) -> Bool {
-  identical(@sheet, earlier.sheet)
-    and @offers == earlier.offers
-    and @best.score.cost() <= earlier.best.score.cost()
-}
-
-// None of the candidates that have been considered is better than the best.
-spec fn Search.keeps_the_best(self) -> Bool {
-  every Best.consider(_, picks, _) returned _ {
-    @best.score.cost() <= cost_of(@sheet, picked(@offers, picks))
-  }
-}
-
-spec fn are_reaches_for(reaches: [Reach], tiers: [Tier]) -> Bool {
-  reaches.size == tiers.size and every at, tier in tiers { reaches[at].is_for(tier) }
 }

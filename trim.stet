@@ -4,8 +4,8 @@
 pub module
 
 import ./envelope
-import ./plans { beats_all_considered, find_plan, is_sound }
-import ./rules { replayed }
+import ./plans { beats_all_considered, find_plan, is_honest, is_sound }
+import ./rules { has_no_plan, replayed }
 import ./sheet { corrected, has_destination, is_aboard, may_fly }
 import ./steps { corrections_in, step_for }
 import ./units
@@ -121,6 +121,10 @@ pub fn Planner.plan(self) -> Finding fails Unsettled {
   }
 
   claim if succeeds { beats_all_considered(result.plan(), @sheet, offers) }
+  claim if succeeds { is_honest(result.plan(), @sheet, offers) }
+  claim if succeeds and result is :impossible(closest) {
+    closest.is_shortest and has_no_plan(@sheet, offers)
+  }
 
   if @in_doubt is some(correction) { fail Unsettled { correction } }
   find_plan(@sheet, @offers(), @effort)
@@ -148,6 +152,14 @@ pub fn Planner.run(edit self) -> Outcome fails Unsettled uses tasks {
   claim if succeeds { is_sound(result.plan(), start, corrections_of(old @actions)) }
   claim if succeeds {
     beats_all_considered(result.plan(), start, corrections_of(old @actions))
+  }
+
+  claim if succeeds {
+    is_honest(result.plan(), start, corrections_of(old @actions))
+  }
+
+  claim if succeeds and result is :impossible(closest) {
+    closest.is_shortest and has_no_plan(start, corrections_of(old @actions))
   }
 
   claim if succeeds {

@@ -183,3 +183,19 @@ pub proof fn no_repeats(sheet: Sheet, plan: [Correction]) {
   unfold is_workable(sheet, plan)
   pigeonhole(plan, correction => correction.item(), sheet.items.map(item => item.name))
 }
+
+// A plan that lets the aircraft fly costs less than any that doesn't.
+pub proof fn no_miss_is_best(sheet: Sheet, offers: [Correction], plan: [Correction]) {
+  require not may_fly(sheet.aircraft, replayed(sheet.items, plan))
+
+  claim if is_least_cost(cost_of(sheet, plan), sheet, offers) { has_no_plan(sheet, offers) }
+
+  no_miss_may_fly(sheet.aircraft, replayed(sheet.items, plan))
+  prove every rival: List<Correction> {
+    if cost_of(sheet, plan) <= cost_of(sheet, rival) {
+      not may_fly(sheet.aircraft, replayed(sheet.items, rival))
+    }
+  } by {
+    no_miss_may_fly(sheet.aircraft, replayed(sheet.items, rival))
+  }
+}

@@ -1,0 +1,214 @@
+part of search
+
+spec fn Search.has(self, tier: Tier) -> Bool { tier.start.is_for(@sheet, @offers) }
+
+// It's the same search, its best is no worse than it was, and it has gained no effort.
+spec fn Search.follows(self, earlier: Search) -> Bool {
+  identical(@sheet, earlier.sheet)
+    and @offers == earlier.offers
+    and @best.score.cost() <= earlier.best.score.cost()
+    and @effort_left <= earlier.effort_left
+}
+
+// None of the candidates that have been considered is better than the best.
+spec fn Search.keeps_the_best(self) -> Bool {
+  every Best.consider(_, picks, _) returned _ { @beats(picked(@offers, picks)) }
+}
+
+// A tie counts.
+spec fn Search.beats(self, plan: [Correction]) -> Bool {
+  @best.score.cost() <= cost_of(@sheet, plan)
+}
+
+// The tier's forced steps have been tried by themselves.
+spec fn Search.has_opened(self, tier: Tier) -> Bool { @has(tier) and @beats(tier.start.plan()) }
+
+// Any plan that's better than the best is in one of these tiers.
+spec fn Search.needs_only(self, tiers: [Tier]) -> Bool {
+  (every tier in tiers { @has_opened(tier) }) and every rival: List<Correction> {
+    if is_allowed(@sheet, @offers, rival) and not @beats(rival) {
+      any tier in tiers { is_at_priority(@sheet.items, @offers, rival, tier.priority) }
+    }
+  }
+}
+
+spec fn Search.beats_all_below(self, size: Int) -> Bool {
+  every rival: List<Correction> {
+    if is_allowed(@sheet, @offers, rival) and rival.size < size { @beats(rival) }
+  }
+}
+
+spec fn Search.beats_all_of_size(self, size: Int) -> Bool {
+  every rival: List<Correction> {
+    if is_allowed(@sheet, @offers, rival) and rival.size == size { @beats(rival) }
+  }
+}
+
+// The best beats each way to add `count` of the tier's choices to a plan, from position `first` on.
+spec fn Search.beats_all_from(
+  self,
+  tier: Tier,
+  plan: [Correction],
+  first: Int,
+  count: Int,
+) -> Bool {
+  every rival: List<Correction> {
+    rest = shared_with(tier.choices, first, rival)
+    if rest.size == count and is_workable(@sheet, plan + rest) { @beats(plan + rest) }
+  }
+}
+
+// The same, for the ways that have a choice from before position `at`.
+spec fn Search.beats_all_before(
+  self,
+  tier: Tier,
+  plan: [Correction],
+  first: Int,
+  at: Int,
+  count: Int,
+) -> Bool {
+  every rival: List<Correction> {
+    rest = shared_with(tier.choices, first, rival)
+    if rest.size == count and is_workable(@sheet, plan + rest) {
+      @beats(plan + rest) or rest == shared_with(tier.choices, at, rival)
+    }
+  }
+}
+
+spec fn are_reaches_for(reaches: [Reach], tiers: [Tier]) -> Bool {
+  reaches.size == tiers.size and every at, tier in tiers { reaches[at].is_for(tier) }
+}
+
+// A choice is dealt with once it's found to clash, or all that can follow it has been explored.
+proof fn one_more_choice(
+  earlier: Search,
+  search: Search,
+  tier: Tier,
+  plan: [Correction],
+  first: Int,
+  at: Int,
+  count: Int,
+) {
+  require 0 <= at < tier.choices.size, search.follows(earlier)
+
+  spec longer = plan + [tier.choices[at].correction]
+
+  require earlier.effort_left < 0 or earlier.beats_all_before(tier, plan, first, at, count)
+  require search.effort_left < 0
+    or not is_workable(search.sheet, longer)
+    or search.beats_all_from(tier, longer, at + 1, count - 1)
+
+  claim search.effort_left < 0 or search.beats_all_before(tier, plan, first, at + 1, count)
+
+  if search.effort_left >= 0 {
+    prove every rival: List<Correction> {
+      rest = shared_with(tier.choices, first, rival)
+      if rest.size == count and is_workable(search.sheet, plan + rest) {
+        search.beats(plan + rest) or rest == shared_with(tier.choices, at + 1, rival)
+      }
+    } by {
+      (rest, later) =
+        (shared_with(tier.choices, first, rival), shared_with(tier.choices, at + 1, rival))
+      if rest == shared_with(tier.choices, at, rival) and rival.has(tier.choices[at].correction) {
+        prove plan + rest == longer + later
+        start_is_workable(search.sheet, longer, later)
+      }
+    }
+  }
+}
+
+proof fn the_rest_are_no_better(
+  search: Search,
+  tier: Tier,
+  plan: [Correction],
+  first: Int,
+  at: Int,
+  count: Int,
+  bound: Miss,
+) {
+  require search.has(tier), search.beats_all_before(tier, plan, first, at, count)
+  require is_least_miss(bound, tier, plan, at, count),
+    search.best.score.cost() <= (bound.kg, bound.mm, plan.size + count)
+
+  claim search.beats_all_from(tier, plan, first, count)
+}
+
+proof fn tiers_hold_every_plan(search: Search, tiers: [Tier], size: Int) {
+  require search.needs_only(tiers)
+  require every tier in tiers {
+    search.beats_all_from(tier, tier.start.plan(), 0, size - tier.start.picks.size)
+  }
+
+  claim search.beats_all_of_size(size)
+
+  prove every rival: List<Correction> {
+    if is_allowed(search.sheet, search.offers, rival) and rival.size == size { search.beats(rival) }
+  } by {
+    if tiers.first_where(
+      tier => is_at_priority(search.sheet.items, search.offers, rival, tier.priority)
+    ) is some(tier) {
+      rival_in_tier(tier, rival)
+    }
+  }
+}
+
+proof fn these_are_all_the_tiers(search: Search, choices: [Choice], levels: [Int], tiers: [Tier]) {
+  require are_all_choices(choices, search.sheet, search.offers), are_priorities_of(levels, choices)
+  require tiers.size == levels.size,
+    every i, tier in tiers { search.has_opened(tier) and tier.priority == levels[i] }
+
+  claim search.needs_only(tiers)
+
+  prove every rival: List<Correction> {
+    if is_allowed(search.sheet, search.offers, rival) {
+      any tier in tiers {
+        is_at_priority(search.sheet.items, search.offers, rival, tier.priority)
+      }
+    }
+  } by {
+    rival_has_a_priority(search.sheet, search.offers, choices, levels, rival)
+  }
+}
+
+// Once a tier forces more steps than a plan that works, so does each tier above it.
+proof fn higher_tiers_are_longer(
+  search: Search,
+  choices: [Choice],
+  levels: [Int],
+  tiers: [Tier],
+  next: Tier,
+) {
+  require are_all_choices(choices, search.sheet, search.offers), are_priorities_of(levels, choices)
+  require tiers.size < levels.size,
+    every i, tier in tiers { search.has_opened(tier) and tier.priority == levels[i] }
+  require search.has(next), next.start.plan() == forced(choices, levels[tiers.size])
+  require search.best.score.cost() <= (0, 0, next.start.picks.size)
+
+  claim search.needs_only(tiers)
+
+  prove every rival: List<Correction> {
+    if is_allowed(search.sheet, search.offers, rival) and not search.beats(rival) {
+      any tier in tiers {
+        is_at_priority(search.sheet.items, search.offers, rival, tier.priority)
+      }
+    }
+  } by {
+    rival_has_a_priority(search.sheet, search.offers, choices, levels, rival)
+    if levels.find_where(level => is_at_priority(search.sheet.items, search.offers, rival, level))
+          is some(at)
+        and at >= tiers.size {
+      rival_has_forced(search.sheet, search.offers, choices, levels[tiers.size], rival, levels[at])
+      no_repeats(search.sheet, next.start.plan())
+      pigeonhole(next.start.plan(), correction => correction, rival)
+    }
+  }
+}
+
+proof fn no_plan_is_longer(sheet: Sheet, offers: [Correction]) {
+  claim every rival: List<Correction> {
+    if is_allowed(sheet, offers, rival) { rival.size <= min(offers.size, sheet.items.size) }
+  } by {
+    no_repeats(sheet, rival)
+    pigeonhole(rival, correction => correction, offers)
+  }
+}
