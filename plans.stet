@@ -7,7 +7,7 @@ import ./rules {
   cost_of, has_no_plan, is_allowed, is_least_cost, no_miss_is_best, keeps_priority, offloads_rise,
   replayed, sorted_plan_is_sound,
 }
-import ./search { Proposal, propose }
+import ./search { Proposal, enough_effort, propose }
 import ./sheet { Correction, Sheet, has_destination, may_fly }
 import ./steps { Step, are_offers_for, corrections_in }
 
@@ -40,6 +40,9 @@ pub fn find_plan(sheet: Sheet, offers: [Step], effort: Size) -> Finding {
   claim is_honest(result.plan(), sheet, corrections_in(offers))
   claim result is :found(_) or (result is :impossible(_)) == result.plan().is_shortest
   claim if result is :impossible(_) { has_no_plan(sheet, corrections_in(offers)) }
+  claim if effort >= enough_effort(offers.size, sheet.aircraft.holds.size) {
+    result.plan().is_shortest
+  }
 
   Proposal { best, is_settled } = propose(sheet, offers, effort)
   steps = in_working_order(sheet, offers, best.picks)

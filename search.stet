@@ -38,16 +38,25 @@ pub fn propose(sheet: Sheet, steps: [Step], effort: Size) -> Proposal {
     is_least_cost(result.best.score.cost(), sheet, corrections_in(steps))
   }
 
+  claim if effort >= enough_effort(steps.size, sheet.aircraft.holds.size) { result.is_settled }
+
+  spec n = steps.size
+  spec per_size = size_effort(n, sheet.aircraft.holds.size)
+  spec is_enough = effort >= enough_effort(n, sheet.aircraft.holds.size)
+  proof effort_is_shared_out(n, sheet.aircraft.holds.size)
   var search = Search.new(sheet, steps, effort)
   if search.is_balanced() { return Proposal { best: search.best, is_settled: true } }
 
+  prove n * per_size >= 0
   nothing = Candidate.new(sheet, steps)
   tiers = search.open_tiers(nothing, choices_for(sheet, steps))
     else return Proposal { best: search.best, is_settled: false }
   var reaches = tiers.map(Reach.new)
   for size in 1..min(steps.size, sheet.items.size) + 1 {
     invariant search.keeps_the_best() and search.needs_only(tiers) and search.beats_all_below(size)
+    invariant if is_enough { search.effort_left >= (n + 1 - size) * per_size }
 
+    proof one_size_is_affordable(n, sheet.aircraft.holds.size, tiers.size, size)
     search.try_size(tiers, edit reaches, size)
 
     // At the size of the best plan, all that's left to look for is one that offloads less.
@@ -67,6 +76,7 @@ type Search { sheet: read Sheet, offers: ProofOnly<List<Correction>>, best: Best
 
 fn Search.new(sheet: Sheet, steps: [Step], effort: Size) -> Search {
   claim identical(result.sheet, sheet) and result.offers == corrections_in(steps)
+  claim result.effort_left == effort
 
   Search {
     sheet,
@@ -96,13 +106,20 @@ fn Search.open_tiers(edit self, nothing: Candidate, choices: [Choice]) -> List<T
   proved require are_all_choices(choices, @sheet, @offers)
 
   claim @follows(old self) and @keeps_the_best()
-  claim if result is some(tiers) { @needs_only(tiers) }
+  claim if result is some(tiers) {
+    @needs_only(tiers) and tiers.size <= choices.size + 1
+  } else {
+    @is_spent()
+  }
+
+  claim old @effort_left - @effort_left <= (choices.size + 1) * opening_effort(choices.size)
 
   levels = priorities(choices)
   var tiers = List<Tier>()
   for at, priority in levels {
     invariant @follows(old self) and @keeps_the_best() and tiers.size == at
     invariant every i, tier in tiers { @has_opened(tier) and tier.priority == levels[i] }
+    invariant old @effort_left - @effort_left <= at * opening_effort(choices.size)
 
     if not @spend(choices.size) { return none }
     tier = Tier.new(nothing, choices, priority)
@@ -124,10 +141,12 @@ fn Search.descend(edit self, tier: Tier) {
   proved require @has(tier)
 
   claim @follows(old self) and @keeps_the_best() and @has_opened(tier)
+  claim old @effort_left - @effort_left <= @offers.size * @offers.size
 
   var candidate = copy tier.start
   var score = @consider(candidate)
-  for _ in 0..tier.choices.size {
+  for _pass in 0..tier.choices.size {
+    invariant old @effort_left - @effort_left <= _pass * @offers.size
     invariant @follows(old self) and @keeps_the_best() and @has_opened(tier) and tier.has(candidate)
 
     if score.miss.is_zero() or not @spend(tier.choices.size) { return }
@@ -165,15 +184,24 @@ fn Search.try_size(edit self, tiers: [Tier], edit reaches: List<Reach>, size: Si
 
   claim @follows(old self) and @keeps_the_best() and are_reaches_for(reaches, tiers)
   claim @needs_only(tiers) and (@is_spent() or @beats_all_of_size(size))
+  claim old @effort_left - @effort_left
+    <= tiers.size * trying_effort(@offers.size, @sheet.aircraft.holds.size)
 
   for at, tier in tiers {
     invariant @follows(old self) and @keeps_the_best() and are_reaches_for(reaches, tiers)
+    invariant old @effort_left - @effort_left
+      <= at * trying_effort(@offers.size, @sheet.aircraft.holds.size)
     invariant @is_spent() or every done in tiers[..at] {
       @beats_all_from(done, done.start.plan(), 0, size - done.start.picks.size)
     }
 
     count = size - tier.start.picks.size
     if not 1 <= count <= tier.choices.size { continue }
+
+    prove reaches[at].row_size() + sets_of(tier.choices.size)
+        <= trying_effort(@offers.size, @sheet.aircraft.holds.size) by {
+      fewer_sets(tier.choices.size, @offers.size)
+    }
 
     // The table's new row is paid for, so that the effort limits memory as well as time.
     if not @spend(reaches[at].row_size()) { return }
@@ -201,6 +229,7 @@ fn Search.explore(
   claim @follows(old self) and @keeps_the_best()
   claim tier.has(candidate) and candidate.picks == old candidate.picks
   claim @is_spent() or @beats_all_from(tier, plan, first, count)
+  claim old @effort_left - @effort_left < sets_of(tier.choices.size - first)
   claim terminates
   decreases count
 
@@ -214,6 +243,8 @@ fn Search.explore(
     invariant @follows(old self) and @keeps_the_best()
     invariant tier.has(candidate) and candidate.picks == old candidate.picks
     invariant @is_spent() or @beats_all_before(tier, plan, first, at, count)
+    invariant old @effort_left - @effort_left
+      <= sets_of(tier.choices.size - first) - sets_of(tier.choices.size - at)
 
     if not @spend(1) { return }
     choice = tier.choices[at]
@@ -264,4 +295,19 @@ pub spec fn is_rightly_scored(best: Best, sheet: Sheet, offers: [Correction]) ->
   (every pick in best.picks { pick < offers.size })
     and is_allowed(sheet, offers, plan)
     and best.score.cost() == cost_of(sheet, plan)
+}
+
+// With this much effort the search always finishes, since it could look at every set of the offers
+// for each tier and each size. Nearly every load takes far less.
+pub spec fn enough_effort(offers: Int, holds: Int) -> Int {
+  opaque
+
+  (offers + 1) * (offers + 1) * (sets_of(offers) + (offers + 1) * (holds + 4))
+}
+
+// Two to the power of this.
+spec fn sets_of(count: Int) -> Int {
+  claim result >= 1
+
+  if count <= 0 { 1 } else { 2 * sets_of(count - 1) }
 }

@@ -30,11 +30,12 @@ pub type Tier {
     choice.is_for(@start.sheet, @start.offers)
       and (choice.priority is none or choice.priority == @priority)
   }
+  claim @choices.size <= @start.offers.size
   claim has_every_plan(@start, @choices, @priority)
 
 // The priority of each tier, lowest first. If nothing can be offloaded, there's still one tier.
 pub fn priorities(choices: [Choice]) -> List<Int> {
-  claim are_priorities_of(result, choices)
+  claim are_priorities_of(result, choices) and result.size <= choices.size + 1
 
   var found = choices.filter_map(choice => choice.priority).sorted()
   found.dedup()

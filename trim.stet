@@ -6,6 +6,7 @@ pub module
 import ./envelope
 import ./plans { beats_all_considered, find_plan, is_honest, is_sound }
 import ./rules { has_no_plan, replayed }
+import ./search { enough_effort, enough_for_fifteen }
 import ./sheet { corrected, has_destination, is_aboard, may_fly }
 import ./steps { corrections_in, step_for }
 import ./units
@@ -126,6 +127,10 @@ pub fn Planner.plan(self) -> Finding fails Unsettled {
     closest.is_shortest and has_no_plan(@sheet, offers)
   }
 
+  claim if succeeds and @has_enough_effort() {
+    result.plan().is_shortest and result is not :gave_up(_)
+  }
+
   if @in_doubt is some(correction) { fail Unsettled { correction } }
   find_plan(@sheet, @offers(), @effort)
 }
@@ -160,6 +165,10 @@ pub fn Planner.run(edit self) -> Outcome fails Unsettled uses tasks {
 
   claim if succeeds and result is :impossible(closest) {
     closest.is_shortest and has_no_plan(start, corrections_of(old @actions))
+  }
+
+  claim if succeeds and (old self).has_enough_effort() {
+    result.plan().is_shortest and result is not :gave_up(_)
   }
 
   claim if succeeds {
@@ -287,6 +296,20 @@ fn withdraw(edit actions: List<Action>, corrections: [Correction], sheet: Sheet)
 
     action.step = step_for(sheet, action.step.correction) catch _ { panic("its items are aboard") }
   }
+}
+
+pub spec fn Planner.has_enough_effort(self) -> Bool {
+  @effort >= enough_effort(@actions.size, @sheet.aircraft.holds.size)
+}
+
+pub proof fn default_effort_is_enough(planner: Planner) {
+  require planner.effort >= default_effort,
+    planner.offers().size <= 15,
+    planner.sheet.aircraft.holds.size <= 100
+
+  claim planner.has_enough_effort()
+
+  enough_for_fifteen(planner.actions.size, planner.sheet.aircraft.holds.size)
 }
 
 spec fn corrections_of(actions: [Action]) -> [Correction] {

@@ -212,3 +212,49 @@ proof fn no_plan_is_longer(sheet: Sheet, offers: [Correction]) {
     pigeonhole(rival, correction => correction, offers)
   }
 }
+
+// The most effort that it takes to open a tier, to try one size in it, and to try one in them all.
+spec fn opening_effort(offers: Int) -> Int { offers + offers * offers }
+
+spec fn trying_effort(offers: Int, holds: Int) -> Int {
+  (offers + 1) * (holds + 3) + sets_of(offers)
+}
+
+spec fn size_effort(offers: Int, holds: Int) -> Int {
+  opaque
+
+  (offers + 1) * trying_effort(offers, holds)
+}
+
+proof fn effort_is_shared_out(offers: Int, holds: Int) {
+  require offers >= 0, holds >= 0
+
+  claim size_effort(offers, holds) >= 0
+  claim (offers + 1) * opening_effort(offers) + offers * size_effort(offers, holds)
+    <= enough_effort(offers, holds)
+}
+
+proof fn fewer_sets(few: Int, many: Int) {
+  require few <= many
+
+  claim sets_of(few) <= sets_of(many)
+}
+
+pub proof fn enough_for_fifteen(offers: Int, holds: Int) {
+  require 0 <= offers <= 15, 0 <= holds <= 100
+
+  claim enough_effort(offers, holds) <= 10_000_000
+
+  fewer_sets(offers, 15)
+  prove sets_of(15) == 32_768 by { unfold sets_of(15) 16 }
+  prove (offers + 1) * (offers + 1) <= 256 and (offers + 1) * (holds + 4) <= 16 * 104
+}
+
+proof fn one_size_is_affordable(offers: Int, holds: Int, tiers: Int, size: Int) {
+  spec per_size = size_effort(offers, holds)
+
+  require holds >= 0, 0 <= tiers <= offers + 1, 1 <= size <= offers
+
+  claim tiers * trying_effort(offers, holds) <= per_size
+  claim (offers + 1 - size) * per_size - per_size == (offers - size) * per_size >= 0
+}
