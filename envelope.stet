@@ -34,6 +34,8 @@ fn is_rising(corners: [Corner]) -> Bool {
 
 // Each side lists its corners from the lightest to the heaviest.
 pub fn Envelope.new(forward: [Corner], aft: [Corner]) -> Envelope fails BadEnvelope {
+  claim if succeeds { result.forward == forward and result.aft == aft }
+
   if not is_rising(forward) or not is_rising(aft) { fail :corners_not_rising }
   if forward[0].weight != aft[0].weight { fail :sides_end_apart }
   if forward[forward.size - 1].weight != aft[aft.size - 1].weight { fail :sides_end_apart }

@@ -64,6 +64,10 @@ fn in_working_order(sheet: Sheet, offers: [Step], picks: [Size]) -> List<Step> {
   proved require every pick in picks { pick < offers.size }
 
   claim is_permutation(picked(corrections_in(offers), picks), corrections_in(result))
+  claim every step in result {
+    any offer in offers { identical(offer, step) }
+  }
+
   claim offloads_rise(sheet.items, corrections_in(result))
 
   ordered = picks.sorted_by(pick => (turn_of(sheet, offers[pick].correction), pick))
@@ -112,6 +116,7 @@ fn rehearse(sheet: Sheet, steps: [Step]) -> Sheet {
 pub spec fn is_sound(plan: Plan, sheet: Sheet, offers: [Correction]) -> Bool {
   corrections = corrections_in(plan.steps)
   is_allowed(sheet, offers, corrections)
+    and (every step in plan.steps { step.is_true_to(sheet) })
     and keeps_priority(sheet.items, corrections, offers)
     and identical(plan.after.aircraft, sheet.aircraft)
     and plan.after.items == replayed(sheet.items, corrections)

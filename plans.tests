@@ -59,6 +59,11 @@ fn expect_agreement(flight: Flight) -> Finding {
   expect rank(flight, finding.plan().corrections()) == best
   expect (finding is :found(_)) == (best.0 == 0 and best.1 == 0)
   expect finding.plan().is_shortest
+
+  // The offloads come first, and the rest are in the order of the offers.
+  sent = finding.plan().corrections()
+  stowing = flight.offers.filter(offer => offer is not :offload(_) and sent.has(offer))
+  expect sent.last_items(stowing.size) == stowing
   finding
 }
 

@@ -7,7 +7,7 @@ import ./envelope
 import ./plans { beats_all_considered, find_plan, is_honest, is_sound }
 import ./rules { has_no_plan, replayed }
 import ./search { enough_effort, enough_for_fifteen }
-import ./sheet { corrected, has_destination, is_aboard, may_fly }
+import ./sheet { can_do, corrected, has_destination, is_aboard, may_fly }
 import ./steps { corrections_in, step_for }
 import ./units
 
@@ -90,12 +90,22 @@ pub type Outcome =
   | refused(Progress, Text)
   | unanswered(Progress)
 
-pub fn Planner.new(take sheet: Sheet) -> Planner { Planner { sheet, actions: [] } }
+pub fn Planner.new(take sheet: Sheet) -> Planner {
+  claim identical(result.sheet, sheet) and result.actions.is_empty() and result.in_doubt is none
+  claim result.effort == default_effort
+
+  Planner { sheet, actions: [] }
+}
 
 // Adds a correction that the planner may choose. Its handler is only called if it's chosen.
 pub fn Planner.offer(edit self, take correction: Correction, take send: Handler)
     fails BadLoad | AlreadyOffered {
-  claim identical(@sheet, old @sheet)
+  claim succeeds
+    == (can_do(@sheet.aircraft, @sheet.items, correction)
+      and has_no_repeats(corrections_of(old @actions) + [correction]))
+  claim identical(@sheet, old @sheet) and @in_doubt == old @in_doubt
+  claim identical(@actions[..old @actions.size], old @actions)
+  claim if succeeds { identical(@actions[@actions.size - 1].send, send) }
   claim @offers().map(step => step.correction)
     == (old self).offers().map(step => step.correction)
       + if succeeds { [old correction] } else { [] }
@@ -140,6 +150,16 @@ pub fn Planner.run(edit self) -> Outcome fails Unsettled uses tasks {
   spec start = old @sheet
 
   claim fails == (old @in_doubt is not none)
+
+  // It goes by the plan that `plan` shows, and only holds back one that wouldn't let the load fly.
+  claim if succeeds and (old self).plan() returns finding {
+    identical(result.plan(), finding.plan())
+  }
+
+  claim if succeeds {
+    (result is :impossible(_) | :gave_up(_))
+      == not may_fly(start.aircraft, result.plan().after.items)
+  }
 
   // With no plan, nothing changes: not the sheet, the offers, their effects or their handlers.
   claim if fails or result is :impossible(_) | :gave_up(_) {
@@ -277,6 +297,12 @@ fn instruct(actions: [Action], step: Step) -> Reply {
 fn withdraw(edit actions: List<Action>, corrections: [Correction], sheet: Sheet) {
   claim if has_no_repeats(corrections_of(old actions)) { has_no_repeats(corrections_of(actions)) }
   claim every action in actions { action.step.is_true_to(sheet) }
+  claim every action in actions {
+    any was in old actions {
+      was.step.correction == action.step.correction and identical(was.send, action.send)
+    }
+  }
+
   claim corrections_of(actions) == still_open(corrections_of(old actions), corrections, sheet.items)
 
   actions.retain(action => {

@@ -82,6 +82,25 @@ test "each action has its own handler" {
   })
 }
 
+test "an action keeps its handler when others go off offer" {
+  runs.keeping(() => {
+    var planner = Planner.new(loaded([item("bags", 100, tail), item("mail", 10, tail)]))
+    planner.offer(:move("bags", wing), _ => :refused("the first"))
+    planner.offer(:move("mail", wing), _ => :refused("the wrong handler"))
+    planner.offer(:offload("bags"), radio)
+    expect planner.run() is :refused(_, "the first")
+    expect planner.run() is :restored(_) and heard() == ["offload bags"]
+  })
+}
+
+test "an offer that changes nothing is accepted, and isn't chosen" {
+  runs.keeping(() => {
+    var planner =
+      planner_for(loaded([item("bags", 100, tail)]), [:move("bags", tail), :swap("bags", "bags")])
+    expect planner.run() is :impossible(closest) and closest.steps.is_empty()
+  })
+}
+
 test "with no plan, nothing is sent or changed" {
   runs.keeping(() => {
     sheet = loaded([item("bags", 50, tail), item("cargo", 200, tail)])
