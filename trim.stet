@@ -152,8 +152,10 @@ pub fn Planner.run(edit self) -> Outcome fails Unsettled uses tasks {
   claim fails == (old @in_doubt is not none)
 
   // It goes by the plan that `plan` shows, and only holds back one that wouldn't let the load fly.
-  claim if succeeds and (old self).plan() returns finding {
-    identical(result.plan(), finding.plan())
+  claim if succeeds {
+    any Planner.plan(planner) returned finding {
+      identical(planner, old self) and identical(result.plan(), finding.plan())
+    }
   }
 
   claim if succeeds {
