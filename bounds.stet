@@ -51,11 +51,6 @@ pub fn Reach.deepen(edit self, tier: Tier) {
     if tier.choices.get(at + 1) is some(next) and next.item != choice.item { next_item = at + 1 }
     prove next_item == item_end(tier.choices, at)
     for gauge in 0..width {
-      invariant row.size == fewer.size and is_row_from(row, tier, count, at + 1)
-      invariant every done in 0..gauge { row[at * width + done] == fall(tier, done, at, count) }
-
-      prove fewer[next_item * width + gauge] == fall(tier, gauge, next_item, count - 1)
-      prove row[(at + 1) * width + gauge] == fall(tier, gauge, at + 1, count)
       with_it = fewer[next_item * width + gauge] - shift(choice, tier.pivot, gauge)
       row[at * width + gauge] = max(row[(at + 1) * width + gauge], with_it)
     }

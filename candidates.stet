@@ -126,7 +126,6 @@ pub fn Candidate.can_add(self, choice: Choice) -> Bool {
 
   claim result == is_workable(@sheet, @plan() + [choice.correction])
 
-  proof one_more_is_workable(@sheet, @plan(), choice.correction)
   not @is_handled[choice.item] and not @is_handled[choice.partner]
 }
 
@@ -145,7 +144,6 @@ pub fn Candidate.add(edit self, choice: Choice) {
 
   spec before = @holds
   for hold, change in choice.effect {
-    invariant @holds.size == before.size
     invariant every at in 0..before.size {
       identical(@holds[at], if at < hold { before[at] + choice.effect[at] } else { before[at] })
     }
@@ -179,7 +177,6 @@ pub fn Candidate.take_back(edit self, choice: Choice) {
 
   spec before = @holds
   for hold, change in choice.effect {
-    invariant @holds.size == before.size
     invariant every at in 0..before.size {
       identical(@holds[at], if at < hold { before[at] - choice.effect[at] } else { before[at] })
     }

@@ -76,7 +76,6 @@ pub fn Envelope.mm_outside(self, weight: Weight, moment: KgMm) -> Int {
   prove (-ahead).ceil_div(ahead_scale)
     == edge_for(@forward, nearest).mm_past(-1, nearest, weight, moment)
   prove behind.ceil_div(behind_scale) == edge_for(@aft, nearest).mm_past(1, nearest, weight, moment)
-  prove nearest == @nearest(weight)
   prove @mm_away(weight, moment) == max(
     0,
     max(
@@ -84,7 +83,6 @@ pub fn Envelope.mm_outside(self, weight: Weight, moment: KgMm) -> Int {
       edge_for(@aft, nearest).mm_past(1, nearest, weight, moment),
     ),
   )
-  proof no_distance_is_allowed(self, weight, moment)
   max(0, max((-ahead).ceil_div(ahead_scale), behind.ceil_div(behind_scale)))
 }
 
@@ -123,8 +121,6 @@ fn least_past(side: Side, way: Way, from: Weight, to: Weight, weight: Weight, mo
     if side[0].weight <= at <= side[side.size - 1].weight {
       result <= max(0, edge_for(side, at).mm_past(way, at, weight, moment))
     }
-  } by {
-    if side[0].weight <= at <= side[side.size - 1].weight { one_edge_spans(side, at) }
   }
 
   var least: Int? = none

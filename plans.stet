@@ -77,7 +77,6 @@ fn in_working_order(sheet: Sheet, offers: [Step], picks: [Size]) -> List<Step> {
     }
   }
 
-  proof permutation_map(picks, ordered, pick => corrections_in(offers).get(pick) else :offload(""))
   ordered.map(pick => offers[pick])
 }
 
@@ -103,11 +102,7 @@ fn rehearse(sheet: Sheet, steps: [Step]) -> Sheet {
   claim result.items == replayed(sheet.items, corrections_in(steps))
 
   var rehearsal = copy sheet
-  for at, step in steps {
-    invariant rehearsal.items == replayed(sheet.items, corrections_in(steps)[..at])
-
-    rehearsal.apply(step.correction)
-  }
+  for step in steps { rehearsal.apply(step.correction) }
 
   rehearsal
 }

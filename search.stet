@@ -153,7 +153,6 @@ fn Search.descend(edit self, tier: Tier) {
     var winner: Size? = none
     spec picks = candidate.picks
     for at, choice in tier.choices {
-      invariant @follows(old self) and @keeps_the_best() and @has_opened(tier)
       invariant tier.has(candidate) and candidate.picks == picks
       invariant if winner is some(i) {
         i < at and is_workable(candidate.sheet, candidate.plan() + [tier.choices[i].correction])
@@ -171,7 +170,6 @@ fn Search.descend(edit self, tier: Tier) {
     }
 
     choice = tier.choices[winner else return]
-    proof choice_stays_in_tier(tier, candidate.plan(), choice)
     candidate.add(choice)
   }
 }

@@ -133,7 +133,6 @@ pub fn Sheet.miss(self) -> Miss {
   claim (result.kg, result.mm) == miss_of(@aircraft, @items)
 
   overload = @aircraft.holds.sum(hold => max(0, @weight_in(hold) - hold.max_weight))
-  proof unfold miss_of(@aircraft, @items)
   prove overload == overload_of(@aircraft.holds, @items)
   Miss {
     kg: @aircraft.envelope.kg_outside(@weight()) + overload,
@@ -282,7 +281,6 @@ pub proof fn no_miss_may_fly(aircraft: Aircraft, items: [Item]) {
 
   weight = aircraft.weight + items.sum(item => Int(item.weight))
   moment = aircraft.weight * aircraft.arm + items.sum(item => item.weight * item.position.arm)
-  unfold miss_of(aircraft, items)
   no_distance_is_allowed(aircraft.envelope, weight, moment)
 }
 

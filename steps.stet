@@ -70,8 +70,6 @@ fn load_in(hold: Hold, items: [Item]) -> Load {
 
   var load = Load {}
   for at, item in items {
-    invariant if is_light { load.is_of(items[..at], [hold]) }
-
     proof one_more_item(items, at, hold)
     if item.position.hold == hold.name {
       more = Load.at(item.weight, item.position.arm)

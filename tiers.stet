@@ -50,13 +50,9 @@ pub fn Tier.new(nothing: Candidate, choices: [Choice], priority: Int) -> Tier {
 
   var start = copy nothing
   for at, choice in choices {
-    invariant start.is_for(nothing.sheet, nothing.offers)
     invariant start.plan() == forced(choices[..at], priority)
 
-    if choice.priority is some(lower) and lower < priority {
-      proof one_more_is_workable(nothing.sheet, start.plan(), choice.correction)
-      start.add(choice)
-    }
+    if choice.priority is some(lower) and lower < priority { start.add(choice) }
   }
 
   var free = choices.filter(

@@ -312,7 +312,6 @@ fn withdraw(edit actions: List<Action>, corrections: [Correction], sheet: Sheet)
     not corrections.has(correction) and sheet.has_items_of(correction)
   })
 
-  spec left = corrections_of(actions)
   prove identical(
     actions,
     (old actions).filter(action => stays_open(action.step.correction, corrections, sheet.items)),
@@ -320,8 +319,6 @@ fn withdraw(edit actions: List<Action>, corrections: [Correction], sheet: Sheet)
   proof open_actions(old actions, corrections, sheet.items)
 
   for edit action in actions {
-    invariant corrections_of(actions) == left
-
     action.step = step_for(sheet, action.step.correction) catch _ { panic("its items are aboard") }
   }
 }

@@ -87,9 +87,6 @@ proof fn one_more_shift(tier: Tier, plan: [Correction], choice: Choice, gauge: I
   claim level(tier, plan + [choice.correction], gauge)
     == level(tier, plan, gauge) + shift_of(choice, tier.pivot, gauge)
 
-  unfold level(tier, plan + [choice.correction], gauge)
-  unfold level(tier, plan, gauge)
-  unfold shift_of(choice, tier.pivot, gauge)
   unfold is_effect_of(choice.effect, choice.correction, sheet)
   one_more_effect(sheet, plan, choice.correction, :weight_in(sheet.aircraft.holds))
   one_more_effect(sheet, plan, choice.correction, :moment_in(sheet.aircraft.holds))
@@ -115,15 +112,13 @@ proof fn fall_is_a_bound(
   claim level(tier, plan + rest, gauge)
     >= level(tier, plan, gauge) - fall(tier, gauge, first, count)
 
-  if rest.size == 0 {
-    prove plan + rest == plan
-  } else {
+  if rest.size > 0 {
     choice = tier.choices[first]
     if rival.has(choice.correction) {
       (longer, later) = (plan + [choice.correction], shared_with(tier.choices, first + 1, rival))
-      prove plan + rest == longer + later
+
+      // The item's other choices would clash with this one, so the table may skip them.
       start_is_workable(tier.start.sheet, longer, later)
-      prove longer.has(choice.correction)
       same_item_is_skipped(tier, choice, first + 1, item_end(tier.choices, first), rival)
       one_more_shift(tier, plan, choice, gauge)
       fall_is_a_bound(tier, longer, item_end(tier.choices, first), count - 1, rival, gauge)
@@ -144,14 +139,7 @@ proof fn same_item_is_skipped(tier: Tier, choice: Choice, from: Int, to: Int, ri
 
   claim shared_with(tier.choices, from, rival) == shared_with(tier.choices, to, rival)
 
-  if from < to {
-    prove clash(choice.correction, tier.choices[from].correction)
-    prove if rival.has(tier.choices[from].correction) {
-      shared_with(tier.choices, from, rival)[0] == tier.choices[from].correction
-    }
-
-    same_item_is_skipped(tier, choice, from + 1, to, rival)
-  }
+  if from < to { same_item_is_skipped(tier, choice, from + 1, to, rival) }
 }
 
 proof fn overload_is_bounded(
@@ -177,8 +165,6 @@ proof fn overload_is_bounded(
     gauge = first_hold + hold_count - 1
     overload_is_bounded(tier, plan, first, count, rival, hold_count - 1)
     fall_is_a_bound(tier, plan, first, count, rival, gauge)
-    unfold level(tier, plan, gauge)
-    unfold level(tier, plan + rest, gauge)
   }
 }
 

@@ -12,8 +12,6 @@ proof fn effect_in_hold(sheet: Sheet, plan: [Correction], choice: Choice, at: In
   claim if load.is_of(before, [hold]) { (load + choice.effect[at]).is_of(after, [hold]) }
   claim if load.is_of(after, [hold]) { (load - choice.effect[at]).is_of(before, [hold]) }
 
-  one_more_is_workable(sheet, plan, choice.correction)
-  replay_makes_sense(sheet, plan)
   replay_makes_sense(sheet, plan + [choice.correction])
   readings_are_small(before, [hold])
   readings_are_small(after, [hold])

@@ -4,7 +4,6 @@ pub proof fn no_distance_is_allowed(envelope: Envelope, weight: Int, moment: Int
   claim (envelope.kg_away(weight) == 0 and envelope.mm_away(weight, moment) == 0)
     == envelope.allows(weight, moment)
 
-  unfold envelope.mm_away(weight, moment)
   if envelope.kg_away(weight) == 0 {
     one_edge_spans(envelope.forward, weight)
     one_edge_spans(envelope.aft, weight)
@@ -53,11 +52,7 @@ proof fn is_no_nearer(
 
   claim way * end_moment * weight <= way * moment * end_weight
 
-  cases way == 1
-  prove way * end * weight <= way * end * end_weight
   prove way * end * end_weight <= way * (moment - pivot * weight) * end_weight
-  prove way * (end + pivot * end_weight) * weight <= way * moment * end_weight
-  prove -max_mm * end_weight * weight <= way * moment * end_weight
 }
 
 proof fn further_is_more_past(
@@ -96,7 +91,6 @@ proof fn more_room_is_less_past(
   (near, far) =
     (way * edge.overshoot(at, weight, moment), way * edge.overshoot(other, weight, moment))
   prove far - near == way * (edge.high.arm - edge.low.arm) * (at - other) * weight
-  prove near <= far
   ceilings_are_ordered(near, weight * edge.span(), far, weight * edge.span())
 }
 
@@ -106,10 +100,7 @@ proof fn ceilings_are_ordered(a: Int, b: Int, c: Int, d: Int) {
   claim a.ceil_div(b) <= c.ceil_div(d)
 
   k = c.ceil_div(d)
-  prove c <= k * d
   prove c * b <= k * d * b
-  prove a * d <= (k * b) * d
-  prove a <= k * b
 }
 
 proof fn end_bounds_the_spread(
@@ -138,7 +129,6 @@ proof fn end_bounds_the_spread(
     }
   } by {
     at = envelope.nearest(weight)
-    unfold envelope.mm_away(weight, moment)
     is_no_nearer(way, spread.pivot, weight, moment, end_weight, end, end_moment)
     further_is_more_past(edge_for(side, at), way, at, weight, moment, end_weight, end_moment)
   }
@@ -171,7 +161,6 @@ proof fn best_end_bounds_the_edge(
         <= edge_for(side, other).mm_past(way, other, weight, moment)
     }
   } by {
-    one_edge_spans(side, other)
     more_room_is_less_past(edge, way, at, other, weight, moment)
   }
 }

@@ -12,22 +12,14 @@ pub proof fn change_is_local(
 
   claim change(items, correction, gauge) == local_change(a, b, correction, gauge)
 
-  if correction is :move(name, to) {
-    prove corrected(items, correction) == with_placed(items, name, to)
-    placing(items, a, to, gauge)
-  }
+  if correction is :move(name, to) { placing(items, a, to, gauge) }
 
   if correction is :swap(first, second) {
-    prove items.first_where(item => item.name == first) == a
-    prove items.first_where(item => item.name == second) == b
     between = with_placed(items, first, b.position)
     prove corrected(items, correction) == with_placed(between, second, a.position)
     placing(items, a, b.position, gauge)
-    prove between.has(b)
     placing(between, b, a.position, gauge)
   }
-
-  if correction is :offload(name) { removing(items, a, gauge) }
 }
 
 proof fn placing(items: [Item], a: Item, position: Position, gauge: Gauge) {
@@ -38,17 +30,6 @@ proof fn placing(items: [Item], a: Item, position: Position, gauge: Gauge) {
 
   if items.find(a) is some(at) {
     prove with_placed(items, a.name, position) == items.with_item_at(at, Item { ..a, position })
-  }
-}
-
-proof fn removing(items: [Item], a: Item, gauge: Gauge) {
-  require items.all_distinct(item => item.name), items.has(a)
-
-  claim reading(items.filter(item => item.name != a.name), gauge)
-    == reading(items, gauge) - gauge.of(a)
-
-  if items.find(a) is some(at) {
-    prove items.filter(item => item.name != a.name) == items.without(at)
   }
 }
 
@@ -73,7 +54,6 @@ pub proof fn miss_by_gauges(aircraft: Aircraft, items: [Item]) {
       aircraft.envelope.mm_away(weight, moment),
     )
 
-  unfold miss_of(aircraft, items)
   readings_are_small(items, aircraft.holds)
   prove reading(items, :weight_in(aircraft.holds)) == total_weight(items)
   prove reading(items, :moment_in(aircraft.holds))
@@ -93,11 +73,6 @@ pub proof fn one_more_hold(items: [Item], holds: [Hold], at: Int) {
   prove every item in items {
     Gauge.weight_in(holds[..at + 1]).of(item)
       == Gauge.weight_in(holds[..at]).of(item) + Gauge.weight_in([holds[at]]).of(item)
-  }
-
-  prove every item in items {
-    Gauge.moment_in(holds[..at + 1]).of(item)
-      == Gauge.moment_in(holds[..at]).of(item) + Gauge.moment_in([holds[at]]).of(item)
   }
 }
 

@@ -22,11 +22,6 @@ pub proof fn one_more_is_workable(sheet: Sheet, plan: [Correction], next: Correc
       and can_do(sheet.aircraft, sheet.items, next)
       and not is_handled_by(plan, next.item())
       and not is_handled_by(plan, next.partner()))
-
-  unfold is_workable(sheet, plan)
-  unfold is_workable(sheet, plan + [next])
-  prove (plan + [next])[plan.size] == next
-  prove every i in 0..plan.size { (plan + [next])[i] == plan[i] }
 }
 
 proof fn others_stay_put(items: [Item], plan: [Correction], item: Item) {
@@ -34,16 +29,7 @@ proof fn others_stay_put(items: [Item], plan: [Correction], item: Item) {
 
   claim replayed(items, plan).has(item)
 
-  if plan.size > 0 {
-    others_stay_put(items, plan[..plan.size - 1], item)
-    another_stays_put(replayed(items, plan[..plan.size - 1]), plan[plan.size - 1], item)
-  }
-}
-
-proof fn another_stays_put(items: [Item], correction: Correction, item: Item) {
-  require items.has(item), not correction.handles(item.name)
-
-  claim corrected(items, correction).has(item)
+  if plan.size > 0 { others_stay_put(items, plan[..plan.size - 1], item) }
 }
 
 // A correction has the same effect after others as it has by itself.
@@ -55,13 +41,11 @@ pub proof fn one_more_effect(sheet: Sheet, plan: [Correction], next: Correction,
 
   one_more_is_workable(sheet, plan, next)
   replay_makes_sense(sheet, plan)
-  prove (plan + [next])[..plan.size] == plan
   prove replayed(sheet.items, plan + [next]) == corrected(replayed(sheet.items, plan), next)
   if sheet.items.first_where(item => item.name == next.item()) is some(a)
       and sheet.items.first_where(item => item.name == next.partner()) is some(b) {
     others_stay_put(sheet.items, plan, a)
     others_stay_put(sheet.items, plan, b)
-    change_is_local(sheet.items, a, b, next, gauge)
     change_is_local(replayed(sheet.items, plan), a, b, next, gauge)
   }
 }
@@ -74,8 +58,6 @@ pub proof fn effects_add_up(sheet: Sheet, plan: [Correction], gauge: Gauge) {
 
   if plan.size > 0 {
     (earlier, last) = (plan[..plan.size - 1], plan[plan.size - 1])
-    prove earlier + [last] == plan
-    one_more_is_workable(sheet, earlier, last)
     effects_add_up(sheet, earlier, gauge)
     one_more_effect(sheet, earlier, last, gauge)
   }
@@ -86,15 +68,12 @@ pub proof fn order_is_ignored(sheet: Sheet, a: [Correction], b: [Correction]) {
 
   claim is_workable(sheet, b) and cost_of(sheet, a) == cost_of(sheet, b)
 
-  prove is_workable(sheet, b) by {
-    permutation_all_pairs(a, b, (x, y) => not clash(x, y))
-    unfold is_workable(sheet, a)
-    unfold is_workable(sheet, b)
-  }
+  prove is_workable(sheet, b)
 
   prove every gauge: Gauge {
     reading(replayed(sheet.items, a), gauge) == reading(replayed(sheet.items, b), gauge)
   } by {
+    // Both readings are sums of the same effects, in different orders.
     effects_add_up(sheet, a, gauge)
     effects_add_up(sheet, b, gauge)
     permutation_sum(a, b, correction => change(sheet.items, correction, gauge))
@@ -104,8 +83,6 @@ pub proof fn order_is_ignored(sheet: Sheet, a: [Correction], b: [Correction]) {
   replay_makes_sense(sheet, b)
   miss_by_gauges(sheet.aircraft, replayed(sheet.items, a))
   miss_by_gauges(sheet.aircraft, replayed(sheet.items, b))
-  prove gauged_overload(sheet.aircraft.holds, replayed(sheet.items, a))
-    == gauged_overload(sheet.aircraft.holds, replayed(sheet.items, b))
 }
 
 // An allowed plan keeps the priority rule at every step, once its offloads are in order.
@@ -150,11 +127,6 @@ pub proof fn start_is_workable(sheet: Sheet, start: [Correction], rest: [Correct
   claim every a in start {
     every b in rest { not clash(a, b) }
   }
-
-  unfold is_workable(sheet, start + rest)
-  unfold is_workable(sheet, start)
-  prove every i in 0..start.size { (start + rest)[i] == start[i] }
-  prove every i in 0..rest.size { (start + rest)[start.size + i] == rest[i] }
 }
 
 pub proof fn no_weight_is_added(items: [Item], start: [Correction], rest: [Correction]) {
@@ -163,7 +135,6 @@ pub proof fn no_weight_is_added(items: [Item], start: [Correction], rest: [Corre
   if rest.size > 0 {
     earlier = rest[..rest.size - 1]
     no_weight_is_added(items, start, earlier)
-    prove (start + rest)[..start.size + earlier.size] == start + earlier
     one_adds_no_weight(replayed(items, start + earlier), rest[rest.size - 1])
   }
 }
@@ -180,7 +151,6 @@ pub proof fn no_repeats(sheet: Sheet, plan: [Correction]) {
     every b in plan { a == b or not clash(a, b) }
   }
 
-  unfold is_workable(sheet, plan)
   pigeonhole(plan, correction => correction.item(), sheet.items.map(item => item.name))
 }
 
@@ -191,11 +161,4 @@ pub proof fn no_miss_is_best(sheet: Sheet, offers: [Correction], plan: [Correcti
   claim if is_least_cost(cost_of(sheet, plan), sheet, offers) { has_no_plan(sheet, offers) }
 
   no_miss_may_fly(sheet.aircraft, replayed(sheet.items, plan))
-  prove every rival: List<Correction> {
-    if cost_of(sheet, plan) <= cost_of(sheet, rival) {
-      not may_fly(sheet.aircraft, replayed(sheet.items, rival))
-    }
-  } by {
-    no_miss_may_fly(sheet.aircraft, replayed(sheet.items, rival))
-  }
 }

@@ -99,22 +99,6 @@ proof fn one_more_choice(
     or search.beats_all_from(tier, longer, at + 1, count - 1)
 
   claim search.effort_left < 0 or search.beats_all_before(tier, plan, first, at + 1, count)
-
-  if search.effort_left >= 0 {
-    prove every rival: List<Correction> {
-      rest = shared_with(tier.choices, first, rival)
-      if rest.size == count and is_workable(search.sheet, plan + rest) {
-        search.beats(plan + rest) or rest == shared_with(tier.choices, at + 1, rival)
-      }
-    } by {
-      (rest, later) =
-        (shared_with(tier.choices, first, rival), shared_with(tier.choices, at + 1, rival))
-      if rest == shared_with(tier.choices, at, rival) and rival.has(tier.choices[at].correction) {
-        prove plan + rest == longer + later
-        start_is_workable(search.sheet, longer, later)
-      }
-    }
-  }
 }
 
 proof fn the_rest_are_no_better(
@@ -246,8 +230,6 @@ pub proof fn enough_for_fifteen(offers: Int, holds: Int) {
   claim enough_effort(offers, holds) <= 10_000_000
 
   fewer_sets(offers, 15)
-  prove sets_of(15) == 32_768 by { unfold sets_of(15) 16 }
-  prove (offers + 1) * (offers + 1) <= 256 and (offers + 1) * (holds + 4) <= 16 * 104
 }
 
 proof fn one_size_is_affordable(offers: Int, holds: Int, tiers: Int, size: Int) {

@@ -46,29 +46,7 @@ proof fn integers_are_exact(x: F64, y: F64) {
     is_integer(x - y) and int_of(x - y) == m - n
   }
 
-  if is_integer(x) and is_integer(y) {
-    unfold is_integer(x)
-    unfold is_integer(y)
-    no_rounding(m, n)
-    prove x + y == F64(m) + F64(n) and x - y == F64(m) - F64(n)
-    if is_small(m + n, 0) { converts_back(x + y, m + n) }
-    if is_small(m - n, 0) { converts_back(x - y, m - n) }
-  }
-}
-
-proof fn no_rounding(m: Int, n: Int) {
-  require is_small(m, n)
-
-  claim F64(m) + F64(n) == F64(m + n) and F64(m) - F64(n) == F64(m - n)
-}
-
-proof fn converts_back(x: F64, n: Int) {
-  require is_small(n, 0), x == F64(n)
-
-  claim is_integer(x) and int_of(x) == n
-
-  unfold int_of(x)
-  unfold is_integer(x)
+  if is_integer(x) and is_integer(y) { prove x + y == F64(m) + F64(n) and x - y == F64(m) - F64(n) }
 }
 
 proof fn few_items(a: Item, b: Item, gauge: Gauge) {
@@ -100,7 +78,6 @@ proof fn only_its_items_count(
   claim reading(arrivals, gauge) - reading(handled, gauge) == change(items, correction, gauge)
 
   change_is_local(items, a, b, correction, gauge)
-  prove handled == if correction is :swap(_, _) { [a, b] } else { [a] }
   few_items(a, b, gauge)
   if arrivals.size > 0 { few_items(arrivals[0], arrivals[arrivals.size - 1], gauge) }
 }

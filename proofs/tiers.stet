@@ -53,15 +53,6 @@ proof fn every_plan_is_there(
   prove all.all_distinct(choice => choice.correction)
   prove unsorted.all_distinct(choice => choice.correction)
 
-  permutation_distinct(free, unsorted, choice => choice.correction)
-  permutation_has_same_items(free, unsorted)
-  prove every choice in free { is_free(start, choice, priority) }
-  prove every choice in all {
-    if is_free(start, choice, priority) {
-      any other in free { other.correction == choice.correction }
-    }
-  }
-
   prove every rival: List<Correction> {
     if is_allowed(start.sheet, start.offers, rival)
         and is_at_priority(start.sheet.items, start.offers, rival, priority) {
@@ -103,16 +94,13 @@ proof fn rival_is_there(
   no_repeats(start.sheet, plan)
   what_is_shared(free, 0, rival)
   rival_has_forced(start.sheet, start.offers, all, priority, rival, priority)
-  prove every correction in rest { not plan.has(correction) } by {
-    one_more_is_workable(start.sheet, plan, correction)
-  }
+  prove every correction in rest { not plan.has(correction) }
 
   prove every correction in rival { plan.has(correction) or rest.has(correction) } by {
     if start.offers.find(correction) is some(at) {
       choice = all[at]
       prove choice.correction == correction
       one_more_is_workable(start.sheet, plan, correction)
-      unfold is_at_priority(start.sheet.items, start.offers, rival, priority)
       prove plan.has(correction) or is_free(start, choice, priority)
     }
   }
@@ -143,9 +131,6 @@ proof fn same_members(a: [Correction], b: [Correction]) {
   require every correction in a { b.has(correction) }, every correction in b { a.has(correction) }
 
   claim is_permutation(a, b)
-
-  prove every correction in a { a.count_of(correction) == 1 and b.count_of(correction) == 1 }
-  prove every correction in b { a.count_of(correction) == 1 and b.count_of(correction) == 1 }
 }
 
 // A plan has the steps that are forced at its own priority, and at each lower one.
@@ -215,6 +200,5 @@ pub proof fn rival_in_tier(tier: Tier, rival: List<Correction>) {
 
   claim is_workable(sheet, plan) and cost_of(sheet, plan) == cost_of(sheet, rival)
 
-  unfold has_every_plan(tier.start, tier.choices, tier.priority)
   order_is_ignored(sheet, rival, plan)
 }
