@@ -148,6 +148,7 @@ pub fn Planner.plan(self) -> Finding fails Unsettled {
 // Finds the plan and sends its steps in order, each once the one before has been confirmed.
 pub fn Planner.run(edit self) -> Outcome fails Unsettled uses tasks {
   spec start = old @sheet
+  spec offers = corrections_of(old @actions)
 
   claim fails == (old @in_doubt is not none)
 
@@ -170,23 +171,18 @@ pub fn Planner.run(edit self) -> Outcome fails Unsettled uses tasks {
 
   // Otherwise what the ramp confirmed or refused goes off offer.
   claim if succeeds and result is :restored(_) | :refused(_, _) | :unanswered(_) {
-    corrections_of(@actions)
-      == still_open(corrections_of(old @actions), result.answered(), @sheet.items)
+    corrections_of(@actions) == still_open(offers, result.answered(), @sheet.items)
   }
 
   claim identical(@sheet.aircraft, start.aircraft)
   claim if succeeds and result is :restored(_) { may_fly(@sheet.aircraft, @sheet.items) }
-  claim if succeeds { is_sound(result.plan(), start, corrections_of(old @actions)) }
-  claim if succeeds {
-    beats_all_considered(result.plan(), start, corrections_of(old @actions))
-  }
+  claim if succeeds { is_sound(result.plan(), start, offers) }
 
-  claim if succeeds {
-    is_honest(result.plan(), start, corrections_of(old @actions))
-  }
-
+  // No plan that it looked at is better, and if it finished, no plan at all is.
+  claim if succeeds { beats_all_considered(result.plan(), start, offers) }
+  claim if succeeds { is_honest(result.plan(), start, offers) }
   claim if succeeds and result is :impossible(closest) {
-    closest.is_shortest and has_no_plan(start, corrections_of(old @actions))
+    closest.is_shortest and has_no_plan(start, offers)
   }
 
   claim if succeeds and (old self).has_enough_effort() {
@@ -217,7 +213,7 @@ pub fn Planner.run(edit self) -> Outcome fails Unsettled uses tasks {
 pub fn Planner.settle(edit self, was_done: Bool) {
   require @in_doubt is not none
 
-  claim @in_doubt is none
+  claim @in_doubt is none and identical(@sheet.aircraft, old @sheet.aircraft)
   claim if old @in_doubt is some(correction) {
     @sheet.items
       == if was_done { corrected(old @sheet.items, correction) } else { old @sheet.items }
@@ -252,6 +248,7 @@ fn Planner.follow(edit self, plan: Plan) -> Outcome {
   // The outcome and the sheet say what happened.
   claim result is :restored(_) | :refused(_, _) | :unanswered(_) and identical(result.plan(), plan)
   claim (result is :restored(_)) == every instruct(_, _) returned reply { reply is :confirmed }
+  claim (result is :unanswered(_)) == instruct returned :no_answer
   claim instruct.calls.size == result.confirmed() + if result is :restored(_) { 0 } else { 1 }
   claim identical(@sheet.aircraft, start.aircraft)
   claim @sheet.items == replayed(start.items, corrections_in(plan.steps)[..result.confirmed()])
