@@ -10,10 +10,12 @@
 ## Rules that must always hold
 1. When I'm told that the aircraft is in balance, its weight and center of gravity are within the envelope, and no hold is over its limit.
 2. Nothing is offloaded while something of lower priority that could be offloaded is still aboard, even if the ramp stops halfway.
-3. If there's no plan, the ramp hears nothing, my load sheet doesn't change, and I'm shown the closest plan.
+3. If there's no plan, the ramp hears nothing, my load sheet and my offers don't change, and I'm shown the closest plan.
 4. I'm never given a longer plan than one that the search looked at.
 5. The ramp gets the plan's instructions in order, each once, and none until the one before is confirmed.
 6. My load sheet shows what the ramp has confirmed, and nothing else.
+7. I'm only told that there's no plan, or that a plan is the shortest, if that's so.
+8. The ramp isn't sent an instruction that it has refused, unless I offer it again.
 
 ## Other rules
 - A load exactly on a limit is within it. A weight below the envelope's lightest corner is outside it.

@@ -73,19 +73,32 @@ Weights are whole kilograms, up to 1,000 t in all. Arms are whole millimeters af
 The search is exact when it finishes, but that can take exponential time, so it stops after `planner.effort` looks at an action. The default of ten million takes about half a second. In trials with two actions for each item, that always sufficed for 20 items, and usually for 100 if the load was only moderately out. A hopeless load of 30 or more usually ends in `:gave_up`. A plan from a search that was cut short is just as safe, but has `is_shortest` false.
 
 ## How sure it is
-**Proved**
-- After `:restored`, the sheet's weight and center of gravity are within the envelope, and no hold is over its limit. There's no rounding in that test.
-- After `:impossible` or `:gave_up`, no handler has been called and the sheet is unchanged.
-- A plan has only corrections that were offered. They're sent in the plan's order, and none is sent after one that wasn't confirmed, or while one is unsettled.
-- The sheet shows exactly the steps that were confirmed or settled as done, and only an offload takes an item off it.
-- Of the candidates that the search scores, it keeps one that none beats by coming closer, or by coming as close with fewer actions. The scoring is only tested.
+An *allowed* plan has only corrections that are on offer, handles each item at most once, and keeps the priority rule. One plan *beats* another if it comes closer to the limits, or comes as close with fewer actions. rules.stet has the exact words.
 
-**Checked on every call,** before anything is sent. A failure would be a bug here, and panics.
-- No step offloads an item while one of lower priority, whose offload is on offer, is still aboard. It's proved that every plan passes this check.
-- The search's sums for its plan give the same distance from the limits as the load sheet does.
+**Proved,** of `plan` and `run`, for any load
+- After `:restored`, the sheet's weight and center of gravity are within the envelope, and no hold is over its limit. There's no rounding in that test.
+- Every plan is allowed, including a closest one. No step offloads an item while one of lower priority, whose offload is on offer, is still aboard.
+- No candidate that the search considered beats the plan, and nor does doing nothing. Each is judged by the load that its steps would really leave.
+- If a plan has `is_shortest`, no allowed plan beats it. `:impossible` means that no allowed plan brings the load within limits, and it comes with the closest.
+- With up to 15 offers and 100 holds, the default effort is enough: the search never gives up, and its plan has `is_shortest`. `enough_effort` in search.stet gives an effort that's enough for more.
+- After `:impossible` or `:gave_up`, no instruction has been sent, and the sheet and the offers are unchanged.
+- `run` goes by the plan that `plan` shows. Its steps are sent in order, and none is sent after one that wasn't confirmed, or while one is unsettled.
+- The sheet shows exactly the steps that were confirmed or settled as done, and only an offload takes an item off it.
+- An offer is accepted just if its items and hold are there and it isn't on offer already, even as a swap the other way round. Its effect is exactly what doing it would change.
+- A run takes off offer just what the ramp confirmed or refused, and whatever is for an item that has left.
+- `Sheet.new` accepts a load just if no two holds or items share a name, each item is in a known hold, and it all weighs at most 1,000 t.
+
+**Where the proofs stop**
+- They cover calls that return. That nothing panics, by an overflow for instance, is only tested.
+- Plans that handle an item twice, such as two swaps in a chain, aren't searched, so `:impossible` says nothing about those.
+- "Sent" means passed to `instruct` in trim.stet. That it's the only caller of a handler, and calls the right one, is only tested. What a handler does, and whether its reply is true, is up to you. The claims about what's sent and considered suppose that it doesn't use another planner.
 
 **Only tested**
-- That a finished search has the shortest plan there is, or else the closest, and that no plan handles an item twice. It's compared with a model that tries every subset.
-- Each action's effect, that each step goes to its own handler, what stays on offer after a run, and the refusal of bad input.
+- That the default effort is enough for more than 15 offers. It's tried on 100 airliners with 20 items and 40 offers, and on a few larger loads. test/full_load.stet runs one of 1,000 items.
+- That of equally short plans, the one that offloads least wins, and that moves and swaps follow the offloads in the order that they were offered.
+- That a miss's kilograms and millimeters are the right measure of how far out a load is. The proofs have their own formula for them, and show that it's zero just when the load is within limits.
+- The refusal of a misdrawn envelope, and which error a bad load or offer gets.
+
+The tests also compare plans with a model that tries every subset of the offers in exact fractions, on aircraft of one tonne and on airliners of 40 to 400 t.
 
 NOTES.md says how the open points in the specification were decided.
