@@ -200,5 +200,7 @@ pub proof fn rival_in_tier(tier: Tier, rival: List<Correction>) {
 
   claim is_workable(sheet, plan) and cost_of(sheet, plan) == cost_of(sheet, rival)
 
+  // The tier's claim says that this is the rival in another order.
+  unfold has_every_plan(tier.start, tier.choices, tier.priority)
   order_is_ignored(sheet, rival, plan)
 }
