@@ -168,6 +168,33 @@ test "a swap that the ramp has refused isn't sent again the other way round" {
   })
 }
 
+test "a move says which hold, since each may have a position of the same name" {
+  runs.keeping(() => {
+    var planner = planner_for(loaded([item("bags", 100, tail)]), [
+      :move("bags", Position { name: "A", hold: "forward", arm: 500 }),
+      :move("bags", Position { name: "A", hold: "aft", arm: 1_400 }),
+    ])
+
+    Ramp.send.answer_next(:cannot("the door is shut"))
+    expect planner.run() is :refused(_, _)
+    expect planner.run() is :restored(_)
+    expect heard()
+      == ["move bags to position A in hold forward", "move bags to position A in hold aft"]
+  })
+}
+
+test "a move that the ramp has refused isn't sent again with another arm" {
+  runs.keeping(() => {
+    var planner = planner_for(loaded([item("bags", 100, tail)]), [:move("bags", wing)])
+    further_back = Position { ..wing, arm: 1_100 }
+    expect planner.offer(:move("bags", further_back), radio) fails AlreadyOffered { .. }
+
+    Ramp.send.answer_next(:cannot("it's blocked in"))
+    expect planner.run() is :refused(_, _)
+    expect planner.run() is :impossible(_) and heard().size == 1
+  })
+}
+
 test "after silence, nothing more is sent until it's settled" {
   runs.keeping(() => {
     var planner = tail_heavy()
