@@ -338,13 +338,20 @@ spec fn corrections_of(actions: [Action]) -> [Correction] {
   actions.map(action => action.step.correction)
 }
 
-// Nothing is there twice, and nor is a swap there both ways round.
+// No two of them would have the loaders do the same job.
 spec fn has_no_repeats(offers: [Correction]) -> Bool {
   every j in 0..offers.size {
-    every i in 0..j {
-      offers[i] != offers[j]
-        and not (offers[i] is :swap(a, b) and offers[j] is :swap(c, d) and a == d and b == c)
-    }
+    every i in 0..j { not is_one_job(offers[i], offers[j]) }
+  }
+}
+
+// The loaders know a position by its hold and its name, and never hear its arm.
+spec fn is_one_job(first: Correction, second: Correction) -> Bool {
+  match first {
+    :move(name, to) =>
+      second is :move(other, place) and (other, place.hold, place.name) == (name, to.hold, to.name)
+    :swap(a, b) => second == :swap(a, b) or second == :swap(b, a)
+    :offload(_) => second == first
   }
 }
 

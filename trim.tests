@@ -195,6 +195,38 @@ test "a move that the ramp has refused isn't sent again with another arm" {
   })
 }
 
+// Every correction that can be made from two of each name, and two arms.
+fn near_namesakes() -> List<Correction> {
+  var corrections = List<Correction>()
+  for name in ["bags", "mail"] {
+    corrections.push(:offload(name))
+    for other in ["bags", "mail"] { corrections.push(:swap(name, other)) }
+    for hold in ["forward", "aft"] {
+      for place in ["A", "B"] {
+        for arm in [500, 1_500] {
+          corrections.push(:move(name, Position { name: place, hold, arm }))
+        }
+      }
+    }
+  }
+
+  corrections
+}
+
+test "two corrections can be on offer together just if the ramp can tell them apart" {
+  corrections = near_namesakes()
+  first = corrections[each(0..corrections.size)]
+  second = corrections[each(0..corrections.size)]
+  runs.keeping(() => {
+    var planner = planner_for(loaded([item("bags", 10, nose), item("mail", 20, tail)]), [first])
+    if "{first}" == "{second}" or (first is :swap(a, b) and second == :swap(b, a)) {
+      expect planner.offer(second, radio) fails AlreadyOffered { .. }
+    } else {
+      expect planner.offer(second, radio) succeeds
+    }
+  })
+}
+
 test "after silence, nothing more is sent until it's settled" {
   runs.keeping(() => {
     var planner = tail_heavy()
