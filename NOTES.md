@@ -26,4 +26,4 @@
 - Once the ramp refuses an offload, that item no longer counts as one that could be offloaded, so the next run may take off something of higher priority.
 - A plan that stops isn't undone. A confirmed action goes off offer, as does any for an item that has left.
 - An action is weighed from where its items are when the plan is made, so a swap exchanges their current positions.
-- The same correction can't be on offer twice, and a swap is the same whichever item is named first. One that changes nothing is accepted, and never chosen.
+- The same correction can't be on offer twice, and a swap is the same whichever item is named first. A position is known by its hold and its name, so a move's instruction gives both, and a move with another arm is the same move. A correction that changes nothing is accepted, and never chosen.

@@ -46,7 +46,7 @@ fn main() {
 
 It prints:
 
-    Ramp, please move bags to position 11
+    Ramp, please move bags to position 11 in hold forward
     In balance, at 19251 mm
 
 demo/main.stet is a longer example, in which the ramp refuses an instruction.
@@ -84,7 +84,7 @@ An *allowed* plan has only corrections that are on offer, handles each item at m
 - After `:impossible` or `:gave_up`, no instruction has been sent, and the sheet and the offers are unchanged.
 - `run` goes by the plan that `plan` shows. Its steps are sent in order, and none is sent after one that wasn't confirmed, or while one is unsettled.
 - The sheet shows exactly the steps that were confirmed or settled as done, and only an offload takes an item off it.
-- An offer is accepted just if its items and hold are there and it isn't on offer already, even as a swap the other way round. Its effect is exactly what doing it would change.
+- An offer is accepted just if its items and hold are there and it isn't on offer already, even as a swap the other way round or as a move with another arm. Its effect is exactly what doing it would change.
 - A run takes off offer just what the ramp confirmed or refused, and whatever is for an item that has left.
 - `Sheet.new` accepts a load just if no two holds or items share a name, each item is in a known hold, and it all weighs at most 1,000 t.
 

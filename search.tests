@@ -16,19 +16,19 @@ test "one large move beats two small ones" {
   sheet = loaded([item("a", 30, tail), item("b", 30, tail), item("c", 100, tail)])
   expect best_of(sheet, [:move("a", nose), :move("b", nose)]).size == 2
   expect best_of(sheet, [:move("a", nose), :move("b", nose), :move("c", nose)])
-    == ["move c to position 1"]
+    == ["move c to position 1 in hold forward"]
 }
 
 test "a move beats an offload, and a light offload beats a heavy one" {
   sheet = loaded([item("a", 50, tail), item("b", 40, tail)])
   expect best_of(sheet, [:offload("a"), :offload("b")]) == ["offload b"]
-  expect best_of(sheet, [:offload("b"), :move("a", wing)]) == ["move a to position 2"]
+  expect best_of(sheet, [:offload("b"), :move("a", wing)]) == ["move a to position 2 in hold aft"]
 }
 
 test "a move that would overload a hold is passed over" {
   sheet = loaded([item("a", 210, tail), item("b", 180, tail)])
   expect best_of(sheet, [:move("a", nose), :move("a", wing), :move("b", wing)])
-    == ["move a to position 2", "move b to position 2"]
+    == ["move a to position 2 in hold aft", "move b to position 2 in hold aft"]
 }
 
 test "lower priority goes first, even when it takes more actions" {
@@ -42,7 +42,8 @@ test "lower priority goes first, even when it takes more actions" {
 test "an item isn't handled twice" {
   // The two effects would add up to a balance that no real load has.
   sheet = loaded([item("a", 50, tail), item("b", 150, tail)])
-  expect best_of(sheet, [:move("a", nose), :offload("a")]) == ["move a to position 1"]
+  expect best_of(sheet, [:move("a", nose), :offload("a")])
+    == ["move a to position 1 in hold forward"]
 }
 
 test "a long plan is found among 2^60 sets" {

@@ -9,7 +9,8 @@ pub data Hold { name: Text, max_weight: Kg }
 // and passengers, and whatever fuel the envelope is drawn for.
 pub data Aircraft { envelope: Envelope, holds: List<Hold>, weight: Weight, arm: Arm }
 
-// A place in a hold, such as a container's position or a net section.
+// A place in a hold, such as a container's position or a net section. Another hold may have one of
+// the same name.
 pub data Position { name: Text, hold: Text, arm: Arm }
 
 // Deadload that's handled as one piece. A larger priority is more important, and stays longer.
@@ -24,7 +25,7 @@ pub type Correction = move(Text, Position) | swap(Text, Text) | offload(Text)
 pub Correction is Shown {
   fn text(self) -> Text {
     match self {
-      :move(name, to) => "move {name} to position {to.name}"
+      :move(name, to) => "move {name} to position {to.name} in hold {to.hold}"
       :swap(first, second) => "swap {first} with {second}"
       :offload(name) => "offload {name}"
     }
@@ -54,8 +55,12 @@ pub spec fn Correction.partner(self) -> Text {
 
 pub spec fn Correction.handles(self, name: Text) -> Bool { name == @item() or name == @partner() }
 
-// A swap is the same whichever of its items is named first.
+// A swap is the same whichever of its items is named first, and a move whatever its position's arm.
 pub fn Correction.is_same_as(self, other: Correction) -> Bool {
+  if self is :move(name, to) and other is :move(other_name, other_to) {
+    return name == other_name and to.hold == other_to.hold and to.name == other_to.name
+  }
+
   self == other or (self is :swap(first, second) and other == :swap(second, first))
 }
 

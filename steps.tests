@@ -38,7 +38,7 @@ test "an effect is just what applying the correction does" (bags: Light, mail: L
 }
 
 test "a correction reads as an instruction" {
-  expect "{Correction.move("bags", tail)}" == "move bags to position 3"
+  expect "{Correction.move("bags", tail)}" == "move bags to position 3 in hold aft"
   expect "{Correction.swap("bags", "mail")}" == "swap bags with mail"
   expect "{Correction.offload("mail")}" == "offload mail"
 }

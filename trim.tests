@@ -57,7 +57,11 @@ fn tail_heavy() -> Planner {
   )
 }
 
-const full_plan: List<Text> = ["offload mail", "offload express", "move bags to position 2"]
+const full_plan: List<Text> = [
+  "offload mail",
+  "offload express",
+  "move bags to position 2 in hold aft",
+]
 
 test "the plan's steps are sent in order, each after the last is confirmed" {
   runs.keeping(() => {
@@ -78,7 +82,7 @@ test "each action has its own handler" {
     var planner = Planner.new(loaded([item("bags", 100, tail), item("mail", 10, tail)]))
     planner.offer(:offload("mail"), _ => :refused("the wrong handler"))
     planner.offer(:move("bags", wing), radio)
-    expect planner.run() is :restored(_) and heard() == ["move bags to position 2"]
+    expect planner.run() is :restored(_) and heard() == ["move bags to position 2 in hold aft"]
   })
 }
 
