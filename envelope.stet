@@ -46,8 +46,19 @@ pub fn Envelope.new(forward: [Corner], aft: [Corner]) -> Envelope fails BadEnvel
   envelope
 }
 
-pub fn Envelope.min_weight(self) -> Weight { @aft[0].weight }
-pub fn Envelope.max_weight(self) -> Weight { @aft[@aft.size - 1].weight }
+pub fn Envelope.min_weight(self) -> Weight {
+  claim any corner in @aft { corner.weight == result }
+  claim every corner in @aft { result <= corner.weight }
+
+  @aft[0].weight
+}
+
+pub fn Envelope.max_weight(self) -> Weight {
+  claim any corner in @aft { corner.weight == result }
+  claim every corner in @aft { corner.weight <= result }
+
+  @aft[@aft.size - 1].weight
+}
 
 // A load that's exactly on a limit is inside.
 pub fn Envelope.contains(self, weight: Weight, moment: KgMm) -> Bool {
