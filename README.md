@@ -52,7 +52,7 @@ It prints:
 demo/main.stet is a longer example, in which the ramp refuses an instruction.
 
 ## Using it
-Weights are whole kilograms, up to 1,000 t in all. Arms are whole millimeters aft of the datum, up to 1 km either way. The `Aircraft`'s weight and arm cover everything but the deadload. **A larger priority is more important.**
+Weights are whole kilograms, up to 1,000 t in all. Arms are whole millimeters aft of the datum, up to 1 km either way. The `Aircraft`'s weight and arm cover everything but the deadload. Each position's arm is taken on trust. **A larger priority is more important.**
 
 | Call | What it does |
 |-|-|
@@ -60,17 +60,17 @@ Weights are whole kilograms, up to 1,000 t in all. Arms are whole millimeters af
 | `offers()` | Lists what's on offer, with those effects. |
 | `plan()` | Shows what `run` would do, and sends nothing. |
 | `run()` | Finds the plan, and calls its handlers in order. `planner.sheet` follows what's confirmed. |
-| `settle(was_done)` | Says what became of an instruction that got no answer. Until then, `plan` and `run` fail. |
+| `settle(was_done)` | Says what became of an instruction that got no answer. Until then, `plan` and `run` fail. It panics if there's nothing to settle. |
 
 | `run` returns | Which means |
 |-|-|
 | `:restored(plan)` | Every step was confirmed, and the load is within limits. |
-| `:impossible(closest)` | No plan exists, so nothing was sent. `closest.after.miss()` says how far out the closest one is. |
+| `:impossible(closest)` | There's no plan that handles each item at most once, so nothing was sent. `closest.after.miss()` says how far out the closest one is. |
 | `:gave_up(closest)` | The search ran out of effort before it found a plan or ruled one out. Nothing was sent. |
 | `:refused(progress, reason)` | The ramp refused a step, and the rest weren't sent. That action is off offer, so run again for another plan. |
 | `:unanswered(progress)` | A step got no answer, and the rest weren't sent. Find out, `settle`, and run again. |
 
-The search is exact when it finishes, but that can take exponential time, so it stops after `planner.effort` looks at an action. The default of ten million takes about half a second. In trials with two actions for each item, that always sufficed for 20 items, and usually for 100 if the load was only moderately out. A hopeless load of 30 or more usually ends in `:gave_up`. A plan from a search that was cut short is just as safe, but has `is_shortest` false.
+The search is exact when it finishes, but that can take exponential time, so it stops after `planner.effort` looks at an action. The default of ten million takes about half a second with a few holds, and three seconds with 100. In trials on loads that had a plan, it always found one for up to 60 items, and for 99% of those with 120. Ruling a plan out is harder: a hopeless load of 30 items usually ends in `:gave_up`, and one of 17 identical bags can. A plan from a search that was cut short is just as safe, but has `is_shortest` false.
 
 ## How sure it is
 An *allowed* plan has only corrections that are on offer, handles each item at most once, and keeps the priority rule. One plan *beats* another if it comes closer to the limits, or comes as close with fewer actions. rules.stet has the exact words.
@@ -91,12 +91,13 @@ An *allowed* plan has only corrections that are on offer, handles each item at m
 **Where the proofs stop**
 - They cover calls that return. That nothing panics, by an overflow for instance, is only tested.
 - Plans that handle an item twice, such as two swaps in a chain, aren't searched, so `:impossible` says nothing about those.
-- "Sent" means passed to `instruct` in trim.stet. That it's the only caller of a handler, and calls the right one, is only tested. What a handler does, and whether its reply is true, is up to you. The claims about what's sent and considered suppose that it doesn't use another planner.
+- "Sent" means passed to `instruct` in trim.stet. That it's the only caller of a handler, calls the right one and passes on its reply is only tested. What a handler does, and whether its reply is true, is up to you. The claims about what's sent and considered suppose that it doesn't use another planner.
 
 **Only tested**
-- That the default effort is enough for more than 15 offers. It's tried on 100 airliners with 20 items and 40 offers, and on a few larger loads. test/full_load.stet runs one of 1,000 items.
+- How far the default effort goes beyond 15 offers, where it isn't always enough. It's tried on 100 airliners with 20 items and 40 offers, and on a few larger loads. test/full_load.stet runs one of 1,000 items.
 - That of equally short plans, the one that offloads least wins, and that moves and swaps follow the offloads in the order that they were offered.
 - That a miss's kilograms and millimeters are the right measure of how far out a load is. The proofs have their own formula for them, and show that it's zero just when the load is within limits.
+- The words of an instruction, the reason that comes with `:refused`, and the number that `center_of_gravity` shows.
 - The refusal of a misdrawn envelope, and which error a bad load or offer gets.
 
 The tests also compare plans with a model that tries every subset of the offers in exact fractions, on aircraft of one tonne and on airliners of 40 to 400 t.
