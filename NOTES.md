@@ -1,13 +1,8 @@
 # Notes
 
 ## Open questions
-- **May a plan handle an item twice?** We take it that it may not, since each action carries one fixed effect. So a plan never chains two swaps, or swaps an item and then offloads it, and "no plan" in rule 7 leaves those out. The price: if swapping the mail with the cargo and then offloading the mail is all that would work, the answer is `:impossible`. Offering the cargo's move as well gets round that.
-- **Must a hold stay within its limit between steps?** We check only the finished load, and send moves in the order that they were offered. So a container may be sent into a hold before the one that makes room has left, and if the ramp stops there, the hold is left over its limit. The alternative is to make room first where that's possible.
 - **What if the ramp refuses after its time is up?** `settle` can only say done or not done, and what wasn't done stays on offer. So the next run sends it again, and rule 8 only covers a refusal that a handler returns. The alternative is to let `settle` take a refusal.
 - **May one position have two arms?** We allow it, since pieces may lie anywhere in a bulk section. The price: a mistyped position isn't noticed, and a move to the position that an item is already in, with another arm, counts as shifting it. The alternative is for the aircraft to list its positions.
-- **Which deadload "could be offloaded instead"?** We take it to be any item with an offload on offer, whether or not taking it off helps the balance. That follows the spec's first sentence ("never offloading higher-priority deadload before lower"), and can't break the rule under the other reading. The price: mail in the nose of a tail-heavy aircraft comes off before express freight in the tail, and that can leave no plan at all. A controller who wants the mail to stay doesn't offer its offload.
-- **What is "closest"?** We take the fewest kilograms outside the weight limits (the envelope's and the holds', added up), and then the fewest millimeters outside the center of gravity limits. So 1 kg too much counts as worse than any error in trim.
-- **May the search stop early?** We take "another plan the search considered" to mean that it may. If it stops with no plan, it reports the closest that it saw as `:gave_up`, and doesn't say that none exists. On a large load that can happen when there is one.
 - **Are hold limits only weights?** We take them to be. Volume, and how many containers fit in a position, aren't known to the planner, so it may send two items to one position if both moves are on offer.
 - **Is there one envelope?** We check one, for one weight. Zero-fuel, takeoff and landing limits aren't checked together.
 
@@ -22,6 +17,11 @@
 8. The ramp isn't sent an instruction that it has refused, unless I offer it again.
 
 ## Other rules
+- A plan handles each item at most once. It never chains two swaps, or swaps an item and then offloads it, and "no plan" in rule 7 leaves those out.
+- A hold's weight limit applies to the finished load, and not between steps. So a plan that stops halfway may leave a hold over its limit.
+- Any item whose offload is on offer could be offloaded, whether or not that helps the balance. A controller who wants an item to stay doesn't offer its offload.
+- "Closest" is by the kilograms outside the weight limits (the envelope's and the holds', added up), and then by the millimeters outside the center of gravity limits.
+- The search may stop early, so long as it says so: by `:gave_up` if it has no plan, and otherwise by a plan without `is_shortest`.
 - A load exactly on a limit is within it. A weight below the envelope's lightest corner is outside it.
 - Of equally short plans, the one that offloads the least weight wins, as far as the search got.
 - Offloads are sent first, from the lowest priority up, and then moves and swaps in the order that they were offered.
