@@ -29,3 +29,23 @@ pub fn item(name: Str, weight: Weight, position: Position, priority: Int = 0) ->
 }
 
 pub fn loaded(items: [Item]) -> Sheet { Sheet.new(small_aircraft(), copy items) }
+
+// The aircraft of README.md's example, and two of its positions.
+pub const front = Position { name: "11", hold: "forward", arm: 10_700 }
+pub const back = Position { name: "41", hold: "aft", arm: 27_500 }
+
+// With the bags at the back too, it's 109 mm out of trim.
+pub fn narrow_body(bags_at: Position = back) -> Sheet {
+  envelope = Envelope.new(
+    [Corner { weight: 40_000, arm: 18_550 }, Corner { weight: 62_500, arm: 18_700 }],
+    [Corner { weight: 40_000, arm: 19_250 }, Corner { weight: 62_500, arm: 19_450 }],
+  ) catch _ {
+    panic("the sample envelope is well drawn")
+  }
+
+  holds = ["forward", "aft"].map(name => Hold { name, max_weight: 2_000 })
+  Sheet.new(Aircraft { envelope, holds, weight: 56_000, arm: 19_300 }, [
+    item("bags", 900, bags_at, 2),
+    item("mail", 600, back, 1),
+  ])
+}

@@ -1,4 +1,4 @@
-import ./samples { item, loaded, nose, small_aircraft, tail, wing }
+import ./samples { back, item, loaded, narrow_body, nose, small_aircraft, tail, wing }
 
 test "a sheet adds up its load" {
   sheet = loaded([item("bags", 100, nose), item("mail", 150, tail)])
@@ -31,4 +31,10 @@ test "a load that makes no sense is refused" {
   var aircraft = small_aircraft()
   aircraft.holds.push(Hold { name: "aft", max_weight: 1 })
   expect Sheet.new(aircraft, []) fails :duplicate_hold("aft")
+}
+
+test "a sheet that gives a position two arms is refused" {
+  mistyped = Position { ..back, arm: 17_500 }
+  expect narrow_body(bags_at: mistyped) fails _
+  expect narrow_body(bags_at: Position { ..mistyped, name: "42" }) succeeds
 }

@@ -1,7 +1,7 @@
 import runs
 import sim
 import ./model { outside, random_flight }
-import ./samples { item, loaded, nose, tail, wing }
+import ./samples { back, front, item, loaded, narrow_body, nose, tail, wing }
 
 // A test's ramp confirms an instruction a minute later, unless the test says otherwise.
 port Ramp {
@@ -196,6 +196,38 @@ test "a move that the ramp has refused isn't sent again with another arm" {
     Ramp.send.answer_next(:cannot("it's blocked in"))
     expect planner.run() is :refused(_, _)
     expect planner.run() is :impossible(_) and heard().size == 1
+  })
+}
+
+test "a move can't give its position another arm than an item that's in it" {
+  runs.keeping(() => {
+    var planner = Planner.new(narrow_body())
+    expect planner.offer(:move("bags", Position { ..back, arm: 17_500 }), radio) fails _
+    expect planner.offers().is_empty() and planner.sheet.items == narrow_body().items
+    expect planner.run() is :impossible(closest) and closest.after.miss() == Miss { kg: 0, mm: 109 }
+
+    planner.offer(:move("bags", back), radio)
+    expect planner.run() is :impossible(_) and heard().is_empty()
+  })
+}
+
+test "a move can't give its position another arm than a move that's on offer" {
+  runs.keeping(() => {
+    mistyped = Position { ..front, arm: 1_070 }
+    var planner = planner_for(narrow_body(), [:move("bags", front)])
+    expect planner.offer(:move("mail", mistyped), radio) fails _
+    planner.offer(:move("mail", front), radio)
+    expect planner.offer(:move("bags", mistyped), radio) fails AlreadyOffered { .. }
+    expect planner.offers().map(step => step.correction)
+      == [:move("bags", front), :move("mail", front)]
+  })
+}
+
+test "a position of the same name in another hold has its own arm" {
+  runs.keeping(() => {
+    var planner = planner_for(narrow_body(), [:move("bags", Position { ..front, name: "41" })])
+    expect planner.run() is :restored(_) and heard() == ["move bags to position 41 in hold forward"]
+    expect planner.sheet.center_of_gravity().to_fixed(0) == "19251"
   })
 }
 
