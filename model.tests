@@ -89,6 +89,17 @@ pub fn outside(aircraft: Aircraft, items: [Item]) -> (Int, Int) {
   (kg + (weight - nearest).abs(), mm)
 }
 
+// Whether these items and offers give each position, known by its hold and its name, just one arm.
+pub fn has_one_arm_each(items: [Item], offers: [Correction]) -> Bool {
+  var given = items.map(item => item.position)
+  for offer in offers {
+    if offer is :move(_, to) { given.push(to) }
+  }
+
+  Set.of(given.map(at => (at.hold, at.name))).size
+    == Set.of(given.map(at => (at.hold, at.name, at.arm))).size
+}
+
 data Fraction { over: Int, under: Int }
 
 // How far the second is above the first, rounded up.

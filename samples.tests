@@ -30,6 +30,17 @@ pub fn item(name: Str, weight: Weight, position: Position, priority: Int = 0) ->
 
 pub fn loaded(items: [Item]) -> Sheet { Sheet.new(small_aircraft(), copy items) }
 
+// One of four positions that share two holds and two names, with either of two arms.
+pub data Spot { is_aft: Bool, is_left: Bool, is_far: Bool }
+
+pub fn Spot.position(self) -> Position {
+  Position {
+    name: if @is_left { "L" } else { "R" },
+    hold: if @is_aft { "aft" } else { "forward" },
+    arm: if @is_far { 2_000 } else { 1_000 },
+  }
+}
+
 // The aircraft of README.md's example, and two of its positions.
 pub const front = Position { name: "11", hold: "forward", arm: 10_700 }
 pub const back = Position { name: "41", hold: "aft", arm: 27_500 }

@@ -18,6 +18,7 @@ pub data Item { name: Text, weight: Weight, priority: Int, position: Position }
 
 pub type Sheet { pub readonly aircraft: Aircraft, pub readonly items: List<Item> }
   claim makes_sense(@aircraft, @items)
+  claim arms_agree(@items, [])
 
 // A change to the load. It names its items, and a swap exchanges their positions.
 pub type Correction = move(Text, Position) | swap(Text, Text) | offload(Text)
@@ -214,6 +215,28 @@ pub spec fn makes_sense(aircraft: Aircraft, items: [Item]) -> Bool {
     and items.all_distinct(item => item.name)
     and (every item in items { has_hold(aircraft.holds, item.position.hold) })
     and aircraft.weight + items.sum(item => Int(item.weight)) <= max_kg
+}
+
+// Each position has the same arm wherever these items and corrections give it.
+pub spec fn arms_agree(items: [Item], corrections: [Correction]) -> Bool {
+  (every item in items { fits_items(item.position, items) }) and every correction in corrections {
+    if correction is :move(_, to) { fits_items(to, items) and fits_moves(to, corrections) }
+  }
+}
+
+spec fn fits_items(position: Position, items: [Item]) -> Bool {
+  every item in items { agree(item.position, position) }
+}
+
+spec fn fits_moves(position: Position, corrections: [Correction]) -> Bool {
+  every correction in corrections {
+    if correction is :move(_, to) { agree(to, position) }
+  }
+}
+
+// If the loaders would take them for one position, then they have one arm.
+spec fn agree(a: Position, b: Position) -> Bool {
+  if a.hold == b.hold and a.name == b.name { a.arm == b.arm } else { true }
 }
 
 // The correction only names items and holds that are there.

@@ -1,4 +1,5 @@
-import ./samples { back, item, loaded, narrow_body, nose, small_aircraft, tail, wing }
+import ./model { has_one_arm_each }
+import ./samples { Spot, back, item, loaded, narrow_body, nose, small_aircraft, tail, wing }
 
 test "a sheet adds up its load" {
   sheet = loaded([item("bags", 100, nose), item("mail", 150, tail)])
@@ -37,4 +38,13 @@ test "a sheet that gives a position two arms is refused" {
   mistyped = Position { ..back, arm: 17_500 }
   expect narrow_body(bags_at: mistyped) fails _
   expect narrow_body(bags_at: Position { ..mistyped, name: "42" }) succeeds
+}
+
+test "a sheet is accepted just if each position has one arm" (spots: [Spot; 4]) {
+  items = List.filled_by(spots.size, at => item("{at}", 10, spots[at].position()))
+  if has_one_arm_each(items, []) {
+    expect loaded(items) succeeds
+  } else {
+    expect loaded(items) fails _
+  }
 }

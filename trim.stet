@@ -7,7 +7,7 @@ import ./envelope
 import ./plans { beats_all_considered, find_plan, is_honest, is_sound }
 import ./rules { has_no_plan, replayed }
 import ./search { enough_effort, enough_for_fifteen }
-import ./sheet { can_do, corrected, has_destination, is_aboard, may_fly }
+import ./sheet { arms_agree, can_do, corrected, has_destination, is_aboard, may_fly }
 import ./steps { corrections_in, step_for }
 import ./units
 
@@ -56,6 +56,9 @@ pub unique type Planner {
   pub readonly in_doubt: Correction? = none,
 }
   claim has_no_repeats(corrections_of(@actions))
+
+  // A position has the same arm everywhere on the sheet and in the offers.
+  claim arms_agree(@sheet.items, corrections_of(@actions))
 
   // Each offer can be done, and has its effect on the load as it is now.
   claim every action in @actions { action.step.is_true_to(@sheet) }

@@ -1,7 +1,7 @@
 import runs
 import sim
-import ./model { outside, random_flight }
-import ./samples { back, front, item, loaded, narrow_body, nose, tail, wing }
+import ./model { has_one_arm_each, outside, random_flight }
+import ./samples { Spot, back, front, item, loaded, narrow_body, nose, tail, wing }
 
 // A test's ramp confirms an instruction a minute later, unless the test says otherwise.
 port Ramp {
@@ -28,6 +28,8 @@ fn radio(step: Step) -> Reply {
 }
 
 fn heard() -> List<Text> { Ramp.send.calls.map(call => call.args.instruction) }
+
+fn on_offer(planner: Planner) -> List<Correction> { planner.offers().map(step => step.correction) }
 
 fn planner_for(take sheet: Sheet, offers: [Correction]) -> Planner {
   var planner = Planner.new(sheet)
@@ -218,8 +220,7 @@ test "a move can't give its position another arm than a move that's on offer" {
     expect planner.offer(:move("mail", mistyped), radio) fails _
     planner.offer(:move("mail", front), radio)
     expect planner.offer(:move("bags", mistyped), radio) fails AlreadyOffered { .. }
-    expect planner.offers().map(step => step.correction)
-      == [:move("bags", front), :move("mail", front)]
+    expect on_offer(planner) == [:move("bags", front), :move("mail", front)]
   })
 }
 
@@ -249,17 +250,17 @@ fn near_namesakes() -> List<Correction> {
   corrections
 }
 
-test "two corrections can be on offer together just if the ramp can tell them apart" {
+fn sound_alike(first: Correction, second: Correction) -> Bool {
+  "{first}" == "{second}" or (first is :swap(a, b) and second == :swap(b, a))
+}
+
+test "two corrections can be on offer together just if they read differently and agree on arms" {
   corrections = near_namesakes()
   first = corrections[each(0..corrections.size)]
   second = corrections[each(0..corrections.size)]
   runs.keeping(() => {
     var planner = planner_for(loaded([item("bags", 10, nose), item("mail", 20, tail)]), [first])
-    if "{first}" == "{second}" or (first is :swap(a, b) and second == :swap(b, a)) {
-      expect planner.offer(second, radio) fails AlreadyOffered { .. }
-    } else {
-      expect planner.offer(second, radio) succeeds
-    }
+    expect_fair_hearing(edit planner, second)
   })
 }
 
@@ -281,6 +282,15 @@ test "after silence, nothing more is sent until it's settled" {
 
 type Answer = does_it | refuses | does_it_silently | misses_it
 
+// Sets what the ramp says to its next instruction.
+fn prime(answer: Answer) {
+  Ramp.send.answer_next(match answer {
+    :does_it => :done
+    :refuses => :cannot("no")
+    :does_it_silently | :misses_it => :timed_out
+  })
+}
+
 // The loaders keep their own account of what's aboard, and of what they've refused.
 test "whatever the ramp does, the sheet matches the aircraft" (seed: u64, answers: List<Answer>) {
   runs.keeping(() => {
@@ -292,12 +302,7 @@ test "whatever the ramp does, the sheet matches the aircraft" (seed: u64, answer
       var unanswered_was_done = false
       for step in plan.steps {
         answer = left.pop() else :does_it
-        Ramp.send.answer_next(match answer {
-          :does_it => :done
-          :refuses => :cannot("no")
-          :does_it_silently | :misses_it => :timed_out
-        })
-
+        prime(answer)
         if answer is not :misses_it { possible.retain(offer => offer != step.correction) }
         if answer is :does_it | :does_it_silently {
           staying = done_by_hand(aboard, step.correction)
@@ -323,6 +328,56 @@ test "whatever the ramp does, the sheet matches the aircraft" (seed: u64, answer
       }
     }
   })
+}
+
+type Piece = bags | mail | cargo
+
+// Something that a controller does. A run's first instruction gets this answer.
+type Event = move(Piece, Spot) | swap(Piece, Piece) | offload(Piece) | run(Answer) | settle(Bool)
+
+test "a position keeps one arm through any offers, runs and settling" (events: List<Event>) {
+  runs.keeping(() => {
+    start = Spot { is_aft: true, is_left: true, is_far: true }
+    var planner = Planner.new(loaded([
+      item("bags", 50, start.position()),
+      item("mail", 40, start.position()),
+      item("cargo", 30, Spot { ..start, is_left: false }.position()),
+    ]))
+
+    for event in events {
+      match event {
+        :move(piece, spot) => expect_fair_hearing(edit planner, :move(piece.name, spot.position()))
+        :swap(a, b) => expect_fair_hearing(edit planner, :swap(a.name, b.name))
+        :offload(piece) => expect_fair_hearing(edit planner, :offload(piece.name))
+        :run(answer) => {
+          if planner.in_doubt is not none { continue }
+          if planner.plan() is :found(plan) and not plan.steps.is_empty() { prime(answer) }
+          _ = planner.run()
+        }
+        :settle(was_done) => if planner.in_doubt is not none { planner.settle(was_done) }
+      }
+
+      expect has_one_arm_each(planner.sheet.items, on_offer(planner))
+    }
+  })
+}
+
+// Makes an offer. Only the present sheet and offers may decide whether it's accepted.
+fn expect_fair_hearing(edit planner: Planner, offer: Correction) {
+  (items, offers) = (copy planner.sheet.items, on_offer(planner))
+  if not offer.items().all(name => items.any(item => item.name == name)) {
+    expect planner.offer(offer, radio) fails BadLoad.unknown_item(_)
+  } else if offers.any(other => sound_alike(other, offer)) {
+    expect planner.offer(offer, radio) fails AlreadyOffered { .. }
+  } else if not has_one_arm_each(items, offers + [offer]) {
+    expect planner.offer(offer, radio) fails _
+  } else {
+    planner.offer(offer, radio)
+    expect on_offer(planner) == offers + [offer]
+    return
+  }
+
+  expect planner.sheet.items == items and on_offer(planner) == offers
 }
 
 fn done_by_hand(before: [Item], correction: Correction) -> List<Item> {
