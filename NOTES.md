@@ -2,7 +2,6 @@
 
 ## Open questions
 - **What if the ramp refuses after its time is up?** `settle` can only say done or not done, and what wasn't done stays on offer. So the next run sends it again, and rule 8 only covers a refusal that a handler returns. The alternative is to let `settle` take a refusal.
-- **May one position have two arms?** We allow it, since pieces may lie anywhere in a bulk section. The price: a mistyped position isn't noticed, and a move to the position that an item is already in, with another arm, counts as shifting it. The alternative is for the aircraft to list its positions.
 - **Are hold limits only weights?** We take them to be. Volume, and how many containers fit in a position, aren't known to the planner, so it may send two items to one position if both moves are on offer.
 - **Is there one envelope?** We check one, for one weight. Zero-fuel, takeoff and landing limits aren't checked together.
 
@@ -15,6 +14,7 @@
 6. My load sheet shows what the ramp has confirmed, and nothing else.
 7. I'm only told that there's no plan, or that a plan is the shortest, if that's so.
 8. The ramp isn't sent an instruction that it has refused, unless I offer it again.
+9. A position has the same arm everywhere on my sheet and in my offers, also after any run or settling.
 
 ## Other rules
 - A plan handles each item at most once. It never chains two swaps, or swaps an item and then offloads it, and "no plan" in rule 7 leaves those out.
@@ -30,3 +30,5 @@
 - A plan that stops isn't undone. A confirmed action goes off offer, as does any for an item that has left.
 - An action is weighed from where its items are when the plan is made, so a swap exchanges their current positions.
 - The same correction can't be on offer twice, and a swap is the same whichever item is named first. A position is known by its hold and its name, so a move's instruction gives both, and a move with another arm is the same move. A correction that changes nothing is accepted, and never chosen.
+- A second arm for a position is only reported if nothing else is wrong with the sheet or the offer. So a repeat of a move fails as already offered, whatever its arm.
+- A move that got no answer is on offer until it's settled, so its arm still counts.

@@ -52,7 +52,9 @@ It prints:
 demo/main.stet is a longer example, in which the ramp refuses an instruction.
 
 ## Using it
-Weights are whole kilograms, up to 1,000 t in all. Arms are whole millimeters aft of the datum, up to 1 km either way. The `Aircraft`'s weight and arm cover everything but the deadload. Each position's arm is taken on trust. **A larger priority is more important.**
+Weights are whole kilograms, up to 1,000 t in all. Arms are whole millimeters aft of the datum, up to 1 km either way. The `Aircraft`'s weight and arm cover everything but the deadload. **A larger priority is more important.**
+
+A position is known by its hold and its name, and has one arm, since the loaders never hear it. So pieces at different arms in a bulk hold need differently named positions. `Sheet.new` refuses two items that give one position different arms, and `offer` refuses a move whose arm differs from that of an item in its position, or of another move on offer to it. Both fail with `:two_arms(position, other_arm)`, and a refused move changes nothing. Only the present sheet and offers count, so **an arm that's given just once is taken on trust,** and so is a wrong one that's the same everywhere.
 
 | Call | What it does |
 |-|-|
@@ -84,9 +86,10 @@ An *allowed* plan has only corrections that are on offer, handles each item at m
 - After `:impossible` or `:gave_up`, no instruction has been sent, and the sheet and the offers are unchanged.
 - `run` goes by the plan that `plan` shows. Its steps are sent in order, and none is sent after one that wasn't confirmed, or while one is unsettled.
 - The sheet shows exactly the steps that were confirmed or settled as done, and only an offload takes an item off it.
-- An offer is accepted just if its items and hold are there and it isn't on offer already, even as a swap the other way round or as a move with another arm. Its effect is exactly what doing it would change.
+- A position has the same arm everywhere on the sheet and in the offers, also after any run or settling.
+- An offer is accepted just if its items and hold are there, it gives no position a second arm, and it isn't on offer already, even as a swap the other way round or as a move with another arm. Its effect is exactly what doing it would change.
 - A run takes off offer just what the ramp confirmed or refused, and whatever is for an item that has left.
-- `Sheet.new` accepts a load just if no two holds or items share a name, each item is in a known hold, and it all weighs at most 1,000 t.
+- `Sheet.new` accepts a load just if no two holds or items share a name, each item is in a known hold, no position has two arms, and it all weighs at most 1,000 t.
 
 **Where the proofs stop**
 - They cover calls that return. That nothing panics, by an overflow for instance, is only tested.
@@ -98,7 +101,7 @@ An *allowed* plan has only corrections that are on offer, handles each item at m
 - That of equally short plans, the one that offloads least wins, and that moves and swaps follow the offloads in the order that they were offered.
 - That a miss's kilograms and millimeters are the right measure of how far out a load is. The proofs have their own formula for them, and show that it's zero just when the load is within limits.
 - The words of an instruction, the reason that comes with `:refused`, and the number that `center_of_gravity` shows.
-- The refusal of a misdrawn envelope, and which error a bad load or offer gets.
+- The refusal of a misdrawn envelope, which error a bad load or offer gets, and what that error says.
 
 The tests also compare plans with a model that tries every subset of the offers in exact fractions, on aircraft of one tonne and on airliners of 40 to 400 t.
 

@@ -8,7 +8,7 @@ import ./rules {
   replayed, sorted_plan_is_sound,
 }
 import ./search { Proposal, enough_effort, propose }
-import ./sheet { Correction, Sheet, has_destination, may_fly }
+import ./sheet { Correction, Sheet, arms_agree, arms_still_agree, has_destination, may_fly }
 import ./steps { Step, are_offers_for, corrections_in }
 
 // The steps are in the order that they're to be done, and `after` is the load that they leave.
@@ -32,7 +32,7 @@ pub fn Finding.plan(self) -> read Plan {
 }
 
 pub fn find_plan(sheet: Sheet, offers: [Step], effort: Size) -> Finding {
-  proved require are_offers_for(offers, sheet)
+  proved require are_offers_for(offers, sheet) and arms_agree(sheet.items, corrections_in(offers))
 
   claim is_sound(result.plan(), sheet, corrections_in(offers))
   claim (result is :found(_)) == may_fly(sheet.aircraft, result.plan().after.items)
@@ -98,11 +98,18 @@ fn rehearse(sheet: Sheet, steps: [Step]) -> Sheet {
     has_destination(sheet.aircraft, correction)
   }
 
+  proved require arms_agree(sheet.items, corrections_in(steps))
+
   claim identical(result.aircraft, sheet.aircraft)
   claim result.items == replayed(sheet.items, corrections_in(steps))
 
   var rehearsal = copy sheet
-  for step in steps { rehearsal.apply(step.correction) }
+  for step in steps {
+    invariant arms_agree(rehearsal.items, corrections_in(steps))
+
+    proof arms_still_agree(rehearsal.items, corrections_in(steps), step.correction)
+    rehearsal.apply(step.correction)
+  }
 
   rehearsal
 }

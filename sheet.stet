@@ -10,8 +10,17 @@ pub data Hold { name: Text, max_weight: Kg }
 pub data Aircraft { envelope: Envelope, holds: List<Hold>, weight: Weight, arm: Arm }
 
 // A place in a hold, such as a container's position or a net section. Another hold may have one of
-// the same name.
+// the same name. The loaders never hear its arm, so it may only have one.
 pub data Position { name: Text, hold: Text, arm: Arm }
+
+// Fails if the other is this position, with another arm.
+internal fn Position.check_arm(self, other: Position) fails BadLoad {
+  claim succeeds == agree(self, other)
+
+  if @arm != other.arm and @name == other.name and @hold == other.hold {
+    fail :two_arms(self, other.arm)
+  }
+}
 
 // Deadload that's handled as one piece. A larger priority is more important, and stays longer.
 pub data Item { name: Text, weight: Weight, priority: Int, position: Position }
@@ -65,12 +74,14 @@ pub fn Correction.is_same_as(self, other: Correction) -> Bool {
   self == other or (self is :swap(first, second) and other == :swap(second, first))
 }
 
+// `two_arms` has the position as it was first given, and the other arm.
 pub type BadLoad =
   | duplicate_hold(Text)
   | duplicate_item(Text)
   | unknown_hold(Text)
   | unknown_item(Text)
   | too_heavy
+  | two_arms(Position, Arm)
 
 BadLoad is Shown {
   fn text(self) -> Text {
@@ -80,6 +91,8 @@ BadLoad is Shown {
       :unknown_hold(name) => "there's no hold named {name}"
       :unknown_item(name) => "there's no item named {name} aboard"
       :too_heavy => "the aircraft and its load weigh more than {max_kg} kg"
+      :two_arms(at, other) =>
+        "position {at.name} in hold {at.hold} is given two arms, {at.arm} mm and {other} mm"
     }
   }
 }
@@ -95,7 +108,7 @@ pub fn Miss.is_zero(self) -> Bool { @kg == 0 and @mm == 0 }
 
 // The load may be outside the aircraft's limits, since that's what there is to correct.
 pub fn Sheet.new(take aircraft: Aircraft, take items: List<Item>) -> Sheet fails BadLoad {
-  claim succeeds == makes_sense(aircraft, items)
+  claim succeeds == (makes_sense(aircraft, items) and arms_agree(items, []))
   claim if succeeds {
     identical(result.aircraft, aircraft) and result.items == items
   }
@@ -117,7 +130,28 @@ pub fn Sheet.new(take aircraft: Aircraft, take items: List<Item>) -> Sheet fails
   }
 
   if aircraft.weight + items.sum(item => Int(item.weight)) > max_kg { fail :too_heavy }
+  check_arms(items)
   Sheet { aircraft, items }
+}
+
+// Fails if two of the items give one position different arms.
+fn check_arms(items: [Item]) fails BadLoad {
+  claim succeeds == arms_agree(items, [])
+
+  var positions = Map<(Text, Text), Position>()
+  for at, item in items {
+    invariant every earlier in items[..at] {
+      positions.get((earlier.position.hold, earlier.position.name)) == some(earlier.position)
+    }
+
+    invariant every key, position in positions {
+      key == (position.hold, position.name)
+        and any earlier in items[..at] { earlier.position == position }
+    }
+
+    here = item.position
+    positions.get_or_insert((here.hold, here.name), here).check_arm(here)
+  }
 }
 
 pub fn Sheet.weight(self) -> Weight { @aircraft.weight + @items.sum(item => Int(item.weight)) }
@@ -176,7 +210,7 @@ pub fn Sheet.check(self, correction: Correction) fails BadLoad {
 
 // Changes the sheet to show a correction as done.
 internal fn Sheet.apply(edit self, correction: Correction) {
-  proved require has_destination(@aircraft, correction)
+  proved require has_destination(@aircraft, correction) and arms_agree(@items, [correction])
 
   claim identical(@aircraft, old @aircraft)
   claim @items == corrected(old @items, correction)
@@ -189,6 +223,7 @@ internal fn Sheet.apply(edit self, correction: Correction) {
   }
 
   proof corrected_makes_sense(@aircraft, @items, correction)
+  proof arms_still_agree(@items, [correction], correction)
 
   match correction {
     :move(name, to) => @items = @items.map(item => placed(item, name, to))
@@ -316,4 +351,11 @@ pub proof fn corrected_makes_sense(aircraft: Aircraft, items: [Item], correction
   require makes_sense(aircraft, items), has_destination(aircraft, correction)
 
   claim makes_sense(aircraft, corrected(items, correction))
+}
+
+// A correction only puts items in positions that were already given.
+pub proof fn arms_still_agree(items: [Item], corrections: [Correction], done: Correction) {
+  require arms_agree(items, corrections), corrections.has(done)
+
+  claim arms_agree(corrected(items, done), corrections)
 }

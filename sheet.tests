@@ -36,7 +36,12 @@ test "a load that makes no sense is refused" {
 
 test "a sheet that gives a position two arms is refused" {
   mistyped = Position { ..back, arm: 17_500 }
-  expect narrow_body(bags_at: mistyped) fails _
+  expect narrow_body(bags_at: mistyped) fails :two_arms(
+    Position { name: "41", hold: "aft", arm: 17_500 },
+    27_500,
+  )
+  expect "{BadLoad.two_arms(mistyped, 27_500)}"
+    == "position 41 in hold aft is given two arms, 17500 mm and 27500 mm"
   expect narrow_body(bags_at: Position { ..mistyped, name: "42" }) succeeds
 }
 
@@ -45,6 +50,6 @@ test "a sheet is accepted just if each position has one arm" (spots: [Spot; 4]) 
   if has_one_arm_each(items, []) {
     expect loaded(items) succeeds
   } else {
-    expect loaded(items) fails _
+    expect loaded(items) fails :two_arms(_, _)
   }
 }

@@ -5,9 +5,9 @@ pub module
 
 import ./envelope
 import ./plans { beats_all_considered, find_plan, is_honest, is_sound }
-import ./rules { has_no_plan, replayed }
+import ./rules { has_no_plan, is_allowed, is_workable, others_stay_put, replayed }
 import ./search { enough_effort, enough_for_fifteen }
-import ./sheet { arms_agree, can_do, corrected, has_destination, is_aboard, may_fly }
+import ./sheet { arms_agree, arms_still_agree, can_do, corrected, is_aboard, may_fly }
 import ./steps { corrections_in, step_for }
 import ./units
 
@@ -62,7 +62,9 @@ pub unique type Planner {
 
   // Each offer can be done, and has its effect on the load as it is now.
   claim every action in @actions { action.step.is_true_to(@sheet) }
-  claim if @in_doubt is some(correction) { has_destination(@sheet.aircraft, correction) }
+
+  // What's in doubt stays on offer, so new offers have to agree with it too.
+  claim if @in_doubt is some(correction) { corrections_of(@actions).has(correction) }
 
 // Nobody knows what's aboard until this is settled, so a plan could do harm, or repeat it.
 pub data Unsettled { correction: Correction }
@@ -105,7 +107,8 @@ pub fn Planner.offer(edit self, take correction: Correction, take send: Handler)
     fails BadLoad | AlreadyOffered {
   claim succeeds
     == (can_do(@sheet.aircraft, @sheet.items, correction)
-      and has_no_repeats(corrections_of(old @actions) + [correction]))
+      and has_no_repeats(corrections_of(old @actions) + [correction])
+      and arms_agree(@sheet.items, corrections_of(old @actions) + [correction]))
   claim identical(@sheet, old @sheet) and @in_doubt == old @in_doubt
   claim identical(@actions[..old @actions.size], old @actions)
   claim if succeeds { identical(@actions[@actions.size - 1].send, send) }
@@ -116,6 +119,13 @@ pub fn Planner.offer(edit self, take correction: Correction, take send: Handler)
   step = step_for(@sheet, correction)
   if @actions.any(action => action.step.correction.is_same_as(correction)) {
     fail AlreadyOffered { correction }
+  }
+
+  if correction is :move(_, to) {
+    for item in @sheet.items { item.position.check_arm(to) }
+    for action in @actions {
+      if action.step.correction is :move(_, offered) { offered.check_arm(to) }
+    }
   }
 
   @actions.push(Action { step, send })
@@ -228,6 +238,7 @@ pub fn Planner.settle(edit self, was_done: Bool) {
   }
 
   if @in_doubt.take() is some(correction) and was_done {
+    proof arms_still_agree(@sheet.items, corrections_of(@actions), correction)
     @sheet.apply(correction)
     withdraw(edit @actions, [correction], @sheet)
   }
@@ -236,7 +247,8 @@ pub fn Planner.settle(edit self, was_done: Bool) {
 fn Planner.follow(edit self, plan: Plan) -> Outcome {
   spec start = old @sheet
 
-  proved require every step in plan.steps { has_destination(start.aircraft, step.correction) }
+  proved require is_allowed(start, corrections_of(@actions), corrections_in(plan.steps))
+  proved require @in_doubt is none
 
   // The ramp hears the plan's steps, in order, and nothing after one that it didn't confirm.
   claim before instruct(_, step) {
@@ -268,7 +280,9 @@ fn Planner.follow(edit self, plan: Plan) -> Outcome {
   corrections = plan.steps.map(step => step.correction)
   for at, step in plan.steps {
     invariant instruct.calls.size == at
+    invariant arms_agree(@sheet.items, corrections_of(@actions))
 
+    proof arms_still_agree(@sheet.items, corrections_of(@actions), step.correction)
     match instruct(@actions, step) {
       :confirmed => @sheet.apply(step.correction)
       :refused(reason) => {
@@ -276,6 +290,7 @@ fn Planner.follow(edit self, plan: Plan) -> Outcome {
         return :refused(Progress { plan, confirmed: at }, reason)
       }
       :no_answer => {
+        proof next_stays_open(start, corrections_in(plan.steps), at)
         withdraw(edit @actions, corrections[..at], @sheet)
         @in_doubt = step.correction
         return :unanswered(Progress { plan, confirmed: at })
@@ -298,6 +313,10 @@ fn instruct(actions: [Action], step: Step) -> Reply {
 // effects on the load as it is now, since their items may have moved.
 fn withdraw(edit actions: List<Action>, corrections: [Correction], sheet: Sheet) {
   claim if has_no_repeats(corrections_of(old actions)) { has_no_repeats(corrections_of(actions)) }
+  claim if arms_agree(sheet.items, corrections_of(old actions)) {
+    arms_agree(sheet.items, corrections_of(actions))
+  }
+
   claim every action in actions { action.step.is_true_to(sheet) }
   claim every action in actions {
     any was in old actions {
@@ -365,6 +384,20 @@ spec fn still_open(offers: [Correction], dealt_with: [Correction], items: [Item]
 
 spec fn stays_open(offer: Correction, dealt_with: [Correction], items: [Item]) -> Bool {
   not dealt_with.has(offer) and is_aboard(items, offer.item()) and is_aboard(items, offer.partner())
+}
+
+// The steps before it haven't handled a step's items, so they're still aboard.
+proof fn next_stays_open(sheet: Sheet, plan: [Correction], at: Int) {
+  require is_workable(sheet, plan), 0 <= at < plan.size
+
+  claim stays_open(plan[at], plan[..at], replayed(sheet.items, plan[..at]))
+
+  unfold is_workable(sheet, plan)
+  prove every item in sheet.items {
+    if plan[at].handles(item.name) { replayed(sheet.items, plan[..at]).has(item) }
+  } by {
+    others_stay_put(sheet.items, plan[..at], item)
+  }
 }
 
 proof fn open_actions(actions: [Action], dealt_with: [Correction], items: [Item]) {

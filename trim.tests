@@ -204,7 +204,11 @@ test "a move that the ramp has refused isn't sent again with another arm" {
 test "a move can't give its position another arm than an item that's in it" {
   runs.keeping(() => {
     var planner = Planner.new(narrow_body())
-    expect planner.offer(:move("bags", Position { ..back, arm: 17_500 }), radio) fails _
+    mistyped = Position { ..back, arm: 17_500 }
+    expect planner.offer(:move("bags", mistyped), radio) fails BadLoad.two_arms(
+      Position { name: "41", hold: "aft", arm: 27_500 },
+      17_500,
+    )
     expect planner.offers().is_empty() and planner.sheet.items == narrow_body().items
     expect planner.run() is :impossible(closest) and closest.after.miss() == Miss { kg: 0, mm: 109 }
 
@@ -217,7 +221,10 @@ test "a move can't give its position another arm than a move that's on offer" {
   runs.keeping(() => {
     mistyped = Position { ..front, arm: 1_070 }
     var planner = planner_for(narrow_body(), [:move("bags", front)])
-    expect planner.offer(:move("mail", mistyped), radio) fails _
+    expect planner.offer(:move("mail", mistyped), radio) fails BadLoad.two_arms(
+      Position { name: "11", hold: "forward", arm: 10_700 },
+      1_070,
+    )
     planner.offer(:move("mail", front), radio)
     expect planner.offer(:move("bags", mistyped), radio) fails AlreadyOffered { .. }
     expect on_offer(planner) == [:move("bags", front), :move("mail", front)]
@@ -370,7 +377,7 @@ fn expect_fair_hearing(edit planner: Planner, offer: Correction) {
   } else if offers.any(other => sound_alike(other, offer)) {
     expect planner.offer(offer, radio) fails AlreadyOffered { .. }
   } else if not has_one_arm_each(items, offers + [offer]) {
-    expect planner.offer(offer, radio) fails _
+    expect planner.offer(offer, radio) fails BadLoad.two_arms(_, _)
   } else {
     planner.offer(offer, radio)
     expect on_offer(planner) == offers + [offer]

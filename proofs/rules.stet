@@ -24,7 +24,7 @@ pub proof fn one_more_is_workable(sheet: Sheet, plan: [Correction], next: Correc
       and not is_handled_by(plan, next.partner()))
 }
 
-proof fn others_stay_put(items: [Item], plan: [Correction], item: Item) {
+pub proof fn others_stay_put(items: [Item], plan: [Correction], item: Item) {
   require items.has(item), not is_handled_by(plan, item.name)
 
   claim replayed(items, plan).has(item)
