@@ -287,6 +287,60 @@ test "after silence, nothing more is sent until it's settled" {
   })
 }
 
+// The bags' move has had no answer. Their offload would restore the load too.
+fn with_move_in_doubt() -> Planner {
+  var planner = planner_for(narrow_body(), [:move("bags", front), :offload("bags")])
+  Ramp.send.answer_next(:timed_out)
+  expect planner.run() is :unanswered(_) and heard() == [bags_forward]
+  planner
+}
+
+const bags_forward = "move bags to position 11 in hold forward"
+
+test "a move that the ramp refused late isn't sent again" {
+  runs.keeping(() => {
+    var planner = with_move_in_doubt()
+    planner.settle(false)  // This is the nearest that it has to a refusal.
+    expect planner.sheet.items == narrow_body().items and on_offer(planner) == [:offload("bags")]
+    expect planner.run() is :restored(_) and heard()[1..] == ["offload bags"]
+    expect planner.sheet.weight() == 56_600
+  })
+}
+
+test "a move that just wasn't done is sent again" {
+  runs.keeping(() => {
+    var planner = with_move_in_doubt()
+    planner.settle(false)
+    expect planner.run() is :restored(_) and heard()[1..] == [bags_forward]
+  })
+}
+
+test "a move that was refused late may be offered again, and its arm is forgotten" {
+  runs.keeping(() => {
+    var planner = with_move_in_doubt()
+    further_back = Position { ..front, arm: 10_800 }
+    expect planner.offer(:move("mail", further_back), radio) fails BadLoad.two_arms(_, 10_800)
+
+    planner.settle(false)  // This is the nearest that it has to a refusal.
+    planner.offer(:move("bags", further_back), radio)
+    expect planner.run() is :restored(_) and heard()[1..] == [bags_forward]
+    expect planner.sheet.weight() == 57_500 and planner.sheet.items[0].position == further_back
+  })
+}
+
+test "an item whose offload was refused late doesn't have to come off first" {
+  runs.keeping(() => {
+    var planner = planner_for(narrow_body(), [:offload("mail"), :offload("bags")])
+    Ramp.send.answer_next(:timed_out)
+    expect planner.run() is :unanswered(progress) and progress.plan.steps.size == 2
+    expect heard() == ["offload mail"]
+
+    planner.settle(false)  // This is the nearest that it has to a refusal.
+    expect planner.run() is :restored(_) and heard()[1..] == ["offload bags"]
+    expect planner.sheet.weight() == 56_600 and planner.sheet.item("mail") is not none
+  })
+}
+
 type Answer = does_it | refuses | does_it_silently | misses_it
 
 // Sets what the ramp says to its next instruction.
