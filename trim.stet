@@ -41,6 +41,12 @@ pub const default_effort = 10_000_000
 // What the ramp said. `refused` means that nothing was touched, and has the reason.
 pub type Reply = confirmed | refused(Text) | no_answer
 
+// What became of an instruction that got no answer.
+// - `done`: the ramp did it.
+// - `not_done`: it wasn't done, and the ramp knows not to do it now. It stays on offer.
+// - `refused`: the ramp touched nothing, and won't do it. It goes off offer.
+pub type Settlement = done | not_done | refused
+
 // Sends an instruction to the ramp, and waits for the reply, with a time limit of its own.
 pub type Handler = later fn(Step) -> Reply
 
@@ -187,6 +193,10 @@ pub fn Planner.run(edit self) -> Outcome fails Unsettled uses tasks {
     corrections_of(@actions) == still_open(offers, result.answered(), @sheet.items)
   }
 
+  claim if succeeds and result is :refused(progress, _) {
+    @cannot_ask(progress.stopped_at().correction)
+  }
+
   claim identical(@sheet.aircraft, start.aircraft)
   claim if succeeds and result is :restored(_) { may_fly(@sheet.aircraft, @sheet.items) }
   claim if succeeds { is_sound(result.plan(), start, offers) }
@@ -221,23 +231,30 @@ pub fn Planner.run(edit self) -> Outcome fails Unsettled uses tasks {
   }
 }
 
-// Records what became of the instruction that got no answer. If it wasn't done, and the ramp knows
-// not to do it now, it stays on offer.
-pub fn Planner.settle(edit self, was_done: Bool) {
+// Records what became of the instruction that got no answer.
+pub fn Planner.settle(edit self, settlement: Settlement) {
   require @in_doubt is not none
 
   claim @in_doubt is none and identical(@sheet.aircraft, old @sheet.aircraft)
   claim if old @in_doubt is some(correction) {
     @sheet.items
-      == if was_done { corrected(old @sheet.items, correction) } else { old @sheet.items }
+      == if settlement is :done {
+        corrected(old @sheet.items, correction)
+      } else {
+        old @sheet.items
+      }
   }
 
-  claim if not was_done { identical(@actions, old @actions) }
-  claim if old @in_doubt is some(correction) and was_done {
+  claim if settlement is :not_done { identical(@actions, old @actions) }
+
+  // Otherwise it goes off offer, just as if the ramp had answered in time.
+  claim if old @in_doubt is some(correction) and settlement is :done | :refused {
     corrections_of(@actions) == still_open(corrections_of(old @actions), [correction], @sheet.items)
   }
 
-  if @in_doubt.take() is some(correction) and was_done {
+  claim if old @in_doubt is some(correction) and settlement is :refused { @cannot_ask(correction) }
+
+  if @in_doubt.take() is some(correction) and settlement is :done {
     proof arms_still_agree(@sheet.items, corrections_of(@actions), correction)
     @sheet.apply(correction)
     withdraw(edit @actions, [correction], @sheet)
@@ -365,6 +382,11 @@ spec fn has_no_repeats(offers: [Correction]) -> Bool {
   every j in 0..offers.size {
     every i in 0..j { not is_one_job(offers[i], offers[j]) }
   }
+}
+
+// Nothing that's on offer would have the loaders do this job, so no run can send it.
+spec fn Planner.cannot_ask(self, job: Correction) -> Bool {
+  every offer in corrections_of(@actions) { not is_one_job(offer, job) }
 }
 
 // The loaders know a position by its hold and its name, and never hear its arm.

@@ -281,7 +281,7 @@ test "after silence, nothing more is sent until it's settled" {
     expect heard() == ["offload mail"]
 
     was_done = each(true, false)
-    planner.settle(was_done)
+    planner.settle(if was_done { :done } else { :not_done })
     expect planner.run() is :restored(_)
     expect heard()[1..] == if was_done { full_plan[1..] } else { full_plan[..] }
   })
@@ -300,7 +300,7 @@ const bags_forward = "move bags to position 11 in hold forward"
 test "a move that the ramp refused late isn't sent again" {
   runs.keeping(() => {
     var planner = with_move_in_doubt()
-    planner.settle(false)  // This is the nearest that it has to a refusal.
+    planner.settle(:refused)
     expect planner.sheet.items == narrow_body().items and on_offer(planner) == [:offload("bags")]
     expect planner.run() is :restored(_) and heard()[1..] == ["offload bags"]
     expect planner.sheet.weight() == 56_600
@@ -310,7 +310,7 @@ test "a move that the ramp refused late isn't sent again" {
 test "a move that just wasn't done is sent again" {
   runs.keeping(() => {
     var planner = with_move_in_doubt()
-    planner.settle(false)
+    planner.settle(:not_done)
     expect planner.run() is :restored(_) and heard()[1..] == [bags_forward]
   })
 }
@@ -321,7 +321,7 @@ test "a move that was refused late may be offered again, and its arm is forgotte
     further_back = Position { ..front, arm: 10_800 }
     expect planner.offer(:move("mail", further_back), radio) fails BadLoad.two_arms(_, 10_800)
 
-    planner.settle(false)  // This is the nearest that it has to a refusal.
+    planner.settle(:refused)
     planner.offer(:move("bags", further_back), radio)
     expect planner.run() is :restored(_) and heard()[1..] == [bags_forward]
     expect planner.sheet.weight() == 57_500 and planner.sheet.items[0].position == further_back
@@ -335,35 +335,41 @@ test "an item whose offload was refused late doesn't have to come off first" {
     expect planner.run() is :unanswered(progress) and progress.plan.steps.size == 2
     expect heard() == ["offload mail"]
 
-    planner.settle(false)  // This is the nearest that it has to a refusal.
+    planner.settle(:refused)
     expect planner.run() is :restored(_) and heard()[1..] == ["offload bags"]
     expect planner.sheet.weight() == 56_600 and planner.sheet.item("mail") is not none
   })
 }
 
-type Answer = does_it | refuses | does_it_silently | misses_it
+type Answer = does_it | refuses | does_it_silently | misses_it | refuses_late
 
 // Sets what the ramp says to its next instruction.
 fn prime(answer: Answer) {
   Ramp.send.answer_next(match answer {
     :does_it => :done
     :refuses => :cannot("no")
-    :does_it_silently | :misses_it => :timed_out
+    :does_it_silently | :misses_it | :refuses_late => :timed_out
   })
 }
 
 // The loaders keep their own account of what's aboard, and of what they've refused.
-test "whatever the ramp does, the sheet matches the aircraft" (seed: u64, answers: List<Answer>) {
+test "whatever the ramp does, the sheet is true and refusals stand" (
+  seed: u64,
+  answers: List<Answer>,
+) {
   runs.keeping(() => {
     flight = random_flight(seed)
     var planner = planner_for(flight.sheet, flight.offers)
     var aboard = copy flight.sheet.items, possible = copy flight.offers, left = copy answers
+    var refused = List<Correction>()
     loop {
       :found(plan) = planner.plan() else break
-      var unanswered_was_done = false
+      var settlement = Settlement.not_done
       for step in plan.steps {
+        expect not refused.any(job => sound_alike(job, step.correction))
         answer = left.pop() else :does_it
         prime(answer)
+        if answer is :refuses | :refuses_late { refused.push(step.correction) }
         if answer is not :misses_it { possible.retain(offer => offer != step.correction) }
         if answer is :does_it | :does_it_silently {
           staying = done_by_hand(aboard, step.correction)
@@ -376,12 +382,13 @@ test "whatever the ramp does, the sheet matches the aircraft" (seed: u64, answer
           aboard = staying
         }
 
-        unanswered_was_done = answer is :does_it_silently
+        if answer is :does_it_silently { settlement = :done }
+        if answer is :refuses_late { settlement = :refused }
         if answer is not :does_it { break }
       }
 
       outcome = planner.run()
-      if outcome is :unanswered(_) { planner.settle(unanswered_was_done) }
+      if outcome is :unanswered(_) { planner.settle(settlement) }
       expect planner.sheet.items == aboard
       if outcome is :restored(_) {
         expect outside(flight.sheet.aircraft, aboard) == (0, 0)
@@ -391,10 +398,37 @@ test "whatever the ramp does, the sheet matches the aircraft" (seed: u64, answer
   })
 }
 
+test "a late refusal of any step leaves the planner as a refusal in time does" (seed: u64) {
+  runs.keeping(() => {
+    flight = random_flight(seed)
+    :found(plan) = planner_for(flight.sheet, flight.offers).plan() else return
+    for at in 0..plan.steps.size {
+      var in_time = planner_for(flight.sheet, flight.offers)
+      for _ in 0..at { prime(:does_it) }
+      prime(:refuses)
+      expect in_time.run() is :refused(_, _)
+
+      var late = planner_for(flight.sheet, flight.offers)
+      for _ in 0..at { prime(:does_it) }
+      prime(:refuses_late)
+      expect late.run() is :unanswered(_)
+      late.settle(:refused)
+
+      expect late.sheet.items == in_time.sheet.items and late.offers() == in_time.offers()
+      expect late.plan().plan().steps == in_time.plan().plan().steps
+    }
+  })
+}
+
 type Piece = bags | mail | cargo
 
 // Something that a controller does. A run's first instruction gets this answer.
-type Event = move(Piece, Spot) | swap(Piece, Piece) | offload(Piece) | run(Answer) | settle(Bool)
+type Event =
+  | move(Piece, Spot)
+  | swap(Piece, Piece)
+  | offload(Piece)
+  | run(Answer)
+  | settle(Settlement)
 
 test "a position keeps one arm through any offers, runs and settling" (events: List<Event>) {
   runs.keeping(() => {
@@ -415,7 +449,7 @@ test "a position keeps one arm through any offers, runs and settling" (events: L
           if planner.plan() is :found(plan) and not plan.steps.is_empty() { prime(answer) }
           _ = planner.run()
         }
-        :settle(was_done) => if planner.in_doubt is not none { planner.settle(was_done) }
+        :settle(how) => if planner.in_doubt is not none { planner.settle(how) }
       }
 
       expect has_one_arm_each(planner.sheet.items, on_offer(planner))
