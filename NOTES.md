@@ -1,7 +1,7 @@
 # Notes
 
 ## Open questions
-- **What if the ramp refuses after its time is up?** `settle` can only say done or not done, and what wasn't done stays on offer. So the next run sends it again, and rule 8 only covers a refusal that a handler returns. The alternative is to let `settle` take a refusal.
+- **What if the ramp refuses an instruction that I've already settled as not done?** We take settling to be the ramp's last word on it, so there's no way to record that, and the next run may send it again. The alternative is a call that takes any action off offer.
 - **Are hold limits only weights?** We take them to be. Volume, and how many containers fit in a position, aren't known to the planner, so it may send two items to one position if both moves are on offer.
 - **Is there one envelope?** We check one, for one weight. Zero-fuel, takeoff and landing limits aren't checked together.
 
@@ -13,7 +13,7 @@
 5. The ramp gets the plan's instructions in order, each once, and none until the one before is confirmed.
 6. My load sheet shows what the ramp has confirmed, and nothing else.
 7. I'm only told that there's no plan, or that a plan is the shortest, if that's so.
-8. The ramp isn't sent an instruction that it has refused, unless I offer it again.
+8. The ramp isn't sent an instruction that it has refused, however late it refused, unless I offer it again.
 9. A position has the same arm everywhere on my sheet and in my offers, also after any run or settling.
 
 ## Other rules
@@ -26,7 +26,7 @@
 - Of equally short plans, the one that offloads the least weight wins, as far as the search got.
 - Offloads are sent first, from the lowest priority up, and then moves and swaps in the order that they were offered.
 - Items of equal priority may be offloaded in any order.
-- Once the ramp refuses an offload, that item no longer counts as one that could be offloaded, so the next run may take off something of higher priority.
+- Once the ramp refuses an offload, in time or late, that item no longer counts as one that could be offloaded, so the next run may take off something of higher priority.
 - A plan that stops isn't undone. A confirmed action goes off offer, as does any for an item that has left.
 - An action is weighed from where its items are when the plan is made, so a swap exchanges their current positions.
 - The same correction can't be on offer twice, and a swap is the same whichever item is named first. A position is known by its hold and its name, so a move's instruction gives both, and a move with another arm is the same move. A correction that changes nothing is accepted, and never chosen.

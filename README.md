@@ -62,7 +62,7 @@ A position is known by its hold and its name, and has one arm, since the loaders
 | `offers()` | Lists what's on offer, with those effects. |
 | `plan()` | Shows what `run` would do, and sends nothing. |
 | `run()` | Finds the plan, and calls its handlers in order. `planner.sheet` follows what's confirmed. |
-| `settle(was_done)` | Says what became of an instruction that got no answer. Until then, `plan` and `run` fail. It panics if there's nothing to settle. |
+| `settle(settlement)` | Says what became of an instruction that got no answer: `:done`, `:not_done`, which leaves it on offer, or `:refused`, which takes it off offer as a refusal in time does. Until then, `plan` and `run` fail. It panics if there's nothing to settle. |
 
 | `run` returns | Which means |
 |-|-|
@@ -70,14 +70,14 @@ A position is known by its hold and its name, and has one arm, since the loaders
 | `:impossible(closest)` | There's no plan that handles each item at most once, so nothing was sent. `closest.after.miss()` says how far out the closest one is. |
 | `:gave_up(closest)` | The search ran out of effort before it found a plan or ruled one out. Nothing was sent. |
 | `:refused(progress, reason)` | The ramp refused a step, and the rest weren't sent. That action is off offer, so run again for another plan. |
-| `:unanswered(progress)` | A step got no answer, and the rest weren't sent. Find out, `settle`, and run again. |
+| `:unanswered(progress)` | A step got no answer, and the rest weren't sent. Find out, `settle`, and run again. Settling is final, so wait for the ramp's word. |
 
 The search is exact when it finishes, but that can take exponential time, so it stops after `planner.effort` looks at an action. The default of ten million takes about half a second with a few holds, and three seconds with 100. In trials on loads that had a plan, it always found one for up to 60 items, and for 99% of those with 120. Ruling a plan out is harder: a hopeless load of 30 items usually ends in `:gave_up`, and one of 17 identical bags can. A plan from a search that was cut short is just as safe, but has `is_shortest` false.
 
 ## How sure it is
 An *allowed* plan has only corrections that are on offer, handles each item at most once, and keeps the priority rule. One plan *beats* another if it comes closer to the limits, or comes as close with fewer actions. rules.stet has the exact words.
 
-**Proved,** of `plan` and `run`, for any load
+**Proved,** for any load
 - After `:restored`, the sheet's weight and center of gravity are within the envelope, and no hold is over its limit. There's no rounding in that test.
 - Every plan is allowed, including a closest one. No step offloads an item while one of lower priority, whose offload is on offer, is still aboard.
 - No candidate that the search considered beats the plan, and nor does doing nothing. Each is judged by the load that its steps would really leave.
@@ -88,7 +88,8 @@ An *allowed* plan has only corrections that are on offer, handles each item at m
 - The sheet shows exactly the steps that were confirmed or settled as done, and only an offload takes an item off it.
 - A position has the same arm everywhere on the sheet and in the offers, also after any run or settling.
 - An offer is accepted just if its items and hold are there, it gives no position a second arm, and it isn't on offer already, even as a swap the other way round or as a move with another arm. Its effect is exactly what doing it would change.
-- A run takes off offer just what the ramp confirmed or refused, and whatever is for an item that has left.
+- A run takes off offer just what the ramp confirmed or refused, and whatever is for an item that has left. So does settling an instruction as done or refused.
+- Once an instruction is refused, in time or by `settle`, nothing that's left on offer would have the loaders do that job. So it isn't sent again unless you offer it again.
 - `Sheet.new` accepts a load just if no two holds or items share a name, each item is in a known hold, no position has two arms, and it all weighs at most 1,000 t.
 
 **Where the proofs stop**

@@ -254,10 +254,15 @@ pub fn Planner.settle(edit self, settlement: Settlement) {
 
   claim if old @in_doubt is some(correction) and settlement is :refused { @cannot_ask(correction) }
 
-  if @in_doubt.take() is some(correction) and settlement is :done {
-    proof arms_still_agree(@sheet.items, corrections_of(@actions), correction)
-    @sheet.apply(correction)
-    withdraw(edit @actions, [correction], @sheet)
+  correction = @in_doubt.take() else panic("there's something to settle")
+  match settlement {
+    :done => {
+      proof arms_still_agree(@sheet.items, corrections_of(@actions), correction)
+      @sheet.apply(correction)
+      withdraw(edit @actions, [correction], @sheet)
+    }
+    :refused => withdraw(edit @actions, [correction], @sheet)
+    :not_done => {}
   }
 }
 
