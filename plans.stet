@@ -8,7 +8,7 @@ import ./rules {
   replayed, sorted_plan_is_sound,
 }
 import ./search { Proposal, enough_effort, propose }
-import ./sheet { Correction, Sheet, arms_agree, arms_still_agree, has_destination, may_fly }
+import ./sheet { Correction, Sheet, arms_agree, has_destination, may_fly }
 import ./steps { Step, are_offers_for, corrections_in }
 
 // The steps are in the order that they're to be done, and `after` is the load that they leave.
@@ -107,7 +107,6 @@ fn rehearse(sheet: Sheet, steps: [Step]) -> Sheet {
   for step in steps {
     invariant arms_agree(rehearsal.items, corrections_in(steps))
 
-    proof arms_still_agree(rehearsal.items, corrections_in(steps), step.correction)
     rehearsal.apply(step.correction)
   }
 

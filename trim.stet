@@ -419,7 +419,6 @@ proof fn next_stays_open(sheet: Sheet, plan: [Correction], at: Int) {
 
   claim stays_open(plan[at], plan[..at], replayed(sheet.items, plan[..at]))
 
-  unfold is_workable(sheet, plan)
   prove every item in sheet.items {
     if plan[at].handles(item.name) { replayed(sheet.items, plan[..at]).has(item) }
   } by {

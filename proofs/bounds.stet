@@ -201,8 +201,6 @@ proof fn rivals_are_in_reach(
   } by {
     rest = shared_with(tier.choices, first, rival)
     aboard = replayed(sheet.items, plan + rest)
-    start_is_workable(sheet, plan, rest)
-    replay_makes_sense(sheet, plan)
     replay_makes_sense(sheet, plan + rest)
     miss_by_gauges(sheet.aircraft, replayed(sheet.items, plan))
     miss_by_gauges(sheet.aircraft, aboard)
@@ -212,9 +210,5 @@ proof fn rivals_are_in_reach(
     fall_is_a_bound(tier, plan, first, count, rival, nose_moment)
     overload_is_bounded(tier, plan, first, count, rival, sheet.aircraft.holds.size)
     prove spread.has(gross_weight(sheet.aircraft, aboard), gross_moment(sheet.aircraft, aboard))
-    prove miss.mm <= envelope.mm_away(
-      gross_weight(sheet.aircraft, aboard),
-      gross_moment(sheet.aircraft, aboard),
-    )
   }
 }

@@ -55,11 +55,9 @@ pub proof fn miss_by_gauges(aircraft: Aircraft, items: [Item]) {
     )
 
   readings_are_small(items, aircraft.holds)
-  prove reading(items, :weight_in(aircraft.holds)) == total_weight(items)
   prove reading(items, :moment_in(aircraft.holds))
     == items.sum(item => item.weight * item.position.arm)
   prove every hold in aircraft.holds { reading(items, :weight_in([hold])) == held(items, hold) }
-  prove gauged_overload(aircraft.holds, items) == overload_of(aircraft.holds, items)
 }
 
 pub proof fn one_more_hold(items: [Item], holds: [Hold], at: Int) {

@@ -68,8 +68,6 @@ pub proof fn order_is_ignored(sheet: Sheet, a: [Correction], b: [Correction]) {
 
   claim is_workable(sheet, b) and cost_of(sheet, a) == cost_of(sheet, b)
 
-  prove is_workable(sheet, b)
-
   prove every gauge: Gauge {
     reading(replayed(sheet.items, a), gauge) == reading(replayed(sheet.items, b), gauge)
   } by {
@@ -135,12 +133,7 @@ pub proof fn no_weight_is_added(items: [Item], start: [Correction], rest: [Corre
   if rest.size > 0 {
     earlier = rest[..rest.size - 1]
     no_weight_is_added(items, start, earlier)
-    one_adds_no_weight(replayed(items, start + earlier), rest[rest.size - 1])
   }
-}
-
-proof fn one_adds_no_weight(items: [Item], correction: Correction) {
-  claim total_weight(corrected(items, correction)) <= total_weight(items)
 }
 
 pub proof fn no_repeats(sheet: Sheet, plan: [Correction]) {
