@@ -32,7 +32,8 @@ pub fn Finding.plan(self) -> read Plan {
 }
 
 pub fn find_plan(sheet: Sheet, offers: [Step], effort: Size) -> Finding {
-  proved require are_offers_for(offers, sheet) and arms_agree(sheet.items, corrections_in(offers))
+  proved require are_offers_for(offers, sheet)
+    and arms_agree(sheet.aircraft, sheet.items, corrections_in(offers))
 
   claim is_sound(result.plan(), sheet, corrections_in(offers))
   claim (result is :found(_)) == may_fly(sheet.aircraft, result.plan().after.items)
@@ -98,14 +99,14 @@ fn rehearse(sheet: Sheet, steps: [Step]) -> Sheet {
     has_destination(sheet.aircraft, correction)
   }
 
-  proved require arms_agree(sheet.items, corrections_in(steps))
+  proved require arms_agree(sheet.aircraft, sheet.items, corrections_in(steps))
 
   claim identical(result.aircraft, sheet.aircraft)
   claim result.items == replayed(sheet.items, corrections_in(steps))
 
   var rehearsal = copy sheet
   for step in steps {
-    invariant arms_agree(rehearsal.items, corrections_in(steps))
+    invariant arms_agree(sheet.aircraft, rehearsal.items, corrections_in(steps))
 
     rehearsal.apply(step.correction)
   }

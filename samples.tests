@@ -2,8 +2,9 @@
 // at 1,000 mm. It may weigh up to 1,500 kg, with its center of gravity from 950 to 1,050 mm.
 
 import ./envelope { Corner, Envelope }
+import ./layout { Listing }
 import ./sheet { Aircraft, Hold, Item, Position, Sheet }
-import ./units { Weight }
+import ./units { Arm, Weight }
 
 pub const nose = Position { name: "1", hold: "forward", arm: 0 }
 pub const wing = Position { name: "2", hold: "aft", arm: 1_000 }
@@ -59,4 +60,35 @@ pub fn narrow_body(bags_at: Position = back) -> Sheet {
     item("bags", 900, bags_at, 2),
     item("mail", 600, back, 1),
   ])
+}
+
+// The same aircraft's positions, when it's fitted for containers. P is for a pallet.
+pub const at_11 = Position { name: "11", hold: "forward", arm: 9_200 }
+pub const at_12 = Position { name: "12", hold: "forward", arm: 10_700 }
+pub const at_p = Position { name: "P", hold: "forward", arm: 10_000 }
+pub const at_31 = Position { name: "31", hold: "aft", arm: 23_000 }
+pub const at_41 = Position { name: "41", hold: "aft", arm: 26_000 }
+pub const at_42 = Position { name: "42", hold: "aft", arm: 27_500 }
+pub const bulk = Position { name: "bulk", hold: "aft", arm: 29_000 }
+
+pub fn listed_aircraft(arm: Arm = 19_500) -> Aircraft {
+  Aircraft {
+    envelope: narrow_body().aircraft.envelope,
+    holds: ["forward", "aft"].map(name => Hold { name, max_weight: 4_000 }),
+    weight: 56_000,
+    arm,
+    positions: [
+      Listing { position: at_11 },
+      Listing { position: at_12 },
+      Listing { position: at_p, overlaps: ["11", "12"] },
+      Listing { position: at_31 },
+      Listing { position: at_41 },
+      Listing { position: at_42 },
+      Listing { position: bulk },
+    ],
+  }
+}
+
+pub fn containerized(items: [Item], arm: Arm = 19_500) -> Sheet {
+  Sheet.new(listed_aircraft(arm), copy items)
 }

@@ -1,25 +1,37 @@
 // The load sheet: an aircraft, the deadload aboard it, and how far that is from its limits.
 
 import ./envelope { Envelope, no_distance_is_allowed }
+import ./layout {
+  Listing, check_listed_arm, check_listings, check_position, fits_listings, has_position,
+  is_good_list,
+}
 import ./units { Arm, Kg, KgMm, Weight, max_kg }
 
 pub data Hold { name: Text, max_weight: Kg }
 
 // The weight and the arm are those of everything but the deadload: the aircraft itself, its crew
 // and passengers, and whatever fuel the envelope is drawn for.
-pub data Aircraft { envelope: Envelope, holds: List<Hold>, weight: Weight, arm: Arm }
+pub data Aircraft {
+  envelope: Envelope,
+  holds: List<Hold>,
+  weight: Weight,
+  arm: Arm,
+  positions: List<Listing> = [],
+}
 
 // A place in a hold, such as a container's position or a net section. Another hold may have one of
 // the same name. The loaders never hear its arm, so it may only have one.
 pub data Position { name: Text, hold: Text, arm: Arm }
 
+internal fn Position.is_same_as(self, other: Position) -> Bool {
+  @name == other.name and @hold == other.hold
+}
+
 // Fails if the other is this position, with another arm.
 internal fn Position.check_arm(self, other: Position) fails BadLoad {
   claim succeeds == agree(self, other)
 
-  if @arm != other.arm and @name == other.name and @hold == other.hold {
-    fail :two_arms(self, other.arm)
-  }
+  if @arm != other.arm and @is_same_as(other) { fail :two_arms(self, other.arm) }
 }
 
 // Deadload that's handled as one piece. A larger priority is more important, and stays longer.
@@ -27,7 +39,7 @@ pub data Item { name: Text, weight: Weight, priority: Int, position: Position }
 
 pub type Sheet { pub readonly aircraft: Aircraft, pub readonly items: List<Item> }
   claim makes_sense(@aircraft, @items)
-  claim arms_agree(@items, [])
+  claim arms_agree(@aircraft, @items, [])
 
 // A change to the load. It names its items, and a swap exchanges their positions.
 pub type Correction = move(Text, Position) | swap(Text, Text) | offload(Text)
@@ -74,7 +86,8 @@ pub fn Correction.is_same_as(self, other: Correction) -> Bool {
   self == other or (self is :swap(first, second) and other == :swap(second, first))
 }
 
-// `two_arms` has the position as it was first given, and the other arm.
+// `two_arms` has the position as it was first given, and the other arm. The others that are about a
+// position have its name, and then its hold.
 pub type BadLoad =
   | duplicate_hold(Text)
   | duplicate_item(Text)
@@ -82,6 +95,9 @@ pub type BadLoad =
   | unknown_item(Text)
   | too_heavy
   | two_arms(Position, Arm)
+  | duplicate_position(Text, Text)
+  | unknown_position(Text, Text)
+  | overlaps_itself(Text, Text)
 
 BadLoad is Shown {
   fn text(self) -> Text {
@@ -93,6 +109,9 @@ BadLoad is Shown {
       :too_heavy => "the aircraft and its load weigh more than {max_kg} kg"
       :two_arms(at, other) =>
         "position {at.name} in hold {at.hold} is given two arms, {at.arm} mm and {other} mm"
+      :duplicate_position(name, hold) => "position {name} in hold {hold} is listed twice"
+      :unknown_position(name, hold) => "there's no position {name} listed in hold {hold}"
+      :overlaps_itself(name, hold) => "position {name} in hold {hold} is said to overlap itself"
     }
   }
 }
@@ -108,7 +127,7 @@ pub fn Miss.is_zero(self) -> Bool { @kg == 0 and @mm == 0 }
 
 // The load may be outside the aircraft's limits, since that's what there is to correct.
 pub fn Sheet.new(take aircraft: Aircraft, take items: List<Item>) -> Sheet fails BadLoad {
-  claim succeeds == (makes_sense(aircraft, items) and arms_agree(items, []))
+  claim succeeds == (makes_sense(aircraft, items) and arms_agree(aircraft, items, []))
   claim if succeeds {
     identical(result.aircraft, aircraft) and result.items == items
   }
@@ -121,22 +140,24 @@ pub fn Sheet.new(take aircraft: Aircraft, take items: List<Item>) -> Sheet fails
     holds.add(hold.name)
   }
 
+  check_listings(aircraft.holds, aircraft.positions)
   for at, item in items {
     invariant every name: Text { names.has(name) == is_aboard(items[..at], name) }
 
     if names.has(item.name) { fail :duplicate_item(item.name) }
     if not holds.has(item.position.hold) { fail :unknown_hold(item.position.hold) }
+    check_position(aircraft.positions, item.position)
     names.add(item.name)
   }
 
   if aircraft.weight + items.sum(item => Int(item.weight)) > max_kg { fail :too_heavy }
-  check_arms(items)
+  check_arms(aircraft, items)
   Sheet { aircraft, items }
 }
 
-// Fails if two of the items give one position different arms.
-fn check_arms(items: [Item]) fails BadLoad {
-  claim succeeds == arms_agree(items, [])
+// Fails if an item gives its position another arm than the list does, or than another item.
+fn check_arms(aircraft: Aircraft, items: [Item]) fails BadLoad {
+  claim succeeds == arms_agree(aircraft, items, [])
 
   var positions = Map<(Text, Text), Position>()
   for at, item in items {
@@ -150,6 +171,7 @@ fn check_arms(items: [Item]) fails BadLoad {
     }
 
     here = item.position
+    check_listed_arm(aircraft.positions, here)
     positions.get_or_insert((here.hold, here.name), here).check_arm(here)
   }
 }
@@ -194,7 +216,7 @@ internal fn Sheet.has_items_of(self, correction: Correction) -> Bool {
   correction.items().all(name => @item(name) is not none)
 }
 
-// Fails if the correction names an item or a hold that isn't there.
+// Fails if the correction names an item, a hold or a position that isn't there.
 pub fn Sheet.check(self, correction: Correction) fails BadLoad {
   claim succeeds == can_do(@aircraft, @items, correction)
 
@@ -202,14 +224,16 @@ pub fn Sheet.check(self, correction: Correction) fails BadLoad {
     if @item(name) is none { fail :unknown_item(name) }
   }
 
-  if correction is :move(_, to) and not @aircraft.holds.any(hold => hold.name == to.hold) {
-    fail :unknown_hold(to.hold)
+  if correction is :move(_, to) {
+    if not @aircraft.holds.any(hold => hold.name == to.hold) { fail :unknown_hold(to.hold) }
+    check_position(@aircraft.positions, to)
   }
 }
 
 // Changes the sheet to show a correction as done.
 internal fn Sheet.apply(edit self, correction: Correction) {
-  proved require has_destination(@aircraft, correction) and arms_agree(@items, [correction])
+  proved require has_destination(@aircraft, correction)
+    and arms_agree(@aircraft, @items, [correction])
 
   claim identical(@aircraft, old @aircraft)
   claim @items == corrected(old @items, correction)
@@ -222,7 +246,7 @@ internal fn Sheet.apply(edit self, correction: Correction) {
   }
 
   proof corrected_makes_sense(@aircraft, @items, correction)
-  proof arms_still_agree(@items, [correction], correction)
+  proof arms_still_agree(@aircraft, @items, [correction], correction)
 
   match correction {
     :move(name, to) => @items = @items.map(item => placed(item, name, to))
@@ -243,23 +267,29 @@ fn placed(item: Item, name: Str, position: Position) -> Item {
   if item.name == name { Item { ..item, position } } else { item }
 }
 
-// No two holds or items share a name, each item is in one of the holds, and it isn't all too heavy.
+// No two holds or items share a name, the list of positions is good, each item is in a place that
+// the aircraft has, and it isn't all too heavy.
 pub spec fn makes_sense(aircraft: Aircraft, items: [Item]) -> Bool {
   aircraft.holds.all_distinct(hold => hold.name)
+    and is_good_list(aircraft.holds, aircraft.positions)
     and items.all_distinct(item => item.name)
-    and (every item in items { has_hold(aircraft.holds, item.position.hold) })
+    and (every item in items { has_place(aircraft, item.position) })
     and aircraft.weight + items.sum(item => Int(item.weight)) <= max_kg
 }
 
-// Each position has the same arm wherever these items and corrections give it.
-pub spec fn arms_agree(items: [Item], corrections: [Correction]) -> Bool {
-  (every item in items { fits_items(item.position, items) }) and every correction in corrections {
-    if correction is :move(_, to) { fits_items(to, items) and fits_moves(to, corrections) }
-  }
+// Each position has the same arm wherever the aircraft, these items and these corrections give it.
+pub spec fn arms_agree(aircraft: Aircraft, items: [Item], corrections: [Correction]) -> Bool {
+  (every item in items { fits_sheet(item.position, aircraft, items) })
+    and every correction in corrections {
+      if correction is :move(_, to) {
+        fits_sheet(to, aircraft, items) and fits_moves(to, corrections)
+      }
+    }
 }
 
-spec fn fits_items(position: Position, items: [Item]) -> Bool {
-  every item in items { agree(item.position, position) }
+spec fn fits_sheet(position: Position, aircraft: Aircraft, items: [Item]) -> Bool {
+  fits_listings(position, aircraft.positions)
+    and every item in items { agree(item.position, position) }
 }
 
 spec fn fits_moves(position: Position, corrections: [Correction]) -> Bool {
@@ -269,11 +299,11 @@ spec fn fits_moves(position: Position, corrections: [Correction]) -> Bool {
 }
 
 // If the loaders would take them for one position, then they have one arm.
-spec fn agree(a: Position, b: Position) -> Bool {
+pub spec fn agree(a: Position, b: Position) -> Bool {
   if a.hold == b.hold and a.name == b.name { a.arm == b.arm } else { true }
 }
 
-// The correction only names items and holds that are there.
+// The correction only names items, holds and positions that are there.
 pub spec fn can_do(aircraft: Aircraft, items: [Item], correction: Correction) -> Bool {
   is_aboard(items, correction.item())
     and is_aboard(items, correction.partner())
@@ -281,7 +311,11 @@ pub spec fn can_do(aircraft: Aircraft, items: [Item], correction: Correction) ->
 }
 
 pub spec fn has_destination(aircraft: Aircraft, correction: Correction) -> Bool {
-  if correction is :move(_, to) { has_hold(aircraft.holds, to.hold) } else { true }
+  if correction is :move(_, to) { has_place(aircraft, to) } else { true }
+}
+
+spec fn has_place(aircraft: Aircraft, at: Position) -> Bool {
+  has_hold(aircraft.holds, at.hold) and has_position(aircraft.positions, at)
 }
 
 pub spec fn has_hold(holds: [Hold], name: Text) -> Bool {
@@ -353,8 +387,13 @@ pub proof fn corrected_makes_sense(aircraft: Aircraft, items: [Item], correction
 }
 
 // A correction only puts items in positions that were already given.
-pub proof fn arms_still_agree(items: [Item], corrections: [Correction], done: Correction) {
-  require arms_agree(items, corrections), corrections.has(done)
+pub proof fn arms_still_agree(
+  aircraft: Aircraft,
+  items: [Item],
+  corrections: [Correction],
+  done: Correction,
+) {
+  require arms_agree(aircraft, items, corrections), corrections.has(done)
 
-  claim arms_agree(corrected(items, done), corrections)
+  claim arms_agree(aircraft, corrected(items, done), corrections)
 }

@@ -4,6 +4,7 @@
 pub module
 
 import ./envelope
+import ./layout { check_listed_arm }
 import ./plans { beats_all_considered, find_plan, is_honest, is_sound }
 import ./rules { has_no_plan, is_allowed, is_workable, others_stay_put, replayed }
 import ./search { enough_effort, enough_for_fifteen }
@@ -24,6 +25,7 @@ pub type BadEnvelope = envelope.BadEnvelope
 pub type Hold = sheet.Hold
 pub type Aircraft = sheet.Aircraft
 pub type Position = sheet.Position
+pub type Listing = layout.Listing
 pub type Item = sheet.Item
 pub type Sheet = sheet.Sheet
 pub type Miss = sheet.Miss
@@ -63,8 +65,8 @@ pub unique type Planner {
 }
   claim has_no_repeats(corrections_of(@actions))
 
-  // A position has the same arm everywhere on the sheet and in the offers.
-  claim arms_agree(@sheet.items, corrections_of(@actions))
+  // A position has the same arm everywhere in the list, on the sheet and in the offers.
+  claim arms_agree(@sheet.aircraft, @sheet.items, corrections_of(@actions))
 
   // Each offer can be done, and has its effect on the load as it is now.
   claim every action in @actions { action.step.is_true_to(@sheet) }
@@ -114,7 +116,7 @@ pub fn Planner.offer(edit self, take correction: Correction, take send: Handler)
   claim succeeds
     == (can_do(@sheet.aircraft, @sheet.items, correction)
       and has_no_repeats(corrections_of(old @actions) + [correction])
-      and arms_agree(@sheet.items, corrections_of(old @actions) + [correction]))
+      and arms_agree(@sheet.aircraft, @sheet.items, corrections_of(old @actions) + [correction]))
   claim identical(@sheet, old @sheet) and @in_doubt == old @in_doubt
   claim identical(@actions[..old @actions.size], old @actions)
   claim if succeeds { identical(@actions[@actions.size - 1].send, send) }
@@ -128,6 +130,7 @@ pub fn Planner.offer(edit self, take correction: Correction, take send: Handler)
   }
 
   if correction is :move(_, to) {
+    check_listed_arm(@sheet.aircraft.positions, to)
     for item in @sheet.items { item.position.check_arm(to) }
     for action in @actions {
       if action.step.correction is :move(_, offered) { offered.check_arm(to) }
@@ -257,7 +260,7 @@ pub fn Planner.settle(edit self, settlement: Settlement) {
   correction = @in_doubt.take() else panic("there's something to settle")
   match settlement {
     :done => {
-      proof arms_still_agree(@sheet.items, corrections_of(@actions), correction)
+      proof arms_still_agree(@sheet.aircraft, @sheet.items, corrections_of(@actions), correction)
       @sheet.apply(correction)
       withdraw(edit @actions, [correction], @sheet)
     }
@@ -302,9 +305,9 @@ fn Planner.follow(edit self, plan: Plan) -> Outcome {
   corrections = plan.steps.map(step => step.correction)
   for at, step in plan.steps {
     invariant instruct.calls.size == at
-    invariant arms_agree(@sheet.items, corrections_of(@actions))
+    invariant arms_agree(@sheet.aircraft, @sheet.items, corrections_of(@actions))
 
-    proof arms_still_agree(@sheet.items, corrections_of(@actions), step.correction)
+    proof arms_still_agree(@sheet.aircraft, @sheet.items, corrections_of(@actions), step.correction)
     match instruct(@actions, step) {
       :confirmed => @sheet.apply(step.correction)
       :refused(reason) => {
@@ -335,8 +338,8 @@ fn instruct(actions: [Action], step: Step) -> Reply {
 // effects on the load as it is now, since their items may have moved.
 fn withdraw(edit actions: List<Action>, corrections: [Correction], sheet: Sheet) {
   claim if has_no_repeats(corrections_of(old actions)) { has_no_repeats(corrections_of(actions)) }
-  claim if arms_agree(sheet.items, corrections_of(old actions)) {
-    arms_agree(sheet.items, corrections_of(actions))
+  claim if arms_agree(sheet.aircraft, sheet.items, corrections_of(old actions)) {
+    arms_agree(sheet.aircraft, sheet.items, corrections_of(actions))
   }
 
   claim every action in actions { action.step.is_true_to(sheet) }

@@ -1,7 +1,10 @@
 import runs
 import sim
 import ./model { has_one_arm_each, outside, random_flight }
-import ./samples { Spot, back, front, item, loaded, narrow_body, nose, tail, wing }
+import ./samples {
+  Spot, at_11, at_41, at_42, back, containerized, front, item, loaded, narrow_body, nose, tail,
+  wing,
+}
 
 // A test's ramp confirms an instruction a minute later, unless the test says otherwise.
 port Ramp {
@@ -236,6 +239,26 @@ test "a position of the same name in another hold has its own arm" {
     var planner = planner_for(narrow_body(), [:move("bags", Position { ..front, name: "41" })])
     expect planner.run() is :restored(_) and heard() == ["move bags to position 41 in hold forward"]
     expect planner.sheet.center_of_gravity().to_fixed(0) == "19251"
+  })
+}
+
+test "a move has to be to a listed position, at its listed arm, even while it's empty" {
+  runs.keeping(() => {
+    var planner = Planner.new(containerized([item("A", 900, at_42)]))
+    expect planner.offer(
+      :move("A", Position { ..at_41, name: "43" }),
+      radio,
+    ) fails BadLoad.unknown_position("43", "aft")
+
+    mistyped = Position { ..at_11, arm: 920 }
+    expect planner.offer(:move("A", mistyped), radio) fails BadLoad.two_arms(
+      Position { name: "11", hold: "forward", arm: 9_200 },
+      920,
+    )
+    expect planner.offers().is_empty()
+
+    planner.offer(:move("A", at_11), radio)
+    expect planner.offer(:move("A", mistyped), radio) fails AlreadyOffered { .. }
   })
 }
 

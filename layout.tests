@@ -1,0 +1,66 @@
+import ./samples { at_11, at_41, containerized, item, listed_aircraft }
+import ./sheet { Sheet }
+
+// An empty sheet for the sample aircraft, with one more position listed.
+fn also_listing(take listing: Listing) -> Sheet {
+  var aircraft = listed_aircraft()
+  aircraft.positions.push(listing)
+  Sheet.new(aircraft, [])
+}
+
+const at_q = Position { name: "Q", hold: "forward", arm: 12_000 }
+
+test "a list that has a position twice is refused, whatever its arm" {
+  again = Position { ..at_11, arm: each(9_200, 920) }
+  expect also_listing(Listing { position: again }) fails :duplicate_position("11", "forward")
+  expect also_listing(Listing { position: Position { ..again, hold: "aft" } }) succeeds
+}
+
+test "a listed position has to be in a known hold" {
+  expect also_listing(Listing { position: Position { ..at_q, hold: "main" } }) fails :unknown_hold(
+    "main"
+  )
+}
+
+test "an overlap has to be with another listed position of the same hold" {
+  var aircraft = listed_aircraft()
+  aircraft.positions[2].overlaps.push("13")
+  expect Sheet.new(aircraft, []) fails :unknown_position("13", "forward")
+
+  expect also_listing(Listing { position: at_q, overlaps: ["41"] }) fails :unknown_position(
+    "41",
+    "forward",
+  )
+  expect also_listing(Listing { position: at_q, overlaps: ["12", "Q"] }) fails :overlaps_itself(
+    "Q",
+    "forward",
+  )
+}
+
+test "an overlap may be listed twice, both ways, or before the other position" {
+  var aircraft = listed_aircraft()
+  aircraft.positions[0].overlaps = ["P", "P"]
+  expect Sheet.new(aircraft, []) succeeds
+}
+
+test "a hold with listed positions has no others, and one with none has any" {
+  stray = item("A", 900, Position { ..at_41, name: "43" })
+  expect containerized([stray]) fails :unknown_position("43", "aft")
+
+  var aircraft = listed_aircraft()
+  aircraft.positions.retain(listing => listing.position.hold != "aft")
+  expect Sheet.new(aircraft, [stray]) succeeds
+}
+
+test "an item has to give its position the listed arm" {
+  mistyped = item("A", 900, Position { ..at_11, arm: 920 })
+  expect containerized([mistyped]) fails :two_arms(Position { name: "11", arm: 9_200, .. }, 920)
+}
+
+test "an error about a position gives its name and hold" {
+  expect "{BadLoad.unknown_position("43", "aft")}" == "there's no position 43 listed in hold aft"
+  expect "{BadLoad.duplicate_position("11", "forward")}"
+    == "position 11 in hold forward is listed twice"
+  expect "{BadLoad.overlaps_itself("P", "forward")}"
+    == "position P in hold forward is said to overlap itself"
+}
