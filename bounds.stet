@@ -5,8 +5,8 @@ import ./candidates { Candidate, Choice }
 import ./envelope { Spread, is_mm_bound }
 import ./gauges { gauged_overload, gross_moment, gross_weight, miss_by_gauges, reading }
 import ./rules {
-  clash, cost_of, is_workable, no_weight_is_added, one_more_effect, replay_makes_sense, replayed,
-  start_is_workable,
+  share_an_item, cost_of, is_workable, no_weight_is_added, one_more_effect, replay_makes_sense,
+  replayed, start_is_workable,
 }
 import ./sheet { Correction, Miss, Sheet }
 import ./steps { Load, int_of, is_effect_of, whole }

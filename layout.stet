@@ -1,10 +1,14 @@
 // The positions that an aircraft lists, and what fits in them.
 
-import ./sheet { BadLoad, Hold, Position, agree, has_hold }
+import ./sheet { BadLoad, Hold, Item, Position, agree, has_hold }
+
+// One item is a container or a pallet, and any number are loose load.
+pub type Takes = one_item | any_number
 
 // A position that an aircraft lists. A hold with listed positions has no others.
 pub data Listing {
   position: Position,
+  takes: Takes = :one_item,
   // The names of other positions in its hold. An overlap works both ways, whichever one lists it.
   overlaps: List<Text> = [],
 }
@@ -40,6 +44,58 @@ internal fn check_listed_arm(listings: [Listing], at: Position) fails BadLoad {
   for listing in listings { listing.position.check_arm(at) }
 }
 
+internal fn check_clashes(listings: [Listing], items: [Item]) fails BadLoad {
+  proved require items.all_distinct(item => item.name)
+
+  claim succeeds == has_no_clash(listings, items)
+
+  // Whatever clashes with a later item in a position shows up in a clash with the first.
+  for listing in listings {
+    first = items.first_where(item => item.position.is_same_as(listing.position)) else continue
+    if in_the_way(listings, items, first.name, first.position).first() is some(other) {
+      fail :clash(first.name, items[other].name)
+    }
+  }
+}
+
+// The indexes of the other items that the named one would clash with in this position.
+internal fn in_the_way(listings: [Listing], items: [Item], name: Str, to: Position) -> List<Size> {
+  claim result.all_distinct(at => at) and every at in result { at < items.size }
+  claim every at, other in items {
+    result.has(at) == (other.name != name and would_clash(listings, other.position, to))
+  }
+
+  names = names_clashing_with(listings, to)
+  var found = List<Size>()
+  if names.is_empty() { return found }
+  for at, other in items {
+    if other.position.hold == to.hold and names.has(other.position.name) and other.name != name {
+      found.push(at)
+    }
+  }
+
+  found
+}
+
+// The positions in this one's hold that have to be empty for an item to go in it.
+internal fn names_clashing_with(listings: [Listing], to: Position) -> List<Text> {
+  claim every other: Position {
+    would_clash(listings, other, to) == (other.hold == to.hold and result.has(other.name))
+  }
+
+  var names = List<Text>()
+  for listing in listings {
+    if listing.position.hold != to.hold { continue }
+    if listing.overlaps.has(to.name) { names.push(listing.position.name) }
+    if listing.position.name == to.name {
+      names.extend(listing.overlaps)
+      if listing.takes is :one_item { names.push(to.name) }
+    }
+  }
+
+  names
+}
+
 fn is_listed(listings: [Listing], hold: Str, name: Str) -> Bool {
   listings.any(listing => listing.position.name == name and listing.position.hold == hold)
 }
@@ -71,4 +127,27 @@ pub spec fn fits_listings(position: Position, listings: [Listing]) -> Bool {
   opaque
 
   every listing in listings { agree(listing.position, position) }
+}
+
+pub spec fn has_no_clash(listings: [Listing], items: [Item]) -> Bool {
+  opaque
+
+  every a in items {
+    every b in items {
+      a.name == b.name or not would_clash(listings, a.position, b.position)
+    }
+  }
+}
+
+// They're the same position and it takes one item, or they overlap.
+pub spec fn would_clash(listings: [Listing], a: Position, b: Position) -> Bool {
+  opaque
+
+  any listing in listings { listing.keeps_apart(a, b) or listing.keeps_apart(b, a) }
+}
+
+spec fn Listing.keeps_apart(self, here: Position, there: Position) -> Bool {
+  @position.name == here.name
+    and @position.hold == here.hold == there.hold
+    and (@overlaps.has(there.name) or (there.name == here.name and @takes is :one_item))
 }

@@ -1,4 +1,5 @@
-import ./samples { at_11, at_41, containerized, item, listed_aircraft }
+import ./model { has_clash }
+import ./samples { at_11, at_12, at_41, at_p, bulk, containerized, item, listed_aircraft }
 import ./sheet { Sheet }
 
 // An empty sheet for the sample aircraft, with one more position listed.
@@ -63,4 +64,34 @@ test "an error about a position gives its name and hold" {
     == "position 11 in hold forward is listed twice"
   expect "{BadLoad.overlaps_itself("P", "forward")}"
     == "position P in hold forward is said to overlap itself"
+}
+
+test "a sheet with a clash is refused, and the error names both items" {
+  expect containerized([item("A", 900, at_41), item("B", 600, at_41)]) fails :clash("A", "B")
+  expect containerized([item("A", 900, at_11), item("B", 600, at_p)]) fails :clash("A", "B")
+  expect containerized([item("B", 600, at_p), item("A", 900, at_12)]) fails :clash("A", "B")
+  expect "{BadLoad.clash("A", "B")}" == "there isn't room for both A and B where they are"
+}
+
+test "an overlap isn't passed on, and loose load may share a position" {
+  expect containerized([item("A", 900, at_11), item("B", 600, at_12)]) succeeds
+  expect containerized([item("A", 900, bulk), item("B", 600, bulk)]) succeeds
+}
+
+test "a clash is reported before a second arm" {
+  mistyped = item("B", 600, Position { ..at_41, arm: 2_600 })
+  expect containerized([item("A", 900, at_41), mistyped]) fails :clash("A", "B")
+}
+
+test "a sheet is accepted just if it has no clash" {
+  // Q takes loose load, and overlaps 12. The aft hold has an 11 of its own.
+  var aircraft = listed_aircraft()
+  aircraft.positions.push(Listing { position: at_q, takes: :any_number, overlaps: ["12"] })
+  aircraft.positions.push(Listing { position: Position { ..at_11, hold: "aft" } })
+  items = ["A", "B", "C"].map(name => item(name, 10, aircraft.positions[each(0..9)].position))
+  if has_clash(aircraft, items) {
+    expect Sheet.new(aircraft, items) fails :clash(_, _)
+  } else {
+    expect Sheet.new(aircraft, items) succeeds
+  }
 }

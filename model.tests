@@ -100,6 +100,16 @@ pub fn has_one_arm_each(items: [Item], offers: [Correction]) -> Bool {
     == Set.of(given.map(at => (at.hold, at.name, at.arm))).size
 }
 
+// Whether two items share a position that takes one, or are in positions that overlap.
+pub fn has_clash(aircraft: Aircraft, items: [Item]) -> Bool {
+  aircraft.positions.any(listing => {
+    in_hold = items.filter(item => item.position.hold == listing.position.hold)
+    here = in_hold.count(item => item.position.name == listing.position.name)
+    beside = in_hold.count(item => listing.overlaps.has(item.position.name))
+    (here > 1 and listing.takes is :one_item) or (here > 0 and beside > 0)
+  })
+}
+
 data Fraction { over: Int, under: Int }
 
 // How far the second is above the first, rounded up.

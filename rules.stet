@@ -53,11 +53,11 @@ pub spec fn is_workable(sheet: Sheet, plan: [Correction]) -> Bool {
 
   (every correction in plan { can_do(sheet.aircraft, sheet.items, correction) })
     and every j in 0..plan.size {
-      every i in 0..j { not clash(plan[i], plan[j]) }
+      every i in 0..j { not share_an_item(plan[i], plan[j]) }
     }
 }
 
-pub spec fn clash(a: Correction, b: Correction) -> Bool {
+pub spec fn share_an_item(a: Correction, b: Correction) -> Bool {
   a.handles(b.item()) or a.handles(b.partner())
 }
 

@@ -2,8 +2,8 @@
 
 import ./envelope { Envelope, no_distance_is_allowed }
 import ./layout {
-  Listing, check_listed_arm, check_listings, check_position, fits_listings, has_position,
-  is_good_list,
+  Listing, check_clashes, check_listed_arm, check_listings, check_position, fits_listings,
+  has_no_clash, has_position, is_good_list,
 }
 import ./units { Arm, Kg, KgMm, Weight, max_kg }
 
@@ -87,7 +87,7 @@ pub fn Correction.is_same_as(self, other: Correction) -> Bool {
 }
 
 // `two_arms` has the position as it was first given, and the other arm. The others that are about a
-// position have its name, and then its hold.
+// position have its name, and then its hold. `clash` has the names of two items.
 pub type BadLoad =
   | duplicate_hold(Text)
   | duplicate_item(Text)
@@ -98,6 +98,7 @@ pub type BadLoad =
   | duplicate_position(Text, Text)
   | unknown_position(Text, Text)
   | overlaps_itself(Text, Text)
+  | clash(Text, Text)
 
 BadLoad is Shown {
   fn text(self) -> Text {
@@ -112,6 +113,7 @@ BadLoad is Shown {
       :duplicate_position(name, hold) => "position {name} in hold {hold} is listed twice"
       :unknown_position(name, hold) => "there's no position {name} listed in hold {hold}"
       :overlaps_itself(name, hold) => "position {name} in hold {hold} is said to overlap itself"
+      :clash(first, second) => "there isn't room for both {first} and {second} where they are"
     }
   }
 }
@@ -127,7 +129,10 @@ pub fn Miss.is_zero(self) -> Bool { @kg == 0 and @mm == 0 }
 
 // The load may be outside the aircraft's limits, since that's what there is to correct.
 pub fn Sheet.new(take aircraft: Aircraft, take items: List<Item>) -> Sheet fails BadLoad {
-  claim succeeds == (makes_sense(aircraft, items) and arms_agree(aircraft, items, []))
+  claim succeeds
+    == (makes_sense(aircraft, items)
+      and has_no_clash(aircraft.positions, items)
+      and arms_agree(aircraft, items, []))
   claim if succeeds {
     identical(result.aircraft, aircraft) and result.items == items
   }
@@ -151,6 +156,7 @@ pub fn Sheet.new(take aircraft: Aircraft, take items: List<Item>) -> Sheet fails
   }
 
   if aircraft.weight + items.sum(item => Int(item.weight)) > max_kg { fail :too_heavy }
+  check_clashes(aircraft.positions, items)
   check_arms(aircraft, items)
   Sheet { aircraft, items }
 }

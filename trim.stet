@@ -25,6 +25,7 @@ pub type BadEnvelope = envelope.BadEnvelope
 pub type Hold = sheet.Hold
 pub type Aircraft = sheet.Aircraft
 pub type Position = sheet.Position
+pub type Takes = layout.Takes
 pub type Listing = layout.Listing
 pub type Item = sheet.Item
 pub type Sheet = sheet.Sheet

@@ -117,7 +117,7 @@ proof fn fall_is_a_bound(
     if rival.has(choice.correction) {
       (longer, later) = (plan + [choice.correction], shared_with(tier.choices, first + 1, rival))
 
-      // The item's other choices would clash with this one, so the table may skip them.
+      // The item's other choices share it with this one, so the table may skip them.
       start_is_workable(tier.start.sheet, longer, later)
       same_item_is_skipped(tier, choice, first + 1, item_end(tier.choices, first), rival)
       one_more_shift(tier, plan, choice, gauge)
@@ -132,7 +132,7 @@ proof fn same_item_is_skipped(tier: Tier, choice: Choice, from: Int, to: Int, ri
   require 0 <= from <= to <= tier.choices.size, choice.is_for(tier.start.sheet, tier.start.offers)
   require every i in from..to { tier.choices[i].item == choice.item }
   require every other in shared_with(tier.choices, from, rival) {
-    not clash(choice.correction, other)
+    not share_an_item(choice.correction, other)
   }
 
   decreases to - from

@@ -123,7 +123,7 @@ pub proof fn start_is_workable(sheet: Sheet, start: [Correction], rest: [Correct
 
   claim is_workable(sheet, start)
   claim every a in start {
-    every b in rest { not clash(a, b) }
+    every b in rest { not share_an_item(a, b) }
   }
 }
 
@@ -141,7 +141,7 @@ pub proof fn no_repeats(sheet: Sheet, plan: [Correction]) {
 
   claim plan.all_distinct(correction => correction) and plan.size <= sheet.items.size
   claim every a in plan {
-    every b in plan { a == b or not clash(a, b) }
+    every b in plan { a == b or not share_an_item(a, b) }
   }
 
   pigeonhole(plan, correction => correction.item(), sheet.items.map(item => item.name))
