@@ -6,6 +6,7 @@ import ./gauges {
   reading, readings_are_small,
 }
 import ./ranking { Score }
+import ./room { Need }
 import ./rules {
   cost_of, is_handled_by, is_workable, one_more_effect, one_more_is_workable, replay_makes_sense,
   replayed,
@@ -88,6 +89,7 @@ pub fn Choice.moment_about(self, arm: Arm) -> Int {
 pub type Candidate {
   pub readonly sheet: read Sheet,
   pub readonly offers: ProofOnly<List<Correction>>,
+  pub readonly needs: [Need],
   pub readonly picks: List<Size>,
   pub readonly holds: List<Load>,
   is_handled: List<Bool>,
@@ -107,12 +109,13 @@ pub type Candidate {
   )
 
 // The candidate that does nothing.
-pub fn Candidate.new(sheet: Sheet, steps: [Step]) -> Candidate {
+pub fn Candidate.new(sheet: Sheet, steps: [Step], needs: [Need]) -> Candidate {
   claim result.is_for(sheet, corrections_in(steps)) and result.picks.is_empty()
 
   Candidate {
     sheet,
     offers: proof_only(corrections_in(steps)),
+    needs,
     picks: [],
     holds: loads_by_hold(sheet, sheet.items),
     is_handled: List.filled(sheet.items.size, false),

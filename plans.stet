@@ -4,8 +4,8 @@
 import ./candidates { picked }
 import ./ranking { Best }
 import ./rules {
-  cost_of, has_no_plan, is_allowed, is_least_cost, no_miss_is_best, keeps_priority, offloads_rise,
-  replayed, sorted_plan_is_sound,
+  always_has_room, cost_of, has_no_plan, is_allowed, is_least_cost, no_miss_is_best, keeps_priority,
+  offloads_rise, replayed, sorted_plan_is_sound,
 }
 import ./search { Proposal, enough_effort, propose }
 import ./sheet { Correction, Sheet, arms_agree, has_destination, may_fly }
@@ -46,14 +46,14 @@ pub fn find_plan(sheet: Sheet, offers: [Step], effort: Size) -> Finding {
   }
 
   Proposal { best, is_settled } = propose(sheet, offers, effort)
-  steps = in_working_order(sheet, offers, best.picks)
+  (steps, after) = rehearse(sheet, in_working_order(sheet, offers, best.picks))
   proof sorted_plan_is_sound(
     sheet,
     corrections_in(offers),
     picked(corrections_in(offers), best.picks),
     corrections_in(steps),
   )
-  plan = Plan { steps, after: rehearse(sheet, steps), is_shortest: is_settled }
+  plan = Plan { steps, after, is_shortest: is_settled }
   if plan.after.is_within_limits() { return :found(plan) }
   proof no_miss_is_best(sheet, corrections_in(offers), corrections_in(plan.steps))
   if is_settled { :impossible(plan) } else { :gave_up(plan) }
@@ -93,25 +93,29 @@ fn turn_of(sheet: Sheet, correction: Correction) -> (Int, Int) {
   }
 }
 
-// Returns the load that the steps leave.
-fn rehearse(sheet: Sheet, steps: [Step]) -> Sheet {
-  proved require every correction in corrections_in(steps) {
+// Does the steps on a copy of the sheet, each time the first of those left that has room. Returns
+// them in that order, with the load that they leave.
+fn rehearse(sheet: Sheet, take waiting: List<Step>) -> (List<Step>, Sheet) {
+  proved require every correction in corrections_in(waiting) {
     has_destination(sheet.aircraft, correction)
   }
 
-  proved require arms_agree(sheet.aircraft, sheet.items, corrections_in(steps))
+  proved require arms_agree(sheet.aircraft, sheet.items, corrections_in(waiting))
 
-  claim identical(result.aircraft, sheet.aircraft)
-  claim result.items == replayed(sheet.items, corrections_in(steps))
+  claim identical(result.1.aircraft, sheet.aircraft)
+  claim result.1.items == replayed(sheet.items, corrections_in(result.0))
+  claim always_has_room(sheet, corrections_in(result.0))
 
-  var rehearsal = copy sheet
-  for step in steps {
-    invariant arms_agree(sheet.aircraft, rehearsal.items, corrections_in(steps))
-
+  var rehearsal = copy sheet, done = List<Step>()
+  while not waiting.is_empty() {
+    next = waiting.find_where(step => rehearsal.has_room_for(step.correction))
+      else panic("the search only proposes steps that can make room")
+    step = waiting.remove(next)
     rehearsal.apply(step.correction)
+    done.push(step)
   }
 
-  rehearsal
+  (done, rehearsal)
 }
 
 // The plan's steps are allowed together, keep the priority rule, and leave the load that it says.

@@ -5,8 +5,8 @@ import ./gauges {
   Gauge, change, change_is_local, gauged_overload, miss_by_gauges, reading, total_weight,
 }
 import ./sheet {
-  Correction, Item, Sheet, can_do, corrected, corrected_makes_sense, has_destination, makes_sense,
-  may_fly, miss_of, no_miss_may_fly,
+  Correction, Item, Sheet, can_do, corrected, corrected_makes_sense, has_destination, has_room,
+  makes_sense, may_fly, miss_of, no_miss_may_fly,
 }
 
 part proofs/rules
@@ -40,8 +40,22 @@ pub spec fn has_no_plan(sheet: Sheet, offers: [Correction]) -> Bool {
   }
 }
 
-// The planner may choose these corrections together.
+// The planner may send these corrections, in this order.
 pub spec fn is_allowed(sheet: Sheet, offers: [Correction], plan: [Correction]) -> Bool {
+  may_combine(sheet, offers, plan) and always_has_room(sheet, plan)
+}
+
+// Each step has room once those before it are done.
+pub spec fn always_has_room(sheet: Sheet, plan: [Correction]) -> Bool {
+  opaque
+
+  every i in 0..plan.size {
+    has_room(sheet.aircraft, replayed(sheet.items, plan[..i]), plan[i])
+  }
+}
+
+// The rules that don't depend on the order.
+pub spec fn may_combine(sheet: Sheet, offers: [Correction], plan: [Correction]) -> Bool {
   (every correction in plan { offers.has(correction) })
     and is_workable(sheet, plan)
     and takes_lowest_first(sheet.items, offers, plan)

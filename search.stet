@@ -7,8 +7,9 @@
 import ./bounds { Reach, is_least_miss }
 import ./candidates { Candidate, Choice, choices_for, picked }
 import ./ranking { Best, Score }
+import ./room { can_make_room, needs_for }
 import ./rules {
-  cost_of, is_allowed, is_least_cost, is_workable, no_repeats, start_is_workable,
+  cost_of, is_allowed, is_least_cost, is_workable, may_combine, no_repeats, start_is_workable,
   takes_lowest_first,
 }
 import ./sheet { Correction, Miss, Sheet }
@@ -48,8 +49,9 @@ pub fn propose(sheet: Sheet, steps: [Step], effort: Size) -> Proposal {
   if search.is_balanced() { return Proposal { best: search.best, is_settled: true } }
 
   prove n * per_size >= 0
-  nothing = Candidate.new(sheet, steps)
-  tiers = search.open_tiers(nothing, choices_for(sheet, steps))
+  choices = choices_for(sheet, steps)
+  needs = needs_for(sheet, steps, choices)
+  tiers = search.open_tiers(Candidate.new(sheet, steps, needs), choices)
     else return Proposal { best: search.best, is_settled: false }
   var reaches = tiers.map(Reach.new)
   for size in 1..min(steps.size, sheet.items.size) + 1 {
@@ -136,7 +138,7 @@ fn Search.open_tiers(edit self, nothing: Candidate, choices: [Choice]) -> List<T
   tiers
 }
 
-// Keeps adding whichever choice helps most, for as long as one helps.
+// Keeps adding whichever choice helps most and has room, for as long as one helps.
 fn Search.descend(edit self, tier: Tier) {
   proved require @has(tier)
 
@@ -162,11 +164,12 @@ fn Search.descend(edit self, tier: Tier) {
       proof choice_stays_in_tier(tier, candidate.plan(), choice)
       candidate.add(choice)
       tried = @consider(candidate)
-      candidate.take_back(choice)
-      if tried < score {
+      if tried < score and can_make_room(candidate.needs, candidate.picks) {
         score = tried
         winner = at
       }
+
+      candidate.take_back(choice)
     }
 
     choice = tier.choices[winner else return]
@@ -274,7 +277,7 @@ fn Search.explore(
   }
 }
 
-// Scores the candidate, and keeps it if it's the best so far.
+// Scores the candidate, and keeps it if it's the best so far that has room.
 fn Search.consider(edit self, candidate: Candidate) -> Score {
   proved require candidate.is_for(@sheet, @offers),
     takes_lowest_first(@sheet.items, @offers, candidate.plan())
@@ -282,16 +285,20 @@ fn Search.consider(edit self, candidate: Candidate) -> Score {
   claim @follows(old self) and @keeps_the_best()
   claim @best.score.cost() <= cost_of(@sheet, candidate.plan())
 
+  // Only a winner is worth the time that it takes to look for room.
   score = candidate.score()
-  @best.consider(candidate.picks, score)
+  if score >= @best.score or can_make_room(candidate.needs, candidate.picks) {
+    @best.consider(candidate.picks, score)
+  }
+
   score
 }
 
-// It's an allowed plan, and has that plan's score.
+// In some order it's an allowed plan, and it has that plan's score.
 pub spec fn is_rightly_scored(best: Best, sheet: Sheet, offers: [Correction]) -> Bool {
   plan = picked(offers, best.picks)
   (every pick in best.picks { pick < offers.size })
-    and is_allowed(sheet, offers, plan)
+    and may_combine(sheet, offers, plan)
     and best.score.cost() == cost_of(sheet, plan)
 }
 

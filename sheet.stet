@@ -3,7 +3,7 @@
 import ./envelope { Envelope, no_distance_is_allowed }
 import ./layout {
   Listing, check_clashes, check_listed_arm, check_listings, check_position, fits_listings,
-  has_no_clash, has_position, is_good_list,
+  has_no_clash, has_position, in_the_way, is_good_list, would_clash,
 }
 import ./units { Arm, Kg, KgMm, Weight, max_kg }
 
@@ -39,6 +39,7 @@ pub data Item { name: Text, weight: Weight, priority: Int, position: Position }
 
 pub type Sheet { pub readonly aircraft: Aircraft, pub readonly items: List<Item> }
   claim makes_sense(@aircraft, @items)
+  claim has_no_clash(@aircraft.positions, @items)
   claim arms_agree(@aircraft, @items, [])
 
 // A change to the load. It names its items, and a swap exchanges their positions.
@@ -236,10 +237,18 @@ pub fn Sheet.check(self, correction: Correction) fails BadLoad {
   }
 }
 
+internal fn Sheet.has_room_for(self, correction: Correction) -> Bool {
+  claim result == has_room(@aircraft, @items, correction)
+
+  :move(name, to) = correction else return true
+  in_the_way(@aircraft.positions, @items, name, to).is_empty()
+}
+
 // Changes the sheet to show a correction as done.
 internal fn Sheet.apply(edit self, correction: Correction) {
   proved require has_destination(@aircraft, correction)
     and arms_agree(@aircraft, @items, [correction])
+  proved require has_room(@aircraft, @items, correction)
 
   claim identical(@aircraft, old @aircraft)
   claim @items == corrected(old @items, correction)
@@ -330,6 +339,17 @@ pub spec fn has_hold(holds: [Hold], name: Text) -> Bool {
 
 pub spec fn is_aboard(items: [Item], name: Text) -> Bool {
   any item in items { item.name == name }
+}
+
+// A move has room if its item would clash with no other. A swap or an offload always has.
+pub spec fn has_room(aircraft: Aircraft, items: [Item], correction: Correction) -> Bool {
+  every item in items { not blocks(aircraft, item, correction) }
+}
+
+pub spec fn blocks(aircraft: Aircraft, item: Item, correction: Correction) -> Bool {
+  correction is :move(name, to)
+    and item.name != name
+    and would_clash(aircraft.positions, item.position, to)
 }
 
 // What's aboard once a correction is done.

@@ -8,7 +8,7 @@ import ./layout { check_listed_arm }
 import ./plans { beats_all_considered, find_plan, is_honest, is_sound }
 import ./rules { has_no_plan, is_allowed, is_workable, others_stay_put, replayed }
 import ./search { enough_effort, enough_for_fifteen }
-import ./sheet { arms_agree, arms_still_agree, can_do, corrected, is_aboard, may_fly }
+import ./sheet { arms_agree, arms_still_agree, can_do, corrected, has_room, is_aboard, may_fly }
 import ./steps { corrections_in, step_for }
 import ./units
 
@@ -74,6 +74,9 @@ pub unique type Planner {
 
   // What's in doubt stays on offer, so new offers have to agree with it too.
   claim if @in_doubt is some(correction) { corrections_of(@actions).has(correction) }
+
+  // It has room, so it can be settled as done.
+  claim if @in_doubt is some(correction) { has_room(@sheet.aircraft, @sheet.items, correction) }
 
 // Nobody knows what's aboard until this is settled, so a plan could do harm, or repeat it.
 pub data Unsettled { correction: Correction }
@@ -284,6 +287,16 @@ fn Planner.follow(edit self, plan: Plan) -> Outcome {
 
   claim before instruct(_, _) {
     every instruct(_, _) returned reply { reply is :confirmed }
+  }
+
+  // It's never told to move an item to where there's no room, given all that it has done so far.
+  claim before instruct(_, step) {
+    instruct.calls.size < plan.steps.size
+      and has_room(
+        start.aircraft,
+        replayed(start.items, corrections_in(plan.steps)[..instruct.calls.size]),
+        step.correction,
+      )
   }
 
   // The outcome and the sheet say what happened.
