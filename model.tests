@@ -1,5 +1,5 @@
 // A slow planner that's written from the spec's words and shares no code with the real one. It
-// tries every subset of the offers on a copy of the load.
+// tries every subset of the offers on a copy of the load, in every order until one has room.
 
 import random
 import ./envelope { Corner, Envelope }
@@ -66,7 +66,43 @@ pub fn outcome(flight: Flight, chosen: [Correction]) -> List<Item>? {
     }
   }
 
+  if has_clash(flight.sheet.aircraft, aboard.values()) { return none }
+  _ = try first_order_with_room(flight.sheet.aircraft, original, chosen)
   aboard.values()
+}
+
+// Of the orders that never leave a clash, the one that keeps closest to the order given.
+pub fn first_order_with_room(
+  aircraft: Aircraft,
+  items: [Item],
+  chosen: [Correction],
+) -> List<Correction>? {
+  if chosen.is_empty() { return [] }
+  for at, first in chosen {
+    after = done_by_hand(items, first)
+    if has_clash(aircraft, after) { continue }
+    if first_order_with_room(aircraft, after, chosen[..at] + chosen[at + 1..]) is some(rest) {
+      return [first] + rest
+    }
+  }
+
+  none
+}
+
+pub fn done_by_hand(before: [Item], correction: Correction) -> List<Item> {
+  var items = copy before
+  at = correction.items()
+    .map(name => before.find_where(item => item.name == name) else panic("gone"))
+  match correction {
+    :move(_, to) => items[at[0]].position = to
+    :swap(_, _) => {
+      items[at[0]].position = before[at[1]].position
+      items[at[1]].position = before[at[0]].position
+    }
+    :offload(_) => _ = items.remove(at[0])
+  }
+
+  items
 }
 
 pub fn outside(aircraft: Aircraft, items: [Item]) -> (Int, Int) {

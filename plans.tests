@@ -1,6 +1,7 @@
 import ./airliners { random_airliner }
 import ./envelope { Corner, Envelope }
-import ./model { Flight, Rank, best_rank, random_flight, rank }
+import ./fitted { random_fitted_flight }
+import ./model { Flight, Rank, best_rank, first_order_with_room, random_flight, rank }
 import ./samples { item, loaded, nose, tail, wing }
 import ./sheet { Aircraft, Hold, Miss, Position }
 import ./steps { step_for }
@@ -60,10 +61,12 @@ fn expect_agreement(flight: Flight) -> Finding {
   expect (finding is :found(_)) == (best.0 == 0 and best.1 == 0)
   expect finding.plan().is_shortest
 
-  // The offloads come first, and the rest are in the order of the offers.
+  // The offloads come first, and the rest are in the order of the offers, as far as there's room.
   sent = finding.plan().corrections()
   stowing = flight.offers.filter(offer => offer is not :offload(_) and sent.has(offer))
-  expect sent.last_items(stowing.size) == stowing
+  offloads = sent.filter(correction => correction is :offload(_))
+  expect first_order_with_room(flight.sheet.aircraft, flight.sheet.items, offloads + stowing)
+    == sent
   finding
 }
 
@@ -76,6 +79,25 @@ test "nor on a fixed run of flights, which has long plans and hopeless loads" {
   findings = List.filled_by(1_000, seed => expect_agreement(random_flight(u64(seed))))
   expect findings.count(finding => finding is :impossible(_)) >= 100
   expect findings.count(finding => finding is :found(plan) and plan.steps.size >= 3) >= 20
+}
+
+test "nor on a flight with listed positions" (seed: u64) {
+  _ = expect_agreement(random_fitted_flight(seed))
+}
+
+test "nor on a fixed run of those, in which many plans have to make room" {
+  set_time_limit(120s)
+  var hopeless = 0, making_room = 0
+  for seed in 0..1_500 {
+    flight = random_fitted_flight(u64(seed))
+    finding = expect_agreement(flight)
+    if finding is :impossible(_) { hopeless += 1 }
+    if not finding.plan().corrections().all(one => flight.sheet.has_room_for(one)) {
+      making_room += 1
+    }
+  }
+
+  expect hopeless >= 150 and making_room >= 100
 }
 
 test "nor on an airliner whose limits leave no room to spare" (seed: u64) {
@@ -109,7 +131,7 @@ test "a search that's cut short still finds a plan, and says that it may not be 
 }
 
 test "with any effort, the plan is allowed, and claims no more than is so" (seed: u64) {
-  flight = random_flight(seed)
+  flight = if each(false, true) { random_fitted_flight(seed) } else { random_flight(seed) }
   best = best_rank(flight)
   var previous: Rank? = none
   for effort in 0..400 by 7 {

@@ -1,6 +1,7 @@
 import runs
 import sim
-import ./model { has_one_arm_each, outside, random_flight }
+import ./fitted { random_fitted_flight }
+import ./model { Flight, done_by_hand, has_clash, has_one_arm_each, outside, random_flight }
 import ./samples {
   Spot, at_11, at_12, at_31, at_41, at_42, at_p, back, bulk, containerized, front, item, loaded,
   narrow_body, nose, tail, wing,
@@ -470,13 +471,20 @@ fn prime(answer: Answer) {
   })
 }
 
-// The loaders keep their own account of what's aboard, and of what they've refused.
 test "whatever the ramp does, the sheet is true and refusals stand" (
   seed: u64,
   answers: List<Answer>,
 ) {
+  expect_true_account(random_flight(seed), answers)
+}
+
+test "nor is it ever sent a move with no room" (seed: u64, answers: List<Answer>) {
+  expect_true_account(random_fitted_flight(seed), answers)
+}
+
+// The loaders keep their own account of what's aboard, and of what they've refused.
+fn expect_true_account(flight: Flight, answers: [Answer]) {
   runs.keeping(() => {
-    flight = random_flight(seed)
     var planner = planner_for(flight.sheet, flight.offers)
     var aboard = copy flight.sheet.items, possible = copy flight.offers, left = copy answers
     var refused = List<Correction>()
@@ -485,6 +493,7 @@ test "whatever the ramp does, the sheet is true and refusals stand" (
       var settlement = Settlement.not_done
       for step in plan.steps {
         expect not refused.any(job => sound_alike(job, step.correction))
+        expect not has_clash(flight.sheet.aircraft, done_by_hand(aboard, step.correction))
         answer = left.pop() else :does_it
         prime(answer)
         if answer is :refuses | :refuses_late { refused.push(step.correction) }
@@ -591,20 +600,4 @@ fn expect_fair_hearing(edit planner: Planner, offer: Correction) {
   }
 
   expect planner.sheet.items == items and on_offer(planner) == offers
-}
-
-fn done_by_hand(before: [Item], correction: Correction) -> List<Item> {
-  var items = copy before
-  at = correction.items()
-    .map(name => before.find_where(item => item.name == name) else panic("gone"))
-  match correction {
-    :move(_, to) => items[at[0]].position = to
-    :swap(_, _) => {
-      items[at[0]].position = before[at[1]].position
-      items[at[1]].position = before[at[0]].position
-    }
-    :offload(_) => _ = items.remove(at[0])
-  }
-
-  items
 }
