@@ -92,7 +92,7 @@ pub type Candidate {
   pub readonly needs: [Need],
   pub readonly picks: List<Size>,
   pub readonly holds: List<Load>,
-  is_handled: List<Bool>,
+  pub readonly is_handled: List<Bool>,
   outside_holds: Load,
   start_weight: Weight,
 }

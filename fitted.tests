@@ -1,10 +1,13 @@
-// Random flights on a small aircraft that lists its positions, and is too full to move much freely.
+// Flights on aircraft that list their positions.
 
 import random { Rng }
+import ./envelope { Corner, Envelope }
 import ./layout { Listing }
 import ./model { Flight, has_clash, random_flight }
-import ./sheet { Aircraft, Correction, Item, Position, Sheet }
+import ./sheet { Aircraft, Correction, Hold, Item, Position, Sheet }
+import ./units { Arm }
 
+// A small aircraft that's too full to move much freely.
 pub fn random_fitted_flight(seed: u64) -> Flight {
   var rng = random.new(seed)
   plain = random_flight(seed).sheet.aircraft
@@ -57,4 +60,48 @@ fn draw_listing(edit rng: Rng, position: Position) -> Listing {
       .filled_by(3, at => "{at}")
       .filter(name => name != position.name and rng.below(6) == 0),
   }
+}
+
+// It has 28 containers in 32 positions, and every move, swap and offload is on offer.
+pub fn wide_body(arm: Arm) -> Flight {
+  envelope = Envelope.new(
+    [Corner { weight: 120_000, arm: 32_200 }, Corner { weight: 178_000, arm: 32_400 }],
+    [Corner { weight: 120_000, arm: 33_500 }, Corner { weight: 178_000, arm: 33_700 }],
+  )
+
+  holds: List<Hold> = [
+    Hold { name: "forward", max_weight: 18_000 },
+    Hold { name: "aft", max_weight: 15_000 },
+  ]
+
+  (forward, aft) = (rows("forward", 9, 15_000), rows("aft", 7, 40_000))
+  taken = forward[..14] + aft
+  items = List.filled_by(28, at => Item {
+    name: "{at}",
+    weight: 300 + at * 25,
+    priority: 2,
+    position: taken[at],
+  })
+
+  var offers = List<Correction>()
+  for at, item in items {
+    for to in forward + aft {
+      if to != item.position { offers.push(:move(item.name, to)) }
+    }
+
+    for other in items[at + 1..] { offers.push(:swap(item.name, other.name)) }
+    offers.push(:offload(item.name))
+  }
+
+  positions = (forward + aft).map(position => Listing { position })
+  aircraft = Aircraft { envelope, holds, weight: 150_000, arm, positions }
+  Flight { sheet: Sheet.new(aircraft, items), offers }
+}
+
+fn rows(hold: Str, count: Size, first_arm: Arm) -> List<Position> {
+  List.filled_by(2 * count, at => Position {
+    name: "{at / 2 + 1}{if at % 2 == 0 { "L" } else { "R" }}",
+    hold,
+    arm: first_arm + at / 2 * 1_600,
+  })
 }

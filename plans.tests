@@ -1,8 +1,10 @@
 import ./airliners { random_airliner }
 import ./envelope { Corner, Envelope }
-import ./fitted { random_fitted_flight }
+import ./fitted { random_fitted_flight, wide_body }
 import ./model { Flight, Rank, best_rank, first_order_with_room, random_flight, rank }
-import ./samples { item, loaded, nose, tail, wing }
+import ./samples {
+  at_11, at_12, at_42, at_p, bulk, item, listed_aircraft, loaded, nose, tail, wing,
+}
 import ./sheet { Aircraft, Hold, Miss, Position }
 import ./steps { step_for }
 
@@ -162,6 +164,41 @@ test "a full load gets its shortest plan" {
   finding = plan_for(loaded(items), offers, effort: 10_000_000)
   expect finding is :found(plan) and plan.is_shortest and plan.steps.size == 42
   expect finding.plan().after.items.size == 100
+}
+
+// The model's rank of a wide-body's plan, which has to have room in the order that it's given.
+fn shortest_for(flight: Flight) -> Rank {
+  finding = plan_for(flight.sheet, flight.offers, effort: 10_000_000)
+  expect finding is :found(plan) and plan.is_shortest
+  sent = finding.plan().corrections()
+  expect first_order_with_room(flight.sheet.aircraft, flight.sheet.items, sent) == sent
+  rank(flight, sent) else panic("the plan breaks a rule")
+}
+
+test "a wide-body with everything on offer gets its shortest plan" {
+  set_time_limit(120s)
+  flight = wide_body(arm: 33_700)
+  expect flight.offers.size == 1_274 and flight.sheet.miss() == Miss { kg: 0, mm: 305 }
+  expect shortest_for(flight) == (0, 0, 3, 0)
+  expect shortest_for(wide_body(arm: 33_650)) == (0, 0, 2, 0)
+}
+
+test "with only moves on offer, it finds the plan that has to make room" {
+  // Moves to the four empty positions aren't enough, and no other single step helps.
+  set_time_limit(120s)
+  var flight = wide_body(arm: 33_950)
+  flight.offers.retain(offer => offer is :move(_, _))
+  expect shortest_for(flight) == (0, 0, 5, 0)
+}
+
+test "moves that wait for an item that can't leave are ruled out, among 2^40 sets" {
+  bags = List.filled_by(40, at => item("{at}", 10, bulk))
+  var aircraft = listed_aircraft()
+  aircraft.positions[0].takes = :any_number
+  sheet = Sheet.new(aircraft, bags + [item("pallet", 100, at_p), item("H", 900, at_42)])
+  var offers = bags.map(bag => Correction.move(bag.name, at_11))
+  offers.push(:move("H", at_12))
+  expect plan_for(sheet, offers) is :impossible(closest) and closest.steps.is_empty()
 }
 
 test "the heaviest load at the longest arms is still exact" {

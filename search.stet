@@ -7,7 +7,7 @@
 import ./bounds { Reach, is_least_miss }
 import ./candidates { Candidate, Choice, choices_for, picked }
 import ./ranking { Best, Score }
-import ./room { can_make_room, needs_for }
+import ./room { Demands, can_make_room, needs_for }
 import ./rules {
   cost_of, is_allowed, is_least_cost, is_workable, may_combine, no_repeats, start_is_workable,
   takes_lowest_first,
@@ -208,18 +208,20 @@ fn Search.try_size(edit self, tiers: [Tier], edit reaches: List<Reach>, size: Si
     if not @spend(reaches[at].row_size()) { return }
     reaches[at].deepen(tier)
     var candidate = copy tier.start
-    @explore(edit candidate, tier, reaches[at], 0, count)
+    @explore(edit candidate, tier, reaches[at], Demands {}, 0, count)
   }
 
   proof if not @is_spent() { tiers_hold_every_plan(self, tiers, size) }
 }
 
-// Considers each way to add exactly `count` of the tier's choices, from position `first` on.
+// Considers each way to add exactly `count` of the tier's choices, from position `first` on, that
+// could meet the candidate's demands for room.
 fn Search.explore(
   edit self,
   edit candidate: Candidate,
   tier: Tier,
   reach: Reach,
+  demands: Demands,
   first: Size,
   count: Size,
 ) {
@@ -240,6 +242,7 @@ fn Search.explore(
   }
 
   total = candidate.total()
+  deadline = demands.deadline(tier)
   for at in first..tier.choices.size - count + 1 {
     invariant @follows(old self) and @keeps_the_best()
     invariant tier.has(candidate) and candidate.picks == old candidate.picks
@@ -247,7 +250,7 @@ fn Search.explore(
     invariant old @effort_left - @effort_left
       <= sets_of(tier.choices.size - first) - sets_of(tier.choices.size - at)
 
-    if not @spend(1) { return }
+    if at > deadline or not @spend(1) { return }
     choice = tier.choices[at]
     spec earlier = self
     if not candidate.can_add(choice) {
@@ -267,11 +270,12 @@ fn Search.explore(
       return
     }
 
+    further = demands.with_choice(candidate, choice, count - 1) else continue
     proof choice_stays_in_tier(tier, candidate.plan(), choice)
     candidate.add(choice)
 
     // allow(deep-input): it goes one level deep for each step of a plan.
-    @explore(edit candidate, tier, reach, at + 1, count - 1)
+    @explore(edit candidate, tier, reach, further, at + 1, count - 1)
     candidate.take_back(choice)
     proof one_more_choice(earlier, self, tier, plan, first, at, count)
   }

@@ -6,6 +6,7 @@
 
 import ./candidates { Candidate, Choice }
 import ./envelope { limit_at }
+import ./room { last_exits_in }
 import ./rules {
   cost_of, is_allowed, is_workable, no_repeats, one_more_is_workable, order_is_ignored,
   takes_lowest_first,
@@ -24,6 +25,8 @@ pub type Tier {
   pub readonly choices: List<Choice>,
   // An arm to take moments about. The bounds are tightest if it's at the limit that's broken.
   pub readonly pivot: Arm,
+  // For each item, where the last of the choices is that would leave its place empty.
+  pub readonly last_exits: Map<Size, Size>,
 }
   claim is_at_priority(@start.sheet.items, @start.offers, @start.plan(), @priority)
   claim every choice in @choices {
@@ -69,7 +72,8 @@ pub fn Tier.new(nothing: Candidate, choices: [Choice], priority: Int) -> Tier {
   free.sort_by(choice => (-leverage[choice.item], choice.item))
   proof forced_is_at_priority(nothing.sheet, nothing.offers, choices, priority)
   proof every_plan_is_there(start, choices, priority, unsorted, free)
-  Tier { priority, start, choices: free, pivot }
+  last_exits = last_exits_in(start.needs, free)
+  Tier { priority, start, choices: free, pivot, last_exits }
 }
 
 // The candidate's center of gravity, or the limit that it's beyond.
