@@ -11,6 +11,7 @@ import ./rules {
   cost_of, is_handled_by, is_workable, one_more_effect, one_more_is_workable, replay_makes_sense,
   replayed,
 }
+import ./scales { Scales, Transfer }
 import ./sheet { Correction, Item, Miss, Sheet, can_do, corrected, corrected_makes_sense }
 import ./steps {
   Load, Step, adds_exactly, are_loads_of, corrections_in, is_effect_of, load_outside_holds,
@@ -26,6 +27,7 @@ pub data Choice {
   step: Size,
   effect: List<Load>,
   total: Load,
+  transfer: Transfer,
   item: Size,
   partner: Size,
   priority: Int?,
@@ -56,7 +58,17 @@ fn Choice.new(sheet: Sheet, positions: Map<Text, Size>, steps: [Step], at: Size)
   (item, partner) = (items[0], items[items.size - 1])
   priority: Int? = if correction is :offload(_) { sheet.items[item].priority } else { none }
   total = total_of(sheet, steps[at])
-  Choice { step: at, effect, total, item, partner, priority, correction: proof_only(correction) }
+  transfer = Transfer.new(sheet, correction, sheet.items[item], sheet.items[partner])
+  Choice {
+    step: at,
+    effect,
+    total,
+    transfer,
+    item,
+    partner,
+    priority,
+    correction: proof_only(correction),
+  }
 }
 
 // What a step adds to the whole aircraft.
@@ -85,13 +97,15 @@ pub fn Choice.moment_about(self, arm: Arm) -> Int {
   whole(@total.moment) - arm * whole(@total.weight)
 }
 
-// The picks are positions in the list of offers, and `holds` is the load that they leave.
+// The picks are positions in the list of offers, and `holds` and `scales` show the load that they
+// leave.
 pub type Candidate {
   pub readonly sheet: read Sheet,
   pub readonly offers: ProofOnly<List<Correction>>,
   pub readonly needs: [Need],
   pub readonly picks: List<Size>,
   pub readonly holds: List<Load>,
+  pub readonly scales: Scales,
   pub readonly is_handled: List<Bool>,
   outside_holds: Load,
   start_weight: Weight,
@@ -118,6 +132,7 @@ pub fn Candidate.new(sheet: Sheet, steps: [Step], needs: [Need]) -> Candidate {
     needs,
     picks: [],
     holds: loads_by_hold(sheet, sheet.items),
+    scales: Scales.new(sheet),
     is_handled: List.filled(sheet.items.size, false),
     outside_holds: load_outside_holds(sheet),
     start_weight: sheet.weight(),
@@ -143,6 +158,7 @@ pub fn Candidate.add(edit self, choice: Choice) {
   @picks.push(choice.step)
   @is_handled[choice.item] = true
   @is_handled[choice.partner] = true
+  @scales.add(choice.transfer)
   prove picked(@offers, @picks) == plan + [choice.correction]
 
   spec before = @holds
@@ -174,6 +190,7 @@ pub fn Candidate.take_back(edit self, choice: Choice) {
   _ = @picks.pop()
   @is_handled[choice.item] = false
   @is_handled[choice.partner] = false
+  @scales.take_back(choice.transfer)
   spec plan = picked(@offers, @picks)
   prove longer == plan + [choice.correction]
   proof one_more_is_workable(@sheet, plan, choice.correction)
@@ -237,7 +254,7 @@ pub fn Candidate.score(self) -> Score {
   weight: Weight = whole(total.weight)
   moment: KgMm = whole(total.moment)
   miss = Miss {
-    kg: aircraft.envelope.kg_outside(weight) + overload,
+    kg: aircraft.envelope.kg_outside(weight) + overload + @scales.overload,
     mm: aircraft.envelope.mm_outside(weight, moment),
   }
 

@@ -56,6 +56,7 @@ fn draw_listing(edit rng: Rng, position: Position) -> Listing {
   Listing {
     position,
     takes: if rng.below(5) == 0 { :any_number } else { :one_item },
+    max_weight: if rng.below(3) == 0 { rng.below(16) * 10 } else { none },
     overlaps: List
       .filled_by(3, at => "{at}")
       .filter(name => name != position.name and rng.below(6) == 0),

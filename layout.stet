@@ -1,6 +1,7 @@
 // The positions that an aircraft lists, and what fits in them.
 
 import ./sheet { BadLoad, Hold, Item, Position, agree, has_hold }
+import ./units { Kg }
 
 // One item is a container or a pallet, and any number are loose load.
 pub type Takes = one_item | any_number
@@ -9,8 +10,18 @@ pub type Takes = one_item | any_number
 pub data Listing {
   position: Position,
   takes: Takes = :one_item,
+  // It's for all that's in the position.
+  max_weight: Kg? = none,
   // The names of other positions in its hold. An overlap works both ways, whichever one lists it.
   overlaps: List<Text> = [],
+}
+
+// How far these items put the position over its weight limit, or zero if it has none.
+internal fn Listing.excess(self, items: [Item]) -> Int {
+  claim result == excess_in(self, items)
+
+  limit = @max_weight else return 0
+  items.sum(item => if item.position.is_same_as(@position) { Int(item.weight) } else { 0 }) - limit
 }
 
 internal fn check_listings(holds: [Hold], listings: [Listing]) fails BadLoad {
@@ -150,4 +161,31 @@ spec fn Listing.keeps_apart(self, here: Position, there: Position) -> Bool {
   @position.name == here.name
     and @position.hold == here.hold == there.hold
     and (@overlaps.has(there.name) or (there.name == here.name and @takes is :one_item))
+}
+
+pub spec fn is_within_limit(listing: Listing, items: [Item]) -> Bool {
+  if listing.max_weight is some(limit) { weight_at(listing.position, items) <= limit } else { true }
+}
+
+pub spec fn position_overload(listings: [Listing], items: [Item]) -> Int {
+  opaque
+
+  claim result >= 0
+  claim (result == 0) == every listing in listings { is_within_limit(listing, items) }
+
+  listings.sum(listing => max(0, excess_in(listing, items)))
+}
+
+pub spec fn excess_in(listing: Listing, items: [Item]) -> Int {
+  if listing.max_weight is some(limit) { weight_at(listing.position, items) - limit } else { 0 }
+}
+
+pub spec fn weight_at(at: Position, items: [Item]) -> Int {
+  items.sum(item => {
+    if item.position.hold == at.hold and item.position.name == at.name {
+      Int(item.weight)
+    } else {
+      0
+    }
+  })
 }

@@ -1,6 +1,6 @@
 import ./model { has_clash }
 import ./samples { at_11, at_12, at_41, at_p, bulk, containerized, item, listed_aircraft }
-import ./sheet { Sheet }
+import ./sheet { Miss, Sheet }
 
 // An empty sheet for the sample aircraft, with one more position listed.
 fn also_listing(take listing: Listing) -> Sheet {
@@ -94,4 +94,22 @@ test "a sheet is accepted just if it has no clash" {
   } else {
     expect Sheet.new(aircraft, items) succeeds
   }
+}
+
+test "a position may be at its weight limit, but not over" {
+  full = containerized([item("bags", 400, bulk), item("mail", 100, bulk)], arm: 19_000)
+  expect full.is_within_limits() and full.miss().is_zero()
+  over = containerized([item("bags", 400, bulk), item("mail", 101, bulk)], arm: 19_000)
+  expect not over.is_within_limits() and over.miss() == Miss { kg: 1, mm: 0 }
+}
+
+test "a miss counts the kilograms over a position's limit, even if its hold is over too" {
+  expect containerized([item("cargo", 4_100, bulk)], arm: 18_500).miss()
+    == Miss { kg: 3_600 + 100, mm: 0 }
+}
+
+test "a position's limit doesn't count what's in one that overlaps it" {
+  var aircraft = listed_aircraft()
+  aircraft.positions[2].max_weight = 0
+  expect Sheet.new(aircraft, [item("A", 900, at_11)]).is_within_limits()
 }

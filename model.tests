@@ -117,6 +117,11 @@ pub fn outside(aircraft: Aircraft, items: [Item]) -> (Int, Int) {
     if held > hold.max_weight { kg += held - hold.max_weight }
   }
 
+  for listing in aircraft.positions {
+    held = total_weight(items.filter(item => item.position == listing.position))
+    if listing.max_weight is some(limit) and held > limit { kg += held - limit }
+  }
+
   (forward, aft) = (aircraft.envelope.forward, aircraft.envelope.aft)
   nearest = weight.clamp(aft[0].weight, aft[aft.size - 1].weight)
   (forward_limit, aft_limit) = (limit(forward, nearest), limit(aft, nearest))

@@ -84,7 +84,7 @@ pub fn listed_aircraft(arm: Arm = 19_500) -> Aircraft {
       Listing { position: at_31 },
       Listing { position: at_41 },
       Listing { position: at_42 },
-      Listing { position: bulk, takes: :any_number },
+      Listing { position: bulk, takes: :any_number, max_weight: 500 },
     ],
   }
 }

@@ -3,7 +3,8 @@
 import ./envelope { Envelope, no_distance_is_allowed }
 import ./layout {
   Listing, check_clashes, check_listed_arm, check_listings, check_position, fits_listings,
-  has_no_clash, has_position, in_the_way, is_good_list, would_clash,
+  has_no_clash, has_position, in_the_way, is_good_list, is_within_limit, position_overload,
+  would_clash,
 }
 import ./units { Arm, Kg, KgMm, Weight, max_kg }
 
@@ -120,8 +121,8 @@ BadLoad is Shown {
 }
 
 // How far a load is from its limits. The kilograms are those outside the envelope's weights plus
-// those over each hold's limit, and the millimeters are the center of gravity's, rounded up. The
-// kilograms count first in a comparison.
+// those over each hold's and each position's limit, and the millimeters are the center of
+// gravity's, rounded up. The kilograms count first in a comparison.
 pub data Miss { kg: Int, mm: Int }
 
 pub Miss is Ordered
@@ -202,6 +203,7 @@ pub fn Sheet.miss(self) -> Miss {
   claim (result.kg, result.mm) == miss_of(@aircraft, @items)
 
   overload = @aircraft.holds.sum(hold => max(0, @weight_in(hold) - hold.max_weight))
+    + @aircraft.positions.sum(listing => max(0, listing.excess(@items)))
   Miss {
     kg: @aircraft.envelope.kg_outside(@weight()) + overload,
     mm: @aircraft.envelope.mm_outside(@weight(), @moment()),
@@ -213,6 +215,7 @@ pub fn Sheet.is_within_limits(self) -> Bool {
 
   @aircraft.envelope.contains(@weight(), @moment())
     and @aircraft.holds.all(hold => @weight_in(hold) <= hold.max_weight)
+    and @aircraft.positions.all(listing => listing.excess(@items) <= 0)
 }
 
 pub fn Sheet.item(self, name: Str) -> Item? { @items.first_where(item => item.name == name) }
@@ -365,14 +368,17 @@ pub spec fn corrected(items: [Item], correction: Correction) -> [Item] {
   }
 }
 
-// The weight and center of gravity are within the envelope, and no hold is over its limit.
+// The weight and center of gravity are within the envelope, and no hold or position is over its
+// limit.
 pub spec fn may_fly(aircraft: Aircraft, items: [Item]) -> Bool {
   weight = aircraft.weight + items.sum(item => Int(item.weight))
   moment = aircraft.weight * aircraft.arm + items.sum(item => item.weight * item.position.arm)
-  aircraft.envelope.allows(weight, moment) and every hold in aircraft.holds {
-    items.sum(item => if item.position.hold == hold.name { Int(item.weight) } else { 0 })
-      <= hold.max_weight
-  }
+  aircraft.envelope.allows(weight, moment)
+    and (every listing in aircraft.positions { is_within_limit(listing, items) })
+    and every hold in aircraft.holds {
+      items.sum(item => if item.position.hold == hold.name { Int(item.weight) } else { 0 })
+        <= hold.max_weight
+    }
 }
 
 // The kilograms and the millimeters by which a load misses its limits.
@@ -383,7 +389,9 @@ pub spec fn miss_of(aircraft: Aircraft, items: [Item]) -> (Int, Int) {
 
   weight = aircraft.weight + items.sum(item => Int(item.weight))
   moment = aircraft.weight * aircraft.arm + items.sum(item => item.weight * item.position.arm)
-  kg = aircraft.envelope.kg_away(weight) + overload_of(aircraft.holds, items)
+  kg = aircraft.envelope.kg_away(weight)
+    + overload_of(aircraft.holds, items)
+    + position_overload(aircraft.positions, items)
   (kg, aircraft.envelope.mm_away(weight, moment))
 }
 

@@ -460,6 +460,27 @@ test "an offload that makes room keeps the priority rule" {
   })
 }
 
+test "a position that's over its weight limit is relieved" {
+  runs.keeping(() => {
+    sheet = containerized([item("bags", 400, bulk, 2), item("mail", 200, bulk, 2)], arm: 19_000)
+    expect not sheet.is_within_limits() and sheet.miss() == Miss { kg: 100, mm: 0 }
+    var planner = planner_for(sheet, [:move("mail", at_31)])
+    expect planner.run() is :restored(_) and sent([:move("mail", at_31)])
+    expect arm_of(planner) == "19085"
+  })
+}
+
+test "a position may be over its limit between steps, but not at the end" {
+  runs.keeping(() => {
+    // It's nose-heavy, and only A's move brings the center of gravity far enough aft.
+    sheet = containerized([item("A", 450, at_11), item("mail", 100, bulk)], arm: 18_650)
+    var planner = planner_for(sheet, [:move("A", bulk)])
+    expect planner.run() is :impossible(closest) and closest.steps.is_empty()
+    planner.offer(:move("mail", at_42), radio)
+    expect planner.run() is :restored(_) and sent([:move("A", bulk), :move("mail", at_42)])
+  })
+}
+
 type Answer = does_it | refuses | does_it_silently | misses_it | refuses_late
 
 // Sets what the ramp says to its next instruction.
