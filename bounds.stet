@@ -15,12 +15,13 @@ import ./units { Arm, Weight }
 
 part proofs/bounds
 
-// A gauge is a number that each choice changes by a fixed amount. There are these three, and then
+// A gauge is a number that each choice changes by a fixed amount. There are these four, and then
 // one for each hold's weight.
 const total_weight = 0
 const tail_moment = 1
 const nose_moment = 2
-const first_hold = 3
+const unrelieved = 3
+const first_hold = 4
 
 // `falls[count]` says how far each gauge can fall by `count` choices at most, with no two for the
 // same item. It has a run of gauges for each position in the tier that the choices may start from.
@@ -33,7 +34,9 @@ pub fn Reach.new(tier: Tier) -> Reach {
   Reach { gauge_count, falls: [List.filled((tier.choices.size + 1) * gauge_count, 0)] }
 }
 
-pub fn Reach.row_size(self) -> Size { @falls[0].size }
+// What a row costs. The positions' gauge is free, so that effort goes as far with a list as
+// without.
+pub fn Reach.row_effort(self, tier: Tier) -> Size { (tier.choices.size + 1) * (@gauge_count - 1) }
 
 // Lets `least_miss` be asked about one more choice than before.
 pub fn Reach.deepen(edit self, tier: Tier) {
@@ -67,6 +70,7 @@ fn shift(choice: Choice, pivot: Arm, gauge: Size) -> Int {
     bounds.total_weight => whole(choice.total.weight)
     bounds.tail_moment => choice.moment_about(pivot)
     bounds.nose_moment => -choice.moment_about(pivot)
+    bounds.unrelieved => -choice.relief
     else => whole(choice.effect[gauge - first_hold].weight)
   }
 }
@@ -101,6 +105,7 @@ pub fn Reach.least_miss(
 
   envelope = aircraft.envelope
   var kg = max(0, max(lightest - envelope.max_weight(), envelope.min_weight() - heaviest))
+  kg += max(0, candidate.unrelieved - falls[unrelieved])
   spec kg_outside = kg
   for hold, load in candidate.holds {
     invariant kg == kg_outside + least_overload(tier, plan, first, count, hold)

@@ -28,6 +28,8 @@ pub data Choice {
   effect: List<Load>,
   total: Load,
   transfer: Transfer,
+  // The most that it can take off the kilograms by which the sheet's positions are over.
+  relief: Int,
   item: Size,
   partner: Size,
   priority: Int?,
@@ -44,10 +46,17 @@ pub fn choices_for(sheet: Sheet, steps: [Step]) -> List<Choice> {
 
   var positions = Map<Text, Size>()
   for at, item in sheet.items { positions[item.name] = at }
-  List.filled_by(steps.size, at => Choice.new(sheet, positions, steps, at))
+  scales = Scales.new(sheet)
+  List.filled_by(steps.size, at => Choice.new(sheet, scales, positions, steps, at))
 }
 
-fn Choice.new(sheet: Sheet, positions: Map<Text, Size>, steps: [Step], at: Size) -> Choice {
+fn Choice.new(
+  sheet: Sheet,
+  scales: Scales,
+  positions: Map<Text, Size>,
+  steps: [Step],
+  at: Size,
+) -> Choice {
   proved require every name, i in positions { i < sheet.items.size and sheet.items[i].name == name }
 
   claim result.step == at
@@ -64,6 +73,7 @@ fn Choice.new(sheet: Sheet, positions: Map<Text, Size>, steps: [Step], at: Size)
     effect,
     total,
     transfer,
+    relief: scales.relief(transfer),
     item,
     partner,
     priority,
@@ -105,7 +115,9 @@ pub type Candidate {
   pub readonly needs: [Need],
   pub readonly picks: List<Size>,
   pub readonly holds: List<Load>,
-  pub readonly scales: Scales,
+  scales: Scales,
+  // The positions' overload on the sheet, less each pick's relief.
+  pub readonly unrelieved: Int,
   pub readonly is_handled: List<Bool>,
   outside_holds: Load,
   start_weight: Weight,
@@ -126,13 +138,15 @@ pub type Candidate {
 pub fn Candidate.new(sheet: Sheet, steps: [Step], needs: [Need]) -> Candidate {
   claim result.is_for(sheet, corrections_in(steps)) and result.picks.is_empty()
 
+  scales = Scales.new(sheet)
   Candidate {
     sheet,
     offers: proof_only(corrections_in(steps)),
     needs,
     picks: [],
     holds: loads_by_hold(sheet, sheet.items),
-    scales: Scales.new(sheet),
+    unrelieved: scales.overload,
+    scales,
     is_handled: List.filled(sheet.items.size, false),
     outside_holds: load_outside_holds(sheet),
     start_weight: sheet.weight(),
@@ -159,6 +173,7 @@ pub fn Candidate.add(edit self, choice: Choice) {
   @is_handled[choice.item] = true
   @is_handled[choice.partner] = true
   @scales.add(choice.transfer)
+  @unrelieved -= choice.relief
   prove picked(@offers, @picks) == plan + [choice.correction]
 
   spec before = @holds
@@ -191,6 +206,7 @@ pub fn Candidate.take_back(edit self, choice: Choice) {
   @is_handled[choice.item] = false
   @is_handled[choice.partner] = false
   @scales.take_back(choice.transfer)
+  @unrelieved += choice.relief
   spec plan = picked(@offers, @picks)
   prove longer == plan + [choice.correction]
   proof one_more_is_workable(@sheet, plan, choice.correction)

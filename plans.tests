@@ -3,7 +3,7 @@ import ./envelope { Corner, Envelope }
 import ./fitted { random_fitted_flight, wide_body }
 import ./model { Flight, Rank, best_rank, first_order_with_room, random_flight, rank }
 import ./samples {
-  at_11, at_12, at_42, at_p, bulk, item, listed_aircraft, loaded, nose, tail, wing,
+  at_11, at_12, at_31, at_41, at_42, at_p, bulk, item, listed_aircraft, loaded, nose, tail, wing,
 }
 import ./sheet { Aircraft, Hold, Miss, Position }
 import ./steps { step_for }
@@ -199,6 +199,35 @@ test "moves that wait for an item that can't leave are ruled out, among 2^40 set
   var offers = bags.map(bag => Correction.move(bag.name, at_11))
   offers.push(:move("H", at_12))
   expect plan_for(sheet, offers) is :impossible(closest) and closest.steps.is_empty()
+}
+
+test "a position that nothing relieves is soon known to be hopeless, among 2^40 sets" {
+  bags = List.filled_by(40, at => item("{at}", 10, at_31))
+  var aircraft = listed_aircraft(arm: 19_000)
+  aircraft.positions[3].takes = :any_number
+  aircraft.positions[4].takes = :any_number
+  sheet = Sheet.new(aircraft, bags + [item("cargo", 600, bulk)])
+  expect plan_for(sheet, bags.map(bag => Correction.move(bag.name, at_41))) is :impossible(closest)
+    and closest.after.miss() == Miss { kg: 100, mm: 0 }
+}
+
+test "a wide-body with five positions over their limits gets a plan of five steps" {
+  set_time_limit(120s)
+  flight = wide_body(arm: 33_000)
+  var aircraft = copy flight.sheet.aircraft
+  for at, edit listing in aircraft.positions {
+    listing.max_weight = if at < 27 { 1_500 } else { 850 }
+  }
+
+  sheet = Sheet.new(aircraft, flight.sheet.items)
+
+  // Without swaps there are only four places to put them, so the lightest comes off.
+  no_swaps = flight.offers.filter(offer => offer is not :swap(_, _))
+  expect shortest_for(Flight { sheet, offers: no_swaps }) == (0, 0, 5, 875)
+
+  // The bounds may count several swaps with one container, so they don't rule out a shorter plan.
+  finding = plan_for(sheet, flight.offers, effort: 10_000_000)
+  expect rank(Flight { ..flight, sheet }, finding.plan().corrections()) == (0, 0, 5, 0)
 }
 
 test "the heaviest load at the longest arms is still exact" {

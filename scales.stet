@@ -20,6 +20,11 @@ pub fn Transfer.new(sheet: Sheet, correction: Correction, item: Item, partner: I
   }
 }
 
+fn Transfer.gain(self, position: Int) -> Int {
+  (if @to is some(to) and to == position { @kg } else { 0 })
+    - if @from is some(from) and from == position { @kg } else { 0 }
+}
+
 fn limited(sheet: Sheet, at: Position) -> Size? {
   sheet.aircraft.positions.find_where(
     listing => listing.max_weight is not none and listing.position.is_same_as(at)
@@ -33,6 +38,13 @@ pub type Scales { excess: List<Int>, pub readonly overload: Int }
 pub fn Scales.new(sheet: Sheet) -> Scales {
   excess = sheet.aircraft.positions.map(listing => listing.excess(sheet.items))
   Scales { excess, overload: excess.sum(kg => max(0, kg)) }
+}
+
+// The most that a step can take off the present overload, whatever other steps go with it.
+pub fn Scales.relief(self, transfer: Transfer) -> Int {
+  var relief = 0
+  for at, excess in @excess { relief += min(max(0, excess), max(0, -transfer.gain(at))) }
+  relief
 }
 
 pub fn Scales.add(edit self, transfer: Transfer) {

@@ -199,13 +199,13 @@ fn Search.try_size(edit self, tiers: [Tier], edit reaches: List<Reach>, size: Si
     count = size - tier.start.picks.size
     if not 1 <= count <= tier.choices.size { continue }
 
-    prove reaches[at].row_size() + sets_of(tier.choices.size)
+    prove reaches[at].row_effort(tier) + sets_of(tier.choices.size)
         <= trying_effort(@offers.size, @sheet.aircraft.holds.size) by {
       fewer_sets(tier.choices.size, @offers.size)
     }
 
     // The table's new row is paid for, so that the effort limits memory as well as time.
-    if not @spend(reaches[at].row_size()) { return }
+    if not @spend(reaches[at].row_effort(tier)) { return }
     reaches[at].deepen(tier)
     var candidate = copy tier.start
     @explore(edit candidate, tier, reaches[at], Demands {}, 0, count)
