@@ -8,6 +8,7 @@ import ./rules {
   share_an_item, cost_of, is_workable, no_weight_is_added, one_more_effect, replay_makes_sense,
   replayed, start_is_workable,
 }
+import ./scales { relief_is_a_bound, unrelieved_by }
 import ./sheet { Correction, Miss, Sheet }
 import ./steps { Load, int_of, is_effect_of, whole }
 import ./tiers { Tier, shared_with }

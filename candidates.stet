@@ -6,12 +6,14 @@ import ./gauges {
   reading, readings_are_small,
 }
 import ./ranking { Score }
-import ./room { Need }
+import ./room { Need, are_needs_of }
 import ./rules {
   cost_of, is_handled_by, is_workable, one_more_effect, one_more_is_workable, replay_makes_sense,
   replayed,
 }
-import ./scales { Scales, Transfer }
+import ./scales {
+  Scales, Transfer, one_more_transfer, overload_is_shown, relief_is_right, relief_of, unrelieved_by,
+}
 import ./sheet { Correction, Item, Miss, Sheet, can_do, corrected, corrected_makes_sense }
 import ./steps {
   Load, Step, adds_exactly, are_loads_of, corrections_in, is_effect_of, load_outside_holds,
@@ -58,6 +60,7 @@ fn Choice.new(
   at: Size,
 ) -> Choice {
   proved require every name, i in positions { i < sheet.items.size and sheet.items[i].name == name }
+  proved require scales.shows(sheet.aircraft.positions, sheet.items)
 
   claim result.step == at
   claim if steps[at].is_true_to(sheet) { result.is_for(sheet, corrections_in(steps)) }
@@ -68,6 +71,7 @@ fn Choice.new(
   priority: Int? = if correction is :offload(_) { sheet.items[item].priority } else { none }
   total = total_of(sheet, steps[at])
   transfer = Transfer.new(sheet, correction, sheet.items[item], sheet.items[partner])
+  proof relief_is_right(scales, transfer, sheet, correction)
   Choice {
     step: at,
     effect,
@@ -125,6 +129,9 @@ pub type Candidate {
   claim every pick in @picks { pick < @offers.size }
   claim is_workable(@sheet, picked(@offers, @picks))
   claim are_loads_of(@holds, @sheet.aircraft.holds, replayed(@sheet.items, picked(@offers, @picks)))
+  claim @scales.shows(@sheet.aircraft.positions, replayed(@sheet.items, picked(@offers, @picks)))
+  claim @unrelieved == unrelieved_by(@sheet, picked(@offers, @picks))
+  claim are_needs_of(@needs, @sheet, @offers)
   claim @is_handled.size == @sheet.items.size
   claim every at, item in @sheet.items {
     @is_handled[at] == is_handled_by(picked(@offers, @picks), item.name)
@@ -136,9 +143,12 @@ pub type Candidate {
 
 // The candidate that does nothing.
 pub fn Candidate.new(sheet: Sheet, steps: [Step], needs: [Need]) -> Candidate {
+  proved require are_needs_of(needs, sheet, corrections_in(steps))
+
   claim result.is_for(sheet, corrections_in(steps)) and result.picks.is_empty()
 
   scales = Scales.new(sheet)
+  proof overload_is_shown(scales, sheet.aircraft.positions, sheet.items)
   Candidate {
     sheet,
     offers: proof_only(corrections_in(steps)),
@@ -172,7 +182,9 @@ pub fn Candidate.add(edit self, choice: Choice) {
   @picks.push(choice.step)
   @is_handled[choice.item] = true
   @is_handled[choice.partner] = true
+  spec scales_before = @scales
   @scales.add(choice.transfer)
+  proof one_more_transfer(@sheet, plan, choice.correction, choice.transfer, scales_before, @scales)
   @unrelieved -= choice.relief
   prove picked(@offers, @picks) == plan + [choice.correction]
 
@@ -205,11 +217,13 @@ pub fn Candidate.take_back(edit self, choice: Choice) {
   _ = @picks.pop()
   @is_handled[choice.item] = false
   @is_handled[choice.partner] = false
+  spec scales_after = @scales
   @scales.take_back(choice.transfer)
   @unrelieved += choice.relief
   spec plan = picked(@offers, @picks)
   prove longer == plan + [choice.correction]
   proof one_more_is_workable(@sheet, plan, choice.correction)
+  proof one_more_transfer(@sheet, plan, choice.correction, choice.transfer, @scales, scales_after)
 
   spec before = @holds
   for hold, change in choice.effect {
@@ -276,6 +290,7 @@ pub fn Candidate.score(self) -> Score {
 
   proof replay_makes_sense(@sheet, @plan())
   proof miss_by_gauges(aircraft, @aboard())
+  proof overload_is_shown(@scales, aircraft.positions, @aboard())
   Score { miss, actions: @picks.size, offloaded_kg: @offloaded_kg(total) }
 }
 
@@ -286,6 +301,8 @@ pub spec fn Choice.is_for(self, sheet: Sheet, offers: [Correction]) -> Bool {
     and can_do(sheet.aircraft, sheet.items, @correction)
     and is_effect_of(@effect, @correction, sheet)
     and @total.is_change(sheet.items, @correction, sheet.aircraft.holds)
+    and @transfer.is_for(sheet, @correction)
+    and @relief == relief_of(sheet, @correction)
     and @item < sheet.items.size
     and sheet.items[@item].name == @correction.item()
     and @partner < sheet.items.size

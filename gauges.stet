@@ -1,5 +1,6 @@
 // Words for the proofs about weights and moments, which are all sums over the items aboard.
 
+import ./layout { Listing, excess_in, position_overload }
 import ./sheet {
   Aircraft, Correction, Hold, Item, Position, corrected, has_hold, held, makes_sense, miss_of,
   overload_of,
@@ -8,8 +9,9 @@ import ./units { max_kg, max_mm }
 
 part proofs/gauges
 
-// The weight, or the moment, of what's in some holds.
-pub spec type Gauge = weight_in([Hold]) | moment_in([Hold])
+// The weight, or the moment, of what's in some holds, or the weight that counts toward a listed
+// position's limit.
+pub spec type Gauge = weight_in([Hold]) | moment_in([Hold]) | limited_by(Listing)
 
 pub spec fn Gauge.of(self, item: Item) -> Int {
   opaque
@@ -18,6 +20,12 @@ pub spec fn Gauge.of(self, item: Item) -> Int {
     :weight_in(holds) => if has_hold(holds, item.position.hold) { item.weight } else { 0 }
     :moment_in(holds) => if has_hold(holds, item.position.hold) {
       item.weight * item.position.arm
+    } else {
+      0
+    }
+    :limited_by(listing) => if listing.max_weight is not none
+        and listing.position.is_same_as(item.position) {
+      item.weight
     } else {
       0
     }

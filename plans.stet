@@ -2,14 +2,19 @@
 // the load sheet, in whole numbers, and that decides whether they restore the balance.
 
 import ./candidates { picked }
+import ./orders { has_order, order_is_for_the_set, some_step_has_room }
 import ./ranking { Best }
 import ./rules {
-  always_has_room, cost_of, has_no_plan, is_allowed, is_least_cost, no_miss_is_best, keeps_priority,
-  offloads_rise, replayed, sorted_plan_is_sound,
+  always_has_room, cost_of, has_no_plan, is_allowed, is_least_cost, is_workable, order_is_ignored,
+  no_miss_is_best, keeps_priority, offloads_rise, replayed, sorted_plan_is_sound,
 }
 import ./search { Proposal, enough_effort, propose }
-import ./sheet { Correction, Sheet, arms_agree, has_destination, may_fly }
+import ./sheet {
+  Correction, Sheet, arms_agree, arms_still_agree, has_destination, has_room, may_fly,
+}
 import ./steps { Step, are_offers_for, corrections_in }
+
+part proofs/plans
 
 // The steps are in the order that they're to be done, and `after` is the load that they leave.
 pub data Plan {
@@ -46,13 +51,12 @@ pub fn find_plan(sheet: Sheet, offers: [Step], effort: Size) -> Finding {
   }
 
   Proposal { best, is_settled } = propose(sheet, offers, effort)
-  (steps, after) = rehearse(sheet, in_working_order(sheet, offers, best.picks))
-  proof sorted_plan_is_sound(
-    sheet,
-    corrections_in(offers),
-    picked(corrections_in(offers), best.picks),
-    corrections_in(steps),
-  )
+  in_turn = in_working_order(sheet, offers, best.picks)
+  spec found = picked(corrections_in(offers), best.picks)
+  proof order_is_ignored(sheet, found, corrections_in(in_turn))
+  proof order_is_for_the_set(sheet, found, corrections_in(in_turn))
+  (steps, after) = rehearse(sheet, in_turn)
+  proof sorted_plan_is_sound(sheet, corrections_in(offers), found, corrections_in(steps))
   plan = Plan { steps, after, is_shortest: is_settled }
   if plan.after.is_within_limits() { return :found(plan) }
   proof no_miss_is_best(sheet, corrections_in(offers), corrections_in(plan.steps))
@@ -95,27 +99,56 @@ fn turn_of(sheet: Sheet, correction: Correction) -> (Int, Int) {
 
 // Does the steps on a copy of the sheet, each time the first of those left that has room. Returns
 // them in that order, with the load that they leave.
-fn rehearse(sheet: Sheet, take waiting: List<Step>) -> (List<Step>, Sheet) {
-  proved require every correction in corrections_in(waiting) {
-    has_destination(sheet.aircraft, correction)
+fn rehearse(sheet: Sheet, steps: [Step]) -> (List<Step>, Sheet) {
+  spec plan = corrections_in(steps)
+
+  proved require is_workable(sheet, plan), has_order(sheet, plan), offloads_rise(sheet.items, plan)
+  proved require arms_agree(sheet.aircraft, sheet.items, plan)
+
+  claim is_permutation(plan, corrections_in(result.0))
+  claim every step in result.0 {
+    any given in steps { identical(given, step) }
   }
 
-  proved require arms_agree(sheet.aircraft, sheet.items, corrections_in(waiting))
-
+  claim always_has_room(sheet, corrections_in(result.0))
+  claim offloads_rise(sheet.items, corrections_in(result.0))
   claim identical(result.1.aircraft, sheet.aircraft)
   claim result.1.items == replayed(sheet.items, corrections_in(result.0))
-  claim always_has_room(sheet, corrections_in(result.0))
 
-  var rehearsal = copy sheet, done = List<Step>()
+  var rehearsal = copy sheet, done = List<Step>(), waiting = copy steps
   while not waiting.is_empty() {
-    next = waiting.find_where(step => rehearsal.has_room_for(step.correction))
-      else panic("the search only proposes steps that can make room")
+    invariant identical(rehearsal.aircraft, sheet.aircraft)
+    invariant rehearsal.items == replayed(sheet.items, corrections_in(done))
+    invariant arms_agree(sheet.aircraft, rehearsal.items, plan)
+    invariant is_reordering(sheet, plan, corrections_in(done), corrections_in(waiting))
+    invariant every step in done + waiting {
+      any given in steps { identical(given, step) }
+    }
+
+    spec (before, left) = (corrections_in(done), corrections_in(waiting))
+    proof never_stuck(sheet, plan, before, left)
+    next = first_with_room(rehearsal, waiting)
+    proof one_more_sent(sheet, plan, before, left, next)
     step = waiting.remove(next)
+    proof arms_still_agree(sheet.aircraft, rehearsal.items, plan, step.correction)
     rehearsal.apply(step.correction)
     done.push(step)
+    prove corrections_in(done) == before + [left[next]]
+      and corrections_in(waiting) == left.without(next)
   }
 
   (done, rehearsal)
+}
+
+fn first_with_room(sheet: Sheet, steps: [Step]) -> Size {
+  spec plan = corrections_in(steps)
+
+  proved require any correction in plan { has_room(sheet.aircraft, sheet.items, correction) }
+
+  claim result < steps.size and has_room(sheet.aircraft, sheet.items, plan[result])
+  claim every i in 0..result { not has_room(sheet.aircraft, sheet.items, plan[i]) }
+
+  steps.find_where(step => sheet.has_room_for(step.correction)) else panic("one of them has room")
 }
 
 // The plan's steps are allowed together, keep the priority rule, and leave the load that it says.

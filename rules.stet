@@ -2,7 +2,8 @@
 // here runs.
 
 import ./gauges {
-  Gauge, change, change_is_local, gauged_overload, miss_by_gauges, reading, total_weight,
+  Gauge, change, change_is_local, gauged_overload, miss_by_gauges, reading,
+  same_readings_same_overload, total_weight,
 }
 import ./sheet {
   Correction, Item, Sheet, can_do, corrected, corrected_makes_sense, has_destination, has_room,

@@ -6,8 +6,9 @@
 
 import ./bounds { Reach, is_least_miss }
 import ./candidates { Candidate, Choice, choices_for, picked }
+import ./orders { allowed_has_order, has_order }
 import ./ranking { Best, Score }
-import ./room { Demands, can_make_room, needs_for }
+import ./room { Demands, can_make_room, is_hopeless, needs_for, too_late_for_room }
 import ./rules {
   cost_of, is_allowed, is_least_cost, is_workable, may_combine, no_repeats, start_is_workable,
   takes_lowest_first,
@@ -45,6 +46,7 @@ pub fn propose(sheet: Sheet, steps: [Step], effort: Size) -> Proposal {
   spec per_size = size_effort(n, sheet.aircraft.holds.size)
   spec is_enough = effort >= enough_effort(n, sheet.aircraft.holds.size)
   proof effort_is_shared_out(n, sheet.aircraft.holds.size)
+  proof every_plan_has_order(sheet, corrections_in(steps))
   var search = Search.new(sheet, steps, effort)
   if search.is_balanced() { return Proposal { best: search.best, is_settled: true } }
 
@@ -164,7 +166,7 @@ fn Search.descend(edit self, tier: Tier) {
       proof choice_stays_in_tier(tier, candidate.plan(), choice)
       candidate.add(choice)
       tried = @consider(candidate)
-      if tried < score and can_make_room(candidate.needs, candidate.picks) {
+      if tried < score and can_make_room(candidate) {
         score = tried
         winner = at
       }
@@ -228,6 +230,7 @@ fn Search.explore(
   spec plan = (old candidate).plan()
 
   proved require @has(tier), tier.has(candidate), reach.is_for(tier)
+  proved require demands.are_of(@sheet, candidate.plan())
 
   claim @follows(old self) and @keeps_the_best()
   claim tier.has(candidate) and candidate.picks == old candidate.picks
@@ -250,7 +253,12 @@ fn Search.explore(
     invariant old @effort_left - @effort_left
       <= sets_of(tier.choices.size - first) - sets_of(tier.choices.size - at)
 
-    if at > deadline or not @spend(1) { return }
+    if at > deadline {
+      proof too_late_for_room(demands, tier, plan, deadline, at)
+      return
+    }
+
+    if not @spend(1) { return }
     choice = tier.choices[at]
     spec earlier = self
     if not candidate.can_add(choice) {
@@ -270,7 +278,12 @@ fn Search.explore(
       return
     }
 
-    further = demands.with_choice(candidate, choice, count - 1) else continue
+    further = demands.with_choice(candidate, choice, count - 1) else {
+      proof hopeless_is_beaten(self, tier, plan + [choice.correction], at + 1, count - 1)
+      proof one_more_choice(earlier, self, tier, plan, first, at, count)
+      continue
+    }
+
     proof choice_stays_in_tier(tier, candidate.plan(), choice)
     candidate.add(choice)
 
@@ -287,13 +300,11 @@ fn Search.consider(edit self, candidate: Candidate) -> Score {
     takes_lowest_first(@sheet.items, @offers, candidate.plan())
 
   claim @follows(old self) and @keeps_the_best()
-  claim @best.score.cost() <= cost_of(@sheet, candidate.plan())
+  claim @beats(candidate.plan())
 
   // Only a winner is worth the time that it takes to look for room.
   score = candidate.score()
-  if score >= @best.score or can_make_room(candidate.needs, candidate.picks) {
-    @best.consider(candidate.picks, score)
-  }
+  if score >= @best.score or can_make_room(candidate) { @best.consider(candidate.picks, score) }
 
   score
 }
@@ -303,6 +314,7 @@ pub spec fn is_rightly_scored(best: Best, sheet: Sheet, offers: [Correction]) ->
   plan = picked(offers, best.picks)
   (every pick in best.picks { pick < offers.size })
     and may_combine(sheet, offers, plan)
+    and has_order(sheet, plan)
     and best.score.cost() == cost_of(sheet, plan)
 }
 

@@ -142,6 +142,7 @@ pub fn Sheet.new(take aircraft: Aircraft, take items: List<Item>) -> Sheet fails
   var holds = Set<Text>(), names = Set<Text>()
   for at, hold in aircraft.holds {
     invariant every name: Text { holds.has(name) == has_hold(aircraft.holds[..at], name) }
+    invariant aircraft.holds[..at].all_distinct(earlier => earlier.name)
 
     if holds.has(hold.name) { fail :duplicate_hold(hold.name) }
     holds.add(hold.name)
@@ -150,6 +151,8 @@ pub fn Sheet.new(take aircraft: Aircraft, take items: List<Item>) -> Sheet fails
   check_listings(aircraft.holds, aircraft.positions)
   for at, item in items {
     invariant every name: Text { names.has(name) == is_aboard(items[..at], name) }
+    invariant items[..at].all_distinct(earlier => earlier.name)
+    invariant every earlier in items[..at] { has_place(aircraft, earlier.position) }
 
     if names.has(item.name) { fail :duplicate_item(item.name) }
     if not holds.has(item.position.hold) { fail :unknown_hold(item.position.hold) }

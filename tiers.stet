@@ -6,7 +6,8 @@
 
 import ./candidates { Candidate, Choice }
 import ./envelope { limit_at }
-import ./room { last_exits_in }
+import ./orders { has_order, order_is_for_the_set }
+import ./room { are_last_exits, last_exits_in }
 import ./rules {
   cost_of, is_allowed, is_workable, no_repeats, one_more_is_workable, order_is_ignored,
   takes_lowest_first,
@@ -34,6 +35,7 @@ pub type Tier {
       and (choice.priority is none or choice.priority == @priority)
   }
   claim @choices.size <= @start.offers.size
+  claim are_last_exits(@last_exits, @start.needs, @choices)
   claim has_every_plan(@start, @choices, @priority)
 
 // The priority of each tier, lowest first. If nothing can be offloaded, there's still one tier.

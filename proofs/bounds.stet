@@ -45,6 +45,7 @@ spec fn shift_of(choice: Choice, pivot: Int, gauge: Int) -> Int {
   if gauge == total_weight { return int_of(choice.total.weight) }
   if gauge == tail_moment { return turn }
   if gauge == nose_moment { return -turn }
+  if gauge == unrelieved { return -choice.relief }
   if choice.effect.get(gauge - first_hold) is some(change) { int_of(change.weight) } else { 0 }
 }
 
@@ -57,6 +58,7 @@ spec fn level(tier: Tier, plan: [Correction], gauge: Int) -> Int {
   if gauge == total_weight { return gross_weight(aircraft, aboard) }
   if gauge == tail_moment { return turn }
   if gauge == nose_moment { return -turn }
+  if gauge == unrelieved { return unrelieved_by(tier.start.sheet, plan) }
   if aircraft.holds.get(gauge - first_hold) is some(hold) {
     reading(aboard, :weight_in([hold]))
   } else {
@@ -189,6 +191,7 @@ proof fn rivals_are_in_reach(
   require is_mm_bound(miss.mm, envelope, spread)
   require miss.kg
     == max(0, max(spread.lightest - envelope.max_weight(), envelope.min_weight() - weight))
+      + max(0, unrelieved_by(sheet, plan) - fall(tier, unrelieved, first, count))
       + least_overload(tier, plan, first, count, sheet.aircraft.holds.size)
 
   claim is_least_miss(miss, tier, plan, first, count)
@@ -208,6 +211,8 @@ proof fn rivals_are_in_reach(
     fall_is_a_bound(tier, plan, first, count, rival, total_weight)
     fall_is_a_bound(tier, plan, first, count, rival, tail_moment)
     fall_is_a_bound(tier, plan, first, count, rival, nose_moment)
+    fall_is_a_bound(tier, plan, first, count, rival, unrelieved)
+    relief_is_a_bound(sheet, plan + rest)
     overload_is_bounded(tier, plan, first, count, rival, sheet.aircraft.holds.size)
     prove spread.has(gross_weight(sheet.aircraft, aboard), gross_moment(sheet.aircraft, aboard))
   }

@@ -50,7 +50,9 @@ pub proof fn miss_by_gauges(aircraft: Aircraft, items: [Item]) {
   claim 1 <= weight <= max_kg and moment.abs() <= max_mm * weight
   claim miss_of(aircraft, items)
     == (
-      aircraft.envelope.kg_away(weight) + gauged_overload(aircraft.holds, items),
+      aircraft.envelope.kg_away(weight)
+        + gauged_overload(aircraft.holds, items)
+        + position_overload(aircraft.positions, items),
       aircraft.envelope.mm_away(weight, moment),
     )
 
@@ -78,4 +80,20 @@ pub proof fn no_holds_read_zero(items: [Item], holds: [Hold]) {
   require holds.is_empty()
 
   claim reading(items, :weight_in(holds)) == 0 and reading(items, :moment_in(holds)) == 0
+}
+
+pub proof fn excess_by_gauge(listing: Listing, items: [Item]) {
+  claim excess_in(listing, items)
+    == reading(items, :limited_by(listing)) - (listing.max_weight else 0)
+}
+
+pub proof fn same_readings_same_overload(listings: [Listing], a: [Item], b: [Item]) {
+  require every gauge: Gauge { reading(a, gauge) == reading(b, gauge) }
+
+  claim position_overload(listings, a) == position_overload(listings, b)
+
+  prove every listing in listings { excess_in(listing, a) == excess_in(listing, b) } by {
+    excess_by_gauge(listing, a)
+    excess_by_gauge(listing, b)
+  }
 }

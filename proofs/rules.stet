@@ -77,6 +77,11 @@ pub proof fn order_is_ignored(sheet: Sheet, a: [Correction], b: [Correction]) {
     permutation_sum(a, b, correction => change(sheet.items, correction, gauge))
   }
 
+  same_readings_same_overload(
+    sheet.aircraft.positions,
+    replayed(sheet.items, a),
+    replayed(sheet.items, b),
+  )
   replay_makes_sense(sheet, a)
   replay_makes_sense(sheet, b)
   miss_by_gauges(sheet.aircraft, replayed(sheet.items, a))
@@ -90,7 +95,8 @@ pub proof fn sorted_plan_is_sound(
   found: [Correction],
   plan: [Correction],
 ) {
-  require is_allowed(sheet, offers, found),
+  require may_combine(sheet, offers, found),
+    always_has_room(sheet, plan),
     is_permutation(found, plan),
     offloads_rise(sheet.items, plan)
 

@@ -12,12 +12,14 @@ spec fn Search.follows(self, earlier: Search) -> Bool {
 
 // None of the candidates that have been considered is better than the best.
 spec fn Search.keeps_the_best(self) -> Bool {
-  every Best.consider(_, picks, _) returned _ { @beats(picked(@offers, picks)) }
+  every Best.consider(_, picks, _) returned _ {
+    @best.score.cost() <= cost_of(@sheet, picked(@offers, picks))
+  }
 }
 
-// A tie counts.
+// A tie counts, and steps that can't make room are no rival.
 spec fn Search.beats(self, plan: [Correction]) -> Bool {
-  @best.score.cost() <= cost_of(@sheet, plan)
+  @best.score.cost() <= cost_of(@sheet, plan) or not has_order(@sheet, plan)
 }
 
 // The tier's forced steps have been tried by themselves.
@@ -79,7 +81,8 @@ spec fn are_reaches_for(reaches: [Reach], tiers: [Tier]) -> Bool {
   reaches.size == tiers.size and every at, tier in tiers { reaches[at].is_for(tier) }
 }
 
-// A choice is dealt with once it's found to clash, or all that can follow it has been explored.
+// A choice is dealt with once it's found to handle an item twice, or all that can follow it has
+// been explored.
 proof fn one_more_choice(
   earlier: Search,
   search: Search,
@@ -99,6 +102,26 @@ proof fn one_more_choice(
     or search.beats_all_from(tier, longer, at + 1, count - 1)
 
   claim search.effort_left < 0 or search.beats_all_before(tier, plan, first, at + 1, count)
+}
+
+proof fn hopeless_is_beaten(
+  search: Search,
+  tier: Tier,
+  plan: [Correction],
+  first: Int,
+  count: Int,
+) {
+  require is_hopeless(search.sheet, plan, count), first >= 0
+
+  claim search.beats_all_from(tier, plan, first, count)
+}
+
+proof fn every_plan_has_order(sheet: Sheet, offers: [Correction]) {
+  claim every rival: List<Correction> {
+    if is_allowed(sheet, offers, rival) { has_order(sheet, rival) }
+  } by {
+    allowed_has_order(sheet, offers, rival)
+  }
 }
 
 proof fn the_rest_are_no_better(

@@ -199,8 +199,10 @@ pub proof fn rival_in_tier(tier: Tier, rival: List<Correction>) {
     is_at_priority(sheet.items, tier.start.offers, rival, tier.priority)
 
   claim is_workable(sheet, plan) and cost_of(sheet, plan) == cost_of(sheet, rival)
+  claim has_order(sheet, plan) == has_order(sheet, rival)
 
   // The tier's claim says that this is the rival in another order.
   unfold has_every_plan(tier.start, tier.choices, tier.priority)
   order_is_ignored(sheet, rival, plan)
+  order_is_for_the_set(sheet, rival, plan)
 }

@@ -1,0 +1,48 @@
+// Words for the proofs about room. They say whether a set of steps has an order with room at each,
+// without naming that order.
+
+import ./layout { would_clash }
+import ./rules {
+  always_has_room, is_allowed, is_handled_by, is_workable, no_repeats, one_more_is_workable,
+  others_stay_put, replay_makes_sense, replayed, start_is_workable,
+}
+import ./sheet { Aircraft, Correction, Item, Sheet, blocks, corrected, has_room }
+
+part proofs/orders
+
+// No two of the steps collide, and none are in a jam.
+pub spec fn has_order(sheet: Sheet, plan: [Correction]) -> Bool {
+  opaque
+
+  (every a in plan {
+    every b in plan { a == b or not collide(sheet.aircraft, a, b) }
+  }) and every stuck: List<Correction> { not is_jam(sheet, plan, stuck) }
+}
+
+// They'd leave their items in a clash.
+pub spec fn collide(aircraft: Aircraft, a: Correction, b: Correction) -> Bool {
+  a is :move(_, here) and b is :move(_, there) and would_clash(aircraft.positions, here, there)
+}
+
+// None of these steps can be the first of them to go.
+pub spec fn is_jam(sheet: Sheet, plan: [Correction], stuck: [Correction]) -> Bool {
+  stuck.size > 0 and every step in stuck { plan.has(step) and is_held_up(sheet, plan, stuck, step) }
+}
+
+// An item is in the step's way, and the plan only shifts it by one of the waiting steps, if at all.
+pub spec fn is_held_up(
+  sheet: Sheet,
+  plan: [Correction],
+  waiting: [Correction],
+  step: Correction,
+) -> Bool {
+  any item in sheet.items {
+    blocks(sheet.aircraft, item, step)
+      and every other in plan { waiting.has(other) or not vacates(other, item.name) }
+  }
+}
+
+// It takes this item out of its position, and puts no other there.
+pub spec fn vacates(correction: Correction, name: Text) -> Bool {
+  correction is not :swap(_, _) and correction.item() == name
+}

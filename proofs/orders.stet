@@ -1,0 +1,171 @@
+part of orders
+
+// Once `done` is done, one of its own items is in the way of `next`.
+spec fn ends_in_the_way(sheet: Sheet, done: Correction, next: Correction) -> Bool {
+  collide(sheet.aircraft, done, next)
+    or (done is :swap(_, _) and any item in sheet.items {
+      done.handles(item.name) and blocks(sheet.aircraft, item, next)
+    })
+}
+
+proof fn one_correction(
+  sheet: Sheet,
+  items: [Item],
+  done: Correction,
+  a: Item,
+  b: Item,
+  next: Correction,
+) {
+  require items.all_distinct(item => item.name)
+  require items.has(a), sheet.items.has(a), a.name == done.item()
+  require items.has(b), sheet.items.has(b), b.name == done.partner()
+  require not done.handles(next.item())
+
+  claim ends_in_the_way(sheet, done, next) == any item in corrected(items, done) {
+    done.handles(item.name) and blocks(sheet.aircraft, item, next)
+  }
+
+  match done {
+    :move(_, to) => prove corrected(items, done).has(Item { ..a, position: to })
+    :swap(_, _) => {
+      prove corrected(items, done).has(Item { ..a, position: b.position })
+      prove corrected(items, done).has(Item { ..b, position: a.position })
+    }
+    :offload(_) => {}
+  }
+}
+
+proof fn others_are_untouched(items: [Item], done: Correction) {
+  claim every item in items { done.handles(item.name) or corrected(items, done).has(item) }
+  claim every item in corrected(items, done) { done.handles(item.name) or items.has(item) }
+}
+
+proof fn unhandled_were_there(items: [Item], plan: [Correction]) {
+  claim every item in replayed(items, plan) { is_handled_by(plan, item.name) or items.has(item) }
+
+  if plan.size > 0 {
+    unhandled_were_there(items, plan[..plan.size - 1])
+    others_are_untouched(replayed(items, plan[..plan.size - 1]), plan[plan.size - 1])
+  }
+}
+
+proof fn handled_in_the_way(sheet: Sheet, plan: [Correction], next: Correction) {
+  require is_workable(sheet, plan), not is_handled_by(plan, next.item())
+
+  claim (any done in plan { ends_in_the_way(sheet, done, next) })
+    == any item in replayed(sheet.items, plan) {
+      is_handled_by(plan, item.name) and blocks(sheet.aircraft, item, next)
+    }
+
+  if plan.size > 0 {
+    (earlier, last) = (plan[..plan.size - 1], plan[plan.size - 1])
+    aboard = replayed(sheet.items, earlier)
+    prove plan == earlier + [last]
+    one_more_is_workable(sheet, earlier, last)
+    handled_in_the_way(sheet, earlier, next)
+    replay_makes_sense(sheet, earlier)
+    others_are_untouched(aboard, last)
+    if sheet.items.first_where(item => item.name == last.item()) is some(a)
+        and sheet.items.first_where(item => item.name == last.partner()) is some(b) {
+      others_stay_put(sheet.items, earlier, a)
+      others_stay_put(sheet.items, earlier, b)
+      one_correction(sheet, aboard, last, a, b, next)
+    }
+  }
+}
+
+// The plan's steps have shifted all that was in the way of the next, and put nothing else there.
+spec fn clears_the_way(sheet: Sheet, plan: [Correction], next: Correction) -> Bool {
+  (every done in plan { not collide(sheet.aircraft, done, next) }) and every item in sheet.items {
+    if blocks(sheet.aircraft, item, next) {
+      any done in plan { vacates(done, item.name) }
+    }
+  }
+}
+
+proof fn room_after(sheet: Sheet, plan: [Correction], next: Correction) {
+  require is_workable(sheet, plan + [next])
+
+  claim has_room(sheet.aircraft, replayed(sheet.items, plan), next)
+    == clears_the_way(sheet, plan, next)
+
+  one_more_is_workable(sheet, plan, next)
+  no_repeats(sheet, plan)
+  handled_in_the_way(sheet, plan, next)
+  unhandled_were_there(sheet.items, plan)
+  prove every item in sheet.items {
+    if not is_handled_by(plan, item.name) { replayed(sheet.items, plan).has(item) }
+  } by {
+    others_stay_put(sheet.items, plan, item)
+  }
+}
+
+// So a search that skips the sets with no order misses no allowed plan.
+pub proof fn allowed_has_order(sheet: Sheet, offers: [Correction], plan: [Correction]) {
+  claim if is_allowed(sheet, offers, plan) { has_order(sheet, plan) }
+
+  if is_allowed(sheet, offers, plan) {
+    prove every i in 0..plan.size { clears_the_way(sheet, plan[..i], plan[i]) } by {
+      prove plan == plan[..i] + [plan[i]] + plan[i + 1..]
+      start_is_workable(sheet, plan[..i] + [plan[i]], plan[i + 1..])
+      room_after(sheet, plan[..i], plan[i])
+    }
+
+    cleared_has_order(sheet, plan)
+  }
+}
+
+proof fn cleared_has_order(sheet: Sheet, plan: [Correction]) {
+  require every i in 0..plan.size { clears_the_way(sheet, plan[..i], plan[i]) }
+
+  claim has_order(sheet, plan)
+
+  prove every j in 0..plan.size {
+    every i in 0..j {
+      not collide(sheet.aircraft, plan[i], plan[j])
+        and not collide(sheet.aircraft, plan[j], plan[i])
+    }
+  }
+
+  prove every stuck: List<Correction> { not is_jam(sheet, plan, stuck) } by {
+    if plan.find_where(step => stuck.has(step)) is some(first) {
+      prove not is_held_up(sheet, plan, stuck, plan[first])
+    }
+  }
+}
+
+// So whichever steps have gone first, the rest are never stuck.
+pub proof fn some_step_has_room(sheet: Sheet, done: [Correction], waiting: List<Correction>) {
+  require is_workable(sheet, done + waiting), has_order(sheet, done + waiting), waiting.size > 0
+
+  claim any step in waiting { has_room(sheet.aircraft, replayed(sheet.items, done), step) }
+
+  prove not is_jam(sheet, done + waiting, waiting)
+
+  start_is_workable(sheet, done, waiting)
+  if waiting.first_where(step => not is_held_up(sheet, done + waiting, waiting, step))
+      is some(next) {
+    one_more_is_workable(sheet, done, next)
+    prove is_workable(sheet, done + [next])
+    prove clears_the_way(sheet, done, next)
+    room_after(sheet, done, next)
+  }
+}
+
+pub proof fn order_is_for_the_set(sheet: Sheet, a: [Correction], b: [Correction]) {
+  require is_permutation(a, b)
+
+  claim has_order(sheet, a) == has_order(sheet, b)
+
+  permutation_has_same_items(a, b)
+  prove every stuck: List<Correction> { is_jam(sheet, a, stuck) == is_jam(sheet, b, stuck) }
+}
+
+pub proof fn blockers_must_leave(sheet: Sheet, plan: [Correction], step: Correction, item: Item) {
+  require has_order(sheet, plan), plan.has(step)
+  require sheet.items.has(item), blocks(sheet.aircraft, item, step)
+
+  claim any other in plan { vacates(other, item.name) }
+
+  prove not is_jam(sheet, plan, [step])
+}
