@@ -6,7 +6,7 @@ pub module
 import ./envelope
 import ./layout { check_listed_arm }
 import ./plans { beats_all_considered, find_plan, is_honest, is_sound }
-import ./rules { has_no_plan, is_allowed, is_workable, others_stay_put, replayed }
+import ./rules { has_no_plan, is_allowed, is_workable, others_stay_put, replayed, step_has_room }
 import ./search { enough_effort, enough_for_fifteen }
 import ./sheet { arms_agree, arms_still_agree, can_do, corrected, has_room, is_aboard, may_fly }
 import ./steps { corrections_in, step_for }
@@ -321,6 +321,11 @@ fn Planner.follow(edit self, plan: Plan) -> Outcome {
     invariant instruct.calls.size == at
     invariant arms_agree(@sheet.aircraft, @sheet.items, corrections_of(@actions))
 
+    // The sheet is just as it was when the plan found room for this step.
+    invariant @sheet.items == replayed(start.items, corrections_in(plan.steps)[..at])
+
+    // The plan has room at each step.
+    proof step_has_room(start, corrections_in(plan.steps), at)
     proof arms_still_agree(@sheet.aircraft, @sheet.items, corrections_of(@actions), step.correction)
     match instruct(@actions, step) {
       :confirmed => @sheet.apply(step.correction)

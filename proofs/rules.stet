@@ -161,3 +161,9 @@ pub proof fn no_miss_is_best(sheet: Sheet, offers: [Correction], plan: [Correcti
 
   no_miss_may_fly(sheet.aircraft, replayed(sheet.items, plan))
 }
+
+pub proof fn step_has_room(sheet: Sheet, plan: [Correction], at: Int) {
+  require always_has_room(sheet, plan), 0 <= at < plan.size
+
+  claim has_room(sheet.aircraft, replayed(sheet.items, plan[..at]), plan[at])
+}
