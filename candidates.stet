@@ -148,7 +148,6 @@ pub fn Candidate.new(sheet: Sheet, steps: [Step], needs: [Need]) -> Candidate {
   claim result.is_for(sheet, corrections_in(steps)) and result.picks.is_empty()
 
   scales = Scales.new(sheet)
-  proof overload_is_shown(scales, sheet.aircraft.positions, sheet.items)
   Candidate {
     sheet,
     offers: proof_only(corrections_in(steps)),
@@ -189,13 +188,7 @@ pub fn Candidate.add(edit self, choice: Choice) {
   prove picked(@offers, @picks) == plan + [choice.correction]
 
   spec before = @holds
-  for hold, change in choice.effect {
-    invariant every at in 0..before.size {
-      identical(@holds[at], if at < hold { before[at] + choice.effect[at] } else { before[at] })
-    }
-
-    @holds[hold] += change
-  }
+  for hold, change in choice.effect { @holds[hold] += change }
 
   prove every at in 0..before.size {
     @holds[at].is_of(replayed(@sheet.items, plan + [choice.correction]), [

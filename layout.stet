@@ -189,18 +189,3 @@ pub spec fn weight_at(at: Position, items: [Item]) -> Int {
     }
   })
 }
-
-pub proof fn clashing_is_listed(holds: [Hold], listings: [Listing], a: Position, b: Position) {
-  require is_good_list(holds, listings)
-
-  claim would_clash(listings, a, b) == would_clash(listings, b, a)
-  claim if would_clash(listings, a, b) {
-    any listing in listings { listing.position.is_same_as(a) }
-  }
-
-  claim every listing in listings {
-    if listing.position.is_same_as(a) {
-      would_clash(listings, listing.position, b) == would_clash(listings, a, b)
-    }
-  }
-}

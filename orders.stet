@@ -3,8 +3,8 @@
 
 import ./layout { would_clash }
 import ./rules {
-  always_has_room, is_allowed, is_handled_by, is_workable, no_repeats, one_more_is_workable,
-  others_stay_put, replay_makes_sense, replayed, start_is_workable,
+  always_has_room, is_allowed, is_handled_by, is_workable, one_more_is_workable, others_stay_put,
+  replay_makes_sense, replayed,
 }
 import ./sheet { Aircraft, Correction, Item, Sheet, blocks, corrected, has_room }
 

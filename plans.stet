@@ -117,13 +117,9 @@ fn rehearse(sheet: Sheet, steps: [Step]) -> (List<Step>, Sheet) {
 
   var rehearsal = copy sheet, done = List<Step>(), waiting = copy steps
   while not waiting.is_empty() {
-    invariant identical(rehearsal.aircraft, sheet.aircraft)
     invariant rehearsal.items == replayed(sheet.items, corrections_in(done))
     invariant arms_agree(sheet.aircraft, rehearsal.items, plan)
     invariant is_reordering(sheet, plan, corrections_in(done), corrections_in(waiting))
-    invariant every step in done + waiting {
-      any given in steps { identical(given, step) }
-    }
 
     spec (before, left) = (corrections_in(done), corrections_in(waiting))
     proof never_stuck(sheet, plan, before, left)

@@ -4,9 +4,9 @@
 // place of an item that hasn't left it, or by another move to the same place.
 
 import ./candidates { Candidate, Choice, picked }
-import ./layout { Listing, clashing_is_listed, in_the_way, names_clashing_with, would_clash }
+import ./layout { Listing, in_the_way, names_clashing_with, would_clash }
 import ./orders { collide, has_order, is_held_up, is_jam, blockers_must_leave, vacates }
-import ./rules { is_handled_by, is_workable, no_repeats, one_more_is_workable }
+import ./rules { is_handled_by, is_workable, one_more_is_workable }
 import ./sheet { Correction, Position, Sheet, blocks }
 import ./steps { Step, corrections_in }
 import ./tiers { Tier, shared_with }
@@ -63,9 +63,6 @@ fn shut_by(listings: [Listing], to: Position) -> List<Size> {
   var shut = List<Size>()
   for at, listing in listings {
     invariant every i in shut { i < at }
-    invariant every i in 0..at {
-      shut.has(i) == would_clash(listings, listings[i].position, to)
-    }
 
     if listing.position.hold == to.hold and names.has(listing.position.name) { shut.push(at) }
   }
@@ -88,6 +85,7 @@ pub fn can_make_room(candidate: Candidate) -> Bool {
 
   // Each round lets the moves go whose way has been cleared.
   while not waiting.is_empty() {
+    // No step that's in a jam is ever let go, so a round that lets none go has found one.
     invariant has_every_jam(candidate, waiting)
     decreases waiting.size
 
@@ -150,12 +148,7 @@ pub fn Demands.with_choice(self, candidate: Candidate, choice: Choice, count: Si
     in_the_way,
   )
   for item in need.blockers {
-    invariant are_in_the_way(in_the_way, sheet, longer)
-
-    if not candidate.is_handled[item] {
-      proof new_blocker(sheet, candidate.plan(), choice.correction, need, item)
-      in_the_way.push_unique(item)
-    }
+    if not candidate.is_handled[item] { in_the_way.push_unique(item) }
   }
 
   if in_the_way.size > count {
@@ -175,8 +168,6 @@ pub fn Demands.deadline(self, tier: Tier) -> Int {
 
   var deadline: Int = tier.choices.size
   for item in @in_the_way {
-    invariant @is_deadline(deadline, tier)
-
     deadline = min(deadline, tier.last_exits.get(item) else return -1)
   }
 
@@ -188,8 +179,6 @@ pub fn last_exits_in(needs: [Need], choices: [Choice]) -> Map<Size, Size> {
 
   var exits = Map<Size, Size>()
   for at, choice in choices {
-    invariant are_last_exits(exits, needs, choices[..at])
-
     if needs[choice.step].leaver is some(item) { exits[item] = at }
   }
 

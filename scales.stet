@@ -72,11 +72,7 @@ pub fn Scales.relief(self, transfer: Transfer) -> Int {
   claim result == @whole_relief(transfer)
 
   var relief = 0
-  for at, excess in @excess {
-    invariant relief == @relief_before(transfer, at)
-
-    relief += min(max(0, excess), max(0, -transfer.gain(at)))
-  }
+  for at, excess in @excess { relief += min(max(0, excess), max(0, -transfer.gain(at))) }
 
   relief
 }

@@ -151,7 +151,6 @@ fn Search.descend(edit self, tier: Tier) {
   var score = @consider(candidate)
   for _pass in 0..tier.choices.size {
     invariant old @effort_left - @effort_left <= _pass * @offers.size
-    invariant @follows(old self) and @keeps_the_best() and @has_opened(tier) and tier.has(candidate)
 
     if score.miss.is_zero() or not @spend(tier.choices.size) { return }
     var winner: Size? = none

@@ -319,7 +319,6 @@ fn Planner.follow(edit self, plan: Plan) -> Outcome {
   corrections = plan.steps.map(step => step.correction)
   for at, step in plan.steps {
     invariant instruct.calls.size == at
-    invariant arms_agree(@sheet.aircraft, @sheet.items, corrections_of(@actions))
 
     // The sheet is just as it was when the plan found room for this step.
     invariant @sheet.items == replayed(start.items, corrections_in(plan.steps)[..at])

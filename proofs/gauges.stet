@@ -94,6 +94,5 @@ pub proof fn same_readings_same_overload(listings: [Listing], a: [Item], b: [Ite
 
   prove every listing in listings { excess_in(listing, a) == excess_in(listing, b) } by {
     excess_by_gauge(listing, a)
-    excess_by_gauge(listing, b)
   }
 }

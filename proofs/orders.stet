@@ -25,14 +25,7 @@ proof fn one_correction(
     done.handles(item.name) and blocks(sheet.aircraft, item, next)
   }
 
-  match done {
-    :move(_, to) => prove corrected(items, done).has(Item { ..a, position: to })
-    :swap(_, _) => {
-      prove corrected(items, done).has(Item { ..a, position: b.position })
-      prove corrected(items, done).has(Item { ..b, position: a.position })
-    }
-    :offload(_) => {}
-  }
+  if done is :move(_, to) { prove corrected(items, done).has(Item { ..a, position: to }) }
 }
 
 proof fn others_are_untouched(items: [Item], done: Correction) {
@@ -43,10 +36,7 @@ proof fn others_are_untouched(items: [Item], done: Correction) {
 proof fn unhandled_were_there(items: [Item], plan: [Correction]) {
   claim every item in replayed(items, plan) { is_handled_by(plan, item.name) or items.has(item) }
 
-  if plan.size > 0 {
-    unhandled_were_there(items, plan[..plan.size - 1])
-    others_are_untouched(replayed(items, plan[..plan.size - 1]), plan[plan.size - 1])
-  }
+  if plan.size > 0 { unhandled_were_there(items, plan[..plan.size - 1]) }
 }
 
 proof fn handled_in_the_way(sheet: Sheet, plan: [Correction], next: Correction) {
@@ -60,7 +50,6 @@ proof fn handled_in_the_way(sheet: Sheet, plan: [Correction], next: Correction) 
   if plan.size > 0 {
     (earlier, last) = (plan[..plan.size - 1], plan[plan.size - 1])
     aboard = replayed(sheet.items, earlier)
-    prove plan == earlier + [last]
     one_more_is_workable(sheet, earlier, last)
     handled_in_the_way(sheet, earlier, next)
     replay_makes_sense(sheet, earlier)
@@ -89,8 +78,6 @@ proof fn room_after(sheet: Sheet, plan: [Correction], next: Correction) {
   claim has_room(sheet.aircraft, replayed(sheet.items, plan), next)
     == clears_the_way(sheet, plan, next)
 
-  one_more_is_workable(sheet, plan, next)
-  no_repeats(sheet, plan)
   handled_in_the_way(sheet, plan, next)
   unhandled_were_there(sheet.items, plan)
   prove every item in sheet.items {
@@ -106,8 +93,6 @@ pub proof fn allowed_has_order(sheet: Sheet, offers: [Correction], plan: [Correc
 
   if is_allowed(sheet, offers, plan) {
     prove every i in 0..plan.size { clears_the_way(sheet, plan[..i], plan[i]) } by {
-      prove plan == plan[..i] + [plan[i]] + plan[i + 1..]
-      start_is_workable(sheet, plan[..i] + [plan[i]], plan[i + 1..])
       room_after(sheet, plan[..i], plan[i])
     }
 
@@ -120,14 +105,8 @@ proof fn cleared_has_order(sheet: Sheet, plan: [Correction]) {
 
   claim has_order(sheet, plan)
 
-  prove every j in 0..plan.size {
-    every i in 0..j {
-      not collide(sheet.aircraft, plan[i], plan[j])
-        and not collide(sheet.aircraft, plan[j], plan[i])
-    }
-  }
-
   prove every stuck: List<Correction> { not is_jam(sheet, plan, stuck) } by {
+    // The first of them to go had its way cleared by steps that aren't among them.
     if plan.find_where(step => stuck.has(step)) is some(first) {
       prove not is_held_up(sheet, plan, stuck, plan[first])
     }
@@ -142,12 +121,9 @@ pub proof fn some_step_has_room(sheet: Sheet, done: [Correction], waiting: List<
 
   prove not is_jam(sheet, done + waiting, waiting)
 
-  start_is_workable(sheet, done, waiting)
   if waiting.first_where(step => not is_held_up(sheet, done + waiting, waiting, step))
       is some(next) {
     one_more_is_workable(sheet, done, next)
-    prove is_workable(sheet, done + [next])
-    prove clears_the_way(sheet, done, next)
     room_after(sheet, done, next)
   }
 }
@@ -156,9 +132,6 @@ pub proof fn order_is_for_the_set(sheet: Sheet, a: [Correction], b: [Correction]
   require is_permutation(a, b)
 
   claim has_order(sheet, a) == has_order(sheet, b)
-
-  permutation_has_same_items(a, b)
-  prove every stuck: List<Correction> { is_jam(sheet, a, stuck) == is_jam(sheet, b, stuck) }
 }
 
 pub proof fn blockers_must_leave(sheet: Sheet, plan: [Correction], step: Correction, item: Item) {

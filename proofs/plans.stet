@@ -27,7 +27,6 @@ proof fn never_stuck(
   claim any step in waiting { has_room(sheet.aircraft, replayed(sheet.items, done), step) }
   claim every step in waiting { plan.has(step) and has_destination(sheet.aircraft, step) }
 
-  permutation_has_same_items(plan, done + waiting)
   order_is_ignored(sheet, plan, done + waiting)
   order_is_for_the_set(sheet, plan, done + waiting)
   some_step_has_room(sheet, done, waiting)
@@ -49,8 +48,5 @@ proof fn one_more_sent(
   claim is_reordering(sheet, plan, done + [waiting[next]], waiting.without(next))
 
   prove every i in 0..next { waiting[i] is :move(_, _) }
-  prove is_permutation(plan, done + [waiting[next]] + waiting.without(next))
   prove every i in 0..=done.size { (done + [waiting[next]])[..i] == done[..i] }
-  prove always_has_room(sheet, done + [waiting[next]])
-  prove offloads_rise(sheet.items, done + [waiting[next]] + waiting.without(next))
 }

@@ -39,21 +39,12 @@ proof fn collision_by_needs(sheet: Sheet, a: Correction, b: Correction, first: N
   claim if collide(sheet.aircraft, a, b) {
     not first.shuts.is_empty() and not second.shuts.is_empty()
   }
-
-  if a is :move(_, here) and b is :move(_, there) {
-    clashing_is_listed(sheet.aircraft.holds, sheet.aircraft.positions, here, there)
-    clashing_is_listed(sheet.aircraft.holds, sheet.aircraft.positions, there, here)
-  }
 }
 
 proof fn blocked_move_shuts(sheet: Sheet, correction: Correction, need: Need) {
   require need.is_for(sheet, correction), need.shuts.is_empty()
 
-  claim every item in sheet.items { not blocks(sheet.aircraft, item, correction) } by {
-    if correction is :move(_, to) {
-      clashing_is_listed(sheet.aircraft.holds, sheet.aircraft.positions, item.position, to)
-    }
-  }
+  claim every item in sheet.items { not blocks(sheet.aircraft, item, correction) }
 }
 
 // A pick stands for its correction, and no other pick does.
@@ -61,8 +52,6 @@ proof fn picks_are_distinct(candidate: Candidate) {
   claim every a in candidate.picks {
     every b in candidate.picks { (a == b) == (candidate.offers[a] == candidate.offers[b]) }
   }
-
-  no_repeats(candidate.sheet, candidate.plan())
 }
 
 // A step that shuts no position can't collide or be held up.
@@ -124,10 +113,6 @@ proof fn waiting_by_needs(candidate: Candidate, waiting: [Size], pick: Size) {
   }
 
   prove needs[pick].is_for(sheet, offers[pick])
-  prove every at in needs[pick].blockers { at < sheet.items.size }
-  prove every at, item in sheet.items {
-    needs[pick].blockers.has(at) == blocks(sheet.aircraft, item, offers[pick])
-  }
 }
 
 proof fn one_more_round(candidate: Candidate, waiting: List<Size>, stuck: [Size]) {
@@ -204,13 +189,6 @@ proof fn others_stay_in_the_way(
   require after == before.filter(item => need.leaver != item)
 
   claim are_in_the_way(after, sheet, plan + [next])
-}
-
-proof fn new_blocker(sheet: Sheet, plan: [Correction], next: Correction, need: Need, at: Size) {
-  require need.is_for(sheet, next), need.blockers.has(at)
-  require at < sheet.items.size, not is_handled_by(plan, sheet.items[at].name)
-
-  claim is_in_the_way(at, sheet, plan + [next])
 }
 
 proof fn collision_is_hopeless(

@@ -4,8 +4,6 @@ pub proof fn overload_is_shown(scales: Scales, listings: [Listing], items: [Item
   require scales.shows(listings, items)
 
   claim scales.overload == position_overload(listings, items)
-
-  prove scales.excess == listings.map(listing => excess_in(listing, items))
 }
 
 proof fn one_more_excess(sheet: Sheet, plan: [Correction], next: Correction) {
@@ -18,7 +16,6 @@ proof fn one_more_excess(sheet: Sheet, plan: [Correction], next: Correction) {
   } by {
     one_more_effect(sheet, plan, next, :limited_by(listing))
     excess_by_gauge(listing, replayed(sheet.items, plan))
-    excess_by_gauge(listing, replayed(sheet.items, plan + [next]))
   }
 }
 
@@ -54,11 +51,6 @@ pub proof fn relief_is_right(
   require scales.shows(listings, sheet.items), transfer.is_for(sheet, correction)
 
   claim scales.whole_relief(transfer) == relief_of(sheet, correction)
-
-  prove every count in 0..=listings.size {
-    scales.relief_before(transfer, count)
-      == listings[..count].sum(listing => relief_in(listing, sheet.items, correction))
-  }
 }
 
 // No plan takes more off the positions' overload than its steps' relief.
@@ -86,7 +78,6 @@ proof fn relief_bounds_what_lingers(sheet: Sheet, plan: [Correction]) {
 
   if plan.size > 0 {
     (earlier, last) = (plan[..plan.size - 1], plan[plan.size - 1])
-    prove plan == earlier + [last]
     relief_bounds_what_lingers(sheet, earlier)
     one_more_excess(sheet, earlier, last)
     prove listings.sum(listing => lingering(listing, items, replayed(items, earlier)))

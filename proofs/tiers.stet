@@ -50,7 +50,6 @@ proof fn every_plan_is_there(
 
   claim has_every_plan(start, free, priority)
 
-  prove all.all_distinct(choice => choice.correction)
   prove unsorted.all_distinct(choice => choice.correction)
 
   prove every rival: List<Correction> {
@@ -147,8 +146,6 @@ pub proof fn rival_has_forced(
     is_at_priority(sheet.items, offers, rival, higher)
 
   claim every correction in forced(all, priority) { rival.has(correction) }
-
-  unfold is_at_priority(sheet.items, offers, rival, higher)
 }
 
 // An allowed plan is at the highest priority that it offloads, or else at the lowest that there is.
