@@ -54,7 +54,7 @@ demo/main.stet is a longer example, in which the ramp refuses an instruction.
 ## Using it
 Weights are whole kilograms, up to 1,000 t in all. Arms are whole millimeters aft of the datum, up to 1 km either way. The `Aircraft`'s weight and arm cover everything but the deadload. **A larger priority is more important.**
 
-A position is known by its hold and its name, and has one arm, since the loaders never hear it. So pieces at different arms in a bulk hold need differently named positions. `Sheet.new` refuses two items that give one position different arms, and `offer` refuses a move whose arm differs from that of an item in its position, or of another move on offer to it. Both fail with `:two_arms(position, other_arm)`, and a refused move changes nothing. Only the present sheet and offers count, so **an arm that's given just once is taken on trust,** and so is a wrong one that's the same everywhere.
+A position is known by its hold and its name, and has one arm, since the loaders never hear it. So pieces at different arms in a bulk hold need differently named positions. `Sheet.new` refuses two items that give one position different arms, and `offer` refuses a move whose arm differs from that of an item in its position, or of another move on offer to it. Both fail with `:two_arms(position, other_arm)`, and a refused move changes nothing. In a hold with no listed positions, only the present sheet and offers count, so **an arm that's given just once is taken on trust,** and so is a wrong one that's the same everywhere.
 
 | Call | What it does |
 |-|-|
@@ -67,30 +67,67 @@ A position is known by its hold and its name, and has one arm, since the loaders
 | `run` returns | Which means |
 |-|-|
 | `:restored(plan)` | Every step was confirmed, and the load is within limits. |
-| `:impossible(closest)` | There's no plan that handles each item at most once, so nothing was sent. `closest.after.miss()` says how far out the closest one is. |
+| `:impossible(closest)` | There's no plan that has room at every step and handles each item at most once, so nothing was sent. `closest.after.miss()` says how far out the closest one is. |
 | `:gave_up(closest)` | The search ran out of effort before it found a plan or ruled one out. Nothing was sent. |
 | `:refused(progress, reason)` | The ramp refused a step, and the rest weren't sent. That action is off offer, so run again for another plan. |
-| `:unanswered(progress)` | A step got no answer, and the rest weren't sent. Find out, `settle`, and run again. Settling is final, so wait for the ramp's word. |
+| `:unanswered(progress)` | A step got no answer, and the rest weren't sent. Find out, `settle`, and run again. Settling is final, and a refusal that comes after it isn't recorded, so wait for the ramp's word. |
 
-The search is exact when it finishes, but that can take exponential time, so it stops after `planner.effort` looks at an action. The default of ten million takes about half a second with a few holds, and three seconds with 100. In trials on loads that had a plan, it always found one for up to 60 items, and for 99% of those with 120. Ruling a plan out is harder: a hopeless load of 30 items usually ends in `:gave_up`, and one of 17 identical bags can. A plan from a search that was cut short is just as safe, but has `is_shortest` false.
+The search is exact when it finishes, but that can take exponential time, so it stops after `planner.effort` looks at an action. The default of ten million takes about half a second with a few holds, and three seconds with 100. In trials on loads that had a plan and listed no positions, it always found one for up to 60 items, and for 99% of those with 120. Ruling a plan out is harder: a hopeless load of 30 items usually ends in `:gave_up`, and one of 17 identical bags can. A plan from a search that was cut short is just as safe, but has `is_shortest` false.
+
+## Listing positions
+List a hold's positions, and you only get plans that fit in them. A hold with listed positions has no others. **In a hold with none, the planner doesn't know what fits,** and may send two containers to one position.
+
+```stet
+const left = Position { name: "11", hold: "forward", arm: 9_200 }
+const right = Position { name: "12", hold: "forward", arm: 10_700 }
+const pallet = Position { name: "P", hold: "forward", arm: 10_000 }
+const bulk = Position { name: "bulk", hold: "aft", arm: 29_000 }
+
+fn fitted(envelope: Envelope, holds: List<Hold>) -> Aircraft {
+  positions: List<Listing> = [
+    Listing { position: left },
+    Listing { position: right },
+    Listing { position: pallet, overlaps: ["11", "12"] },
+    Listing { position: bulk, takes: :any_number, max_weight: 500 },
+  ]
+
+  Aircraft { envelope, holds, weight: 56_000, arm: 19_500, positions }
+}
+```
+
+A position takes `:one_item`, a container or a pallet, unless it says `:any_number`, for loose load. **Loose load is limited only by weight,** since the planner knows nothing of volume. An overlap works both ways, and isn't passed on: P shuts out 11 and 12, but they don't shut out each other.
+
+Two items *clash* if they're in the same one-item position, or in positions that overlap. A move *has room* if its item would clash with no other when it's sent, and a swap or an offload always has. You may offer a move to a position that's taken, and it's only used once earlier steps have made room. Those count as actions, even if they harm the balance. Offloads go first, and after that the next step is always the earliest offered that has room.
+
+A position's `max_weight` is for all that's in it, and applies to the finished load, like a hold's. A sheet that's over it is accepted, and the kilograms over count in its miss.
+
+| `BadLoad` | When |
+|-|-|
+| `:duplicate_position(name, hold)`, `:overlaps_itself(name, hold)`, `:unknown_hold(hold)` | The list is wrong. `Sheet.new` checks it. |
+| `:unknown_position(name, hold)` | An overlap, an item or a move names a position that its hold doesn't list. |
+| `:two_arms(listed, other_arm)` | An item or a move doesn't have the listed arm, even if the position is empty. |
+| `:clash(item, other_item)` | Two items on the sheet clash. |
+
+A wide-body with 28 containers and every move, swap and offload on offer is planned in well under a second. In trials, its plans of up to four or five steps usually had `is_shortest`, and longer ones didn't. When the search is cut short, it's poor at long plans that need many steps just to make room, so on a full aircraft offer swaps as well as moves.
 
 ## How sure it is
-An *allowed* plan has only corrections that are on offer, handles each item at most once, and keeps the priority rule. One plan *beats* another if it comes closer to the limits, or comes as close with fewer actions. rules.stet has the exact words.
+An *allowed* plan has only corrections that are on offer, handles each item at most once, keeps the priority rule, and has room at every step. One plan *beats* another if it comes closer to the limits, or comes as close with fewer actions. rules.stet has the exact words.
 
 **Proved,** for any load
-- After `:restored`, the sheet's weight and center of gravity are within the envelope, and no hold is over its limit. There's no rounding in that test.
+- After `:restored`, the sheet's weight and center of gravity are within the envelope, and no hold or position is over its weight limit. There's no rounding in that test.
+- The ramp is never sent a move that has no room. No sheet shows a clash, wherever a run stops and however it's settled.
 - Every plan is allowed, including a closest one. No step offloads an item while one of lower priority, whose offload is on offer, is still aboard.
-- No candidate that the search considered beats the plan, and nor does doing nothing. Each is judged by the load that its steps would really leave.
+- No candidate with room that the search considered beats the plan, and nor does doing nothing. Each is judged by the load that its steps would really leave.
 - If a plan has `is_shortest`, no allowed plan beats it. `:impossible` means that no allowed plan brings the load within limits, and it comes with the closest.
-- With up to 15 offers and 100 holds, the default effort is enough: the search never gives up, and its plan has `is_shortest`. `enough_effort` in search.stet gives an effort that's enough for more.
+- With up to 15 offers and 100 holds, and any number of listed positions, the default effort is enough: the search never gives up, and its plan has `is_shortest`. `enough_effort` in search.stet gives an effort that's enough for more.
 - After `:impossible` or `:gave_up`, no instruction has been sent, and the sheet and the offers are unchanged.
 - `run` goes by the plan that `plan` shows. Its steps are sent in order, and none is sent after one that wasn't confirmed, or while one is unsettled.
 - The sheet shows exactly the steps that were confirmed or settled as done, and only an offload takes an item off it.
-- A position has the same arm everywhere on the sheet and in the offers, also after any run or settling.
-- An offer is accepted just if its items and hold are there, it gives no position a second arm, and it isn't on offer already, even as a swap the other way round or as a move with another arm. Its effect is exactly what doing it would change.
+- A position has the same arm everywhere in the list, on the sheet and in the offers, also after any run or settling.
+- An offer is accepted just if its items, hold and position are there, it gives no position a second arm, and it isn't on offer already, even as a swap the other way round or as a move with another arm. Its effect is exactly what doing it would change.
 - A run takes off offer just what the ramp confirmed or refused, and whatever is for an item that has left. So does settling an instruction as done or refused.
 - Once an instruction is refused, in time or by `settle`, nothing that's left on offer would have the loaders do that job. So it isn't sent again unless you offer it again.
-- `Sheet.new` accepts a load just if no two holds or items share a name, each item is in a known hold, no position has two arms, and it all weighs at most 1,000 t.
+- `Sheet.new` accepts a load just if no two holds or items share a name, the list of positions is good, each item is in a known hold and in a listed position if that hold has any, no two items clash, no position has two arms, and it all weighs at most 1,000 t.
 
 **Where the proofs stop**
 - They cover calls that return. That nothing panics, by an overflow for instance, is only tested.
@@ -98,12 +135,12 @@ An *allowed* plan has only corrections that are on offer, handles each item at m
 - "Sent" means passed to `instruct` in trim.stet. That it's the only caller of a handler, calls the right one and passes on its reply is only tested. What a handler does, and whether its reply is true, is up to you. The claims about what's sent and considered suppose that it doesn't use another planner.
 
 **Only tested**
-- How far the default effort goes beyond 15 offers, where it isn't always enough. It's tried on 100 airliners with 20 items and 40 offers, and on a few larger loads. test/full_load.stet runs one of 1,000 items.
-- That of equally short plans, the one that offloads least wins, and that moves and swaps follow the offloads in the order that they were offered.
+- How far the default effort goes beyond 15 offers, where it isn't always enough. It's tried on 100 airliners with 20 items and 40 offers, and on a few larger loads. test/full_load.stet runs one of 1,000 items, and test/wide_body.stet times one of 1,274 offers.
+- That of equally short plans, the one that offloads least wins, and that moves and swaps follow the offloads, each the earliest offered that has room.
 - That a miss's kilograms and millimeters are the right measure of how far out a load is. The proofs have their own formula for them, and show that it's zero just when the load is within limits.
 - The words of an instruction, the reason that comes with `:refused`, and the number that `center_of_gravity` shows.
 - The refusal of a misdrawn envelope, which error a bad load or offer gets, and what that error says.
 
-The tests also compare plans with a model that tries every subset of the offers in exact fractions, on aircraft of one tonne and on airliners of 40 to 400 t.
+The tests also compare plans with a model that tries every subset of the offers in exact fractions, and every order until one has room. They do that on aircraft of one tonne, with and without listed positions, and on airliners of 40 to 400 t without.
 
 NOTES.md says how the open points in the specification were decided.
