@@ -1,7 +1,7 @@
 # Notes
 
 ## Open questions
-- **Is there one envelope?** We check one, for one weight. Zero-fuel, takeoff and landing limits aren't checked together.
+- **May a late item go where an unanswered move was sending another?** We refuse it if the two would clash, since settling that move as done would break rule 10. I have to settle first, and add it then.
 
 ## Rules that must always hold
 1. When I'm told that the aircraft is in balance, its weight and center of gravity are within the envelope, and no hold or position is over its weight limit.
@@ -9,13 +9,16 @@
 3. If there's no plan, the ramp hears nothing, my load sheet and my offers don't change, and I'm shown the closest plan.
 4. I'm never given a longer plan than one that the search looked at.
 5. The ramp gets the plan's instructions in order, each once, and none until the one before is confirmed.
-6. My load sheet shows what the ramp has confirmed, and nothing else.
+6. My load sheet shows what the ramp has confirmed and the late items that I've added, and nothing else.
 7. I'm only told that there's no plan, or that a plan is the shortest, if that's so.
 8. The ramp isn't sent an instruction that it has refused, in time or as I settled it, unless I offer it again.
-9. A position has the same arm everywhere in the aircraft's list, on my sheet and in my offers, also after any run or settling.
-10. The ramp is never told to move an item to where it has no room, and my sheet never shows a clash, wherever a run stops and however I settle.
+9. A position has the same arm everywhere in the aircraft's list, on my sheet and in my offers, also after any run, settling or late item.
+10. The ramp is never told to move an item to where it has no room, and my sheet never shows a clash, wherever a run stops, whatever I add and however I settle.
+11. A late item that's accepted is on my sheet as I gave it, and nothing else on the sheet or on offer has changed.
+12. A late item that's refused changes nothing.
 
 ## Other rules
+- There's one envelope, checked for one weight.
 - A plan handles each item at most once. It never chains two swaps, or swaps an item and then offloads it, and "no plan" in rule 7 leaves those out.
 - Every plan has room at every step, even a closest one, and rule 7 speaks of just those plans. Moves that wait on each other in a ring aren't a plan.
 - A step that only makes room counts as an action, and may be chosen even if it harms the balance. A swap never makes room, since it leaves both positions taken.
@@ -37,3 +40,8 @@
 - A second arm for a position is only reported if nothing else is wrong with the sheet or the offer. So a repeat of a move fails as already offered, whatever its arm.
 - Settling is final. A refusal that comes after I've settled isn't recorded, so the next run may send that instruction again.
 - A move that got no answer is on offer until it's settled, so its arm still counts.
+- A late item goes at the end of the sheet's items, counts at once, and has nothing on offer, even if it has the name of one that was offloaded. The ramp is sent nothing.
+- A late item gets the error that a new sheet would, with it as the last item. That comes before any error about an offer or an unanswered move.
+- An unanswered instruction hasn't freed a position or a name for a late item until it's settled as done.
+- A late item is refused if it gives its position another arm than a move on offer does.
+- A late item may take a position that a move on offer leads to. That move stays on offer, and waits for room.
