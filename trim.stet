@@ -136,12 +136,26 @@ pub fn Planner.offer(edit self, take correction: Correction, take send: Handler)
   if correction is :move(_, to) {
     check_listed_arm(@sheet.aircraft.positions, to)
     for item in @sheet.items { item.position.check_arm(to) }
-    for action in @actions {
-      if action.step.correction is :move(_, offered) { offered.check_arm(to) }
-    }
+    check_offered_arm(@actions, to)
   }
 
   @actions.push(Action { step, send })
+}
+
+// Puts an item that's already aboard at the end of the sheet. The ramp is sent nothing, and the
+// offers stay as they are.
+pub fn Planner.add_item(edit self, take item: Item) fails BadLoad | Unsettled {
+  if @in_doubt is some(correction) { fail Unsettled { correction } }
+  with_item = Sheet.new(@sheet.aircraft, @sheet.items + [item])
+  check_offered_arm(@actions, item.position)
+  @sheet = with_item
+}
+
+// Fails if a move on offer gives this position another arm.
+fn check_offered_arm(actions: [Action], at: Position) fails BadLoad {
+  for action in actions {
+    if action.step.correction is :move(_, offered) { offered.check_arm(at) }
+  }
 }
 
 // The corrections on offer, with their effects on the load as it is now.

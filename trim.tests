@@ -3,8 +3,8 @@ import sim
 import ./fitted { random_fitted_flight }
 import ./model { Flight, done_by_hand, has_clash, has_one_arm_each, outside, random_flight }
 import ./samples {
-  Spot, at_11, at_12, at_31, at_41, at_42, at_p, back, bulk, containerized, front, item, loaded,
-  narrow_body, nose, tail, wing,
+  Spot, at_11, at_12, at_31, at_41, at_42, at_p, back, bulk, containerized, front, item,
+  listed_aircraft, loaded, narrow_body, nose, tail, wing,
 }
 
 // A test's ramp confirms an instruction a minute later, unless the test says otherwise.
@@ -478,6 +478,146 @@ test "a position may be over its limit between steps, but not at the end" {
     expect planner.run() is :impossible(closest) and closest.steps.is_empty()
     planner.offer(:move("mail", at_42), radio)
     expect planner.run() is :restored(_) and sent([:move("A", bulk), :move("mail", at_42)])
+  })
+}
+
+const container_a = item("A", 900, at_41, 2)
+const container_b = item("B", 600, at_42, 2)
+const late_mail = item("mail", 400, bulk, 1)
+
+// It's in balance with A alone, and tail-heavy with B or the mail as well.
+fn awaiting_late_load(items: [Item], offers: [Correction]) -> Planner {
+  var aircraft = listed_aircraft(arm: 19_250)
+  aircraft.positions.retain(listing => listing.position != at_p and listing.position != at_31)
+  planner_for(Sheet.new(aircraft, copy items), offers)
+}
+
+test "a late item counts at once and in the next plan, and the ramp isn't told of it" {
+  runs.keeping(() => {
+    var planner = awaiting_late_load([container_a], [:move("A", at_11)])
+    expect planner.run() is :restored(plan) and plan.steps.is_empty()
+
+    planner.add_item(late_mail)
+    expect heard().is_empty() and planner.sheet.items == [container_a, late_mail]
+    expect planner.sheet.weight() == 57_300 and planner.sheet.miss() == Miss { kg: 0, mm: 21 }
+    expect planner.run() is :restored(_) and sent([:move("A", at_11)])
+    expect arm_of(planner) == "19160"
+  })
+}
+
+test "nothing is on offer for a late item until it's offered" {
+  runs.keeping(() => {
+    var planner = awaiting_late_load([container_a], [:offload("A")])
+    expect planner.offer(:offload("mail"), radio) fails BadLoad.unknown_item("mail")
+
+    planner.add_item(late_mail)
+    expect planner.plan() is :found(plan)
+      and plan.steps.map(step => step.correction) == [:offload("A")]
+
+    planner.offer(:offload("mail"), radio)
+    expect planner.run() is :restored(_) and sent([:offload("mail")])
+    expect planner.sheet.weight() == 56_900
+  })
+}
+
+test "a late item that a new sheet would refuse gets the same error, and changes nothing" {
+  runs.keeping(() => {
+    var planner = awaiting_late_load([container_a], [:move("A", at_11)])
+    offers = planner.offers()
+    expect planner.add_item(item("A", 400, at_12)) fails BadLoad.duplicate_item("A")
+    expect planner.add_item(item("X", 400, Position {
+      ..at_11,
+      hold: "nose",
+    })) fails BadLoad.unknown_hold("nose")
+
+    expect planner.add_item(item("X", 400, Position {
+      ..at_41,
+      name: "43",
+    })) fails BadLoad.unknown_position("43", "aft")
+
+    expect planner.add_item(item("X", 950_000, bulk)) fails BadLoad.too_heavy
+    expect planner.add_item(item("X", 400, at_41)) fails BadLoad.clash("A", "X")
+    expect planner.add_item(item("X", 400, Position {
+      ..at_12,
+      arm: 1_070,
+    })) fails BadLoad.two_arms(Position { name: "12", arm: 10_700, .. }, 1_070)
+
+    expect planner.sheet.items == [container_a] and planner.sheet.weight() == 56_900
+    expect planner.offers() == offers and on_offer(planner) == [:move("A", at_11)]
+  })
+}
+
+test "a late item may put the load outside its limits" {
+  runs.keeping(() => {
+    var planner = awaiting_late_load([container_a], [])
+    planner.add_item(item("bags", 600, bulk))
+    expect planner.sheet.miss() == Miss { kg: 100, mm: 52 }
+  })
+}
+
+test "what the ramp has refused stays off offer after a late item" {
+  runs.keeping(() => {
+    var planner = awaiting_late_load([container_a, container_b], [:move("A", at_11)])
+    prime(:refuses)
+    expect planner.run() is :refused(_, _)
+
+    planner.add_item(late_mail)
+    expect planner.offers().is_empty()
+
+    planner.offer(:move("B", at_12), radio)
+    expect planner.run() is :restored(_) and sent([:move("A", at_11), :move("B", at_12)])
+    expect arm_of(planner) == "19334"
+  })
+}
+
+test "a late item may have the name of one that was offloaded, and doesn't get its offers" {
+  runs.keeping(() => {
+    var planner = awaiting_late_load([container_a, container_b], [:offload("B"), :move("B", bulk)])
+    expect planner.run() is :restored(_) and sent([:offload("B")])
+
+    planner.add_item(item("B", 500, at_42))
+    expect planner.offers().is_empty() and planner.sheet.miss() == Miss { kg: 0, mm: 24 }
+  })
+}
+
+test "a late item leaves the offers their order and their handlers, and keeps the effort" {
+  runs.keeping(() => {
+    var planner = awaiting_late_load([container_a], [])
+    planner.offer(:offload("A"), _ => :refused("the offload's handler"))
+    planner.offer(:move("A", at_11), _ => :refused("the move's handler"))
+    planner.effort = 5_000
+    offers = planner.offers()
+
+    planner.add_item(late_mail)
+    expect planner.offers() == offers and planner.effort == 5_000
+    expect planner.run() is :refused(_, "the move's handler")
+    expect planner.run() is :refused(_, "the offload's handler")
+  })
+}
+
+test "a move to where a late item has gone stays on offer, and waits for room" {
+  runs.keeping(() => {
+    var planner = awaiting_late_load([container_a, container_b], [:move("A", at_11)])
+    planner.add_item(item("C", 10, at_11))
+    expect on_offer(planner) == [:move("A", at_11)] and planner.run() is :impossible(_)
+
+    planner.offer(:move("C", at_12), radio)
+    expect planner.run() is :restored(_) and sent([:move("C", at_12), :move("A", at_11)])
+  })
+}
+
+test "a late item can't give its position another arm than a move that's on offer" {
+  runs.keeping(() => {
+    var planner = planner_for(narrow_body(), [:move("bags", front)])
+    mistyped = item("post", 50, Position { ..front, arm: 1_070 })
+    expect planner.add_item(mistyped) fails BadLoad.two_arms(
+      Position { name: "11", arm: 10_700, .. },
+      1_070,
+    )
+    expect planner.add_item(Item { ..mistyped, name: "mail" }) fails BadLoad.duplicate_item("mail")
+    expect planner.sheet.items == narrow_body().items
+      and on_offer(planner) == [:move("bags", front)]
+    expect planner.add_item(item("post", 50, front)) succeeds
   })
 }
 
