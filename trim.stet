@@ -91,6 +91,15 @@ AlreadyOffered is Shown {
   fn text(self) -> Text { "this is already on offer: {@correction}" }
 }
 
+// The named late item is in the way of a move that got no answer, which may yet be settled as done.
+pub data MayClash { item: Text, correction: Correction }
+
+MayClash is Shown {
+  fn text(self) -> Text {
+    "there's no room for {@item} if this was done, so settle it first: {@correction}"
+  }
+}
+
 // A plan that stopped. The ramp confirmed this many of its steps, and was sent one more.
 pub data Progress { plan: Plan, confirmed: Size } where confirmed < plan.steps.size
 
@@ -144,9 +153,12 @@ pub fn Planner.offer(edit self, take correction: Correction, take send: Handler)
 
 // Puts an item that's already aboard at the end of the sheet. The ramp is sent nothing, and the
 // offers stay as they are.
-pub fn Planner.add_item(edit self, take item: Item) fails BadLoad | Unsettled {
-  if @in_doubt is some(correction) { fail Unsettled { correction } }
+pub fn Planner.add_item(edit self, take item: Item) fails BadLoad | MayClash {
   with_item = Sheet.new(@sheet.aircraft, @sheet.items + [item])
+  if @in_doubt is some(correction) and not with_item.has_room_for(correction) {
+    fail MayClash { item: item.name, correction }
+  }
+
   check_offered_arm(@actions, item.position)
   @sheet = with_item
 }

@@ -621,6 +621,76 @@ test "a late item can't give its position another arm than a move that's on offe
   })
 }
 
+// A and B are aboard, and the only offer has had no answer.
+fn awaiting_answer_to(offer: Correction) -> Planner {
+  var planner = awaiting_late_load([container_a, container_b], [offer])
+  Ramp.send.answer_next(:timed_out)
+  expect planner.run() is :unanswered(_) and sent([offer])
+  planner
+}
+
+test "a late item doesn't wait for an answer, but the next run does" {
+  runs.keeping(() => {
+    var planner = awaiting_answer_to(:move("A", at_11))
+    planner.add_item(late_mail)
+    expect planner.plan() fails Unsettled { correction: :move("A", _) }
+    expect planner.run() fails Unsettled { correction: :move("A", _) }
+
+    planner.settle(:done)
+    expect planner.sheet.items == [Item { ..container_a, position: at_11 }, container_b, late_mail]
+    expect planner.run() is :restored(plan) and plan.steps.is_empty()
+    expect arm_of(planner) == "19247" and sent([:move("A", at_11)])
+  })
+}
+
+test "a late item in the way of an unanswered move is refused until that's settled" {
+  runs.keeping(() => {
+    var planner = awaiting_answer_to(:move("A", at_11))
+    late = item("C", 300, at_11)
+    expect planner.add_item(late) fails MayClash { item: "C", correction: :move("A", _) }
+    expect planner.sheet.items == [container_a, container_b]
+    expect planner.in_doubt == :move("A", at_11) and on_offer(planner) == [:move("A", at_11)]
+
+    settlement = each(Settlement.all)
+    planner.settle(settlement)
+    if settlement is :done {
+      expect planner.add_item(late) fails BadLoad.clash("A", "C")
+    } else {
+      expect planner.add_item(late) succeeds
+    }
+  })
+
+  expect "{MayClash { item: "C", correction: :move("A", at_11) }}"
+    == "there's no room for C if this was done, so settle it first: move A to position 11 in hold forward"
+}
+
+test "an unanswered move keeps a late item out of an overlap, but not out of loose load" {
+  runs.keeping(() => {
+    var planner = planner_for(containerized([item("A", 900, at_42)]), [:move("A", at_p)])
+    prime(:misses_it)
+    expect planner.run() is :unanswered(_)
+    expect planner.add_item(item("C", 300, each(at_11, at_12))) fails MayClash { .. }
+
+    var nose_heavy =
+      planner_for(containerized([item("A", 450, at_11)], arm: 18_650), [:move("A", bulk)])
+    prime(:does_it_silently)
+    expect nose_heavy.run() is :unanswered(_)
+    nose_heavy.add_item(late_mail)
+    nose_heavy.settle(:done)
+    expect nose_heavy.sheet.items == [item("A", 450, bulk), late_mail]
+  })
+}
+
+test "an unanswered offload frees its item's name and position once it's settled as done" {
+  runs.keeping(() => {
+    var planner = awaiting_answer_to(:offload("B"))
+    expect planner.add_item(item("B", 500, at_12)) fails BadLoad.duplicate_item("B")
+    expect planner.add_item(item("C", 500, at_42)) fails BadLoad.clash("B", "C")
+    planner.settle(:done)
+    expect planner.add_item(item("B", 500, at_42)) succeeds
+  })
+}
+
 type Answer = does_it | refuses | does_it_silently | misses_it | refuses_late
 
 // Sets what the ramp says to its next instruction.
