@@ -1,3 +1,4 @@
+import random { Rng }
 import runs
 import sim
 import ./fitted { random_fitted_flight }
@@ -831,4 +832,68 @@ fn expect_fair_hearing(edit planner: Planner, offer: Correction) {
   }
 
   expect planner.sheet.items == items and on_offer(planner) == offers
+}
+
+test "late items fit in among any offers, runs and settling" (seed: u64, answers: [Answer; 8]) {
+  flight = if each(true, false) { random_fitted_flight(seed) } else { random_flight(seed) }
+  var rng = random.new(seed)
+  runs.keeping(() => {
+    var planner = planner_for(flight.sheet, flight.offers)
+    for answer in answers {
+      if planner.plan() is :found(plan) and not plan.steps.is_empty() { prime(answer) }
+      _ = planner.run()
+      for _ in 0..3 {
+        expect_fair_welcome(edit planner, draw_late_item(edit rng, flight))
+      }
+
+      if planner.in_doubt is not none { planner.settle(Settlement.all[rng.below(3)]) }
+
+      items = copy planner.sheet.items
+      expect not has_clash(flight.sheet.aircraft, items)
+      expect has_one_arm_each(items, on_offer(planner))
+      if items.last() is some(latest) { expect_fair_hearing(edit planner, :offload(latest.name)) }
+
+      afresh = planner_for(Sheet.new(flight.sheet.aircraft, items), on_offer(planner))
+      expect planner.offers() == afresh.offers()
+      expect planner.plan().plan().steps == afresh.plan().plan().steps
+    }
+  })
+}
+
+// It's in a position that the flight already names, now and then with another arm.
+fn draw_late_item(edit rng: Rng, flight: Flight) -> Item {
+  var places = flight.sheet.items.map(item => item.position)
+  for offer in flight.offers {
+    if offer is :move(_, to) { places.push(to) }
+  }
+
+  var position = copy places[rng.below(places.size)]
+  if rng.below(6) == 0 { position.arm += 1 }
+  item("{rng.below(16)}", 1 + rng.below(60), position, rng.below(3) - 1)
+}
+
+// Adds a late item. Only the present sheet, offers and unanswered instruction may keep it off.
+fn expect_fair_welcome(edit planner: Planner, late: Item) {
+  (aircraft, items) = (copy planner.sheet.aircraft, copy planner.sheet.items)
+  (offers, in_doubt) = (planner.offers(), copy planner.in_doubt)
+  var expected = copy items
+  if error_from(() => { _ = Sheet.new(aircraft, items + [late]) }) is some(error) {
+    expect error_from(() => planner.add_item(late)) == error
+  } else if in_doubt is some(correction)
+      and has_clash(aircraft, done_by_hand(items + [late], correction)) {
+    expect planner.add_item(late) fails MayClash { .. }
+  } else if not has_one_arm_each([late], on_offer(planner)) {
+    expect planner.add_item(late) fails BadLoad.two_arms(_, _)
+  } else {
+    planner.add_item(late)
+    expected.push(late)
+  }
+
+  expect planner.sheet.items == expected
+  expect planner.offers() == offers and planner.in_doubt == in_doubt
+}
+
+fn error_from(attempt: fn() fails BadLoad | MayClash) -> BadLoad? {
+  attempt() catch BadLoad(error) { return error }
+  none
 }
