@@ -313,7 +313,7 @@ spec fn fits_sheet(position: Position, aircraft: Aircraft, items: [Item]) -> Boo
     and every item in items { agree(item.position, position) }
 }
 
-spec fn fits_moves(position: Position, corrections: [Correction]) -> Bool {
+pub spec fn fits_moves(position: Position, corrections: [Correction]) -> Bool {
   every correction in corrections {
     if correction is :move(_, to) { agree(to, position) }
   }

@@ -4,12 +4,15 @@
 pub module
 
 import ./envelope
-import ./layout { check_listed_arm }
+import ./layout { check_listed_arm, has_no_clash }
 import ./plans { beats_all_considered, find_plan, is_honest, is_sound }
 import ./rules { has_no_plan, is_allowed, is_workable, others_stay_put, replayed, step_has_room }
 import ./search { enough_effort, enough_for_fifteen }
-import ./sheet { arms_agree, arms_still_agree, can_do, corrected, has_room, is_aboard, may_fly }
-import ./steps { corrections_in, step_for }
+import ./sheet {
+  arms_agree, arms_still_agree, can_do, corrected, fits_moves, has_room, is_aboard, makes_sense,
+  may_fly,
+}
+import ./steps { corrections_in, step_for, still_true_with }
 import ./units
 
 pub type Kg = units.Kg
@@ -154,17 +157,48 @@ pub fn Planner.offer(edit self, take correction: Correction, take send: Handler)
 // Puts an item that's already aboard at the end of the sheet. The ramp is sent nothing, and the
 // offers stay as they are.
 pub fn Planner.add_item(edit self, take item: Item) fails BadLoad | MayClash {
+  spec items = old @sheet.items + [old item]
+
+  claim succeeds
+    == (makes_sense(@sheet.aircraft, items)
+      and has_no_clash(@sheet.aircraft.positions, items)
+      and arms_agree(@sheet.aircraft, items, corrections_of(@actions))
+      and if @in_doubt is some(correction) {
+        has_room(@sheet.aircraft, items, correction)
+      } else {
+        true
+      })
+
+  claim if succeeds { @sheet.items == items }
+  claim if fails { identical(self, old self) }
+
+  // Nothing else changes: not the aircraft, the offers, their effects or their handlers.
+  claim identical(@sheet.aircraft, old @sheet.aircraft) and identical(@actions, old @actions)
+  claim @effort == old @effort and @in_doubt == old @in_doubt
+  claim instruct never called
+
+  // No offer that was made for an earlier item of its name can reach it.
+  claim if succeeds {
+    every offer in corrections_of(@actions) { not offer.handles(item.name) }
+  }
+
   with_item = Sheet.new(@sheet.aircraft, @sheet.items + [item])
   if @in_doubt is some(correction) and not with_item.has_room_for(correction) {
     fail MayClash { item: item.name, correction }
   }
 
   check_offered_arm(@actions, item.position)
+  prove every action in @actions { action.step.is_true_to(with_item) } by {
+    still_true_with(action.step, @sheet, item, with_item)
+  }
+
   @sheet = with_item
 }
 
 // Fails if a move on offer gives this position another arm.
 fn check_offered_arm(actions: [Action], at: Position) fails BadLoad {
+  claim succeeds == fits_moves(at, corrections_of(actions))
+
   for action in actions {
     if action.step.correction is :move(_, offered) { offered.check_arm(at) }
   }

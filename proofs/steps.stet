@@ -81,3 +81,21 @@ proof fn only_its_items_count(
   few_items(a, b, gauge)
   if arrivals.size > 0 { few_items(arrivals[0], arrivals[arrivals.size - 1], gauge) }
 }
+
+// A step's effect only depends on its own items, so one more item aboard doesn't change it.
+pub proof fn still_true_with(step: Step, before: Sheet, late: Item, after: Sheet) {
+  require step.is_true_to(before)
+  require identical(after.aircraft, before.aircraft), after.items == before.items + [late]
+
+  claim step.is_true_to(after)
+
+  correction = step.correction
+  a = before.items.first_where(item => item.name == correction.item()) else return
+  b = before.items.first_where(item => item.name == correction.partner()) else return
+  prove every gauge: Gauge {
+    change(after.items, correction, gauge) == change(before.items, correction, gauge)
+  } by {
+    change_is_local(before.items, a, b, correction, gauge)
+    change_is_local(after.items, a, b, correction, gauge)
+  }
+}
