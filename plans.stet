@@ -118,7 +118,11 @@ fn rehearse(sheet: Sheet, steps: [Step]) -> (List<Step>, Sheet) {
   var rehearsal = copy sheet, done = List<Step>(), waiting = copy steps
   while not waiting.is_empty() {
     invariant rehearsal.items == replayed(sheet.items, corrections_in(done))
+
+    // The steps that are waiting can still be applied, since no position has gained a second arm.
     invariant arms_agree(sheet.aircraft, rehearsal.items, plan)
+
+    // What's done and what's waiting are still the plan, in another order.
     invariant is_reordering(sheet, plan, corrections_in(done), corrections_in(waiting))
 
     spec (before, left) = (corrections_in(done), corrections_in(waiting))

@@ -24,8 +24,6 @@ proof fn one_correction(
   claim ends_in_the_way(sheet, done, next) == any item in corrected(items, done) {
     done.handles(item.name) and blocks(sheet.aircraft, item, next)
   }
-
-  if done is :move(_, to) { prove corrected(items, done).has(Item { ..a, position: to }) }
 }
 
 proof fn others_are_untouched(items: [Item], done: Correction) {
@@ -119,11 +117,11 @@ pub proof fn some_step_has_room(sheet: Sheet, done: [Correction], waiting: List<
 
   claim any step in waiting { has_room(sheet.aircraft, replayed(sheet.items, done), step) }
 
+  // The steps that are waiting can't all hold each other up, or the plan would have no order.
   prove not is_jam(sheet, done + waiting, waiting)
 
   if waiting.first_where(step => not is_held_up(sheet, done + waiting, waiting, step))
       is some(next) {
-    one_more_is_workable(sheet, done, next)
     room_after(sheet, done, next)
   }
 }

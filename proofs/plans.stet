@@ -27,6 +27,7 @@ proof fn never_stuck(
   claim any step in waiting { has_room(sheet.aircraft, replayed(sheet.items, done), step) }
   claim every step in waiting { plan.has(step) and has_destination(sheet.aircraft, step) }
 
+  // In this order it's still workable, and still has an order with room.
   order_is_ignored(sheet, plan, done + waiting)
   order_is_for_the_set(sheet, plan, done + waiting)
   some_step_has_room(sheet, done, waiting)
