@@ -45,5 +45,16 @@ fn main() {
     var hopeless = planner_for(forward_limit: 500, empty_arm: 34_000)
     if hopeless.run() is not :impossible(_) | :gave_up(_) { panic("there's no plan") }
     if hopeless.offers().size != 2 * pieces { panic("with no plan, the offers stay") }
+
+    // As many pieces again arrive late, and only the earlier ones are on offer.
+    var topped_up = planner_for(forward_limit: 40_000, empty_arm: 29_000)
+    offers = topped_up.offers()
+    for at in 0..pieces {
+      topped_up.add_item(Item { name: "late {at}", weight: 10, priority: 0, position: back })
+    }
+
+    if topped_up.offers() != offers { panic("late items leave the offers as they were") }
+    if topped_up.run() is not :restored(_) { panic("there's still room to move enough forward") }
+    if topped_up.sheet.items.size != 2 * pieces { panic("the late items are on the sheet") }
   })
 }
