@@ -54,11 +54,14 @@ demo/main.stet is a longer example, in which the ramp refuses an instruction.
 ## Using it
 Weights are whole kilograms, up to 1,000 t in all. Arms are whole millimeters aft of the datum, up to 1 km either way. The `Aircraft`'s weight and arm cover everything but the deadload. **A larger priority is more important.**
 
+**There's one envelope, checked for one weight:** the aircraft's with its deadload. Zero-fuel, takeoff and landing limits aren't checked together.
+
 A position is known by its hold and its name, and has one arm, since the loaders never hear it. So pieces at different arms in a bulk hold need differently named positions. `Sheet.new` refuses two items that give one position different arms, and `offer` refuses a move whose arm differs from that of an item in its position, or of another move on offer to it. Both fail with `:two_arms(position, other_arm)`, and a refused move changes nothing. In a hold with no listed positions, only the present sheet and offers count, so **an arm that's given just once is taken on trust,** and so is a wrong one that's the same everywhere.
 
 | Call | What it does |
 |-|-|
 | `offer(correction, handler)` | Adds a `:move(item, position)`, a `:swap(item, item)` or an `:offload(item)`. Its effect on each hold's weight and moment is worked out from the sheet. |
+| `add_item(item)` | Puts a [late item](#late-items) on the sheet, and keeps the offers. |
 | `offers()` | Lists what's on offer, with those effects. |
 | `plan()` | Shows what `run` would do, and sends nothing. |
 | `run()` | Finds the plan, and calls its handlers in order. `planner.sheet` follows what's confirmed. |
@@ -110,24 +113,56 @@ A position's `max_weight` is for all that's in it, and applies to the finished l
 
 A wide-body with 28 containers and every move, swap and offload on offer is planned in well under a second. In trials, its plans of up to four or five steps usually had `is_shortest`, and longer ones didn't. When the search is cut short, it's poor at long plans that need many steps just to make room, so on a full aircraft offer swaps as well as moves.
 
+## Late items
+When the loaders stow something after you've started, add it to the planner that you have. In the first example, this could follow the run:
+
+```stet
+planner.add_item(Item { name: "gate bags", weight: 1_300, priority: 2, position: back })
+Console.print("Out by {planner.sheet.miss().mm} mm")
+planner.offer(:offload("gate bags"), radio)
+if planner.run() is :restored(_) { Console.print("In balance again") }
+```
+
+The mail's offload is still on offer, and has the lower priority, so it prints:
+
+    Out by 17 mm
+    Ramp, please offload mail
+    In balance again
+
+The item is already aboard, so the ramp is sent nothing. It goes at the end of the sheet's items and counts at once, even if that puts the load outside its limits, so **run again after you add one.** Your offers, their handlers and the effort stay, and what the ramp has refused stays off offer. Nothing is on offer for the new item until you offer it, even if it has the name of one that was offloaded.
+
+You may add an item while an instruction is unanswered, and still have to settle that before the next plan or run. Until it's settled as done, it hasn't freed a position or a name.
+
+An item that's refused changes nothing, so **the sheet doesn't count it** until you've added it again. The first of these that applies is the error.
+
+| `add_item` fails with | When |
+|-|-|
+| The `BadLoad` that `Sheet.new` gives | A new sheet with this as its last item would be refused. |
+| `MayClash { item, correction }` | It would clash with the item of an unanswered move, if that move was done. Settle it, and add the item again. |
+| `:two_arms(offered, other_arm)` | A move on offer gives its position another arm. |
+
+Each call checks the whole sheet, which takes about a millisecond with 1,000 items and 100 listed positions.
+
 ## How sure it is
 An *allowed* plan has only corrections that are on offer, handles each item at most once, keeps the priority rule, and has room at every step. One plan *beats* another if it comes closer to the limits, or comes as close with fewer actions. rules.stet has the exact words.
 
 **Proved,** for any load
 - After `:restored`, the sheet's weight and center of gravity are within the envelope, and no hold or position is over its weight limit. There's no rounding in that test.
-- The ramp is never sent a move that has no room. No sheet shows a clash, wherever a run stops and however it's settled.
+- The ramp is never sent a move that has no room. No sheet shows a clash, wherever a run stops, whatever is added and however it's settled.
 - Every plan is allowed, including a closest one. No step offloads an item while one of lower priority, whose offload is on offer, is still aboard.
 - No candidate with room that the search considered beats the plan, and nor does doing nothing. Each is judged by the load that its steps would really leave.
 - If a plan has `is_shortest`, no allowed plan beats it. `:impossible` means that no allowed plan brings the load within limits, and it comes with the closest.
 - With up to 15 offers and 100 holds, and any number of listed positions, the default effort is enough: the search never gives up, and its plan has `is_shortest`. `enough_effort` in search.stet gives an effort that's enough for more.
 - After `:impossible` or `:gave_up`, no instruction has been sent, and the sheet and the offers are unchanged.
 - `run` goes by the plan that `plan` shows. Its steps are sent in order, and none is sent after one that wasn't confirmed, or while one is unsettled.
-- The sheet shows exactly the steps that were confirmed or settled as done, and only an offload takes an item off it.
-- A position has the same arm everywhere in the list, on the sheet and in the offers, also after any run or settling.
+- The sheet shows exactly the steps that were confirmed or settled as done and the late items that were accepted, and only an offload takes an item off it.
+- A position has the same arm everywhere in the list, on the sheet and in the offers, also after any run, settling or late item.
 - An offer is accepted just if its items, hold and position are there, it gives no position a second arm, and it isn't on offer already, even as a swap the other way round or as a move with another arm. Its effect is exactly what doing it would change.
 - A run takes off offer just what the ramp confirmed or refused, and whatever is for an item that has left. So does settling an instruction as done or refused.
 - Once an instruction is refused, in time or by `settle`, nothing that's left on offer would have the loaders do that job. So it isn't sent again unless you offer it again.
 - `Sheet.new` accepts a load just if no two holds or items share a name, the list of positions is good, each item is in a known hold and in a listed position if that hold has any, no two items clash, no position has two arms, and it all weighs at most 1,000 t.
+- A late item is accepted just if a new sheet with it would be, no move on offer gives its position another arm, and an unanswered move would still have room.
+- A late item that's accepted is last on the sheet, as it was given, and no offer names it. Nothing is sent, and nothing else changes: not the other items, the offers, their order, effects or handlers, the effort or what's unsettled. One that's refused changes nothing.
 
 **Where the proofs stop**
 - They cover calls that return. That nothing panics, by an overflow for instance, is only tested.
@@ -135,11 +170,11 @@ An *allowed* plan has only corrections that are on offer, handles each item at m
 - "Sent" means passed to `instruct` in trim.stet. That it's the only caller of a handler, calls the right one and passes on its reply is only tested. What a handler does, and whether its reply is true, is up to you. The claims about what's sent and considered suppose that it doesn't use another planner.
 
 **Only tested**
-- How far the default effort goes beyond 15 offers, where it isn't always enough. It's tried on 100 airliners with 20 items and 40 offers, and on a few larger loads. test/full_load.stet runs one of 1,000 items, and test/wide_body.stet times one of 1,274 offers.
+- How far the default effort goes beyond 15 offers, where it isn't always enough. It's tried on 100 airliners with 20 items and 40 offers, and on a few larger loads. test/full_load.stet runs one of 1,000 items and as many late ones, and test/wide_body.stet times one of 1,274 offers.
 - That of equally short plans, the one that offloads least wins, and that moves and swaps follow the offloads, each the earliest offered that has room.
 - That a miss's kilograms and millimeters are the right measure of how far out a load is. The proofs have their own formula for them, and show that it's zero just when the load is within limits.
 - The words of an instruction, the reason that comes with `:refused`, and the number that `center_of_gravity` shows.
-- The refusal of a misdrawn envelope, which error a bad load or offer gets, and what that error says.
+- The refusal of a misdrawn envelope, which error a bad load, offer or late item gets, and what that error says.
 
 The tests also compare plans with a model that tries every subset of the offers in exact fractions, and every order until one has room. They do that on aircraft of one tonne, with and without listed positions, and on airliners of 40 to 400 t without.
 
