@@ -144,34 +144,38 @@ An item that's refused changes nothing, so **the sheet doesn't count it** until 
 Each call checks the whole sheet, which takes about a millisecond with 1,000 items and 100 listed positions.
 
 ## How sure it is
-An *allowed* plan has only corrections that are on offer, handles each item at most once, keeps the priority rule, and has room at every step. One plan *beats* another if it comes closer to the limits, or comes as close with fewer actions. rules.stet has the exact words.
+An *allowed* plan has only corrections that are on offer, handles each item at most once, keeps the priority rule, and has room at every step. One plan *beats* another if it comes closer to the limits, or comes as close with fewer actions, however much either one offloads. rules.stet has the exact words.
 
 **Proved,** for any load
 - After `:restored`, the sheet's weight and center of gravity are within the envelope, and no hold or position is over its weight limit. There's no rounding in that test.
 - The ramp is never sent a move that has no room. No sheet shows a clash, wherever a run stops, whatever is added and however it's settled.
 - Every plan is allowed, including a closest one. No step offloads an item while one of lower priority, whose offload is on offer, is still aboard.
-- No candidate with room that the search considered beats the plan, and nor does doing nothing. Each is judged by the load that its steps would really leave.
+- No allowed plan that the search looked at beats the one that you get, and nor does doing nothing.
 - If a plan has `is_shortest`, no allowed plan beats it. `:impossible` means that no allowed plan brings the load within limits, and it comes with the closest.
 - With up to 15 offers and 100 holds, and any number of listed positions, the default effort is enough: the search never gives up, and its plan has `is_shortest`. `enough_effort` in search.stet gives an effort that's enough for more.
 - After `:impossible` or `:gave_up`, no instruction has been sent, and the sheet and the offers are unchanged.
 - `run` goes by the plan that `plan` shows. Its steps are sent in order, and none is sent after one that wasn't confirmed, or while one is unsettled.
 - The sheet shows exactly the steps that were confirmed or settled as done and the late items that were accepted, and only an offload takes an item off it.
 - A position has the same arm everywhere in the list, on the sheet and in the offers, also after any run, settling or late item.
-- An offer is accepted just if its items, hold and position are there, it gives no position a second arm, and it isn't on offer already, even as a swap the other way round or as a move with another arm. Its effect is exactly what doing it would change.
+- An offer is accepted exactly when its items, hold and position exist, it gives no position a second arm, and it isn't on offer already. A swap the other way round, or a move with another arm, counts as the same offer.
+- An offer's effect is exactly what doing it would change.
 - A run takes off offer just what the ramp confirmed or refused, and whatever is for an item that has left. So does settling an instruction as done or refused.
-- Once an instruction is refused, in time or by `settle`, nothing that's left on offer would have the loaders do that job. So it isn't sent again unless you offer it again.
-- `Sheet.new` accepts a load just if no two holds or items share a name, the list of positions is good, each item is in a known hold and in a listed position if that hold has any, no two items clash, no position has two arms, and it all weighs at most 1,000 t.
-- A late item is accepted just if a new sheet with it would be, no move on offer gives its position another arm, and an unanswered move would still have room.
+- An instruction that's refused, in the ramp's reply or by `settle`, isn't sent again unless you offer it again. A different one may still be sent that puts the item in the same place, such as a swap after a refused move.
+- `Sheet.new` accepts a load exactly when no two holds or items share a name, the list of positions has none of the [errors above](#listing-positions), each item is in a known hold and in a listed position if that hold has any, no two items clash, no position has two arms, and it all weighs at most 1,000 t.
+- A late item is accepted exactly when a new sheet with it would be, no move on offer gives its position another arm, and an unanswered move would still have room.
 - A late item that's accepted is last on the sheet, as it was given, and no offer names it. Nothing is sent, and nothing else changes: not the other items, the offers, their order, effects or handlers, the effort or what's unsettled. One that's refused changes nothing.
 
 **Where the proofs stop**
+- They're about the sheet, which only knows what you've told it. A late item that was refused isn't counted, even by `:restored`. In a hold with no listed positions, arms are taken on trust, nothing clashes, and every move has room.
 - They cover calls that return. That nothing panics, by an overflow for instance, is only tested.
 - Plans that handle an item twice, such as two swaps in a chain, aren't searched, so `:impossible` says nothing about those.
-- "Sent" means passed to `instruct` in trim.stet. That it's the only caller of a handler, calls the right one and passes on its reply is only tested. What a handler does, and whether its reply is true, is up to you. The claims about what's sent and considered suppose that it doesn't use another planner.
+- They follow an instruction as far as `instruct` in trim.stet, which calls its handler. It's only tested that the right handler is called, that no other is, and that its reply is passed on.
+- What a handler does, and whether its reply is true, is up to you. The proofs about what's sent and what the search looked at suppose that no handler uses another planner.
 
 **Only tested**
 - How far the default effort goes beyond 15 offers, where it isn't always enough. It's tried on 100 airliners with 20 items and 40 offers, and on a few larger loads. test/full_load.stet runs one of 1,000 items and as many late ones, and test/wide_body.stet times one of 1,274 offers.
-- That of equally short plans, the one that offloads least wins, and that moves and swaps follow the offloads, each the earliest offered that has room.
+- That of equally short plans, the one that offloads least wins. That only holds as far as the search got, and today a plan with `is_shortest` can miss it too (bug 1 in REVIEWS.md).
+- That moves and swaps follow the offloads, each the earliest offered that has room.
 - That a miss's kilograms and millimeters are the right measure of how far out a load is. The proofs have their own formula for them, and show that it's zero just when the load is within limits.
 - The words of an instruction, the reason that comes with `:refused`, and the number that `center_of_gravity` shows.
 - The refusal of a misdrawn envelope, which error a bad load, offer or late item gets, and what that error says.
