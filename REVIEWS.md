@@ -44,3 +44,40 @@ These follow README.md and NOTES.md, but could hurt a user. I saw each of them.
 8. **A mistyped arm in a hold with no listed positions gives a false `:restored`.** A move to 1,070 mm, for 10,700, passed a load that was 60 mm out.
 9. **A refusal rules out just that instruction.** After the ramp refused to move A to 11, the next run had it swap A with the item in 11.
 10. **The time to make offers grows with their square.** 20,000 take 2 s, every swap of 400 bags (79,800) takes 26 s, and 99,000 moves take 77 s. README gives no limit.
+
+## 2027-01-07, at 2a6fe06
+One new bug, which stops a caller from shipping. I saw no wrong plan. The code hasn't changed since the review above, so its two bugs are still open.
+
+**Tried,** where that review didn't look
+- Building, proving and releasing a program that imports the package, and reading the package's errors from there.
+- Handlers that wait, panic or can fail, runs that are canceled or stopped, and three planners at once. The compiler refuses a handler that can fail, a copy of a planner, and a sheet or an envelope that's built or edited by hand.
+- 40,000 small loads on jagged, pointed and crossed envelopes of up to eight corners a side, some underweight, against a separate model in exact fractions. Every miss, length, weight offloaded and refusal of an envelope agreed.
+- 1,200 loads of 20 to 60 items built from a known answer, with 0 to 200 kg to spare in each hold. 39 got `:gave_up`, all with nothing to spare, and 2 got a longer plan than that answer. None got `:impossible`.
+- 300 narrow-bodies with 60 to 180 loose bags, with each plan replayed and each of its steps left out in turn.
+- Time and memory with up to 1,000 priorities, 100 holds and 1,000 corners. The worst was 2.3 s and 1.4 GB, for 1,000 priorities in 100 holds.
+
+### Bug 3: README's first example can't be released
+**Input.** Run `stet new caller tool`, and delete its sample's test/, src/rules.stet and src/main.tests. In it, run `stet add DIR ops/trim`, where DIR is a clean checkout of this package. Make README's first example its src/main.stet, and run `stet release`.
+
+**Right answer.** It builds out/main. SPEC.md asks for "a package that other programs import", this is how README says to do that, and a release is how a Stet program is shipped.
+
+**What it did.** After a minute or more of proving, it built nothing:
+
+    release: FAILED: 3 claims aren't proved (deps/ops.trim/candidates.stet:62, deps/ops.trim/proofs/room.stet:125, deps/ops.trim/sheet.stet:206).
+
+For each one, "the search reached its limit". None was shown to be false.
+- demo/main.stet fails the same way as a caller. Added as `air/trim`, README's example fails with candidates.stet:174 in place of line 62.
+- It didn't help to pass `--thorough`, to mark the package `trusted`, or to pass `--fresh` with proofs/found copied into the caller. I didn't try a copy from `stet publish`.
+- `stet run` and `stet build` work in the caller. One that only makes a sheet and asks for its miss can be released.
+- **The package's own checks don't show it.** In its own folder, `stet release`, `stet release demo/main.stet` and `stet prove --thorough --fresh` all pass.
+
+### For the owner to decide
+These break no rule in SPEC.md, README.md or NOTES.md, but could hurt a user. The numbers carry on from the list above.
+
+11. **An old swap can send an item somewhere that nobody offered.** On the ticket's aircraft at 19,300 mm, A (300 kg) is in 41 and B (900 kg) in 42, and their swap and A's move to 11 are on offer. A run moves A. After the late mail, the plan is that swap, which now puts B in the forward hold, where it may not be allowed. Should a swap go off offer once one of its items has moved?
+12. **Nothing can be taken back.** There's no call to withdraw an offer, or to correct a late item that was mistyped. It takes a new planner, which doesn't know what the ramp has refused.
+13. **A plan from a search that was cut short can have an offload that does nothing for it.** In 3 of the 300 narrow-bodies, the same plan without one offload, of 81 to 91 kg, restores the load and keeps the priority rule. Each had `is_shortest` false.
+14. **An envelope with a step in it is refused.** A forward limit that jumps from 18,550 to 18,700 mm at 55,000 kg fails with `:corners_not_rising`. The controller has to redraw it, and README doesn't say how, or that a side runs straight in arm between its corners.
+15. **A run that's already canceled still sends an instruction.** Under `tasks.limit_waits`, with the time up before `run` began, the first handler was called. It has to check for that itself, and has no reply that means "not sent".
+16. **A handler that panics loses the record of the run.** When the second handler panicked, the program ended with the first step confirmed and no outcome. The compiler doesn't let `tasks.isolated` keep the planner through that.
+17. **A late item of 0 kg panics,** where the caller builds the `Item`, and doesn't get an error. README doesn't say that the least weight is 1 kg, or that a caller has to check the ranges first.
