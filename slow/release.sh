@@ -1,0 +1,39 @@
+#!/bin/sh
+# Releases programs that add this package, as its users do. Each takes about a minute.
+#
+# A user's release proves the package's claims again, without proofs/found, and the prover's search
+# goes differently there. So a proof that only just passes in this folder can stop a user shipping.
+set -eu
+
+package=$(cd "$(dirname "$0")/.." && pwd)
+work=$(mktemp -d)
+trap 'rm -rf "$work"' EXIT
+
+# Adds the package to a new project as $1, releases the program in the file $2, and runs it.
+release() {
+  echo "Releasing $(basename "$2") with the package as $1"
+  rm -rf "$work/caller"
+  stet new "$work/caller" tool empty > /dev/null
+  cd "$work/caller"
+  rm -rf test src/*
+  stet add "$package" "$1" > /dev/null
+  sed -E "s#^import (ops/)?trim #import $1 #" "$2" > src/main.stet
+  stet release
+  out/main > "$work/printed"
+  cd "$package"
+}
+
+release_example() {
+  release "$1" "$work/example.stet"
+  diff "$work/shown" "$work/printed"
+}
+
+# README's first example, and what it says that prints.
+awk '/^```/ { if (inside) exit; inside = 1; next } inside' "$package/README.md" > "$work/example.stet"
+awk '/^It prints:/ { found = 1; next } found && /^[^ ]/ { exit } found && sub(/^    /, "")' \
+  "$package/README.md" > "$work/shown"
+
+release_example ops/trim
+release_example air/trim
+release ops/trim "$package/demo/main.stet"
+echo "All were released."
