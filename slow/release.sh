@@ -20,6 +20,13 @@ release() {
   sed -E "s#^import (ops/)?trim #import $1 #" "$2" > src/main.stet
   stet release
   out/main > "$work/printed"
+
+  # Stet saves a proof here if it took a long search. Under another name, it might not be found.
+  if [ -n "$(ls proofs/found 2> /dev/null)" ]; then
+    echo "These proofs are near the prover's limit, and need more steps:" $(ls proofs/found)
+    exit 1
+  fi
+
   cd "$package"
 }
 
@@ -36,4 +43,7 @@ awk '/^It prints:/ { found = 1; next } found && /^[^ ]/ { exit } found && sub(/^
 release_example ops/trim
 release_example air/trim
 release ops/trim "$package/demo/main.stet"
+
+# The name is the user's choice, so each run tries a new one.
+release_example "port$(date +%s)/trim"
 echo "All were released."
