@@ -5,8 +5,8 @@ import ./candidates { Candidate, Choice }
 import ./envelope { Spread, is_mm_bound }
 import ./gauges { gauged_overload, gross_moment, gross_weight, miss_by_gauges, reading }
 import ./rules {
-  share_an_item, cost_of, is_workable, no_weight_is_added, one_more_effect, replay_makes_sense,
-  replayed, start_is_workable,
+  Draft, share_an_item, cost_of, is_workable, no_weight_is_added, one_more_effect,
+  replay_makes_sense, replayed, start_is_workable,
 }
 import ./scales { relief_is_a_bound, unrelieved_by }
 import ./sheet { Correction, Miss, Sheet }
@@ -130,8 +130,8 @@ pub spec fn is_least_miss(
   first: Int,
   count: Int,
 ) -> Bool {
-  every rival: List<Correction> {
-    rest = shared_with(tier.choices, first, rival)
+  every rival: Draft {
+    rest = shared_with(tier.choices, first, rival.steps)
     if rest.size <= count and is_workable(tier.start.sheet, plan + rest) {
       miss.kg <= cost_of(tier.start.sheet, plan + rest).0
         and miss.mm <= cost_of(tier.start.sheet, plan + rest).1

@@ -49,7 +49,16 @@ pub fn choices_for(sheet: Sheet, steps: [Step]) -> List<Choice> {
   var positions = Map<Text, Size>()
   for at, item in sheet.items { positions[item.name] = at }
   scales = Scales.new(sheet)
-  List.filled_by(steps.size, at => Choice.new(sheet, scales, positions, steps, at))
+  var choices = List<Choice>()
+  for at in 0..steps.size {
+    invariant choices.size == at and every i, choice in choices {
+      choice.step == i and choice.is_for(sheet, corrections_in(steps))
+    }
+
+    choices.push(Choice.new(sheet, scales, positions, steps, at))
+  }
+
+  choices
 }
 
 fn Choice.new(

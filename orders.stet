@@ -3,8 +3,8 @@
 
 import ./layout { would_clash }
 import ./rules {
-  always_has_room, is_allowed, is_handled_by, is_workable, one_more_is_workable, others_stay_put,
-  replay_makes_sense, replayed,
+  Draft, always_has_room, is_allowed, is_handled_by, is_workable, one_more_is_workable,
+  others_stay_put, replay_makes_sense, replayed,
 }
 import ./sheet { Aircraft, Correction, Item, Sheet, blocks, corrected, has_room }
 
@@ -16,7 +16,7 @@ pub spec fn has_order(sheet: Sheet, plan: [Correction]) -> Bool {
 
   (every a in plan {
     every b in plan { a == b or not collide(sheet.aircraft, a, b) }
-  }) and every stuck: List<Correction> { not is_jam(sheet, plan, stuck) }
+  }) and every stuck: Draft { not is_jam(sheet, plan, stuck.steps) }
 }
 
 // They'd leave their items in a clash.
@@ -26,6 +26,8 @@ pub spec fn collide(aircraft: Aircraft, a: Correction, b: Correction) -> Bool {
 
 // None of these steps can be the first of them to go.
 pub spec fn is_jam(sheet: Sheet, plan: [Correction], stuck: [Correction]) -> Bool {
+  opaque
+
   stuck.size > 0 and every step in stuck { plan.has(step) and is_held_up(sheet, plan, stuck, step) }
 }
 

@@ -1,7 +1,7 @@
 // Turns the search's answer into a plan. The search only proposes: its steps are replayed here on
 // the load sheet, in whole numbers, and that decides whether they restore the balance.
 
-import ./candidates { picked }
+import ./candidates { picked, picked_in_any_order }
 import ./orders { has_order, order_is_for_the_set, some_step_has_room }
 import ./ranking { Best }
 import ./rules {
@@ -76,13 +76,18 @@ fn in_working_order(sheet: Sheet, offers: [Step], picks: [Size]) -> List<Step> {
   claim offloads_rise(sheet.items, corrections_in(result))
 
   ordered = picks.sorted_by(pick => (turn_of(sheet, offers[pick].correction), pick))
-  prove every j in 0..ordered.size {
-    every i in 0..j {
-      turn_of(sheet, offers[ordered[i]].correction) <= turn_of(sheet, offers[ordered[j]].correction)
-    }
+  steps = ordered.map(pick => offers[pick])
+
+  // They're the same picks, sorted by their turns.
+  spec plan = corrections_in(steps)
+  prove plan == picked(corrections_in(offers), ordered)
+  proof picked_in_any_order(corrections_in(offers), picks, ordered)
+  prove every j in 0..plan.size {
+    every i in 0..j { turn_of(sheet, plan[i]) <= turn_of(sheet, plan[j]) }
   }
 
-  ordered.map(pick => offers[pick])
+  proof turns_rise(sheet, plan)
+  steps
 }
 
 fn turn_of(sheet: Sheet, correction: Correction) -> (Int, Int) {

@@ -6,7 +6,7 @@
 import ./candidates { Candidate, Choice, picked }
 import ./layout { Listing, in_the_way, names_clashing_with, would_clash }
 import ./orders { collide, has_order, is_held_up, is_jam, blockers_must_leave, vacates }
-import ./rules { is_handled_by, is_workable, one_more_is_workable }
+import ./rules { Draft, is_handled_by, is_workable, one_more_is_workable }
 import ./sheet { Correction, Position, Sheet, blocks }
 import ./steps { Step, corrections_in }
 import ./tiers { Tier, shared_with }
@@ -220,7 +220,9 @@ pub spec fn Demands.are_of(self, sheet: Sheet, plan: [Correction]) -> Bool {
 
 // No way to add up to `count` steps gives the plan an order.
 pub spec fn is_hopeless(sheet: Sheet, plan: [Correction], count: Int) -> Bool {
-  every rest: List<Correction> { rest.size > count or not has_order(sheet, plan + rest) }
+  every rest: Draft {
+    rest.steps.size > count or not has_order(sheet, plan + rest.steps)
+  }
 }
 
 pub spec fn Demands.is_deadline(self, deadline: Int, tier: Tier) -> Bool {

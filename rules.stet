@@ -12,6 +12,11 @@ import ./sheet {
 
 part proofs/rules
 
+// Any corrections, in any order. Claims about all plans say `every rival: Draft`. If they named a
+// list, each use would need a long search to show that its list fits in a machine, and whether that
+// search succeeds can depend on as little as the name that the package is added under.
+pub spec data Draft { steps: List<Correction> }
+
 // What's aboard once these corrections are done.
 pub spec fn replayed(items: [Item], plan: [Correction]) -> [Item] {
   if plan.size == 0 { return items }
@@ -27,16 +32,16 @@ pub spec fn cost_of(sheet: Sheet, plan: [Correction]) -> (Int, Int, Int) {
 
 // No allowed plan costs less than this.
 pub spec fn is_least_cost(cost: (Int, Int, Int), sheet: Sheet, offers: [Correction]) -> Bool {
-  every rival: List<Correction> {
-    if is_allowed(sheet, offers, rival) { cost <= cost_of(sheet, rival) }
+  every rival: Draft {
+    if is_allowed(sheet, offers, rival.steps) { cost <= cost_of(sheet, rival.steps) }
   }
 }
 
 // No allowed plan would let the aircraft fly.
 pub spec fn has_no_plan(sheet: Sheet, offers: [Correction]) -> Bool {
-  every rival: List<Correction> {
-    if is_allowed(sheet, offers, rival) {
-      not may_fly(sheet.aircraft, replayed(sheet.items, rival))
+  every rival: Draft {
+    if is_allowed(sheet, offers, rival.steps) {
+      not may_fly(sheet.aircraft, replayed(sheet.items, rival.steps))
     }
   }
 }

@@ -10,8 +10,8 @@ import ./orders { allowed_has_order, has_order }
 import ./ranking { Best, Score }
 import ./room { Demands, can_make_room, is_hopeless, needs_for, too_late_for_room }
 import ./rules {
-  cost_of, is_allowed, is_least_cost, is_workable, may_combine, no_repeats, start_is_workable,
-  takes_lowest_first,
+  Draft, cost_of, is_allowed, is_least_cost, is_workable, may_combine, no_repeats,
+  start_is_workable, takes_lowest_first,
 }
 import ./sheet { Correction, Miss, Sheet }
 import ./steps { Step, are_offers_for, corrections_in }

@@ -205,12 +205,23 @@ pub fn Sheet.weight_in(self, hold: Hold) -> Int {
 pub fn Sheet.miss(self) -> Miss {
   claim (result.kg, result.mm) == miss_of(@aircraft, @items)
 
-  overload = @aircraft.holds.sum(hold => max(0, @weight_in(hold) - hold.max_weight))
-    + @aircraft.positions.sum(listing => max(0, listing.excess(@items)))
+  (weight, moment) = (@weight(), @moment())
   Miss {
-    kg: @aircraft.envelope.kg_outside(@weight()) + overload,
-    mm: @aircraft.envelope.mm_outside(@weight(), @moment()),
+    kg: @aircraft.envelope.kg_outside(weight) + @kg_over_holds() + @kg_over_positions(),
+    mm: @aircraft.envelope.mm_outside(weight, moment),
   }
+}
+
+fn Sheet.kg_over_holds(self) -> Int {
+  claim result == overload_of(@aircraft.holds, @items)
+
+  @aircraft.holds.sum(hold => max(0, @weight_in(hold) - hold.max_weight))
+}
+
+fn Sheet.kg_over_positions(self) -> Int {
+  claim result == position_overload(@aircraft.positions, @items)
+
+  @aircraft.positions.sum(listing => max(0, listing.excess(@items)))
 }
 
 pub fn Sheet.is_within_limits(self) -> Bool {
@@ -247,7 +258,12 @@ internal fn Sheet.has_room_for(self, correction: Correction) -> Bool {
   claim result == has_room(@aircraft, @items, correction)
 
   :move(name, to) = correction else return true
-  in_the_way(@aircraft.positions, @items, name, to).is_empty()
+  blockers = in_the_way(@aircraft.positions, @items, name, to)
+
+  // Each of them blocks the move, and nothing else does.
+  prove every at, item in @items { blockers.has(at) == blocks(@aircraft, item, correction) }
+  prove blockers.is_empty() or blocks(@aircraft, @items[blockers[0]], correction)
+  blockers.is_empty()
 }
 
 // Changes the sheet to show a correction as done.

@@ -9,7 +9,7 @@ import ./envelope { limit_at }
 import ./orders { has_order, order_is_for_the_set }
 import ./room { are_last_exits, last_exits_in }
 import ./rules {
-  cost_of, is_allowed, is_workable, no_repeats, one_more_is_workable, order_is_ignored,
+  Draft, cost_of, is_allowed, is_workable, no_repeats, one_more_is_workable, order_is_ignored,
   takes_lowest_first,
 }
 import ./sheet { Correction, Item, Sheet }
@@ -53,29 +53,50 @@ pub fn Tier.new(nothing: Candidate, choices: [Choice], priority: Int) -> Tier {
   claim result.start.is_for(nothing.sheet, nothing.offers) and result.priority == priority
   claim result.start.plan() == forced(choices, priority)
 
-  var start = copy nothing
-  for at, choice in choices {
-    invariant start.plan() == forced(choices[..at], priority)
-
-    if choice.priority is some(lower) and lower < priority { start.add(choice) }
-  }
-
-  var free = choices.filter(
+  start = with_forced(nothing, choices, priority)
+  allowed = choices.filter(
     choice => (choice.priority is none or choice.priority == priority) and start.can_add(choice)
   )
 
   pivot = Arm(whole(nearest_allowed_arm(start).round()))
-  var leverage = List.filled(start.sheet.items.size, 0)
-  for choice in free {
-    leverage[choice.item] = max(leverage[choice.item], choice.moment_about(pivot).abs())
-  }
-
-  spec unsorted = free
-  free.sort_by(choice => (-leverage[choice.item], choice.item))
+  spec unsorted = allowed
+  free = by_leverage(allowed, start.sheet.items.size, pivot)
   proof forced_is_at_priority(nothing.sheet, nothing.offers, choices, priority)
   proof every_plan_is_there(start, choices, priority, unsorted, free)
   last_exits = last_exits_in(start.needs, free)
   Tier { priority, start, choices: free, pivot, last_exits }
+}
+
+// The candidate that offloads all that it can below this priority.
+fn with_forced(nothing: Candidate, choices: [Choice], priority: Int) -> Candidate {
+  from nothing
+
+  proved require nothing.picks.is_empty(), are_all_choices(choices, nothing.sheet, nothing.offers)
+
+  claim result.is_for(nothing.sheet, nothing.offers) and result.plan() == forced(choices, priority)
+
+  var start = copy nothing
+  for at, choice in choices {
+    invariant start.is_for(nothing.sheet, nothing.offers)
+    invariant start.plan() == forced(choices[..at], priority)
+
+    proof one_more_forced(start.sheet, start.offers, choices, priority, at)
+    if choice.priority is some(lower) and lower < priority { start.add(choice) }
+  }
+
+  start
+}
+
+fn by_leverage(take choices: List<Choice>, item_count: Size, pivot: Arm) -> List<Choice> {
+  claim is_permutation(result, old choices)
+
+  var leverage = List.filled(item_count, 0)
+  for choice in choices {
+    leverage[choice.item] = max(leverage[choice.item], choice.moment_about(pivot).abs())
+  }
+
+  choices.sort_by(choice => (-leverage[choice.item], choice.item))
+  choices
 }
 
 // The candidate's center of gravity, or the limit that it's beyond.
@@ -147,10 +168,10 @@ pub spec fn are_priorities_of(priorities: [Int], choices: [Choice]) -> Bool {
 spec fn has_every_plan(start: Candidate, choices: [Choice], priority: Int) -> Bool {
   opaque
 
-  every rival: List<Correction> {
-    if is_allowed(start.sheet, start.offers, rival)
-        and is_at_priority(start.sheet.items, start.offers, rival, priority) {
-      is_permutation(rival, start.plan() + shared_with(choices, 0, rival))
+  every rival: Draft {
+    if is_allowed(start.sheet, start.offers, rival.steps)
+        and is_at_priority(start.sheet.items, start.offers, rival.steps, priority) {
+      is_permutation(rival.steps, start.plan() + shared_with(choices, 0, rival.steps))
     }
   }
 }

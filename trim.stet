@@ -429,20 +429,23 @@ fn withdraw(edit actions: List<Action>, corrections: [Correction], sheet: Sheet)
 
   claim corrections_of(actions) == still_open(corrections_of(old actions), corrections, sheet.items)
 
-  actions.retain(action => {
-    correction = action.step.correction
-    not corrections.has(correction) and sheet.has_items_of(correction)
-  })
+  spec offers = corrections_of(actions)
+  for at, action in replace(edit actions, []) {
+    invariant corrections_of(actions) == still_open(offers[..at], corrections, sheet.items)
+    invariant every kept in actions { kept.step.is_true_to(sheet) }
+    invariant every kept in actions {
+      any was in old actions {
+        was.step.correction == kept.step.correction and identical(was.send, kept.send)
+      }
+    }
 
-  prove identical(
-    actions,
-    (old actions).filter(action => stays_open(action.step.correction, corrections, sheet.items)),
-  )
-  proof open_actions(old actions, corrections, sheet.items)
-
-  for edit action in actions {
-    action.step = step_for(sheet, action.step.correction) catch _ { panic("its items are aboard") }
+    offer = action.step.correction
+    if corrections.has(offer) or not sheet.has_items_of(offer) { continue }
+    step = step_for(sheet, offer) catch _ { panic("its items are aboard") }
+    actions.push(Action { step, send: action.send })
   }
+
+  proof fewer_offers(sheet, offers, corrections)
 }
 
 pub spec fn Planner.has_enough_effort(self) -> Bool {
@@ -507,10 +510,13 @@ proof fn next_stays_open(sheet: Sheet, plan: [Correction], at: Int) {
   }
 }
 
-proof fn open_actions(actions: [Action], dealt_with: [Correction], items: [Item]) {
-  claim corrections_of(
-    actions.filter(action => stays_open(action.step.correction, dealt_with, items))
-  ) == still_open(corrections_of(actions), dealt_with, items)
+proof fn fewer_offers(sheet: Sheet, offers: [Correction], dealt_with: [Correction]) {
+  spec left = still_open(offers, dealt_with, sheet.items)
+
+  claim if has_no_repeats(offers) { has_no_repeats(left) }
+  claim if arms_agree(sheet.aircraft, sheet.items, offers) {
+    arms_agree(sheet.aircraft, sheet.items, left)
+  }
 }
 
 spec fn Outcome.plan(self) -> Plan {

@@ -196,24 +196,24 @@ proof fn rivals_are_in_reach(
 
   claim is_least_miss(miss, tier, plan, first, count)
 
-  prove every rival: List<Correction> {
-    rest = shared_with(tier.choices, first, rival)
+  prove every rival: Draft {
+    rest = shared_with(tier.choices, first, rival.steps)
     if rest.size <= count and is_workable(sheet, plan + rest) {
       miss.kg <= cost_of(sheet, plan + rest).0 and miss.mm <= cost_of(sheet, plan + rest).1
     }
   } by {
-    rest = shared_with(tier.choices, first, rival)
+    rest = shared_with(tier.choices, first, rival.steps)
     aboard = replayed(sheet.items, plan + rest)
     replay_makes_sense(sheet, plan + rest)
     miss_by_gauges(sheet.aircraft, replayed(sheet.items, plan))
     miss_by_gauges(sheet.aircraft, aboard)
     no_weight_is_added(sheet.items, plan, rest)
-    fall_is_a_bound(tier, plan, first, count, rival, total_weight)
-    fall_is_a_bound(tier, plan, first, count, rival, tail_moment)
-    fall_is_a_bound(tier, plan, first, count, rival, nose_moment)
-    fall_is_a_bound(tier, plan, first, count, rival, unrelieved)
+    fall_is_a_bound(tier, plan, first, count, rival.steps, total_weight)
+    fall_is_a_bound(tier, plan, first, count, rival.steps, tail_moment)
+    fall_is_a_bound(tier, plan, first, count, rival.steps, nose_moment)
+    fall_is_a_bound(tier, plan, first, count, rival.steps, unrelieved)
     relief_is_a_bound(sheet, plan + rest)
-    overload_is_bounded(tier, plan, first, count, rival, sheet.aircraft.holds.size)
+    overload_is_bounded(tier, plan, first, count, rival.steps, sheet.aircraft.holds.size)
     prove spread.has(gross_weight(sheet.aircraft, aboard), gross_moment(sheet.aircraft, aboard))
   }
 }

@@ -37,3 +37,9 @@ proof fn one_more_change(sheet: Sheet, step: Step, at: Int, total: Load) {
   readings_are_small(after, holds[..at + 1])
   adds_exactly(total, step.effect[at])
 }
+
+pub proof fn picked_in_any_order(offers: [Correction], a: [Size], b: [Size]) {
+  require is_permutation(a, b)
+
+  claim is_permutation(picked(offers, a), picked(offers, b))
+}

@@ -103,16 +103,16 @@ proof fn cleared_has_order(sheet: Sheet, plan: [Correction]) {
 
   claim has_order(sheet, plan)
 
-  prove every stuck: List<Correction> { not is_jam(sheet, plan, stuck) } by {
+  prove every stuck: Draft { not is_jam(sheet, plan, stuck.steps) } by {
     // The first of them to go had its way cleared by steps that aren't among them.
-    if plan.find_where(step => stuck.has(step)) is some(first) {
-      prove not is_held_up(sheet, plan, stuck, plan[first])
+    if plan.find_where(step => stuck.steps.has(step)) is some(first) {
+      prove not is_held_up(sheet, plan, stuck.steps, plan[first])
     }
   }
 }
 
 // So whichever steps have gone first, the rest are never stuck.
-pub proof fn some_step_has_room(sheet: Sheet, done: [Correction], waiting: List<Correction>) {
+pub proof fn some_step_has_room(sheet: Sheet, done: [Correction], waiting: [Correction]) {
   require is_workable(sheet, done + waiting), has_order(sheet, done + waiting), waiting.size > 0
 
   claim any step in waiting { has_room(sheet.aircraft, replayed(sheet.items, done), step) }

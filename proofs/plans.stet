@@ -15,12 +15,7 @@ spec fn is_reordering(
     and offloads_rise(sheet.items, done + waiting)
 }
 
-proof fn never_stuck(
-  sheet: Sheet,
-  plan: [Correction],
-  done: [Correction],
-  waiting: List<Correction>,
-) {
+proof fn never_stuck(sheet: Sheet, plan: [Correction], done: [Correction], waiting: [Correction]) {
   require is_workable(sheet, plan), has_order(sheet, plan)
   require is_reordering(sheet, plan, done, waiting), waiting.size > 0
 
@@ -50,4 +45,12 @@ proof fn one_more_sent(
 
   prove every i in 0..next { waiting[i] is :move(_, _) }
   prove every i in 0..=done.size { (done + [waiting[next]])[..i] == done[..i] }
+}
+
+proof fn turns_rise(sheet: Sheet, plan: [Correction]) {
+  require every j in 0..plan.size {
+    every i in 0..j { turn_of(sheet, plan[i]) <= turn_of(sheet, plan[j]) }
+  }
+
+  claim offloads_rise(sheet.items, plan)
 }

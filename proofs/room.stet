@@ -19,9 +19,9 @@ spec fn stays(needs: [Need], picks: [Size], waiting: [Size], item: Int) -> Bool 
 spec fn has_every_jam(candidate: Candidate, waiting: [Size]) -> Bool {
   opaque
 
-  (every pick in waiting { candidate.picks.has(pick) }) and every stuck: List<Correction> {
-    if is_jam(candidate.sheet, candidate.plan(), stuck) {
-      every correction in stuck { picked(candidate.offers, waiting).has(correction) }
+  (every pick in waiting { candidate.picks.has(pick) }) and every stuck: Draft {
+    if is_jam(candidate.sheet, candidate.plan(), stuck.steps) {
+      every correction in stuck.steps { picked(candidate.offers, waiting).has(correction) }
     }
   }
 }
@@ -222,16 +222,20 @@ proof fn rest_clears_the_way(at: Int, sheet: Sheet, plan: [Correction], rest: [C
 proof fn too_many_are_hopeless(items: [Size], sheet: Sheet, plan: [Correction], count: Int) {
   require are_in_the_way(items, sheet, plan), items.size > count
 
-  claim every rest: List<Correction> {
-    if has_order(sheet, plan + rest) { rest.size >= items.size }
+  claim every rest: Draft {
+    if has_order(sheet, plan + rest.steps) { rest.steps.size >= items.size }
   } by {
     prove every at in items {
-      at < sheet.items.size and rest.map(step => step.item()).has(sheet.items[at].name)
+      at < sheet.items.size and rest.steps.map(step => step.item()).has(sheet.items[at].name)
     } by {
-      rest_clears_the_way(at, sheet, plan, rest)
+      rest_clears_the_way(at, sheet, plan, rest.steps)
     }
 
-    pigeonhole(items.map(at => sheet.items[at].name), name => name, rest.map(step => step.item()))
+    pigeonhole(
+      items.map(at => sheet.items[at].name),
+      name => name,
+      rest.steps.map(step => step.item()),
+    )
   }
 }
 
@@ -247,16 +251,16 @@ pub proof fn too_late_for_room(
   require demands.are_of(sheet, plan), demands.is_deadline(deadline, tier)
   require deadline < at, 0 <= at < tier.choices.size
 
-  claim every rival: List<Correction> {
-    not has_order(sheet, plan + shared_with(tier.choices, at, rival))
+  claim every rival: Draft {
+    not has_order(sheet, plan + shared_with(tier.choices, at, rival.steps))
   } by {
-    rest = shared_with(tier.choices, at, rival)
+    rest = shared_with(tier.choices, at, rival.steps)
     if has_order(sheet, plan + rest) {
       prove every item in demands.in_the_way {
         tier.last_exits.get(item) is some(last) and at <= last
       } by {
         rest_clears_the_way(item, sheet, plan, rest)
-        exit_is_later(tier, item, at, rival)
+        exit_is_later(tier, item, at, rival.steps)
       }
     }
   }

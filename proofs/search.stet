@@ -27,22 +27,24 @@ spec fn Search.has_opened(self, tier: Tier) -> Bool { @has(tier) and @beats(tier
 
 // Any plan that's better than the best is in one of these tiers.
 spec fn Search.needs_only(self, tiers: [Tier]) -> Bool {
-  (every tier in tiers { @has_opened(tier) }) and every rival: List<Correction> {
-    if is_allowed(@sheet, @offers, rival) and not @beats(rival) {
-      any tier in tiers { is_at_priority(@sheet.items, @offers, rival, tier.priority) }
+  (every tier in tiers { @has_opened(tier) }) and every rival: Draft {
+    if is_allowed(@sheet, @offers, rival.steps) and not @beats(rival.steps) {
+      any tier in tiers {
+        is_at_priority(@sheet.items, @offers, rival.steps, tier.priority)
+      }
     }
   }
 }
 
 spec fn Search.beats_all_below(self, size: Int) -> Bool {
-  every rival: List<Correction> {
-    if is_allowed(@sheet, @offers, rival) and rival.size < size { @beats(rival) }
+  every rival: Draft {
+    if is_allowed(@sheet, @offers, rival.steps) and rival.steps.size < size { @beats(rival.steps) }
   }
 }
 
 spec fn Search.beats_all_of_size(self, size: Int) -> Bool {
-  every rival: List<Correction> {
-    if is_allowed(@sheet, @offers, rival) and rival.size == size { @beats(rival) }
+  every rival: Draft {
+    if is_allowed(@sheet, @offers, rival.steps) and rival.steps.size == size { @beats(rival.steps) }
   }
 }
 
@@ -54,8 +56,8 @@ spec fn Search.beats_all_from(
   first: Int,
   count: Int,
 ) -> Bool {
-  every rival: List<Correction> {
-    rest = shared_with(tier.choices, first, rival)
+  every rival: Draft {
+    rest = shared_with(tier.choices, first, rival.steps)
     if rest.size == count and is_workable(@sheet, plan + rest) { @beats(plan + rest) }
   }
 }
@@ -69,10 +71,10 @@ spec fn Search.beats_all_before(
   at: Int,
   count: Int,
 ) -> Bool {
-  every rival: List<Correction> {
-    rest = shared_with(tier.choices, first, rival)
+  every rival: Draft {
+    rest = shared_with(tier.choices, first, rival.steps)
     if rest.size == count and is_workable(@sheet, plan + rest) {
-      @beats(plan + rest) or rest == shared_with(tier.choices, at, rival)
+      @beats(plan + rest) or rest == shared_with(tier.choices, at, rival.steps)
     }
   }
 }
@@ -114,13 +116,29 @@ proof fn hopeless_is_beaten(
   require is_hopeless(search.sheet, plan, count), first >= 0
 
   claim search.beats_all_from(tier, plan, first, count)
+
+  prove every rival: Draft {
+    rest = shared_with(tier.choices, first, rival.steps)
+    rest.size > count or not has_order(search.sheet, plan + rest)
+  } by {
+    no_rest_helps(search.sheet, plan, count, shared_with(tier.choices, first, rival.steps))
+  }
+}
+
+proof fn no_rest_helps(sheet: Sheet, plan: [Correction], count: Int, rest: [Correction]) {
+  require is_hopeless(sheet, plan, count)
+
+  claim rest.size > count or not has_order(sheet, plan + rest)
+
+  draft = Draft { steps: rest }
+  prove draft.steps.size > count or not has_order(sheet, plan + draft.steps)
 }
 
 proof fn every_plan_has_order(sheet: Sheet, offers: [Correction]) {
-  claim every rival: List<Correction> {
-    if is_allowed(sheet, offers, rival) { has_order(sheet, rival) }
+  claim every rival: Draft {
+    if is_allowed(sheet, offers, rival.steps) { has_order(sheet, rival.steps) }
   } by {
-    allowed_has_order(sheet, offers, rival)
+    allowed_has_order(sheet, offers, rival.steps)
   }
 }
 
@@ -148,13 +166,15 @@ proof fn tiers_hold_every_plan(search: Search, tiers: [Tier], size: Int) {
 
   claim search.beats_all_of_size(size)
 
-  prove every rival: List<Correction> {
-    if is_allowed(search.sheet, search.offers, rival) and rival.size == size { search.beats(rival) }
+  prove every rival: Draft {
+    if is_allowed(search.sheet, search.offers, rival.steps) and rival.steps.size == size {
+      search.beats(rival.steps)
+    }
   } by {
     if tiers.first_where(
-      tier => is_at_priority(search.sheet.items, search.offers, rival, tier.priority)
+      tier => is_at_priority(search.sheet.items, search.offers, rival.steps, tier.priority)
     ) is some(tier) {
-      rival_in_tier(tier, rival)
+      rival_in_tier(tier, rival.steps)
     }
   }
 }
@@ -166,14 +186,14 @@ proof fn these_are_all_the_tiers(search: Search, choices: [Choice], levels: [Int
 
   claim search.needs_only(tiers)
 
-  prove every rival: List<Correction> {
-    if is_allowed(search.sheet, search.offers, rival) {
+  prove every rival: Draft {
+    if is_allowed(search.sheet, search.offers, rival.steps) {
       any tier in tiers {
-        is_at_priority(search.sheet.items, search.offers, rival, tier.priority)
+        is_at_priority(search.sheet.items, search.offers, rival.steps, tier.priority)
       }
     }
   } by {
-    rival_has_a_priority(search.sheet, search.offers, choices, levels, rival)
+    rival_has_a_priority(search.sheet, search.offers, choices, levels, rival.steps)
   }
 }
 
@@ -193,30 +213,39 @@ proof fn higher_tiers_are_longer(
 
   claim search.needs_only(tiers)
 
-  prove every rival: List<Correction> {
-    if is_allowed(search.sheet, search.offers, rival) and not search.beats(rival) {
+  prove every rival: Draft {
+    if is_allowed(search.sheet, search.offers, rival.steps) and not search.beats(rival.steps) {
       any tier in tiers {
-        is_at_priority(search.sheet.items, search.offers, rival, tier.priority)
+        is_at_priority(search.sheet.items, search.offers, rival.steps, tier.priority)
       }
     }
   } by {
-    rival_has_a_priority(search.sheet, search.offers, choices, levels, rival)
-    if levels.find_where(level => is_at_priority(search.sheet.items, search.offers, rival, level))
-          is some(at)
-        and at >= tiers.size {
-      rival_has_forced(search.sheet, search.offers, choices, levels[tiers.size], rival, levels[at])
+    rival_has_a_priority(search.sheet, search.offers, choices, levels, rival.steps)
+    if levels.find_where(
+      level => is_at_priority(search.sheet.items, search.offers, rival.steps, level)
+    ) is some(at) and at >= tiers.size {
+      rival_has_forced(
+        search.sheet,
+        search.offers,
+        choices,
+        levels[tiers.size],
+        rival.steps,
+        levels[at],
+      )
       no_repeats(search.sheet, next.start.plan())
-      pigeonhole(next.start.plan(), correction => correction, rival)
+      pigeonhole(next.start.plan(), correction => correction, rival.steps)
     }
   }
 }
 
 proof fn no_plan_is_longer(sheet: Sheet, offers: [Correction]) {
-  claim every rival: List<Correction> {
-    if is_allowed(sheet, offers, rival) { rival.size <= min(offers.size, sheet.items.size) }
+  claim every rival: Draft {
+    if is_allowed(sheet, offers, rival.steps) {
+      rival.steps.size <= min(offers.size, sheet.items.size)
+    }
   } by {
-    no_repeats(sheet, rival)
-    pigeonhole(rival, correction => correction, offers)
+    no_repeats(sheet, rival.steps)
+    pigeonhole(rival.steps, correction => correction, offers)
   }
 }
 

@@ -31,10 +31,43 @@ proof fn forced_is_at_priority(
   require are_all_choices(choices, sheet, offers)
 
   claim is_at_priority(sheet.items, offers, forced(choices, priority), priority)
-  claim every item in sheet.items {
+
+  prove every item in sheet.items {
     forced(choices, priority).has(:offload(item.name))
       == (offers.has(:offload(item.name)) and item.priority < priority)
+  } by {
+    if offers.find(:offload(item.name)) is some(at) {
+      prove choices[at].correction == :offload(item.name) and choices[at].priority == item.priority
+    }
   }
+
+  unfold is_at_priority(sheet.items, offers, forced(choices, priority), priority)
+}
+
+// No item has two offloads on offer, so each that's forced can be added to those before it.
+proof fn one_more_forced(
+  sheet: Sheet,
+  offers: [Correction],
+  choices: [Choice],
+  priority: Int,
+  at: Int,
+) {
+  require are_all_choices(choices, sheet, offers), 0 <= at < choices.size
+
+  spec (plan, next) = (forced(choices[..at], priority), choices[at].correction)
+
+  require is_workable(sheet, plan)
+
+  claim choices[at].is_for(sheet, offers)
+  claim if choices[at].priority is some(lower) and lower < priority {
+    is_workable(sheet, plan + [next]) and forced(choices[..at + 1], priority) == plan + [next]
+  } else {
+    forced(choices[..at + 1], priority) == plan
+  }
+
+  prove every i in 0..at { choices[i].correction != next }
+  prove every step in plan { step is :offload(_) and step != next }
+  one_more_is_workable(sheet, plan, next)
 }
 
 proof fn every_plan_is_there(
@@ -52,13 +85,13 @@ proof fn every_plan_is_there(
 
   prove unsorted.all_distinct(choice => choice.correction)
 
-  prove every rival: List<Correction> {
-    if is_allowed(start.sheet, start.offers, rival)
-        and is_at_priority(start.sheet.items, start.offers, rival, priority) {
-      is_permutation(rival, start.plan() + shared_with(free, 0, rival))
+  prove every rival: Draft {
+    if is_allowed(start.sheet, start.offers, rival.steps)
+        and is_at_priority(start.sheet.items, start.offers, rival.steps, priority) {
+      is_permutation(rival.steps, start.plan() + shared_with(free, 0, rival.steps))
     }
   } by {
-    rival_is_there(start, all, priority, free, rival)
+    rival_is_there(start, all, priority, free, rival.steps)
   }
 }
 
@@ -146,6 +179,16 @@ pub proof fn rival_has_forced(
     is_at_priority(sheet.items, offers, rival, higher)
 
   claim every correction in forced(all, priority) { rival.has(correction) }
+
+  // A forced step is the offload of an item of lower priority.
+  prove every choice in all {
+    if choice.priority is some(lower) and lower < priority { rival.has(choice.correction) }
+  } by {
+    item = sheet.items[choice.item]
+    prove choice.correction == :offload(item.name) and item.priority < higher
+    prove offers.has(choice.correction)
+    unfold is_at_priority(sheet.items, offers, rival, higher)
+  }
 }
 
 // An allowed plan is at the highest priority that it offloads, or else at the lowest that there is.
@@ -188,7 +231,7 @@ spec fn highest_offloaded(items: [Item], plan: [Correction], lowest: Int) -> Int
 }
 
 // The search meets a rival as the forced steps and some choices, and it costs the same that way.
-pub proof fn rival_in_tier(tier: Tier, rival: List<Correction>) {
+pub proof fn rival_in_tier(tier: Tier, rival: [Correction]) {
   spec sheet = tier.start.sheet
   spec plan = tier.start.plan() + shared_with(tier.choices, 0, rival)
 

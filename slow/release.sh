@@ -18,7 +18,7 @@ release() {
   rm -rf test src/*
   stet add "$package" "$1" > /dev/null
   sed -E "s#^import (ops/)?trim #import $1 #" "$2" > src/main.stet
-  stet release
+  stet release --fresh
   out/main > "$work/printed"
 
   # Stet saves a proof here if it took a long search. Under another name, it might not be found.
