@@ -692,6 +692,73 @@ test "an unanswered offload frees its item's name and position once it's settled
   })
 }
 
+// The aircraft that awaits late load, with another arm.
+fn with_swaps(arm: Arm, items: [Item], offers: [Correction]) -> Planner {
+  aircraft = Aircraft { ..awaiting_late_load([], []).sheet.aircraft, arm }
+  planner_for(Sheet.new(aircraft, copy items), offers)
+}
+
+// Its plan is to move A forward, after which the swap would put B there.
+fn with_swap_and_move() -> Planner {
+  with_swaps(
+    19_300,
+    [item("A", 300, at_41, 2), item("B", 900, at_42, 2)],
+    [:swap("A", "B"), :move("A", at_11)],
+  )
+}
+
+test "a swap goes off offer once its item has moved, and may be offered again" {
+  runs.keeping(() => {
+    var planner = with_swap_and_move()
+    expect planner.run() is :restored(_) and sent([:move("A", at_11)])
+    expect planner.offers().is_empty()
+
+    planner.add_item(late_mail)
+    expect planner.run() is :impossible(closest) and closest.after.miss() == Miss { kg: 0, mm: 37 }
+    expect sent([:move("A", at_11)])
+
+    planner.offer(:swap("A", "B"), radio)
+    expect planner.run() is :restored(_) and sent([:move("A", at_11), :swap("A", "B")])
+    expect planner.sheet.items.map(item => item.position) == [at_42, at_11, bulk]
+  })
+}
+
+test "an unanswered move only takes a swap off offer if it's settled as done" {
+  runs.keeping(() => {
+    var planner = with_swap_and_move()
+    prime(:misses_it)
+    expect planner.run() is :unanswered(_)
+    expect on_offer(planner) == [:swap("A", "B"), :move("A", at_11)]
+
+    settlement = each(Settlement.all)
+    planner.settle(settlement)
+    left: List<Correction> = match settlement {
+      :done => []
+      :not_done => [:swap("A", "B"), :move("A", at_11)]
+      :refused => [:swap("A", "B")]
+    }
+
+    expect on_offer(planner) == left
+  })
+}
+
+test "a swap takes its items' other swaps off offer, and leaves their moves and offloads" {
+  runs.keeping(() => {
+    items: List<Item> = [
+      item("A", 900, at_42, 2),
+      item("B", 300, at_11, 2),
+      item("C", 300, at_41, 2),
+      item("D", 100, at_12, 2),
+    ]
+
+    stale: List<Correction> = [:swap("A", "B"), :swap("A", "C"), :swap("D", "B")]
+    staying: List<Correction> = [:swap("C", "D"), :offload("A"), :move("B", bulk)]
+    var planner = with_swaps(19_400, items, stale + staying)
+    expect planner.run() is :restored(_) and sent([:swap("A", "B")])
+    expect arm_of(planner) == "19302" and on_offer(planner) == staying
+  })
+}
+
 type Answer = does_it | refuses | does_it_silently | misses_it | refuses_late
 
 // Sets what the ramp says to its next instruction.
