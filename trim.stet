@@ -5,6 +5,7 @@ pub module
 
 import ./envelope
 import ./layout { check_listed_arm, has_no_clash }
+import ./orders { unhandled_were_there }
 import ./plans { beats_all_considered, find_plan, is_honest, is_sound }
 import ./rules { has_no_plan, is_allowed, is_workable, others_stay_put, replayed, step_has_room }
 import ./search { enough_effort, enough_for_fifteen }
@@ -56,7 +57,8 @@ pub type Settlement = done | not_done | refused
 // Sends an instruction to the ramp, and waits for the reply, with a time limit of its own.
 pub type Handler = later fn(Step) -> Reply
 
-type Action { step: Step, send: Handler }
+// `offered_on` is what the sheet showed when the controller made the offer.
+type Action { step: Step, send: Handler, offered_on: ProofOnly<List<Item>> }
 
 // It's unique, since a copy would send the same instructions again.
 pub unique type Planner {
@@ -74,6 +76,9 @@ pub unique type Planner {
 
   // Each offer can be done, and has its effect on the load as it is now.
   claim every action in @actions { action.step.is_true_to(@sheet) }
+
+  // No swap on offer has an item that has moved since it was offered.
+  claim every action in @actions { action.means_the_same_with(@sheet.items) }
 
   // What's in doubt stays on offer, so new offers have to agree with it too.
   claim if @in_doubt is some(correction) { corrections_of(@actions).has(correction) }
@@ -136,6 +141,7 @@ pub fn Planner.offer(edit self, take correction: Correction, take send: Handler)
   claim identical(@sheet, old @sheet) and @in_doubt == old @in_doubt
   claim identical(@actions[..old @actions.size], old @actions)
   claim if succeeds { identical(@actions[@actions.size - 1].send, send) }
+  claim if succeeds { @actions[@actions.size - 1].offered_on == @sheet.items }
   claim @offers().map(step => step.correction)
     == (old self).offers().map(step => step.correction)
       + if succeeds { [old correction] } else { [] }
@@ -151,7 +157,7 @@ pub fn Planner.offer(edit self, take correction: Correction, take send: Handler)
     check_offered_arm(@actions, to)
   }
 
-  @actions.push(Action { step, send })
+  @actions.push(Action { step, send, offered_on: proof_only(@sheet.items) })
 }
 
 // Puts an item that's already aboard at the end of the sheet. The ramp is sent nothing, and the
@@ -359,6 +365,16 @@ fn Planner.follow(edit self, plan: Plan) -> Outcome {
       )
   }
 
+  // Nor is it sent a swap if either item has moved since that was offered, even in this run.
+  claim before instruct(actions, step) {
+    instruct.calls.size < plan.steps.size and every action in actions {
+      action.step.correction != step.correction
+        or action.means_the_same_with(
+          replayed(start.items, corrections_in(plan.steps)[..instruct.calls.size])
+        )
+    }
+  }
+
   // The outcome and the sheet say what happened.
   claim result is :restored(_) | :refused(_, _) | :unanswered(_) and identical(result.plan(), plan)
   claim (result is :restored(_)) == every instruct(_, _) returned reply { reply is :confirmed }
@@ -385,6 +401,7 @@ fn Planner.follow(edit self, plan: Plan) -> Outcome {
 
     // The plan has room at each step.
     proof step_has_room(start, corrections_in(plan.steps), at)
+    proof next_is_untouched(start, corrections_in(plan.steps), at)
     proof arms_still_agree(@sheet.aircraft, @sheet.items, corrections_of(@actions), step.correction)
     match instruct(@actions, step) {
       :confirmed => @sheet.apply(step.correction)
@@ -422,9 +439,7 @@ fn withdraw(edit actions: List<Action>, corrections: [Correction], sheet: Sheet)
 
   claim every action in actions { action.step.is_true_to(sheet) }
   claim every action in actions {
-    any was in old actions {
-      was.step.correction == action.step.correction and identical(was.send, action.send)
-    }
+    any was in old actions { action.is_same_offer_as(was) }
   }
 
   claim corrections_of(actions) == still_open(corrections_of(old actions), corrections, sheet.items)
@@ -434,15 +449,13 @@ fn withdraw(edit actions: List<Action>, corrections: [Correction], sheet: Sheet)
     invariant corrections_of(actions) == still_open(offers[..at], corrections, sheet.items)
     invariant every kept in actions { kept.step.is_true_to(sheet) }
     invariant every kept in actions {
-      any was in old actions {
-        was.step.correction == kept.step.correction and identical(was.send, kept.send)
-      }
+      any was in old actions { kept.is_same_offer_as(was) }
     }
 
     offer = action.step.correction
     if corrections.has(offer) or not sheet.has_items_of(offer) { continue }
     step = step_for(sheet, offer) catch _ { panic("its items are aboard") }
-    actions.push(Action { step, send: action.send })
+    actions.push(Action { ..action, step })
   }
 
   proof fewer_offers(sheet, offers, corrections)
@@ -464,6 +477,20 @@ pub proof fn default_effort_is_enough(planner: Planner) {
 
 spec fn corrections_of(actions: [Action]) -> [Correction] {
   actions.map(action => action.step.correction)
+}
+
+// Only its effect may have changed.
+spec fn Action.is_same_offer_as(self, was: Action) -> Bool {
+  @step.correction == was.step.correction
+    and identical(@send, was.send)
+    and @offered_on == was.offered_on
+}
+
+// A swap names no positions, so it only means what was offered while its items are where they were.
+spec fn Action.means_the_same_with(self, items: [Item]) -> Bool {
+  @step.correction is not :swap(_, _) or every item in items {
+    if @step.correction.handles(item.name) { @offered_on.has(item) }
+  }
 }
 
 // No two of them would have the loaders do the same job.
@@ -508,6 +535,17 @@ proof fn next_stays_open(sheet: Sheet, plan: [Correction], at: Int) {
   } by {
     others_stay_put(sheet.items, plan[..at], item)
   }
+}
+
+// Nor have they moved them.
+proof fn next_is_untouched(sheet: Sheet, plan: [Correction], at: Int) {
+  require is_workable(sheet, plan), 0 <= at < plan.size
+
+  claim every item in replayed(sheet.items, plan[..at]) {
+    if plan[at].handles(item.name) { sheet.items.has(item) }
+  }
+
+  unhandled_were_there(sheet.items, plan[..at])
 }
 
 proof fn fewer_offers(sheet: Sheet, offers: [Correction], dealt_with: [Correction]) {

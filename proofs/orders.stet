@@ -31,7 +31,7 @@ proof fn others_are_untouched(items: [Item], done: Correction) {
   claim every item in corrected(items, done) { done.handles(item.name) or items.has(item) }
 }
 
-proof fn unhandled_were_there(items: [Item], plan: [Correction]) {
+pub proof fn unhandled_were_there(items: [Item], plan: [Correction]) {
   claim every item in replayed(items, plan) { is_handled_by(plan, item.name) or items.has(item) }
 
   if plan.size > 0 { unhandled_were_there(items, plan[..plan.size - 1]) }
