@@ -16,6 +16,7 @@
 10. The ramp is never told to move an item to where it has no room, and my sheet never shows a clash, wherever a run stops, whatever I add and however I settle.
 11. A late item that's accepted is on my sheet as I gave it, and nothing else on the sheet or on offer has changed.
 12. A late item that's refused changes nothing.
+13. The ramp is never sent a swap if either item has moved since I offered it.
 
 ## Other rules
 - There's one envelope, checked for one weight.
@@ -35,7 +36,9 @@
 - Items of equal priority may be offloaded in any order.
 - Once the ramp refuses an offload, in time or late, that item no longer counts as one that could be offloaded, so the next run may take off something of higher priority.
 - A plan that stops isn't undone. A confirmed action goes off offer, as does any for an item that has left.
-- An action is weighed from where its items are when the plan is made, so a swap exchanges their current positions.
+- A swap goes off offer once either of its items has been moved or swapped, whether that's confirmed or settled as done. Their moves and offloads stay. An instruction that's refused, unanswered or settled as not done takes no other swap off offer.
+- A swap that I offer while an instruction is unanswered is for the positions on my sheet, so it too goes off offer if one of its items turns out to have moved.
+- An action is weighed from where its items are when the plan is made, so a swap that I offer again exchanges their present positions.
 - The same correction can't be on offer twice, and a swap is the same whichever item is named first. A position is known by its hold and its name, so a move's instruction gives both, and a move with another arm is the same move. A correction that changes nothing is accepted, and never chosen.
 - A second arm for a position is only reported if nothing else is wrong with the sheet or the offer. So a repeat of a move fails as already offered, whatever its arm.
 - Settling is final. A refusal that comes after I've settled isn't recorded, so the next run may send that instruction again.

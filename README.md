@@ -75,6 +75,8 @@ A position is known by its hold and its name, and has one arm, since the loaders
 | `:refused(progress, reason)` | The ramp refused a step, and the rest weren't sent. That action is off offer, so run again for another plan. |
 | `:unanswered(progress)` | A step got no answer, and the rest weren't sent. Find out, `settle`, and run again. Settling is final, and a refusal that comes after it isn't recorded, so wait for the ramp's word. |
 
+**A swap goes off offer once either of its items has been moved or swapped,** whether that's confirmed or settled as done, since it would then send the other to a position that you never offered. If you offer it again, it exchanges their present positions. Their moves and offloads stay on offer.
+
 The search is exact when it finishes, but that can take exponential time, so it stops after `planner.effort` looks at an action. The default of ten million takes about half a second with a few holds, and three seconds with 100. In trials on loads that had a plan and listed no positions, it always found one for up to 60 items, and for 99% of those with 120. Ruling a plan out is harder: a hopeless load of 30 items usually ends in `:gave_up`, and one of 17 identical bags can. A plan from a search that was cut short is just as safe, but has `is_shortest` false.
 
 ## Listing positions
@@ -159,7 +161,8 @@ An *allowed* plan has only corrections that are on offer, handles each item at m
 - A position has the same arm everywhere in the list, on the sheet and in the offers, also after any run, settling or late item.
 - An offer is accepted exactly when its items, hold and position exist, it gives no position a second arm, and it isn't on offer already. A swap the other way round, or a move with another arm, counts as the same offer.
 - An offer's effect is exactly what doing it would change.
-- A run takes off offer just what the ramp confirmed or refused, and whatever is for an item that has left. So does settling an instruction as done or refused.
+- No swap is on offer, or is sent, once the sheet shows either of its items anywhere but where it was when you offered it.
+- A run takes off offer just what the ramp confirmed or refused, whatever is for an item that has left, and each swap of an item that it moved or swapped. So does settling an instruction as done or refused.
 - An instruction that's refused, in the ramp's reply or by `settle`, isn't sent again unless you offer it again. A different one may still be sent that puts the item in the same place, such as a swap after a refused move.
 - `Sheet.new` accepts a load exactly when no two holds or items share a name, the list of positions has none of the [errors above](#listing-positions), each item is in a known hold and in a listed position if that hold has any, no two items clash, no position has two arms, and it all weighs at most 1,000 t.
 - A late item is accepted exactly when a new sheet with it would be, no move on offer gives its position another arm, and an unanswered move would still have room.

@@ -7,7 +7,9 @@ import ./envelope
 import ./layout { check_listed_arm, has_no_clash }
 import ./orders { unhandled_were_there }
 import ./plans { beats_all_considered, find_plan, is_honest, is_sound }
-import ./rules { has_no_plan, is_allowed, is_workable, others_stay_put, replayed, step_has_room }
+import ./rules {
+  has_no_plan, is_allowed, is_handled_by, is_workable, others_stay_put, replayed, step_has_room,
+}
 import ./search { enough_effort, enough_for_fifteen }
 import ./sheet {
   arms_agree, arms_still_agree, can_do, corrected, fits_moves, has_room, is_aboard, makes_sense,
@@ -261,9 +263,9 @@ pub fn Planner.run(edit self) -> Outcome fails Unsettled uses tasks {
     instruct never called and identical(self, old self)
   }
 
-  // Otherwise what the ramp confirmed or refused goes off offer.
+  // Otherwise what the ramp confirmed or refused goes off offer, as do the swaps that are stale.
   claim if succeeds and result is :restored(_) | :refused(_, _) | :unanswered(_) {
-    corrections_of(@actions) == still_open(offers, result.answered(), @sheet.items)
+    corrections_of(@actions) == still_open(offers, result.done(), result.refusal(), @sheet.items)
   }
 
   claim if succeeds and result is :refused(progress, _) {
@@ -306,6 +308,8 @@ pub fn Planner.run(edit self) -> Outcome fails Unsettled uses tasks {
 
 // Records what became of the instruction that got no answer.
 pub fn Planner.settle(edit self, settlement: Settlement) {
+  spec offers = corrections_of(old @actions)
+
   require @in_doubt is not none
 
   claim @in_doubt is none and identical(@sheet.aircraft, old @sheet.aircraft)
@@ -321,20 +325,24 @@ pub fn Planner.settle(edit self, settlement: Settlement) {
   claim if settlement is :not_done { identical(@actions, old @actions) }
 
   // Otherwise it goes off offer, just as if the ramp had answered in time.
-  claim if old @in_doubt is some(correction) and settlement is :done | :refused {
-    corrections_of(@actions) == still_open(corrections_of(old @actions), [correction], @sheet.items)
+  claim if old @in_doubt is some(correction) and settlement is :done {
+    corrections_of(@actions) == still_open(offers, [correction], none, @sheet.items)
   }
 
-  claim if old @in_doubt is some(correction) and settlement is :refused { @cannot_ask(correction) }
+  claim if old @in_doubt is some(correction) and settlement is :refused {
+    corrections_of(@actions) == still_open(offers, [], correction, @sheet.items)
+      and @cannot_ask(correction)
+  }
 
   correction = @in_doubt.take() else panic("there's something to settle")
   match settlement {
     :done => {
       proof arms_still_agree(@sheet.aircraft, @sheet.items, corrections_of(@actions), correction)
       @sheet.apply(correction)
+      proof open_swaps_are_unchanged(@actions, old @sheet.items, [correction], @sheet.items)
       withdraw(edit @actions, [correction], @sheet)
     }
-    :refused => withdraw(edit @actions, [correction], @sheet)
+    :refused => withdraw(edit @actions, [], @sheet, refused: correction)
     :not_done => {}
   }
 }
@@ -390,7 +398,7 @@ fn Planner.follow(edit self, plan: Plan) -> Outcome {
     }
 
   claim corrections_of(@actions)
-    == still_open(corrections_of(old @actions), result.answered(), @sheet.items)
+    == still_open(corrections_of(old @actions), result.done(), result.refusal(), @sheet.items)
 
   corrections = plan.steps.map(step => step.correction)
   for at, step in plan.steps {
@@ -402,11 +410,12 @@ fn Planner.follow(edit self, plan: Plan) -> Outcome {
     // The plan has room at each step.
     proof step_has_room(start, corrections_in(plan.steps), at)
     proof next_is_untouched(start, corrections_in(plan.steps), at)
+    proof open_swaps_are_unchanged(@actions, start.items, corrections[..at], @sheet.items)
     proof arms_still_agree(@sheet.aircraft, @sheet.items, corrections_of(@actions), step.correction)
     match instruct(@actions, step) {
       :confirmed => @sheet.apply(step.correction)
       :refused(reason) => {
-        withdraw(edit @actions, corrections[..at + 1], @sheet)
+        withdraw(edit @actions, corrections[..at], @sheet, refused: step.correction)
         return :refused(Progress { plan, confirmed: at }, reason)
       }
       :no_answer => {
@@ -418,6 +427,7 @@ fn Planner.follow(edit self, plan: Plan) -> Outcome {
     }
   }
 
+  proof open_swaps_are_unchanged(@actions, start.items, corrections, @sheet.items)
   withdraw(edit @actions, corrections, @sheet)
   :restored(plan)
 }
@@ -429,12 +439,21 @@ fn instruct(actions: [Action], step: Step) -> Reply {
   action.send(step)
 }
 
-// Takes these corrections off offer, along with any for an item that has left. The rest get their
-// effects on the load as it is now, since their items may have moved.
-fn withdraw(edit actions: List<Action>, corrections: [Correction], sheet: Sheet) {
+// Takes off offer what was done or refused, any correction for an item that has left, and any swap
+// of one that has moved. The rest get their effects on the load as it is now.
+fn withdraw(
+  edit actions: List<Action>,
+  done: [Correction],
+  sheet: Sheet,
+  refused: Correction? = none,
+) {
   claim if has_no_repeats(corrections_of(old actions)) { has_no_repeats(corrections_of(actions)) }
   claim if arms_agree(sheet.aircraft, sheet.items, corrections_of(old actions)) {
     arms_agree(sheet.aircraft, sheet.items, corrections_of(actions))
+  }
+
+  claim if has_no_stale_swap(old actions, done, sheet.items) {
+    every action in actions { action.means_the_same_with(sheet.items) }
   }
 
   claim every action in actions { action.step.is_true_to(sheet) }
@@ -442,23 +461,42 @@ fn withdraw(edit actions: List<Action>, corrections: [Correction], sheet: Sheet)
     any was in old actions { action.is_same_offer_as(was) }
   }
 
-  claim corrections_of(actions) == still_open(corrections_of(old actions), corrections, sheet.items)
+  claim corrections_of(actions)
+    == still_open(corrections_of(old actions), done, refused, sheet.items)
 
+  handled = names_in(done)
   spec offers = corrections_of(actions)
   for at, action in replace(edit actions, []) {
-    invariant corrections_of(actions) == still_open(offers[..at], corrections, sheet.items)
-    invariant every kept in actions { kept.step.is_true_to(sheet) }
+    invariant corrections_of(actions) == still_open(offers[..at], done, refused, sheet.items)
+    invariant every kept in actions {
+      kept.step.is_true_to(sheet) and stays_open(kept.step.correction, done, sheet.items)
+    }
+
     invariant every kept in actions {
       any was in old actions { kept.is_same_offer_as(was) }
     }
 
     offer = action.step.correction
-    if corrections.has(offer) or not sheet.has_items_of(offer) { continue }
+    if done.has(offer) or refused == offer or not sheet.has_items_of(offer) { continue }
+    if offer is :swap(first, second) and (handled.has(first) or handled.has(second)) { continue }
     step = step_for(sheet, offer) catch _ { panic("its items are aboard") }
     actions.push(Action { ..action, step })
   }
 
-  proof fewer_offers(sheet, offers, corrections)
+  proof fewer_offers(sheet, offers, done, refused)
+}
+
+fn names_in(corrections: [Correction]) -> Set<Text> {
+  claim every name: Text { result.has(name) == is_handled_by(corrections, name) }
+
+  var names = Set<Text>()
+  for at, correction in corrections {
+    invariant every name: Text { names.has(name) == is_handled_by(corrections[..at], name) }
+
+    names.extend(correction.items())
+  }
+
+  names
 }
 
 pub spec fn Planner.has_enough_effort(self) -> Bool {
@@ -488,6 +526,8 @@ spec fn Action.is_same_offer_as(self, was: Action) -> Bool {
 
 // A swap names no positions, so it only means what was offered while its items are where they were.
 spec fn Action.means_the_same_with(self, items: [Item]) -> Bool {
+  opaque
+
   @step.correction is not :swap(_, _) or every item in items {
     if @step.correction.handles(item.name) { @offered_on.has(item) }
   }
@@ -515,13 +555,44 @@ spec fn is_one_job(first: Correction, second: Correction) -> Bool {
   }
 }
 
-// The offers that are left once these are dealt with, and only these items are aboard.
-spec fn still_open(offers: [Correction], dealt_with: [Correction], items: [Item]) -> [Correction] {
-  offers.filter(offer => stays_open(offer, dealt_with, items))
+// The offers that are left once these are done or refused, and only these items are aboard.
+spec fn still_open(
+  offers: [Correction],
+  done: [Correction],
+  refused: Correction?,
+  items: [Item],
+) -> [Correction] {
+  offers.filter(offer => refused != offer and stays_open(offer, done, items))
 }
 
-spec fn stays_open(offer: Correction, dealt_with: [Correction], items: [Item]) -> Bool {
-  not dealt_with.has(offer) and is_aboard(items, offer.item()) and is_aboard(items, offer.partner())
+spec fn stays_open(offer: Correction, done: [Correction], items: [Item]) -> Bool {
+  not done.has(offer)
+    and is_aboard(items, offer.item())
+    and is_aboard(items, offer.partner())
+    and not (offer is :swap(a, b) and (is_handled_by(done, a) or is_handled_by(done, b)))
+}
+
+// Any swap that would stay open means what it did when it was offered.
+spec fn has_no_stale_swap(actions: [Action], done: [Correction], items: [Item]) -> Bool {
+  opaque
+
+  every action in actions {
+    if stays_open(action.step.correction, done, items) { action.means_the_same_with(items) }
+  }
+}
+
+proof fn open_swaps_are_unchanged(
+  actions: [Action],
+  before: [Item],
+  done: [Correction],
+  after: [Item],
+) {
+  require after == replayed(before, done),
+    every action in actions { action.means_the_same_with(before) }
+
+  claim has_no_stale_swap(actions, done, after)
+
+  unhandled_were_there(before, done)
 }
 
 // The steps before it haven't handled a step's items, so they're still aboard.
@@ -548,8 +619,13 @@ proof fn next_is_untouched(sheet: Sheet, plan: [Correction], at: Int) {
   unhandled_were_there(sheet.items, plan[..at])
 }
 
-proof fn fewer_offers(sheet: Sheet, offers: [Correction], dealt_with: [Correction]) {
-  spec left = still_open(offers, dealt_with, sheet.items)
+proof fn fewer_offers(
+  sheet: Sheet,
+  offers: [Correction],
+  done: [Correction],
+  refused: Correction?,
+) {
+  spec left = still_open(offers, done, refused, sheet.items)
 
   claim if has_no_repeats(offers) { has_no_repeats(left) }
   claim if arms_agree(sheet.aircraft, sheet.items, offers) {
@@ -573,8 +649,12 @@ spec fn Outcome.confirmed(self) -> Int {
   }
 }
 
-// The corrections that the ramp confirmed or refused.
-spec fn Outcome.answered(self) -> [Correction] {
-  count = @confirmed() + if self is :refused(_, _) { 1 } else { 0 }
-  corrections_in(@plan().steps)[..count]
+spec fn Outcome.done(self) -> [Correction] { corrections_in(@plan().steps)[..@confirmed()] }
+
+spec fn Outcome.refusal(self) -> Correction? {
+  if self is :refused(progress, _) {
+    progress.plan.steps[progress.confirmed].correction
+  } else {
+    none
+  }
 }

@@ -781,18 +781,19 @@ test "nor is it ever sent a move with no room" (seed: u64, answers: List<Answer>
   expect_true_account(random_fitted_flight(seed), answers)
 }
 
-// The loaders keep their own account of what's aboard, and of what they've refused.
+// The loaders keep their own account of what's aboard, and of what they've moved or refused.
 fn expect_true_account(flight: Flight, answers: [Answer]) {
   runs.keeping(() => {
     var planner = planner_for(flight.sheet, flight.offers)
     var aboard = copy flight.sheet.items, possible = copy flight.offers, left = copy answers
-    var refused = List<Correction>()
+    var refused = List<Correction>(), moved = Set<Text>()
     loop {
       :found(plan) = planner.plan() else break
       var settlement = Settlement.not_done
       for step in plan.steps {
         expect not refused.any(job => sound_alike(job, step.correction))
         expect not has_clash(flight.sheet.aircraft, done_by_hand(aboard, step.correction))
+        if step.correction is :swap(a, b) { expect not moved.has(a) and not moved.has(b) }
         answer = left.pop() else :does_it
         prime(answer)
         if answer is :refuses | :refuses_late { refused.push(step.correction) }
@@ -806,6 +807,7 @@ fn expect_true_account(flight: Flight, answers: [Answer]) {
           }
 
           aboard = staying
+          moved.extend(step.correction.items())
         }
 
         if answer is :does_it_silently { settlement = :done }
