@@ -1,9 +1,10 @@
 import ./airliners { random_airliner }
 import ./envelope { Corner, Envelope }
-import ./fitted { random_fitted_flight, wide_body }
+import ./fitted { random_fitted_flight, wide_body, wide_body_with }
 import ./model { Flight, Rank, best_rank, first_order_with_room, random_flight, rank }
 import ./samples {
-  at_11, at_12, at_31, at_41, at_42, at_p, bulk, item, listed_aircraft, loaded, nose, tail, wing,
+  at_11, at_12, at_31, at_41, at_42, at_p, back, bulk, front, item, listed_aircraft, loaded,
+  narrow_body, nose, tail, wing,
 }
 import ./sheet { Aircraft, Hold, Miss, Position }
 import ./steps { step_for }
@@ -181,6 +182,61 @@ test "a wide-body with everything on offer gets its shortest plan" {
   expect flight.offers.size == 1_274 and flight.sheet.miss() == Miss { kg: 0, mm: 305 }
   expect shortest_for(flight) == (0, 0, 3, 0)
   expect shortest_for(wide_body(arm: 33_650)) == (0, 0, 2, 0)
+}
+
+test "a plan isn't marked as the shortest while an equally short one might offload less" {
+  aircraft = Aircraft { ..narrow_body().aircraft, arm: 19_350 }
+  sheet = Sheet.new(aircraft, [item("A", 500, back), item("B", 200, back), item("C", 200, back)])
+  moves: List<Correction> = [:move("B", front), :move("C", front)]
+  offers = [Correction.offload("A"), :offload("C")] + moves
+  for effort in 0..=100 {
+    if plan_for(sheet, offers, effort) is :found(plan) and plan.is_shortest {
+      expect plan.corrections() == moves
+    }
+  }
+
+  expect plan_for(sheet, offers, effort: 10_000_000) is :found(plan)
+    and plan.is_shortest
+    and plan.corrections() == moves
+}
+
+test "a wide-body keeps its cargo, though its offloads would use up the search's effort" {
+  set_time_limit(120s)
+  flight = wide_body_with(
+    [
+      ("F10", 963),
+      ("A0", 897),
+      ("A3", 494),
+      ("A9", 452),
+      ("F0", 629),
+      ("F8", 1_151),
+      ("F4", 747),
+      ("F6", 756),
+      ("A8", 399),
+      ("F2", 979),
+      ("A6", 321),
+      ("A12", 555),
+      ("F1", 918),
+      ("A11", 451),
+      ("A10", 459),
+      ("F13", 552),
+      ("F11", 1_127),
+      ("A5", 1_054),
+      ("F5", 1_193),
+      ("F7", 824),
+      ("A4", 663),
+      ("F14", 605),
+      ("F9", 892),
+      ("F15", 317),
+      ("A13", 557),
+      ("A7", 659),
+      ("A2", 513),
+      ("A1", 702),
+    ],
+    arm: 34_298,
+  )
+
+  expect shortest_for(flight) == (0, 0, 4, 0)
 }
 
 test "with only moves on offer, it finds the plan that has to make room" {
