@@ -3,7 +3,7 @@
 
 import ./gauges {
   gauged_overload, gross_moment, gross_weight, miss_by_gauges, no_holds_read_zero, one_more_hold,
-  reading, readings_are_small,
+  reading, readings_are_small, total_weight,
 }
 import ./ranking { Score }
 import ./room { Need, are_needs_of }
@@ -145,6 +145,7 @@ pub type Candidate {
   claim every at, item in @sheet.items {
     @is_handled[at] == is_handled_by(picked(@offers, @picks), item.name)
   }
+  claim @start_weight == @sheet.aircraft.weight + total_weight(@sheet.items)
   claim @outside_holds.is_exactly(
     @sheet.aircraft.weight,
     @sheet.aircraft.weight * @sheet.aircraft.arm,
@@ -270,7 +271,13 @@ pub fn Candidate.total(self) -> Load {
   total
 }
 
-pub fn Candidate.offloaded_kg(self, total: Load) -> Int { @start_weight - whole(total.weight) }
+pub fn Candidate.offloaded_kg(self, total: Load) -> Int {
+  claim if @has_total(total) { result == cost_of(@sheet, @plan()).3 }
+
+  proof replay_makes_sense(@sheet, @plan())
+  proof miss_by_gauges(@sheet.aircraft, @aboard())
+  @start_weight - whole(total.weight)
+}
 
 pub fn Candidate.score(self) -> Score {
   claim result.cost() == cost_of(@sheet, @plan())

@@ -166,8 +166,8 @@ pub spec fn is_sound(plan: Plan, sheet: Sheet, offers: [Correction]) -> Bool {
     and plan.after.items == replayed(sheet.items, corrections)
 }
 
-// Neither doing nothing, nor any candidate that the search has considered in this call, comes
-// closer than this plan, or comes as close with fewer actions.
+// Neither doing nothing, nor any candidate that the search has considered in this call, costs less
+// than this plan.
 pub spec fn beats_all_considered(plan: Plan, sheet: Sheet, offers: [Correction]) -> Bool {
   cost = cost_of(sheet, corrections_in(plan.steps))
   cost <= cost_of(sheet, [])
@@ -176,8 +176,8 @@ pub spec fn beats_all_considered(plan: Plan, sheet: Sheet, offers: [Correction])
     }
 }
 
-// If the plan says that it's the shortest, then no allowed plan comes closer, or comes as close
-// with fewer actions.
+// If the plan says that it's the shortest, then no allowed plan comes closer, comes as close with
+// fewer actions, or is as close and as short and offloads less.
 pub spec fn is_honest(plan: Plan, sheet: Sheet, offers: [Correction]) -> Bool {
   not plan.is_shortest or is_least_cost(cost_of(sheet, corrections_in(plan.steps)), sheet, offers)
 }

@@ -145,11 +145,28 @@ test "with any effort, the plan is allowed, and claims no more than is so" (seed
       expect (finding is :impossible(_)) == finding.plan().is_shortest
     }
 
-    if finding.plan().is_shortest { expect (got.0, got.1, got.2) == (best.0, best.1, best.2) }
+    if finding.plan().is_shortest { expect got == best }
 
     // A longer search has considered all that a shorter one did.
     if previous is some(earlier) { expect got <= earlier }
     previous = got
+  }
+}
+
+test "with any effort, offering offloads costs no cargo unless it saves a step" (seed: u64) {
+  flight = match each(0..3) {
+    0 => random_flight(seed)
+    1 => random_fitted_flight(seed)
+    else => random_airliner(seed, 12, 24).0
+  }
+
+  stowing = flight.offers.filter(offer => offer is not :offload(_))
+  for effort in 0..600 by 23 {
+    :found(other) = plan_for(flight.sheet, stowing, effort) else continue
+    :found(plan) =
+      plan_for(flight.sheet, flight.offers, effort) else panic("the offloads lost a plan")
+    offloads = plan.corrections().count(correction => correction is :offload(_))
+    expect (plan.steps.size, offloads) <= (other.steps.size, 0)
   }
 }
 

@@ -8,7 +8,9 @@ pub data Score { miss: Miss, actions: Size, offloaded_kg: Int }
 
 pub Score is Ordered
 
-pub spec fn Score.cost(self) -> (Int, Int, Int) { (@miss.kg, @miss.mm, @actions) }
+pub spec fn Score.cost(self) -> (Int, Int, Int, Int) {
+  (@miss.kg, @miss.mm, @actions, @offloaded_kg)
+}
 
 pub type Best {
   pub readonly picks: List<Size>,

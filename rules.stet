@@ -23,15 +23,16 @@ pub spec fn replayed(items: [Item], plan: [Correction]) -> [Item] {
   corrected(replayed(items, plan[..plan.size - 1]), plan[plan.size - 1])
 }
 
-// The kilograms and millimeters by which a plan leaves the load outside its limits, and then its
-// number of actions. Lower is better.
-pub spec fn cost_of(sheet: Sheet, plan: [Correction]) -> (Int, Int, Int) {
-  (kg, mm) = miss_of(sheet.aircraft, replayed(sheet.items, plan))
-  (kg, mm, plan.size)
+// The kilograms and millimeters by which a plan leaves the load outside its limits, its number of
+// actions, and the kilograms that it offloads. They count in that order, and lower is better.
+pub spec fn cost_of(sheet: Sheet, plan: [Correction]) -> (Int, Int, Int, Int) {
+  aboard = replayed(sheet.items, plan)
+  (kg, mm) = miss_of(sheet.aircraft, aboard)
+  (kg, mm, plan.size, total_weight(sheet.items) - total_weight(aboard))
 }
 
 // No allowed plan costs less than this.
-pub spec fn is_least_cost(cost: (Int, Int, Int), sheet: Sheet, offers: [Correction]) -> Bool {
+pub spec fn is_least_cost(cost: (Int, Int, Int, Int), sheet: Sheet, offers: [Correction]) -> Bool {
   every rival: Draft {
     if is_allowed(sheet, offers, rival.steps) { cost <= cost_of(sheet, rival.steps) }
   }

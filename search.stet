@@ -11,7 +11,7 @@ import ./ranking { Best, Score }
 import ./room { Demands, can_make_room, is_hopeless, needs_for, too_late_for_room }
 import ./rules {
   Draft, cost_of, is_allowed, is_least_cost, is_workable, may_combine, no_repeats,
-  start_is_workable, takes_lowest_first,
+  no_weight_is_added, start_is_workable, takes_lowest_first,
 }
 import ./sheet { Correction, Miss, Sheet }
 import ./steps { Step, are_offers_for, corrections_in }
@@ -47,6 +47,7 @@ pub fn propose(sheet: Sheet, steps: [Step], effort: Size) -> Proposal {
   spec is_enough = effort >= enough_effort(n, sheet.aircraft.holds.size)
   proof effort_is_shared_out(n, sheet.aircraft.holds.size)
   proof every_plan_has_order(sheet, corrections_in(steps))
+  proof no_plan_adds_weight(sheet)
   var search = Search.new(sheet, steps, effort)
   if search.is_balanced() { return Proposal { best: search.best, is_settled: true } }
 

@@ -513,6 +513,23 @@ pub proof fn default_effort_is_enough(planner: Planner) {
   enough_for_fifteen(planner.actions.size, planner.sheet.aircraft.holds.size)
 }
 
+// If a planner without the offloads has a plan, one with them has a shorter plan, or one that's as
+// short and offloads nothing. That's so at any effort.
+pub proof fn offloads_cost_no_cargo(planner: Planner, without: Planner) {
+  require identical(planner.sheet, without.sheet), planner.effort == without.effort
+  require planner.in_doubt is none, without.in_doubt is none
+  require identical(
+    without.offers(),
+    planner.offers().filter(step => step.correction is not :offload(_)),
+  )
+
+  claim if without.plan() is :found(other) {
+    planner.plan() is :found(plan)
+      and (plan.steps.size < other.steps.size
+        or (plan.steps.size == other.steps.size and plan.after.weight() == planner.sheet.weight()))
+  }
+}
+
 spec fn corrections_of(actions: [Action]) -> [Correction] {
   actions.map(action => action.step.correction)
 }

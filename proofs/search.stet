@@ -142,6 +142,12 @@ proof fn every_plan_has_order(sheet: Sheet, offers: [Correction]) {
   }
 }
 
+proof fn no_plan_adds_weight(sheet: Sheet) {
+  claim every rival: Draft { cost_of(sheet, rival.steps).3 >= 0 } by {
+    no_weight_is_added(sheet.items, [], rival.steps)
+  }
+}
+
 proof fn the_rest_are_no_better(
   search: Search,
   tier: Tier,
@@ -153,9 +159,17 @@ proof fn the_rest_are_no_better(
 ) {
   require search.has(tier), search.beats_all_before(tier, plan, first, at, count)
   require is_least_miss(bound, tier, plan, at, count),
-    search.best.score.cost() <= (bound.kg, bound.mm, plan.size + count)
+    search.best.score.cost()
+      <= (bound.kg, bound.mm, plan.size + count, cost_of(search.sheet, plan).3)
 
   claim search.beats_all_from(tier, plan, first, count)
+
+  prove every rival: Draft {
+    cost_of(search.sheet, plan).3
+      <= cost_of(search.sheet, plan + shared_with(tier.choices, at, rival.steps)).3
+  } by {
+    no_weight_is_added(search.sheet.items, plan, shared_with(tier.choices, at, rival.steps))
+  }
 }
 
 proof fn tiers_hold_every_plan(search: Search, tiers: [Tier], size: Int) {
@@ -209,7 +223,7 @@ proof fn higher_tiers_are_longer(
   require tiers.size < levels.size,
     every i, tier in tiers { search.has_opened(tier) and tier.priority == levels[i] }
   require search.has(next), next.start.plan() == forced(choices, levels[tiers.size])
-  require search.best.score.cost() <= (0, 0, next.start.picks.size)
+  require search.best.score.miss.is_zero(), search.best.picks.size < next.start.picks.size
 
   claim search.needs_only(tiers)
 
