@@ -17,6 +17,7 @@
 11. A late item that's accepted is on my sheet as I gave it, and nothing else on the sheet or on offer has changed.
 12. A late item that's refused changes nothing.
 13. The ramp is never sent a swap if either item has moved since I offered it.
+14. Offering offloads never costs me cargo, unless it saves me a step or there was no plan without them at the same effort.
 
 ## Other rules
 - There's one envelope, checked for one weight.
@@ -31,7 +32,8 @@
 - "Closest" is by the kilograms outside the weight limits (the envelope's, the holds' and the positions', added up), and then by the millimeters outside the center of gravity limits.
 - The search may stop early, so long as it says so: by `:gave_up` if it has no plan, and otherwise by a plan without `is_shortest`.
 - A load exactly on a limit is within it. A weight below the envelope's lightest corner is outside it.
-- Of equally short plans, the one that offloads the least weight wins, as far as the search got.
+- Of equally short plans, the one that offloads the least weight wins, as far as the search got. A plan is only marked as the shortest if no equally short one offloads less.
+- A search that's cut short is followed by one without the offloads, with the same effort, and I get the better plan. That goes for a closest plan too.
 - Offloads are sent first, from the lowest priority up, and after that the next step is always the earliest offered of those left that has room.
 - Items of equal priority may be offloaded in any order.
 - Once the ramp refuses an offload, in time or late, that item no longer counts as one that could be offloaded, so the next run may take off something of higher priority.

@@ -77,7 +77,9 @@ A position is known by its hold and its name, and has one arm, since the loaders
 
 **A swap goes off offer once either of its items has been moved or swapped,** whether that's confirmed or settled as done, since it would then send the other to a position that you never offered. If you offer it again, it exchanges their present positions. Their moves and offloads stay on offer.
 
-The search is exact when it finishes, but that can take exponential time, so it stops after `planner.effort` looks at an action. The default of ten million takes about half a second with a few holds, and three seconds with 100. In trials on loads that had a plan and listed no positions, it always found one for up to 60 items, and for 99% of those with 120. Ruling a plan out is harder: a hopeless load of 30 items usually ends in `:gave_up`, and one of 17 identical bags can. A plan from a search that was cut short is just as safe, but has `is_shortest` false.
+The search is exact when it finishes, but that can take exponential time, so it stops after `planner.effort` looks at an action. The default of ten million takes about half a second with a few holds, and three seconds with 100. In trials on loads that had a plan and listed no positions, it always found one for up to 60 items, and for 99% of those with 120. Ruling a plan out is harder: a hopeless load of 30 items usually ends in `:gave_up`, and one of 17 identical bags can. A plan from a search that was cut short is just as safe, but only has `is_shortest` if no plan is shorter, and none that's as short offloads less.
+
+**Offering offloads never costs you cargo, unless it saves a step or there was no plan without them.** If the effort runs out first, the planner searches again without the offloads, which can double the wait.
 
 ## Listing positions
 List a hold's positions, and you only get plans that fit in them. A hold with listed positions has no others. **In a hold with none, the planner doesn't know what fits,** and may send two containers to one position.
@@ -146,7 +148,7 @@ An item that's refused changes nothing, so **the sheet doesn't count it** until 
 Each call checks the whole sheet, which takes about a millisecond with 1,000 items and 100 listed positions.
 
 ## How sure it is
-An *allowed* plan has only corrections that are on offer, handles each item at most once, keeps the priority rule, and has room at every step. One plan *beats* another if it comes closer to the limits, or comes as close with fewer actions, however much either one offloads. rules.stet has the exact words.
+An *allowed* plan has only corrections that are on offer, handles each item at most once, keeps the priority rule, and has room at every step. One plan *beats* another if it comes closer to the limits, comes as close with fewer actions, or is as close and as short and offloads less. rules.stet has the exact words.
 
 **Proved,** for any load
 - After `:restored`, the sheet's weight and center of gravity are within the envelope, and no hold or position is over its weight limit. There's no rounding in that test.
@@ -154,6 +156,7 @@ An *allowed* plan has only corrections that are on offer, handles each item at m
 - Every plan is allowed, including a closest one. No step offloads an item while one of lower priority, whose offload is on offer, is still aboard.
 - No allowed plan that the search looked at beats the one that you get, and nor does doing nothing.
 - If a plan has `is_shortest`, no allowed plan beats it. `:impossible` means that no allowed plan brings the load within limits, and it comes with the closest.
+- If the same offers without the offloads would get a plan that restores the load, at the same effort, then yours restores it too. It's shorter, or else as short and offloads nothing.
 - With up to 15 offers and 100 holds, and any number of listed positions, the default effort is enough: the search never gives up, and its plan has `is_shortest`. `enough_effort` in search.stet gives an effort that's enough for more.
 - After `:impossible` or `:gave_up`, no instruction has been sent, and the sheet and the offers are unchanged.
 - `run` goes by the plan that `plan` shows. Its steps are sent in order, and none is sent after one that wasn't confirmed, or while one is unsettled.
@@ -177,7 +180,6 @@ An *allowed* plan has only corrections that are on offer, handles each item at m
 
 **Only tested**
 - How far the default effort goes beyond 15 offers, where it isn't always enough. It's tried on 100 airliners with 20 items and 40 offers, and on a few larger loads. test/full_load.stet runs one of 1,000 items and as many late ones, and test/wide_body.stet times one of 1,274 offers.
-- That of equally short plans, the one that offloads least wins. That only holds as far as the search got, and today a plan with `is_shortest` can miss it too (bug 1 in REVIEWS.md).
 - That moves and swaps follow the offloads, each the earliest offered that has room.
 - That a miss's kilograms and millimeters are the right measure of how far out a load is. The proofs have their own formula for them, and show that it's zero just when the load is within limits.
 - The words of an instruction, the reason that comes with `:refused`, and the number that `center_of_gravity` shows.

@@ -2,15 +2,18 @@
 // the load sheet, in whole numbers, and that decides whether they restore the balance.
 
 import ./candidates { picked, picked_in_any_order }
+import ./gauges { total_weight }
 import ./orders { has_order, order_is_for_the_set, some_step_has_room }
-import ./ranking { Best }
+import ./ranking { Best, Score }
 import ./rules {
   always_has_room, cost_of, has_no_plan, is_allowed, is_least_cost, is_workable, order_is_ignored,
-  no_miss_is_best, keeps_priority, offloads_rise, replayed, sorted_plan_is_sound,
+  no_miss_is_best, no_weight_is_added, keeps_priority, offloads_rise, replayed,
+  sorted_plan_is_sound, stowing_keeps_weight, takes_lowest_first,
 }
 import ./search { Proposal, enough_effort, propose }
 import ./sheet {
   Correction, Sheet, arms_agree, arms_still_agree, has_destination, has_room, may_fly,
+  no_miss_may_fly,
 }
 import ./steps { Step, are_offers_for, corrections_in }
 
@@ -20,7 +23,8 @@ part proofs/plans
 pub data Plan {
   steps: List<Step>,
   after: Sheet,
-  // False if the search ran out of effort before it could rule out a shorter or a closer plan.
+  // False if the search ran out of effort before it could rule out a closer plan, a shorter one, or
+  // one that's as short and offloads less.
   is_shortest: Bool,
 }
 
@@ -42,7 +46,7 @@ pub fn find_plan(sheet: Sheet, offers: [Step], effort: Size) -> Finding {
 
   claim is_sound(result.plan(), sheet, corrections_in(offers))
   claim (result is :found(_)) == may_fly(sheet.aircraft, result.plan().after.items)
-  claim beats_all_considered(result.plan(), sheet, corrections_in(offers))
+  claim beats_all_considered(result.plan(), sheet)
   claim is_honest(result.plan(), sheet, corrections_in(offers))
   claim result is :found(_) or (result is :impossible(_)) == result.plan().is_shortest
   claim if result is :impossible(_) { has_no_plan(sheet, corrections_in(offers)) }
@@ -50,17 +54,65 @@ pub fn find_plan(sheet: Sheet, offers: [Step], effort: Size) -> Finding {
     result.plan().is_shortest
   }
 
-  Proposal { best, is_settled } = propose(sheet, offers, effort)
+  // The offloads never leave it worse off than a search without them.
+  claim if searched(sheet, without_offloads(offers), effort) returns other {
+    result.plan().cost(sheet) <= other.plan.cost(sheet)
+  }
+
+  claim if identical(without_offloads(offers), offers) {
+    searched(sheet, offers, effort) returns _
+      and identical(result.plan(), searched(sheet, offers, effort).plan)
+  }
+
+  Attempt { plan: first, score, floor } = searched(sheet, offers, effort)
+  var plan = first
+
+  // Sets with offloads may have used up the effort that would have found a better plan.
+  stowing = offers.filter(offer => offer.correction is not :offload(_))
+  proof stowing_is_on_offer(sheet, offers, stowing)
+  proof if searched(sheet, stowing, effort) returns attempt {
+    stowing_plan_is_sound(sheet, corrections_in(offers), corrections_in(stowing), attempt.plan)
+  }
+
+  if not plan.is_shortest and stowing.size < offers.size {
+    other = searched(sheet, stowing, effort)
+    if other.score < score {
+      plan = Plan { ..other.plan, is_shortest: other.score <= floor }
+    }
+  }
+
+  if plan.after.is_within_limits() { return :found(plan) }
+  proof no_miss_is_best(sheet, corrections_in(offers), corrections_in(plan.steps))
+  if plan.is_shortest { :impossible(plan) } else { :gave_up(plan) }
+}
+
+// One search's plan, with its score, and a score that no plan from the same offers is below.
+data Attempt { plan: Plan, score: Score, floor: Score }
+
+fn searched(sheet: Sheet, offers: [Step], effort: Size) -> Attempt {
+  proved require are_offers_for(offers, sheet)
+    and arms_agree(sheet.aircraft, sheet.items, corrections_in(offers))
+
+  claim is_sound(result.plan, sheet, corrections_in(offers))
+  claim beats_all_considered(result.plan, sheet) and result.score.cost() == result.plan.cost(sheet)
+  claim is_least_cost(result.floor.cost(), sheet, corrections_in(offers))
+  claim result.plan.is_shortest == (result.score <= result.floor)
+  claim if effort >= enough_effort(offers.size, sheet.aircraft.holds.size) {
+    result.plan.is_shortest
+  }
+
+  Proposal { best, floor } = propose(sheet, offers, effort)
   in_turn = in_working_order(sheet, offers, best.picks)
   spec found = picked(corrections_in(offers), best.picks)
   proof order_is_ignored(sheet, found, corrections_in(in_turn))
   proof order_is_for_the_set(sheet, found, corrections_in(in_turn))
   (steps, after) = rehearse(sheet, in_turn)
   proof sorted_plan_is_sound(sheet, corrections_in(offers), found, corrections_in(steps))
-  plan = Plan { steps, after, is_shortest: is_settled }
-  if plan.after.is_within_limits() { return :found(plan) }
-  proof no_miss_is_best(sheet, corrections_in(offers), corrections_in(plan.steps))
-  if is_settled { :impossible(plan) } else { :gave_up(plan) }
+  Attempt {
+    plan: Plan { steps, after, is_shortest: best.score <= floor },
+    score: best.score,
+    floor,
+  }
 }
 
 // Offloads come first, from the lowest priority up, so the priority rule holds wherever the ramp
@@ -156,6 +208,36 @@ fn first_with_room(sheet: Sheet, steps: [Step]) -> Size {
   steps.find_where(step => sheet.has_room_for(step.correction)) else panic("one of them has room")
 }
 
+// It's just what `find_plan` returns.
+pub spec fn is_found_for(finding: Finding, sheet: Sheet, offers: [Step], effort: Size) -> Bool {
+  opaque
+
+  are_offers_for(offers, sheet)
+    and arms_agree(sheet.aircraft, sheet.items, corrections_in(offers))
+    and find_plan(sheet, offers, effort) returns _
+    and identical(finding, find_plan(sheet, offers, effort))
+}
+
+// If there's a plan without the offloads, then the one with them is shorter, or else it's as short
+// and offloads nothing.
+pub spec fn costs_no_cargo(finding: Finding, without: Finding, sheet: Sheet) -> Bool {
+  opaque
+
+  :found(other) = without else return true
+  finding is :found(plan)
+    and (plan.steps.size < other.steps.size
+      or (plan.steps.size == other.steps.size
+        and total_weight(plan.after.items) == total_weight(sheet.items)))
+}
+
+pub spec fn without_offloads(offers: [Step]) -> [Step] {
+  offers.filter(offer => offer.correction is not :offload(_))
+}
+
+pub spec fn Plan.cost(self, sheet: Sheet) -> (Int, Int, Int, Int) {
+  cost_of(sheet, corrections_in(@steps))
+}
+
 // The plan's steps are allowed together, keep the priority rule, and leave the load that it says.
 pub spec fn is_sound(plan: Plan, sheet: Sheet, offers: [Correction]) -> Bool {
   corrections = corrections_in(plan.steps)
@@ -168,16 +250,14 @@ pub spec fn is_sound(plan: Plan, sheet: Sheet, offers: [Correction]) -> Bool {
 
 // Neither doing nothing, nor any candidate that the search has considered in this call, costs less
 // than this plan.
-pub spec fn beats_all_considered(plan: Plan, sheet: Sheet, offers: [Correction]) -> Bool {
-  cost = cost_of(sheet, corrections_in(plan.steps))
+pub spec fn beats_all_considered(plan: Plan, sheet: Sheet) -> Bool {
+  cost = plan.cost(sheet)
   cost <= cost_of(sheet, [])
-    and every Best.consider(_, picks, _) returned _ {
-      cost <= cost_of(sheet, picked(offers, picks))
-    }
+    and every Best.consider(_, _, _, other) returned _ { cost <= cost_of(sheet, other) }
 }
 
 // If the plan says that it's the shortest, then no allowed plan comes closer, comes as close with
 // fewer actions, or is as close and as short and offloads less.
 pub spec fn is_honest(plan: Plan, sheet: Sheet, offers: [Correction]) -> Bool {
-  not plan.is_shortest or is_least_cost(cost_of(sheet, corrections_in(plan.steps)), sheet, offers)
+  not plan.is_shortest or is_least_cost(plan.cost(sheet), sheet, offers)
 }

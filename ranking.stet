@@ -1,6 +1,6 @@
 // Keeps the best of the candidates that a search considers.
 
-import ./sheet { Miss }
+import ./sheet { Correction, Miss }
 
 // Lower is better, and the fields count in this order. The last makes a plan that moves cargo beat
 // an equally short one that leaves it behind.
@@ -32,8 +32,9 @@ pub fn Best.new(miss: Miss) -> Best {
   Best { picks: [], score, considered: proof_only([score]) }
 }
 
-// A tie goes to the earlier candidate.
-pub fn Best.consider(edit self, picks: [Size], score: Score) {
+// A tie goes to the earlier candidate. `_plan` is what the picks stand for, which lets a claim
+// speak of all that was considered, whichever list of offers they were picked from.
+pub fn Best.consider(edit self, picks: [Size], score: Score, _plan: ProofOnly<List<Correction>>) {
   require score.actions == picks.size
 
   claim @considered == old @considered + [score]

@@ -22,9 +22,9 @@ import ./tiers {
 
 part proofs/search
 
-// The best set's picks are positions in the list of steps, in no particular order. If `is_settled`,
-// no set comes closer, and none comes as close with fewer steps.
-pub data Proposal { best: Best, is_settled: Bool }
+// The best set's picks are positions in the list of steps, in no particular order. No plan scores
+// less than `floor`, which is the best's own score if the search finished.
+pub data Proposal { best: Best, floor: Score }
 
 // One unit of effort is spent on each look at a step.
 pub fn propose(sheet: Sheet, steps: [Step], effort: Size) -> Proposal {
@@ -32,15 +32,14 @@ pub fn propose(sheet: Sheet, steps: [Step], effort: Size) -> Proposal {
 
   claim is_rightly_scored(result.best, sheet, corrections_in(steps))
   claim result.best.score.cost() <= cost_of(sheet, [])
-  claim every Best.consider(_, picks, _) returned _ {
-    result.best.score.cost() <= cost_of(sheet, picked(corrections_in(steps), picks))
+  claim every Best.consider(_, _, _, plan) returned _ {
+    result.best.score.cost() <= cost_of(sheet, plan)
   }
 
-  claim if result.is_settled {
-    is_least_cost(result.best.score.cost(), sheet, corrections_in(steps))
+  claim is_least_cost(result.floor.cost(), sheet, corrections_in(steps))
+  claim if effort >= enough_effort(steps.size, sheet.aircraft.holds.size) {
+    result.floor == result.best.score
   }
-
-  claim if effort >= enough_effort(steps.size, sheet.aircraft.holds.size) { result.is_settled }
 
   spec n = steps.size
   spec per_size = size_effort(n, sheet.aircraft.holds.size)
@@ -49,13 +48,13 @@ pub fn propose(sheet: Sheet, steps: [Step], effort: Size) -> Proposal {
   proof every_plan_has_order(sheet, corrections_in(steps))
   proof no_plan_adds_weight(sheet)
   var search = Search.new(sheet, steps, effort)
-  if search.is_balanced() { return Proposal { best: search.best, is_settled: true } }
+  if search.is_balanced() { return search.finished() }
 
   prove n * per_size >= 0
   choices = choices_for(sheet, steps)
   needs = needs_for(sheet, steps, choices)
   tiers = search.open_tiers(Candidate.new(sheet, steps, needs), choices)
-    else return Proposal { best: search.best, is_settled: false }
+    else return search.cut_short(at_size: 0)
   var reaches = tiers.map(Reach.new)
   for size in 1..min(steps.size, sheet.items.size) + 1 {
     invariant search.keeps_the_best() and search.needs_only(tiers) and search.beats_all_below(size)
@@ -63,17 +62,12 @@ pub fn propose(sheet: Sheet, steps: [Step], effort: Size) -> Proposal {
 
     proof one_size_is_affordable(n, sheet.aircraft.holds.size, tiers.size, size)
     search.try_size(tiers, edit reaches, size)
-
-    // At the size of the best plan, all that's left to look for is one that offloads less.
-    if search.is_balanced() and search.best.picks.size <= size {
-      return Proposal { best: search.best, is_settled: true }
-    }
-
-    if search.is_spent() { return Proposal { best: search.best, is_settled: false } }
+    if search.is_spent() { return search.cut_short(at_size: size) }
+    if search.is_balanced() and search.best.picks.size <= size { return search.finished() }
   }
 
   proof no_plan_is_longer(sheet, corrections_in(steps))
-  Proposal { best: search.best, is_settled: true }
+  search.finished()
 }
 
 type Search { sheet: read Sheet, offers: ProofOnly<List<Correction>>, best: Best, effort_left: Int }
@@ -89,6 +83,14 @@ fn Search.new(sheet: Sheet, steps: [Step], effort: Size) -> Search {
     best: Best.new(sheet.miss()),
     effort_left: effort,
   }
+}
+
+fn Search.finished(take self) -> Proposal { Proposal { floor: @best.score, best: @best } }
+
+// Every smaller set has been ruled out, so at best another of this size would offload nothing.
+fn Search.cut_short(take self, at_size: Size) -> Proposal {
+  hope = Score { miss: Miss { kg: 0, mm: 0 }, actions: at_size, offloaded_kg: 0 }
+  Proposal { floor: if hope < @best.score { hope } else { @best.score }, best: @best }
 }
 
 fn Search.is_balanced(self) -> Bool { @best.score.miss.is_zero() }
@@ -198,22 +200,34 @@ fn Search.try_size(edit self, tiers: [Tier], edit reaches: List<Reach>, size: Si
       @beats_all_from(done, done.start.plan(), 0, size - done.start.picks.size)
     }
 
-    count = size - tier.start.picks.size
-    if not 1 <= count <= tier.choices.size { continue }
-
-    prove reaches[at].row_effort(tier) + sets_of(tier.choices.size)
-        <= trying_effort(@offers.size, @sheet.aircraft.holds.size) by {
-      fewer_sets(tier.choices.size, @offers.size)
-    }
-
-    // The table's new row is paid for, so that the effort limits memory as well as time.
-    if not @spend(reaches[at].row_effort(tier)) { return }
-    reaches[at].deepen(tier)
-    var candidate = copy tier.start
-    @explore(edit candidate, tier, reaches[at], Demands {}, 0, count)
+    @try_tier(tier, edit reaches[at], size - tier.start.picks.size)
   }
 
   proof if not @is_spent() { tiers_hold_every_plan(self, tiers, size) }
+}
+
+// Considers every way to add exactly `count` of the tier's choices that could beat the best.
+fn Search.try_tier(edit self, tier: Tier, edit reach: Reach, count: Int) {
+  from tier
+
+  proved require @has_opened(tier), reach.is_for(tier)
+
+  claim @follows(old self) and @keeps_the_best() and reach.is_for(tier)
+  claim @is_spent() or @beats_all_from(tier, tier.start.plan(), 0, count)
+  claim old @effort_left - @effort_left <= trying_effort(@offers.size, @sheet.aircraft.holds.size)
+
+  if not 1 <= count <= tier.choices.size { return }
+
+  prove reach.row_effort(tier) + sets_of(tier.choices.size)
+      <= trying_effort(@offers.size, @sheet.aircraft.holds.size) by {
+    fewer_sets(tier.choices.size, @offers.size)
+  }
+
+  // The table's new row is paid for, so that the effort limits memory as well as time.
+  if not @spend(reach.row_effort(tier)) { return }
+  reach.deepen(tier)
+  var candidate = copy tier.start
+  @explore(edit candidate, tier, reach, Demands {}, 0, count)
 }
 
 // Considers each way to add exactly `count` of the tier's choices, from position `first` on, that
@@ -304,7 +318,9 @@ fn Search.consider(edit self, candidate: Candidate) -> Score {
 
   // Only a winner is worth the time that it takes to look for room.
   score = candidate.score()
-  if score >= @best.score or can_make_room(candidate) { @best.consider(candidate.picks, score) }
+  if score >= @best.score or can_make_room(candidate) {
+    @best.consider(candidate.picks, score, proof_only(candidate.plan()))
+  }
 
   score
 }

@@ -4,7 +4,7 @@ import ./steps { step_for }
 
 fn best_of(sheet: Sheet, offers: [Correction]) -> List<Text> {
   proposal = propose(sheet, offers.map(offer => step_for(sheet, offer)), 1_000_000)
-  expect proposal.is_settled
+  expect proposal.floor == proposal.best.score
   proposal.best.picks.sorted().map(pick => "{offers[pick]}")
 }
 

@@ -69,8 +69,6 @@ pub fn Tier.new(nothing: Candidate, choices: [Choice], priority: Int) -> Tier {
 
 // The candidate that offloads all that it can below this priority.
 fn with_forced(nothing: Candidate, choices: [Choice], priority: Int) -> Candidate {
-  from nothing
-
   proved require nothing.picks.is_empty(), are_all_choices(choices, nothing.sheet, nothing.offers)
 
   claim result.is_for(nothing.sheet, nothing.offers) and result.plan() == forced(choices, priority)

@@ -6,7 +6,10 @@ pub module
 import ./envelope
 import ./layout { check_listed_arm, has_no_clash }
 import ./orders { unhandled_were_there }
-import ./plans { beats_all_considered, find_plan, is_honest, is_sound }
+import ./plans {
+  beats_all_considered, costs_no_cargo, find_plan, is_found_for, is_honest, is_sound,
+  offloads_never_hurt, without_offloads,
+}
 import ./rules {
   has_no_plan, is_allowed, is_handled_by, is_workable, others_stay_put, replayed, step_has_room,
 }
@@ -225,7 +228,7 @@ pub fn Planner.plan(self) -> Finding fails Unsettled {
     (result is :found(_)) == may_fly(@sheet.aircraft, result.plan().after.items)
   }
 
-  claim if succeeds { beats_all_considered(result.plan(), @sheet, offers) }
+  claim if succeeds { beats_all_considered(result.plan(), @sheet) }
   claim if succeeds { is_honest(result.plan(), @sheet, offers) }
   claim if succeeds and result is :impossible(closest) {
     closest.is_shortest and has_no_plan(@sheet, offers)
@@ -234,6 +237,8 @@ pub fn Planner.plan(self) -> Finding fails Unsettled {
   claim if succeeds and @has_enough_effort() {
     result.plan().is_shortest and result is not :gave_up(_)
   }
+
+  claim if succeeds { is_found_for(result, @sheet, @offers(), @effort) }
 
   if @in_doubt is some(correction) { fail Unsettled { correction } }
   find_plan(@sheet, @offers(), @effort)
@@ -277,7 +282,7 @@ pub fn Planner.run(edit self) -> Outcome fails Unsettled uses tasks {
   claim if succeeds { is_sound(result.plan(), start, offers) }
 
   // No plan that it looked at is better, and if it finished, no plan at all is.
-  claim if succeeds { beats_all_considered(result.plan(), start, offers) }
+  claim if succeeds { beats_all_considered(result.plan(), start) }
   claim if succeeds { is_honest(result.plan(), start, offers) }
   claim if succeeds and result is :impossible(closest) {
     closest.is_shortest and has_no_plan(start, offers)
@@ -517,16 +522,21 @@ pub proof fn default_effort_is_enough(planner: Planner) {
 // short and offloads nothing. That's so at any effort.
 pub proof fn offloads_cost_no_cargo(planner: Planner, without: Planner) {
   require identical(planner.sheet, without.sheet), planner.effort == without.effort
-  require planner.in_doubt is none, without.in_doubt is none
-  require identical(
-    without.offers(),
-    planner.offers().filter(step => step.correction is not :offload(_)),
-  )
+  require identical(without.offers(), without_offloads(planner.offers()))
 
-  claim if without.plan() is :found(other) {
-    planner.plan() is :found(plan)
-      and (plan.steps.size < other.steps.size
-        or (plan.steps.size == other.steps.size and plan.after.weight() == planner.sheet.weight()))
+  claim if planner.plan() returns finding and without.plan() returns other {
+    costs_no_cargo(finding, other, planner.sheet)
+  }
+
+  if planner.plan() returns finding and without.plan() returns other {
+    offloads_never_hurt(
+      planner.sheet,
+      planner.offers(),
+      without.offers(),
+      planner.effort,
+      finding,
+      other,
+    )
   }
 }
 

@@ -142,6 +142,14 @@ pub proof fn no_weight_is_added(items: [Item], start: [Correction], rest: [Corre
   }
 }
 
+pub proof fn stowing_keeps_weight(items: [Item], plan: [Correction]) {
+  require every step in plan { step is not :offload(_) }
+
+  claim total_weight(replayed(items, plan)) == total_weight(items)
+
+  if plan.size > 0 { stowing_keeps_weight(items, plan[..plan.size - 1]) }
+}
+
 pub proof fn no_repeats(sheet: Sheet, plan: [Correction]) {
   require is_workable(sheet, plan)
 

@@ -12,9 +12,7 @@ spec fn Search.follows(self, earlier: Search) -> Bool {
 
 // None of the candidates that have been considered is better than the best.
 spec fn Search.keeps_the_best(self) -> Bool {
-  every Best.consider(_, picks, _) returned _ {
-    @best.score.cost() <= cost_of(@sheet, picked(@offers, picks))
-  }
+  every Best.consider(_, _, _, plan) returned _ { @best.score.cost() <= cost_of(@sheet, plan) }
 }
 
 // A tie counts, and steps that can't make room are no rival.
@@ -267,6 +265,10 @@ proof fn no_plan_is_longer(sheet: Sheet, offers: [Correction]) {
 spec fn opening_effort(offers: Int) -> Int { offers + offers * offers }
 
 spec fn trying_effort(offers: Int, holds: Int) -> Int {
+  opaque
+
+  claim if offers >= 0 and holds >= 0 { result >= 0 }
+
   (offers + 1) * (holds + 3) + sets_of(offers)
 }
 
