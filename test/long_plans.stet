@@ -1,5 +1,6 @@
 // Times plans of hundreds of steps on a freighter that lists its positions, at the default effort.
 
+import random
 import runs
 import trim {
   Aircraft, Corner, Correction, Envelope, Finding, Hold, Item, Listing, Planner, Position, Sheet,
@@ -41,6 +42,75 @@ fn with_loose_load(overlaps: List<Text>) -> Flight {
   flight
 }
 
+// The forward hold has 900 positions, of which some overlap and some are taken. Each piece may go
+// to two of them. What's in the way may go to another, so moves wait on each other in chains and
+// rings.
+fn with_containers(seed: u64) -> Flight {
+  var rng = random.new(seed)
+  places =
+    List.filled_by(900, at => Position { name: "{at}", hold: "forward", arm: 9_000 + 4 * at })
+  var flight = Flight { items: pieces() }
+  crowding = 1 + rng.below(5)
+  for at, position in places {
+    is_taken = at % 2 == 0 and rng.below(5) < crowding
+    overlaps: List<Text> = if at % 2 == 1 and rng.below(8) < crowding { ["{at - 1}"] } else { [] }
+    flight.positions.push(Listing { position, overlaps })
+    if not is_taken { continue }
+
+    name = "in {at}"
+    flight.items.push(Item { name, weight: 1 + rng.below(100), priority: 9, position })
+    flight.offers.push(:move(name, places[rng.below(places.size)]))
+  }
+
+  for piece in pieces() {
+    for half in 0..2 {
+      flight.offers.push(:move(piece.name, places[half * 450 + rng.below(450)]))
+    }
+  }
+
+  flight
+}
+
+// Each piece may go to a net, or to the pallet's position once 300 letters are out from under it.
+fn with_mail_in_the_way() -> Flight {
+  net = Position { name: "net", hold: "forward", arm: 13_000 }
+  var flight = Flight { items: pieces() }
+  flight.positions = [
+    Listing { position: net, takes: :any_number },
+    Listing { position: bulk, takes: :any_number },
+    Listing { position: pallet, takes: :any_number, overlaps: ["bulk"] },
+  ]
+
+  for piece in pieces() {
+    for to in [net, pallet] { flight.offers.push(:move(piece.name, to)) }
+  }
+
+  for at in 0..300 {
+    flight.items.push(Item { name: "letter {at}", weight: 1, priority: 0, position: bulk })
+    flight.offers.push(:move("letter {at}", net))
+  }
+
+  flight
+}
+
+// Each of 400 containers may go to the position of the one ahead, and the last is offered first.
+fn with_one_long_queue() -> Flight {
+  places = List.filled_by(401, at => Position { name: "{at}", hold: "aft", arm: 2_000 * at })
+  var flight = Flight { positions: places.map(position => Listing { position }) }
+  for at in reverse 1..places.size {
+    flight.items.push(Item {
+      name: "{at}",
+      weight: 200 + at % 7,
+      priority: 0,
+      position: places[at],
+    })
+
+    flight.offers.push(:move("{at}", places[at - 1]))
+  }
+
+  flight
+}
+
 // Returns what the planner found, and how long that took.
 fn timed(title: Str, flight: Flight) -> (Finding, Duration) {
   envelope = Envelope.new(
@@ -65,6 +135,10 @@ fn timed(title: Str, flight: Flight) -> (Finding, Duration) {
   (finding, wait)
 }
 
+fn expect_long(title: Str, flight: Flight) {
+  if timed(title, flight).0.plan().steps.size < 200 { panic("the plan is long") }
+}
+
 fn main() {
   runs.keeping(() => {
     (plain, plain_wait) = timed("No overlap", with_loose_load([]))
@@ -75,5 +149,10 @@ fn main() {
     }
 
     if wait > plain_wait * 2 + 1s { panic("it takes about as long with the overlap") }
+
+    // However its steps wait for room, effort limits the wait for a long plan.
+    expect_long("Mail in the way", with_mail_in_the_way())
+    expect_long("One long queue", with_one_long_queue())
+    for seed in 0..6 { expect_long("Containers {seed}", with_containers(u64(seed))) }
   })
 }
