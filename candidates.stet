@@ -6,7 +6,7 @@ import ./gauges {
   reading, readings_are_small, total_weight,
 }
 import ./ranking { Score }
-import ./room { Need, are_needs_of }
+import ./room { Demands, Need, are_needs_of, one_less_need, one_more_need }
 import ./rules {
   cost_of, is_handled_by, is_workable, one_more_effect, one_more_is_workable, replay_makes_sense,
   replayed,
@@ -127,6 +127,7 @@ pub type Candidate {
   pub readonly offers: ProofOnly<List<Correction>>,
   pub readonly needs: [Need],
   pub readonly picks: List<Size>,
+  pub readonly demands: Demands,
   pub readonly holds: List<Load>,
   scales: Scales,
   // The positions' overload on the sheet, less each pick's relief.
@@ -141,6 +142,7 @@ pub type Candidate {
   claim @scales.shows(@sheet.aircraft.positions, replayed(@sheet.items, picked(@offers, @picks)))
   claim @unrelieved == unrelieved_by(@sheet, picked(@offers, @picks))
   claim are_needs_of(@needs, @sheet, @offers)
+  claim @demands.are_of(@sheet, @offers, picked(@offers, @picks))
   claim @is_handled.size == @sheet.items.size
   claim every at, item in @sheet.items {
     @is_handled[at] == is_handled_by(picked(@offers, @picks), item.name)
@@ -163,6 +165,7 @@ pub fn Candidate.new(sheet: Sheet, steps: [Step], needs: [Need]) -> Candidate {
     offers: proof_only(corrections_in(steps)),
     needs,
     picks: [],
+    demands: Demands.new(sheet),
     holds: loads_by_hold(sheet, sheet.items),
     unrelieved: scales.overload,
     scales,
@@ -195,6 +198,10 @@ pub fn Candidate.add(edit self, choice: Choice) {
   @scales.add(choice.transfer)
   proof one_more_transfer(@sheet, plan, choice.correction, choice.transfer, scales_before, @scales)
   @unrelieved -= choice.relief
+  need = @needs[choice.step]
+  spec demands_before = @demands
+  @demands.shift(need, 1, choice.step)
+  proof one_more_need(@sheet, @offers, plan, choice.step, need, demands_before, @demands)
   prove picked(@offers, @picks) == plan + [choice.correction]
 
   spec before = @holds
@@ -223,10 +230,14 @@ pub fn Candidate.take_back(edit self, choice: Choice) {
   spec scales_after = @scales
   @scales.take_back(choice.transfer)
   @unrelieved += choice.relief
+  need = @needs[choice.step]
+  spec demands_after = @demands
+  @demands.shift(need, -1, none)
   spec plan = picked(@offers, @picks)
   prove longer == plan + [choice.correction]
   proof one_more_is_workable(@sheet, plan, choice.correction)
   proof one_more_transfer(@sheet, plan, choice.correction, choice.transfer, @scales, scales_after)
+  proof one_less_need(@sheet, @offers, plan, choice.step, need, @demands, demands_after)
 
   spec before = @holds
   for hold, change in choice.effect {

@@ -3,7 +3,7 @@
 
 import ./layout { would_clash }
 import ./rules {
-  Draft, always_has_room, is_allowed, is_handled_by, is_workable, one_more_is_workable,
+  Draft, always_has_room, is_allowed, is_handled_by, is_workable, no_repeats, one_more_is_workable,
   others_stay_put, replay_makes_sense, replayed,
 }
 import ./sheet { Aircraft, Correction, Item, Sheet, blocks, corrected, has_room }
@@ -47,4 +47,42 @@ pub spec fn is_held_up(
 // It takes this item out of its position, and puts no other there.
 pub spec fn vacates(correction: Correction, name: Text) -> Bool {
   correction is not :swap(_, _) and correction.item() == name
+}
+
+// No two of the steps collide, and none wait on each other in a ring. More steps can't mend either.
+pub spec fn is_untangled(sheet: Sheet, plan: [Correction]) -> Bool {
+  opaque
+
+  (every a in plan {
+    every b in plan { a == b or not collide(sheet.aircraft, a, b) }
+  }) and every ring: Draft { not is_ring(sheet, plan, ring.steps) }
+}
+
+pub spec fn is_ring(sheet: Sheet, plan: [Correction], ring: [Correction]) -> Bool {
+  opaque
+
+  ring.size > 0 and every step in ring {
+    plan.has(step) and any other in ring { waits_for(sheet, step, other) }
+  }
+}
+
+pub spec fn waits_for(sheet: Sheet, step: Correction, other: Correction) -> Bool {
+  opaque
+
+  any item in sheet.items {
+    blocks(sheet.aircraft, item, step) and vacates(other, item.name)
+  }
+}
+
+// The item blocks one of the plan's steps, and none of them shifts it.
+pub spec fn is_in_the_way(sheet: Sheet, plan: [Correction], item: Item) -> Bool {
+  opaque
+
+  stays(plan, item) and any step in plan { blocks(sheet.aircraft, item, step) }
+}
+
+pub spec fn stays(plan: [Correction], item: Item) -> Bool {
+  opaque
+
+  every step in plan { not vacates(step, item.name) }
 }

@@ -1,13 +1,18 @@
 // Tells the search whether a set of steps can be put in an order in which each has room.
 //
 // Each item is handled at most once, so a move can only be held up in two ways: by what's in the
-// place of an item that hasn't left it, or by another move to the same place.
+// place of an item that hasn't left it, or by another move to the same place. The search never
+// adds a step that collides with another, or closes a ring of moves that wait on each other. So its
+// steps have an order just when every item that's in their way has a step that shifts it.
 
 import ./candidates { Candidate, Choice, picked }
 import ./layout { Listing, in_the_way, names_clashing_with, would_clash }
-import ./orders { collide, has_order, is_held_up, is_jam, blockers_must_leave, vacates }
-import ./rules { Draft, is_handled_by, is_workable, one_more_is_workable }
-import ./sheet { Correction, Position, Sheet, blocks }
+import ./orders {
+  blockers_must_leave, collide, has_order, is_in_the_way, is_ring, is_untangled, stays,
+  tangle_has_no_order, untangled_has_order, vacates, waits_for,
+}
+import ./rules { Draft, is_handled_by, is_workable, no_repeats, one_more_is_workable }
+import ./sheet { Correction, Item, Position, Sheet, blocks }
 import ./steps { Step, corrections_in }
 import ./tiers { Tier, shared_with }
 
@@ -15,8 +20,9 @@ part proofs/room
 
 // What a step asks of the listed positions. Items and positions are indexes in the sheet's lists.
 pub data Need {
-  // The item whose place it leaves empty. A swap has none.
+  // The item whose place it leaves empty, and that place. A swap has none.
   leaver: Size?,
+  from: Size? = none,
   // The items that have to leave before it has room.
   blockers: List<Size> = [],
   // Where it moves an item to, and where no other step may then move one.
@@ -44,17 +50,22 @@ fn Need.new(sheet: Sheet, correction: Correction, item: Size) -> Need {
   match correction {
     :move(name, to) => Need {
       leaver: item,
+      from: listed_at(listings, sheet.items[item].position),
       blockers: in_the_way(listings, sheet.items, name, to),
-      to: listings.find_where(listing => listing.position.is_same_as(to)),
+      to: listed_at(listings, to),
       shuts: shut_by(listings, to),
     }
     :swap(_, _) => Need { leaver: none }
-    :offload(_) => Need { leaver: item }
+    :offload(_) => Need { leaver: item, from: listed_at(listings, sheet.items[item].position) }
   }
 }
 
+fn listed_at(listings: [Listing], position: Position) -> Size? {
+  listings.find_where(listing => listing.position.is_same_as(position))
+}
+
 fn shut_by(listings: [Listing], to: Position) -> List<Size> {
-  claim every at in result { at < listings.size }
+  claim result.all_distinct(at => at) and every at in result { at < listings.size }
   claim every at, listing in listings {
     result.has(at) == would_clash(listings, listing.position, to)
   }
@@ -62,7 +73,7 @@ fn shut_by(listings: [Listing], to: Position) -> List<Size> {
   names = names_clashing_with(listings, to)
   var shut = List<Size>()
   for at, listing in listings {
-    invariant every i in shut { i < at }
+    invariant shut.all_distinct(i => i) and every i in shut { i < at }
 
     if listing.position.hold == to.hold and names.has(listing.position.name) { shut.push(at) }
   }
@@ -70,114 +81,245 @@ fn shut_by(listings: [Listing], to: Position) -> List<Size> {
   shut
 }
 
-fn Need.collides_with(self, other: Need) -> Bool { other.to is some(to) and @shuts.has(to) }
+// What a candidate's steps ask of the listed positions. It's kept up as steps are added and taken
+// back, so that a look at one more takes no longer in a long plan than in a short one.
+pub type Demands {
+  positions: List<Tally>,
+  // For each item, the pick that leaves its place empty.
+  exits: List<Size?>,
+  // How many items are in a step's way, and have no exit.
+  in_the_way: Int,
+}
+  claim @in_the_way == @positions.sum(tally => tally.in_the_way())
+
+// How many steps move an item to a position, how many need it empty, and how many of the items that
+// began in it have no exit.
+data Tally { arrivals: Int = 0, shutting: Int = 0, staying: Int }
+
+fn Tally.in_the_way(self) -> Int {
+  if @shutting > 0 { @staying } else { 0 }
+}
+
+pub fn Demands.new(sheet: Sheet) -> Demands {
+  claim every offers: Draft { result.are_of(sheet, offers.steps, []) }
+
+  positions = sheet.aircraft.positions.map(listing => Tally {
+    staying: sheet.items.count(item => listing.position.is_same_as(item.position)),
+  })
+
+  Demands { positions, exits: List.filled(sheet.items.size, none), in_the_way: 0 }
+}
+
+// Adds a step's needs, with `by` as 1, or takes them back, with -1. Its item then has this exit.
+pub fn Demands.shift(edit self, need: Need, by: Int, exit: Size?) {
+  proved require need.shuts.all_distinct(at => at)
+
+  claim @follows(old self, need, by, exit)
+
+  for done, at in need.shuts {
+    invariant @exits == old @exits and @positions.size == old @positions.size
+    invariant every i, was in old @positions {
+      @positions[i].arrivals == was.arrivals
+        and @positions[i].staying == was.staying
+        and @positions[i].shutting == was.shutting + if need.shuts[..done].has(i) { by } else { 0 }
+    }
+
+    @set(at, Tally { ..@positions[at], shutting: @positions[at].shutting + by })
+  }
+
+  if need.to is some(at) {
+    @set(at, Tally { ..@positions[at], arrivals: @positions[at].arrivals + by })
+  }
+
+  if need.from is some(at) {
+    @set(at, Tally { ..@positions[at], staying: @positions[at].staying - by })
+  }
+
+  if need.leaver is some(item) { @exits[item] = exit }
+}
+
+fn Demands.set(edit self, at: Size, tally: Tally) {
+  claim at < old @positions.size and @positions == (old @positions).with_item_at(at, tally)
+  claim @exits == old @exits
+
+  @in_the_way += tally.in_the_way() - @positions[at].in_the_way()
+  @positions[at] = tally
+}
+
+// How many items would be in the way if this need was added.
+fn Demands.in_the_way_with(self, need: Need) -> Int {
+  claim if need.shuts.all_distinct(at => at) {
+    result == range_list(0, @positions.size).sum(at => @way_with(need.from, need.shuts, at))
+  }
+
+  var count = @in_the_way - if @is_wanted(need) { 1 } else { 0 }
+  proof none_shut_yet(self, need.from)
+  for done, at in need.shuts {
+    invariant if need.shuts.all_distinct(i => i) {
+      count == range_list(0, @positions.size).sum(i => @way_with(need.from, need.shuts[..done], i))
+    }
+
+    tally = @positions[at]
+    proof if need.shuts.all_distinct(i => i) { one_more_shut(self, need.from, need.shuts, done) }
+    if tally.shutting <= 0 {
+      count += tally.staying - if need.from == at { 1 } else { 0 }
+    }
+  }
+
+  count
+}
+
+// Whether a step is waiting for the place that this one would leave.
+fn Demands.is_wanted(self, need: Need) -> Bool {
+  need.from is some(at) and @positions[at].shutting > 0
+}
 
 // Whether the candidate's steps have an order in which each has room.
 pub fn can_make_room(candidate: Candidate) -> Bool {
+  proved require is_untangled(candidate.sheet, candidate.plan())
+
   claim result == has_order(candidate.sheet, candidate.plan())
 
-  needs = candidate.needs
-  var waiting = candidate.picks.filter(pick => not needs[pick].shuts.is_empty())
-  proof only_these_can_wait(candidate, waiting)
-  if waiting.any(a => waiting.any(b => a != b and needs[a].collides_with(needs[b]))) {
+  proof in_the_way_is_counted(
+    candidate.demands,
+    candidate.sheet,
+    candidate.offers,
+    candidate.plan(),
+  )
+  proof untangled_has_order(candidate.sheet, candidate.plan())
+  candidate.demands.in_the_way == 0
+}
+
+// Whether this choice would collide with one of the candidate's steps, or close a ring of them.
+pub fn would_tangle(candidate: Candidate, choice: Choice) -> Bool {
+  spec longer = candidate.plan() + [choice.correction]
+
+  proved require is_untangled(candidate.sheet, candidate.plan())
+  proved require choice.is_for(candidate.sheet, candidate.offers),
+    is_workable(candidate.sheet, longer)
+
+  claim result == not is_untangled(candidate.sheet, longer)
+  claim terminates
+
+  (demands, need) = (candidate.demands, candidate.needs[choice.step])
+  proof tangle_by_tallies(candidate, choice.step)
+  if need.shuts.any(at => demands.positions[at].arrivals > 0) { return true }
+  if need.blockers.is_empty() or not demands.is_wanted(need) { return false }
+
+  var seen = List.filled(demands.exits.size, false)
+  chain = chain_to(candidate, choice.step, choice.step, edit seen) else {
+    proof no_chain_no_ring(candidate, choice.step, seen)
     return false
   }
 
-  // Each round lets the moves go whose way has been cleared.
-  while not waiting.is_empty() {
-    // No step that's in a jam is ever let go, so a round that lets none go has found one.
-    invariant has_every_jam(candidate, waiting)
-    decreases waiting.size
-
-    stuck = waiting.filter(pick => must_wait(needs, candidate.picks, waiting, pick))
-    proof one_more_round(candidate, waiting, stuck)
-    if stuck.size == waiting.size { return false }
-    waiting = stuck
-  }
-
-  proof none_left_waiting(candidate, waiting)
+  proof chain_is_a_ring(candidate, choice.step, chain)
   true
 }
 
-// Whether something is still in this pick's way, once all but the waiting ones are done.
-fn must_wait(needs: [Need], picks: [Size], waiting: [Size], pick: Size) -> Bool {
-  claim result == waits(needs, picks, waiting, pick)
+// Looks for steps by which `pick` waits for `goal`, each waiting for the next. It marks the items
+// whose exits it follows, and skips those that are marked.
+fn chain_to(candidate: Candidate, goal: Size, pick: Size, edit seen: List<Bool>) -> List<Size>? {
+  spec needs = candidate.needs
 
-  needs[pick].blockers.any(
-    item => picks.all(other => needs[other].leaver != item or waiting.has(other))
-  )
-}
+  proved require goal < needs.size, pick < needs.size, seen.size == candidate.sheet.items.size
 
-// What the steps that have been chosen so far ask of the rest of a plan.
-pub data Demands {
-  // The positions that they move items to.
-  taken: List<Size> = [],
-  // Items that are in their way, and that each need a step of their own.
-  in_the_way: List<Size> = [],
-}
-
-// The demands once this choice is added to the candidate. Returns none if it's plain that `count`
-// more steps couldn't meet them.
-pub fn Demands.with_choice(self, candidate: Candidate, choice: Choice, count: Size) -> Demands? {
-  spec sheet = candidate.sheet
-  spec longer = candidate.plan() + [choice.correction]
-
-  proved require @are_of(sheet, candidate.plan())
-  proved require choice.is_for(sheet, candidate.offers), is_workable(sheet, longer)
-
-  claim if result is some(further) {
-    further.are_of(sheet, longer)
+  claim seen.size == old seen.size
+  claim seen.count(is_seen => not is_seen) <= (old seen).count(is_seen => not is_seen)
+  claim if result is some(chain) {
+    is_chain(candidate, goal, pick, chain)
   } else {
-    is_hopeless(sheet, longer, count)
+    is_cleared(needs, goal, pick, seen) and has_only_cleared(candidate, goal, old seen, seen)
   }
 
+  claim terminates
+  decreases seen.count(is_seen => not is_seen)
+
+  need = candidate.needs[pick]
+  for done, item in need.blockers {
+    invariant seen.size == old seen.size
+    invariant seen.count(is_seen => not is_seen) <= (old seen).count(is_seen => not is_seen)
+    invariant has_only_cleared(candidate, goal, old seen, seen)
+    invariant every i in need.blockers[..done] { seen.get(i) == true and needs[goal].leaver != i }
+
+    if candidate.needs[goal].leaver == item { return [pick] }
+    if seen[item] { continue }
+    seen[item] = true
+    exit = candidate.demands.exits[item] else continue
+    proof exit_is_a_pick(candidate, item, exit)
+
+    // allow(deep-input): it goes one level deep for each step of a plan.
+    if chain_to(candidate, goal, exit, edit seen) is some(chain) { return chain + [pick] }
+  }
+
+  none
+}
+
+// Whether it's plain that the choice at this position in the tier couldn't be given room, along
+// with the candidate's steps, by `count` of the later ones.
+pub fn is_dead_end(candidate: Candidate, tier: Tier, at: Size, count: Size) -> Bool {
+  proved require tier.has(candidate), at < tier.choices.size
+
+  spec longer = candidate.plan() + [tier.choices[at].correction]
+
+  proved require is_untangled(candidate.sheet, candidate.plan()),
+    is_workable(candidate.sheet, longer)
+
+  claim if result {
+    is_hopeless(tier, longer, at + 1, count)
+  } else {
+    is_untangled(candidate.sheet, longer)
+  }
+
+  claim terminates
+
+  (demands, choice) = (candidate.demands, tier.choices[at])
   need = candidate.needs[choice.step]
-  prove need.is_for(sheet, choice.correction)
-  if need.shuts.any(position => @taken.has(position)) {
-    proof collision_is_hopeless(self, sheet, candidate.plan(), choice.correction, need, count)
-    return none
+  in_the_way = demands.in_the_way_with(need)
+  if in_the_way > count {
+    proof more_in_the_way(candidate, choice.step)
+    proof too_many_are_hopeless(tier, longer, at + 1, count)
+    return true
   }
 
-  var in_the_way = @in_the_way.filter(item => need.leaver != item)
-  proof others_stay_in_the_way(
-    @in_the_way,
-    sheet,
-    candidate.plan(),
-    choice.correction,
-    need,
-    in_the_way,
-  )
-  for item in need.blockers {
-    if not candidate.is_handled[item] { in_the_way.push_unique(item) }
+  if would_tangle(candidate, choice) {
+    proof tangle_is_hopeless(tier, longer, at + 1, count)
+    return true
   }
 
-  if in_the_way.size > count {
-    proof too_many_are_hopeless(in_the_way, sheet, longer, count)
-    return none
+  // An earlier move to the same position had the same items in its way.
+  if in_the_way == 0 or (need.to is some(to) and demands.positions[to].arrivals > 0) {
+    return false
   }
 
-  var taken = copy @taken
-  if need.to is some(to) { taken.push_unique(to) }
-  proof one_more_taken(@taken, sheet, candidate.plan(), choice.correction, need, taken)
-  Demands { taken, in_the_way }
+  item = need.blockers.first_where(
+    item => demands.exits[item] is none and tier.last_exits[item] <= at
+  ) else return false
+  proof blocker_is_in_the_way(candidate, choice.step, item)
+  proof too_late_for_room(tier, longer, item, at + 1, count)
+  true
 }
 
-// Past this position in the tier's choices, nothing is left that would shift an item in the way.
-pub fn Demands.deadline(self, tier: Tier) -> Int {
-  claim @is_deadline(result, tier)
+// Whether the choice before this position was the last that would shift an item that's in the way.
+pub fn has_missed_exit(candidate: Candidate, tier: Tier, at: Size) -> Bool {
+  proved require tier.has(candidate)
 
-  var deadline: Int = tier.choices.size
-  for item in @in_the_way {
-    deadline = min(deadline, tier.last_exits.get(item) else return -1)
-  }
+  claim if result { is_hopeless(tier, candidate.plan(), at, tier.choices.size) }
 
-  deadline
+  demands = candidate.demands
+  if demands.in_the_way == 0 or at == 0 { return false }
+  item = tier.choices[at - 1].item
+  if tier.last_exits[item] != at - 1 or demands.exits[item] is not none { return false }
+  need = candidate.needs[tier.choices[at - 1].step]
+  if need.leaver != item or not demands.is_wanted(need) { return false }
+  proof wanted_is_in_the_way(candidate, tier.choices[at - 1].step, item)
+  proof too_late_for_room(tier, candidate.plan(), item, at, tier.choices.size)
+  true
 }
 
-pub fn last_exits_in(needs: [Need], choices: [Choice]) -> Map<Size, Size> {
+pub fn last_exits_in(needs: [Need], choices: [Choice], item_count: Size) -> List<Int> {
   claim are_last_exits(result, needs, choices)
 
-  var exits = Map<Size, Size>()
+  var exits = List.filled(item_count, -1)
   for at, choice in choices {
     if needs[choice.step].leaver is some(item) { exits[item] = at }
   }
@@ -189,7 +331,7 @@ pub spec fn are_needs_of(needs: [Need], sheet: Sheet, offers: [Correction]) -> B
   needs.size == offers.size and every at, offer in offers { needs[at].is_for(sheet, offer) }
 }
 
-spec fn Need.is_for(self, sheet: Sheet, correction: Correction) -> Bool {
+pub spec fn Need.is_for(self, sheet: Sheet, correction: Correction) -> Bool {
   opaque
 
   listings = sheet.aircraft.positions
@@ -198,41 +340,93 @@ spec fn Need.is_for(self, sheet: Sheet, correction: Correction) -> Bool {
       (@leaver is some(leaver) and leaver == at) == vacates(correction, item.name)
         and @blockers.has(at) == blocks(sheet.aircraft, item, correction)
     })
+    and @shuts.all_distinct(at => at)
     and (every at in @shuts { at < listings.size })
     and (every at, listing in listings {
-      @shuts.has(at) == (correction is :move(_, to) and would_clash(listings, listing.position, to))
+      @shuts.has(at) == shuts(sheet, correction, listing.position)
+        and (@to is some(to) and to == at) == goes_to(correction, listing)
+        and (@from is some(from) and from == at) == leaves(sheet, correction, listing)
     })
-    and if @to is some(at) {
-      at < listings.size and goes_to(correction, listings[at])
-    } else {
-      every listing in listings { not goes_to(correction, listing) }
-    }
+    and (if @to is some(at) { at < listings.size })
+    and if @from is some(at) { at < listings.size }
+}
+
+spec fn shuts(sheet: Sheet, correction: Correction, position: Position) -> Bool {
+  correction is :move(_, to) and would_clash(sheet.aircraft.positions, position, to)
+}
+
+spec fn leaves(sheet: Sheet, correction: Correction, listing: Listing) -> Bool {
+  any item in sheet.items {
+    vacates(correction, item.name) and listing.position.is_same_as(item.position)
+  }
 }
 
 spec fn goes_to(correction: Correction, listing: Listing) -> Bool {
   correction is :move(_, to) and listing.position.is_same_as(to)
 }
 
-// The plan really makes these demands, though it may make others too.
-pub spec fn Demands.are_of(self, sheet: Sheet, plan: [Correction]) -> Bool {
-  are_taken(@taken, sheet, plan) and are_in_the_way(@in_the_way, sheet, plan)
+// The demands are just those of this plan.
+pub spec fn Demands.are_of(self, sheet: Sheet, offers: [Correction], plan: [Correction]) -> Bool {
+  opaque
+
+  @positions.size == sheet.aircraft.positions.size
+    and (every at, listing in sheet.aircraft.positions {
+      @positions[at].is_of(listing, sheet, plan)
+    })
+    and @exits.size == sheet.items.size
+    and every at, item in sheet.items { is_exit_of(@exits[at], item, offers, plan) }
 }
 
-// No way to add up to `count` steps gives the plan an order.
-pub spec fn is_hopeless(sheet: Sheet, plan: [Correction], count: Int) -> Bool {
-  every rest: Draft {
-    rest.steps.size > count or not has_order(sheet, plan + rest.steps)
+spec fn is_exit_of(exit: Size?, item: Item, offers: [Correction], plan: [Correction]) -> Bool {
+  opaque
+
+  if exit is some(pick) {
+    pick < offers.size and plan.has(offers[pick]) and vacates(offers[pick], item.name)
+  } else {
+    stays(plan, item)
   }
 }
 
-pub spec fn Demands.is_deadline(self, deadline: Int, tier: Tier) -> Bool {
-  deadline >= tier.choices.size or any item in @in_the_way {
-    if tier.last_exits.get(item) is some(last) { last <= deadline } else { true }
+spec fn Tally.is_of(self, listing: Listing, sheet: Sheet, plan: [Correction]) -> Bool {
+  opaque
+
+  @arrivals == plan.count(step => goes_to(step, listing))
+    and @shutting == plan.count(step => shuts(sheet, step, listing.position))
+    and @staying
+      == sheet.items.count(item => listing.position.is_same_as(item.position) and stays(plan, item))
+}
+
+// These are the earlier demands, once `shift` has been called with these arguments.
+pub spec fn Demands.follows(self, earlier: Demands, need: Need, by: Int, exit: Size?) -> Bool {
+  opaque
+
+  @positions.size == earlier.positions.size
+    and (every at, was in earlier.positions {
+      @positions[at].arrivals
+          == was.arrivals + (if need.to is some(to) and to == at { by } else { 0 })
+        and @positions[at].shutting == was.shutting + (if need.shuts.has(at) { by } else { 0 })
+        and @positions[at].staying
+          == was.staying - (if need.from is some(from) and from == at { by } else { 0 })
+    })
+    and @exits.size == earlier.exits.size
+    and every at, was in earlier.exits {
+      @exits[at] == if need.leaver is some(leaver) and leaver == at { exit } else { was }
+    }
+}
+
+// No way to add up to `count` of the tier's choices, from position `first` on, gives the plan an
+// order.
+pub spec fn is_hopeless(tier: Tier, plan: [Correction], first: Int, count: Int) -> Bool {
+  every rival: Draft {
+    rest = shared_with(tier.choices, first, rival.steps)
+    if rest.size <= count and is_workable(tier.start.sheet, plan + rest) {
+      not has_order(tier.start.sheet, plan + rest)
+    }
   }
 }
 
 // No later choice than the one that's given leaves an item's place empty.
-pub spec fn are_last_exits(exits: Map<Size, Size>, needs: [Need], choices: [Choice]) -> Bool {
+pub spec fn are_last_exits(exits: [Int], needs: [Need], choices: [Choice]) -> Bool {
   opaque
 
   every at, choice in choices {

@@ -6,9 +6,9 @@
 
 import ./bounds { Reach, is_least_miss }
 import ./candidates { Candidate, Choice, choices_for, picked }
-import ./orders { allowed_has_order, has_order }
+import ./orders { allowed_has_order, has_order, is_untangled }
 import ./ranking { Best, Score }
-import ./room { Demands, can_make_room, is_hopeless, needs_for, too_late_for_room }
+import ./room { can_make_room, has_missed_exit, is_dead_end, is_hopeless, needs_for, would_tangle }
 import ./rules {
   Draft, cost_of, is_allowed, is_least_cost, is_workable, may_combine, no_repeats,
   no_weight_is_added, start_is_workable, takes_lowest_first,
@@ -153,6 +153,7 @@ fn Search.descend(edit self, tier: Tier) {
   var candidate = copy tier.start
   var score = @consider(candidate)
   for _pass in 0..tier.choices.size {
+    invariant is_untangled(@sheet, candidate.plan())
     invariant old @effort_left - @effort_left <= _pass * @offers.size
 
     if score.miss.is_zero() or not @spend(tier.choices.size) { return }
@@ -161,10 +162,12 @@ fn Search.descend(edit self, tier: Tier) {
     for at, choice in tier.choices {
       invariant tier.has(candidate) and candidate.picks == picks
       invariant if winner is some(i) {
-        i < at and is_workable(candidate.sheet, candidate.plan() + [tier.choices[i].correction])
+        i < at
+          and is_workable(candidate.sheet, candidate.plan() + [tier.choices[i].correction])
+          and is_untangled(candidate.sheet, candidate.plan() + [tier.choices[i].correction])
       }
 
-      if not candidate.can_add(choice) { continue }
+      if not candidate.can_add(choice) or would_tangle(candidate, choice) { continue }
       proof choice_stays_in_tier(tier, candidate.plan(), choice)
       candidate.add(choice)
       tried = @consider(candidate)
@@ -227,7 +230,7 @@ fn Search.try_tier(edit self, tier: Tier, edit reach: Reach, count: Int) {
   if not @spend(reach.row_effort(tier)) { return }
   reach.deepen(tier)
   var candidate = copy tier.start
-  @explore(edit candidate, tier, reach, Demands {}, 0, count)
+  @explore(edit candidate, tier, reach, 0, count)
 }
 
 // Considers each way to add exactly `count` of the tier's choices, from position `first` on, that
@@ -237,14 +240,13 @@ fn Search.explore(
   edit candidate: Candidate,
   tier: Tier,
   reach: Reach,
-  demands: Demands,
   first: Size,
   count: Size,
 ) {
   spec plan = (old candidate).plan()
 
   proved require @has(tier), tier.has(candidate), reach.is_for(tier)
-  proved require demands.are_of(@sheet, candidate.plan())
+  proved require is_untangled(@sheet, candidate.plan())
 
   claim @follows(old self) and @keeps_the_best()
   claim tier.has(candidate) and candidate.picks == old candidate.picks
@@ -259,7 +261,6 @@ fn Search.explore(
   }
 
   total = candidate.total()
-  deadline = demands.deadline(tier)
   for at in first..tier.choices.size - count + 1 {
     invariant @follows(old self) and @keeps_the_best()
     invariant tier.has(candidate) and candidate.picks == old candidate.picks
@@ -267,10 +268,7 @@ fn Search.explore(
     invariant old @effort_left - @effort_left
       <= sets_of(tier.choices.size - first) - sets_of(tier.choices.size - at)
 
-    if at > deadline {
-      proof too_late_for_room(demands, tier, plan, deadline, at)
-      return
-    }
+    if has_missed_exit(candidate, tier, at) { return }
 
     if not @spend(1) { return }
     choice = tier.choices[at]
@@ -292,8 +290,7 @@ fn Search.explore(
       return
     }
 
-    further = demands.with_choice(candidate, choice, count - 1) else {
-      proof hopeless_is_beaten(self, tier, plan + [choice.correction], at + 1, count - 1)
+    if is_dead_end(candidate, tier, at, count - 1) {
       proof one_more_choice(earlier, self, tier, plan, first, at, count)
       continue
     }
@@ -302,7 +299,7 @@ fn Search.explore(
     candidate.add(choice)
 
     // allow(deep-input): it goes one level deep for each step of a plan.
-    @explore(edit candidate, tier, reach, further, at + 1, count - 1)
+    @explore(edit candidate, tier, reach, at + 1, count - 1)
     candidate.take_back(choice)
     proof one_more_choice(earlier, self, tier, plan, first, at, count)
   }
@@ -311,12 +308,12 @@ fn Search.explore(
 // Scores the candidate, and keeps it if it's the best so far that has room.
 fn Search.consider(edit self, candidate: Candidate) -> Score {
   proved require candidate.is_for(@sheet, @offers),
-    takes_lowest_first(@sheet.items, @offers, candidate.plan())
+    takes_lowest_first(@sheet.items, @offers, candidate.plan()),
+    is_untangled(@sheet, candidate.plan())
 
   claim @follows(old self) and @keeps_the_best()
   claim @beats(candidate.plan())
 
-  // Only a winner is worth the time that it takes to look for room.
   score = candidate.score()
   if score >= @best.score or can_make_room(candidate) {
     @best.consider(candidate.picks, score, proof_only(candidate.plan()))

@@ -6,7 +6,7 @@
 
 import ./candidates { Candidate, Choice }
 import ./envelope { limit_at }
-import ./orders { has_order, order_is_for_the_set }
+import ./orders { has_order, is_untangled, offloads_are_untangled, order_is_for_the_set }
 import ./room { are_last_exits, last_exits_in }
 import ./rules {
   Draft, cost_of, is_allowed, is_workable, no_repeats, one_more_is_workable, order_is_ignored,
@@ -26,14 +26,15 @@ pub type Tier {
   pub readonly choices: List<Choice>,
   // An arm to take moments about. The bounds are tightest if it's at the limit that's broken.
   pub readonly pivot: Arm,
-  // For each item, where the last of the choices is that would leave its place empty.
-  pub readonly last_exits: Map<Size, Size>,
+  // For each item, where the last of the choices is that would leave its place empty, or else -1.
+  pub readonly last_exits: List<Int>,
 }
   claim is_at_priority(@start.sheet.items, @start.offers, @start.plan(), @priority)
   claim every choice in @choices {
     choice.is_for(@start.sheet, @start.offers)
       and (choice.priority is none or choice.priority == @priority)
   }
+  claim is_untangled(@start.sheet, @start.plan())
   claim @choices.size <= @start.offers.size
   claim are_last_exits(@last_exits, @start.needs, @choices)
   claim has_every_plan(@start, @choices, @priority)
@@ -62,8 +63,9 @@ pub fn Tier.new(nothing: Candidate, choices: [Choice], priority: Int) -> Tier {
   spec unsorted = allowed
   free = by_leverage(allowed, start.sheet.items.size, pivot)
   proof forced_is_at_priority(nothing.sheet, nothing.offers, choices, priority)
+  proof offloads_are_untangled(start.sheet, start.plan())
   proof every_plan_is_there(start, choices, priority, unsorted, free)
-  last_exits = last_exits_in(start.needs, free)
+  last_exits = last_exits_in(start.needs, free, start.sheet.items.size)
   Tier { priority, start, choices: free, pivot, last_exits }
 }
 

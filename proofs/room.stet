@@ -1,268 +1,792 @@
 part of room
 
-spec fn waits(needs: [Need], picks: [Size], waiting: [Size], pick: Size) -> Bool {
-  opaque
+// Adding a step's needs takes the demands from one plan to the next.
+pub proof fn one_more_need(
+  sheet: Sheet,
+  offers: [Correction],
+  plan: [Correction],
+  pick: Size,
+  need: Need,
+  before: Demands,
+  after: Demands,
+) {
+  require pick < offers.size, need.is_for(sheet, offers[pick])
 
-  needs.get(pick) is some(need) and any item in need.blockers { stays(needs, picks, waiting, item) }
-}
+  spec longer = plan + [offers[pick]]
 
-spec fn stays(needs: [Need], picks: [Size], waiting: [Size], item: Int) -> Bool {
-  opaque
+  require is_workable(sheet, longer)
+  require before.are_of(sheet, offers, plan), after.follows(before, need, 1, pick)
 
-  every other in picks {
-    waiting.has(other)
-      or not (needs.get(other) is some(its) and its.leaver is some(leaver) and leaver == item)
-  }
-}
+  claim after.are_of(sheet, offers, longer)
 
-// The waiting picks are some of the candidate's, and include all that are in any jam.
-spec fn has_every_jam(candidate: Candidate, waiting: [Size]) -> Bool {
-  opaque
-
-  (every pick in waiting { candidate.picks.has(pick) }) and every stuck: Draft {
-    if is_jam(candidate.sheet, candidate.plan(), stuck.steps) {
-      every correction in stuck.steps { picked(candidate.offers, waiting).has(correction) }
-    }
-  }
-}
-
-spec fn has_no_collision(sheet: Sheet, plan: [Correction]) -> Bool {
-  every a in plan {
-    every b in plan { a == b or not collide(sheet.aircraft, a, b) }
-  }
-}
-
-proof fn collision_by_needs(sheet: Sheet, a: Correction, b: Correction, first: Need, second: Need) {
-  require first.is_for(sheet, a), second.is_for(sheet, b)
-
-  claim collide(sheet.aircraft, a, b) == (second.to is some(to) and first.shuts.has(to))
-  claim if collide(sheet.aircraft, a, b) {
-    not first.shuts.is_empty() and not second.shuts.is_empty()
-  }
-}
-
-proof fn blocked_move_shuts(sheet: Sheet, correction: Correction, need: Need) {
-  require need.is_for(sheet, correction), need.shuts.is_empty()
-
-  claim every item in sheet.items { not blocks(sheet.aircraft, item, correction) }
-}
-
-// A pick stands for its correction, and no other pick does.
-proof fn picks_are_distinct(candidate: Candidate) {
-  claim every a in candidate.picks {
-    every b in candidate.picks { (a == b) == (candidate.offers[a] == candidate.offers[b]) }
-  }
-}
-
-// A step that shuts no position can't collide or be held up.
-proof fn only_these_can_wait(candidate: Candidate, waiting: [Size]) {
-  spec (sheet, offers, needs) = (candidate.sheet, candidate.offers, candidate.needs)
-
-  require waiting == candidate.picks.filter(pick => not needs[pick].shuts.is_empty())
-
-  claim has_every_jam(candidate, waiting)
-  claim has_no_collision(sheet, candidate.plan()) == every a in waiting {
-    every b in waiting {
-      a == b or not (needs[b].to is some(to) and needs[a].shuts.has(to))
-    }
-  }
-
-  picks_are_distinct(candidate)
-  prove every a in candidate.picks {
-    every b in candidate.picks {
-      collide(sheet.aircraft, offers[a], offers[b])
-        == (waiting.has(a)
-          and waiting.has(b)
-          and needs[b].to is some(to)
-          and needs[a].shuts.has(to))
-    }
+  one_more_is_workable(sheet, plan, offers[pick])
+  unfold need.is_for(sheet, offers[pick])
+  unfold before.are_of(sheet, offers, plan)
+  unfold after.follows(before, need, 1, pick)
+  prove every at, listing in sheet.aircraft.positions {
+    after.positions[at].is_of(listing, sheet, longer)
   } by {
-    collision_by_needs(sheet, offers[a], offers[b], needs[a], needs[b])
+    one_more_in_tally(sheet, plan, offers[pick], listing, before.positions[at], after.positions[at])
   }
 
-  prove every pick in candidate.picks {
-    waiting.has(pick)
-      or every item in sheet.items { not blocks(sheet.aircraft, item, offers[pick]) }
+  prove every at, item in sheet.items { is_exit_of(after.exits[at], item, offers, longer) } by {
+    prove is_exit_of(before.exits[at], item, offers, plan)
+  }
+}
+
+// And taking them back undoes that.
+pub proof fn one_less_need(
+  sheet: Sheet,
+  offers: [Correction],
+  plan: [Correction],
+  pick: Size,
+  need: Need,
+  before: Demands,
+  after: Demands,
+) {
+  require pick < offers.size, need.is_for(sheet, offers[pick])
+
+  spec longer = plan + [offers[pick]]
+
+  require is_workable(sheet, longer)
+  require after.are_of(sheet, offers, longer), before.follows(after, need, -1, none)
+
+  claim before.are_of(sheet, offers, plan)
+
+  one_more_is_workable(sheet, plan, offers[pick])
+  unfold need.is_for(sheet, offers[pick])
+  unfold after.are_of(sheet, offers, longer)
+  unfold before.follows(after, need, -1, none)
+  prove every at, listing in sheet.aircraft.positions {
+    before.positions[at].is_of(listing, sheet, plan)
   } by {
-    if not waiting.has(pick) { blocked_move_shuts(sheet, offers[pick], needs[pick]) }
+    one_more_in_tally(sheet, plan, offers[pick], listing, before.positions[at], after.positions[at])
+  }
+
+  prove every at, item in sheet.items { is_exit_of(before.exits[at], item, offers, plan) } by {
+    prove is_exit_of(after.exits[at], item, offers, longer)
   }
 }
 
-proof fn waiting_by_needs(candidate: Candidate, waiting: [Size], pick: Size) {
-  spec offers = candidate.offers
-
-  require every other in waiting { candidate.picks.has(other) }, pick < offers.size
-
-  claim waits(candidate.needs, candidate.picks, waiting, pick)
-    == is_held_up(candidate.sheet, candidate.plan(), picked(offers, waiting), offers[pick])
-
-  picks_are_distinct(candidate)
-  prove every other in candidate.picks {
-    waiting.has(other) == picked(offers, waiting).has(offers[other])
-  }
-
-  (sheet, needs) = (candidate.sheet, candidate.needs)
-  prove every at, item in sheet.items {
-    stays(needs, candidate.picks, waiting, at) == every step in candidate.plan() {
-      picked(offers, waiting).has(step) or not vacates(step, item.name)
-    }
-  } by {
-    prove every other in candidate.picks {
-      (needs[other].leaver is some(leaver) and leaver == at) == vacates(offers[other], item.name)
-    }
-  }
-
-  prove needs[pick].is_for(sheet, offers[pick])
-}
-
-proof fn one_more_round(candidate: Candidate, waiting: List<Size>, stuck: [Size]) {
-  spec (sheet, offers, plan) = (candidate.sheet, candidate.offers, candidate.plan())
-
-  require has_every_jam(candidate, waiting), waiting.size > 0
-  require stuck == waiting.filter(pick => waits(candidate.needs, candidate.picks, waiting, pick))
-
-  claim has_every_jam(candidate, stuck)
-  claim if stuck.size == waiting.size { not has_order(sheet, plan) }
-
-  prove every pick in waiting { candidate.picks.has(pick) }
-  prove every pick in waiting {
-    stuck.has(pick) == is_held_up(sheet, plan, picked(offers, waiting), offers[pick])
-  } by {
-    waiting_by_needs(candidate, waiting, pick)
-  }
-
-  if stuck.size == waiting.size { prove is_jam(sheet, plan, picked(offers, waiting)) }
-}
-
-proof fn none_left_waiting(candidate: Candidate, waiting: [Size]) {
-  require has_every_jam(candidate, waiting), waiting.is_empty()
-  require has_no_collision(candidate.sheet, candidate.plan())
-
-  claim has_order(candidate.sheet, candidate.plan())
-}
-
-spec fn are_taken(taken: [Size], sheet: Sheet, plan: [Correction]) -> Bool {
-  opaque
-
-  every at in taken {
-    sheet.aircraft.positions.get(at) is some(listing)
-      and any step in plan { goes_to(step, listing) }
-  }
-}
-
-spec fn are_in_the_way(items: [Size], sheet: Sheet, plan: [Correction]) -> Bool {
-  items.all_distinct(at => at) and every at in items { is_in_the_way(at, sheet, plan) }
-}
-
-// The item blocks one of the plan's steps, and none of them shifts it.
-spec fn is_in_the_way(at: Int, sheet: Sheet, plan: [Correction]) -> Bool {
-  opaque
-
-  sheet.items.get(at) is some(item)
-    and (any step in plan { blocks(sheet.aircraft, item, step) })
-    and every step in plan { not vacates(step, item.name) }
-}
-
-proof fn one_more_taken(
-  before: [Size],
+proof fn one_more_in_tally(
   sheet: Sheet,
   plan: [Correction],
   next: Correction,
-  need: Need,
-  after: [Size],
+  listing: Listing,
+  before: Tally,
+  after: Tally,
 ) {
-  require are_taken(before, sheet, plan), need.is_for(sheet, next)
-  require every at in after { before.has(at) or need.to == at }
+  require not is_handled_by(plan, next.item())
+  require after.arrivals == before.arrivals + if goes_to(next, listing) { 1 } else { 0 }
+  require after.shutting
+    == before.shutting + if shuts(sheet, next, listing.position) { 1 } else { 0 }
+  require after.staying == before.staying - if leaves(sheet, next, listing) { 1 } else { 0 }
 
-  claim are_taken(after, sheet, plan + [next])
+  claim before.is_of(listing, sheet, plan) == after.is_of(listing, sheet, plan + [next])
+
+  one_fewer_stays(sheet.items, plan, next, listing)
 }
 
-proof fn others_stay_in_the_way(
-  before: [Size],
+proof fn one_fewer_stays(items: [Item], plan: [Correction], next: Correction, listing: Listing) {
+  require items.all_distinct(item => item.name), not is_handled_by(plan, next.item())
+
+  spec does_leave = any item in items {
+    vacates(next, item.name) and listing.position.is_same_as(item.position)
+  }
+
+  claim items.count(
+    item => listing.position.is_same_as(item.position) and stays(plan + [next], item)
+  )
+    == items.count(item => listing.position.is_same_as(item.position) and stays(plan, item))
+      - if does_leave { 1 } else { 0 }
+
+  if items.last() is some(last) {
+    one_fewer_stays(items[..items.size - 1], plan, next, listing)
+    prove stays(plan + [next], last) == (stays(plan, last) and not vacates(next, last.name))
+    prove stays(plan, last) or not vacates(next, last.name)
+  }
+}
+
+// A clash is between listed positions, and doesn't depend on their arms.
+proof fn clash_is_listed(sheet: Sheet, here: Position, there: Position) {
+  spec listings = sheet.aircraft.positions
+
+  claim if would_clash(listings, here, there) {
+    any listing in listings { listing.position.is_same_as(here) }
+  }
+
+  claim every listing in listings {
+    if listing.position.is_same_as(here) {
+      would_clash(listings, listing.position, there) == would_clash(listings, here, there)
+    }
+  }
+}
+
+// An item that stays is in the way just if a step needs its position empty.
+proof fn in_the_way_by_listing(sheet: Sheet, plan: [Correction], item: Item) {
+  claim if is_in_the_way(sheet, plan, item) { is_in_any(item, sheet.aircraft.positions) }
+  claim every listing in sheet.aircraft.positions {
+    if listing.position.is_same_as(item.position) {
+      is_in_the_way(sheet, plan, item)
+        == (stays(plan, item) and any step in plan { shuts(sheet, step, listing.position) })
+    }
+  }
+
+  prove every step in plan {
+    (is_in_any(item, sheet.aircraft.positions) or not shuts(sheet, step, item.position))
+      and every listing in sheet.aircraft.positions {
+        if listing.position.is_same_as(item.position) {
+          shuts(sheet, step, listing.position) == shuts(sheet, step, item.position)
+        }
+      }
+  } by {
+    if step is :move(_, to) { clash_is_listed(sheet, item.position, to) }
+  }
+}
+
+spec fn is_in_any(item: Item, listings: [Listing]) -> Bool {
+  any listing in listings { listing.position.is_same_as(item.position) }
+}
+
+spec fn in_the_way_at(listing: Listing, sheet: Sheet, plan: [Correction]) -> Int {
+  opaque
+
+  sheet.items.count(
+    item => listing.position.is_same_as(item.position) and is_in_the_way(sheet, plan, item)
+  )
+}
+
+proof fn listing_is_counted(listing: Listing, sheet: Sheet, plan: [Correction]) {
+  require sheet.aircraft.positions.has(listing)
+
+  spec is_shut = plan.count(step => shuts(sheet, step, listing.position)) > 0
+  spec staying =
+    sheet.items.count(item => listing.position.is_same_as(item.position) and stays(plan, item))
+
+  claim in_the_way_at(listing, sheet, plan) == if is_shut { staying } else { 0 }
+
+  prove is_shut == any step in plan { shuts(sheet, step, listing.position) }
+  prove every item in sheet.items {
+    if listing.position.is_same_as(item.position) {
+      is_in_the_way(sheet, plan, item) == (stays(plan, item) and is_shut)
+    }
+  } by {
+    in_the_way_by_listing(sheet, plan, item)
+  }
+}
+
+proof fn positions_are_counted(counts: [Int], sheet: Sheet, plan: [Correction]) {
+  spec listings = sheet.aircraft.positions
+
+  require counts.size == listings.size,
+    every at, listing in listings { counts[at] == in_the_way_at(listing, sheet, plan) }
+
+  claim counts.sum() == sheet.items.count(item => is_in_the_way(sheet, plan, item))
+
+  first_positions_are_counted(counts, sheet, plan, counts.size)
+  prove every item in sheet.items {
+    is_in_any(item, listings) or not is_in_the_way(sheet, plan, item)
+  } by {
+    in_the_way_by_listing(sheet, plan, item)
+  }
+}
+
+proof fn first_positions_are_counted(counts: [Int], sheet: Sheet, plan: [Correction], count: Int) {
+  spec listings = sheet.aircraft.positions
+
+  require 0 <= count <= listings.size, counts.size == listings.size
+  require every at, listing in listings { counts[at] == in_the_way_at(listing, sheet, plan) }
+
+  claim counts[..count].sum() == sheet.items.count(
+    item => is_in_any(item, listings[..count]) and is_in_the_way(sheet, plan, item)
+  )
+
+  if count > 0 {
+    listing = listings[count - 1]
+    first_positions_are_counted(counts, sheet, plan, count - 1)
+    unfold in_the_way_at(listing, sheet, plan)
+
+    // No position is listed twice, so no item is counted twice.
+    prove every i in 0..count - 1 { not listings[i].position.is_same_as(listing.position) }
+    one_more_listing(sheet.items, listings, count, sheet, plan)
+  }
+}
+
+proof fn one_more_listing(
+  items: [Item],
+  listings: [Listing],
+  count: Int,
   sheet: Sheet,
   plan: [Correction],
-  next: Correction,
-  need: Need,
-  after: [Size],
 ) {
-  require are_in_the_way(before, sheet, plan), need.is_for(sheet, next)
-  require after == before.filter(item => need.leaver != item)
+  require 0 < count <= listings.size
 
-  claim are_in_the_way(after, sheet, plan + [next])
+  spec last = listings[count - 1]
+
+  require every i in 0..count - 1 { not listings[i].position.is_same_as(last.position) }
+
+  claim items.count(item => is_in_any(item, listings[..count]) and is_in_the_way(sheet, plan, item))
+    == items.count(
+      item => is_in_any(item, listings[..count - 1]) and is_in_the_way(sheet, plan, item)
+    )
+      + items.count(
+        item => last.position.is_same_as(item.position) and is_in_the_way(sheet, plan, item)
+      )
+
+  if items.size > 0 {
+    one_more_listing(items[..items.size - 1], listings, count, sheet, plan)
+  }
 }
 
-proof fn collision_is_hopeless(
+proof fn in_the_way_is_counted(
   demands: Demands,
   sheet: Sheet,
+  offers: [Correction],
   plan: [Correction],
-  next: Correction,
-  need: Need,
-  count: Int,
 ) {
-  require demands.are_of(sheet, plan), need.is_for(sheet, next), is_workable(sheet, plan + [next])
-  require any at in need.shuts { demands.taken.has(at) }
+  require demands.are_of(sheet, offers, plan)
 
-  claim is_hopeless(sheet, plan + [next], count)
+  claim demands.in_the_way == sheet.items.count(item => is_in_the_way(sheet, plan, item))
 
-  one_more_is_workable(sheet, plan, next)
-  prove any step in plan { step != next and collide(sheet.aircraft, step, next) }
+  unfold demands.are_of(sheet, offers, plan)
+  counts = demands.positions.map(tally => tally.in_the_way())
+  prove every at, listing in sheet.aircraft.positions {
+    counts[at] == in_the_way_at(listing, sheet, plan)
+  } by {
+    unfold demands.positions[at].is_of(listing, sheet, plan)
+    listing_is_counted(listing, sheet, plan)
+  }
+
+  positions_are_counted(counts, sheet, plan)
 }
 
-proof fn rest_clears_the_way(at: Int, sheet: Sheet, plan: [Correction], rest: [Correction]) {
-  require is_in_the_way(at, sheet, plan), has_order(sheet, plan + rest)
+spec fn has_collision(sheet: Sheet, plan: [Correction], next: Correction) -> Bool {
+  any step in plan { collide(sheet.aircraft, step, next) }
+}
 
-  claim 0 <= at < sheet.items.size and any step in rest { vacates(step, sheet.items[at].name) }
+spec fn has_no_ring(sheet: Sheet, plan: [Correction]) -> Bool {
+  every ring: Draft { not is_ring(sheet, plan, ring.steps) }
+}
 
-  if plan.first_where(step => blocks(sheet.aircraft, sheet.items[at], step)) is some(step) {
-    blockers_must_leave(sheet, plan + rest, step, sheet.items[at])
+proof fn no_ring_in(sheet: Sheet, plan: [Correction], steps: [Correction]) {
+  require is_untangled(sheet, plan)
+
+  claim not is_ring(sheet, plan, steps)
+}
+
+// A ring can't do without the new step, so that step waits for another, and another waits for it.
+proof fn ring_needs_the_next(
+  sheet: Sheet,
+  plan: [Correction],
+  next: Correction,
+  ring: [Correction],
+) {
+  require is_untangled(sheet, plan), is_ring(sheet, plan + [next], ring)
+
+  claim any other in ring { waits_for(sheet, next, other) }
+  claim any step in plan { waits_for(sheet, step, next) }
+
+  prove not waits_for(sheet, next, next)
+
+  no_ring_in(sheet, plan, ring)
+  prove ring.has(next)
+  rest = ring.filter(step => step != next)
+  prove rest.size > 0 and every step in rest { plan.has(step) }
+  no_ring_in(sheet, plan, rest)
+  prove any step in rest {
+    every other in rest { not waits_for(sheet, step, other) }
   }
 }
 
-// A step only empties one item's place.
-proof fn too_many_are_hopeless(items: [Size], sheet: Sheet, plan: [Correction], count: Int) {
-  require are_in_the_way(items, sheet, plan), items.size > count
+proof fn one_more_untangled(sheet: Sheet, plan: [Correction], next: Correction) {
+  require is_untangled(sheet, plan), not plan.has(next)
 
-  claim every rest: Draft {
-    if has_order(sheet, plan + rest.steps) { rest.steps.size >= items.size }
+  claim is_untangled(sheet, plan + [next])
+    == (not has_collision(sheet, plan, next) and has_no_ring(sheet, plan + [next]))
+
+  prove every step in plan {
+    collide(sheet.aircraft, step, next) == collide(sheet.aircraft, next, step)
+  }
+}
+
+// What the tallies alone show of one more step.
+proof fn tangle_by_tallies(candidate: Candidate, pick: Size) {
+  spec (sheet, plan, demands) = (candidate.sheet, candidate.plan(), candidate.demands)
+
+  require pick < candidate.offers.size
+
+  spec (next, need) = (candidate.offers[pick], candidate.needs[pick])
+
+  require is_untangled(sheet, plan), is_workable(sheet, plan + [next])
+
+  claim demands.exits.size == sheet.items.size
+  claim every at in need.shuts { at < demands.positions.size }
+  claim is_untangled(sheet, plan + [next])
+    == (has_no_ring(sheet, plan + [next])
+      and every at in need.shuts { demands.positions[at].arrivals <= 0 })
+  claim if need.blockers.is_empty() or not demands.wants(need) { has_no_ring(sheet, plan + [next]) }
+
+  one_more_is_workable(sheet, plan, next)
+  one_more_untangled(sheet, plan, next)
+  collision_by_tallies(demands, sheet, candidate.offers, plan, next, need)
+  if need.blockers.is_empty() or not demands.wants(need) {
+    prove every ring: Draft { not is_ring(sheet, plan + [next], ring.steps) } by {
+      ring_needs_the_next(sheet, plan, next, ring.steps)
+      prove every other in ring.steps {
+        not (need.blockers.is_empty() and waits_for(sheet, next, other))
+      }
+
+      if plan.first_where(step => waits_for(sheet, step, next)) is some(step) {
+        waiting_shuts(demands, sheet, candidate.offers, plan, step, next, need)
+      }
+    }
+  }
+}
+
+spec fn Demands.wants(self, need: Need) -> Bool {
+  need.from is some(at) and @positions.get(at) is some(tally) and tally.shutting > 0
+}
+
+proof fn collision_by_tallies(
+  demands: Demands,
+  sheet: Sheet,
+  offers: [Correction],
+  plan: [Correction],
+  next: Correction,
+  need: Need,
+) {
+  require demands.are_of(sheet, offers, plan), need.is_for(sheet, next)
+
+  claim every at in need.shuts { at < demands.positions.size }
+  claim has_collision(sheet, plan, next)
+    == any at in need.shuts { demands.positions[at].arrivals > 0 }
+
+  listings = sheet.aircraft.positions
+  unfold demands.are_of(sheet, offers, plan)
+  unfold need.is_for(sheet, next)
+  prove every at, listing in listings {
+    (demands.positions[at].arrivals > 0) == any step in plan { goes_to(step, listing) }
   } by {
-    prove every at in items {
-      at < sheet.items.size and rest.steps.map(step => step.item()).has(sheet.items[at].name)
-    } by {
-      rest_clears_the_way(at, sheet, plan, rest.steps)
+    unfold demands.positions[at].is_of(listing, sheet, plan)
+  }
+
+  prove every step in plan {
+    collide(sheet.aircraft, step, next) == any listing in listings {
+      goes_to(step, listing) and shuts(sheet, next, listing.position)
+    }
+  } by {
+    if step is :move(_, here) and next is :move(_, there) { clash_is_listed(sheet, here, there) }
+  }
+}
+
+proof fn waiting_shuts(
+  demands: Demands,
+  sheet: Sheet,
+  offers: [Correction],
+  plan: [Correction],
+  step: Correction,
+  next: Correction,
+  need: Need,
+) {
+  require demands.are_of(sheet, offers, plan), need.is_for(sheet, next)
+  require plan.has(step), waits_for(sheet, step, next)
+
+  claim demands.wants(need)
+
+  unfold demands.are_of(sheet, offers, plan)
+  unfold need.is_for(sheet, next)
+  if sheet.items.first_where(
+    item => blocks(sheet.aircraft, item, step) and vacates(next, item.name)
+  ) is some(item) and step is :move(_, to) {
+    clash_is_listed(sheet, item.position, to)
+    if sheet.aircraft.positions.find_where(listing => listing.position.is_same_as(item.position))
+        is some(at) {
+      listing = sheet.aircraft.positions[at]
+      prove leaves(sheet, next, listing) and shuts(sheet, step, listing.position)
+      unfold demands.positions[at].is_of(listing, sheet, plan)
+    }
+  }
+}
+
+// The first pick has the second's item in its way.
+spec fn waits(needs: [Need], pick: Size, other: Size) -> Bool {
+  needs.get(pick) is some(need)
+    and needs.get(other) is some(its)
+    and its.leaver is some(item)
+    and need.blockers.has(item)
+}
+
+// The chain is `pick` and some of the candidate's, and each waits for another or for the goal.
+spec fn is_chain(candidate: Candidate, goal: Size, pick: Size, chain: [Size]) -> Bool {
+  chain.has(pick) and every link in chain {
+    (link == pick or is_picked(candidate, link))
+      and (waits(candidate.needs, link, goal)
+        or any other in chain { waits(candidate.needs, link, other) })
+  }
+}
+
+spec fn is_picked(candidate: Candidate, pick: Size) -> Bool {
+  opaque
+
+  candidate.offers.get(pick) is some(step) and candidate.plan().has(step)
+}
+
+// All that's in the pick's way is marked, and none of it is the goal's item.
+spec fn is_cleared(needs: [Need], goal: Size, pick: Size, seen: [Bool]) -> Bool {
+  needs.get(pick) is some(need)
+    and needs.get(goal) is some(its)
+    and every item in need.blockers { seen.get(item) == true and its.leaver != item }
+}
+
+// No mark has gone, and the exit of each item with a new one is cleared.
+spec fn has_only_cleared(candidate: Candidate, goal: Size, before: [Bool], seen: [Bool]) -> Bool {
+  seen.size == before.size and every at, was_seen in before {
+    if was_seen {
+      seen[at]
+    } else if seen[at] and candidate.demands.exits.get(at) is some(some(exit)) {
+      is_cleared(candidate.needs, goal, exit, seen)
+    } else {
+      true
+    }
+  }
+}
+
+proof fn exit_is_a_pick(candidate: Candidate, item: Size, exit: Size) {
+  require candidate.demands.exits.get(item) is some(some(found)) and found == exit
+
+  claim exit < candidate.needs.size
+    and is_picked(candidate, exit)
+    and candidate.needs[exit].leaver == item
+
+  unfold candidate.demands.are_of(candidate.sheet, candidate.offers, candidate.plan())
+  prove is_exit_of(exit, candidate.sheet.items[item], candidate.offers, candidate.plan())
+  unfold candidate.needs[exit].is_for(candidate.sheet, candidate.offers[exit])
+}
+
+proof fn waiting_by_needs(
+  sheet: Sheet,
+  offers: [Correction],
+  needs: [Need],
+  pick: Size,
+  other: Size,
+) {
+  require are_needs_of(needs, sheet, offers), waits(needs, pick, other)
+
+  claim waits_for(sheet, offers[pick], offers[other])
+
+  unfold needs[pick].is_for(sheet, offers[pick])
+  unfold needs[other].is_for(sheet, offers[other])
+}
+
+proof fn chain_is_a_ring(candidate: Candidate, pick: Size, chain: [Size]) {
+  spec (sheet, offers, needs) = (candidate.sheet, candidate.offers, candidate.needs)
+
+  require pick < offers.size, is_chain(candidate, pick, pick, chain)
+
+  claim not has_no_ring(sheet, candidate.plan() + [offers[pick]])
+
+  prove every link in chain {
+    link < offers.size and (candidate.plan() + [offers[pick]]).has(offers[link])
+  }
+
+  prove every link in chain {
+    any other in chain { waits_for(sheet, offers[link], offers[other]) }
+  } by {
+    if chain.first_where(other => waits(needs, link, other)) is some(other) {
+      waiting_by_needs(sheet, offers, needs, link, other)
+    }
+  }
+
+  prove is_ring(sheet, candidate.plan() + [offers[pick]], picked(offers, chain))
+}
+
+// The step is the exit of a marked item.
+spec fn is_marked(candidate: Candidate, seen: [Bool], step: Correction) -> Bool {
+  opaque
+
+  candidate.plan().has(step)
+    and any at, item in candidate.sheet.items { seen.get(at) == true and vacates(step, item.name) }
+}
+
+// The exit of each marked item is cleared.
+spec fn is_closed(candidate: Candidate, goal: Size, seen: [Bool]) -> Bool {
+  every at, is_seen in seen {
+    if is_seen and candidate.demands.exits.get(at) is some(some(exit)) {
+      is_cleared(candidate.needs, goal, exit, seen)
+    }
+  }
+}
+
+proof fn cleared_waits_for_marked(
+  candidate: Candidate,
+  goal: Size,
+  pick: Size,
+  seen: [Bool],
+  other: Correction,
+) {
+  spec (sheet, offers, needs) = (candidate.sheet, candidate.offers, candidate.needs)
+
+  require goal < offers.size, pick < offers.size, is_cleared(needs, goal, pick, seen)
+  require (candidate.plan() + [offers[goal]]).has(other), waits_for(sheet, offers[pick], other)
+
+  claim is_marked(candidate, seen, other)
+
+  unfold needs[pick].is_for(sheet, offers[pick])
+  unfold needs[goal].is_for(sheet, offers[goal])
+  if sheet.items.find_where(
+    item => blocks(sheet.aircraft, item, offers[pick]) and vacates(other, item.name)
+  ) is some(at) {
+    prove needs[pick].blockers.has(at)
+    prove seen.get(at) == true and other != offers[goal]
+  }
+}
+
+proof fn marked_waits_for_marked(
+  candidate: Candidate,
+  goal: Size,
+  seen: [Bool],
+  step: Correction,
+  other: Correction,
+) {
+  spec (sheet, offers) = (candidate.sheet, candidate.offers)
+
+  require goal < offers.size, seen.size == sheet.items.size, is_closed(candidate, goal, seen)
+  require is_marked(candidate, seen, step)
+  require (candidate.plan() + [offers[goal]]).has(other), waits_for(sheet, step, other)
+
+  claim is_marked(candidate, seen, other)
+
+  no_repeats(sheet, candidate.plan())
+  unfold is_marked(candidate, seen, step)
+  unfold candidate.demands.are_of(sheet, offers, candidate.plan())
+  prove every at, item in sheet.items {
+    if seen[at] and vacates(step, item.name) { is_marked(candidate, seen, other) }
+  } by {
+    prove is_exit_of(candidate.demands.exits[at], item, offers, candidate.plan())
+    prove not stays(candidate.plan(), item)
+    if candidate.demands.exits[at] is some(exit) {
+      prove offers[exit] == step
+      cleared_waits_for_marked(candidate, goal, exit, seen, other)
+    }
+  }
+}
+
+// A ring would go from the new step into the marked ones and stay there, and they had no ring.
+proof fn no_chain_no_ring(candidate: Candidate, pick: Size, seen: [Bool]) {
+  spec (sheet, offers, plan) = (candidate.sheet, candidate.offers, candidate.plan())
+
+  require pick < offers.size, seen.size == sheet.items.size, is_untangled(sheet, plan)
+  require is_cleared(candidate.needs, pick, pick, seen), is_closed(candidate, pick, seen)
+
+  claim has_no_ring(sheet, plan + [offers[pick]])
+
+  prove every ring: Draft { not is_ring(sheet, plan + [offers[pick]], ring.steps) } by {
+    ring_needs_the_next(sheet, plan, offers[pick], ring.steps)
+    unfold is_ring(sheet, plan + [offers[pick]], ring.steps)
+    marked = ring.steps.filter(step => is_marked(candidate, seen, step))
+    if ring.steps.first_where(other => waits_for(sheet, offers[pick], other)) is some(other) {
+      cleared_waits_for_marked(candidate, pick, pick, seen, other)
+      prove marked.has(other)
     }
 
-    pigeonhole(
-      items.map(at => sheet.items[at].name),
-      name => name,
-      rest.steps.map(step => step.item()),
+    prove every step in marked {
+      plan.has(step) and any other in marked { waits_for(sheet, step, other) }
+    } by {
+      if ring.steps.first_where(other => waits_for(sheet, step, other)) is some(other) {
+        marked_waits_for_marked(candidate, pick, seen, step, other)
+        prove marked.has(other)
+      }
+    }
+
+    no_ring_in(sheet, plan, marked)
+  }
+}
+
+proof fn tangle_is_hopeless(tier: Tier, plan: [Correction], first: Int, count: Int) {
+  require not is_untangled(tier.start.sheet, plan)
+
+  claim is_hopeless(tier, plan, first, count)
+
+  prove every rival: Draft {
+    rest = shared_with(tier.choices, first, rival.steps)
+    not (is_workable(tier.start.sheet, plan + rest) and has_order(tier.start.sheet, plan + rest))
+  } by {
+    tangle_has_no_order(
+      tier.start.sheet,
+      plan,
+      plan + shared_with(tier.choices, first, rival.steps),
     )
   }
 }
 
-pub proof fn too_late_for_room(
-  demands: Demands,
-  tier: Tier,
-  plan: [Correction],
-  deadline: Int,
-  at: Int,
-) {
+proof fn rest_clears_the_way(item: Item, sheet: Sheet, plan: [Correction], rest: [Correction]) {
+  require sheet.items.has(item), is_in_the_way(sheet, plan, item), has_order(sheet, plan + rest)
+
+  claim any step in rest { vacates(step, item.name) }
+
+  if plan.first_where(step => blocks(sheet.aircraft, item, step)) is some(step) {
+    blockers_must_leave(sheet, plan + rest, step, item)
+  }
+}
+
+// How many items in this position would be in the way, with one gone from `from` and these shut.
+spec fn Demands.way_with(self, from: Size?, shut: [Size], at: Int) -> Int {
+  tally = @positions.get(at) else return 0
+  staying = tally.staying - if from is some(left) and left == at { 1 } else { 0 }
+  if tally.shutting > 0 or shut.has(at) { staying } else { 0 }
+}
+
+proof fn none_shut_yet(demands: Demands, from: Size?) {
+  spec size = demands.positions.size
+
+  claim range_list(0, size).sum(at => demands.way_with(from, [], at))
+    == demands.in_the_way
+      - if from is some(at) and at < size and demands.positions[at].shutting > 0 { 1 } else { 0 }
+
+  prove every n in 0..=size {
+    range_list(0, n).sum(at => demands.way_with(from, [], at))
+      == demands.positions[..n].sum(tally => tally.in_the_way())
+        - if from is some(at) and at < n and demands.positions[at].shutting > 0 { 1 } else { 0 }
+  }
+}
+
+proof fn one_more_shut(demands: Demands, from: Size?, shut: [Size], done: Int) {
+  spec size = demands.positions.size
+
+  require shut.all_distinct(at => at), 0 <= done < shut.size, shut[done] < size
+
+  claim range_list(0, size).sum(at => demands.way_with(from, shut[..done + 1], at))
+    == range_list(0, size).sum(at => demands.way_with(from, shut[..done], at))
+      + if demands.positions[shut[done]].shutting > 0 {
+        0
+      } else {
+        demands.way_with(from, shut, shut[done])
+      }
+
+  prove every n in 0..=size {
+    range_list(0, n).sum(at => demands.way_with(from, shut[..done + 1], at))
+      == range_list(0, n).sum(at => demands.way_with(from, shut[..done], at))
+        + if n <= shut[done] or demands.positions[shut[done]].shutting > 0 {
+          0
+        } else {
+          demands.way_with(from, shut, shut[done])
+        }
+  }
+}
+
+proof fn more_in_the_way(candidate: Candidate, pick: Size) {
+  spec (sheet, offers, plan, demands) =
+    (candidate.sheet, candidate.offers, candidate.plan(), candidate.demands)
+
+  require pick < offers.size
+
+  spec (longer, need) = (plan + [offers[pick]], candidate.needs[pick])
+
+  require is_workable(sheet, longer)
+
+  claim need.shuts.all_distinct(at => at)
+  claim range_list(0, demands.positions.size).sum(at => demands.way_with(need.from, need.shuts, at))
+    == sheet.items.count(item => is_in_the_way(sheet, longer, item))
+
+  one_more_is_workable(sheet, plan, offers[pick])
+  unfold need.is_for(sheet, offers[pick])
+  unfold demands.are_of(sheet, offers, plan)
+  counts =
+    range_list(0, demands.positions.size).map(at => demands.way_with(need.from, need.shuts, at))
+  prove every at, listing in sheet.aircraft.positions {
+    counts[at] == in_the_way_at(listing, sheet, longer)
+  } by {
+    unfold demands.positions[at].is_of(listing, sheet, plan)
+    one_fewer_stays(sheet.items, plan, offers[pick], listing)
+    listing_is_counted(listing, sheet, longer)
+  }
+
+  positions_are_counted(counts, sheet, longer)
+}
+
+proof fn too_many_are_hopeless(tier: Tier, plan: [Correction], first: Int, count: Int) {
   spec sheet = tier.start.sheet
 
-  require demands.are_of(sheet, plan), demands.is_deadline(deadline, tier)
-  require deadline < at, 0 <= at < tier.choices.size
+  require sheet.items.count(item => is_in_the_way(sheet, plan, item)) > count
 
-  claim every rival: Draft {
-    not has_order(sheet, plan + shared_with(tier.choices, at, rival.steps))
+  claim is_hopeless(tier, plan, first, count)
+
+  prove every rival: Draft {
+    rest = shared_with(tier.choices, first, rival.steps)
+    rest.size > count or not has_order(sheet, plan + rest)
   } by {
-    rest = shared_with(tier.choices, at, rival.steps)
-    if has_order(sheet, plan + rest) {
-      prove every item in demands.in_the_way {
-        tier.last_exits.get(item) is some(last) and at <= last
-      } by {
-        rest_clears_the_way(item, sheet, plan, rest)
-        exit_is_later(tier, item, at, rival.steps)
-      }
-    }
+    each_needs_a_step(sheet, plan, shared_with(tier.choices, first, rival.steps))
+  }
+}
+
+// A step only empties one item's place.
+proof fn each_needs_a_step(sheet: Sheet, plan: [Correction], rest: [Correction]) {
+  require has_order(sheet, plan + rest)
+
+  claim sheet.items.count(item => is_in_the_way(sheet, plan, item)) <= rest.size
+
+  items = sheet.items.filter(item => is_in_the_way(sheet, plan, item))
+  prove every item in items { rest.map(step => step.item()).has(item.name) } by {
+    rest_clears_the_way(item, sheet, plan, rest)
+  }
+
+  pigeonhole(items, item => item.name, rest.map(step => step.item()))
+}
+
+proof fn blocker_is_in_the_way(candidate: Candidate, pick: Size, item: Size) {
+  spec (sheet, offers, plan) = (candidate.sheet, candidate.offers, candidate.plan())
+
+  require pick < offers.size, candidate.needs[pick].blockers.has(item)
+  require candidate.demands.exits.get(item) is some(none)
+
+  claim item < sheet.items.size and is_in_the_way(sheet, plan + [offers[pick]], sheet.items[item])
+
+  unfold candidate.needs[pick].is_for(sheet, offers[pick])
+  unfold candidate.demands.are_of(sheet, offers, plan)
+  prove is_exit_of(candidate.demands.exits[item], sheet.items[item], offers, plan)
+}
+
+proof fn wanted_is_in_the_way(candidate: Candidate, pick: Size, item: Size) {
+  spec (sheet, offers, plan, demands) =
+    (candidate.sheet, candidate.offers, candidate.plan(), candidate.demands)
+
+  require pick < offers.size,
+    candidate.needs[pick].leaver == item,
+    demands.exits.get(item) is some(none)
+  require demands.wants(candidate.needs[pick])
+
+  claim item < sheet.items.size and is_in_the_way(sheet, plan, sheet.items[item])
+
+  unfold candidate.needs[pick].is_for(sheet, offers[pick])
+  unfold demands.are_of(sheet, offers, plan)
+  prove is_exit_of(demands.exits[item], sheet.items[item], offers, plan)
+  if candidate.needs[pick].from is some(at) {
+    listing = sheet.aircraft.positions[at]
+    prove vacates(offers[pick], sheet.items[item].name) and leaves(sheet, offers[pick], listing)
+    prove listing.position.is_same_as(sheet.items[item].position)
+    unfold demands.positions[at].is_of(listing, sheet, plan)
+    in_the_way_by_listing(sheet, plan, sheet.items[item])
+  }
+}
+
+proof fn too_late_for_room(tier: Tier, plan: [Correction], item: Size, first: Int, count: Int) {
+  spec sheet = tier.start.sheet
+
+  require item < sheet.items.size, is_in_the_way(sheet, plan, sheet.items[item]), 0 <= first
+  require not (tier.last_exits.get(item) is some(last) and first <= last)
+
+  claim is_hopeless(tier, plan, first, count)
+
+  prove every rival: Draft {
+    not has_order(sheet, plan + shared_with(tier.choices, first, rival.steps))
+  } by {
+    rest_clears_the_way(
+      sheet.items[item],
+      sheet,
+      plan,
+      shared_with(tier.choices, first, rival.steps),
+    )
+    exit_is_later(tier, item, first, rival.steps)
   }
 }
 

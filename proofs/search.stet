@@ -100,36 +100,9 @@ proof fn one_more_choice(
   require search.effort_left < 0
     or not is_workable(search.sheet, longer)
     or search.beats_all_from(tier, longer, at + 1, count - 1)
+    or (search.has(tier) and is_hopeless(tier, longer, at + 1, count - 1))
 
   claim search.effort_left < 0 or search.beats_all_before(tier, plan, first, at + 1, count)
-}
-
-proof fn hopeless_is_beaten(
-  search: Search,
-  tier: Tier,
-  plan: [Correction],
-  first: Int,
-  count: Int,
-) {
-  require is_hopeless(search.sheet, plan, count), first >= 0
-
-  claim search.beats_all_from(tier, plan, first, count)
-
-  prove every rival: Draft {
-    rest = shared_with(tier.choices, first, rival.steps)
-    rest.size > count or not has_order(search.sheet, plan + rest)
-  } by {
-    no_rest_helps(search.sheet, plan, count, shared_with(tier.choices, first, rival.steps))
-  }
-}
-
-proof fn no_rest_helps(sheet: Sheet, plan: [Correction], count: Int, rest: [Correction]) {
-  require is_hopeless(sheet, plan, count)
-
-  claim rest.size > count or not has_order(sheet, plan + rest)
-
-  draft = Draft { steps: rest }
-  prove draft.steps.size > count or not has_order(sheet, plan + draft.steps)
 }
 
 proof fn every_plan_has_order(sheet: Sheet, offers: [Correction]) {
