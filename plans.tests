@@ -256,6 +256,28 @@ test "a wide-body keeps its cargo, though its offloads would use up the search's
   expect shortest_for(flight) == (0, 0, 4, 0)
 }
 
+// Whether the plan would restore the load without one of its steps, in any order that has room.
+fn has_spare_step(flight: Flight, plan: [Correction]) -> Bool {
+  for at in 0..plan.size {
+    if rank(flight, plan[..at] + plan[at + 1..]) is some((0, 0, _, _)) { return true }
+  }
+
+  false
+}
+
+test "no bag comes off for nothing, though the search is cut short" {
+  set_time_limit(120s)
+  var aircraft = Aircraft { ..narrow_body().aircraft, arm: 19_350 }
+  aircraft.holds[0].max_weight = 500
+  aircraft.holds[1].max_weight = 4_000
+  bags = List.filled_by(40, at => item("{at}", 10 + at * 37 % 80, back, at % 3))
+  offers = bags.flat_map(bag => [Correction.move(bag.name, front), :offload(bag.name)].list())
+  flight = Flight { sheet: Sheet.new(aircraft, bags), offers }
+  :found(plan) = plan_for(flight.sheet, offers, effort: 10_000_000) else panic("there's a plan")
+  expect rank(flight, plan.corrections()) is some((0, 0, _, _))
+  expect not has_spare_step(flight, plan.corrections())
+}
+
 test "with only moves on offer, it finds the plan that has to make room" {
   // Moves to the four empty positions aren't enough, and no other single step helps.
   set_time_limit(120s)
