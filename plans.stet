@@ -6,8 +6,8 @@ import ./gauges { total_weight }
 import ./orders { has_order, order_is_for_the_set, some_step_has_room }
 import ./ranking { Best, Score }
 import ./rules {
-  always_has_room, cost_of, has_no_plan, is_allowed, is_least_cost, is_workable, order_is_ignored,
-  no_miss_is_best, no_weight_is_added, keeps_priority, offloads_rise, replayed,
+  always_has_room, cost_of, has_no_plan, has_no_spare_step, is_allowed, is_least_cost, is_workable,
+  order_is_ignored, no_miss_is_best, no_weight_is_added, keeps_priority, offloads_rise, replayed,
   sorted_plan_is_sound, stowing_keeps_weight, takes_lowest_first,
 }
 import ./search { Proposal, enough_effort, propose }
@@ -46,6 +46,10 @@ pub fn find_plan(sheet: Sheet, offers: [Step], effort: Size) -> Finding {
 
   claim is_sound(result.plan(), sheet, corrections_in(offers))
   claim (result is :found(_)) == may_fly(sheet.aircraft, result.plan().after.items)
+  claim if result is :found(plan) {
+    has_no_spare_step(sheet, corrections_in(offers), corrections_in(plan.steps))
+  }
+
   claim beats_all_considered(result.plan(), sheet)
   claim is_honest(result.plan(), sheet, corrections_in(offers))
   claim result is :found(_) or (result is :impossible(_)) == result.plan().is_shortest

@@ -278,6 +278,22 @@ test "no bag comes off for nothing, though the search is cut short" {
   expect not has_spare_step(flight, plan.corrections())
 }
 
+test "with any effort, a plan that restores the load has no step to spare" {
+  set_time_limit(120s)
+  var cut_short = 0
+  for seed in 0..300 {
+    for flight in [random_fitted_flight(u64(seed)), random_airliner(u64(seed), 14, 30).0] {
+      for effort in [40, 150, 600] {
+        :found(plan) = plan_for(flight.sheet, flight.offers, effort) else continue
+        expect not has_spare_step(flight, plan.corrections())
+        if plan.steps.size >= 2 and not plan.is_shortest { cut_short += 1 }
+      }
+    }
+  }
+
+  expect cut_short >= 100
+}
+
 test "with only moves on offer, it finds the plan that has to make room" {
   // Moves to the four empty positions aren't enough, and no other single step helps.
   set_time_limit(120s)

@@ -47,6 +47,36 @@ pub spec fn has_no_plan(sheet: Sheet, offers: [Correction]) -> Bool {
   }
 }
 
+// Whichever step is left out, the rest aren't an allowed plan that lets the aircraft fly, in any
+// order.
+pub spec fn has_no_spare_step(sheet: Sheet, offers: [Correction], plan: [Correction]) -> Bool {
+  opaque
+
+  every step in plan { is_needed(sheet, offers, plan, step) }
+}
+
+pub spec fn is_needed(
+  sheet: Sheet,
+  offers: [Correction],
+  plan: [Correction],
+  step: Correction,
+) -> Bool {
+  opaque
+
+  every rest: Draft {
+    if is_all_but(rest.steps, plan, step) and is_allowed(sheet, offers, rest.steps) {
+      not may_fly(sheet.aircraft, replayed(sheet.items, rest.steps))
+    }
+  }
+}
+
+pub spec fn is_all_but(rest: [Correction], plan: [Correction], left_out: Correction) -> Bool {
+  opaque
+
+  (every step in rest { plan.has(step) and step != left_out })
+    and every step in plan { step == left_out or rest.has(step) }
+}
+
 // The planner may send these corrections, in this order.
 pub spec fn is_allowed(sheet: Sheet, offers: [Correction], plan: [Correction]) -> Bool {
   may_combine(sheet, offers, plan) and always_has_room(sheet, plan)

@@ -11,7 +11,8 @@ import ./plans {
   offloads_never_hurt, without_offloads,
 }
 import ./rules {
-  has_no_plan, is_allowed, is_handled_by, is_workable, others_stay_put, replayed, step_has_room,
+  has_no_plan, has_no_spare_step, is_allowed, is_handled_by, is_workable, others_stay_put, replayed,
+  step_has_room,
 }
 import ./search { enough_effort, enough_for_fifteen }
 import ./sheet {
@@ -228,6 +229,11 @@ pub fn Planner.plan(self) -> Finding fails Unsettled {
     (result is :found(_)) == may_fly(@sheet.aircraft, result.plan().after.items)
   }
 
+  // A plan that restores the load has no step that could be left out, whatever the effort.
+  claim if succeeds and result is :found(plan) {
+    has_no_spare_step(@sheet, offers, corrections_in(plan.steps))
+  }
+
   claim if succeeds { beats_all_considered(result.plan(), @sheet) }
   claim if succeeds { is_honest(result.plan(), @sheet, offers) }
   claim if succeeds and result is :impossible(closest) {
@@ -280,6 +286,9 @@ pub fn Planner.run(edit self) -> Outcome fails Unsettled uses tasks {
   claim identical(@sheet.aircraft, start.aircraft)
   claim if succeeds and result is :restored(_) { may_fly(@sheet.aircraft, @sheet.items) }
   claim if succeeds { is_sound(result.plan(), start, offers) }
+  claim if succeeds and result is :restored(_) | :refused(_, _) | :unanswered(_) {
+    has_no_spare_step(start, offers, corrections_in(result.plan().steps))
+  }
 
   // No plan that it looked at is better, and if it finished, no plan at all is.
   claim if succeeds { beats_all_considered(result.plan(), start) }
