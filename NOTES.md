@@ -18,6 +18,7 @@
 12. A late item that's refused changes nothing.
 13. The ramp is never sent a swap if either item has moved since I offered it.
 14. Offering offloads never costs me cargo, unless it saves me a step or there was no plan without them at the same effort.
+15. A plan that restores the load has no step that could be left out, with the rest still restoring it, having room at every step and keeping the priority rule.
 
 ## Other rules
 - There's one envelope, checked for one weight.
@@ -34,6 +35,7 @@
 - A load exactly on a limit is within it. A weight below the envelope's lightest corner is outside it.
 - Of equally short plans, the one that offloads the least weight wins, as far as the search got. A plan is only marked as the shortest if no equally short one offloads less.
 - A search that's cut short is followed by one without the offloads, with the same effort, and I get the better plan. That goes for a closest plan too.
+- Steps that a plan doesn't need are dropped one at a time, the heaviest offload first. Two that could only be left out together may stay in a plan without `is_shortest`.
 - Offloads are sent first, from the lowest priority up, and after that the next step is always the earliest offered of those left that has room.
 - Items of equal priority may be offloaded in any order.
 - Once the ramp refuses an offload, in time or late, that item no longer counts as one that could be offloaded, so the next run may take off something of higher priority.

@@ -77,7 +77,7 @@ A position is known by its hold and its name, and has one arm, since the loaders
 
 **A swap goes off offer once either of its items has been moved or swapped,** whether that's confirmed or settled as done, since it would then send the other to a position that you never offered. If you offer it again, it exchanges their present positions. Their moves and offloads stay on offer.
 
-The search is exact when it finishes, but that can take exponential time, so it stops after `planner.effort` looks at an action. The default of ten million takes about half a second with a few holds, and three seconds with 100. In trials on loads that had a plan and listed no positions, it always found one for up to 60 items, and for 99% of those with 120. Ruling a plan out is harder: a hopeless load of 30 items usually ends in `:gave_up`, and one of 17 identical bags can. A plan from a search that was cut short is just as safe, but only has `is_shortest` if no plan is shorter, and none that's as short offloads less.
+The search is exact when it finishes, but that can take exponential time, so it stops after `planner.effort` looks at an action. The default of ten million takes about half a second with a few holds, and three seconds with 100. In trials on loads that had a plan and listed no positions, it always found one for up to 60 items, and for 99% of those with 120. Ruling a plan out is harder: a hopeless load of 30 items usually ends in `:gave_up`, and one of 17 identical bags can. A plan from a search that was cut short is just as safe, and if it restores the load, none of its steps could be left out. But it only has `is_shortest` if no plan is shorter, and none that's as short offloads less.
 
 **Offering offloads never costs you cargo, unless it saves a step or there was no plan without them.** If the effort runs out first, the planner searches again without the offloads, which can double the wait.
 
@@ -156,6 +156,7 @@ An *allowed* plan has only corrections that are on offer, handles each item at m
 - Every plan is allowed, including a closest one. No step offloads an item while one of lower priority, whose offload is on offer, is still aboard.
 - No allowed plan that the search looked at beats the one that you get, and nor does doing nothing.
 - If a plan has `is_shortest`, no allowed plan beats it. `:impossible` means that no allowed plan brings the load within limits, and it comes with the closest.
+- A plan that restores the load has no step that could be left out, with the rest still an allowed plan that restores it, in any order. That holds at any effort.
 - If the same offers without the offloads would get a plan that restores the load, at the same effort, then yours restores it too. It's shorter, or else as short and offloads nothing.
 - With up to 15 offers and 100 holds, and any number of listed positions, the default effort is enough: the search never gives up, and its plan has `is_shortest`. `enough_effort` in search.stet gives an effort that's enough for more.
 - After `:impossible` or `:gave_up`, no instruction has been sent, and the sheet and the offers are unchanged.

@@ -6,13 +6,14 @@ import ./gauges {
   reading, readings_are_small, total_weight,
 }
 import ./ranking { Score }
-import ./room { Demands, Need, are_needs_of, one_less_need, one_more_need }
+import ./room { Demands, Need, are_needs_of, demands_ignore_order, one_less_need, one_more_need }
 import ./rules {
-  cost_of, is_handled_by, is_workable, one_more_effect, one_more_is_workable, replay_makes_sense,
-  replayed,
+  cost_of, is_handled_by, is_workable, one_more_effect, one_more_is_workable, order_is_ignored,
+  readings_ignore_order, replay_makes_sense, replayed,
 }
 import ./scales {
-  Scales, Transfer, one_more_transfer, overload_is_shown, relief_is_right, relief_of, unrelieved_by,
+  Scales, Transfer, one_more_transfer, overload_is_shown, relief_is_right, relief_of,
+  scales_ignore_order, unrelieved_by,
 }
 import ./sheet { Correction, Item, Miss, Sheet, can_do, corrected, corrected_makes_sense }
 import ./steps {
@@ -253,6 +254,26 @@ pub fn Candidate.take_back(edit self, choice: Choice) {
   } by {
     effect_in_hold(@sheet, plan, choice, at, before[at])
   }
+}
+
+// Exchanges a pick with the latest, so that it can be taken back.
+pub fn Candidate.swap_with_last(edit self, at: Size) {
+  proved require at < @picks.size
+
+  claim @is_for(old @sheet, old @offers) and is_permutation((old self).plan(), @plan())
+  claim @picks.size == old @picks.size
+  claim every i, pick in @picks {
+    pick
+      == (old @picks)[if i == at { @picks.size - 1 } else if i == @picks.size - 1 { at } else { i }]
+  }
+
+  spec (picks, plan) = (@picks, @plan())
+  @picks.swap(at, @picks.size - 1)
+  proof picked_in_any_order(@offers, picks, @picks)
+  proof order_is_ignored(@sheet, plan, picked(@offers, @picks))
+  proof loads_ignore_order(@holds, @sheet, plan, picked(@offers, @picks))
+  proof scales_ignore_order(@scales, @sheet, plan, picked(@offers, @picks))
+  proof demands_ignore_order(@demands, @sheet, @offers, plan, picked(@offers, @picks))
 }
 
 // The whole aircraft's weight and moment.

@@ -6,9 +6,10 @@ import ./gauges { total_weight }
 import ./orders { has_order, order_is_for_the_set, some_step_has_room }
 import ./ranking { Best, Score }
 import ./rules {
-  always_has_room, cost_of, has_no_plan, has_no_spare_step, is_allowed, is_least_cost, is_workable,
-  order_is_ignored, no_miss_is_best, no_weight_is_added, keeps_priority, offloads_rise, replayed,
-  sorted_plan_is_sound, stowing_keeps_weight, takes_lowest_first,
+  Draft, always_has_room, cost_of, has_no_plan, has_no_spare_step, is_allowed, is_all_but, is_lean,
+  is_needed, lean_in_any_order, is_least_cost, is_workable, order_is_ignored, no_miss_is_best,
+  no_weight_is_added, keeps_priority, offloads_rise, replayed, sorted_plan_is_sound,
+  stowing_keeps_weight, takes_lowest_first,
 }
 import ./search { Proposal, enough_effort, propose }
 import ./sheet {
@@ -76,6 +77,12 @@ pub fn find_plan(sheet: Sheet, offers: [Step], effort: Size) -> Finding {
   proof stowing_is_on_offer(sheet, offers, stowing)
   proof if searched(sheet, stowing, effort) returns attempt {
     stowing_plan_is_sound(sheet, corrections_in(offers), corrections_in(stowing), attempt.plan)
+    stowing_plan_is_lean(
+      sheet,
+      corrections_in(offers),
+      corrections_in(stowing),
+      corrections_in(attempt.plan.steps),
+    )
   }
 
   if not plan.is_shortest and stowing.size < offers.size {
@@ -85,6 +92,8 @@ pub fn find_plan(sheet: Sheet, offers: [Step], effort: Size) -> Finding {
     }
   }
 
+  prove is_lean(sheet, corrections_in(offers), corrections_in(plan.steps))
+  proof no_miss_may_fly(sheet.aircraft, plan.after.items)
   if plan.after.is_within_limits() { return :found(plan) }
   proof no_miss_is_best(sheet, corrections_in(offers), corrections_in(plan.steps))
   if plan.is_shortest { :impossible(plan) } else { :gave_up(plan) }
@@ -100,6 +109,7 @@ fn searched(sheet: Sheet, offers: [Step], effort: Size) -> Attempt {
   claim is_sound(result.plan, sheet, corrections_in(offers))
   claim beats_all_considered(result.plan, sheet) and result.score.cost() == result.plan.cost(sheet)
   claim is_least_cost(result.floor.cost(), sheet, corrections_in(offers))
+  claim is_lean(sheet, corrections_in(offers), corrections_in(result.plan.steps))
   claim result.plan.is_shortest == (result.score <= result.floor)
   claim if effort >= enough_effort(offers.size, sheet.aircraft.holds.size) {
     result.plan.is_shortest
@@ -112,6 +122,7 @@ fn searched(sheet: Sheet, offers: [Step], effort: Size) -> Attempt {
   proof order_is_for_the_set(sheet, found, corrections_in(in_turn))
   (steps, after) = rehearse(sheet, in_turn)
   proof sorted_plan_is_sound(sheet, corrections_in(offers), found, corrections_in(steps))
+  proof lean_in_any_order(sheet, corrections_in(offers), found, corrections_in(steps))
   Attempt {
     plan: Plan { steps, after, is_shortest: best.score <= floor },
     score: best.score,

@@ -55,6 +55,14 @@ pub spec fn has_no_spare_step(sheet: Sheet, offers: [Correction], plan: [Correct
   every step in plan { is_needed(sheet, offers, plan, step) }
 }
 
+// If it restores the balance, it has no step to spare.
+pub spec fn is_lean(sheet: Sheet, offers: [Correction], plan: [Correction]) -> Bool {
+  opaque
+
+  miss_of(sheet.aircraft, replayed(sheet.items, plan)) != (0, 0)
+    or has_no_spare_step(sheet, offers, plan)
+}
+
 pub spec fn is_needed(
   sheet: Sheet,
   offers: [Correction],

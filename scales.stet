@@ -3,7 +3,7 @@
 
 import ./gauges { change, change_is_local, excess_by_gauge, local_change }
 import ./layout { Listing, excess_in, is_good_list, position_overload }
-import ./rules { is_workable, one_more_effect, replayed }
+import ./rules { is_workable, one_more_effect, readings_ignore_order, replayed }
 import ./sheet { Correction, Item, Position, Sheet }
 
 part proofs/scales

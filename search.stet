@@ -2,22 +2,25 @@
 // some set restores the balance. It skips the sets that can't beat the best so far.
 //
 // That can still take exponential time, so the effort is limited. A greedy pass goes first, to have
-// a good answer in hand if the effort runs out.
+// a good answer in hand if the effort runs out, and the steps that it didn't need are then dropped.
 
 import ./bounds { Reach, is_least_miss }
 import ./candidates { Candidate, Choice, choices_for, picked }
-import ./orders { allowed_has_order, has_order, is_untangled }
+import ./orders {
+  allowed_has_order, has_order, is_untangled, order_is_for_the_set, tangle_has_no_order,
+}
 import ./ranking { Best, Score }
 import ./room { can_make_room, has_missed_exit, is_dead_end, is_hopeless, needs_for, would_tangle }
 import ./rules {
-  Draft, cost_of, is_allowed, is_least_cost, is_workable, may_combine, no_repeats,
-  no_weight_is_added, start_is_workable, takes_lowest_first,
+  is_all_but, is_lean, is_needed, one_more_is_workable, order_is_ignored, replayed, Draft, cost_of,
+  is_allowed, is_least_cost, is_workable, may_combine, no_repeats, no_weight_is_added,
+  start_is_workable, takes_lowest_first,
 }
-import ./sheet { Correction, Miss, Sheet }
+import ./sheet { Correction, Miss, Sheet, may_fly, no_miss_may_fly }
 import ./steps { Step, are_offers_for, corrections_in }
 import ./tiers {
   Tier, are_all_choices, are_priorities_of, choice_stays_in_tier, forced, is_at_priority,
-  priorities, rival_has_a_priority, rival_has_forced, rival_in_tier, shared_with,
+  priorities, rival_has_a_priority, rival_has_forced, rival_in_tier, same_members, shared_with,
 }
 
 part proofs/search
@@ -36,6 +39,7 @@ pub fn propose(sheet: Sheet, steps: [Step], effort: Size) -> Proposal {
     result.best.score.cost() <= cost_of(sheet, plan)
   }
 
+  claim is_lean(sheet, corrections_in(steps), picked(corrections_in(steps), result.best.picks))
   claim is_least_cost(result.floor.cost(), sheet, corrections_in(steps))
   claim if effort >= enough_effort(steps.size, sheet.aircraft.holds.size) {
     result.floor == result.best.score
@@ -48,6 +52,7 @@ pub fn propose(sheet: Sheet, steps: [Step], effort: Size) -> Proposal {
   proof every_plan_has_order(sheet, corrections_in(steps))
   proof no_plan_adds_weight(sheet)
   var search = Search.new(sheet, steps, effort)
+  prove search.is_lean()
   if search.is_balanced() { return search.finished() }
 
   prove n * per_size >= 0
@@ -58,10 +63,12 @@ pub fn propose(sheet: Sheet, steps: [Step], effort: Size) -> Proposal {
   var reaches = tiers.map(Reach.new)
   for size in 1..min(steps.size, sheet.items.size) + 1 {
     invariant search.keeps_the_best() and search.needs_only(tiers) and search.beats_all_below(size)
+    invariant search.is_lean()
     invariant if is_enough { search.effort_left >= (n + 1 - size) * per_size }
 
     proof one_size_is_affordable(n, sheet.aircraft.holds.size, tiers.size, size)
     search.try_size(tiers, edit reaches, size)
+    proof shortest_is_lean(search, size)
     if search.is_spent() { return search.cut_short(at_size: size) }
     if search.is_balanced() and search.best.picks.size <= size { return search.finished() }
   }
@@ -75,7 +82,7 @@ type Search { sheet: read Sheet, offers: ProofOnly<List<Correction>>, best: Best
 
 fn Search.new(sheet: Sheet, steps: [Step], effort: Size) -> Search {
   claim identical(result.sheet, sheet) and result.offers == corrections_in(steps)
-  claim result.effort_left == effort
+  claim result.effort_left == effort and result.best.picks.is_empty()
 
   Search {
     sheet,
@@ -110,9 +117,9 @@ fn Search.open_tiers(edit self, nothing: Candidate, choices: [Choice]) -> List<T
   from nothing, choices
 
   proved require nothing.is_for(@sheet, @offers), nothing.picks.is_empty()
-  proved require are_all_choices(choices, @sheet, @offers)
+  proved require are_all_choices(choices, @sheet, @offers), @is_lean()
 
-  claim @follows(old self) and @keeps_the_best()
+  claim @follows(old self) and @keeps_the_best() and @is_lean()
   claim if result is some(tiers) {
     @needs_only(tiers) and tiers.size <= choices.size + 1
   } else {
@@ -124,7 +131,7 @@ fn Search.open_tiers(edit self, nothing: Candidate, choices: [Choice]) -> List<T
   levels = priorities(choices)
   var tiers = List<Tier>()
   for at, priority in levels {
-    invariant @follows(old self) and @keeps_the_best() and tiers.size == at
+    invariant @follows(old self) and @keeps_the_best() and @is_lean() and tiers.size == at
     invariant every i, tier in tiers { @has_opened(tier) and tier.priority == levels[i] }
     invariant old @effort_left - @effort_left <= at * opening_effort(choices.size)
 
@@ -136,6 +143,7 @@ fn Search.open_tiers(edit self, nothing: Candidate, choices: [Choice]) -> List<T
     }
 
     @descend(tier)
+    @drop_spare_steps(nothing, choices)
     tiers.push(tier)
   }
 
@@ -184,6 +192,105 @@ fn Search.descend(edit self, tier: Tier) {
   }
 }
 
+// If the best restores the balance, leaves steps out of it for as long as the rest still do. This
+// isn't paid for, since it has to be done however little effort is left. It takes a look at each
+// step of the plan, and another for each that's dropped.
+fn Search.drop_spare_steps(edit self, nothing: Candidate, choices: [Choice]) {
+  proved require nothing.is_for(@sheet, @offers), nothing.picks.is_empty()
+  proved require are_all_choices(choices, @sheet, @offers)
+
+  claim @follows(old self) and @keeps_the_best() and @is_lean()
+  claim @effort_left == old @effort_left
+
+  while @is_balanced() {
+    invariant @follows(old self) and @keeps_the_best() and @effort_left == old @effort_left
+
+    picks = copy @best.picks
+    @try_without_each(nothing, choices, picks)
+    proof if @best.picks == picks { unbeaten_is_lean(self) }
+    if @best.picks == picks { return }
+  }
+}
+
+fn with_picks(nothing: Candidate, choices: [Choice], picks: [Size]) -> Candidate {
+  proved require nothing.picks.is_empty(), are_all_choices(choices, nothing.sheet, nothing.offers)
+  proved require every pick in picks { pick < choices.size }
+  proved require is_workable(nothing.sheet, picked(nothing.offers, picks))
+
+  claim result.is_for(nothing.sheet, nothing.offers) and result.picks == picks
+
+  var candidate = copy nothing
+  for at, pick in picks {
+    invariant candidate.is_for(nothing.sheet, nothing.offers) and candidate.picks == picks[..at]
+
+    proof next_pick_fits(nothing.sheet, nothing.offers, choices, picks, at)
+    candidate.add(choices[pick])
+  }
+
+  candidate
+}
+
+// Considers these picks without each in turn, where that keeps the priority rule.
+fn Search.try_without_each(edit self, nothing: Candidate, choices: [Choice], picks: [Size]) {
+  spec plan = picked(nothing.offers, picks)
+
+  proved require nothing.is_for(@sheet, @offers), nothing.picks.is_empty()
+  proved require are_all_choices(choices, @sheet, @offers),
+    every pick in picks { pick < choices.size }
+  proved require may_combine(@sheet, @offers, plan), has_order(@sheet, plan)
+
+  claim @follows(old self) and @keeps_the_best() and @effort_left == old @effort_left
+  claim every step in plan { @beats_all_without(plan, step) }
+
+  var candidate = with_picks(nothing, choices, picks)
+  highest = highest_offload(choices, picks)
+  for at, pick in picks {
+    invariant @follows(old self) and @keeps_the_best() and @effort_left == old @effort_left
+    invariant candidate.is_for(@sheet, @offers) and candidate.picks == picks
+    invariant every step in plan[..at] { @beats_all_without(plan, step) }
+
+    spec earlier = self
+    choice = choices[pick]
+    if choice.priority is some(priority) and priority < highest {
+      proof lower_offload_is_needed(self, choices, picks, pick, highest)
+      continue
+    }
+
+    candidate.swap_with_last(at)
+    spec reordered = candidate.plan()
+    candidate.take_back(choice)
+    proof rest_may_combine(
+      @sheet,
+      @offers,
+      choices,
+      picks,
+      pick,
+      highest,
+      reordered,
+      candidate.plan(),
+    )
+    _ = @consider(candidate)
+    proof rest_is_beaten(self, plan, choice.correction, candidate.plan())
+    proof still_beats_all_without(earlier, self, plan, plan[..at])
+    candidate.add(choice)
+    candidate.swap_with_last(at)
+  }
+}
+
+// The highest priority that these picks offload, or the lowest that there is if they offload none.
+fn highest_offload(choices: [Choice], picks: [Size]) -> Int {
+  claim is_highest_offload(result, choices, picks)
+
+  var highest = Int.min_value()
+  for at, pick in picks {
+    invariant is_highest_offload(highest, choices, picks[..at])
+
+    if choices[pick].priority is some(priority) { highest = max(highest, priority) }
+  }
+
+  highest
+}
+
 // Considers every set of exactly this size that could beat the best.
 fn Search.try_size(edit self, tiers: [Tier], edit reaches: List<Reach>, size: Size) {
   from tiers
@@ -191,6 +298,7 @@ fn Search.try_size(edit self, tiers: [Tier], edit reaches: List<Reach>, size: Si
   proved require @needs_only(tiers), are_reaches_for(reaches, tiers)
 
   claim @follows(old self) and @keeps_the_best() and are_reaches_for(reaches, tiers)
+  claim @best.picks == old @best.picks or @best.picks.size == size
   claim @needs_only(tiers) and (@is_spent() or @beats_all_of_size(size))
   claim old @effort_left - @effort_left
     <= tiers.size * trying_effort(@offers.size, @sheet.aircraft.holds.size)
@@ -199,6 +307,7 @@ fn Search.try_size(edit self, tiers: [Tier], edit reaches: List<Reach>, size: Si
     invariant @follows(old self) and @keeps_the_best() and are_reaches_for(reaches, tiers)
     invariant old @effort_left - @effort_left
       <= at * trying_effort(@offers.size, @sheet.aircraft.holds.size)
+    invariant @best.picks == old @best.picks or @best.picks.size == size
     invariant @is_spent() or every done in tiers[..at] {
       @beats_all_from(done, done.start.plan(), 0, size - done.start.picks.size)
     }
@@ -216,6 +325,7 @@ fn Search.try_tier(edit self, tier: Tier, edit reach: Reach, count: Int) {
   proved require @has_opened(tier), reach.is_for(tier)
 
   claim @follows(old self) and @keeps_the_best() and reach.is_for(tier)
+  claim @best.picks == old @best.picks or @best.picks.size == tier.start.picks.size + count
   claim @is_spent() or @beats_all_from(tier, tier.start.plan(), 0, count)
   claim old @effort_left - @effort_left <= trying_effort(@offers.size, @sheet.aircraft.holds.size)
 
@@ -250,6 +360,7 @@ fn Search.explore(
 
   claim @follows(old self) and @keeps_the_best()
   claim tier.has(candidate) and candidate.picks == old candidate.picks
+  claim @best.picks == old @best.picks or @best.picks.size == candidate.picks.size + count
   claim @is_spent() or @beats_all_from(tier, plan, first, count)
   claim old @effort_left - @effort_left < sets_of(tier.choices.size - first)
   claim terminates
@@ -264,6 +375,7 @@ fn Search.explore(
   for at in first..tier.choices.size - count + 1 {
     invariant @follows(old self) and @keeps_the_best()
     invariant tier.has(candidate) and candidate.picks == old candidate.picks
+    invariant @best.picks == old @best.picks or @best.picks.size == candidate.picks.size + count
     invariant @is_spent() or @beats_all_before(tier, plan, first, at, count)
     invariant old @effort_left - @effort_left
       <= sets_of(tier.choices.size - first) - sets_of(tier.choices.size - at)
@@ -312,7 +424,8 @@ fn Search.consider(edit self, candidate: Candidate) -> Score {
     is_untangled(@sheet, candidate.plan())
 
   claim @follows(old self) and @keeps_the_best()
-  claim @beats(candidate.plan())
+  claim @beats(candidate.plan()) and @effort_left == old @effort_left
+  claim @best.picks == old @best.picks or @best.picks == candidate.picks
 
   score = candidate.score()
   if score >= @best.score or can_make_room(candidate) {

@@ -43,3 +43,13 @@ pub proof fn picked_in_any_order(offers: [Correction], a: [Size], b: [Size]) {
 
   claim is_permutation(picked(offers, a), picked(offers, b))
 }
+
+proof fn loads_ignore_order(holds: [Load], sheet: Sheet, a: [Correction], b: [Correction]) {
+  require is_workable(sheet, a), is_permutation(a, b)
+  require are_loads_of(holds, sheet.aircraft.holds, replayed(sheet.items, a))
+
+  claim are_loads_of(holds, sheet.aircraft.holds, replayed(sheet.items, b))
+  claim every item in sheet.items { is_handled_by(a, item.name) == is_handled_by(b, item.name) }
+
+  readings_ignore_order(sheet, a, b)
+}

@@ -87,6 +87,32 @@ proof fn stowing_plan_is_sound(
   stowing_keeps_weight(sheet.items, corrections_in(plan.steps))
 }
 
+proof fn stowing_plan_is_lean(
+  sheet: Sheet,
+  offers: [Correction],
+  stowing: [Correction],
+  plan: [Correction],
+) {
+  require every step in stowing { step is not :offload(_) },
+    every step in plan { stowing.has(step) }
+  require is_lean(sheet, stowing, plan)
+
+  claim is_lean(sheet, offers, plan)
+
+  prove every step in plan {
+    not is_needed(sheet, stowing, plan, step) or is_needed(sheet, offers, plan, step)
+  } by {
+    prove every rest: Draft {
+      if is_all_but(rest.steps, plan, step) and is_allowed(sheet, offers, rest.steps) {
+        is_allowed(sheet, stowing, rest.steps)
+      }
+    } by {
+      unfold is_all_but(rest.steps, plan, step)
+      unfold takes_lowest_first(sheet.items, stowing, rest.steps)
+    }
+  }
+}
+
 pub proof fn offloads_never_hurt(
   sheet: Sheet,
   offers: [Step],

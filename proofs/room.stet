@@ -68,6 +68,30 @@ pub proof fn one_less_need(
   }
 }
 
+pub proof fn demands_ignore_order(
+  demands: Demands,
+  sheet: Sheet,
+  offers: [Correction],
+  a: [Correction],
+  b: [Correction],
+) {
+  require is_permutation(a, b), demands.are_of(sheet, offers, a)
+
+  claim demands.are_of(sheet, offers, b)
+
+  unfold demands.are_of(sheet, offers, a)
+  prove every item in sheet.items { stays(a, item) == stays(b, item) }
+  prove every at, listing in sheet.aircraft.positions {
+    demands.positions[at].is_of(listing, sheet, b)
+  } by {
+    unfold demands.positions[at].is_of(listing, sheet, a)
+  }
+
+  prove every at, item in sheet.items { is_exit_of(demands.exits[at], item, offers, b) } by {
+    unfold is_exit_of(demands.exits[at], item, offers, a)
+  }
+}
+
 proof fn one_more_in_tally(
   sheet: Sheet,
   plan: [Correction],

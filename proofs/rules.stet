@@ -63,12 +63,11 @@ pub proof fn effects_add_up(sheet: Sheet, plan: [Correction], gauge: Gauge) {
   }
 }
 
-pub proof fn order_is_ignored(sheet: Sheet, a: [Correction], b: [Correction]) {
+pub proof fn readings_ignore_order(sheet: Sheet, a: [Correction], b: [Correction]) {
   require is_workable(sheet, a), is_permutation(a, b)
 
-  claim is_workable(sheet, b) and cost_of(sheet, a) == cost_of(sheet, b)
-
-  prove every gauge: Gauge {
+  claim is_workable(sheet, b)
+  claim every gauge: Gauge {
     reading(replayed(sheet.items, a), gauge) == reading(replayed(sheet.items, b), gauge)
   } by {
     // Both readings are sums of the same effects, in different orders.
@@ -76,7 +75,14 @@ pub proof fn order_is_ignored(sheet: Sheet, a: [Correction], b: [Correction]) {
     effects_add_up(sheet, b, gauge)
     permutation_sum(a, b, correction => change(sheet.items, correction, gauge))
   }
+}
 
+pub proof fn order_is_ignored(sheet: Sheet, a: [Correction], b: [Correction]) {
+  require is_workable(sheet, a), is_permutation(a, b)
+
+  claim is_workable(sheet, b) and cost_of(sheet, a) == cost_of(sheet, b)
+
+  readings_ignore_order(sheet, a, b)
   same_readings_same_overload(
     sheet.aircraft.positions,
     replayed(sheet.items, a),
@@ -86,6 +92,27 @@ pub proof fn order_is_ignored(sheet: Sheet, a: [Correction], b: [Correction]) {
   replay_makes_sense(sheet, b)
   miss_by_gauges(sheet.aircraft, replayed(sheet.items, a))
   miss_by_gauges(sheet.aircraft, replayed(sheet.items, b))
+}
+
+pub proof fn lean_in_any_order(
+  sheet: Sheet,
+  offers: [Correction],
+  a: [Correction],
+  b: [Correction],
+) {
+  require is_workable(sheet, a), is_permutation(a, b), is_lean(sheet, offers, a)
+
+  claim is_lean(sheet, offers, b)
+
+  order_is_ignored(sheet, a, b)
+  permutation_has_same_items(a, b)
+  prove every step in b {
+    not is_needed(sheet, offers, a, step) or is_needed(sheet, offers, b, step)
+  } by {
+    prove every rest: Draft {
+      is_all_but(rest.steps, a, step) == is_all_but(rest.steps, b, step)
+    }
+  }
 }
 
 // An allowed plan keeps the priority rule at every step, once its offloads are in order.

@@ -85,3 +85,20 @@ proof fn relief_bounds_what_lingers(sheet: Sheet, plan: [Correction]) {
         + listings.sum(listing => relief_in(listing, items, last))
   }
 }
+
+pub proof fn scales_ignore_order(scales: Scales, sheet: Sheet, a: [Correction], b: [Correction]) {
+  require is_workable(sheet, a), is_permutation(a, b)
+  require scales.shows(sheet.aircraft.positions, replayed(sheet.items, a))
+
+  claim scales.shows(sheet.aircraft.positions, replayed(sheet.items, b))
+  claim unrelieved_by(sheet, a) == unrelieved_by(sheet, b)
+
+  readings_ignore_order(sheet, a, b)
+  permutation_sum(a, b, correction => relief_of(sheet, correction))
+  prove every listing in sheet.aircraft.positions {
+    excess_in(listing, replayed(sheet.items, a)) == excess_in(listing, replayed(sheet.items, b))
+  } by {
+    excess_by_gauge(listing, replayed(sheet.items, a))
+    excess_by_gauge(listing, replayed(sheet.items, b))
+  }
+}

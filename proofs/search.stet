@@ -77,6 +77,37 @@ spec fn Search.beats_all_before(
   }
 }
 
+spec fn Search.is_lean(self) -> Bool { is_lean(@sheet, @offers, picked(@offers, @best.picks)) }
+
+// The best beats each allowed order of the plan's other steps.
+spec fn Search.beats_all_without(self, plan: [Correction], step: Correction) -> Bool {
+  is_least_without(@best.score.cost(), @sheet, @offers, plan, step)
+}
+
+spec fn is_least_without(
+  cost: (Int, Int, Int, Int),
+  sheet: Sheet,
+  offers: [Correction],
+  plan: [Correction],
+  step: Correction,
+) -> Bool {
+  opaque
+
+  every rest: Draft {
+    if is_all_but(rest.steps, plan, step) and is_allowed(sheet, offers, rest.steps) {
+      cost <= cost_of(sheet, rest.steps)
+    }
+  }
+}
+
+spec fn is_highest_offload(highest: Int, choices: [Choice], picks: [Size]) -> Bool {
+  (every pick in picks {
+    if offload_at(choices, pick) is some(priority) { priority <= highest }
+  }) and (highest == Int.min_value() or any pick in picks { offload_at(choices, pick) == highest })
+}
+
+spec fn offload_at(choices: [Choice], pick: Size) -> Int? { (try choices.get(pick)).priority }
+
 spec fn are_reaches_for(reaches: [Reach], tiers: [Tier]) -> Bool {
   reaches.size == tiers.size and every at, tier in tiers { reaches[at].is_for(tier) }
 }
@@ -280,4 +311,193 @@ proof fn one_size_is_affordable(offers: Int, holds: Int, tiers: Int, size: Int) 
 
   claim tiers * trying_effort(offers, holds) <= per_size
   claim (offers + 1 - size) * per_size - per_size == (offers - size) * per_size >= 0
+}
+
+proof fn next_pick_fits(
+  sheet: Sheet,
+  offers: [Correction],
+  choices: [Choice],
+  picks: [Size],
+  at: Int,
+) {
+  require are_all_choices(choices, sheet, offers), 0 <= at < picks.size, picks[at] < choices.size
+  require is_workable(sheet, picked(offers, picks))
+
+  claim choices[picks[at]].is_for(sheet, offers) and choices[picks[at]].step == picks[at]
+  claim is_workable(sheet, picked(offers, picks[..at]) + [choices[picks[at]].correction])
+
+  plan = picked(offers, picks)
+  prove plan[..at + 1] == picked(offers, picks[..at]) + [choices[picks[at]].correction]
+  start_is_workable(sheet, plan[..at + 1], plan[at + 1..])
+}
+
+// Without it, the plan would offload something of higher priority first.
+proof fn lower_offload_is_needed(
+  search: Search,
+  choices: [Choice],
+  picks: [Size],
+  pick: Size,
+  highest: Int,
+) {
+  spec (sheet, offers) = (search.sheet, search.offers)
+
+  require are_all_choices(choices, sheet, offers), pick < choices.size
+  require is_highest_offload(highest, choices, picks),
+    choices[pick].priority is some(priority) and priority < highest
+
+  claim search.beats_all_without(picked(offers, picks), offers[pick])
+
+  if picks.first_where(other => offload_at(choices, other) == highest) is some(top) {
+    (lower, higher) = (sheet.items[choices[pick].item], sheet.items[choices[top].item])
+    prove offers[pick] == :offload(lower.name) and offers[top] == :offload(higher.name)
+    prove lower.priority < higher.priority and picked(offers, picks).has(offers[top])
+    prove every rest: Draft {
+      not (is_all_but(rest.steps, picked(offers, picks), offers[pick])
+        and takes_lowest_first(sheet.items, offers, rest.steps))
+    } by {
+      unfold is_all_but(rest.steps, picked(offers, picks), offers[pick])
+      unfold takes_lowest_first(sheet.items, offers, rest.steps)
+    }
+  }
+}
+
+proof fn rest_may_combine(
+  sheet: Sheet,
+  offers: [Correction],
+  choices: [Choice],
+  picks: [Size],
+  pick: Size,
+  highest: Int,
+  reordered: [Correction],
+  rest: [Correction],
+) {
+  spec plan = picked(offers, picks)
+
+  require are_all_choices(choices, sheet, offers),
+    pick < choices.size,
+    every other in picks { other < choices.size }
+  require may_combine(sheet, offers, plan),
+    has_order(sheet, plan),
+    is_highest_offload(highest, choices, picks)
+  require not (choices[pick].priority is some(priority) and priority < highest)
+  require is_permutation(plan, reordered), reordered == rest + [offers[pick]]
+
+  claim is_all_but(rest, plan, offers[pick]) and is_workable(sheet, reordered)
+  claim takes_lowest_first(sheet.items, offers, rest) and is_untangled(sheet, rest)
+
+  order_is_ignored(sheet, plan, reordered)
+  one_more_is_workable(sheet, rest, offers[pick])
+  prove not rest.has(offers[pick])
+  prove every step in rest { plan.has(step) }
+  prove every step in plan { step == offers[pick] or rest.has(step) }
+  tangle_has_no_order(sheet, rest, plan)
+  prove every item in sheet.items {
+    if plan.has(:offload(item.name)) { item.priority <= highest }
+  } by {
+    if picks.first_where(other => offers[other] == :offload(item.name)) is some(other) {
+      prove offload_at(choices, other) == item.priority
+    }
+  }
+
+  prove every item in sheet.items {
+    if offers[pick] == :offload(item.name) { item.priority >= highest }
+  }
+
+  unfold takes_lowest_first(sheet.items, offers, plan)
+  unfold takes_lowest_first(sheet.items, offers, rest)
+}
+
+// The other steps cost the same in any order.
+proof fn rest_is_beaten(search: Search, plan: [Correction], step: Correction, rest: [Correction]) {
+  spec sheet = search.sheet
+
+  require is_all_but(rest, plan, step), is_workable(sheet, rest), search.beats(rest)
+
+  claim search.beats_all_without(plan, step)
+
+  prove every other: Draft {
+    if is_all_but(other.steps, plan, step) and is_allowed(sheet, search.offers, other.steps) {
+      search.best.score.cost() <= cost_of(sheet, other.steps)
+    }
+  } by {
+    unfold is_all_but(rest, plan, step)
+    unfold is_all_but(other.steps, plan, step)
+    no_repeats(sheet, rest)
+    no_repeats(sheet, other.steps)
+    same_members(rest, other.steps)
+    order_is_ignored(sheet, rest, other.steps)
+    order_is_for_the_set(sheet, rest, other.steps)
+    allowed_has_order(sheet, search.offers, other.steps)
+  }
+}
+
+proof fn still_beats_all_without(
+  earlier: Search,
+  search: Search,
+  plan: [Correction],
+  steps: [Correction],
+) {
+  require search.follows(earlier), every step in steps { earlier.beats_all_without(plan, step) }
+
+  claim every step in steps { search.beats_all_without(plan, step) } by {
+    unfold is_least_without(earlier.best.score.cost(), search.sheet, search.offers, plan, step)
+  }
+}
+
+// The other steps are fewer, so if they restored the balance they would beat the best.
+proof fn unbeaten_is_lean(search: Search) {
+  spec (sheet, offers) = (search.sheet, search.offers)
+  spec plan = picked(offers, search.best.picks)
+
+  require every step in plan { search.beats_all_without(plan, step) }
+
+  claim search.is_lean()
+
+  if search.best.score.miss.is_zero() {
+    prove every step in plan { is_needed(sheet, offers, plan, step) } by {
+      unfold is_least_without(search.best.score.cost(), sheet, offers, plan, step)
+      prove every rest: Draft {
+        if is_all_but(rest.steps, plan, step) and is_allowed(sheet, offers, rest.steps) {
+          not may_fly(sheet.aircraft, replayed(sheet.items, rest.steps))
+        }
+      } by {
+        rest_is_shorter(sheet, plan, step, rest.steps)
+        no_miss_may_fly(sheet.aircraft, replayed(sheet.items, rest.steps))
+      }
+    }
+  }
+}
+
+proof fn rest_is_shorter(sheet: Sheet, plan: [Correction], step: Correction, rest: [Correction]) {
+  require plan.has(step), is_all_but(rest, plan, step), is_workable(sheet, rest)
+
+  claim rest.size < plan.size
+
+  unfold is_all_but(rest, plan, step)
+  no_repeats(sheet, rest)
+  pigeonhole(rest, correction => correction, plan)
+}
+
+proof fn shortest_is_lean(search: Search, size: Int) {
+  spec (sheet, offers) = (search.sheet, search.offers)
+  spec plan = picked(offers, search.best.picks)
+
+  require search.beats_all_below(size)
+
+  claim if plan.size == size { search.is_lean() }
+
+  if plan.size == size {
+    prove every step in plan { search.beats_all_without(plan, step) } by {
+      prove every rest: Draft {
+        if is_all_but(rest.steps, plan, step) and is_allowed(sheet, offers, rest.steps) {
+          search.best.score.cost() <= cost_of(sheet, rest.steps)
+        }
+      } by {
+        rest_is_shorter(sheet, plan, step, rest.steps)
+        allowed_has_order(sheet, offers, rest.steps)
+      }
+    }
+
+    unbeaten_is_lean(search)
+  }
 }

@@ -158,7 +158,7 @@ proof fn what_is_shared(choices: [Choice], first: Int, rival: [Correction]) {
   if first < choices.size { what_is_shared(choices, first + 1, rival) }
 }
 
-proof fn same_members(a: [Correction], b: [Correction]) {
+pub proof fn same_members(a: [Correction], b: [Correction]) {
   require a.all_distinct(correction => correction), b.all_distinct(correction => correction)
   require every correction in a { b.has(correction) }, every correction in b { a.has(correction) }
 
