@@ -93,19 +93,15 @@ fn with_mail_in_the_way() -> Flight {
   flight
 }
 
-// Each of 400 containers may go to the position of the one ahead, and the last is offered first.
+// Each of 1,000 containers may go to the position of the next, and the last in line is offered
+// first.
 fn with_one_long_queue() -> Flight {
-  places = List.filled_by(401, at => Position { name: "{at}", hold: "aft", arm: 2_000 * at })
+  places =
+    List.filled_by(1_001, at => Position { name: "{at}", hold: "aft", arm: 1_800 * (at - 550) })
   var flight = Flight { positions: places.map(position => Listing { position }) }
-  for at in reverse 1..places.size {
-    flight.items.push(Item {
-      name: "{at}",
-      weight: 200 + at % 7,
-      priority: 0,
-      position: places[at],
-    })
-
-    flight.offers.push(:move("{at}", places[at - 1]))
+  for at, position in places[..1_000] {
+    flight.items.push(Item { name: "{at}", weight: 700 + at % 7, priority: 0, position })
+    flight.offers.push(:move("{at}", places[at + 1]))
   }
 
   flight
@@ -135,8 +131,12 @@ fn timed(title: Str, flight: Flight) -> (Finding, Duration) {
   (finding, wait)
 }
 
-fn expect_long(title: Str, flight: Flight) {
-  if timed(title, flight).0.plan().steps.size < 200 { panic("the plan is long") }
+fn expect_long(title: Str, flight: Flight, limit: Duration) {
+  (finding, wait) = timed(title, flight)
+  if finding.plan().steps.size < 200 { panic("the plan is long") }
+  if wait > limit {
+    panic("it takes no longer than a plan whose steps never wait")
+  }
 }
 
 fn main() {
@@ -148,11 +148,14 @@ fn main() {
       if plan.steps.size > 352 { panic("352 steps are enough") }
     }
 
-    if wait > plain_wait * 2 + 1s { panic("it takes about as long with the overlap") }
+    limit = plain_wait * 2 + 1s
+    if wait > limit { panic("it takes about as long with the overlap") }
 
     // However its steps wait for room, effort limits the wait for a long plan.
-    expect_long("Mail in the way", with_mail_in_the_way())
-    expect_long("One long queue", with_one_long_queue())
-    for seed in 0..6 { expect_long("Containers {seed}", with_containers(u64(seed))) }
+    expect_long("Mail in the way", with_mail_in_the_way(), limit)
+    expect_long("One long queue", with_one_long_queue(), limit)
+    for seed in 0..6 {
+      expect_long("Containers {seed}", with_containers(u64(seed)), limit)
+    }
   })
 }
