@@ -13,8 +13,8 @@ import ./rules {
 }
 import ./search { Proposal, enough_effort, propose }
 import ./sheet {
-  Correction, Sheet, arms_agree, arms_still_agree, has_destination, has_room, may_fly,
-  no_miss_may_fly,
+  Aircraft, Correction, Item, Sheet, arms_agree, arms_still_agree, blocks, has_destination,
+  has_room, may_fly, no_miss_may_fly,
 }
 import ./steps { Step, are_offers_for, corrections_in }
 
@@ -188,8 +188,10 @@ fn rehearse(sheet: Sheet, steps: [Step]) -> (List<Step>, Sheet) {
   claim result.1.items == replayed(sheet.items, corrections_in(result.0))
 
   var rehearsal = copy sheet, done = List<Step>(), waiting = copy steps
+  var obstacles = Map<Correction, Obstacle>()
   while not waiting.is_empty() {
     invariant rehearsal.items == replayed(sheet.items, corrections_in(done))
+    invariant are_obstacles(obstacles, sheet.aircraft)
 
     // The steps that are waiting can still be applied, since no position has gained a second arm.
     invariant arms_agree(sheet.aircraft, rehearsal.items, plan)
@@ -199,7 +201,7 @@ fn rehearse(sheet: Sheet, steps: [Step]) -> (List<Step>, Sheet) {
 
     spec (before, left) = (corrections_in(done), corrections_in(waiting))
     proof never_stuck(sheet, plan, before, left)
-    next = first_with_room(rehearsal, waiting)
+    next = first_with_room(rehearsal, waiting, edit obstacles)
     proof one_more_sent(sheet, plan, before, left, next)
     step = waiting.remove(next)
     proof arms_still_agree(sheet.aircraft, rehearsal.items, plan, step.correction)
@@ -212,15 +214,34 @@ fn rehearse(sheet: Sheet, steps: [Step]) -> (List<Step>, Sheet) {
   (done, rehearsal)
 }
 
-fn first_with_room(sheet: Sheet, steps: [Step]) -> Size {
+// An item that was found in a step's way, and where it was in the sheet's list.
+data Obstacle { at: Size, item: Item }
+
+// A step that's waiting is only looked at again once its obstacle has gone, or a long queue would
+// have the whole sheet searched for each of its steps at each turn.
+fn first_with_room(sheet: Sheet, steps: [Step], edit obstacles: Map<Correction, Obstacle>) -> Size {
   spec plan = corrections_in(steps)
 
   proved require any correction in plan { has_room(sheet.aircraft, sheet.items, correction) }
+  proved require are_obstacles(obstacles, sheet.aircraft)
 
   claim result < steps.size and has_room(sheet.aircraft, sheet.items, plan[result])
   claim every i in 0..result { not has_room(sheet.aircraft, sheet.items, plan[i]) }
+  claim are_obstacles(obstacles, sheet.aircraft)
 
-  steps.find_where(step => sheet.has_room_for(step.correction)) else panic("one of them has room")
+  for turn, step in steps {
+    invariant every i in 0..turn { not has_room(sheet.aircraft, sheet.items, plan[i]) }
+    invariant are_obstacles(obstacles, sheet.aircraft)
+
+    if obstacles.get(step.correction) is some(known) and sheet.items.get(known.at) == known.item {
+      continue
+    }
+
+    at = sheet.first_in_the_way(step.correction) else return turn
+    obstacles[step.correction] = Obstacle { at, item: sheet.items[at] }
+  }
+
+  panic("one of them has room")
 }
 
 // It's just what `find_plan` returns.

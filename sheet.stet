@@ -257,13 +257,23 @@ pub fn Sheet.check(self, correction: Correction) fails BadLoad {
 internal fn Sheet.has_room_for(self, correction: Correction) -> Bool {
   claim result == has_room(@aircraft, @items, correction)
 
-  :move(name, to) = correction else return true
+  @first_in_the_way(correction) is none
+}
+
+// The index of an item that leaves the correction no room.
+internal fn Sheet.first_in_the_way(self, correction: Correction) -> Size? {
+  claim if result is some(at) {
+    at < @items.size and blocks(@aircraft, @items[at], correction)
+  } else {
+    has_room(@aircraft, @items, correction)
+  }
+
+  :move(name, to) = correction else return none
   blockers = in_the_way(@aircraft.positions, @items, name, to)
 
   // Each of them blocks the move, and nothing else does.
   prove every at, item in @items { blockers.has(at) == blocks(@aircraft, item, correction) }
-  prove blockers.is_empty() or blocks(@aircraft, @items[blockers[0]], correction)
-  blockers.is_empty()
+  blockers.first()
 }
 
 // Changes the sheet to show a correction as done.

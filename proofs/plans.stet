@@ -15,6 +15,10 @@ spec fn is_reordering(
     and offloads_rise(sheet.items, done + waiting)
 }
 
+spec fn are_obstacles(obstacles: Map<Correction, Obstacle>, aircraft: Aircraft) -> Bool {
+  every correction, obstacle in obstacles { blocks(aircraft, obstacle.item, correction) }
+}
+
 proof fn never_stuck(sheet: Sheet, plan: [Correction], done: [Correction], waiting: [Correction]) {
   require is_workable(sheet, plan), has_order(sheet, plan)
   require is_reordering(sheet, plan, done, waiting), waiting.size > 0
