@@ -1,7 +1,7 @@
 # Notes
 
 ## Open questions
-- **May a late item go where an unanswered move was sending another?** We refuse it if the two would clash, since settling that move as done would break rule 10. I have to settle first, and add it then.
+None.
 
 ## Rules that must always hold
 1. When I'm told that the aircraft is in balance, its weight and center of gravity are within the envelope, and no hold or position is over its weight limit.
@@ -50,5 +50,7 @@
 - A late item goes at the end of the sheet's items, counts at once, and has nothing on offer, even if it has the name of one that was offloaded. The ramp is sent nothing.
 - A late item gets the error that a new sheet would, with it as the last item. That comes before any error about an offer or an unanswered move.
 - An unanswered instruction hasn't freed a position or a name for a late item until it's settled as done.
+- A late item that would clash with an unanswered move is refused. I have to settle first, and add it then.
+- A late item that's refused doesn't hold up the next run.
 - A late item is refused if it gives its position another arm than a move on offer does.
 - A late item may take a position that a move on offer leads to. That move stays on offer, and waits for room.
