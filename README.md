@@ -77,9 +77,9 @@ A position is known by its hold and its name, and has one arm, since the loaders
 
 **A swap goes off offer once either of its items has been moved or swapped,** whether that's confirmed or settled as done, since it would then send the other to a position that you never offered. If you offer it again, it exchanges their present positions. Their moves and offloads stay on offer.
 
-The search is exact when it finishes, but that can take exponential time, so it stops after `planner.effort` looks at an action. The default of ten million takes about half a second with a few holds, and three seconds with 100. In trials on loads that had a plan and listed no positions, it always found one for up to 60 items, and for 99% of those with 120. Ruling a plan out is harder: a hopeless load of 30 items usually ends in `:gave_up`, and one of 17 identical bags can. A plan from a search that was cut short is just as safe, and if it restores the load, none of its steps could be left out. But it only has `is_shortest` if no plan is shorter, and none that's as short offloads less.
+The search is exact when it finishes, but that can take exponential time, so it stops after `planner.effort` looks at an action. The default of ten million takes about half a second with a few holds, and three seconds with 100, for long plans as for short ones. In trials on loads that had a plan and listed no positions, it always found one for up to 60 items, and for 99% of those with 120. Ruling a plan out is harder: a hopeless load of 30 items usually ends in `:gave_up`, and one of 17 identical bags can. A plan from a search that was cut short is just as safe, and if it restores the load, none of its steps could be left out. But it only has `is_shortest` if no plan is shorter, and none that's as short offloads less.
 
-**Offering offloads never costs you cargo, unless it saves a step or there was no plan without them.** If the effort runs out first, the planner searches again without the offloads, which can double the wait.
+**Offering offloads never costs you cargo, unless it saves a step or there was no plan without them.** If the effort runs out first, the planner searches again without the offloads, with as much effort again, so allow twice the times above.
 
 ## Listing positions
 List a hold's positions, and you only get plans that fit in them. A hold with listed positions has no others. **In a hold with none, the planner doesn't know what fits,** and may send two containers to one position.
@@ -115,7 +115,7 @@ A position's `max_weight` is for all that's in it, and applies to the finished l
 | `:two_arms(listed, other_arm)` | An item or a move doesn't have the listed arm, even if the position is empty. |
 | `:clash(item, other_item)` | Two items on the sheet clash. |
 
-A wide-body with 28 containers and every move, swap and offload on offer is planned in well under a second. In trials, its plans of up to four or five steps usually had `is_shortest`, and longer ones didn't. When the search is cut short, it's poor at long plans that need many steps just to make room, so on a full aircraft offer swaps as well as moves.
+A wide-body with 28 containers and every move, swap and offload on offer is planned in under a second. In trials, its plans of up to four steps usually had `is_shortest`, and longer ones didn't. When the search is cut short, it's poor at long plans that need many steps just to make room, so on a full aircraft offer swaps as well as moves.
 
 ## Late items
 When the loaders stow something after you've started, add it to the planner that you have. In the first example, this could follow the run:
@@ -181,6 +181,8 @@ An *allowed* plan has only corrections that are on offer, handles each item at m
 
 **Only tested**
 - How far the default effort goes beyond 15 offers, where it isn't always enough. It's tried on 100 airliners with 20 items and 40 offers, and on a few larger loads. test/full_load.stet runs one of 1,000 items and as many late ones, and test/wide_body.stet times one of 1,274 offers.
+- How long a search takes. test/long_plans.stet times plans of 200 to 1,000 steps among listed positions.
+- That a program which adds the package can be released. Its release proves the package's claims again, which takes about a minute the first time. slow/release.sh tries that from a new project, so run it after any change to a proof or to proved code.
 - That moves and swaps follow the offloads, each the earliest offered that has room.
 - That a miss's kilograms and millimeters are the right measure of how far out a load is. The proofs have their own formula for them, and show that it's zero just when the load is within limits.
 - The words of an instruction, the reason that comes with `:refused`, and the number that `center_of_gravity` shows.

@@ -6,9 +6,9 @@ import ./gauges { total_weight }
 import ./orders { has_order, order_is_for_the_set, some_step_has_room }
 import ./ranking { Best, Score }
 import ./rules {
-  Draft, always_has_room, cost_of, has_no_plan, has_no_spare_step, is_allowed, is_all_but, is_lean,
-  is_needed, lean_in_any_order, is_least_cost, is_workable, order_is_ignored, no_miss_is_best,
-  no_weight_is_added, keeps_priority, offloads_rise, replayed, sorted_plan_is_sound,
+  Draft, always_has_room, cost_of, has_no_plan, has_no_spare_step, is_all_but, is_allowed, is_lean,
+  is_least_cost, is_needed, is_workable, keeps_priority, lean_in_any_order, no_miss_is_best,
+  no_weight_is_added, offloads_rise, order_is_ignored, replayed, sorted_plan_is_sound,
   stowing_keeps_weight, takes_lowest_first,
 }
 import ./search { Proposal, enough_effort, propose }

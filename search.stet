@@ -12,8 +12,8 @@ import ./orders {
 import ./ranking { Best, Score }
 import ./room { can_make_room, has_missed_exit, is_dead_end, is_hopeless, needs_for, would_tangle }
 import ./rules {
-  is_all_but, is_lean, is_needed, one_more_is_workable, order_is_ignored, replayed, Draft, cost_of,
-  is_allowed, is_least_cost, is_workable, may_combine, no_repeats, no_weight_is_added,
+  Draft, cost_of, is_all_but, is_allowed, is_lean, is_least_cost, is_needed, is_workable,
+  may_combine, no_repeats, no_weight_is_added, one_more_is_workable, order_is_ignored, replayed,
   start_is_workable, takes_lowest_first,
 }
 import ./sheet { Correction, Miss, Sheet, may_fly, no_miss_may_fly }
