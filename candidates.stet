@@ -269,7 +269,6 @@ pub fn Candidate.swap_with_last(edit self, at: Size) {
 
   spec (picks, plan) = (@picks, @plan())
   @picks.swap(at, @picks.size - 1)
-  proof picked_in_any_order(@offers, picks, @picks)
   proof order_is_ignored(@sheet, plan, picked(@offers, @picks))
   proof loads_ignore_order(@holds, @sheet, plan, picked(@offers, @picks))
   proof scales_ignore_order(@scales, @sheet, plan, picked(@offers, @picks))

@@ -1,7 +1,7 @@
 // Turns the search's answer into a plan. The search only proposes: its steps are replayed here on
 // the load sheet, in whole numbers, and that decides whether they restore the balance.
 
-import ./candidates { picked, picked_in_any_order }
+import ./candidates { picked }
 import ./gauges { total_weight }
 import ./orders { has_order, order_is_for_the_set, some_step_has_room }
 import ./ranking { Best, Score }
@@ -92,7 +92,6 @@ pub fn find_plan(sheet: Sheet, offers: [Step], effort: Size) -> Finding {
     }
   }
 
-  prove is_lean(sheet, corrections_in(offers), corrections_in(plan.steps))
   proof no_miss_may_fly(sheet.aircraft, plan.after.items)
   if plan.after.is_within_limits() { return :found(plan) }
   proof no_miss_is_best(sheet, corrections_in(offers), corrections_in(plan.steps))
@@ -148,12 +147,10 @@ fn in_working_order(sheet: Sheet, offers: [Step], picks: [Size]) -> List<Step> {
   // They're the same picks, sorted by their turns.
   spec plan = corrections_in(steps)
   prove plan == picked(corrections_in(offers), ordered)
-  proof picked_in_any_order(corrections_in(offers), picks, ordered)
   prove every j in 0..plan.size {
     every i in 0..j { turn_of(sheet, plan[i]) <= turn_of(sheet, plan[j]) }
   }
 
-  proof turns_rise(sheet, plan)
   steps
 }
 
@@ -190,8 +187,8 @@ fn rehearse(sheet: Sheet, steps: [Step]) -> (List<Step>, Sheet) {
   var rehearsal = copy sheet, done = List<Step>(), waiting = copy steps
   var obstacles = Map<Correction, Obstacle>()
   while not waiting.is_empty() {
+    // The rehearsal shows just the steps that are done.
     invariant rehearsal.items == replayed(sheet.items, corrections_in(done))
-    invariant are_obstacles(obstacles, sheet.aircraft)
 
     // The steps that are waiting can still be applied, since no position has gained a second arm.
     invariant arms_agree(sheet.aircraft, rehearsal.items, plan)
@@ -230,7 +227,6 @@ fn first_with_room(sheet: Sheet, steps: [Step], edit obstacles: Map<Correction, 
   claim are_obstacles(obstacles, sheet.aircraft)
 
   for turn, step in steps {
-    invariant every i in 0..turn { not has_room(sheet.aircraft, sheet.items, plan[i]) }
     invariant are_obstacles(obstacles, sheet.aircraft)
 
     if obstacles.get(step.correction) is some(known) and sheet.items.get(known.at) == known.item {

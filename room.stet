@@ -117,7 +117,6 @@ pub fn Demands.shift(edit self, need: Need, by: Int, exit: Size?) {
   claim @follows(old self, need, by, exit)
 
   for done, at in need.shuts {
-    invariant @exits == old @exits and @positions.size == old @positions.size
     invariant every i, was in old @positions {
       @positions[i].arrivals == was.arrivals
         and @positions[i].staying == was.staying
@@ -235,11 +234,11 @@ fn chain_to(candidate: Candidate, goal: Size, pick: Size, edit seen: List<Bool>)
   decreases seen.count(is_seen => not is_seen)
 
   need = candidate.needs[pick]
-  for done, item in need.blockers {
-    invariant seen.size == old seen.size
+  for item in need.blockers {
     invariant seen.count(is_seen => not is_seen) <= (old seen).count(is_seen => not is_seen)
+
+    // No item that this call has marked leads to the goal.
     invariant has_only_cleared(candidate, goal, old seen, seen)
-    invariant every i in need.blockers[..done] { seen.get(i) == true and needs[goal].leaver != i }
 
     if candidate.needs[goal].leaver == item { return [pick] }
     if seen[item] { continue }

@@ -161,7 +161,6 @@ fn Search.descend(edit self, tier: Tier) {
   var candidate = copy tier.start
   var score = @consider(candidate)
   for _pass in 0..tier.choices.size {
-    invariant is_untangled(@sheet, candidate.plan())
     invariant old @effort_left - @effort_left <= _pass * @offers.size
 
     if score.miss.is_zero() or not @spend(tier.choices.size) { return }
@@ -203,8 +202,6 @@ fn Search.drop_spare_steps(edit self, nothing: Candidate, choices: [Choice]) {
   claim @effort_left == old @effort_left
 
   while @is_balanced() {
-    invariant @follows(old self) and @keeps_the_best() and @effort_left == old @effort_left
-
     picks = copy @best.picks
     @try_without_each(nothing, choices, picks)
     proof if @best.picks == picks { unbeaten_is_lean(self) }
@@ -245,8 +242,9 @@ fn Search.try_without_each(edit self, nothing: Candidate, choices: [Choice], pic
   var candidate = with_picks(nothing, choices, picks)
   highest = highest_offload(choices, picks)
   for at, pick in picks {
-    invariant @follows(old self) and @keeps_the_best() and @effort_left == old @effort_left
     invariant candidate.is_for(@sheet, @offers) and candidate.picks == picks
+
+    // The plan has been tried without each of the earlier steps.
     invariant every step in plan[..at] { @beats_all_without(plan, step) }
 
     spec earlier = self
@@ -282,9 +280,7 @@ fn highest_offload(choices: [Choice], picks: [Size]) -> Int {
   claim is_highest_offload(result, choices, picks)
 
   var highest = Int.min_value()
-  for at, pick in picks {
-    invariant is_highest_offload(highest, choices, picks[..at])
-
+  for pick in picks {
     if choices[pick].priority is some(priority) { highest = max(highest, priority) }
   }
 
@@ -304,13 +300,14 @@ fn Search.try_size(edit self, tiers: [Tier], edit reaches: List<Reach>, size: Si
     <= tiers.size * trying_effort(@offers.size, @sheet.aircraft.holds.size)
 
   for at, tier in tiers {
-    invariant @follows(old self) and @keeps_the_best() and are_reaches_for(reaches, tiers)
-    invariant old @effort_left - @effort_left
-      <= at * trying_effort(@offers.size, @sheet.aircraft.holds.size)
-    invariant @best.picks == old @best.picks or @best.picks.size == size
+    // The tiers so far have been tried in full.
     invariant @is_spent() or every done in tiers[..at] {
       @beats_all_from(done, done.start.plan(), 0, size - done.start.picks.size)
     }
+
+    // Each took no more than its share of the effort.
+    invariant old @effort_left - @effort_left
+      <= at * trying_effort(@offers.size, @sheet.aircraft.holds.size)
 
     @try_tier(tier, edit reaches[at], size - tier.start.picks.size)
   }

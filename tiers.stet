@@ -77,7 +77,6 @@ fn with_forced(nothing: Candidate, choices: [Choice], priority: Int) -> Candidat
 
   var start = copy nothing
   for at, choice in choices {
-    invariant start.is_for(nothing.sheet, nothing.offers)
     invariant start.plan() == forced(choices[..at], priority)
 
     proof one_more_forced(start.sheet, start.offers, choices, priority, at)

@@ -423,7 +423,6 @@ fn Planner.follow(edit self, plan: Plan) -> Outcome {
 
     // The plan has room at each step.
     proof step_has_room(start, corrections_in(plan.steps), at)
-    proof next_is_untouched(start, corrections_in(plan.steps), at)
     proof open_swaps_are_unchanged(@actions, start.items, corrections[..at], @sheet.items)
     proof arms_still_agree(@sheet.aircraft, @sheet.items, corrections_of(@actions), step.correction)
     match instruct(@actions, step) {
@@ -642,17 +641,6 @@ proof fn next_stays_open(sheet: Sheet, plan: [Correction], at: Int) {
   } by {
     others_stay_put(sheet.items, plan[..at], item)
   }
-}
-
-// Nor have they moved them.
-proof fn next_is_untouched(sheet: Sheet, plan: [Correction], at: Int) {
-  require is_workable(sheet, plan), 0 <= at < plan.size
-
-  claim every item in replayed(sheet.items, plan[..at]) {
-    if plan[at].handles(item.name) { sheet.items.has(item) }
-  }
-
-  unhandled_were_there(sheet.items, plan[..at])
 }
 
 proof fn fewer_offers(

@@ -38,12 +38,6 @@ proof fn one_more_change(sheet: Sheet, step: Step, at: Int, total: Load) {
   adds_exactly(total, step.effect[at])
 }
 
-pub proof fn picked_in_any_order(offers: [Correction], a: [Size], b: [Size]) {
-  require is_permutation(a, b)
-
-  claim is_permutation(picked(offers, a), picked(offers, b))
-}
-
 proof fn loads_ignore_order(holds: [Load], sheet: Sheet, a: [Correction], b: [Correction]) {
   require is_workable(sheet, a), is_permutation(a, b)
   require are_loads_of(holds, sheet.aircraft.holds, replayed(sheet.items, a))

@@ -148,9 +148,7 @@ pub proof fn untangled_has_order(sheet: Sheet, plan: [Correction]) {
 
   if every item in sheet.items { not is_in_the_way(sheet, plan, item) } {
     // If all that's in the way is shifted, then a jam is a ring.
-    prove every stuck: Draft { not is_jam(sheet, plan, stuck.steps) } by {
-      jam_is_a_ring(sheet, plan, stuck.steps)
-    }
+    prove every stuck: Draft { not is_jam(sheet, plan, stuck.steps) }
   }
 
   prove every item in sheet.items {
@@ -162,38 +160,18 @@ pub proof fn untangled_has_order(sheet: Sheet, plan: [Correction]) {
   }
 }
 
-proof fn jam_is_a_ring(sheet: Sheet, plan: [Correction], stuck: [Correction]) {
-  require is_jam(sheet, plan, stuck),
-    every item in sheet.items { not is_in_the_way(sheet, plan, item) }
-
-  claim is_ring(sheet, plan, stuck)
-}
-
 // A tangle stays, whatever steps go with it.
 pub proof fn tangle_has_no_order(sheet: Sheet, few: [Correction], plan: [Correction]) {
   require is_workable(sheet, plan), has_order(sheet, plan), every step in few { plan.has(step) }
 
   claim is_untangled(sheet, few)
 
-  prove every ring: Draft { not is_ring(sheet, few, ring.steps) } by {
-    ring_is_a_jam(sheet, few, plan, ring.steps)
-  }
-}
-
-proof fn ring_is_a_jam(sheet: Sheet, few: [Correction], plan: [Correction], ring: [Correction]) {
-  require is_workable(sheet, plan), every step in few { plan.has(step) }, is_ring(sheet, few, ring)
-
-  claim is_jam(sheet, plan, ring)
-
-  no_repeats(sheet, plan)
+  // Each item has just one step that shifts it, so a ring would be a jam.
+  prove every ring: Draft { not is_ring(sheet, few, ring.steps) }
 }
 
 pub proof fn offloads_are_untangled(sheet: Sheet, plan: [Correction]) {
   require every step in plan { step is :offload(_) }
 
   claim is_untangled(sheet, plan)
-
-  prove every ring: Draft { not is_ring(sheet, plan, ring.steps) } by {
-    prove every other in ring.steps { not waits_for(sheet, ring.steps[0], other) }
-  }
 }

@@ -51,14 +51,6 @@ proof fn one_more_sent(
   prove every i in 0..=done.size { (done + [waiting[next]])[..i] == done[..i] }
 }
 
-proof fn turns_rise(sheet: Sheet, plan: [Correction]) {
-  require every j in 0..plan.size {
-    every i in 0..j { turn_of(sheet, plan[i]) <= turn_of(sheet, plan[j]) }
-  }
-
-  claim offloads_rise(sheet.items, plan)
-}
-
 proof fn stowing_is_on_offer(sheet: Sheet, offers: [Step], stowing: [Step]) {
   require identical(stowing, without_offloads(offers))
   require are_offers_for(offers, sheet),
@@ -85,9 +77,6 @@ proof fn stowing_plan_is_sound(
 
   claim is_sound(plan, sheet, offers) and plan.cost(sheet).3 == 0
 
-  prove every step in corrections_in(plan.steps) { step is not :offload(_) }
-
-  unfold takes_lowest_first(sheet.items, offers, corrections_in(plan.steps))
   stowing_keeps_weight(sheet.items, corrections_in(plan.steps))
 }
 
@@ -110,9 +99,6 @@ proof fn stowing_plan_is_lean(
       if is_all_but(rest.steps, plan, step) and is_allowed(sheet, offers, rest.steps) {
         is_allowed(sheet, stowing, rest.steps)
       }
-    } by {
-      unfold is_all_but(rest.steps, plan, step)
-      unfold takes_lowest_first(sheet.items, stowing, rest.steps)
     }
   }
 }
@@ -130,8 +116,6 @@ pub proof fn offloads_never_hurt(
 
   claim costs_no_cargo(finding, other, sheet)
 
-  unfold is_found_for(finding, sheet, offers, effort)
-  unfold is_found_for(other, sheet, stowing, effort)
   stowing_is_on_offer(sheet, offers, stowing)
   stowing_plan_is_sound(sheet, corrections_in(offers), corrections_in(stowing), other.plan())
   cheaper_costs_no_cargo(finding, other, sheet, corrections_in(offers))

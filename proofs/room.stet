@@ -19,18 +19,10 @@ pub proof fn one_more_need(
 
   claim after.are_of(sheet, offers, longer)
 
-  one_more_is_workable(sheet, plan, offers[pick])
-  unfold need.is_for(sheet, offers[pick])
-  unfold before.are_of(sheet, offers, plan)
-  unfold after.follows(before, need, 1, pick)
   prove every at, listing in sheet.aircraft.positions {
     after.positions[at].is_of(listing, sheet, longer)
   } by {
     one_more_in_tally(sheet, plan, offers[pick], listing, before.positions[at], after.positions[at])
-  }
-
-  prove every at, item in sheet.items { is_exit_of(after.exits[at], item, offers, longer) } by {
-    prove is_exit_of(before.exits[at], item, offers, plan)
   }
 }
 
@@ -53,18 +45,10 @@ pub proof fn one_less_need(
 
   claim before.are_of(sheet, offers, plan)
 
-  one_more_is_workable(sheet, plan, offers[pick])
-  unfold need.is_for(sheet, offers[pick])
-  unfold after.are_of(sheet, offers, longer)
-  unfold before.follows(after, need, -1, none)
   prove every at, listing in sheet.aircraft.positions {
     before.positions[at].is_of(listing, sheet, plan)
   } by {
     one_more_in_tally(sheet, plan, offers[pick], listing, before.positions[at], after.positions[at])
-  }
-
-  prove every at, item in sheet.items { is_exit_of(before.exits[at], item, offers, plan) } by {
-    prove is_exit_of(after.exits[at], item, offers, longer)
   }
 }
 
@@ -81,15 +65,8 @@ pub proof fn demands_ignore_order(
 
   unfold demands.are_of(sheet, offers, a)
   prove every item in sheet.items { stays(a, item) == stays(b, item) }
-  prove every at, listing in sheet.aircraft.positions {
-    demands.positions[at].is_of(listing, sheet, b)
-  } by {
-    unfold demands.positions[at].is_of(listing, sheet, a)
-  }
 
-  prove every at, item in sheet.items { is_exit_of(demands.exits[at], item, offers, b) } by {
-    unfold is_exit_of(demands.exits[at], item, offers, a)
-  }
+  prove every at, item in sheet.items { is_exit_of(demands.exits[at], item, offers, b) }
 }
 
 proof fn one_more_in_tally(
@@ -126,23 +103,6 @@ proof fn one_fewer_stays(items: [Item], plan: [Correction], next: Correction, li
 
   if items.last() is some(last) {
     one_fewer_stays(items[..items.size - 1], plan, next, listing)
-    prove stays(plan + [next], last) == (stays(plan, last) and not vacates(next, last.name))
-    prove stays(plan, last) or not vacates(next, last.name)
-  }
-}
-
-// A clash is between listed positions, and doesn't depend on their arms.
-proof fn clash_is_listed(sheet: Sheet, here: Position, there: Position) {
-  spec listings = sheet.aircraft.positions
-
-  claim if would_clash(listings, here, there) {
-    any listing in listings { listing.position.is_same_as(here) }
-  }
-
-  claim every listing in listings {
-    if listing.position.is_same_as(here) {
-      would_clash(listings, listing.position, there) == would_clash(listings, here, there)
-    }
   }
 }
 
@@ -154,17 +114,6 @@ proof fn in_the_way_by_listing(sheet: Sheet, plan: [Correction], item: Item) {
       is_in_the_way(sheet, plan, item)
         == (stays(plan, item) and any step in plan { shuts(sheet, step, listing.position) })
     }
-  }
-
-  prove every step in plan {
-    (is_in_any(item, sheet.aircraft.positions) or not shuts(sheet, step, item.position))
-      and every listing in sheet.aircraft.positions {
-        if listing.position.is_same_as(item.position) {
-          shuts(sheet, step, listing.position) == shuts(sheet, step, item.position)
-        }
-      }
-  } by {
-    if step is :move(_, to) { clash_is_listed(sheet, item.position, to) }
   }
 }
 
@@ -189,13 +138,10 @@ proof fn listing_is_counted(listing: Listing, sheet: Sheet, plan: [Correction]) 
 
   claim in_the_way_at(listing, sheet, plan) == if is_shut { staying } else { 0 }
 
-  prove is_shut == any step in plan { shuts(sheet, step, listing.position) }
   prove every item in sheet.items {
     if listing.position.is_same_as(item.position) {
       is_in_the_way(sheet, plan, item) == (stays(plan, item) and is_shut)
     }
-  } by {
-    in_the_way_by_listing(sheet, plan, item)
   }
 }
 
@@ -208,11 +154,6 @@ proof fn positions_are_counted(counts: [Int], sheet: Sheet, plan: [Correction]) 
   claim counts.sum() == sheet.items.count(item => is_in_the_way(sheet, plan, item))
 
   first_positions_are_counted(counts, sheet, plan, counts.size)
-  prove every item in sheet.items {
-    is_in_any(item, listings) or not is_in_the_way(sheet, plan, item)
-  } by {
-    in_the_way_by_listing(sheet, plan, item)
-  }
 }
 
 proof fn first_positions_are_counted(counts: [Int], sheet: Sheet, plan: [Correction], count: Int) {
@@ -228,37 +169,9 @@ proof fn first_positions_are_counted(counts: [Int], sheet: Sheet, plan: [Correct
   if count > 0 {
     listing = listings[count - 1]
     first_positions_are_counted(counts, sheet, plan, count - 1)
-    unfold in_the_way_at(listing, sheet, plan)
 
     // No position is listed twice, so no item is counted twice.
     prove every i in 0..count - 1 { not listings[i].position.is_same_as(listing.position) }
-    one_more_listing(sheet.items, listings, count, sheet, plan)
-  }
-}
-
-proof fn one_more_listing(
-  items: [Item],
-  listings: [Listing],
-  count: Int,
-  sheet: Sheet,
-  plan: [Correction],
-) {
-  require 0 < count <= listings.size
-
-  spec last = listings[count - 1]
-
-  require every i in 0..count - 1 { not listings[i].position.is_same_as(last.position) }
-
-  claim items.count(item => is_in_any(item, listings[..count]) and is_in_the_way(sheet, plan, item))
-    == items.count(
-      item => is_in_any(item, listings[..count - 1]) and is_in_the_way(sheet, plan, item)
-    )
-      + items.count(
-        item => last.position.is_same_as(item.position) and is_in_the_way(sheet, plan, item)
-      )
-
-  if items.size > 0 {
-    one_more_listing(items[..items.size - 1], listings, count, sheet, plan)
   }
 }
 
@@ -272,12 +185,10 @@ proof fn in_the_way_is_counted(
 
   claim demands.in_the_way == sheet.items.count(item => is_in_the_way(sheet, plan, item))
 
-  unfold demands.are_of(sheet, offers, plan)
   counts = demands.positions.map(tally => tally.in_the_way())
   prove every at, listing in sheet.aircraft.positions {
     counts[at] == in_the_way_at(listing, sheet, plan)
   } by {
-    unfold demands.positions[at].is_of(listing, sheet, plan)
     listing_is_counted(listing, sheet, plan)
   }
 
@@ -317,20 +228,6 @@ proof fn ring_needs_the_next(
   rest = ring.filter(step => step != next)
   prove rest.size > 0 and every step in rest { plan.has(step) }
   no_ring_in(sheet, plan, rest)
-  prove any step in rest {
-    every other in rest { not waits_for(sheet, step, other) }
-  }
-}
-
-proof fn one_more_untangled(sheet: Sheet, plan: [Correction], next: Correction) {
-  require is_untangled(sheet, plan), not plan.has(next)
-
-  claim is_untangled(sheet, plan + [next])
-    == (not has_collision(sheet, plan, next) and has_no_ring(sheet, plan + [next]))
-
-  prove every step in plan {
-    collide(sheet.aircraft, step, next) == collide(sheet.aircraft, next, step)
-  }
 }
 
 // What the tallies alone show of one more step.
@@ -350,8 +247,6 @@ proof fn tangle_by_tallies(candidate: Candidate, pick: Size) {
       and every at in need.shuts { demands.positions[at].arrivals <= 0 })
   claim if need.blockers.is_empty() or not demands.wants(need) { has_no_ring(sheet, plan + [next]) }
 
-  one_more_is_workable(sheet, plan, next)
-  one_more_untangled(sheet, plan, next)
   collision_by_tallies(demands, sheet, candidate.offers, plan, next, need)
   if need.blockers.is_empty() or not demands.wants(need) {
     prove every ring: Draft { not is_ring(sheet, plan + [next], ring.steps) } by {
@@ -386,20 +281,11 @@ proof fn collision_by_tallies(
     == any at in need.shuts { demands.positions[at].arrivals > 0 }
 
   listings = sheet.aircraft.positions
-  unfold demands.are_of(sheet, offers, plan)
-  unfold need.is_for(sheet, next)
-  prove every at, listing in listings {
-    (demands.positions[at].arrivals > 0) == any step in plan { goes_to(step, listing) }
-  } by {
-    unfold demands.positions[at].is_of(listing, sheet, plan)
-  }
 
   prove every step in plan {
     collide(sheet.aircraft, step, next) == any listing in listings {
       goes_to(step, listing) and shuts(sheet, next, listing.position)
     }
-  } by {
-    if step is :move(_, here) and next is :move(_, there) { clash_is_listed(sheet, here, there) }
   }
 }
 
@@ -418,16 +304,13 @@ proof fn waiting_shuts(
   claim demands.wants(need)
 
   unfold demands.are_of(sheet, offers, plan)
-  unfold need.is_for(sheet, next)
   if sheet.items.first_where(
     item => blocks(sheet.aircraft, item, step) and vacates(next, item.name)
   ) is some(item) and step is :move(_, to) {
-    clash_is_listed(sheet, item.position, to)
     if sheet.aircraft.positions.find_where(listing => listing.position.is_same_as(item.position))
         is some(at) {
       listing = sheet.aircraft.positions[at]
       prove leaves(sheet, next, listing) and shuts(sheet, step, listing.position)
-      unfold demands.positions[at].is_of(listing, sheet, plan)
     }
   }
 }
@@ -481,10 +364,6 @@ proof fn exit_is_a_pick(candidate: Candidate, item: Size, exit: Size) {
   claim exit < candidate.needs.size
     and is_picked(candidate, exit)
     and candidate.needs[exit].leaver == item
-
-  unfold candidate.demands.are_of(candidate.sheet, candidate.offers, candidate.plan())
-  prove is_exit_of(exit, candidate.sheet.items[item], candidate.offers, candidate.plan())
-  unfold candidate.needs[exit].is_for(candidate.sheet, candidate.offers[exit])
 }
 
 proof fn waiting_by_needs(
@@ -497,9 +376,6 @@ proof fn waiting_by_needs(
   require are_needs_of(needs, sheet, offers), waits(needs, pick, other)
 
   claim waits_for(sheet, offers[pick], offers[other])
-
-  unfold needs[pick].is_for(sheet, offers[pick])
-  unfold needs[other].is_for(sheet, offers[other])
 }
 
 proof fn chain_is_a_ring(candidate: Candidate, pick: Size, chain: [Size]) {
@@ -556,13 +432,6 @@ proof fn cleared_waits_for_marked(
   claim is_marked(candidate, seen, other)
 
   unfold needs[pick].is_for(sheet, offers[pick])
-  unfold needs[goal].is_for(sheet, offers[goal])
-  if sheet.items.find_where(
-    item => blocks(sheet.aircraft, item, offers[pick]) and vacates(other, item.name)
-  ) is some(at) {
-    prove needs[pick].blockers.has(at)
-    prove seen.get(at) == true and other != offers[goal]
-  }
 }
 
 proof fn marked_waits_for_marked(
@@ -580,16 +449,11 @@ proof fn marked_waits_for_marked(
 
   claim is_marked(candidate, seen, other)
 
-  no_repeats(sheet, candidate.plan())
-  unfold is_marked(candidate, seen, step)
-  unfold candidate.demands.are_of(sheet, offers, candidate.plan())
   prove every at, item in sheet.items {
     if seen[at] and vacates(step, item.name) { is_marked(candidate, seen, other) }
   } by {
     prove is_exit_of(candidate.demands.exits[at], item, offers, candidate.plan())
-    prove not stays(candidate.plan(), item)
     if candidate.demands.exits[at] is some(exit) {
-      prove offers[exit] == step
       cleared_waits_for_marked(candidate, goal, exit, seen, other)
     }
   }
@@ -606,7 +470,6 @@ proof fn no_chain_no_ring(candidate: Candidate, pick: Size, seen: [Bool]) {
 
   prove every ring: Draft { not is_ring(sheet, plan + [offers[pick]], ring.steps) } by {
     ring_needs_the_next(sheet, plan, offers[pick], ring.steps)
-    unfold is_ring(sheet, plan + [offers[pick]], ring.steps)
     marked = ring.steps.filter(step => is_marked(candidate, seen, step))
     if ring.steps.first_where(other => waits_for(sheet, offers[pick], other)) is some(other) {
       cleared_waits_for_marked(candidate, pick, pick, seen, other)
@@ -618,7 +481,6 @@ proof fn no_chain_no_ring(candidate: Candidate, pick: Size, seen: [Bool]) {
     } by {
       if ring.steps.first_where(other => waits_for(sheet, step, other)) is some(other) {
         marked_waits_for_marked(candidate, pick, seen, step, other)
-        prove marked.has(other)
       }
     }
 
@@ -666,12 +528,6 @@ proof fn none_shut_yet(demands: Demands, from: Size?) {
   claim range_list(0, size).sum(at => demands.way_with(from, [], at))
     == demands.in_the_way
       - if from is some(at) and at < size and demands.positions[at].shutting > 0 { 1 } else { 0 }
-
-  prove every n in 0..=size {
-    range_list(0, n).sum(at => demands.way_with(from, [], at))
-      == demands.positions[..n].sum(tally => tally.in_the_way())
-        - if from is some(at) and at < n and demands.positions[at].shutting > 0 { 1 } else { 0 }
-  }
 }
 
 proof fn one_more_shut(demands: Demands, from: Size?, shut: [Size], done: Int) {
@@ -686,16 +542,6 @@ proof fn one_more_shut(demands: Demands, from: Size?, shut: [Size], done: Int) {
       } else {
         demands.way_with(from, shut, shut[done])
       }
-
-  prove every n in 0..=size {
-    range_list(0, n).sum(at => demands.way_with(from, shut[..done + 1], at))
-      == range_list(0, n).sum(at => demands.way_with(from, shut[..done], at))
-        + if n <= shut[done] or demands.positions[shut[done]].shutting > 0 {
-          0
-        } else {
-          demands.way_with(from, shut, shut[done])
-        }
-  }
 }
 
 proof fn more_in_the_way(candidate: Candidate, pick: Size) {
@@ -712,7 +558,6 @@ proof fn more_in_the_way(candidate: Candidate, pick: Size) {
   claim range_list(0, demands.positions.size).sum(at => demands.way_with(need.from, need.shuts, at))
     == sheet.items.count(item => is_in_the_way(sheet, longer, item))
 
-  one_more_is_workable(sheet, plan, offers[pick])
   unfold need.is_for(sheet, offers[pick])
   unfold demands.are_of(sheet, offers, plan)
   counts =
@@ -720,7 +565,6 @@ proof fn more_in_the_way(candidate: Candidate, pick: Size) {
   prove every at, listing in sheet.aircraft.positions {
     counts[at] == in_the_way_at(listing, sheet, longer)
   } by {
-    unfold demands.positions[at].is_of(listing, sheet, plan)
     one_fewer_stays(sheet.items, plan, offers[pick], listing)
     listing_is_counted(listing, sheet, longer)
   }
@@ -764,10 +608,6 @@ proof fn blocker_is_in_the_way(candidate: Candidate, pick: Size, item: Size) {
   require candidate.demands.exits.get(item) is some(none)
 
   claim item < sheet.items.size and is_in_the_way(sheet, plan + [offers[pick]], sheet.items[item])
-
-  unfold candidate.needs[pick].is_for(sheet, offers[pick])
-  unfold candidate.demands.are_of(sheet, offers, plan)
-  prove is_exit_of(candidate.demands.exits[item], sheet.items[item], offers, plan)
 }
 
 proof fn wanted_is_in_the_way(candidate: Candidate, pick: Size, item: Size) {
@@ -783,11 +623,8 @@ proof fn wanted_is_in_the_way(candidate: Candidate, pick: Size, item: Size) {
 
   unfold candidate.needs[pick].is_for(sheet, offers[pick])
   unfold demands.are_of(sheet, offers, plan)
-  prove is_exit_of(demands.exits[item], sheet.items[item], offers, plan)
   if candidate.needs[pick].from is some(at) {
     listing = sheet.aircraft.positions[at]
-    prove vacates(offers[pick], sheet.items[item].name) and leaves(sheet, offers[pick], listing)
-    prove listing.position.is_same_as(sheet.items[item].position)
     unfold demands.positions[at].is_of(listing, sheet, plan)
     in_the_way_by_listing(sheet, plan, sheet.items[item])
   }
@@ -823,9 +660,7 @@ proof fn exit_is_later(tier: Tier, item: Size, at: Int, rival: [Correction]) {
 
   claim tier.last_exits.get(item) is some(last) and at <= last
 
-  if vacates(tier.choices[at].correction, sheet.items[item].name) {
-    prove tier.start.needs[tier.choices[at].step].leaver == item
-  } else {
+  if not vacates(tier.choices[at].correction, sheet.items[item].name) {
     exit_is_later(tier, item, at + 1, rival)
   }
 }

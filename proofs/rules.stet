@@ -73,7 +73,6 @@ pub proof fn readings_ignore_order(sheet: Sheet, a: [Correction], b: [Correction
     // Both readings are sums of the same effects, in different orders.
     effects_add_up(sheet, a, gauge)
     effects_add_up(sheet, b, gauge)
-    permutation_sum(a, b, correction => change(sheet.items, correction, gauge))
   }
 }
 
@@ -132,13 +131,28 @@ pub proof fn sorted_plan_is_sound(
 
   order_is_ignored(sheet, found, plan)
   permutation_has_same_items(found, plan)
-  prove takes_lowest_first(sheet.items, offers, plan)
+
+  // The priority rule only asks which offloads a plan has.
+  lowest_first_in_any_order(sheet.items, offers, found, plan)
   prove every i in 0..plan.size {
     not jumps_queue(replayed(sheet.items, plan[..i]), plan[i], offers)
   } by {
     what_is_left(sheet.items, plan[..i])
-    unfold takes_lowest_first(sheet.items, offers, plan)
   }
+}
+
+proof fn lowest_first_in_any_order(
+  items: [Item],
+  offers: [Correction],
+  a: [Correction],
+  b: [Correction],
+) {
+  require takes_lowest_first(items, offers, a), is_permutation(a, b)
+
+  claim takes_lowest_first(items, offers, b)
+
+  // Both have the same offloads.
+  prove every item in items { a.has(:offload(item.name)) == b.has(:offload(item.name)) }
 }
 
 proof fn what_is_left(items: [Item], plan: [Correction]) {

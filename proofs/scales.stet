@@ -94,11 +94,9 @@ pub proof fn scales_ignore_order(scales: Scales, sheet: Sheet, a: [Correction], 
   claim unrelieved_by(sheet, a) == unrelieved_by(sheet, b)
 
   readings_ignore_order(sheet, a, b)
-  permutation_sum(a, b, correction => relief_of(sheet, correction))
   prove every listing in sheet.aircraft.positions {
     excess_in(listing, replayed(sheet.items, a)) == excess_in(listing, replayed(sheet.items, b))
   } by {
     excess_by_gauge(listing, replayed(sheet.items, a))
-    excess_by_gauge(listing, replayed(sheet.items, b))
   }
 }

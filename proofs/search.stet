@@ -325,10 +325,6 @@ proof fn next_pick_fits(
 
   claim choices[picks[at]].is_for(sheet, offers) and choices[picks[at]].step == picks[at]
   claim is_workable(sheet, picked(offers, picks[..at]) + [choices[picks[at]].correction])
-
-  plan = picked(offers, picks)
-  prove plan[..at + 1] == picked(offers, picks[..at]) + [choices[picks[at]].correction]
-  start_is_workable(sheet, plan[..at + 1], plan[at + 1..])
 }
 
 // Without it, the plan would offload something of higher priority first.
@@ -349,13 +345,11 @@ proof fn lower_offload_is_needed(
 
   if picks.first_where(other => offload_at(choices, other) == highest) is some(top) {
     (lower, higher) = (sheet.items[choices[pick].item], sheet.items[choices[top].item])
-    prove offers[pick] == :offload(lower.name) and offers[top] == :offload(higher.name)
     prove lower.priority < higher.priority and picked(offers, picks).has(offers[top])
     prove every rest: Draft {
       not (is_all_but(rest.steps, picked(offers, picks), offers[pick])
         and takes_lowest_first(sheet.items, offers, rest.steps))
     } by {
-      unfold is_all_but(rest.steps, picked(offers, picks), offers[pick])
       unfold takes_lowest_first(sheet.items, offers, rest.steps)
     }
   }
@@ -387,8 +381,6 @@ proof fn rest_may_combine(
 
   order_is_ignored(sheet, plan, reordered)
   one_more_is_workable(sheet, rest, offers[pick])
-  prove not rest.has(offers[pick])
-  prove every step in rest { plan.has(step) }
   prove every step in plan { step == offers[pick] or rest.has(step) }
   tangle_has_no_order(sheet, rest, plan)
   prove every item in sheet.items {
@@ -404,7 +396,6 @@ proof fn rest_may_combine(
   }
 
   unfold takes_lowest_first(sheet.items, offers, plan)
-  unfold takes_lowest_first(sheet.items, offers, rest)
 }
 
 // The other steps cost the same in any order.
@@ -420,9 +411,6 @@ proof fn rest_is_beaten(search: Search, plan: [Correction], step: Correction, re
       search.best.score.cost() <= cost_of(sheet, other.steps)
     }
   } by {
-    unfold is_all_but(rest, plan, step)
-    unfold is_all_but(other.steps, plan, step)
-    no_repeats(sheet, rest)
     no_repeats(sheet, other.steps)
     same_members(rest, other.steps)
     order_is_ignored(sheet, rest, other.steps)
@@ -439,9 +427,7 @@ proof fn still_beats_all_without(
 ) {
   require search.follows(earlier), every step in steps { earlier.beats_all_without(plan, step) }
 
-  claim every step in steps { search.beats_all_without(plan, step) } by {
-    unfold is_least_without(earlier.best.score.cost(), search.sheet, search.offers, plan, step)
-  }
+  claim every step in steps { search.beats_all_without(plan, step) }
 }
 
 // The other steps are fewer, so if they restored the balance they would beat the best.
@@ -455,7 +441,6 @@ proof fn unbeaten_is_lean(search: Search) {
 
   if search.best.score.miss.is_zero() {
     prove every step in plan { is_needed(sheet, offers, plan, step) } by {
-      unfold is_least_without(search.best.score.cost(), sheet, offers, plan, step)
       prove every rest: Draft {
         if is_all_but(rest.steps, plan, step) and is_allowed(sheet, offers, rest.steps) {
           not may_fly(sheet.aircraft, replayed(sheet.items, rest.steps))
@@ -473,8 +458,6 @@ proof fn rest_is_shorter(sheet: Sheet, plan: [Correction], step: Correction, res
 
   claim rest.size < plan.size
 
-  unfold is_all_but(rest, plan, step)
-  no_repeats(sheet, rest)
   pigeonhole(rest, correction => correction, plan)
 }
 

@@ -40,8 +40,6 @@ proof fn forced_is_at_priority(
       prove choices[at].correction == :offload(item.name) and choices[at].priority == item.priority
     }
   }
-
-  unfold is_at_priority(sheet.items, offers, forced(choices, priority), priority)
 }
 
 // No item has two offloads on offer, so each that's forced can be added to those before it.
@@ -65,9 +63,7 @@ proof fn one_more_forced(
     forced(choices[..at + 1], priority) == plan
   }
 
-  prove every i in 0..at { choices[i].correction != next }
   prove every step in plan { step is :offload(_) and step != next }
-  one_more_is_workable(sheet, plan, next)
 }
 
 proof fn every_plan_is_there(
@@ -183,11 +179,6 @@ pub proof fn rival_has_forced(
   // A forced step is the offload of an item of lower priority.
   prove every choice in all {
     if choice.priority is some(lower) and lower < priority { rival.has(choice.correction) }
-  } by {
-    item = sheet.items[choice.item]
-    prove choice.correction == :offload(item.name) and item.priority < higher
-    prove offers.has(choice.correction)
-    unfold is_at_priority(sheet.items, offers, rival, higher)
   }
 }
 
