@@ -314,7 +314,16 @@ pub fn Planner.run(edit self) -> Outcome fails Unsettled uses tasks {
   }
 
   match @plan() {
-    :found(plan) => @follow(plan)
+    :found(plan) => {
+      outcome = @follow(plan)
+
+      // No other offer was for the job that the ramp refused.
+      proof if outcome is :refused(progress, _) {
+        refused_job_is_gone(offers, outcome.done(), progress.stopped_at().correction, @sheet.items)
+      }
+
+      outcome
+    }
     :impossible(closest) => :impossible(closest)
     :gave_up(closest) => :gave_up(closest)
   }
@@ -641,6 +650,17 @@ proof fn next_stays_open(sheet: Sheet, plan: [Correction], at: Int) {
   } by {
     others_stay_put(sheet.items, plan[..at], item)
   }
+}
+
+proof fn refused_job_is_gone(
+  offers: [Correction],
+  done: [Correction],
+  job: Correction,
+  items: [Item],
+) {
+  require has_no_repeats(offers), offers.has(job)
+
+  claim every offer in still_open(offers, done, job, items) { not is_one_job(offer, job) }
 }
 
 proof fn fewer_offers(
