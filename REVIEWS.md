@@ -1,4 +1,5 @@
 # Reviews
+Bugs 1 to 3 have since been fixed, and so have behaviors 2, 11 and 13. The owner has decided to keep the rest.
 
 ## 2027-01-07, at fac7757
 Two bugs. Neither gives a load that's out of limits.
