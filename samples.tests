@@ -71,7 +71,7 @@ pub const at_41 = Position { name: "41", hold: "aft", arm: 26_000 }
 pub const at_42 = Position { name: "42", hold: "aft", arm: 27_500 }
 pub const bulk = Position { name: "bulk", hold: "aft", arm: 29_000 }
 
-pub fn listed_aircraft(arm: Arm = 19_500) -> Aircraft {
+pub fn listed_aircraft(arm: Arm = 19_500, unlisted: [Position] = []) -> Aircraft {
   Aircraft {
     envelope: narrow_body().aircraft.envelope,
     holds: ["forward", "aft"].map(name => Hold { name, max_weight: 4_000 }),
@@ -85,10 +85,10 @@ pub fn listed_aircraft(arm: Arm = 19_500) -> Aircraft {
       Listing { position: at_41 },
       Listing { position: at_42 },
       Listing { position: bulk, takes: :any_number, max_weight: 500 },
-    ],
+    ].filter(listing => not unlisted.has(listing.position)),
   }
 }
 
-pub fn containerized(items: [Item], arm: Arm = 19_500) -> Sheet {
-  Sheet.new(listed_aircraft(arm), copy items)
+pub fn containerized(items: [Item], arm: Arm = 19_500, unlisted: [Position] = []) -> Sheet {
+  Sheet.new(listed_aircraft(arm, unlisted), copy items)
 }

@@ -1,54 +1,17 @@
 import random { Rng }
 import runs
-import sim
 import ./fitted { random_fitted_flight }
 import ./model { Flight, done_by_hand, has_clash, has_one_arm_each, outside, random_flight }
+import ./ramp {
+  Answer, FakeRamp, Ramp, arm_of, expect_fair_hearing, heard, on_offer, planner_for, prime,
+  prime_garbled, radio, sent, sound_alike,
+}
 import ./samples {
-  Spot, at_11, at_12, at_31, at_41, at_42, at_p, back, bulk, containerized, front, item,
-  listed_aircraft, loaded, narrow_body, nose, tail, wing,
+  Spot, at_11, at_12, at_31, at_41, at_42, at_p, back, bulk, containerized, front, item, loaded,
+  narrow_body, nose, tail, wing,
 }
 
-// A test's ramp confirms an instruction a minute later, unless the test says otherwise.
-port Ramp {
-  send(instruction: Str) within 10m -> done | cannot(Text)
-}
-
-shared type FakeRamp {}
-
-FakeRamp is Ramp {
-  fn send(self, _instruction: Str) -> Ramp.send {
-    Sim.delay(60_000)
-    :done
-  }
-}
-
-with Ramp = FakeRamp {}
-
-fn radio(step: Step) -> Reply {
-  match Ramp.send("{step.correction}") {
-    :done => :confirmed
-    :cannot(reason) => :refused(reason)
-    :timed_out | :canceled | :malformed | :cut_short(_) => :no_answer
-  }
-}
-
-fn heard() -> List<Text> { Ramp.send.calls.map(call => call.args.instruction) }
-
-fn on_offer(planner: Planner) -> List<Correction> { planner.offers().map(step => step.correction) }
-
-fn planner_for(take sheet: Sheet, offers: [Correction]) -> Planner {
-  var planner = Planner.new(sheet)
-  for at, offer in offers {
-    // A random flight may have a swap both ways round.
-    if offer is :swap(first, second) and offers[..at].has(:swap(second, first)) {
-      expect planner.offer(offer, radio) fails AlreadyOffered { .. }
-    } else {
-      planner.offer(offer, radio)
-    }
-  }
-
-  planner
-}
+with Ramp = FakeRamp.new()
 
 // Its plan is to offload the mail and the express, and then move the bags to the wing.
 fn tail_heavy() -> Planner {
@@ -135,8 +98,8 @@ test "a search that gives up sends nothing, and can be given more effort" {
 test "a refusal stops the plan, and the next one does without that action" {
   runs.keeping(() => {
     var planner = tail_heavy()
-    Ramp.send.answer_next(:done)
-    Ramp.send.answer_next(:cannot("it's blocked in"))
+    prime(:does_it)
+    prime(:refuses, reason: "it's blocked in")
     :refused(progress, reason) = planner.run() else panic("it was refused")
     expect progress.stopped_at().correction == :offload("express") and reason == "it's blocked in"
     expect heard() == full_plan[..2]
@@ -172,7 +135,7 @@ test "a swap that the ramp has refused isn't sent again the other way round" {
     var planner = planner_for(sheet, [:swap("cargo", "mail"), :swap("mail", "bags")])
     expect planner.offer(:swap("mail", "cargo"), radio) fails AlreadyOffered { .. }
 
-    Ramp.send.answer_next(:cannot("it's blocked in"))
+    prime(:refuses)
     expect planner.run() is :refused(_, _)
     expect planner.run() is :impossible(_)
     expect heard() == ["swap cargo with mail"]
@@ -186,7 +149,7 @@ test "a move says which hold, since each may have a position of the same name" {
       :move("bags", Position { name: "A", hold: "aft", arm: 1_400 }),
     ])
 
-    Ramp.send.answer_next(:cannot("the door is shut"))
+    prime(:refuses)
     expect planner.run() is :refused(_, _)
     expect planner.run() is :restored(_)
     expect heard()
@@ -200,7 +163,7 @@ test "a move that the ramp has refused isn't sent again with another arm" {
     further_back = Position { ..wing, arm: 1_100 }
     expect planner.offer(:move("bags", further_back), radio) fails AlreadyOffered { .. }
 
-    Ramp.send.answer_next(:cannot("it's blocked in"))
+    prime(:refuses)
     expect planner.run() is :refused(_, _)
     expect planner.run() is :impossible(_) and heard().size == 1
   })
@@ -282,10 +245,6 @@ fn near_namesakes() -> List<Correction> {
   corrections
 }
 
-fn sound_alike(first: Correction, second: Correction) -> Bool {
-  "{first}" == "{second}" or (first is :swap(a, b) and second == :swap(b, a))
-}
-
 test "two corrections can be on offer together just if they read differently and agree on arms" {
   corrections = near_namesakes()
   first = corrections[each(0..corrections.size)]
@@ -299,7 +258,7 @@ test "two corrections can be on offer together just if they read differently and
 test "after silence, nothing more is sent until it's settled" {
   runs.keeping(() => {
     var planner = tail_heavy()
-    Ramp.send.answer_next(each(:timed_out, :malformed))
+    if each(true, false) { prime(:misses_it) } else { prime_garbled() }
     expect planner.run() is :unanswered(progress) and progress.confirmed == 0
     expect planner.sheet.items.size == 3 and planner.in_doubt == :offload("mail")
     expect planner.run() fails Unsettled { correction: :offload("mail") }
@@ -315,7 +274,7 @@ test "after silence, nothing more is sent until it's settled" {
 // The bags' move has had no answer. Their offload would restore the load too.
 fn with_move_in_doubt() -> Planner {
   var planner = planner_for(narrow_body(), [:move("bags", front), :offload("bags")])
-  Ramp.send.answer_next(:timed_out)
+  prime(:misses_it)
   expect planner.run() is :unanswered(_) and heard() == [bags_forward]
   planner
 }
@@ -356,7 +315,7 @@ test "a move that was refused late may be offered again, and its arm is forgotte
 test "an item whose offload was refused late doesn't have to come off first" {
   runs.keeping(() => {
     var planner = planner_for(narrow_body(), [:offload("mail"), :offload("bags")])
-    Ramp.send.answer_next(:timed_out)
+    prime(:refuses_late)
     expect planner.run() is :unanswered(progress) and progress.plan.steps.size == 2
     expect heard() == ["offload mail"]
 
@@ -365,10 +324,6 @@ test "an item whose offload was refused late doesn't have to come off first" {
     expect planner.sheet.weight() == 56_600 and planner.sheet.item("mail") is not none
   })
 }
-
-fn sent(corrections: [Correction]) -> Bool { heard() == corrections.map(one => "{one}") }
-
-fn arm_of(planner: Planner) -> Text { planner.sheet.center_of_gravity().to_fixed(0) }
 
 test "two containers aren't sent to one position" {
   runs.keeping(() => {
@@ -488,9 +443,7 @@ const late_mail = item("mail", 400, bulk, 1)
 
 // It's in balance with A alone, and tail-heavy with B or the mail as well.
 fn awaiting_late_load(items: [Item], offers: [Correction]) -> Planner {
-  var aircraft = listed_aircraft(arm: 19_250)
-  aircraft.positions.retain(listing => listing.position != at_p and listing.position != at_31)
-  planner_for(Sheet.new(aircraft, copy items), offers)
+  planner_for(containerized(items, arm: 19_250, unlisted: [at_p, at_31]), offers)
 }
 
 test "a late item counts at once and in the next plan, and the ramp isn't told of it" {
@@ -625,7 +578,7 @@ test "a late item can't give its position another arm than a move that's on offe
 // A and B are aboard, and the only offer has had no answer.
 fn awaiting_answer_to(offer: Correction) -> Planner {
   var planner = awaiting_late_load([container_a, container_b], [offer])
-  Ramp.send.answer_next(:timed_out)
+  prime(:misses_it)
   expect planner.run() is :unanswered(_) and sent([offer])
   planner
 }
@@ -692,19 +645,14 @@ test "an unanswered offload frees its item's name and position once it's settled
   })
 }
 
-// The aircraft that awaits late load, with another arm.
-fn with_swaps(arm: Arm, items: [Item], offers: [Correction]) -> Planner {
-  aircraft = Aircraft { ..awaiting_late_load([], []).sheet.aircraft, arm }
-  planner_for(Sheet.new(aircraft, copy items), offers)
-}
-
 // Its plan is to move A forward, after which the swap would put B there.
 fn with_swap_and_move() -> Planner {
-  with_swaps(
-    19_300,
+  sheet = containerized(
     [item("A", 300, at_41, 2), item("B", 900, at_42, 2)],
-    [:swap("A", "B"), :move("A", at_11)],
+    arm: 19_300,
+    unlisted: [at_p, at_31],
   )
+  planner_for(sheet, [:swap("A", "B"), :move("A", at_11)])
 }
 
 test "a swap goes off offer once its item has moved, and may be offered again" {
@@ -753,20 +701,10 @@ test "a swap takes its items' other swaps off offer, and leaves their moves and 
 
     stale: List<Correction> = [:swap("A", "B"), :swap("A", "C"), :swap("D", "B")]
     staying: List<Correction> = [:swap("C", "D"), :offload("A"), :move("B", bulk)]
-    var planner = with_swaps(19_400, items, stale + staying)
+    var planner =
+      planner_for(containerized(items, arm: 19_400, unlisted: [at_p, at_31]), stale + staying)
     expect planner.run() is :restored(_) and sent([:swap("A", "B")])
     expect arm_of(planner) == "19302" and on_offer(planner) == staying
-  })
-}
-
-type Answer = does_it | refuses | does_it_silently | misses_it | refuses_late
-
-// Sets what the ramp says to its next instruction.
-fn prime(answer: Answer) {
-  Ramp.send.answer_next(match answer {
-    :does_it => :done
-    :refuses => :cannot("no")
-    :does_it_silently | :misses_it | :refuses_late => :timed_out
   })
 }
 
@@ -883,24 +821,6 @@ test "a position keeps one arm through any offers, runs and settling" (events: L
       expect has_one_arm_each(planner.sheet.items, on_offer(planner))
     }
   })
-}
-
-// Makes an offer. Only the present sheet and offers may decide whether it's accepted.
-fn expect_fair_hearing(edit planner: Planner, offer: Correction) {
-  (items, offers) = (copy planner.sheet.items, on_offer(planner))
-  if not offer.items().all(name => items.any(item => item.name == name)) {
-    expect planner.offer(offer, radio) fails BadLoad.unknown_item(_)
-  } else if offers.any(other => sound_alike(other, offer)) {
-    expect planner.offer(offer, radio) fails AlreadyOffered { .. }
-  } else if not has_one_arm_each(items, offers + [offer]) {
-    expect planner.offer(offer, radio) fails BadLoad.two_arms(_, _)
-  } else {
-    planner.offer(offer, radio)
-    expect on_offer(planner) == offers + [offer]
-    return
-  }
-
-  expect planner.sheet.items == items and on_offer(planner) == offers
 }
 
 test "late items fit in among any offers, runs and settling" (seed: u64, answers: [Answer; 8]) {
