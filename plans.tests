@@ -19,6 +19,40 @@ fn plan_for(sheet: Sheet, offers: [Correction], effort: Size = 1_000_000) -> Fin
 
 fn Plan.corrections(self) -> List<Correction> { @steps.map(step => step.correction) }
 
+fn expect_agreement(flight: Flight) -> Finding {
+  finding = plan_for(flight.sheet, flight.offers)
+  best = best_rank(flight)
+  expect rank(flight, finding.plan().corrections()) == best
+  expect (finding is :found(_)) == (best.0 == 0 and best.1 == 0)
+  expect finding.plan().is_shortest
+
+  // The offloads come first, and the rest are in the order of the offers, as far as there's room.
+  sent = finding.plan().corrections()
+  stowing = flight.offers.filter(offer => offer is not :offload(_) and sent.has(offer))
+  offloads = sent.filter(correction => correction is :offload(_))
+  expect first_order_with_room(flight.sheet.aircraft, flight.sheet.items, offloads + stowing)
+    == sent
+  finding
+}
+
+// The model's rank of a wide-body's plan, which has to have room in the order that it's given.
+fn shortest_for(flight: Flight) -> Rank {
+  finding = plan_for(flight.sheet, flight.offers, effort: 10_000_000)
+  expect finding is :found(plan) and plan.is_shortest
+  sent = finding.plan().corrections()
+  expect first_order_with_room(flight.sheet.aircraft, flight.sheet.items, sent) == sent
+  rank(flight, sent) else panic("the plan breaks a rule")
+}
+
+// Whether the plan would restore the load without one of its steps, in any order that has room.
+fn has_spare_step(flight: Flight, plan: [Correction]) -> Bool {
+  for at in 0..plan.size {
+    if rank(flight, plan[..at] + plan[at + 1..]) is some((0, 0, _, _)) { return true }
+  }
+
+  false
+}
+
 test "offloads come first, from the lowest priority up" {
   sheet =
     loaded([item("bags", 150, tail), item("express", 300, tail, 9), item("mail", 10, tail, -4)])
@@ -57,38 +91,22 @@ test "an offload only waits for a lower one that's on offer" {
     == [:offload("express")]
 }
 
-fn expect_agreement(flight: Flight) -> Finding {
-  finding = plan_for(flight.sheet, flight.offers)
-  best = best_rank(flight)
-  expect rank(flight, finding.plan().corrections()) == best
-  expect (finding is :found(_)) == (best.0 == 0 and best.1 == 0)
-  expect finding.plan().is_shortest
-
-  // The offloads come first, and the rest are in the order of the offers, as far as there's room.
-  sent = finding.plan().corrections()
-  stowing = flight.offers.filter(offer => offer is not :offload(_) and sent.has(offer))
-  offloads = sent.filter(correction => correction is :offload(_))
-  expect first_order_with_room(flight.sheet.aircraft, flight.sheet.items, offloads + stowing)
-    == sent
-  finding
-}
-
 test "no subset of the offers beats the plan" (seed: u64) {
   _ = expect_agreement(random_flight(seed))
 }
 
-test "nor on a fixed run of flights, which has long plans and hopeless loads" {
+test "no subset beats the plan on a fixed run of flights, with long plans and hopeless loads" {
   set_time_limit(120s)
   findings = List.filled_by(1_000, seed => expect_agreement(random_flight(u64(seed))))
   expect findings.count(finding => finding is :impossible(_)) >= 100
   expect findings.count(finding => finding is :found(plan) and plan.steps.size >= 3) >= 20
 }
 
-test "nor on a flight with listed positions" (seed: u64) {
+test "no subset beats the plan on a flight with listed positions" (seed: u64) {
   _ = expect_agreement(random_fitted_flight(seed))
 }
 
-test "nor on a fixed run of those, in which many plans have to make room" {
+test "no subset beats the plan on a fixed run of flights whose plans often have to make room" {
   set_time_limit(120s)
   var hopeless = 0, making_room = 0
   for seed in 0..1_500 {
@@ -103,11 +121,11 @@ test "nor on a fixed run of those, in which many plans have to make room" {
   expect hopeless >= 150 and making_room >= 100
 }
 
-test "nor on an airliner whose limits leave no room to spare" (seed: u64) {
+test "no subset beats the plan on an airliner whose limits leave no room to spare" (seed: u64) {
   _ = expect_agreement(random_airliner(seed, 8, 10).0)
 }
 
-test "nor on a fixed run of larger ones" {
+test "no subset beats the plan on a fixed run of larger airliners" {
   set_time_limit(120s)
   findings = List.filled_by(150, seed => expect_agreement(random_airliner(u64(seed), 10, 12).0))
   expect findings.count(finding => finding is :impossible(_)) >= 20
@@ -184,15 +202,6 @@ test "a full load gets its shortest plan" {
   expect finding.plan().after.items.size == 100
 }
 
-// The model's rank of a wide-body's plan, which has to have room in the order that it's given.
-fn shortest_for(flight: Flight) -> Rank {
-  finding = plan_for(flight.sheet, flight.offers, effort: 10_000_000)
-  expect finding is :found(plan) and plan.is_shortest
-  sent = finding.plan().corrections()
-  expect first_order_with_room(flight.sheet.aircraft, flight.sheet.items, sent) == sent
-  rank(flight, sent) else panic("the plan breaks a rule")
-}
-
 test "a wide-body with everything on offer gets its shortest plan" {
   set_time_limit(120s)
   flight = wide_body(arm: 33_700)
@@ -254,15 +263,6 @@ test "a wide-body keeps its cargo, though its offloads would use up the search's
   )
 
   expect shortest_for(flight) == (0, 0, 4, 0)
-}
-
-// Whether the plan would restore the load without one of its steps, in any order that has room.
-fn has_spare_step(flight: Flight, plan: [Correction]) -> Bool {
-  for at in 0..plan.size {
-    if rank(flight, plan[..at] + plan[at + 1..]) is some((0, 0, _, _)) { return true }
-  }
-
-  false
 }
 
 test "no bag comes off for nothing, though the search is cut short" {
