@@ -1,6 +1,6 @@
 import ./airliners { random_airliner }
 import ./envelope { Corner, Envelope }
-import ./fitted { random_fitted_flight, wide_body, wide_body_with }
+import ./fitted { random_fitted_flight }
 import ./model { Flight, Rank, best_rank, first_order_with_room, random_flight, rank }
 import ./samples {
   at_11, at_12, at_31, at_41, at_42, at_p, back, bulk, front, item, listed_aircraft, loaded,
@@ -8,6 +8,7 @@ import ./samples {
 }
 import ./sheet { Aircraft, Hold, Miss, Position }
 import ./steps { step_for }
+import ./test/fleet { every_correction, wide_body, wide_body_with }
 
 fn steps_for(sheet: Sheet, offers: [Correction]) -> List<Step> {
   offers.map(offer => step_for(sheet, offer))
@@ -33,6 +34,10 @@ fn expect_agreement(flight: Flight) -> Finding {
   expect first_order_with_room(flight.sheet.aircraft, flight.sheet.items, offloads + stowing)
     == sent
   finding
+}
+
+fn with_everything_on_offer(sheet: Sheet) -> Flight {
+  Flight { sheet, offers: every_correction(sheet) }
 }
 
 // The model's rank of a wide-body's plan, which has to have room in the order that it's given.
@@ -204,10 +209,10 @@ test "a full load gets its shortest plan" {
 
 test "a wide-body with everything on offer gets its shortest plan" {
   set_time_limit(120s)
-  flight = wide_body(arm: 33_700)
+  flight = with_everything_on_offer(wide_body(arm: 33_700))
   expect flight.offers.size == 1_274 and flight.sheet.miss() == Miss { kg: 0, mm: 305 }
   expect shortest_for(flight) == (0, 0, 3, 0)
-  expect shortest_for(wide_body(arm: 33_650)) == (0, 0, 2, 0)
+  expect shortest_for(with_everything_on_offer(wide_body(arm: 33_650))) == (0, 0, 2, 0)
 }
 
 test "a plan isn't marked as the shortest while an equally short one might offload less" {
@@ -228,7 +233,14 @@ test "a plan isn't marked as the shortest while an equally short one might offlo
 
 test "a wide-body keeps its cargo, though its offloads would use up the search's effort" {
   set_time_limit(120s)
-  flight = wide_body_with(
+  envelope = Envelope.new(
+    [120_000, 200_000].map(weight => Corner { weight, arm: 32_200 }),
+    [120_000, 200_000].map(weight => Corner { weight, arm: 33_500 }),
+  )
+
+  sheet = wide_body_with(
+    envelope,
+    forward_rows: 8,
     [
       ("F10", 963),
       ("A0", 897),
@@ -262,7 +274,9 @@ test "a wide-body keeps its cargo, though its offloads would use up the search's
     arm: 34_298,
   )
 
-  expect shortest_for(flight) == (0, 0, 4, 0)
+  // The moves are offered first, then the swaps, and then the offloads.
+  offers = every_correction(sheet).sorted_by(offer => (offer is :offload(_), offer is :swap(_, _)))
+  expect shortest_for(Flight { sheet, offers }) == (0, 0, 4, 0)
 }
 
 test "no bag comes off for nothing, though the search is cut short" {
@@ -297,7 +311,7 @@ test "with any effort, a plan that restores the load has no step to spare" {
 test "with only moves on offer, it finds the plan that has to make room" {
   // Moves to the four empty positions aren't enough, and no other single step helps.
   set_time_limit(120s)
-  var flight = wide_body(arm: 33_950)
+  var flight = with_everything_on_offer(wide_body(arm: 33_950))
   flight.offers.retain(offer => offer is :move(_, _))
   expect shortest_for(flight) == (0, 0, 5, 0)
 }
@@ -324,7 +338,7 @@ test "a position that nothing relieves is soon known to be hopeless, among 2^40 
 
 test "a wide-body with five positions over their limits gets a plan of five steps" {
   set_time_limit(120s)
-  flight = wide_body(arm: 33_000)
+  flight = with_everything_on_offer(wide_body(arm: 33_000))
   var aircraft = copy flight.sheet.aircraft
   for at, edit listing in aircraft.positions {
     listing.max_weight = if at < 27 { 1_500 } else { 850 }

@@ -2,25 +2,13 @@
 
 import random
 import runs
-import trim {
-  Aircraft, Corner, Correction, Envelope, Finding, Hold, Item, Listing, Planner, Position, Sheet,
-}
+import trim { Aircraft, Correction, Finding, Item, Listing, Position, Sheet }
+import ./fleet { freighter, pieces, planner_with }
 
-const back = Position { name: "2", hold: "aft", arm: 52_000 }
 const bulk = Position { name: "bulk", hold: "forward", arm: 12_000 }
 const pallet = Position { name: "P", hold: "forward", arm: 12_000 }
 
 data Flight { positions: List<Listing> = [], items: List<Item> = [], offers: List<Correction> = [] }
-
-// These make it tail-heavy. The aft hold lists no positions.
-fn pieces() -> List<Item> {
-  List.filled_by(1_000, at => Item {
-    name: "{at}",
-    weight: 20 + at * 37 % 80,
-    priority: at % 5,
-    position: back,
-  })
-}
 
 // Each piece may go to bulk, come off, or go to any of 16 positions that are taken for good.
 fn with_loose_load(overlaps: List<Text>) -> Flight {
@@ -109,20 +97,8 @@ fn with_one_long_queue() -> Flight {
 
 // Returns what the planner found, and how long that took.
 fn timed(title: Str, flight: Flight) -> (Finding, Duration) {
-  envelope = Envelope.new(
-    [Corner { weight: 180_000, arm: 31_000 }, Corner { weight: 300_000, arm: 31_500 }],
-    [Corner { weight: 180_000, arm: 33_000 }, Corner { weight: 300_000, arm: 33_500 }],
-  )
-
-  holds: List<Hold> = [
-    Hold { name: "forward", max_weight: 40_000 },
-    Hold { name: "aft", max_weight: 90_000 },
-  ]
-
-  aircraft = Aircraft { envelope, holds, weight: 200_000, arm: 34_000, positions: flight.positions }
-  var planner = Planner.new(Sheet.new(aircraft, flight.items))
-  for offer in flight.offers { planner.offer(offer, _ => :confirmed) }
-
+  aircraft = Aircraft { ..freighter(arm: 34_000), positions: flight.positions }
+  planner = planner_with(Sheet.new(aircraft, flight.items), flight.offers)
   started = Clock.monotonic()
   finding = planner.plan()
   wait = Clock.monotonic() - started
