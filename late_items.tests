@@ -3,10 +3,12 @@
 import runs
 import ./ramp { FakeRamp, Ramp, arm_of, heard, on_offer, planner_for, prime, radio, sent }
 import ./samples {
-  at_11, at_12, at_31, at_41, at_42, at_p, bulk, containerized, front, item, narrow_body,
+  at_11, at_12, at_31, at_41, at_42, at_p, bulk, containerized, front, item, listed_aircraft,
+  narrow_body,
 }
 import ./trim {
-  BadLoad, Correction, Item, MayClash, Miss, Planner, Position, Settlement, Unsettled,
+  Aircraft, BadLoad, Correction, Item, MayClash, Miss, Planner, Position, Settlement, Sheet,
+  Unsettled,
 }
 
 with Ramp = FakeRamp.new()
@@ -216,5 +218,35 @@ test "an unanswered offload frees its item's name and position once it's settled
     expect planner.add_item(item("C", 500, at_42)) fails BadLoad.clash("B", "C")
     planner.settle(:done)
     expect planner.add_item(item("B", 500, at_42)) succeeds
+  })
+}
+
+test "a late item that was refused isn't counted, even by a run, until it's added again" {
+  runs.keeping(() => {
+    sheet = containerized([container_a, item("mail", 400, bulk, 2)], arm: 19_250, unlisted: [at_31])
+    var planner = planner_for(sheet, [:move("A", at_11)])
+    prime(:does_it_silently)
+    expect planner.run() is :unanswered(_)
+
+    late = item("X", 2_500, at_41, 2)
+    expect planner.add_item(late) fails BadLoad.clash("A", "X")
+    planner.settle(:done)
+    expect planner.run() is :restored(plan) and plan.steps.is_empty()
+    expect planner.sheet.item("X") is none
+
+    planner.add_item(late)
+    expect planner.sheet.miss() == Miss { kg: 0, mm: 21 }
+  })
+}
+
+test "a late item may bring a load that's too light within its limits" {
+  runs.keeping(() => {
+    aircraft = Aircraft { ..listed_aircraft(arm: 19_000, unlisted: [at_31]), weight: 39_000 }
+    var planner = planner_for(Sheet.new(aircraft, [item("A", 900, at_12, 2)]), [:offload("A")])
+    :impossible(closest) = planner.run() else panic("there's no plan")
+    expect closest.steps.is_empty() and closest.after.miss() == Miss { kg: 100, mm: 0 }
+
+    planner.add_item(item("mail", 100, bulk, 2))
+    expect planner.run() is :restored(_) and planner.sheet.weight() == 40_000 and sent([])
   })
 }

@@ -2,8 +2,10 @@
 
 import runs
 import ./ramp { FakeRamp, Ramp, arm_of, heard, planner_for, prime, radio, sent }
-import ./samples { at_11, at_12, at_31, at_41, at_42, at_p, bulk, containerized, item }
-import ./trim { Miss, Planner, Position }
+import ./samples {
+  at_11, at_12, at_31, at_41, at_42, at_p, bulk, containerized, item, listed_aircraft,
+}
+import ./trim { Miss, Planner, Position, Sheet }
 
 with Ramp = FakeRamp.new()
 
@@ -116,5 +118,34 @@ test "a position may be over its limit between steps, but not at the end" {
     expect planner.run() is :impossible(closest) and closest.steps.is_empty()
     planner.offer(:move("mail", at_42), radio)
     expect planner.run() is :restored(_) and sent([:move("A", bulk), :move("mail", at_42)])
+  })
+}
+
+test "an item isn't in its own way, but its neighbor under a pallet's position is" {
+  runs.keeping(() => {
+    (a, b) = (item("A", 900, at_11, 2), item("B", 100, at_12, 2))
+    var alone = planner_for(containerized([a], arm: 18_805, unlisted: [at_31]), [:move("A", at_p)])
+    expect alone.sheet.miss() == Miss { kg: 0, mm: 10 }
+    expect alone.run() is :restored(_) and sent([:move("A", at_p)])
+
+    var beside =
+      planner_for(containerized([a, b], arm: 18_805, unlisted: [at_31]), [:move("A", at_p)])
+    :impossible(closest) = beside.run() else panic("there's no plan")
+    expect closest.steps.is_empty() and closest.after.miss() == Miss { kg: 0, mm: 25 }
+  })
+}
+
+test "a plan that stops halfway isn't undone, and may leave a hold over its limit" {
+  runs.keeping(() => {
+    var aircraft = listed_aircraft(arm: 19_450, unlisted: [at_31])
+    aircraft.holds[0].max_weight = 1_000
+    sheet = Sheet.new(aircraft, [item("A", 900, at_42, 2), item("B", 300, at_12, 2)])
+    var planner = planner_for(sheet, [:move("A", at_11), :move("B", at_41)])
+    prime(:does_it)
+    prime(:refuses)
+    expect planner.run() is :refused(_, _)
+    expect planner.sheet.items == [item("A", 900, at_11, 2), item("B", 300, at_12, 2)]
+    expect planner.sheet.miss() == Miss { kg: 200, mm: 0 }
+    expect planner.run() is :impossible(_) and sent([:move("A", at_11), :move("B", at_41)])
   })
 }

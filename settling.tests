@@ -3,8 +3,8 @@
 import runs
 import ./model { random_flight }
 import ./ramp { FakeRamp, Ramp, heard, on_offer, planner_for, prime, radio }
-import ./samples { front, narrow_body }
-import ./trim { BadLoad, Planner, Position }
+import ./samples { at_11, at_31, at_41, at_42, containerized, front, item, narrow_body }
+import ./trim { AlreadyOffered, BadLoad, Item, Planner, Position, Unsettled }
 
 with Ramp = FakeRamp.new()
 
@@ -59,6 +59,22 @@ test "an item whose offload was refused late doesn't have to come off first" {
     planner.settle(:refused)
     expect planner.run() is :restored(_) and heard()[1..] == ["offload bags"]
     expect planner.sheet.weight() == 56_600 and planner.sheet.item("mail") is not none
+  })
+}
+
+test "the errors for a repeated offer and an unsettled instruction give its words" {
+  runs.keeping(() => {
+    items: List<Item> = [item("A", 300, at_41, 2), item("B", 900, at_42, 2)]
+    var planner =
+      planner_for(containerized(items, arm: 19_300, unlisted: [at_31]), [:move("A", at_11)])
+    expect planner.offer(:move("A", at_11), radio) fails AlreadyOffered(error)
+      and "{error}" == "this is already on offer: move A to position 11 in hold forward"
+
+    prime(:misses_it)
+    expect planner.run() is :unanswered(_)
+    expect planner.plan() fails Unsettled(error)
+      and "{error}"
+        == "the ramp hasn't said whether this was done: move A to position 11 in hold forward"
   })
 }
 

@@ -1,5 +1,20 @@
+import ./envelope { BadEnvelope, Corner }
 import ./model { has_one_arm_each }
 import ./samples { Spot, back, item, loaded, narrow_body, nose, small_aircraft, tail, wing }
+
+// An empty aircraft at 18,600 mm, whose forward limit steps aft between 55,000 kg and `step_at`.
+fn with_a_step(weight: Weight, step_at: Weight) -> Sheet {
+  plain = narrow_body().aircraft
+  forward: List<Corner> = [
+    Corner { weight: 40_000, arm: 18_550 },
+    Corner { weight: 55_000, arm: 18_550 },
+    Corner { weight: step_at, arm: 18_700 },
+    Corner { weight: 62_500, arm: 18_700 },
+  ]
+
+  envelope = Envelope.new(forward, plain.envelope.aft)
+  Sheet.new(Aircraft { ..plain, envelope, weight, arm: 18_600 }, [])
+}
 
 test "a sheet adds up its load" {
   sheet = loaded([item("bags", 100, nose), item("mail", 150, tail)])
@@ -21,6 +36,14 @@ test "a miss counts each limit that's broken" {
 
   // 500 kg over the maximum, and 300 kg and 100 kg over in the holds.
   expect loaded([item("a", 500, nose), item("b", 500, tail)]).miss() == Miss { kg: 900, mm: 0 }
+}
+
+test "a step in the envelope is drawn as two corners 1 kg apart" {
+  expect with_a_step(weight: 55_000, step_at: 55_001).is_within_limits()
+  expect with_a_step(weight: 55_001, step_at: 55_001).miss() == Miss { kg: 0, mm: 100 }
+  expect with_a_step(weight: 55_000, step_at: 55_000) fails BadEnvelope.corners_not_rising
+  expect "{BadEnvelope.corners_not_rising}"
+    == "each side of the envelope needs two or more corners, by rising weight"
 }
 
 test "a load that makes no sense is refused" {

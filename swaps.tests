@@ -69,3 +69,40 @@ test "a swap takes its items' other swaps off offer, and leaves their moves and 
     expect arm_of(planner) == "19302" and on_offer(planner) == staying
   })
 }
+
+test "a swap that's offered while a move is unanswered goes off offer if the move was done" {
+  runs.keeping(() => {
+    items: List<Item> = [item("A", 300, at_41, 2), item("B", 900, at_42, 2)]
+    var planner =
+      planner_for(containerized(items, arm: 19_300, unlisted: [at_31]), [:move("A", at_11)])
+    prime(:misses_it)
+    expect planner.run() is :unanswered(_) and sent([:move("A", at_11)])
+    planner.offer(:swap("A", "B"), radio)
+
+    settlement = each(Settlement.all)
+    planner.settle(settlement)
+    left: List<Correction> = match settlement {
+      :done => []
+      :not_done => [:move("A", at_11), :swap("A", "B")]
+      :refused => [:swap("A", "B")]
+    }
+
+    expect on_offer(planner) == left
+  })
+}
+
+test "a swap that's offered after a run has stopped is for where its items are now" {
+  runs.keeping(() => {
+    items: List<Item> = [item("A", 900, at_41, 2), item("B", 100, at_11, 2)]
+    sheet = containerized(items, arm: 19_350, unlisted: [at_31])
+    var planner = planner_for(sheet, [:move("B", at_12), :move("A", at_11)])
+    prime(:does_it)
+    prime(:refuses)
+    expect planner.run() is :refused(_, _)
+
+    planner.offer(:swap("A", "B"), radio)
+    expect planner.run() is :restored(_)
+    expect sent([:move("B", at_12), :move("A", at_11), :swap("A", "B")])
+    expect planner.sheet.items == [item("A", 900, at_12, 2), item("B", 100, at_41, 2)]
+  })
+}
