@@ -16,28 +16,28 @@ import ./units { Arm, Weight }
 
 part proofs/bounds
 
-// A gauge is a number that each choice changes by a fixed amount. There are these four, and then
-// one for each hold's weight.
-const total_weight = 0
-const tail_moment = 1
-const nose_moment = 2
-const unrelieved = 3
-const first_hold = 4
+// The table has a column for each number that a choice changes by a fixed amount. There are these
+// four, and then one for each hold's weight.
+const weight_column = 0
+const tail_moment_column = 1
+const nose_moment_column = 2
+const unrelieved_column = 3
+const first_hold_column = 4
 
-// `falls[count]` says how far each gauge can fall by `count` choices at most, with no two for the
-// same item. It has a run of gauges for each position in the tier that the choices may start from.
-pub type Reach { gauge_count: Size, falls: List<List<Int>> }
+// `falls[count]` says how far each number can fall by `count` choices at most, with no two for the
+// same item. It has all of the columns for each index in the tier that the choices may start from.
+pub type Reach { column_count: Size, falls: List<List<Int>> }
 
 pub fn Reach.new(tier: Tier) -> Reach {
   claim result.is_for(tier)
 
-  gauge_count = first_hold + tier.start.holds.size
-  Reach { gauge_count, falls: [List.filled((tier.choices.size + 1) * gauge_count, 0)] }
+  column_count = first_hold_column + tier.start.holds.size
+  Reach { column_count, falls: [List.filled((tier.choices.size + 1) * column_count, 0)] }
 }
 
-// What a row costs. The positions' gauge is free, so that effort goes as far with a list as
-// without.
-pub fn Reach.row_effort(self, tier: Tier) -> Size { (tier.choices.size + 1) * (@gauge_count - 1) }
+// What a row costs. The `unrelieved_column` is free, so that effort goes as far with listed
+// positions as without.
+pub fn Reach.row_effort(self, tier: Tier) -> Size { (tier.choices.size + 1) * (@column_count - 1) }
 
 // Lets `least_miss` be asked about one more choice than before.
 pub fn Reach.deepen(edit self, tier: Tier) {
@@ -45,7 +45,7 @@ pub fn Reach.deepen(edit self, tier: Tier) {
 
   claim @is_for(tier) and @falls.size == old @falls.size + 1
 
-  (width, fewer) = (@gauge_count, @falls[@falls.size - 1])
+  (width, fewer) = (@column_count, @falls[@falls.size - 1])
   spec count = @falls.size
   var row = List.filled(fewer.size, 0), next_item = tier.choices.size
   for at, choice in reverse tier.choices {
@@ -54,29 +54,29 @@ pub fn Reach.deepen(edit self, tier: Tier) {
 
     if tier.choices.get(at + 1) is some(next) and next.item != choice.item { next_item = at + 1 }
     prove next_item == item_end(tier.choices, at)
-    for gauge in 0..width {
-      with_it = fewer[next_item * width + gauge] - shift(choice, tier.pivot, gauge)
-      row[at * width + gauge] = max(row[(at + 1) * width + gauge], with_it)
+    for column in 0..width {
+      with_it = fewer[next_item * width + column] - shift(choice, tier.pivot, column)
+      row[at * width + column] = max(row[(at + 1) * width + column], with_it)
     }
   }
 
   @falls.push(row)
 }
 
-// What a choice does to a gauge.
-fn shift(choice: Choice, pivot: Arm, gauge: Size) -> Int {
-  claim result == shift_of(choice, pivot, gauge)
+// What a choice does to the number in a column.
+fn shift(choice: Choice, pivot: Arm, column: Size) -> Int {
+  claim result == shift_of(choice, pivot, column)
 
-  match gauge {
-    bounds.total_weight => whole(choice.total.weight)
-    bounds.tail_moment => choice.moment_about(pivot)
-    bounds.nose_moment => -choice.moment_about(pivot)
-    bounds.unrelieved => -choice.relief
-    else => whole(choice.effect[gauge - first_hold].weight)
+  match column {
+    bounds.weight_column => whole(choice.total.weight)
+    bounds.tail_moment_column => choice.moment_about(pivot)
+    bounds.nose_moment_column => -choice.moment_about(pivot)
+    bounds.unrelieved_column => -choice.relief
+    else => whole(choice.effect[column - first_hold_column].weight)
   }
 }
 
-// Adding up to `count` choices from position `first` on can't bring either part of the miss below
+// Adding up to `count` choices from index `first` on can't bring either part of the miss below
 // this. `total` is the candidate's.
 pub fn Reach.least_miss(
   self,
@@ -95,27 +95,28 @@ pub fn Reach.least_miss(
 
   claim is_least_miss(result, tier, plan, first, count)
 
-  falls = @falls[count][first * @gauge_count..]
-  prove every gauge in 0..@gauge_count {
-    gauge < falls.size and falls[gauge] == fall(tier, gauge, first, count)
+  falls = @falls[count][first * @column_count..]
+  prove every column in 0..@column_count {
+    column < falls.size and falls[column] == fall(tier, column, first, count)
   }
 
   aircraft = candidate.sheet.aircraft
   heaviest: Weight = whole(total.weight)
-  lightest: Weight = heaviest - falls[total_weight]
+  lightest: Weight = heaviest - falls[weight_column]
 
   envelope = aircraft.envelope
   var kg = max(0, max(lightest - envelope.max_weight(), envelope.min_weight() - heaviest))
-  kg += max(0, candidate.unrelieved - falls[unrelieved])
+  kg += max(0, candidate.unrelieved - falls[unrelieved_column])
   spec kg_outside = kg
   for hold, load in candidate.holds {
     invariant kg == kg_outside + least_overload(tier, plan, first, count, hold)
 
-    kg += max(0, whole(load.weight) - falls[first_hold + hold] - aircraft.holds[hold].max_weight)
+    least_held = whole(load.weight) - falls[first_hold_column + hold]
+    kg += max(0, least_held - aircraft.holds[hold].max_weight)
   }
 
   moment = whole(total.moment) - tier.pivot * heaviest
-  (least, most) = (moment - falls[tail_moment], moment + falls[nose_moment])
+  (least, most) = (moment - falls[tail_moment_column], moment + falls[nose_moment_column])
   spread = Spread { lightest, heaviest, pivot: tier.pivot, least, most }
   miss = Miss { kg, mm: envelope.least_mm_outside(spread) }
   proof rivals_are_in_reach(tier, plan, first, count, spread, miss)
@@ -141,7 +142,7 @@ pub spec fn is_least_miss(
 
 // Each row of the table is right for this tier.
 pub spec fn Reach.is_for(self, tier: Tier) -> Bool {
-  @gauge_count == width_of(tier)
+  @column_count == width_of(tier)
     and @falls.size > 0
     and every count, row in @falls { is_row_from(row, tier, count, 0) }
 }

@@ -24,7 +24,7 @@ import ./units { Arm, KgMm, Weight }
 
 part proofs/candidates
 
-// A step as the search sees it. Its items are positions in the sheet's list, and are the same
+// A step as the search sees it. Its items are indexes in the sheet's list, and are the same
 // unless it's a swap. Only an offload has a priority.
 pub data Choice {
   step: Size,
@@ -47,8 +47,8 @@ pub fn choices_for(sheet: Sheet, steps: [Step]) -> List<Choice> {
     choice.step == at and choice.is_for(sheet, corrections_in(steps))
   }
 
-  var positions = Map<Text, Size>()
-  for at, item in sheet.items { positions[item.name] = at }
+  var indexes = Map<Text, Size>()
+  for at, item in sheet.items { indexes[item.name] = at }
   scales = Scales.new(sheet)
   var choices = List<Choice>()
   for at in 0..steps.size {
@@ -56,7 +56,7 @@ pub fn choices_for(sheet: Sheet, steps: [Step]) -> List<Choice> {
       choice.step == i and choice.is_for(sheet, corrections_in(steps))
     }
 
-    choices.push(Choice.new(sheet, scales, positions, steps, at))
+    choices.push(Choice.new(sheet, scales, indexes, steps, at))
   }
 
   choices
@@ -65,18 +65,18 @@ pub fn choices_for(sheet: Sheet, steps: [Step]) -> List<Choice> {
 fn Choice.new(
   sheet: Sheet,
   scales: Scales,
-  positions: Map<Text, Size>,
+  indexes: Map<Text, Size>,
   steps: [Step],
   at: Size,
 ) -> Choice {
-  proved require every name, i in positions { i < sheet.items.size and sheet.items[i].name == name }
+  proved require every name, i in indexes { i < sheet.items.size and sheet.items[i].name == name }
   proved require scales.shows(sheet.aircraft.positions, sheet.items)
 
   claim result.step == at
   claim if steps[at].is_true_to(sheet) { result.is_for(sheet, corrections_in(steps)) }
 
   Step { correction, effect } = steps[at]
-  items = correction.items().map(name => positions.get(name) else panic("its items are aboard"))
+  items = correction.items().map(name => indexes.get(name) else panic("its items are aboard"))
   (item, partner) = (items[0], items[items.size - 1])
   priority: Int? = if correction is :offload(_) { sheet.items[item].priority } else { none }
   total = total_of(sheet, steps[at])
@@ -121,7 +121,7 @@ pub fn Choice.moment_about(self, arm: Arm) -> Int {
   whole(@total.moment) - arm * whole(@total.weight)
 }
 
-// The picks are positions in the list of offers, and `holds` and `scales` show the load that they
+// The picks are indexes in the list of offers, and `holds` and `scales` show the load that they
 // leave.
 pub type Candidate {
   pub readonly sheet: read Sheet,
@@ -366,7 +366,7 @@ pub spec fn Candidate.has_total(self, total: Load) -> Bool {
 
 pub spec fn Candidate.aboard(self) -> [Item] { replayed(@sheet.items, @plan()) }
 
-// The corrections at these positions. The `else` is only there to give it a value for any number.
+// The corrections at these indexes. The `else` is only there to give it a value for any number.
 pub spec fn picked(offers: [Correction], picks: [Size]) -> [Correction] {
   picks.map(pick => offers.get(pick) else :offload(""))
 }

@@ -63,14 +63,14 @@ internal fn check_clashes(listings: [Listing], items: [Item]) fails BadLoad {
   // Whatever clashes with a later item in a position shows up in a clash with the first.
   for listing in listings {
     first = items.first_where(item => item.position.is_same_as(listing.position)) else continue
-    if in_the_way(listings, items, first.name, first.position).first() is some(other) {
+    if blockers_of(listings, items, first.name, first.position).first() is some(other) {
       fail :clash(first.name, items[other].name)
     }
   }
 }
 
 // The indexes of the other items that the named one would clash with in this position.
-internal fn in_the_way(listings: [Listing], items: [Item], name: Str, to: Position) -> List<Size> {
+internal fn blockers_of(listings: [Listing], items: [Item], name: Str, to: Position) -> List<Size> {
   claim result.all_distinct(at => at) and every at in result { at < items.size }
   claim every at, other in items {
     result.has(at) == (other.name != name and would_clash(listings, other.position, to))

@@ -233,7 +233,7 @@ fn first_with_room(sheet: Sheet, steps: [Step], edit obstacles: Map<Correction, 
       continue
     }
 
-    at = sheet.first_in_the_way(step.correction) else return turn
+    at = sheet.first_blocker(step.correction) else return turn
     obstacles[step.correction] = Obstacle { at, item: sheet.items[at] }
   }
 

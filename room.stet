@@ -1,12 +1,12 @@
 // Tells the search whether a set of steps can be put in an order in which each has room.
 //
-// Each item is handled at most once, so a move can only be held up in two ways: by what's in the
-// place of an item that hasn't left it, or by another move to the same place. The search never
-// adds a step that collides with another, or closes a ring of moves that wait on each other. So its
-// steps have an order just when every item that's in their way has a step that shifts it.
+// Each item is handled at most once, so a move can only be held up in two ways: by an item that
+// hasn't left its position, or by another move to the same position. The search never adds a step
+// that collides with another, or closes a ring of moves that wait on each other. So its steps have
+// an order just when every item that's in their way has a step that shifts it.
 
 import ./candidates { Candidate, Choice, picked }
-import ./layout { Listing, in_the_way, names_clashing_with, would_clash }
+import ./layout { Listing, blockers_of, names_clashing_with, would_clash }
 import ./orders {
   blockers_must_leave, collide, has_order, is_in_the_way, is_ring, is_untangled, stays,
   tangle_has_no_order, untangled_has_order, vacates, waits_for,
@@ -18,9 +18,10 @@ import ./tiers { Tier, shared_with }
 
 part proofs/room
 
-// What a step asks of the listed positions. Items and positions are indexes in the sheet's lists.
+// What a step asks of the listed positions. It gives each item and each position by its index in
+// the sheet's lists.
 pub data Need {
-  // The item whose place it leaves empty, and that place. A swap has none.
+  // The item that it takes out of a position, and that position. A swap has none.
   leaver: Size?,
   from: Size? = none,
   // The items that have to leave before it has room.
@@ -51,7 +52,7 @@ fn Need.new(sheet: Sheet, correction: Correction, item: Size) -> Need {
     :move(name, to) => Need {
       leaver: item,
       from: listed_at(listings, sheet.items[item].position),
-      blockers: in_the_way(listings, sheet.items, name, to),
+      blockers: blockers_of(listings, sheet.items, name, to),
       to: listed_at(listings, to),
       shuts: shut_by(listings, to),
     }
@@ -85,18 +86,18 @@ fn shut_by(listings: [Listing], to: Position) -> List<Size> {
 // back, so that a look at one more takes no longer in a long plan than in a short one.
 pub type Demands {
   positions: List<Tally>,
-  // For each item, the pick that leaves its place empty.
+  // For each item, the pick that takes it out of its position.
   exits: List<Size?>,
   // How many items are in a step's way, and have no exit.
-  in_the_way: Int,
+  count_in_the_way: Int,
 }
-  claim @in_the_way == @positions.sum(tally => tally.in_the_way())
+  claim @count_in_the_way == @positions.sum(tally => tally.count_in_the_way())
 
 // How many steps move an item to a position, how many need it empty, and how many of the items that
 // began in it have no exit.
 data Tally { arrivals: Int = 0, shutting: Int = 0, staying: Int }
 
-fn Tally.in_the_way(self) -> Int {
+fn Tally.count_in_the_way(self) -> Int {
   if @shutting > 0 { @staying } else { 0 }
 }
 
@@ -107,7 +108,7 @@ pub fn Demands.new(sheet: Sheet) -> Demands {
     staying: sheet.items.count(item => listing.position.is_same_as(item.position)),
   })
 
-  Demands { positions, exits: List.filled(sheet.items.size, none), in_the_way: 0 }
+  Demands { positions, exits: List.filled(sheet.items.size, none), count_in_the_way: 0 }
 }
 
 // Adds a step's needs, with `by` as 1, or takes them back, with -1. Its item then has this exit.
@@ -141,17 +142,17 @@ fn Demands.set(edit self, at: Size, tally: Tally) {
   claim at < old @positions.size and @positions == (old @positions).with_item_at(at, tally)
   claim @exits == old @exits
 
-  @in_the_way += tally.in_the_way() - @positions[at].in_the_way()
+  @count_in_the_way += tally.count_in_the_way() - @positions[at].count_in_the_way()
   @positions[at] = tally
 }
 
 // How many items would be in the way if this need was added.
-fn Demands.in_the_way_with(self, need: Need) -> Int {
+fn Demands.count_in_the_way_with(self, need: Need) -> Int {
   claim if need.shuts.all_distinct(at => at) {
     result == range_list(0, @positions.size).sum(at => @way_with(need.from, need.shuts, at))
   }
 
-  var count = @in_the_way - if @is_wanted(need) { 1 } else { 0 }
+  var count = @count_in_the_way - if @is_wanted(need) { 1 } else { 0 }
   proof none_shut_yet(self, need.from)
   for done, at in need.shuts {
     invariant if need.shuts.all_distinct(i => i) {
@@ -168,7 +169,7 @@ fn Demands.in_the_way_with(self, need: Need) -> Int {
   count
 }
 
-// Whether a step is waiting for the place that this one would leave.
+// Whether a step is waiting for the position that this one would leave.
 fn Demands.is_wanted(self, need: Need) -> Bool {
   need.from is some(at) and @positions[at].shutting > 0
 }
@@ -186,7 +187,7 @@ pub fn can_make_room(candidate: Candidate) -> Bool {
     candidate.plan(),
   )
   proof untangled_has_order(candidate.sheet, candidate.plan())
-  candidate.demands.in_the_way == 0
+  candidate.demands.count_in_the_way == 0
 }
 
 // Whether this choice would collide with one of the candidate's steps, or close a ring of them.
@@ -253,8 +254,8 @@ fn chain_to(candidate: Candidate, goal: Size, pick: Size, edit seen: List<Bool>)
   none
 }
 
-// Whether it's plain that the choice at this position in the tier couldn't be given room, along
-// with the candidate's steps, by `count` of the later ones.
+// Whether it's plain that the choice at this index in the tier couldn't be given room, along with
+// the candidate's steps, by `count` of the later ones.
 pub fn is_dead_end(candidate: Candidate, tier: Tier, at: Size, count: Size) -> Bool {
   proved require tier.has(candidate), at < tier.choices.size
 
@@ -273,8 +274,8 @@ pub fn is_dead_end(candidate: Candidate, tier: Tier, at: Size, count: Size) -> B
 
   (demands, choice) = (candidate.demands, tier.choices[at])
   need = candidate.needs[choice.step]
-  in_the_way = demands.in_the_way_with(need)
-  if in_the_way > count {
+  count_in_the_way = demands.count_in_the_way_with(need)
+  if count_in_the_way > count {
     proof more_in_the_way(candidate, choice.step)
     proof too_many_are_hopeless(tier, longer, at + 1, count)
     return true
@@ -286,7 +287,7 @@ pub fn is_dead_end(candidate: Candidate, tier: Tier, at: Size, count: Size) -> B
   }
 
   // An earlier move to the same position had the same items in its way.
-  if in_the_way == 0 or (need.to is some(to) and demands.positions[to].arrivals > 0) {
+  if count_in_the_way == 0 or (need.to is some(to) and demands.positions[to].arrivals > 0) {
     return false
   }
 
@@ -298,14 +299,14 @@ pub fn is_dead_end(candidate: Candidate, tier: Tier, at: Size, count: Size) -> B
   true
 }
 
-// Whether the choice before this position was the last that would shift an item that's in the way.
+// Whether the choice before this index was the last that would shift an item that's in the way.
 pub fn has_missed_exit(candidate: Candidate, tier: Tier, at: Size) -> Bool {
   proved require tier.has(candidate)
 
   claim if result { is_hopeless(tier, candidate.plan(), at, tier.choices.size) }
 
   demands = candidate.demands
-  if demands.in_the_way == 0 or at == 0 { return false }
+  if demands.count_in_the_way == 0 or at == 0 { return false }
   item = tier.choices[at - 1].item
   if tier.last_exits[item] != at - 1 or demands.exits[item] is not none { return false }
   need = candidate.needs[tier.choices[at - 1].step]
@@ -413,7 +414,7 @@ pub spec fn Demands.follows(self, earlier: Demands, need: Need, by: Int, exit: S
     }
 }
 
-// No way to add up to `count` of the tier's choices, from position `first` on, gives the plan an
+// No way to add up to `count` of the tier's choices, from index `first` on, gives the plan an
 // order.
 pub spec fn is_hopeless(tier: Tier, plan: [Correction], first: Int, count: Int) -> Bool {
   every rival: Draft {
@@ -424,7 +425,7 @@ pub spec fn is_hopeless(tier: Tier, plan: [Correction], first: Int, count: Int) 
   }
 }
 
-// No later choice than the one that's given leaves an item's place empty.
+// No later choice than the one that's given takes an item out of its position.
 pub spec fn are_last_exits(exits: [Int], needs: [Need], choices: [Choice]) -> Bool {
   opaque
 

@@ -8,8 +8,8 @@ import ./sheet { Correction, Item, Position, Sheet }
 
 part proofs/scales
 
-// What a step does to the positions that have limits: these kilograms go from one to another. The
-// positions are indexes in the aircraft's list, and none stands for anywhere else.
+// What a step does to the positions that have limits: these kilograms go from one to another. Each
+// is given by its index in the aircraft's list, and none stands for anywhere else.
 pub data Transfer { from: Size?, to: Size?, kg: Int }
 
 pub fn Transfer.new(sheet: Sheet, correction: Correction, item: Item, partner: Item) -> Transfer {
@@ -37,11 +37,11 @@ pub fn Transfer.new(sheet: Sheet, correction: Correction, item: Item, partner: I
   }
 }
 
-fn Transfer.gain(self, position: Int) -> Int {
-  claim result == @gain_of(position)
+fn Transfer.gain(self, at: Int) -> Int {
+  claim result == @gain_of(at)
 
-  (if @to is some(to) and to == position { @kg } else { 0 })
-    - if @from is some(from) and from == position { @kg } else { 0 }
+  (if @to is some(to) and to == at { @kg } else { 0 })
+    - if @from is some(from) and from == at { @kg } else { 0 }
 }
 
 fn limited(sheet: Sheet, at: Position) -> Size? {
@@ -91,13 +91,13 @@ pub fn Scales.take_back(edit self, transfer: Transfer) {
   @shift(transfer.to, -transfer.kg)
 }
 
-fn Scales.shift(edit self, position: Size?, kg: Int) {
+fn Scales.shift(edit self, index: Size?, kg: Int) {
   claim @excess.size == old @excess.size
   claim every i, was in old @excess {
-    @excess[i] == was + if position is some(shifted) and shifted == i { kg } else { 0 }
+    @excess[i] == was + if index is some(shifted) and shifted == i { kg } else { 0 }
   }
 
-  at = position else return
+  at = index else return
   @overload += max(0, @excess[at] + kg) - max(0, @excess[at])
   @excess[at] += kg
 }
@@ -111,9 +111,9 @@ pub spec fn Transfer.is_for(self, sheet: Sheet, correction: Correction) -> Bool 
   }
 }
 
-spec fn Transfer.gain_of(self, position: Int) -> Int {
-  (if @to is some(to) and to == position { @kg } else { 0 })
-    - if @from is some(from) and from == position { @kg } else { 0 }
+spec fn Transfer.gain_of(self, at: Int) -> Int {
+  (if @to is some(to) and to == at { @kg } else { 0 })
+    - if @from is some(from) and from == at { @kg } else { 0 }
 }
 
 pub spec fn Scales.shows(self, listings: [Listing], items: [Item]) -> Bool {

@@ -25,7 +25,7 @@ import ./tiers {
 
 part proofs/search
 
-// The best set's picks are positions in the list of steps, in no particular order. No plan scores
+// The best set's picks are indexes in the list of steps, in no particular order. No plan scores
 // less than `floor`, which is the best's own score if the search finished.
 pub data Proposal { best: Best, floor: Score }
 
@@ -340,7 +340,7 @@ fn Search.try_tier(edit self, tier: Tier, edit reach: Reach, count: Int) {
   @explore(edit candidate, tier, reach, 0, count)
 }
 
-// Considers each way to add exactly `count` of the tier's choices, from position `first` on, that
+// Considers each way to add exactly `count` of the tier's choices, from index `first` on, that
 // could meet the candidate's demands for room.
 fn Search.explore(
   edit self,

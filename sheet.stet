@@ -2,8 +2,8 @@
 
 import ./envelope { Envelope, no_distance_is_allowed }
 import ./layout {
-  Listing, check_clashes, check_listed_arm, check_listings, check_position, fits_listings,
-  has_no_clash, has_position, in_the_way, is_good_list, is_within_limit, position_overload,
+  Listing, blockers_of, check_clashes, check_listed_arm, check_listings, check_position,
+  fits_listings, has_no_clash, has_position, is_good_list, is_within_limit, position_overload,
   would_clash,
 }
 import ./units { Arm, Kg, KgMm, Weight, max_kg }
@@ -257,11 +257,11 @@ pub fn Sheet.check(self, correction: Correction) fails BadLoad {
 internal fn Sheet.has_room_for(self, correction: Correction) -> Bool {
   claim result == has_room(@aircraft, @items, correction)
 
-  @first_in_the_way(correction) is none
+  @first_blocker(correction) is none
 }
 
 // The index of an item that leaves the correction no room.
-internal fn Sheet.first_in_the_way(self, correction: Correction) -> Size? {
+internal fn Sheet.first_blocker(self, correction: Correction) -> Size? {
   claim if result is some(at) {
     at < @items.size and blocks(@aircraft, @items[at], correction)
   } else {
@@ -269,7 +269,7 @@ internal fn Sheet.first_in_the_way(self, correction: Correction) -> Size? {
   }
 
   :move(name, to) = correction else return none
-  blockers = in_the_way(@aircraft.positions, @items, name, to)
+  blockers = blockers_of(@aircraft.positions, @items, name, to)
 
   // Each of them blocks the move, and nothing else does.
   prove every at, item in @items { blockers.has(at) == blocks(@aircraft, item, correction) }

@@ -118,7 +118,7 @@ pub spec fn forced(choices: [Choice], priority: Int) -> [Correction] {
     .map(choice => choice.correction)
 }
 
-// Those of the choices from position `first` on that a rival plan has, in the tier's order.
+// Those of the choices from index `first` on that a rival plan has, in the tier's order.
 pub spec fn shared_with(choices: [Choice], first: Int, rival: [Correction]) -> [Correction] {
   decreases choices.size - first
   claim result.size <= max(0, choices.size - first)

@@ -183,9 +183,9 @@ proof fn in_the_way_is_counted(
 ) {
   require demands.are_of(sheet, offers, plan)
 
-  claim demands.in_the_way == sheet.items.count(item => is_in_the_way(sheet, plan, item))
+  claim demands.count_in_the_way == sheet.items.count(item => is_in_the_way(sheet, plan, item))
 
-  counts = demands.positions.map(tally => tally.in_the_way())
+  counts = demands.positions.map(tally => tally.count_in_the_way())
   prove every at, listing in sheet.aircraft.positions {
     counts[at] == in_the_way_at(listing, sheet, plan)
   } by {
@@ -526,7 +526,7 @@ proof fn none_shut_yet(demands: Demands, from: Size?) {
   spec size = demands.positions.size
 
   claim range_list(0, size).sum(at => demands.way_with(from, [], at))
-    == demands.in_the_way
+    == demands.count_in_the_way
       - if from is some(at) and at < size and demands.positions[at].shutting > 0 { 1 } else { 0 }
 }
 
@@ -587,7 +587,7 @@ proof fn too_many_are_hopeless(tier: Tier, plan: [Correction], first: Int, count
   }
 }
 
-// A step only empties one item's place.
+// A step only takes one item out of its position.
 proof fn each_needs_a_step(sheet: Sheet, plan: [Correction], rest: [Correction]) {
   require has_order(sheet, plan + rest)
 

@@ -46,7 +46,7 @@ spec fn Search.beats_all_of_size(self, size: Int) -> Bool {
   }
 }
 
-// The best beats each way to add `count` of the tier's choices to a plan, from position `first` on.
+// The best beats each way to add `count` of the tier's choices to a plan, from index `first` on.
 spec fn Search.beats_all_from(
   self,
   tier: Tier,
@@ -60,7 +60,7 @@ spec fn Search.beats_all_from(
   }
 }
 
-// The same, for the ways that have a choice from before position `at`.
+// The same, for the ways that have a choice from before index `at`.
 spec fn Search.beats_all_before(
   self,
   tier: Tier,
