@@ -201,7 +201,7 @@ pub fn Candidate.add(edit self, choice: Choice) {
   @unrelieved -= choice.relief
   need = @needs[choice.step]
   spec demands_before = @demands
-  @demands.shift(need, 1, choice.step)
+  @demands.add(need, choice.step)
   proof one_more_need(@sheet, @offers, plan, choice.step, need, demands_before, @demands)
   prove picked(@offers, @picks) == plan + [choice.correction]
 
@@ -233,7 +233,7 @@ pub fn Candidate.take_back(edit self, choice: Choice) {
   @unrelieved += choice.relief
   need = @needs[choice.step]
   spec demands_after = @demands
-  @demands.shift(need, -1, none)
+  @demands.take_back(need)
   spec plan = picked(@offers, @picks)
   prove longer == plan + [choice.correction]
   proof one_more_is_workable(@sheet, plan, choice.correction)

@@ -111,31 +111,49 @@ pub fn Demands.new(sheet: Sheet) -> Demands {
   Demands { positions, exits: List.filled(sheet.items.size, none), count_in_the_way: 0 }
 }
 
-// Adds a step's needs, with `by` as 1, or takes them back, with -1. Its item then has this exit.
-pub fn Demands.shift(edit self, need: Need, by: Int, exit: Size?) {
+// Adds the needs of this pick.
+pub fn Demands.add(edit self, need: Need, pick: Size) {
   proved require need.shuts.all_distinct(at => at)
 
-  claim @follows(old self, need, by, exit)
+  claim @follows(old self, need) and @has_exit(old self, need, pick)
 
   for done, at in need.shuts {
-    invariant every i, was in old @positions {
-      @positions[i].arrivals == was.arrivals
-        and @positions[i].staying == was.staying
-        and @positions[i].shutting == was.shutting + if need.shuts[..done].has(i) { by } else { 0 }
-    }
+    invariant are_shut(@positions, old @positions, need.shuts[..done])
 
-    @set(at, Tally { ..@positions[at], shutting: @positions[at].shutting + by })
+    @set(at, Tally { ..@positions[at], shutting: @positions[at].shutting + 1 })
   }
 
   if need.to is some(at) {
-    @set(at, Tally { ..@positions[at], arrivals: @positions[at].arrivals + by })
+    @set(at, Tally { ..@positions[at], arrivals: @positions[at].arrivals + 1 })
   }
 
   if need.from is some(at) {
-    @set(at, Tally { ..@positions[at], staying: @positions[at].staying - by })
+    @set(at, Tally { ..@positions[at], staying: @positions[at].staying - 1 })
   }
 
-  if need.leaver is some(item) { @exits[item] = exit }
+  if need.leaver is some(item) { @exits[item] = pick }
+}
+
+pub fn Demands.take_back(edit self, need: Need) {
+  proved require need.shuts.all_distinct(at => at)
+
+  claim (old self).follows(self, need) and @has_exit(old self, need, none)
+
+  for done, at in need.shuts {
+    invariant are_shut(old @positions, @positions, need.shuts[..done])
+
+    @set(at, Tally { ..@positions[at], shutting: @positions[at].shutting - 1 })
+  }
+
+  if need.to is some(at) {
+    @set(at, Tally { ..@positions[at], arrivals: @positions[at].arrivals - 1 })
+  }
+
+  if need.from is some(at) {
+    @set(at, Tally { ..@positions[at], staying: @positions[at].staying + 1 })
+  }
+
+  if need.leaver is some(item) { @exits[item] = none }
 }
 
 fn Demands.set(edit self, at: Size, tally: Tally) {
@@ -396,22 +414,25 @@ spec fn Tally.is_of(self, listing: Listing, sheet: Sheet, plan: [Correction]) ->
       == sheet.items.count(item => listing.position.is_same_as(item.position) and stays(plan, item))
 }
 
-// These are the earlier demands, once `shift` has been called with these arguments.
-pub spec fn Demands.follows(self, earlier: Demands, need: Need, by: Int, exit: Size?) -> Bool {
+// These are the earlier tallies, once the need has been added.
+pub spec fn Demands.follows(self, earlier: Demands, need: Need) -> Bool {
   opaque
 
-  @positions.size == earlier.positions.size
-    and (every at, was in earlier.positions {
-      @positions[at].arrivals
-          == was.arrivals + (if need.to is some(to) and to == at { by } else { 0 })
-        and @positions[at].shutting == was.shutting + (if need.shuts.has(at) { by } else { 0 })
-        and @positions[at].staying
-          == was.staying - (if need.from is some(from) and from == at { by } else { 0 })
-    })
-    and @exits.size == earlier.exits.size
-    and every at, was in earlier.exits {
-      @exits[at] == if need.leaver is some(leaver) and leaver == at { exit } else { was }
-    }
+  @positions.size == earlier.positions.size and every at, was in earlier.positions {
+    @positions[at].arrivals == was.arrivals + (if need.to is some(to) and to == at { 1 } else { 0 })
+      and @positions[at].shutting == was.shutting + (if need.shuts.has(at) { 1 } else { 0 })
+      and @positions[at].staying
+        == was.staying - (if need.from is some(from) and from == at { 1 } else { 0 })
+  }
+}
+
+// The need's item has this exit, and the others have those that they had earlier.
+pub spec fn Demands.has_exit(self, earlier: Demands, need: Need, exit: Size?) -> Bool {
+  opaque
+
+  @exits.size == earlier.exits.size and every at, was in earlier.exits {
+    @exits[at] == if need.leaver is some(leaver) and leaver == at { exit } else { was }
+  }
 }
 
 // No way to add up to `count` of the tier's choices, from index `first` on, gives the plan an

@@ -1,5 +1,14 @@
 part of room
 
+// These are the earlier tallies, with one more step shutting each of these positions.
+spec fn are_shut(tallies: [Tally], earlier: [Tally], shut: [Size]) -> Bool {
+  tallies.size == earlier.size and every at, was in earlier {
+    tallies[at].arrivals == was.arrivals
+      and tallies[at].staying == was.staying
+      and tallies[at].shutting == was.shutting + if shut.has(at) { 1 } else { 0 }
+  }
+}
+
 // Adding a step's needs takes the demands from one plan to the next.
 pub proof fn one_more_need(
   sheet: Sheet,
@@ -15,7 +24,9 @@ pub proof fn one_more_need(
   spec longer = plan + [offers[pick]]
 
   require is_workable(sheet, longer)
-  require before.are_of(sheet, offers, plan), after.follows(before, need, 1, pick)
+  require before.are_of(sheet, offers, plan),
+    after.follows(before, need),
+    after.has_exit(before, need, pick)
 
   claim after.are_of(sheet, offers, longer)
 
@@ -41,7 +52,9 @@ pub proof fn one_less_need(
   spec longer = plan + [offers[pick]]
 
   require is_workable(sheet, longer)
-  require after.are_of(sheet, offers, longer), before.follows(after, need, -1, none)
+  require after.are_of(sheet, offers, longer),
+    after.follows(before, need),
+    before.has_exit(after, need, none)
 
   claim before.are_of(sheet, offers, plan)
 
