@@ -310,7 +310,7 @@ pub fn is_dead_end(candidate: Candidate, tier: Tier, at: Size, count: Size) -> B
   }
 
   item = need.blockers.first_where(
-    item => demands.exits[item] is none and tier.last_exits[item] <= at
+    item => demands.exits[item] is none and not tier.has_exit_after(item, at)
   ) else return false
   proof blocker_is_in_the_way(candidate, choice.step, item)
   proof too_late_for_room(tier, longer, item, at + 1, count)
@@ -334,10 +334,10 @@ pub fn has_missed_exit(candidate: Candidate, tier: Tier, at: Size) -> Bool {
   true
 }
 
-pub fn last_exits_in(needs: [Need], choices: [Choice], item_count: Size) -> List<Int> {
+pub fn last_exits_in(needs: [Need], choices: [Choice], item_count: Size) -> List<Size?> {
   claim are_last_exits(result, needs, choices)
 
-  var exits = List.filled(item_count, -1)
+  var exits: List<Size?> = List.filled(item_count, none)
   for at, choice in choices {
     if needs[choice.step].leaver is some(item) { exits[item] = at }
   }
@@ -447,12 +447,12 @@ pub spec fn is_hopeless(tier: Tier, plan: [Correction], first: Int, count: Int) 
 }
 
 // No later choice than the one that's given takes an item out of its position.
-pub spec fn are_last_exits(exits: [Int], needs: [Need], choices: [Choice]) -> Bool {
+pub spec fn are_last_exits(exits: [Size?], needs: [Need], choices: [Choice]) -> Bool {
   opaque
 
   every at, choice in choices {
     if needs.get(choice.step) is some(need) and need.leaver is some(item) {
-      exits.get(item) is some(last) and at <= last
+      exits.get(item) is some(some(last)) and at <= last
     }
   }
 }

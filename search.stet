@@ -249,7 +249,7 @@ fn Search.try_without_each(edit self, nothing: Candidate, choices: [Choice], pic
 
     spec earlier = self
     choice = choices[pick]
-    if choice.priority is some(priority) and priority < highest {
+    if choice.priority is not none and choice.priority != highest {
       proof lower_offload_is_needed(self, choices, picks, pick, highest)
       continue
     }
@@ -275,16 +275,11 @@ fn Search.try_without_each(edit self, nothing: Candidate, choices: [Choice], pic
   }
 }
 
-// The highest priority that these picks offload, or the lowest that there is if they offload none.
-fn highest_offload(choices: [Choice], picks: [Size]) -> Int {
+// The highest priority that these picks offload.
+fn highest_offload(choices: [Choice], picks: [Size]) -> Int? {
   claim is_highest_offload(result, choices, picks)
 
-  var highest = Int.min_value()
-  for pick in picks {
-    if choices[pick].priority is some(priority) { highest = max(highest, priority) }
-  }
-
-  highest
+  picks.filter_map(pick => choices[pick].priority).max()
 }
 
 // Considers every set of exactly this size that could beat the best.

@@ -26,8 +26,8 @@ pub type Tier {
   pub readonly choices: List<Choice>,
   // An arm to take moments about. The bounds are tightest if it's at the limit that's broken.
   pub readonly pivot: Arm,
-  // For each item, where the last of the choices is that would leave its place empty, or else -1.
-  pub readonly last_exits: List<Int>,
+  // For each item, the index of the last choice that would take it out of its position.
+  pub readonly last_exits: List<Size?>,
 }
   claim is_at_priority(@start.sheet.items, @start.offers, @start.plan(), @priority)
   claim every choice in @choices {
@@ -67,6 +67,11 @@ pub fn Tier.new(nothing: Candidate, choices: [Choice], priority: Int) -> Tier {
   proof every_plan_is_there(start, choices, priority, unsorted, free)
   last_exits = last_exits_in(start.needs, free, start.sheet.items.size)
   Tier { priority, start, choices: free, pivot, last_exits }
+}
+
+// Whether a choice after this index would take the item out of its position.
+pub fn Tier.has_exit_after(self, item: Size, at: Size) -> Bool {
+  @last_exits[item] is some(last) and at < last
 }
 
 // The candidate that offloads all that it can below this priority.

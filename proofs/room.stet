@@ -647,7 +647,7 @@ proof fn too_late_for_room(tier: Tier, plan: [Correction], item: Size, first: In
   spec sheet = tier.start.sheet
 
   require item < sheet.items.size, is_in_the_way(sheet, plan, sheet.items[item]), 0 <= first
-  require not (tier.last_exits.get(item) is some(last) and first <= last)
+  require not (tier.last_exits.get(item) is some(some(last)) and first <= last)
 
   claim is_hopeless(tier, plan, first, count)
 
@@ -671,7 +671,7 @@ proof fn exit_is_later(tier: Tier, item: Size, at: Int, rival: [Correction]) {
   require any step in shared_with(tier.choices, at, rival) { vacates(step, sheet.items[item].name) }
   decreases tier.choices.size - at
 
-  claim tier.last_exits.get(item) is some(last) and at <= last
+  claim tier.last_exits.get(item) is some(some(last)) and at <= last
 
   if not vacates(tier.choices[at].correction, sheet.items[item].name) {
     exit_is_later(tier, item, at + 1, rival)

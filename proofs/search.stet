@@ -100,10 +100,10 @@ spec fn is_least_without(
   }
 }
 
-spec fn is_highest_offload(highest: Int, choices: [Choice], picks: [Size]) -> Bool {
+spec fn is_highest_offload(highest: Int?, choices: [Choice], picks: [Size]) -> Bool {
   (every pick in picks {
-    if offload_at(choices, pick) is some(priority) { priority <= highest }
-  }) and (highest == Int.min_value() or any pick in picks { offload_at(choices, pick) == highest })
+    if offload_at(choices, pick) is some(priority) { highest is some(top) and priority <= top }
+  }) and (highest is none or any pick in picks { offload_at(choices, pick) == highest })
 }
 
 spec fn offload_at(choices: [Choice], pick: Size) -> Int? { (try choices.get(pick)).priority }
@@ -333,17 +333,18 @@ proof fn lower_offload_is_needed(
   choices: [Choice],
   picks: [Size],
   pick: Size,
-  highest: Int,
+  highest: Int?,
 ) {
   spec (sheet, offers) = (search.sheet, search.offers)
 
-  require are_all_choices(choices, sheet, offers), pick < choices.size
+  require are_all_choices(choices, sheet, offers), pick < choices.size, picks.has(pick)
   require is_highest_offload(highest, choices, picks),
-    choices[pick].priority is some(priority) and priority < highest
+    choices[pick].priority is not none and choices[pick].priority != highest
 
   claim search.beats_all_without(picked(offers, picks), offers[pick])
 
-  if picks.first_where(other => offload_at(choices, other) == highest) is some(top) {
+  if highest is some(priority)
+      and picks.first_where(other => offload_at(choices, other) == priority) is some(top) {
     (lower, higher) = (sheet.items[choices[pick].item], sheet.items[choices[top].item])
     prove lower.priority < higher.priority and picked(offers, picks).has(offers[top])
     prove every rest: Draft {
@@ -361,7 +362,7 @@ proof fn rest_may_combine(
   choices: [Choice],
   picks: [Size],
   pick: Size,
-  highest: Int,
+  highest: Int?,
   reordered: [Correction],
   rest: [Correction],
 ) {
@@ -373,7 +374,7 @@ proof fn rest_may_combine(
   require may_combine(sheet, offers, plan),
     has_order(sheet, plan),
     is_highest_offload(highest, choices, picks)
-  require not (choices[pick].priority is some(priority) and priority < highest)
+  require choices[pick].priority is none or choices[pick].priority == highest
   require is_permutation(plan, reordered), reordered == rest + [offers[pick]]
 
   claim is_all_but(rest, plan, offers[pick]) and is_workable(sheet, reordered)
@@ -384,7 +385,7 @@ proof fn rest_may_combine(
   prove every step in plan { step == offers[pick] or rest.has(step) }
   tangle_has_no_order(sheet, rest, plan)
   prove every item in sheet.items {
-    if plan.has(:offload(item.name)) { item.priority <= highest }
+    if plan.has(:offload(item.name)) { highest is some(top) and item.priority <= top }
   } by {
     if picks.first_where(other => offers[other] == :offload(item.name)) is some(other) {
       prove offload_at(choices, other) == item.priority
@@ -392,7 +393,7 @@ proof fn rest_may_combine(
   }
 
   prove every item in sheet.items {
-    if offers[pick] == :offload(item.name) { item.priority >= highest }
+    if offers[pick] == :offload(item.name) { highest == item.priority }
   }
 
   unfold takes_lowest_first(sheet.items, offers, plan)
