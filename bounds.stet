@@ -134,8 +134,8 @@ pub spec fn is_least_miss(
   every rival: Draft {
     rest = shared_with(tier.choices, first, rival.steps)
     if rest.size <= count and is_workable(tier.start.sheet, plan + rest) {
-      miss.kg <= cost_of(tier.start.sheet, plan + rest).0
-        and miss.mm <= cost_of(tier.start.sheet, plan + rest).1
+      miss.kg <= cost_of(tier.start.sheet, plan + rest).kg
+        and miss.mm <= cost_of(tier.start.sheet, plan + rest).mm
     }
   }
 }

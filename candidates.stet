@@ -303,7 +303,7 @@ pub fn Candidate.total(self) -> Load {
 }
 
 pub fn Candidate.offloaded_kg(self, total: Load) -> Int {
-  claim if @has_total(total) { result == cost_of(@sheet, @plan()).3 }
+  claim if @has_total(total) { result == cost_of(@sheet, @plan()).offloaded_kg }
 
   proof replay_makes_sense(@sheet, @plan())
   proof miss_by_gauges(@sheet.aircraft, @aboard())

@@ -6,10 +6,10 @@ import ./gauges { total_weight }
 import ./orders { has_order, order_is_for_the_set, some_step_has_room }
 import ./ranking { Best, Score }
 import ./rules {
-  Draft, always_has_room, cost_of, has_no_plan, has_no_spare_step, is_all_but, is_allowed, is_lean,
-  is_least_cost, is_needed, is_workable, keeps_priority, lean_in_any_order, no_miss_is_best,
-  no_weight_is_added, offloads_rise, order_is_ignored, replayed, sorted_plan_is_sound,
-  stowing_keeps_weight, takes_lowest_first,
+  Cost, Draft, always_has_room, cost_of, has_no_plan, has_no_spare_step, is_all_but, is_allowed,
+  is_lean, is_least_cost, is_needed, is_workable, keeps_priority, lean_in_any_order,
+  no_miss_is_best, no_weight_is_added, offloads_rise, order_is_ignored, replayed,
+  sorted_plan_is_sound, stowing_keeps_weight, takes_lowest_first,
 }
 import ./search { Proposal, enough_effort, propose }
 import ./sheet {
@@ -61,7 +61,7 @@ pub fn find_plan(sheet: Sheet, offers: [Step], effort: Size) -> Finding {
 
   // The offloads never leave it worse off than a search without them.
   claim if searched(sheet, without_offloads(offers), effort) returns other {
-    result.plan().cost(sheet) <= other.plan.cost(sheet)
+    result.plan().cost_on(sheet) <= other.plan.cost_on(sheet)
   }
 
   claim if identical(without_offloads(offers), offers) {
@@ -106,7 +106,8 @@ fn searched(sheet: Sheet, offers: [Step], effort: Size) -> Attempt {
     and arms_agree(sheet.aircraft, sheet.items, corrections_in(offers))
 
   claim is_sound(result.plan, sheet, corrections_in(offers))
-  claim beats_all_considered(result.plan, sheet) and result.score.cost() == result.plan.cost(sheet)
+  claim beats_all_considered(result.plan, sheet)
+    and result.score.cost() == result.plan.cost_on(sheet)
   claim is_least_cost(result.floor.cost(), sheet, corrections_in(offers))
   claim is_lean(sheet, corrections_in(offers), corrections_in(result.plan.steps))
   claim result.plan.is_shortest == (result.score <= result.floor)
@@ -266,8 +267,12 @@ pub spec fn without_offloads(offers: [Step]) -> [Step] {
   offers.filter(offer => offer.correction is not :offload(_))
 }
 
+spec fn Plan.cost_on(self, sheet: Sheet) -> Cost { cost_of(sheet, corrections_in(@steps)) }
+
+// The same, for a caller's claims, which can't name `Cost`.
 pub spec fn Plan.cost(self, sheet: Sheet) -> (Int, Int, Int, Int) {
-  cost_of(sheet, corrections_in(@steps))
+  Cost { kg, mm, actions, offloaded_kg } = @cost_on(sheet)
+  (kg, mm, actions, offloaded_kg)
 }
 
 // The plan's steps are allowed together, keep the priority rule, and leave the load that it says.
@@ -283,7 +288,7 @@ pub spec fn is_sound(plan: Plan, sheet: Sheet, offers: [Correction]) -> Bool {
 // Neither doing nothing, nor any candidate that the search has considered in this call, costs less
 // than this plan.
 pub spec fn beats_all_considered(plan: Plan, sheet: Sheet) -> Bool {
-  cost = plan.cost(sheet)
+  cost = plan.cost_on(sheet)
   cost <= cost_of(sheet, [])
     and every Best.consider(_, _, _, other) returned _ { cost <= cost_of(sheet, other) }
 }
@@ -291,5 +296,5 @@ pub spec fn beats_all_considered(plan: Plan, sheet: Sheet) -> Bool {
 // If the plan says that it's the shortest, then no allowed plan comes closer, comes as close with
 // fewer actions, or is as close and as short and offloads less.
 pub spec fn is_honest(plan: Plan, sheet: Sheet, offers: [Correction]) -> Bool {
-  not plan.is_shortest or is_least_cost(plan.cost(sheet), sheet, offers)
+  not plan.is_shortest or is_least_cost(plan.cost_on(sheet), sheet, offers)
 }

@@ -1,5 +1,6 @@
 // Keeps the best of the candidates that a search considers.
 
+import ./rules { Cost }
 import ./sheet { Correction, Miss }
 
 // Lower is better, and the fields count in this order. The last makes a plan that moves cargo beat
@@ -8,8 +9,8 @@ pub data Score { miss: Miss, actions: Size, offloaded_kg: Int }
 
 pub Score is Ordered
 
-pub spec fn Score.cost(self) -> (Int, Int, Int, Int) {
-  (@miss.kg, @miss.mm, @actions, @offloaded_kg)
+pub spec fn Score.cost(self) -> Cost {
+  Cost { kg: @miss.kg, mm: @miss.mm, actions: @actions, offloaded_kg: @offloaded_kg }
 }
 
 pub type Best {

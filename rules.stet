@@ -25,14 +25,23 @@ pub spec fn replayed(items: [Item], plan: [Correction]) -> [Item] {
 
 // The kilograms and millimeters by which a plan leaves the load outside its limits, its number of
 // actions, and the kilograms that it offloads. They count in that order, and lower is better.
-pub spec fn cost_of(sheet: Sheet, plan: [Correction]) -> (Int, Int, Int, Int) {
+pub spec data Cost { kg: Int, mm: Int, actions: Int, offloaded_kg: Int }
+
+pub Cost is Ordered
+
+pub spec fn cost_of(sheet: Sheet, plan: [Correction]) -> Cost {
   aboard = replayed(sheet.items, plan)
   (kg, mm) = miss_of(sheet.aircraft, aboard)
-  (kg, mm, plan.size, total_weight(sheet.items) - total_weight(aboard))
+  Cost {
+    kg,
+    mm,
+    actions: plan.size,
+    offloaded_kg: total_weight(sheet.items) - total_weight(aboard),
+  }
 }
 
 // No allowed plan costs less than this.
-pub spec fn is_least_cost(cost: (Int, Int, Int, Int), sheet: Sheet, offers: [Correction]) -> Bool {
+pub spec fn is_least_cost(cost: Cost, sheet: Sheet, offers: [Correction]) -> Bool {
   every rival: Draft {
     if is_allowed(sheet, offers, rival.steps) { cost <= cost_of(sheet, rival.steps) }
   }

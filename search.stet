@@ -12,7 +12,7 @@ import ./orders {
 import ./ranking { Best, Score }
 import ./room { can_make_room, has_missed_exit, is_dead_end, is_hopeless, needs_for, would_tangle }
 import ./rules {
-  Draft, cost_of, is_all_but, is_allowed, is_lean, is_least_cost, is_needed, is_workable,
+  Cost, Draft, cost_of, is_all_but, is_allowed, is_lean, is_least_cost, is_needed, is_workable,
   may_combine, no_repeats, no_weight_is_added, one_more_is_workable, order_is_ignored, replayed,
   start_is_workable, takes_lowest_first,
 }

@@ -203,7 +203,7 @@ proof fn rivals_are_in_reach(
   prove every rival: Draft {
     rest = shared_with(tier.choices, first, rival.steps)
     if rest.size <= count and is_workable(sheet, plan + rest) {
-      miss.kg <= cost_of(sheet, plan + rest).0 and miss.mm <= cost_of(sheet, plan + rest).1
+      miss.kg <= cost_of(sheet, plan + rest).kg and miss.mm <= cost_of(sheet, plan + rest).mm
     }
   } by {
     rest = shared_with(tier.choices, first, rival.steps)

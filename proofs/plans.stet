@@ -75,7 +75,7 @@ proof fn stowing_plan_is_sound(
   require every step in stowing { offers.has(step) and step is not :offload(_) }
   require is_sound(plan, sheet, stowing)
 
-  claim is_sound(plan, sheet, offers) and plan.cost(sheet).3 == 0
+  claim is_sound(plan, sheet, offers) and plan.cost_on(sheet).offloaded_kg == 0
 
   stowing_keeps_weight(sheet.items, corrections_in(plan.steps))
 }
@@ -130,7 +130,8 @@ proof fn cheaper_costs_no_cargo(
   require is_sound(finding.plan(), sheet, offers), is_sound(other.plan(), sheet, offers)
   require (finding is :found(_)) == may_fly(sheet.aircraft, finding.plan().after.items)
   require (other is :found(_)) == may_fly(sheet.aircraft, other.plan().after.items)
-  require finding.plan().cost(sheet) <= other.plan().cost(sheet), other.plan().cost(sheet).3 == 0
+  require finding.plan().cost_on(sheet) <= other.plan().cost_on(sheet),
+    other.plan().cost_on(sheet).offloaded_kg == 0
 
   claim costs_no_cargo(finding, other, sheet)
 

@@ -85,7 +85,7 @@ spec fn Search.beats_all_without(self, plan: [Correction], step: Correction) -> 
 }
 
 spec fn is_least_without(
-  cost: (Int, Int, Int, Int),
+  cost: Cost,
   sheet: Sheet,
   offers: [Correction],
   plan: [Correction],
@@ -145,7 +145,7 @@ proof fn every_plan_has_order(sheet: Sheet, offers: [Correction]) {
 }
 
 proof fn no_plan_adds_weight(sheet: Sheet) {
-  claim every rival: Draft { cost_of(sheet, rival.steps).3 >= 0 } by {
+  claim every rival: Draft { cost_of(sheet, rival.steps).offloaded_kg >= 0 } by {
     no_weight_is_added(sheet.items, [], rival.steps)
   }
 }
@@ -161,14 +161,18 @@ proof fn the_rest_are_no_better(
 ) {
   require search.has(tier), search.beats_all_before(tier, plan, first, at, count)
   require is_least_miss(bound, tier, plan, at, count),
-    search.best.score.cost()
-      <= (bound.kg, bound.mm, plan.size + count, cost_of(search.sheet, plan).3)
+    search.best.score.cost() <= Cost {
+      ..cost_of(search.sheet, plan),
+      kg: bound.kg,
+      mm: bound.mm,
+      actions: plan.size + count,
+    }
 
   claim search.beats_all_from(tier, plan, first, count)
 
   prove every rival: Draft {
-    cost_of(search.sheet, plan).3
-      <= cost_of(search.sheet, plan + shared_with(tier.choices, at, rival.steps)).3
+    cost_of(search.sheet, plan).offloaded_kg
+      <= cost_of(search.sheet, plan + shared_with(tier.choices, at, rival.steps)).offloaded_kg
   } by {
     no_weight_is_added(search.sheet.items, plan, shared_with(tier.choices, at, rival.steps))
   }
