@@ -4,14 +4,14 @@
 import ./candidates { picked }
 import ./gauges { total_weight }
 import ./orders { has_order, order_is_for_the_set, some_step_has_room }
-import ./ranking { Best, Score }
+import ./ranking { Score }
 import ./rules {
   Cost, Draft, always_has_room, cost_of, has_no_plan, has_no_spare_step, is_all_but, is_allowed,
   is_lean, is_least_cost, is_needed, is_workable, keeps_priority, lean_in_any_order,
   no_miss_is_best, no_weight_is_added, offloads_rise, order_is_ignored, replayed,
   sorted_plan_is_sound, stowing_keeps_weight, takes_lowest_first,
 }
-import ./search { Proposal, enough_effort, propose }
+import ./search { Proposal, enough_effort, is_least_considered, propose }
 import ./sheet {
   Aircraft, Correction, Item, Sheet, arms_agree, arms_still_agree, blocks, has_destination,
   has_room, may_fly, no_miss_may_fly,
@@ -285,12 +285,11 @@ pub spec fn is_sound(plan: Plan, sheet: Sheet, offers: [Correction]) -> Bool {
     and plan.after.items == replayed(sheet.items, corrections)
 }
 
-// Neither doing nothing, nor any candidate that the search has considered in this call, costs less
-// than this plan.
+// Neither doing nothing, nor any plan that the search has considered in this call, costs less than
+// this plan.
 pub spec fn beats_all_considered(plan: Plan, sheet: Sheet) -> Bool {
   cost = plan.cost_on(sheet)
-  cost <= cost_of(sheet, [])
-    and every Best.consider(_, _, _, other) returned _ { cost <= cost_of(sheet, other) }
+  cost <= cost_of(sheet, []) and is_least_considered(cost, sheet)
 }
 
 // If the plan says that it's the shortest, then no allowed plan comes closer, comes as close with

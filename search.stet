@@ -35,10 +35,7 @@ pub fn propose(sheet: Sheet, steps: [Step], effort: Size) -> Proposal {
 
   claim is_rightly_scored(result.best, sheet, corrections_in(steps))
   claim result.best.score.cost() <= cost_of(sheet, [])
-  claim every Best.consider(_, _, _, plan) returned _ {
-    result.best.score.cost() <= cost_of(sheet, plan)
-  }
-
+  claim is_least_considered(result.best.score.cost(), sheet)
   claim is_lean(sheet, corrections_in(steps), picked(corrections_in(steps), result.best.picks))
   claim is_least_cost(result.floor.cost(), sheet, corrections_in(steps))
   claim if effort >= enough_effort(steps.size, sheet.aircraft.holds.size) {
@@ -409,7 +406,8 @@ fn Search.explore(
   }
 }
 
-// Scores the candidate, and keeps it if it's the best so far that has room.
+// Scores the candidate, and keeps it if it's the best so far that has room. Every candidate is
+// scored here, so to the claims, the calls of this are the record of what the search considered.
 fn Search.consider(edit self, candidate: Candidate) -> Score {
   proved require candidate.is_for(@sheet, @offers),
     takes_lowest_first(@sheet.items, @offers, candidate.plan()),
@@ -420,10 +418,7 @@ fn Search.consider(edit self, candidate: Candidate) -> Score {
   claim @best.picks == old @best.picks or @best.picks == candidate.picks
 
   score = candidate.score()
-  if score >= @best.score or can_make_room(candidate) {
-    @best.consider(candidate.picks, score, proof_only(candidate.plan()))
-  }
-
+  if can_make_room(candidate) { @best.keep_if_better(candidate.picks, score) }
   score
 }
 
@@ -434,6 +429,14 @@ pub spec fn is_rightly_scored(best: Best, sheet: Sheet, offers: [Correction]) ->
     and may_combine(sheet, offers, plan)
     and has_order(sheet, plan)
     and best.score.cost() == cost_of(sheet, plan)
+}
+
+// No candidate that has been considered in this call costs less, unless it has no order with room,
+// and so isn't a plan.
+pub spec fn is_least_considered(cost: Cost, sheet: Sheet) -> Bool {
+  every Search.consider(_, candidate) returned _ {
+    cost <= cost_of(sheet, candidate.plan()) or not has_order(sheet, candidate.plan())
+  }
 }
 
 // With this much effort the search always finishes, since it could look at every set of the offers

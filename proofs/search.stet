@@ -10,10 +10,7 @@ spec fn Search.follows(self, earlier: Search) -> Bool {
     and @effort_left <= earlier.effort_left
 }
 
-// None of the candidates that have been considered is better than the best.
-spec fn Search.keeps_the_best(self) -> Bool {
-  every Best.consider(_, _, _, plan) returned _ { @best.score.cost() <= cost_of(@sheet, plan) }
-}
+spec fn Search.keeps_the_best(self) -> Bool { is_least_considered(@best.score.cost(), @sheet) }
 
 // A tie counts, and steps that can't make room are no rival.
 spec fn Search.beats(self, plan: [Correction]) -> Bool {
