@@ -3,19 +3,15 @@
 
 import ./candidates { picked }
 import ./gauges { total_weight }
-import ./orders { has_order, order_is_for_the_set, some_step_has_room }
+import ./orders { in_working_order, order_is_for_the_set, rehearse }
 import ./ranking { Score }
 import ./rules {
-  Cost, Draft, always_has_room, cost_of, has_no_plan, has_no_spare_step, is_all_but, is_allowed,
-  is_lean, is_least_cost, is_needed, is_workable, keeps_priority, lean_in_any_order,
-  no_miss_is_best, no_weight_is_added, offloads_rise, order_is_ignored, replayed,
-  sorted_plan_is_sound, stowing_keeps_weight, takes_lowest_first,
+  Cost, Draft, cost_of, has_no_plan, has_no_spare_step, is_all_but, is_allowed, is_lean,
+  is_least_cost, is_needed, keeps_priority, lean_in_any_order, no_miss_is_best, no_weight_is_added,
+  order_is_ignored, replayed, sorted_plan_is_sound, stowing_keeps_weight,
 }
 import ./search { Proposal, enough_effort, is_least_considered, propose }
-import ./sheet {
-  Aircraft, Correction, Item, Sheet, arms_agree, arms_still_agree, blocks, has_destination,
-  has_room, may_fly, no_miss_may_fly,
-}
+import ./sheet { Aircraft, Correction, Sheet, arms_agree, may_fly, no_miss_may_fly }
 import ./steps { Step, are_offers_for, corrections_in }
 
 part proofs/plans
@@ -128,117 +124,6 @@ fn searched(sheet: Sheet, offers: [Step], effort: Size) -> Attempt {
     score: best.score,
     floor,
   }
-}
-
-// Offloads come first, from the lowest priority up, so the priority rule holds wherever the ramp
-// stops, and the moves have all the room that they'll get. Ties keep the order of the offers.
-fn in_working_order(sheet: Sheet, offers: [Step], picks: [Size]) -> List<Step> {
-  proved require every pick in picks { pick < offers.size }
-
-  claim is_permutation(picked(corrections_in(offers), picks), corrections_in(result))
-  claim every step in result {
-    any offer in offers { identical(offer, step) }
-  }
-
-  claim offloads_rise(sheet.items, corrections_in(result))
-
-  ordered = picks.sorted_by(pick => (turn_of(sheet, offers[pick].correction), pick))
-  steps = ordered.map(pick => offers[pick])
-
-  // They're the same picks, sorted by their turns.
-  spec plan = corrections_in(steps)
-  prove plan == picked(corrections_in(offers), ordered)
-  prove every j in 0..plan.size {
-    every i in 0..j { turn_of(sheet, plan[i]) <= turn_of(sheet, plan[j]) }
-  }
-
-  steps
-}
-
-fn turn_of(sheet: Sheet, correction: Correction) -> (Int, Int) {
-  claim every item in sheet.items {
-    if correction == :offload(item.name) { result == (0, item.priority) }
-  }
-
-  if correction is :offload(name) and sheet.item(name) is some(item) {
-    (0, item.priority)
-  } else {
-    (1, 0)
-  }
-}
-
-// Does the steps on a copy of the sheet, each time the first of those left that has room. Returns
-// them in that order, with the load that they leave.
-fn rehearse(sheet: Sheet, steps: [Step]) -> (List<Step>, Sheet) {
-  spec plan = corrections_in(steps)
-
-  proved require is_workable(sheet, plan), has_order(sheet, plan), offloads_rise(sheet.items, plan)
-  proved require arms_agree(sheet.aircraft, sheet.items, plan)
-
-  claim is_permutation(plan, corrections_in(result.0))
-  claim every step in result.0 {
-    any given in steps { identical(given, step) }
-  }
-
-  claim always_has_room(sheet, corrections_in(result.0))
-  claim offloads_rise(sheet.items, corrections_in(result.0))
-  claim identical(result.1.aircraft, sheet.aircraft)
-  claim result.1.items == replayed(sheet.items, corrections_in(result.0))
-
-  var rehearsal = copy sheet, done = List<Step>(), waiting = copy steps
-  var obstacles = Map<Correction, Obstacle>()
-  while not waiting.is_empty() {
-    // The rehearsal shows just the steps that are done.
-    invariant rehearsal.items == replayed(sheet.items, corrections_in(done))
-
-    // The steps that are waiting can still be applied, since no position has gained a second arm.
-    invariant arms_agree(sheet.aircraft, rehearsal.items, plan)
-
-    // What's done and what's waiting are still the plan, in another order.
-    invariant is_reordering(sheet, plan, corrections_in(done), corrections_in(waiting))
-
-    spec (before, left) = (corrections_in(done), corrections_in(waiting))
-    proof never_stuck(sheet, plan, before, left)
-    next = first_with_room(rehearsal, waiting, edit obstacles)
-    proof one_more_sent(sheet, plan, before, left, next)
-    step = waiting.remove(next)
-    proof arms_still_agree(sheet.aircraft, rehearsal.items, plan, step.correction)
-    rehearsal.apply(step.correction)
-    done.push(step)
-    prove corrections_in(done) == before + [left[next]]
-      and corrections_in(waiting) == left.without(next)
-  }
-
-  (done, rehearsal)
-}
-
-// An item that was found in a step's way, and where it was in the sheet's list.
-data Obstacle { at: Size, item: Item }
-
-// A step that's waiting is only looked at again once its obstacle has gone, or a long queue would
-// have the whole sheet searched for each of its steps at each turn.
-fn first_with_room(sheet: Sheet, steps: [Step], edit obstacles: Map<Correction, Obstacle>) -> Size {
-  spec plan = corrections_in(steps)
-
-  proved require any correction in plan { has_room(sheet.aircraft, sheet.items, correction) }
-  proved require are_obstacles(obstacles, sheet.aircraft)
-
-  claim result < steps.size and has_room(sheet.aircraft, sheet.items, plan[result])
-  claim every i in 0..result { not has_room(sheet.aircraft, sheet.items, plan[i]) }
-  claim are_obstacles(obstacles, sheet.aircraft)
-
-  for turn, step in steps {
-    invariant are_obstacles(obstacles, sheet.aircraft)
-
-    if obstacles.get(step.correction) is some(known) and sheet.items.get(known.at) == known.item {
-      continue
-    }
-
-    at = sheet.first_blocker(step.correction) else return turn
-    obstacles[step.correction] = Obstacle { at, item: sheet.items[at] }
-  }
-
-  panic("one of them has room")
 }
 
 // It's just what `find_plan` returns.
