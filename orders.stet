@@ -1,7 +1,6 @@
 // Puts a plan's steps in the order that the ramp is to do them. The spec functions say whether a
 // set of steps has an order with room at each, without naming that order.
 
-import ./candidates { picked }
 import ./layout { would_clash }
 import ./rules {
   Draft, always_has_room, is_allowed, is_handled_by, is_workable, offloads_rise,
@@ -15,29 +14,42 @@ import ./steps { Step, corrections_in }
 
 part proofs/orders
 
-// Offloads come first, from the lowest priority up, so the priority rule holds wherever the ramp
-// stops, and the moves have all the room that they'll get. Ties keep the order of the offers.
-pub fn in_working_order(sheet: Sheet, offers: [Step], picks: [Size]) -> List<Step> {
-  proved require every pick in picks { pick < offers.size }
+// Returns the steps in the order that they're to be sent, with the load that they leave. Offloads
+// go first, and after that the next is always the earliest of those left that has room.
+pub fn in_working_order(sheet: Sheet, steps: [Step]) -> (List<Step>, Sheet) {
+  spec plan = corrections_in(steps)
 
-  claim is_permutation(picked(corrections_in(offers), picks), corrections_in(result))
+  proved require is_workable(sheet, plan), has_order(sheet, plan)
+  proved require arms_agree(sheet.aircraft, sheet.items, plan)
+
+  claim is_working_order(result.0, result.1, sheet, steps)
+
+  in_turn = offloads_first(sheet, steps)
+  proof order_is_ignored(sheet, plan, corrections_in(in_turn))
+  proof order_is_for_the_set(sheet, plan, corrections_in(in_turn))
+  proof permutation_has_same_items(plan, corrections_in(in_turn))
+  rehearse(sheet, in_turn)
+}
+
+// They go from the lowest priority up, so the priority rule holds wherever the ramp stops, and the
+// moves have all the room that they'll get. Ties keep their order.
+fn offloads_first(sheet: Sheet, steps: [Step]) -> List<Step> {
+  claim is_permutation(corrections_in(steps), corrections_in(result))
   claim every step in result {
-    any offer in offers { identical(offer, step) }
+    any given in steps { identical(given, step) }
   }
 
   claim offloads_rise(sheet.items, corrections_in(result))
 
-  ordered = picks.sorted_by(pick => (turn_of(sheet, offers[pick].correction), pick))
-  steps = ordered.map(pick => offers[pick])
+  sorted = steps.sorted_by(step => turn_of(sheet, step.correction))
 
-  // They're the same picks, sorted by their turns.
-  spec plan = corrections_in(steps)
-  prove plan == picked(corrections_in(offers), ordered)
+  // The corrections are sorted by their turns too.
+  spec plan = corrections_in(sorted)
   prove every j in 0..plan.size {
     every i in 0..j { turn_of(sheet, plan[i]) <= turn_of(sheet, plan[j]) }
   }
 
-  steps
+  sorted
 }
 
 fn turn_of(sheet: Sheet, correction: Correction) -> (Int, Int) {
@@ -54,7 +66,7 @@ fn turn_of(sheet: Sheet, correction: Correction) -> (Int, Int) {
 
 // Does the steps on a copy of the sheet, each time the first of those left that has room. Returns
 // them in that order, with the load that they leave.
-pub fn rehearse(sheet: Sheet, steps: [Step]) -> (List<Step>, Sheet) {
+fn rehearse(sheet: Sheet, steps: [Step]) -> (List<Step>, Sheet) {
   spec plan = corrections_in(steps)
 
   proved require is_workable(sheet, plan), has_order(sheet, plan), offloads_rise(sheet.items, plan)
@@ -124,6 +136,20 @@ fn first_with_room(sheet: Sheet, steps: [Step], edit obstacles: Map<Correction, 
   }
 
   panic("one of them has room")
+}
+
+// They're the given steps, in an order in which each has room and no offload comes before one of
+// lower priority, and they leave the load that `after` shows.
+pub spec fn is_working_order(steps: [Step], after: Sheet, sheet: Sheet, given: [Step]) -> Bool {
+  plan = corrections_in(steps)
+  is_permutation(corrections_in(given), plan)
+    and (every step in steps {
+      any other in given { identical(other, step) }
+    })
+    and always_has_room(sheet, plan)
+    and offloads_rise(sheet.items, plan)
+    and identical(after.aircraft, sheet.aircraft)
+    and after.items == replayed(sheet.items, plan)
 }
 
 // No two of the steps collide, and none are in a jam.

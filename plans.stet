@@ -1,14 +1,12 @@
 // Turns the search's answer into a plan. The search only proposes: its steps are replayed here on
 // the load sheet, in whole numbers, and that decides whether they restore the balance.
 
-import ./candidates { picked }
 import ./gauges { total_weight }
-import ./orders { in_working_order, order_is_for_the_set, rehearse }
-import ./ranking { Score }
+import ./orders { in_working_order, is_working_order }
 import ./rules {
   Cost, Draft, cost_of, has_no_plan, has_no_spare_step, is_all_but, is_allowed, is_lean,
-  is_least_cost, is_needed, keeps_priority, lean_in_any_order, no_miss_is_best, no_weight_is_added,
-  order_is_ignored, replayed, sorted_plan_is_sound, stowing_keeps_weight,
+  is_least_cost, is_needed, keeps_priority, lean_in_any_order, moves_and_swaps_keep_weight,
+  no_miss_is_best, no_weight_is_added, replayed, sorted_plan_is_sound,
 }
 import ./search { Proposal, enough_effort, is_least_considered, propose }
 import ./sheet { Aircraft, Correction, Sheet, arms_agree, may_fly, no_miss_may_fly }
@@ -55,75 +53,54 @@ pub fn find_plan(sheet: Sheet, offers: [Step], effort: Size) -> Finding {
     result.plan().is_shortest
   }
 
-  // The offloads never leave it worse off than a search without them.
-  claim if searched(sheet, without_offloads(offers), effort) returns other {
-    result.plan().cost_on(sheet) <= other.plan.cost_on(sheet)
-  }
+  // `offloads_never_hurt` needs this to compare two calls.
+  claim best_proposal(sheet, offers, effort) returns _
+    and result.plan().is_from(best_proposal(sheet, offers, effort), sheet)
 
-  claim if identical(without_offloads(offers), offers) {
-    searched(sheet, offers, effort) returns _
-      and identical(result.plan(), searched(sheet, offers, effort).plan)
-  }
-
-  Attempt { plan: first, score, floor } = searched(sheet, offers, effort)
-  var plan = first
-
-  // Sets with offloads may have used up the effort that would have found a better plan.
-  stowing = offers.filter(offer => offer.correction is not :offload(_))
-  proof stowing_is_on_offer(sheet, offers, stowing)
-  proof if searched(sheet, stowing, effort) returns attempt {
-    stowing_plan_is_sound(sheet, corrections_in(offers), corrections_in(stowing), attempt.plan)
-    stowing_plan_is_lean(
-      sheet,
-      corrections_in(offers),
-      corrections_in(stowing),
-      corrections_in(attempt.plan.steps),
-    )
-  }
-
-  if not plan.is_shortest and stowing.size < offers.size {
-    other = searched(sheet, stowing, effort)
-    if other.score < score {
-      plan = Plan { ..other.plan, is_shortest: other.score <= floor }
-    }
-  }
-
-  proof no_miss_may_fly(sheet.aircraft, plan.after.items)
-  if plan.after.is_within_limits() { return :found(plan) }
-  proof no_miss_is_best(sheet, corrections_in(offers), corrections_in(plan.steps))
+  proposal = best_proposal(sheet, offers, effort)
+  (steps, after) = in_working_order(sheet, proposal.steps)
+  plan = Plan { steps, after, is_shortest: proposal.is_shortest() }
+  proof proposed_plan_is_sound(plan, proposal, sheet, corrections_in(offers))
+  if after.is_within_limits() { return :found(plan) }
   if plan.is_shortest { :impossible(plan) } else { :gave_up(plan) }
 }
 
-// One search's plan, with its score, and a score that no plan from the same offers is below.
-data Attempt { plan: Plan, score: Score, floor: Score }
-
-fn searched(sheet: Sheet, offers: [Step], effort: Size) -> Attempt {
+// Sets with offloads may use up the effort that would have found a better plan. So a search that's
+// cut short is followed by one of just the moves and swaps, with as much effort again.
+fn best_proposal(sheet: Sheet, offers: [Step], effort: Size) -> Proposal {
   proved require are_offers_for(offers, sheet)
-    and arms_agree(sheet.aircraft, sheet.items, corrections_in(offers))
 
-  claim is_sound(result.plan, sheet, corrections_in(offers))
-  claim beats_all_considered(result.plan, sheet)
-    and result.score.cost() == result.plan.cost_on(sheet)
+  claim result.is_for(sheet, corrections_in(offers))
+  claim is_least_considered(result.score.cost(), sheet)
   claim is_least_cost(result.floor.cost(), sheet, corrections_in(offers))
-  claim is_lean(sheet, corrections_in(offers), corrections_in(result.plan.steps))
-  claim result.plan.is_shortest == (result.score <= result.floor)
-  claim if effort >= enough_effort(offers.size, sheet.aircraft.holds.size) {
-    result.plan.is_shortest
+  claim if effort >= enough_effort(offers.size, sheet.aircraft.holds.size) { result.is_shortest() }
+
+  // From these two, `offloads_never_hurt` shows that offering offloads costs no cargo. The first is
+  // for the planner that has them, and the second for the one that doesn't.
+  claim if propose(sheet, without_offloads(offers), effort) returns other {
+    result.is_shortest() or result.score <= other.score
   }
 
-  Proposal { best, floor } = propose(sheet, offers, effort)
-  in_turn = in_working_order(sheet, offers, best.picks)
-  spec found = picked(corrections_in(offers), best.picks)
-  proof order_is_ignored(sheet, found, corrections_in(in_turn))
-  proof order_is_for_the_set(sheet, found, corrections_in(in_turn))
-  (steps, after) = rehearse(sheet, in_turn)
-  proof sorted_plan_is_sound(sheet, corrections_in(offers), found, corrections_in(steps))
-  proof lean_in_any_order(sheet, corrections_in(offers), found, corrections_in(steps))
-  Attempt {
-    plan: Plan { steps, after, is_shortest: best.score <= floor },
-    score: best.score,
-    floor,
+  claim if identical(without_offloads(offers), offers) {
+    propose(sheet, offers, effort) returns _
+      and result.score == propose(sheet, offers, effort).score
   }
+
+  first = propose(sheet, offers, effort)
+  moves_and_swaps = offers.filter(offer => offer.correction is not :offload(_))
+  proof moves_and_swaps_are_offers(sheet, offers, moves_and_swaps)
+  if first.is_shortest() or moves_and_swaps.size == offers.size { return first }
+
+  second = propose(sheet, moves_and_swaps, effort)
+  proof offloads_can_be_offered(
+    second,
+    sheet,
+    corrections_in(offers),
+    corrections_in(moves_and_swaps),
+  )
+
+  // Only the first search's floor holds for plans that offload.
+  if second.score < first.score { Proposal { ..second, floor: first.floor } } else { first }
 }
 
 // It's just what `find_plan` returns.

@@ -29,10 +29,13 @@ fn expect_agreement(flight: Flight) -> Finding {
 
   // The offloads come first, and the rest are in the order of the offers, as far as there's room.
   sent = finding.plan().corrections()
-  stowing = flight.offers.filter(offer => offer is not :offload(_) and sent.has(offer))
+  moves_and_swaps = flight.offers.filter(offer => offer is not :offload(_) and sent.has(offer))
   offloads = sent.filter(correction => correction is :offload(_))
-  expect first_order_with_room(flight.sheet.aircraft, flight.sheet.items, offloads + stowing)
-    == sent
+  expect first_order_with_room(
+    flight.sheet.aircraft,
+    flight.sheet.items,
+    offloads + moves_and_swaps,
+  ) == sent
   finding
 }
 
@@ -183,9 +186,9 @@ test "with any effort, offering offloads costs no cargo unless it saves a step" 
     else => random_airliner(seed, 12, 24).0
   }
 
-  stowing = flight.offers.filter(offer => offer is not :offload(_))
+  moves_and_swaps = flight.offers.filter(offer => offer is not :offload(_))
   for effort in 0..600 by 23 {
-    :found(other) = plan_for(flight.sheet, stowing, effort) else continue
+    :found(other) = plan_for(flight.sheet, moves_and_swaps, effort) else continue
     :found(plan) =
       plan_for(flight.sheet, flight.offers, effort) else panic("the offloads lost a plan")
     offloads = plan.corrections().count(correction => correction is :offload(_))

@@ -13,8 +13,8 @@ import ./ranking { Best, Score }
 import ./room { can_make_room, has_missed_exit, is_dead_end, is_hopeless, needs_for, would_tangle }
 import ./rules {
   Cost, Draft, cost_of, is_all_but, is_allowed, is_lean, is_least_cost, is_needed, is_workable,
-  may_combine, no_repeats, no_weight_is_added, one_more_is_workable, order_is_ignored, replayed,
-  start_is_workable, takes_lowest_first,
+  lean_in_any_order, lowest_first_in_any_order, may_combine, no_repeats, no_weight_is_added,
+  one_more_is_workable, order_is_ignored, replayed, takes_lowest_first,
 }
 import ./sheet { Correction, Miss, Sheet, may_fly, no_miss_may_fly }
 import ./steps { Step, are_offers_for, corrections_in }
@@ -25,22 +25,20 @@ import ./tiers {
 
 part proofs/search
 
-// The best set's picks are indexes in the list of steps, in no particular order. No plan scores
-// less than `floor`, which is the best's own score if the search finished.
-pub data Proposal { best: Best, floor: Score }
+// The best set of steps that was found, in the order of the offers, with its score. No plan scores
+// less than `floor`, which is that same score if the search finished.
+pub data Proposal { steps: List<Step>, score: Score, floor: Score }
+
+pub fn Proposal.is_shortest(self) -> Bool { @score <= @floor }
 
 // One unit of effort is spent on each look at a step.
 pub fn propose(sheet: Sheet, steps: [Step], effort: Size) -> Proposal {
   proved require are_offers_for(steps, sheet)
 
-  claim is_rightly_scored(result.best, sheet, corrections_in(steps))
-  claim result.best.score.cost() <= cost_of(sheet, [])
-  claim is_least_considered(result.best.score.cost(), sheet)
-  claim is_lean(sheet, corrections_in(steps), picked(corrections_in(steps), result.best.picks))
+  claim result.is_for(sheet, corrections_in(steps))
+  claim is_least_considered(result.score.cost(), sheet)
   claim is_least_cost(result.floor.cost(), sheet, corrections_in(steps))
-  claim if effort >= enough_effort(steps.size, sheet.aircraft.holds.size) {
-    result.floor == result.best.score
-  }
+  claim if effort >= enough_effort(steps.size, sheet.aircraft.holds.size) { result.is_shortest() }
 
   spec n = steps.size
   spec per_size = size_effort(n, sheet.aircraft.holds.size)
@@ -50,13 +48,13 @@ pub fn propose(sheet: Sheet, steps: [Step], effort: Size) -> Proposal {
   proof no_plan_adds_weight(sheet)
   var search = Search.new(sheet, steps, effort)
   prove search.is_lean()
-  if search.is_balanced() { return search.finished() }
+  if search.is_balanced() { return search.proposal(steps) }
 
   prove n * per_size >= 0
   choices = choices_for(sheet, steps)
   needs = needs_for(sheet, steps, choices)
   tiers = search.open_tiers(Candidate.new(sheet, steps, needs), choices)
-    else return search.cut_short(at_size: 0)
+    else return search.proposal(steps).cut_short(at_size: 0)
   var reaches = tiers.map(Reach.new)
   for size in 1..min(steps.size, sheet.items.size) + 1 {
     invariant search.keeps_the_best() and search.needs_only(tiers) and search.beats_all_below(size)
@@ -66,12 +64,12 @@ pub fn propose(sheet: Sheet, steps: [Step], effort: Size) -> Proposal {
     proof one_size_is_affordable(n, sheet.aircraft.holds.size, tiers.size, size)
     search.try_size(tiers, edit reaches, size)
     proof shortest_is_lean(search, size)
-    if search.is_spent() { return search.cut_short(at_size: size) }
-    if search.is_balanced() and search.best.picks.size <= size { return search.finished() }
+    if search.is_spent() { return search.proposal(steps).cut_short(at_size: size) }
+    if search.is_balanced() and search.best.picks.size <= size { return search.proposal(steps) }
   }
 
   proof no_plan_is_longer(sheet, corrections_in(steps))
-  search.finished()
+  search.proposal(steps)
 }
 
 type Search { sheet: read Sheet, offers: ProofOnly<List<Correction>>, best: Best, effort_left: Int }
@@ -89,12 +87,28 @@ fn Search.new(sheet: Sheet, steps: [Step], effort: Size) -> Search {
   }
 }
 
-fn Search.finished(take self) -> Proposal { Proposal { floor: @best.score, best: @best } }
+// The best so far, with the floor that it has if the search is finished.
+fn Search.proposal(self, steps: [Step]) -> Proposal {
+  proved require are_offers_for(steps, @sheet), @offers == corrections_in(steps)
+  proved require @is_lean(), @best.score.cost() <= cost_of(@sheet, [])
+
+  claim result.is_for(@sheet, @offers) and result.score == result.floor == @best.score
+
+  picks = @best.picks.sorted()
+  proposal = Proposal {
+    steps: picks.map(pick => steps[pick]),
+    score: @best.score,
+    floor: @best.score,
+  }
+
+  proof best_is_proposed(self, steps, picks, proposal)
+  proposal
+}
 
 // Every smaller set has been ruled out, so at best another of this size would offload nothing.
-fn Search.cut_short(take self, at_size: Size) -> Proposal {
+fn Proposal.cut_short(take self, at_size: Size) -> Proposal {
   hope = Score { miss: Miss { kg: 0, mm: 0 }, actions: at_size, offloaded_kg: 0 }
-  Proposal { floor: if hope < @best.score { hope } else { @best.score }, best: @best }
+  Proposal { ..self, floor: if hope < @score { hope } else { @score } }
 }
 
 fn Search.is_balanced(self) -> Bool { @best.score.miss.is_zero() }
@@ -422,8 +436,19 @@ fn Search.consider(edit self, candidate: Candidate) -> Score {
   score
 }
 
+// In some order its steps are an allowed plan from these offers. That plan has its score, is no
+// worse than doing nothing, and has no step to spare if it restores the balance.
+pub spec fn Proposal.is_for(self, sheet: Sheet, offers: [Correction]) -> Bool {
+  plan = corrections_in(@steps)
+  (every step in @steps { step.is_true_to(sheet) })
+    and may_combine(sheet, offers, plan)
+    and has_order(sheet, plan)
+    and @score.cost() == cost_of(sheet, plan) <= cost_of(sheet, [])
+    and is_lean(sheet, offers, plan)
+}
+
 // In some order it's an allowed plan, and it has that plan's score.
-pub spec fn is_rightly_scored(best: Best, sheet: Sheet, offers: [Correction]) -> Bool {
+spec fn is_rightly_scored(best: Best, sheet: Sheet, offers: [Correction]) -> Bool {
   plan = picked(offers, best.picks)
   (every pick in best.picks { pick < offers.size })
     and may_combine(sheet, offers, plan)

@@ -4,8 +4,8 @@ import ./steps { step_for }
 
 fn best_of(sheet: Sheet, offers: [Correction]) -> List<Text> {
   proposal = propose(sheet, offers.map(offer => step_for(sheet, offer)), 1_000_000)
-  expect proposal.floor == proposal.best.score
-  proposal.best.picks.sorted().map(pick => "{offers[pick]}")
+  expect proposal.floor == proposal.score
+  proposal.steps.map(step => "{step.correction}")
 }
 
 test "a load that's in balance is left alone" {

@@ -141,7 +141,7 @@ pub proof fn sorted_plan_is_sound(
   }
 }
 
-proof fn lowest_first_in_any_order(
+pub proof fn lowest_first_in_any_order(
   items: [Item],
   offers: [Correction],
   a: [Correction],
@@ -183,12 +183,12 @@ pub proof fn no_weight_is_added(items: [Item], start: [Correction], rest: [Corre
   }
 }
 
-pub proof fn stowing_keeps_weight(items: [Item], plan: [Correction]) {
+pub proof fn moves_and_swaps_keep_weight(items: [Item], plan: [Correction]) {
   require every step in plan { step is not :offload(_) }
 
   claim total_weight(replayed(items, plan)) == total_weight(items)
 
-  if plan.size > 0 { stowing_keeps_weight(items, plan[..plan.size - 1]) }
+  if plan.size > 0 { moves_and_swaps_keep_weight(items, plan[..plan.size - 1]) }
 }
 
 pub proof fn no_repeats(sheet: Sheet, plan: [Correction]) {

@@ -109,6 +109,30 @@ spec fn are_reaches_for(reaches: [Reach], tiers: [Tier]) -> Bool {
   reaches.size == tiers.size and every at, tier in tiers { reaches[at].is_for(tier) }
 }
 
+// The proposal has the best's steps in another order, which changes nothing that's known of them.
+proof fn best_is_proposed(search: Search, steps: [Step], picks: [Size], proposal: Proposal) {
+  spec (sheet, offers) = (search.sheet, search.offers)
+
+  require are_offers_for(steps, sheet), offers == corrections_in(steps)
+  require search.is_lean(), search.best.score.cost() <= cost_of(sheet, [])
+  require is_permutation(search.best.picks, picks), proposal.score == search.best.score
+  require proposal.steps.size == picks.size,
+    every at, pick in picks {
+      pick < steps.size and identical(proposal.steps[at], steps[pick])
+    }
+
+  claim proposal.is_for(sheet, offers)
+
+  (found, plan) = (picked(offers, search.best.picks), picked(offers, picks))
+  prove corrections_in(proposal.steps) == plan
+  prove is_permutation(found, plan)
+  permutation_has_same_items(found, plan)
+  order_is_ignored(sheet, found, plan)
+  order_is_for_the_set(sheet, found, plan)
+  lowest_first_in_any_order(sheet.items, offers, found, plan)
+  lean_in_any_order(sheet, offers, found, plan)
+}
+
 // A choice is dealt with once it's found to handle an item twice, or all that can follow it has
 // been explored.
 proof fn one_more_choice(
