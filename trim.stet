@@ -3,24 +3,23 @@
 
 pub module
 
+import ./actions {
+  Action, check_offered_arm, corrections_of, has_no_repeats, is_one_job, next_stays_open,
+  open_swaps_are_unchanged, refused_job_is_gone, still_open, withdraw,
+}
 import ./envelope
 import ./layout { check_listed_arm, has_no_clash }
-import ./orders { unhandled_were_there }
 import ./plans {
   beats_all_considered, costs_no_cargo, find_plan, is_found_for, is_honest, is_sound,
   offloads_never_hurt, without_offloads,
 }
-import ./rules {
-  has_no_plan, has_no_spare_step, is_allowed, is_handled_by, is_workable, others_stay_put, replayed,
-  step_has_room,
-}
+import ./rules { has_no_plan, has_no_spare_step, is_allowed, replayed, step_has_room }
 import ./search { enough_effort, enough_for_fifteen }
-import ./sheet {
-  arms_agree, arms_still_agree, can_do, corrected, fits_moves, has_room, is_aboard, makes_sense,
-  may_fly,
-}
+import ./sheet { arms_agree, arms_still_agree, can_do, corrected, has_room, makes_sense, may_fly }
 import ./steps { corrections_in, step_for, still_true_with }
 import ./units
+
+part sending, proofs/trim
 
 pub type Kg = units.Kg
 pub type Weight = units.Weight
@@ -62,9 +61,6 @@ pub type Settlement = done | not_done | refused
 
 // Sends an instruction to the ramp, and waits for the reply, with a time limit of its own.
 pub type Handler = later fn(Step) -> Reply
-
-// `offered_on` is what the sheet showed when the controller made the offer.
-type Action { step: Step, send: Handler, offered_on: ProofOnly<List<Item>> }
 
 // It's unique, since a copy would send the same instructions again.
 pub unique type Planner {
@@ -205,15 +201,6 @@ pub fn Planner.add_item(edit self, take item: Item) fails BadLoad | MayClash {
   }
 
   @sheet = with_item
-}
-
-// Fails if a move on offer gives this position another arm.
-fn check_offered_arm(actions: [Action], at: Position) fails BadLoad {
-  claim succeeds == fits_moves(at, corrections_of(actions))
-
-  for action in actions {
-    if action.step.correction is :move(_, offered) { offered.check_arm(at) }
-  }
 }
 
 // The corrections on offer, with their effects on the load as it is now.
@@ -370,335 +357,11 @@ pub fn Planner.settle(edit self, settlement: Settlement) {
   }
 }
 
-fn Planner.follow(edit self, plan: Plan) -> Outcome {
-  spec start = old @sheet
-
-  proved require is_allowed(start, corrections_of(@actions), corrections_in(plan.steps))
-  proved require @in_doubt is none
-
-  // The ramp hears the plan's steps, in order, and nothing after one that it didn't confirm.
-  claim before instruct(_, step) {
-    instruct.calls.size < plan.steps.size
-      and step.correction == plan.steps[instruct.calls.size].correction
-  }
-
-  claim before instruct(_, _) {
-    every instruct(_, _) returned reply { reply is :confirmed }
-  }
-
-  // It's never told to move an item to where there's no room, given all that it has done so far.
-  claim before instruct(_, step) {
-    instruct.calls.size < plan.steps.size
-      and has_room(
-        start.aircraft,
-        replayed(start.items, corrections_in(plan.steps)[..instruct.calls.size]),
-        step.correction,
-      )
-  }
-
-  // Nor is it sent a swap if either item has moved since that was offered, even in this run.
-  claim before instruct(actions, step) {
-    instruct.calls.size < plan.steps.size and every action in actions {
-      action.step.correction != step.correction
-        or action.means_the_same_with(
-          replayed(start.items, corrections_in(plan.steps)[..instruct.calls.size])
-        )
-    }
-  }
-
-  // The outcome and the sheet say what happened.
-  claim result is :restored(_) | :refused(_, _) | :unanswered(_) and identical(result.plan(), plan)
-  claim (result is :restored(_)) == every instruct(_, _) returned reply { reply is :confirmed }
-  claim (result is :unanswered(_)) == instruct returned :no_answer
-  claim instruct.calls.size == result.confirmed() + if result is :restored(_) { 0 } else { 1 }
-  claim identical(@sheet.aircraft, start.aircraft)
-  claim @sheet.items == replayed(start.items, corrections_in(plan.steps)[..result.confirmed()])
-  claim @in_doubt
-    == if result is :unanswered(progress) {
-      some(progress.stopped_at().correction)
-    } else {
-      old @in_doubt
-    }
-
-  claim corrections_of(@actions)
-    == still_open(corrections_of(old @actions), result.done(), result.refusal(), @sheet.items)
-
-  corrections = plan.steps.map(step => step.correction)
-  for at, step in plan.steps {
-    invariant instruct.calls.size == at
-
-    // The sheet is just as it was when the plan found room for this step.
-    invariant @sheet.items == replayed(start.items, corrections_in(plan.steps)[..at])
-
-    // The plan has room at each step.
-    proof step_has_room(start, corrections_in(plan.steps), at)
-    proof open_swaps_are_unchanged(@actions, start.items, corrections[..at], @sheet.items)
-    proof arms_still_agree(@sheet.aircraft, @sheet.items, corrections_of(@actions), step.correction)
-    match instruct(@actions, step) {
-      :confirmed => @sheet.apply(step.correction)
-      :refused(reason) => {
-        withdraw(edit @actions, corrections[..at], @sheet, refused: step.correction)
-        return :refused(Progress { plan, confirmed: at }, reason)
-      }
-      :no_answer => {
-        proof next_stays_open(start, corrections_in(plan.steps), at)
-        withdraw(edit @actions, corrections[..at], @sheet)
-        @in_doubt = step.correction
-        return :unanswered(Progress { plan, confirmed: at })
-      }
-    }
-  }
-
-  proof open_swaps_are_unchanged(@actions, start.items, corrections, @sheet.items)
-  withdraw(edit @actions, corrections, @sheet)
-  :restored(plan)
-}
-
-// Handlers are only ever called here, so that the claims about this function cover them all.
-fn instruct(actions: [Action], step: Step) -> Reply {
-  action = actions.first_where(action => action.step.correction == step.correction)
-    else panic("a plan's steps are on offer")
-  action.send(step)
-}
-
-// Takes off offer what was done or refused, any correction for an item that has left, and any swap
-// of one that has moved. The rest get their effects on the load as it is now.
-fn withdraw(
-  edit actions: List<Action>,
-  done: [Correction],
-  sheet: Sheet,
-  refused: Correction? = none,
-) {
-  claim if has_no_repeats(corrections_of(old actions)) { has_no_repeats(corrections_of(actions)) }
-  claim if arms_agree(sheet.aircraft, sheet.items, corrections_of(old actions)) {
-    arms_agree(sheet.aircraft, sheet.items, corrections_of(actions))
-  }
-
-  claim if has_no_stale_swap(old actions, done, sheet.items) {
-    every action in actions { action.means_the_same_with(sheet.items) }
-  }
-
-  claim every action in actions { action.step.is_true_to(sheet) }
-  claim every action in actions {
-    any was in old actions { action.is_same_offer_as(was) }
-  }
-
-  claim corrections_of(actions)
-    == still_open(corrections_of(old actions), done, refused, sheet.items)
-
-  handled = names_in(done)
-  spec offers = corrections_of(actions)
-  for at, action in replace(edit actions, []) {
-    invariant corrections_of(actions) == still_open(offers[..at], done, refused, sheet.items)
-    invariant every kept in actions {
-      kept.step.is_true_to(sheet) and stays_open(kept.step.correction, done, sheet.items)
-    }
-
-    invariant every kept in actions {
-      any was in old actions { kept.is_same_offer_as(was) }
-    }
-
-    offer = action.step.correction
-    if done.has(offer) or refused == offer or not sheet.has_items_of(offer) { continue }
-    if offer is :swap(first, second) and (handled.has(first) or handled.has(second)) { continue }
-    step = step_for(sheet, offer) catch _ { panic("its items are aboard") }
-    actions.push(Action { ..action, step })
-  }
-
-  proof fewer_offers(sheet, offers, done, refused)
-}
-
-fn names_in(corrections: [Correction]) -> Set<Text> {
-  claim every name: Text { result.has(name) == is_handled_by(corrections, name) }
-
-  var names = Set<Text>()
-  for at, correction in corrections {
-    invariant every name: Text { names.has(name) == is_handled_by(corrections[..at], name) }
-
-    names.extend(correction.items())
-  }
-
-  names
-}
-
 pub spec fn Planner.has_enough_effort(self) -> Bool {
   @effort >= enough_effort(@actions.size, @sheet.aircraft.holds.size)
-}
-
-pub proof fn default_effort_is_enough(planner: Planner) {
-  require planner.effort >= default_effort,
-    planner.offers().size <= 15,
-    planner.sheet.aircraft.holds.size <= 100
-
-  claim planner.has_enough_effort()
-
-  enough_for_fifteen(planner.actions.size, planner.sheet.aircraft.holds.size)
-}
-
-// If a planner without the offloads has a plan, one with them has a shorter plan, or one that's as
-// short and offloads nothing. That's so at any effort.
-pub proof fn offloads_cost_no_cargo(planner: Planner, without: Planner) {
-  require identical(planner.sheet, without.sheet), planner.effort == without.effort
-  require identical(without.offers(), without_offloads(planner.offers()))
-
-  claim if planner.plan() returns finding and without.plan() returns other {
-    costs_no_cargo(finding, other, planner.sheet)
-  }
-
-  if planner.plan() returns finding and without.plan() returns other {
-    offloads_never_hurt(
-      planner.sheet,
-      planner.offers(),
-      without.offers(),
-      planner.effort,
-      finding,
-      other,
-    )
-  }
-}
-
-spec fn corrections_of(actions: [Action]) -> [Correction] {
-  actions.map(action => action.step.correction)
-}
-
-// Only its effect may have changed.
-spec fn Action.is_same_offer_as(self, was: Action) -> Bool {
-  @step.correction == was.step.correction
-    and identical(@send, was.send)
-    and @offered_on == was.offered_on
-}
-
-// A swap names no positions, so it only means what was offered while its items are where they were.
-spec fn Action.means_the_same_with(self, items: [Item]) -> Bool {
-  opaque
-
-  @step.correction is not :swap(_, _) or every item in items {
-    if @step.correction.handles(item.name) { @offered_on.has(item) }
-  }
-}
-
-// No two of them would have the loaders do the same job.
-spec fn has_no_repeats(offers: [Correction]) -> Bool {
-  every j in 0..offers.size {
-    every i in 0..j { not is_one_job(offers[i], offers[j]) }
-  }
 }
 
 // Nothing that's on offer would have the loaders do this job, so no run can send it.
 spec fn Planner.cannot_ask(self, job: Correction) -> Bool {
   every offer in corrections_of(@actions) { not is_one_job(offer, job) }
-}
-
-// The loaders know a position by its hold and its name, and never hear its arm.
-spec fn is_one_job(first: Correction, second: Correction) -> Bool {
-  match first {
-    :move(name, to) =>
-      second is :move(other, place) and (other, place.hold, place.name) == (name, to.hold, to.name)
-    :swap(a, b) => second == :swap(a, b) or second == :swap(b, a)
-    :offload(_) => second == first
-  }
-}
-
-// The offers that are left once these are done or refused, and only these items are aboard.
-spec fn still_open(
-  offers: [Correction],
-  done: [Correction],
-  refused: Correction?,
-  items: [Item],
-) -> [Correction] {
-  offers.filter(offer => refused != offer and stays_open(offer, done, items))
-}
-
-spec fn stays_open(offer: Correction, done: [Correction], items: [Item]) -> Bool {
-  not done.has(offer)
-    and is_aboard(items, offer.item())
-    and is_aboard(items, offer.partner())
-    and not (offer is :swap(a, b) and (is_handled_by(done, a) or is_handled_by(done, b)))
-}
-
-// Any swap that would stay open means what it did when it was offered.
-spec fn has_no_stale_swap(actions: [Action], done: [Correction], items: [Item]) -> Bool {
-  opaque
-
-  every action in actions {
-    if stays_open(action.step.correction, done, items) { action.means_the_same_with(items) }
-  }
-}
-
-proof fn open_swaps_are_unchanged(
-  actions: [Action],
-  before: [Item],
-  done: [Correction],
-  after: [Item],
-) {
-  require after == replayed(before, done),
-    every action in actions { action.means_the_same_with(before) }
-
-  claim has_no_stale_swap(actions, done, after)
-
-  unhandled_were_there(before, done)
-}
-
-// The steps before it haven't handled a step's items, so they're still aboard.
-proof fn next_stays_open(sheet: Sheet, plan: [Correction], at: Int) {
-  require is_workable(sheet, plan), 0 <= at < plan.size
-
-  claim stays_open(plan[at], plan[..at], replayed(sheet.items, plan[..at]))
-
-  prove every item in sheet.items {
-    if plan[at].handles(item.name) { replayed(sheet.items, plan[..at]).has(item) }
-  } by {
-    others_stay_put(sheet.items, plan[..at], item)
-  }
-}
-
-proof fn refused_job_is_gone(
-  offers: [Correction],
-  done: [Correction],
-  job: Correction,
-  items: [Item],
-) {
-  require has_no_repeats(offers), offers.has(job)
-
-  claim every offer in still_open(offers, done, job, items) { not is_one_job(offer, job) }
-}
-
-proof fn fewer_offers(
-  sheet: Sheet,
-  offers: [Correction],
-  done: [Correction],
-  refused: Correction?,
-) {
-  spec left = still_open(offers, done, refused, sheet.items)
-
-  claim if has_no_repeats(offers) { has_no_repeats(left) }
-  claim if arms_agree(sheet.aircraft, sheet.items, offers) {
-    arms_agree(sheet.aircraft, sheet.items, left)
-  }
-}
-
-spec fn Outcome.plan(self) -> Plan {
-  match self {
-    :restored(plan) | :impossible(plan) | :gave_up(plan) => plan
-    :refused(progress, _) | :unanswered(progress) => progress.plan
-  }
-}
-
-// How many of the plan's steps the outcome says were confirmed.
-spec fn Outcome.confirmed(self) -> Int {
-  match self {
-    :restored(plan) => plan.steps.size
-    :impossible(_) | :gave_up(_) => 0
-    :refused(progress, _) | :unanswered(progress) => progress.confirmed
-  }
-}
-
-spec fn Outcome.done(self) -> [Correction] { corrections_in(@plan().steps)[..@confirmed()] }
-
-spec fn Outcome.refusal(self) -> Correction? {
-  if self is :refused(progress, _) {
-    progress.plan.steps[progress.confirmed].correction
-  } else {
-    none
-  }
 }
