@@ -20,14 +20,21 @@ pub fn check_offered_arm(actions: [Action], at: Position) fails BadLoad {
   }
 }
 
-// Takes off offer what was done or refused, any correction for an item that has left, and any swap
-// of one that has moved. The rest get their effects on the load as it is now.
-pub fn withdraw(
-  edit actions: List<Action>,
-  done: [Correction],
-  sheet: Sheet,
-  refused: Correction? = none,
-) {
+// Takes a correction that the ramp has refused off offer.
+pub fn withdraw(edit actions: List<Action>, refused: Correction) {
+  claim corrections_of(actions) == corrections_of(old actions).filter(offer => offer != refused)
+  claim every action in actions {
+    any was in old actions { identical(action, was) }
+  }
+
+  claim if has_no_repeats(corrections_of(old actions)) { has_no_repeats(corrections_of(actions)) }
+
+  actions.retain(action => action.step.correction != refused)
+}
+
+// Takes off offer what was done, any correction for an item that has left, and any swap of one that
+// has moved. The rest get their effects on the load as it is now.
+pub fn catch_up(edit actions: List<Action>, done: [Correction], sheet: Sheet) {
   claim if has_no_repeats(corrections_of(old actions)) { has_no_repeats(corrections_of(actions)) }
   claim if arms_agree(sheet.aircraft, sheet.items, corrections_of(old actions)) {
     arms_agree(sheet.aircraft, sheet.items, corrections_of(actions))
@@ -42,13 +49,12 @@ pub fn withdraw(
     any was in old actions { action.is_same_offer_as(was) }
   }
 
-  claim corrections_of(actions)
-    == still_open(corrections_of(old actions), done, refused, sheet.items)
+  claim corrections_of(actions) == still_open(corrections_of(old actions), done, none, sheet.items)
 
   handled = names_in(done)
   spec offers = corrections_of(actions)
   for at, action in replace(edit actions, []) {
-    invariant corrections_of(actions) == still_open(offers[..at], done, refused, sheet.items)
+    invariant corrections_of(actions) == still_open(offers[..at], done, none, sheet.items)
     invariant every kept in actions {
       kept.step.is_true_to(sheet) and stays_open(kept.step.correction, done, sheet.items)
     }
@@ -58,13 +64,13 @@ pub fn withdraw(
     }
 
     offer = action.step.correction
-    if done.has(offer) or refused == offer or not sheet.has_items_of(offer) { continue }
+    if done.has(offer) or not sheet.has_items_of(offer) { continue }
     if offer is :swap(first, second) and (handled.has(first) or handled.has(second)) { continue }
     step = step_for(sheet, offer) catch _ { panic("its items are aboard") }
     actions.push(Action { ..action, step })
   }
 
-  proof fewer_offers(sheet, offers, done, refused)
+  proof fewer_offers(sheet, offers, done)
 }
 
 fn names_in(corrections: [Correction]) -> Set<Text> {
@@ -120,7 +126,7 @@ pub spec fn still_open(
   offers.filter(offer => refused != offer and stays_open(offer, done, items))
 }
 
-pub spec fn stays_open(offer: Correction, done: [Correction], items: [Item]) -> Bool {
+spec fn stays_open(offer: Correction, done: [Correction], items: [Item]) -> Bool {
   not done.has(offer)
     and is_aboard(items, offer.item())
     and is_aboard(items, offer.partner())
@@ -128,7 +134,7 @@ pub spec fn stays_open(offer: Correction, done: [Correction], items: [Item]) -> 
 }
 
 // Any swap that would stay open means what it did when it was offered.
-pub spec fn has_no_stale_swap(actions: [Action], done: [Correction], items: [Item]) -> Bool {
+spec fn has_no_stale_swap(actions: [Action], done: [Correction], items: [Item]) -> Bool {
   opaque
 
   every action in actions {

@@ -4,8 +4,8 @@
 pub module
 
 import ./actions {
-  Action, check_offered_arm, corrections_of, has_no_repeats, is_one_job, next_stays_open,
-  open_swaps_are_unchanged, refused_job_is_gone, still_open, withdraw,
+  Action, catch_up, check_offered_arm, corrections_of, has_no_repeats, is_one_job, next_stays_open,
+  one_refusal, open_swaps_are_unchanged, refused_job_is_gone, still_open, withdraw,
 }
 import ./envelope
 import ./layout { check_listed_arm, has_no_clash }
@@ -350,9 +350,12 @@ pub fn Planner.settle(edit self, settlement: Settlement) {
       proof arms_still_agree(@sheet.aircraft, @sheet.items, corrections_of(@actions), correction)
       @sheet.apply(correction)
       proof open_swaps_are_unchanged(@actions, old @sheet.items, [correction], @sheet.items)
-      withdraw(edit @actions, [correction], @sheet)
+      catch_up(edit @actions, [correction], @sheet)
     }
-    :refused => withdraw(edit @actions, [], @sheet, refused: correction)
+    :refused => {
+      proof one_refusal(@sheet, offers, [], correction)
+      withdraw(edit @actions, correction)
+    }
     :not_done => {}
   }
 }

@@ -27,6 +27,18 @@ pub proof fn next_stays_open(sheet: Sheet, plan: [Correction], at: Int) {
   }
 }
 
+// A refusal takes just its own offer away from those that are otherwise open.
+pub proof fn one_refusal(sheet: Sheet, offers: [Correction], done: [Correction], job: Correction) {
+  spec open = still_open(offers, done, none, sheet.items)
+  spec left = open.filter(offer => offer != job)
+
+  claim left == still_open(offers, done, job, sheet.items)
+  claim if every offer in offers { stays_open(offer, done, sheet.items) } { open == offers }
+  claim if arms_agree(sheet.aircraft, sheet.items, open) {
+    arms_agree(sheet.aircraft, sheet.items, left)
+  }
+}
+
 pub proof fn refused_job_is_gone(
   offers: [Correction],
   done: [Correction],
@@ -38,13 +50,8 @@ pub proof fn refused_job_is_gone(
   claim every offer in still_open(offers, done, job, items) { not is_one_job(offer, job) }
 }
 
-proof fn fewer_offers(
-  sheet: Sheet,
-  offers: [Correction],
-  done: [Correction],
-  refused: Correction?,
-) {
-  spec left = still_open(offers, done, refused, sheet.items)
+proof fn fewer_offers(sheet: Sheet, offers: [Correction], done: [Correction]) {
+  spec left = still_open(offers, done, none, sheet.items)
 
   claim if has_no_repeats(offers) { has_no_repeats(left) }
   claim if arms_agree(sheet.aircraft, sheet.items, offers) {
