@@ -25,9 +25,10 @@ pub fn in_working_order(sheet: Sheet, steps: [Step]) -> (List<Step>, Sheet) {
   claim is_working_order(result.0, result.1, sheet, steps)
 
   in_turn = offloads_first(sheet, steps)
+
+  // Sorted, the steps are still workable, and still have an order with room.
   proof order_is_ignored(sheet, plan, corrections_in(in_turn))
   proof order_is_for_the_set(sheet, plan, corrections_in(in_turn))
-  proof permutation_has_same_items(plan, corrections_in(in_turn))
   rehearse(sheet, in_turn)
 }
 

@@ -254,6 +254,7 @@ fn chain_to(candidate: Candidate, goal: Size, pick: Size, edit seen: List<Bool>)
 
   need = candidate.needs[pick]
   for item in need.blockers {
+    // No mark is lost, which is why the recursion ends.
     invariant seen.count(is_seen => not is_seen) <= (old seen).count(is_seen => not is_seen)
 
     // No item that this call has marked leads to the goal.

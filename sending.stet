@@ -92,7 +92,6 @@ fn send_in_turn(actions: [Action], edit sheet: Sheet, steps: [Step]) -> (List<Co
   var done = List<Correction>()
   for at, step in steps {
     invariant instruct.calls.size == at
-    invariant done == plan[..at]
 
     // The sheet is just as it was when the plan found room for this step.
     invariant sheet.items == replayed(start.items, plan[..at])

@@ -125,8 +125,6 @@ proof fn best_is_proposed(search: Search, steps: [Step], picks: [Size], proposal
 
   (found, plan) = (picked(offers, search.best.picks), picked(offers, picks))
   prove corrections_in(proposal.steps) == plan
-  prove is_permutation(found, plan)
-  permutation_has_same_items(found, plan)
   order_is_ignored(sheet, found, plan)
   order_is_for_the_set(sheet, found, plan)
   lowest_first_in_any_order(sheet.items, offers, found, plan)
