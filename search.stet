@@ -375,6 +375,7 @@ fn Search.explore(
   }
 
   total = candidate.total()
+  offloaded_kg = candidate.offloaded_kg(total)
   for at in first..tier.choices.size - count + 1 {
     invariant @follows(old self) and @keeps_the_best()
     invariant tier.has(candidate) and candidate.picks == old candidate.picks
@@ -397,7 +398,7 @@ fn Search.explore(
     bound = Score {
       miss: reach.least_miss(tier, candidate, total, at, count),
       actions: candidate.picks.size + count,
-      offloaded_kg: candidate.offloaded_kg(total),
+      offloaded_kg,
     }
 
     if bound >= @best.score {
