@@ -19,13 +19,15 @@
 These are the ones that neither SPEC.md nor README.md gives.
 - A load exactly on a limit is within it, and a weight below the envelope's lightest corner is outside it.
 - "Closest" is by the kilograms outside the weight limits (the envelope's, the holds' and the positions', added up), and then by the millimeters outside the center of gravity limits.
-- A plan that stops isn't undone, and may leave a hold or a position over its weight limit. A position's limit doesn't count what's in one that overlaps it.
-- An overlap may be listed on either of its positions, on both, or more than once. It holds for loose load as it does for a container.
-- An item isn't in its own way, so it may move to a position that overlaps the one that it leaves. A swap never makes room, and moves that wait on each other in a ring aren't a plan.
+- Weight limits apply to the finished load. A plan that stops isn't undone, so it may leave a hold or a position over its limit. A position's limit doesn't count what's in one that overlaps it.
+- An overlap works both ways, however often it's listed, and holds for loose load too. It isn't passed on: two positions under one pallet don't shut out each other.
+- A step that only makes room counts as an action, even if it harms the balance. An item isn't in its own way, a swap never makes room, and moves that wait on each other in a ring aren't a plan.
+- Offloads are sent first, from the lowest priority up. After that, the next step is always the earliest offered of those left that has room.
 - An item "could be offloaded" just while its offload is on offer, whether or not that helps the balance. So once the ramp refuses that offload, the next run may take off something of higher priority. Items of equal priority may come off in any order.
-- After a second search without the offloads, I get the better of the two plans, even if both are only closest ones.
 - Steps that a plan doesn't need are dropped one at a time, the heaviest offload first. Two that could only be left out together may stay in a plan without `is_shortest`.
-- A correction that changes nothing is accepted, and never chosen.
-- A second arm for a position is only reported if nothing else is wrong with the sheet or the offer. So a repeat of a move fails as already offered, whatever its arm.
-- An unanswered instruction is on offer until it's settled, so a move's arm still counts. A swap that I offer meanwhile is for the positions on my sheet, so it goes off offer if one of its items turns out to have moved.
-- A late item may take a position that a move on offer leads to, and that move then waits for room. One that's refused doesn't hold up the next run.
+- A sheet is refused if two holds or two items share a name, an item is in a hold or a position that the aircraft doesn't have, two items clash, a position has two arms, or it all weighs over 1,000 t. So is one that lists a position twice or in an unknown hold, or has it overlap itself or one that its hold doesn't list.
+- An offer is refused if it names an item, a hold or a position that isn't there, is on offer already, or gives a position a second arm. A swap the other way round is the same offer, as is a move with another arm. One that changes nothing is accepted, and never chosen.
+- A second arm for a position is only reported if nothing else is wrong with the sheet or the offer.
+- A late item is refused if a new sheet with it as the last item would be, or else if it would clash with an unanswered move, or else if a move on offer gives its position another arm. A refusal doesn't hold up the next run. One that's accepted goes last on the sheet, and may take a position that a move on offer leads to, which then waits for room.
+- An unanswered instruction stays on offer unless it's settled as done or refused. Until it's settled as done, it has freed no position or name, and its items haven't moved.
+- An offer is weighed from where its items are now, so a swap that I offer again exchanges their present positions.
