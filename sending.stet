@@ -8,6 +8,12 @@ fn Planner.follow(edit self, plan: Plan) -> Outcome {
   proved require is_allowed(start, corrections_of(@actions), corrections_in(plan.steps))
   proved require @in_doubt is none
 
+  // What's sent is the plan that the outcome reports.
+  claim before instruct(_, step) {
+    instruct.calls.size < plan.steps.size
+      and step.correction == plan.steps[instruct.calls.size].correction
+  }
+
   // The outcome and the sheet say what happened.
   claim result is :restored(_) | :refused(_, _) | :unanswered(_) and identical(result.plan(), plan)
   claim (result is :restored(_)) == every instruct(_, _) returned reply { reply is :confirmed }
